@@ -1,0 +1,29 @@
+// The fixed-point numbers that the solver works in, and the equations that it solves with them.
+
+// A cell holds four quantities that diffuse side by side, one in each lane of a vector.
+pub const lanes = 4
+
+// The values that are held fixed run from 0 to `full`.
+pub const full = 1 << 20
+
+// A correction can be as large as `full` either way, and an early guess can overshoot that.
+pub type Value = i32 where -4 * full <= it <= 4 * full
+pub type Cell = [Value; lanes]
+
+pub const blank: Cell = [0; lanes]
+
+// A coefficient of 1 is 1 << coefficient_bits.
+pub const coefficient_bits = 20
+
+pub type Coefficient = i32 where -(1 << 28) <= it <= 1 << 28
+
+// The left side of one cell's equation: a coefficient for each of the 3 by 3 cells around it, by
+// rows. A cell that isn't an unknown has only zeros, and so does every coefficient that refers to
+// it.
+pub type Stencil = [[Coefficient; 3]; 3]
+
+pub const no_equation: Stencil = [[0; 3]; 3]
+
+// How far an equation is from being met, in units of a Coefficient times a Value. It's exact, since
+// an error that's repeated over a wide area grows with that area.
+pub type Residual = [Int; lanes]
