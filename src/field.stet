@@ -1,14 +1,22 @@
 // Laplace's equation at full size. Each free pixel should be the mean of the pixels beside it, of
 // which there are fewer at the picture's edge.
+import ./level { Finer }
 import ./grid { Grid, Parity, Side, margin }
-import ./stencil { Cell, Residual, Stencil, Value, blank, coefficient_bits, lanes, no_equation }
+import ./stencil {
+  Cell, Residual, Stencil, blank, coefficient_bits, lanes, max_value, no_equation, no_residual,
+  saturated,
+}
 
 // How many neighbours a free pixel has. It's 0 for a fixed pixel, and in the margins.
 type Degree = u8 where it <= 4
 
-// 64 over each degree. A fixed pixel has 0, so relaxing it changes nothing.
-const step_bits = 6
-const steps: [u8; 5] = [0, 64, 32, 21, 16]
+type Imbalance = i32 where -8 * max_value <= it <= 8 * max_value
+type Step = i32 where 0 <= it <= 32
+
+// 32 over each degree. A fixed pixel has 0, so relaxing it changes nothing.
+const step_bits = 5
+const half_step = 1 << (step_bits - 1)
+const steps: [Step; 5] = [0, 32, 16, 11, 8]
 
 pub type Field { pub values: Grid<Cell>, degrees: Grid<Degree> }
 
@@ -49,11 +57,11 @@ simd fn relax_row(degrees: [Degree], above: [Cell], edit row: [Cell], below: [Ce
 
   for first in 0..2 {
     for i in margin + first..row.size - margin by 2 {
-      step = i32(steps[degrees[i]])
+      step = steps[degrees[i]]
       pull = imbalance(degrees[i], above, row, below, i)
       var cell = row[i]
       for k in 0..lanes {
-        cell[k] += (pull[k] * step + (1 << (step_bits - 1))) >> step_bits
+        cell[k] = saturated(cell[k] + ((pull[k] * step + half_step) >> step_bits))
       }
 
       row[i] = cell
@@ -68,11 +76,71 @@ inline fn imbalance(
   row: [Cell],
   below: [Cell],
   i: Int,
-) -> [i32; lanes] {
-  var sum = [i32(0); lanes]
+) -> [Imbalance; lanes] {
+  var sum: [Imbalance; lanes] = [0; lanes]
   for k in 0..lanes {
     sum[k] = above[i][k] + below[i][k] + row[i - 1][k] + row[i + 1][k] - i32(degree) * row[i][k]
   }
 
   sum
+}
+
+pub Field is Finer {
+  fn width(self) -> Side { @values.width }
+  fn height(self) -> Side { @values.height }
+
+  fn stencils(self, y: Int) -> List<Stencil> {
+    var out = List.filled(@values.stride(), no_equation)
+    if not 0 <= y < @height() { return out }
+    (above, row, below) = (@degrees.row(y - 1), @degrees.row(y), @degrees.row(y + 1))
+    for i in margin..row.size - margin {
+      if row[i] == 0 { continue }
+      out[i] = [
+        [0, link(above[i]), 0],
+        [link(row[i - 1]), i32(row[i]) << coefficient_bits, link(row[i + 1])],
+        [0, link(below[i]), 0],
+      ]
+    }
+
+    out
+  }
+
+  fn residuals(self, y: Int) -> List<Residual> {
+    var out = List.filled(@values.stride(), no_residual)
+    if 0 <= y < @height() {
+      residual_row(
+        @degrees.row(y),
+        @values.row(y - 1),
+        @values.row(y),
+        @values.row(y + 1),
+        edit out,
+      )
+    }
+
+    out
+  }
+}
+
+// A fixed neighbour is never corrected, so it's no part of a correction's equation.
+fn link(neighbour: Degree) -> i32 {
+  if neighbour == 0 { 0 } else { -(1 << coefficient_bits) }
+}
+
+// What this gives for a fixed pixel is never used, since every basis has a weight of 0 there.
+simd fn residual_row(
+  degrees: [Degree],
+  above: [Cell],
+  row: [Cell],
+  below: [Cell],
+  edit out: [Residual],
+) {
+  require degrees.size == row.size,
+    above.size == row.size,
+    below.size == row.size,
+    out.size == row.size
+
+  for i in margin..row.size - margin {
+    pull = imbalance(degrees[i], above, row, below, i)
+    for k in 0..lanes { out[i][k] = Int(pull[k]) << coefficient_bits }
+  }
 }
