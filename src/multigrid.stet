@@ -2,10 +2,11 @@
 import ./field { Field }
 import ./level { Finer, Level }
 
-// A cycle leaves about a tenth of the error, and a quarter among scattered dots. The count is fixed
-// on purpose. If the solver stopped once nothing changed, the colours on one side of a closed curve
-// would decide how often the other side was relaxed, and so could change its pixels.
-const cycles = 7
+// A cycle leaves about a tenth of the error, and 0.4 of it in the worst case that a search found.
+// The count is fixed on purpose. If the solver stopped once nothing changed, the colours on one
+// side of a closed curve would decide how often the other was relaxed, and so could change its
+// pixels.
+const cycles = 8
 
 // How often a grid is relaxed before its correction, and again after.
 const sweeps = 2

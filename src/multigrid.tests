@@ -59,9 +59,7 @@ test "it agrees too where colour has far to go, on sides around a power of two" 
 }
 
 // Plain relaxation is too slow for these, but the answer is known.
-test "one fixed pixel colours a whole picture" {
-  (width, height) = each((128, 128), (97, 130), (2000, 1), (3, 1025))
-  (x, y) = each((0, 0), (width / 2, height / 2), (width - 1, height - 1))
+fn expect_one_pixel_colours_all(width: Int, height: Int, x: Int, y: Int) {
   var field = Field.new(width, height, blank)
   field.fix(x, y, [full; 4])
   solve(edit field)
@@ -70,6 +68,19 @@ test "one fixed pixel colours a whole picture" {
       expect (field.values.at(column, row)[0] - full).abs() <= 1024
     }
   }
+}
+
+test "one fixed pixel colours a whole picture" {
+  (width, height) = each((128, 128), (97, 130), (2000, 1), (3, 1025))
+  (x, y) = each((0, 0), (width / 2, height / 2), (width - 1, height - 1))
+  expect_one_pixel_colours_all(width, height, x, y)
+}
+
+// Each knocks out the last cell of several coarse grids, which leaves the pixels beyond it with
+// none.
+test "the slowest cases that a search found are within the tolerance" {
+  (width, height, x, y) = each((52, 44, 48, 40), (14, 12, 8, 8), (112, 124, 108, 44))
+  expect_one_pixel_colours_all(width, height, x, y)
 }
 
 // The wall is a diamond whose pixels only touch at their corners, which is the thinnest there is.
