@@ -1,0 +1,202 @@
+// Reads a drawing's text, which README.md describes.
+import ./drawing {
+  Canvas, Colour, Curve, Drawing, Extent, Piece, Point, Position, Ramp, Shape, Stop, even_ramp,
+  hard_edge, unit,
+}
+
+pub data Mistake { line: Int, message: Text }
+
+type Word { text: Str, line: Int }
+
+// Line breaks only separate words, so a long path can take several lines.
+type Parser { words: List<Word>, next: Size = 0 }
+
+const separators = ascii_set(" \t\r,")
+const number_starts = ascii_set("0123456789+-.")
+
+pub fn parse(bytes: [u8]) -> Drawing {
+  // Comments can be in any encoding, and other stray bytes are reported where they stand.
+  text = bytes.utf8_lossy()
+  var parser = Parser { words: words_of(text) }
+  parser.drawing()
+}
+
+fn words_of(text: Str) -> List<Word> {
+  var words = List<Word>()
+  for index, line in text.lines() {
+    for word in line.cut_text("//").0.split_in(separators) {
+      if not word.is_empty() { words.push(Word { text: word, line: index + 1 }) }
+    }
+  }
+
+  words
+}
+
+fn Parser.drawing(edit self) -> Drawing {
+  if not @eat("canvas") { fail @expected("`canvas WIDTH HEIGHT` to begin the drawing") }
+  canvas = Canvas { width: @extent(), height: @extent() }
+  var drawing = Drawing { canvas, tank: none, curves: [] }
+  while @next < @words.size {
+    line = @line()
+    if @eat("curve") {
+      drawing.curves.push(@curve(canvas, line))
+    } else if @eat("tank") {
+      if drawing.tank is not none {
+        fail Mistake { line, message: "there's already a tank outline" }
+      }
+
+      outline = @shape(canvas)
+      if not outline.is_closed {
+        fail Mistake { line, message: "the tank outline has to end with Z" }
+      }
+
+      drawing.tank = outline
+    } else {
+      fail @expected("`curve` or `tank`")
+    }
+  }
+
+  drawing
+}
+
+fn Parser.curve(edit self, canvas: Canvas, line: Int) -> Curve {
+  shape = @shape(canvas)
+  (kind, first_name, second_name) = if shape.is_closed {
+    ("a closed", "inside", "outside")
+  } else {
+    ("an open", "left", "right")
+  }
+
+  var first: Ramp<Colour>? = none, second: Ramp<Colour>? = none, softness: Ramp<Int>? = none
+  loop {
+    if first is none and @eat(first_name) {
+      first = @colours()
+    } else if second is none and @eat(second_name) {
+      second = @colours()
+    } else if softness is none and @eat("soft") {
+      softness = @softness(canvas)
+    } else {
+      break
+    }
+  }
+
+  if first is some(one) and second is some(other) {
+    return Curve { shape, sides: (one, other), softness: softness else hard_edge() }
+  }
+
+  needs = "`{first_name}` and `{second_name}` colours for {kind} curve"
+  if @peek() is "" | "curve" | "tank" { fail Mistake { line, message: "expected {needs}" } }
+  fail @expected(needs)
+}
+
+fn Parser.shape(edit self, canvas: Canvas) -> Shape {
+  if not @eat("M") { fail @expected("`M X Y` to begin the path") }
+  start = @point(canvas)
+  var pieces = List<Piece>()
+  loop {
+    if @eat("L") {
+      pieces.push(:line(@point(canvas)))
+    } else if @eat("C") {
+      pieces.push(:cubic(@point(canvas), @point(canvas), @point(canvas)))
+    } else if pieces.is_empty() {
+      fail @expected("`L` or `C`")
+    } else {
+      return Shape { start, pieces, is_closed: @eat("Z") }
+    }
+  }
+}
+
+fn Parser.point(edit self, canvas: Canvas) -> Point {
+  line = @line()
+  point = Point { x: @coordinate(), y: @coordinate() }
+  if not canvas.reaches(point) {
+    fail Mistake {
+      line,
+      message: "a point is more than {drawing.overhang} canvases outside the canvas",
+    }
+  }
+
+  point
+}
+
+fn Parser.coordinate(edit self) -> Int {
+  value = number(@peek()) else fail @expected("a coordinate")
+  @next += 1
+  value
+}
+
+fn Parser.extent(edit self) -> Extent {
+  value = extent(@peek()) else fail @expected("a size from 1 to 1000000")
+  @next += 1
+  value
+}
+
+fn Parser.colours(edit self) -> Ramp<Colour> {
+  @ramp("a colour such as #ff8800", "#", text => colour(text))
+}
+
+fn Parser.softness(edit self, canvas: Canvas) -> Ramp<Int> {
+  @ramp("a softness from 0 to the canvas's longer side", number_starts, text => {
+    length = try number(text)
+    if 0 <= length <= canvas.longer_side() { length } else { none }
+  })
+}
+
+// Reads VALUE or VALUE@PERCENT for as long as the words begin with one of `starts`.
+fn Parser.ramp<T: Plain>(
+  edit self,
+  wanted: Str,
+  starts: AsciiSet,
+  value_of: fn(Str) -> T?,
+) -> Ramp<T> {
+  var values = List<T>(), positions = List<Position>()
+  while values.is_empty() or (@peek().get(0) is some(initial) and starts.has(initial)) {
+    (text, percent) = @peek().cut('@')
+    values.push(value_of(text) else fail @expected(wanted))
+    if percent is some(digits) {
+      position = percentage(digits) else fail @expected("a position from 0 to 100 after the @")
+      if position < (positions.last() else 0) { fail @expected("positions in rising order") }
+      positions.push(position)
+    }
+
+    if 0 < positions.size < values.size { fail @expected("a position on every stop or on none") }
+    @next += 1
+  }
+
+  if positions.is_empty() { return even_ramp(values) }
+  List.filled_by(values.size, i => Stop { position: positions[i], value: values[i] })
+}
+
+// Rounds to the nearest millionth.
+fn number(text: Str) -> Int? { ((try text.to_float()) * F64(unit)).round().to_int() }
+
+fn extent(text: Str) -> Extent? { Extent.of(try number(text)) }
+
+fn percentage(text: Str) -> Position? { Position.of(try number(text)) }
+
+fn colour(text: Str) -> Colour? {
+  digits = try text.strip_prefix("#")
+  value = try digits.parse_digits(16)
+  match digits.size {
+    3 => [u8(17 * (value >> 8)), u8(17 * ((value >> 4) & 15)), u8(17 * (value & 15))]
+    6 => [u8(value >> 16), u8((value >> 8) & 255), u8(value & 255)]
+    else => none
+  }
+}
+
+// The next word, which is empty at the end of the file.
+fn Parser.peek(self) -> Str { @words.get(@next)?.text else "" }
+
+// The line of the next word, or at the end of the file, of the last.
+fn Parser.line(self) -> Int { (@words.get(@next) else @words.last())?.line else 1 }
+
+fn Parser.eat(edit self, keyword: Str) -> Bool {
+  if @peek() != keyword { return false }
+  @next += 1
+  true
+}
+
+fn Parser.expected(self, wanted: Str) -> Mistake {
+  found = if @next < @words.size { "`{@peek().first_bytes(40)}`" } else { "the end of the file" }
+  Mistake { line: @line(), message: "expected {wanted}, but found {found}" }
+}

@@ -1,0 +1,112 @@
+const every_feature = """
+  // A comment.
+  canvas 200 100.5
+  tank M 0 0 L 200 0 L 100 100 Z
+  curve M 10,20 L -30 40.25  // Another.
+        C 1 2 3 4 5 6
+    right #123456 #fff
+    left #f00@10 #00FF00@10 #00f@99.5
+  curve M 1 1 L 2 2 L 3 1 Z soft 0 1.5 3 inside #000 outside #fff
+  """
+
+fn point(x: F64, y: F64) -> Point {
+  Point { x: (x * 1e6).to_int_clamped(), y: (y * 1e6).to_int_clamped() }
+}
+
+test "every part of the format is read" {
+  read = parse(every_feature)
+  expect read.canvas == Canvas { width: 200_000_000, height: 100_500_000 }
+  expect read.tank == Shape {
+    start: point(0.0, 0.0),
+    pieces: [:line(point(200.0, 0.0)), :line(point(100.0, 100.0))],
+    is_closed: true,
+  }
+
+  expect read.curves.size == 2
+
+  (open, closed) = (read.curves[0], read.curves[1])
+  expect open.shape == Shape {
+    start: point(10.0, 20.0),
+    pieces: [:line(point(-30.0, 40.25)), :cubic(point(1.0, 2.0), point(3.0, 4.0), point(5.0, 6.0))],
+    is_closed: false,
+  }
+
+  expect open.sides.0.map(stop => stop.position) == [10_000_000, 10_000_000, 99_500_000]
+  expect open.sides.0.map(stop => stop.value) == [[255, 0, 0], [0, 255, 0], [0, 0, 255]]
+  expect open.sides.1.map(stop => stop.position) == [0, 100_000_000]
+  expect open.sides.1.map(stop => stop.value) == [[0x12, 0x34, 0x56], [255, 255, 255]]
+  expect open.softness.map(stop => stop.value) == [0]
+
+  expect closed.shape.is_closed
+  expect closed.sides.0[0].value == [0, 0, 0] and closed.sides.1[0].value == [255, 255, 255]
+  expect closed.softness.map(stop => (stop.position, stop.value))
+    == [(0, 0), (50_000_000, 1_500_000), (100_000_000, 3_000_000)]
+}
+
+fn complaint(text: Str) -> Text {
+  _ = parse(text) catch e { return "{e.line}: {e.message}" }
+  "none"
+}
+
+// What's wrong with a drawing that has these lines after its canvas.
+fn complaint_after_canvas(text: Str) -> Text { complaint("canvas 10 10\n{text}") }
+
+// The same after the path of an open curve.
+fn complaint_after_path(text: Str) -> Text { complaint_after_canvas("curve M 0 0 L 1 1\n{text}") }
+
+test "a mistake in the canvas is reported with its line" {
+  expect complaint("")
+    == "1: expected `canvas WIDTH HEIGHT` to begin the drawing, but found the end of the file"
+  size = each("0.5", "-1", "1000001", "nan", "inf", "wide")
+  expect complaint("\ncanvas 1 {size}")
+    == "2: expected a size from 1 to 1000000, but found `{size}`"
+}
+
+test "so is one in a path" {
+  for (text, message) in [
+    ("blob", "2: expected `curve` or `tank`, but found `blob`"),
+    ("curve L 1 1", "2: expected `M X Y` to begin the path, but found `L`"),
+    ("curve M 1 1 Z", "2: expected `L` or `C`, but found `Z`"),
+    ("curve M 1 1\nC 1 2 3", "3: expected a coordinate, but found the end of the file"),
+    ("curve M 1e300 1", "2: expected a coordinate, but found `1e300`"),
+    ("curve M 110.1 1", "2: a point is more than 10 canvases outside the canvas"),
+    ("tank M -100 110 L 1 1", "2: the tank outline has to end with Z"),
+    ("tank M 0 0 L 1 1 Z\ntank", "3: there's already a tank outline"),
+    (
+      "curve M 0 0 L 1 1 Z\nleft #000",
+      "3: expected `inside` and `outside` colours for a closed curve, but found `left`",
+    ),
+  ] {
+    expect complaint_after_canvas(text) == message
+  }
+}
+
+test "so is one in a curve's colours or softness" {
+  for (text, message) in [
+    ("left #000\ncurve", "2: expected `left` and `right` colours for an open curve"),
+    (
+      "left #000 left #111",
+      "3: expected `left` and `right` colours for an open curve, but found `left`",
+    ),
+    ("left red", "3: expected a colour such as #ff8800, but found `red`"),
+    ("left #000 #12345", "3: expected a colour such as #ff8800, but found `#12345`"),
+    ("left #000@101", "3: expected a position from 0 to 100 after the @, but found `#000@101`"),
+    ("left #000@9 #111@8", "3: expected positions in rising order, but found `#111@8`"),
+    ("left #000@9 #111", "3: expected a position on every stop or on none, but found `#111`"),
+    ("left #000 #111@9", "3: expected a position on every stop or on none, but found `#111@9`"),
+    ("soft 1 -1", "3: expected a softness from 0 to the canvas's longer side, but found `-1`"),
+    ("soft 10.1", "3: expected a softness from 0 to the canvas's longer side, but found `10.1`"),
+  ] {
+    expect complaint_after_path(text) == message
+  }
+}
+
+test "a damaged drawing is read, or refused with one of its lines" (position: u16, new_byte: u8?) {
+  var bytes = copy every_feature.bytes
+  index = Int(position) % bytes.size
+  if new_byte is some(byte) { bytes[index] = byte } else { bytes.truncate(index) }
+  _ = parse(bytes) catch e {
+    expect 1 <= e.line <= 1 + bytes.count(byte => byte == '\n')
+    return
+  }
+}
