@@ -1,0 +1,91 @@
+// Turns a shape into straight segments, on a picture of a given size.
+import vectors { Vec2, vec2 }
+import ./drawing { Canvas, Point, Shape }
+import ./grid { Side }
+
+// The centre of pixel (x, y) is at (x * subpixels, y * subpixels).
+pub const subpixels = 256
+
+// This has room for a point that's as far outside the largest picture as a drawing allows.
+const max_coordinate = 1 << 28
+
+pub type Coordinate = Int where -max_coordinate <= it <= max_coordinate
+
+// How far a segment may stray from its curve, in subpixels.
+const tolerance = 16.0
+
+// A canvas, and the pixels that it's stretched over.
+pub data Frame { canvas: Canvas, width: Side, height: Side }
+
+// `along` runs from 0 to 1 with the distance travelled on the canvas.
+pub data Vertex { x: Coordinate, y: Coordinate, along: F64 }
+
+// A closed shape's last vertex is at exactly the same place as its first.
+pub fn flatten(shape: Shape, frame: Frame) -> List<Vertex> {
+  scale = vec2(
+    F64(frame.width * subpixels) / F64(frame.canvas.width),
+    F64(frame.height * subpixels) / F64(frame.canvas.height),
+  )
+
+  points = trace_shape(shape, tolerance / max(scale.x, scale.y))
+  var distances: List<F64> = [0.0]
+  for i in 1..points.size {
+    distances.push(distances[i - 1] + (points[i] - points[i - 1]).length())
+  }
+
+  length = distances[points.size - 1]
+  List.filled_by(points.size, i => Vertex {
+    x: snapped(points[i].x * scale.x),
+    y: snapped(points[i].y * scale.y),
+    along: if length > 0.0 { distances[i] / length } else { 0.0 },
+  })
+}
+
+fn snapped(from_edge: F64) -> Coordinate {
+  Coordinate((from_edge.round().to_int() else panic("a point is near its canvas")) - subpixels / 2)
+}
+
+fn trace_shape(shape: Shape, max_error: F64) -> List<Vec2<F64>> {
+  var points: List<Vec2<F64>> = [vector(shape.start)]
+  for piece in shape.pieces {
+    match piece {
+      :line(end) => points.push(vector(end))
+      :cubic(first, second, end) => {
+        controls = [points[points.size - 1], vector(first), vector(second), vector(end)]
+        trace_cubic(controls, max_error, edit points)
+      }
+    }
+  }
+
+  if shape.is_closed { points.push(vector(shape.start)) }
+  points
+}
+
+fn trace_cubic(controls: [Vec2<F64>; 4], max_error: F64, edit points: List<Vec2<F64>>) {
+  [a, b, c, d] = controls
+
+  // Wang's formula gives the number of equal steps that's enough.
+  bend = max((a - b.scale(2.0) + c).length(), (b - c.scale(2.0) + d).length())
+  steps = (0.75 * bend / max_error).sqrt().ceil().to_int() else panic("a point is near its canvas")
+  for step in 1..steps {
+    t = F64(step) / F64(steps)
+    u = 1.0 - t
+    points.push(
+      a.scale(u * u * u) + b.scale(3.0 * u * u * t) + c.scale(3.0 * u * t * t) + d.scale(t * t * t)
+    )
+  }
+
+  points.push(d)
+}
+
+fn vector(point: Point) -> Vec2<F64> { vec2(F64(point.x), F64(point.y)) }
+
+// Twice the area that a closed polyline winds around, in square subpixels.
+pub fn doubled_area(vertices: [Vertex]) -> i128 {
+  var sum: i128 = 0
+  for i in 1..vertices.size {
+    sum += vertices[i - 1].x * vertices[i].y - vertices[i].x * vertices[i - 1].y
+  }
+
+  max(sum, -sum)
+}
