@@ -1,0 +1,114 @@
+import ./multigrid
+import ./parser
+import ./stencil { Cell }
+
+fn pinned_of(width: Int, height: Int, curves: Str) -> Pinned {
+  read = parser.parse("canvas {width} {height} {curves}")
+  pin_curves(read.curves, Frame { canvas: read.canvas, width, height })
+}
+
+// Shows the first digit of each pinned pixel's red, and a dot for a free one.
+fn sketch(width: Int, height: Int, curves: Str) -> Text {
+  pinned = pinned_of(width, height, curves)
+  List
+    .filled_by(height, y => {
+      List
+        .filled_by(width, x => {
+          if pinned.pins.at(x, y) is none {
+            "."
+          } else {
+            (paint.level(pinned.field.values.at(x, y)[0]) / 17).hex(1)
+          }
+        })
+        .join("")
+    })
+    .join(" ")
+}
+
+test "left and right are those of someone who travels along the curve" {
+  expect sketch(4, 2, "curve M 2 0 L 2 2 left #100 right #200") == ".21. .21."
+  expect sketch(4, 2, "curve M 2 2 L 2 0 left #100 right #200") == ".12. .12."
+  expect sketch(2, 4, "curve M 0 2 L 2 2 left #100 right #200") == ".. 11 22 .."
+  expect sketch(2, 4, "curve M 2 2 L 0 2 left #100 right #200") == ".. 22 11 .."
+}
+
+test "a closed curve's inside doesn't depend on the way that it runs" {
+  path = each("M 1 1 L 4 1 L 4 4 L 1 4 Z", "M 1 1 L 1 4 L 4 4 L 4 1 Z")
+  expect sketch(5, 5, "curve {path} inside #100 outside #200") == ".222. 21112 21.12 21112 .222."
+}
+
+test "colours change along a curve" {
+  expect sketch(4, 2, "curve M 0 1 L 4 1 left #000 #800 right #f00 #700") == "1357 eca8"
+}
+
+test "a curve on the canvas's edge pins the pixels beside it, and one beyond doesn't" {
+  expect sketch(3, 1, "curve M 0 0 L 0 1 left #100 right #200") == "1.."
+  expect sketch(3, 1, "curve M 3 0 L 3 1 left #100 right #200") == "..2"
+  expect sketch(3, 1, "curve M 4 0 L 4 1 left #100 right #200") == "..."
+}
+
+test "the nearest curve wins a pixel, and the later of two open ones wins a tie" {
+  first = "curve M 1 0 L 1 1 left #100 right #200"
+  expect sketch(3, 1, "{first} curve M 1.9 0 L 1.9 1 left #300 right #400") == "243"
+  expect sketch(3, 1, "{first} curve M 2.1 0 L 2.1 1 left #300 right #400") == "213"
+  expect sketch(3, 1, "{first} curve M 1 0 L 1 1 left #300 right #400") == "43."
+}
+
+test "curves that lie along a closed one don't paint through it" {
+  small = "curve M 2 -1 L 4 -1 L 4 2 L 2 2 Z inside #100 outside #200"
+  for (other, expected) in [
+    ("curve M 2 -1 L 2 2 left #300 right #400", ".2112."),
+    ("curve M 2 -2 L 9 -2 L 9 3 L 2 3 Z inside #300 outside #400", ".4112."),
+    ("curve M 2 -1 L -5 -1 L -5 2 L 2 2 Z inside #300 outside #400", ".3112."),
+  ] {
+    expect sketch(6, 1, "{small} {other}") == expected
+    expect sketch(6, 1, "{other} {small}") == expected
+  }
+}
+
+// Quarter pixels, so that corners and sides often land right on pixel centres and on each other.
+type Quarter = Int where -8 <= it <= 72
+
+fn path_of(start: (Quarter, Quarter), rest: [(Quarter, Quarter)]) -> Text {
+  "M " + ([start] + rest + [start]).map(((x, y)) => "{F64(x) / 4.0} {F64(y) / 4.0}").join(" L ")
+}
+
+// The even-odd rule in floating point, for a point that's a little off the pixel's centre.
+fn is_in_polygon(corners: [(Quarter, Quarter)], pixel_x: Int, pixel_y: Int) -> Bool {
+  (x, y) = (F64(4 * pixel_x + 2) + 1e-4, F64(4 * pixel_y + 2) + 1e-8)
+  var is_in = false
+  for i, from in corners {
+    to = corners[(i + 1) % corners.size]
+    (x0, y0, x1, y1) = (F64(from.0), F64(from.1), F64(to.0), F64(to.1))
+    if (y0 < y) != (y1 < y) and x0 + (x1 - x0) * (y - y0) / (y1 - y0) < x { is_in = not is_in }
+  }
+
+  is_in
+}
+
+fn solved(curves: Str) -> Grid<Cell> {
+  var pinned = pinned_of(16, 15, curves)
+  multigrid.solve(edit pinned.field)
+  pinned.field.values
+}
+
+test "no colour leaks across a closed curve, however it twists" (
+  start: (Quarter, Quarter),
+  rest: List<(Quarter, Quarter)>,
+  strokes: List<((Quarter, Quarter), (Quarter, Quarter))>,
+) {
+  // The strokes go anywhere, and have no red or green. So red can only come from the inside, and
+  // green from the outside. A stroke's own pins are the same in both pictures.
+  others = strokes.first_items(3)
+    .map(((from, to)) => "curve {path_of(from, [to])} left #00f right #008")
+    .join(" ")
+  path = "curve {path_of(start, rest)} Z"
+  plain = solved("{others} {path} inside #000 outside #000")
+  painted = solved("{others} {path} inside #f00 #800 outside #0f0 #080")
+  for y in 0..15 {
+    for x in 0..16 {
+      other_side = if is_in_polygon([start] + rest, x, y) { 1 } else { 0 }
+      expect painted.at(x, y)[other_side] == plain.at(x, y)[other_side]
+    }
+  }
+}
