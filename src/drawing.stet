@@ -59,3 +59,5 @@ pub fn even_ramp<T: Plain>(values: [T]) -> Ramp<T> {
 }
 
 pub fn hard_edge() -> Ramp<Int> { even_ramp([0]) }
+
+pub fn Curve.is_soft(self) -> Bool { @softness.any(stop => stop.value > 0) }

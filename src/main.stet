@@ -18,6 +18,7 @@ data Render {
   out: cli.FileOrDash,  // where to write the PNG, or - for standard output
   width: Side?,         // in pixels
   height: Side?,        // in pixels. Give one side to keep the canvas's proportions
+  no_blur: Bool,        // leave every edge hard, with no antialiasing
 }
 
 Options is cli.Cli { command as "COMMAND" }
@@ -40,7 +41,8 @@ fn run(command: Command) {
         message: "a side would be over {max_side} pixels, so give a smaller --width or --height",
       }
 
-      save(options.out.path(), png.encode(render.render(drawing, size)))
+      image = render.render(drawing, size, if options.no_blur { :unblurred } else { :blurred })
+      save(options.out.path(), png.encode(image))
     }
   }
 }

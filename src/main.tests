@@ -41,6 +41,20 @@ test "render takes a size, and a drawing from standard input" with scenarios {
   })
 }
 
+test "edges are antialiased and softened, unless --no-blur is given" with scenarios {
+  with_tool(() => {
+    for (soft, options, expected) in [
+      (0, "", [0, 0, 0, 50, 200, 200, 200, 200]),
+      (1, "", [1, 8, 34, 84, 143, 183, 198, 200]),
+      (1, "--no-blur", [0, 0, 0, 0, 200, 200, 200, 200]),
+    ] {
+      edge = "canvas 8 1 curve M 3.75 0 L 3.75 1 left #c80000 right #000 soft {soft}"
+      expect run_command("render - -o out.png {options}", input: edge) == CommandResult {}
+      expect image_at("out.png").bytes.chunks(4).map(pixel => Int(pixel[0])) == expected
+    }
+  })
+}
+
 test "a canvas with no curves is grey" with scenarios {
   with_tool(() => {
     expect run_command("render - -o out.png", input: "canvas 1 1") == CommandResult {}

@@ -1,8 +1,10 @@
 // The solved picture, at the solver's precision, while it's being finished.
 import ./grid { Grid, Side, margin }
 import ./paint
+import ./pins { Pin }
 import ./png { Image, bytes_per_pixel }
-import ./stencil { Cell, blank }
+import ./polyline { subpixels }
+import ./stencil { Cell, Value, blank }
 
 pub data Picture { width: Side, height: Side, cells: List<Cell> } where cells.size == width * height
 
@@ -14,6 +16,25 @@ pub fn Picture.of(values: Grid<Cell>) -> Picture {
   })
 
   Picture { width, height: values.height, cells }
+}
+
+// Antialiases the curves. Where one passes through a pixel, the part that's beyond it takes the
+// colour of the neighbour on that side. `values` are what the picture was made of.
+pub fn Picture.smooth_edges(edit self, values: Grid<Cell>, pins: Grid<Pin?>) {
+  (width, height) = (@width, @height)
+  @cells.parallel_chunks(width, (start, edit row) => {
+    y = start / width
+    for x, nearest in pins.row(y)[margin..margin + width] {
+      pin = nearest else continue
+      beyond = subpixels / 2 - 1 - Int(pin.distance)
+      (next_x, next_y) = (x + pin.direction.dx, y + pin.direction.dy)
+      if beyond <= 0 or not (0 <= next_x < width and 0 <= next_y < height) { continue }
+      across = values.at(next_x, next_y)
+      for k in 0..3 {
+        row[x][k] = Value(row[x][k] + (Int(across[k]) - row[x][k]) * beyond / subpixels)
+      }
+    }
+  })
 }
 
 // Rounds to 8 bits for each channel. The image is opaque.

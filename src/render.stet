@@ -1,5 +1,6 @@
 // The steps from a drawing to its pixels.
-import ./drawing { Canvas, Drawing, Extent, unit }
+import ./blur
+import ./drawing { Canvas, Curve, Drawing, Extent, unit }
 import ./grid { Side }
 import ./multigrid
 import ./picture { Picture }
@@ -34,9 +35,24 @@ fn scaled(extent: Extent, pixels: Side, length: Extent) -> Side? {
   Side.of(max((extent * pixels + length / 2) / length, 1))
 }
 
-pub fn render(drawing: Drawing, size: Dimensions) -> Image {
+// `unblurred` leaves every edge as the solver did, with no antialiasing or softness.
+pub type Finish = blurred | unblurred
+
+pub fn render(drawing: Drawing, size: Dimensions, finish: Finish) -> Image {
   frame = Frame { canvas: drawing.canvas, width: size.width, height: size.height }
-  var pinned = pins.pin_curves(drawing.curves, frame)
+  var picture = fill(drawing.curves, frame, finish)
+  if finish is :blurred and drawing.curves.any(curve => curve.is_soft()) {
+    blur.soften(edit picture, drawing.canvas)
+  }
+
+  picture.to_image()
+}
+
+// The solver's memory is freed when this returns, before the blur needs its own.
+fn fill(curves: [Curve], frame: Frame, finish: Finish) -> Picture {
+  var pinned = pins.pin_curves(curves, frame)
   multigrid.solve(edit pinned.field)
-  Picture.of(pinned.field.values).to_image()
+  var picture = Picture.of(pinned.field.values)
+  if finish is :blurred { picture.smooth_edges(pinned.field.values, pinned.pins) }
+  picture
 }
