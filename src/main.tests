@@ -55,6 +55,15 @@ test "edges are antialiased and softened, unless --no-blur is given" with scenar
   })
 }
 
+test "the picture is trimmed to the tank" with scenarios {
+  with_tool(() => {
+    expect run_command("render - -o out.png", input: "{fade} tank M 2 0 L 8 0 L 8 1 L 2 1 Z")
+      == CommandResult {}
+    kept = List.filled_by(6, x => u8(20 + 10 * x)).flat_map(red => [red, 0, 0, 255])
+    expect image_at("out.png").bytes == List.filled(8, u8(0)) + kept + List.filled(32, u8(0))
+  })
+}
+
 test "a canvas with no curves is grey" with scenarios {
   with_tool(() => {
     expect run_command("render - -o out.png", input: "canvas 1 1") == CommandResult {}

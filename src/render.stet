@@ -7,6 +7,7 @@ import ./picture { Picture }
 import ./pins
 import ./png { Image }
 import ./polyline { Frame }
+import ./trim
 
 pub data Dimensions { width: Side, height: Side }
 
@@ -45,7 +46,9 @@ pub fn render(drawing: Drawing, size: Dimensions, finish: Finish) -> Image {
     blur.soften(edit picture, drawing.canvas)
   }
 
-  picture.to_image()
+  var image = picture.to_image()
+  if drawing.tank is some(outline) { trim.trim(edit image, outline, drawing.canvas) }
+  image
 }
 
 // The solver's memory is freed when this returns, before the blur needs its own.
