@@ -49,6 +49,11 @@ pub fn Canvas.reaches(self, point: Point) -> Bool {
     and -overhang * @height <= point.y <= (overhang + 1) * @height
 }
 
+// What a drawing's text calls the two sides of a curve with this shape.
+pub fn Shape.side_names(self) -> (Text, Text) {
+  if @is_closed { ("inside", "outside") } else { ("left", "right") }
+}
+
 // Spreads values evenly from the start of a curve to its end.
 pub fn even_ramp<T: Plain>(values: [T]) -> Ramp<T> {
   require values.size > 0

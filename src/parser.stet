@@ -61,12 +61,7 @@ fn Parser.drawing(edit self) -> Drawing {
 
 fn Parser.curve(edit self, canvas: Canvas, line: Int) -> Curve {
   shape = @shape(canvas)
-  (kind, first_name, second_name) = if shape.is_closed {
-    ("a closed", "inside", "outside")
-  } else {
-    ("an open", "left", "right")
-  }
-
+  (first_name, second_name) = shape.side_names()
   var first: Ramp<Colour>? = none, second: Ramp<Colour>? = none, softness: Ramp<Int>? = none
   loop {
     if first is none and @eat(first_name) {
@@ -84,6 +79,7 @@ fn Parser.curve(edit self, canvas: Canvas, line: Int) -> Curve {
     return Curve { shape, sides: (one, other), softness: softness else hard_edge() }
   }
 
+  kind = if shape.is_closed { "a closed" } else { "an open" }
   needs = "`{first_name}` and `{second_name}` colours for {kind} curve"
   if @peek() is "" | "curve" | "tank" { fail Mistake { line, message: "expected {needs}" } }
   fail @expected(needs)

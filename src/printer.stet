@@ -1,0 +1,48 @@
+// Writes a drawing as text that the parser reads back exactly.
+import ./drawing { Colour, Drawing, Point, Ramp, Shape, even_ramp, hard_edge }
+
+type Millionths = Decimal(6)
+
+pub fn text_of(drawing: Drawing) -> Text {
+  var out = "canvas {number(drawing.canvas.width)} {number(drawing.canvas.height)}\n"
+  if drawing.tank is some(outline) { out.add("\ntank {shape_text(outline)}\n") }
+  for curve in drawing.curves {
+    (first, second) = curve.shape.side_names()
+    out.add("\ncurve {shape_text(curve.shape)}\n")
+    out.add("  {first} {ramp_text(curve.sides.0, value => colour_text(value))}\n")
+    out.add("  {second} {ramp_text(curve.sides.1, value => colour_text(value))}\n")
+    if curve.softness != hard_edge() {
+      out.add("  soft {ramp_text(curve.softness, value => number(value))}\n")
+    }
+  }
+
+  out
+}
+
+fn shape_text(shape: Shape) -> Text {
+  pieces = shape.pieces.map(piece => match piece {
+    :line(end) => "L {point_text(end)}"
+    :cubic(first, second, end) => "C {point_text(first)} {point_text(second)} {point_text(end)}"
+  })
+
+  "M {point_text(shape.start)} {pieces.join("\n    ")}{if shape.is_closed { " Z" } else { "" }}"
+}
+
+fn ramp_text<T: Plain + Equal>(ramp: Ramp<T>, value_text: fn(T) -> Text) -> Text {
+  is_even = ramp == even_ramp(ramp.map(stop => stop.value))
+  ramp
+    .map(stop => {
+      if is_even {
+        value_text(stop.value)
+      } else {
+        "{value_text(stop.value)}@{number(stop.position)}"
+      }
+    })
+    .join(" ")
+}
+
+fn point_text(point: Point) -> Text { "{number(point.x)},{number(point.y)}" }
+
+fn colour_text(colour: Colour) -> Text { "#{colour[0].hex(2)}{colour[1].hex(2)}{colour[2].hex(2)}" }
+
+fn number(millionths: Int) -> Text { Millionths.units(millionths).text().without_trailing_zeros() }

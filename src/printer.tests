@@ -1,0 +1,54 @@
+import ./drawing { Canvas, Curve, Extent, Piece, Position, Stop }
+import ./parser
+
+test "a drawing is written as a painter would" {
+  text = """
+    canvas 20 10.5
+
+    tank M 0,0 L 20,0
+        L -0.25,10 Z
+
+    curve M 1,2 C 3,4 5,6 7,8
+      left #ff0000 #00ff00 #0000ff
+      right #010203@0.000001
+      soft 0@10 2.5@90
+
+    """
+  expect text_of(parser.parse(text)) == text
+}
+
+// Folds any point into those that the canvas reaches.
+fn reachable(point: Point, canvas: Canvas) -> Point {
+  Point {
+    x: point.x.floor_mod(21 * canvas.width + 1) - 10 * canvas.width,
+    y: point.y.floor_mod(21 * canvas.height + 1) - 10 * canvas.height,
+  }
+}
+
+fn valid_shape(shape: Shape, canvas: Canvas) -> Shape {
+  pieces: List<Piece> = (shape.pieces + [:line(shape.start)]).map(piece => match piece {
+    :line(end) => Piece.line(reachable(end, canvas))
+    :cubic(a, b, end) =>
+      Piece.cubic(reachable(a, canvas), reachable(b, canvas), reachable(end, canvas))
+  })
+
+  Shape { start: reachable(shape.start, canvas), pieces, is_closed: shape.is_closed }
+}
+
+fn in_order<T: Plain>(ramp: Ramp<T>) -> Ramp<T> { ramp.sorted_by(stop => stop.position) }
+
+test "any drawing reads back exactly" (wild: Drawing) {
+  canvas = wild.canvas
+  valid = Drawing {
+    canvas,
+    tank: wild.tank.map(outline => Shape { ..valid_shape(outline, canvas), is_closed: true }),
+    curves: wild.curves.map(curve => Curve {
+      shape: valid_shape(curve.shape, canvas),
+      sides: (in_order(curve.sides.0), in_order(curve.sides.1)),
+      softness: in_order(curve.softness)
+        .map(stop => Stop { ..stop, value: stop.value.floor_mod(canvas.longer_side() + 1) }),
+    }),
+  }
+
+  expect parser.parse(text_of(valid)) == valid
+}
