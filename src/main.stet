@@ -4,8 +4,10 @@ import io
 import system
 import ./drawing { Drawing }
 import ./grid { Side, max_side }
+import ./mirror
 import ./parser
 import ./png
+import ./printer
 import ./render
 
 // Paints tank artwork by diffusing colour outward from two-sided curves.
@@ -13,6 +15,7 @@ data Options { command: Command }
 
 type Command =
   | render(drawing: cli.FileOrDash, Render)  // paint a drawing as a PNG
+  | mirror(drawing: cli.FileOrDash, Mirror)  // turn a drawing to face the other way
 
 data Render {
   out: cli.FileOrDash,  // where to write the PNG, or - for standard output
@@ -21,8 +24,13 @@ data Render {
   no_blur: Bool,        // leave every edge hard, with no antialiasing
 }
 
+data Mirror {
+  out: cli.File?,  // where to write the drawing, in place of standard output
+}
+
 Options is cli.Cli { command as "COMMAND" }
 Render is cli.Cli { out as "-o --out FILE" }
+Mirror is cli.Cli { out as "-o --out FILE" }
 
 table Trouble | exit_code: u8 {
   bad_drawing | 1
@@ -43,6 +51,10 @@ fn run(command: Command) {
 
       image = render.render(drawing, size, if options.no_blur { :unblurred } else { :blurred })
       save(options.out.path(), png.encode(image))
+    }
+    :mirror(source, options) => {
+      drawing = load(source, options.out?.path())
+      save(options.out?.path(), printer.text_of(mirror.mirrored(drawing)))
     }
   }
 }

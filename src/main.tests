@@ -71,6 +71,16 @@ test "a canvas with no curves is grey" with scenarios {
   })
 }
 
+test "mirror prints the other flank, or saves it" with scenarios {
+  with_tool(() => {
+    write_file("near", "canvas 9 9 curve M 1 2 L 3.5 4 left #111 right #222")
+    far = "canvas 9 9\n\ncurve M 8,2 L 5.5,4\n  left #222222\n  right #111111\n"
+    expect run_command("mirror near") == CommandResult { stdout: far }
+    expect run_command("mirror near -o far") == CommandResult {}
+    expect read_file("far") == far
+  })
+}
+
 test "each kind of trouble has its message and its exit code, and writes nothing" with scenarios {
   with_tool(() => {
     write_file("bad", "canvas 1 1\nblob")
@@ -88,7 +98,7 @@ test "each kind of trouble has its message and its exit code, and writes nothing
 
 test "the drawing is never overwritten" with scenarios {
   with_tool(() => {
-    expect run_command("render fade -o ./fade")
+    expect run_command("{each("render", "mirror")} fade -o ./fade")
       == refusal(2, "the output would overwrite the drawing")
     expect read_file("fade") == fade
   })
