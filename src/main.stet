@@ -9,6 +9,7 @@ import ./parser
 import ./png
 import ./printer
 import ./render
+import ./sample
 
 // Paints tank artwork by diffusing colour outward from two-sided curves.
 data Options { command: Command }
@@ -16,6 +17,7 @@ data Options { command: Command }
 type Command =
   | render(drawing: cli.FileOrDash, Render)  // paint a drawing as a PNG
   | mirror(drawing: cli.FileOrDash, Mirror)  // turn a drawing to face the other way
+  | sample(Sample)                           // invent a drawing
 
 data Render {
   out: cli.FileOrDash,  // where to write the PNG, or - for standard output
@@ -28,9 +30,15 @@ data Mirror {
   out: cli.File?,  // where to write the drawing, in place of standard output
 }
 
+data Sample {
+  out: cli.File?,  // where to write the drawing, in place of standard output
+  seed: Int = 1,   // each number gives a different design
+}
+
 Options is cli.Cli { command as "COMMAND" }
 Render is cli.Cli { out as "-o --out FILE" }
 Mirror is cli.Cli { out as "-o --out FILE" }
+Sample is cli.Cli { out as "-o --out FILE" }
 
 table Trouble | exit_code: u8 {
   bad_drawing | 1
@@ -56,6 +64,7 @@ fn run(command: Command) {
       drawing = load(source, options.out?.path())
       save(options.out?.path(), printer.text_of(mirror.mirrored(drawing)))
     }
+    :sample(options) => save(options.out?.path(), printer.text_of(sample.invent(options.seed)))
   }
 }
 

@@ -1,6 +1,6 @@
 // Builds smooth curves through points, for the sample artwork.
 import arrays
-import vectors { Vec2, Vec3, vec3 }
+import vectors { Vec2, Vec3, vec2, vec3 }
 import ./drawing { Colour, Curve, Piece, Point, Position, Ramp, Shape, Stop, even_ramp, unit }
 
 pub type Spot = Vec2<F64>
@@ -69,15 +69,38 @@ pub fn shape(knots: [Knot], is_closed: Bool) -> Shape {
   Shape { start: point(knots[0].spot), pieces, is_closed }
 }
 
+// Moves the knots of a closed, clockwise curve outward. Its corners are taken to be sharp points,
+// which go further.
+pub fn widened(knots: [Knot], distance: F64) -> List<Knot> {
+  List.filled_by(knots.size, i => {
+    (arriving, leaving) = directions_at(knots, i)
+    ahead = heading(knots, i, true)
+    outward = if knots[i].is_corner {
+      (arriving - leaving).scale(2.0)
+    } else {
+      vec2(ahead.y, -ahead.x)
+    }
+
+    Knot { ..knots[i], spot: knots[i].spot + outward.scale(distance) }
+  })
+}
+
 // The direction in which the curve passes a knot. At a corner or an end, it has none of its own.
 fn heading(knots: [Knot], i: Int, is_closed: Bool) -> Spot {
   if knots[i].is_corner or (not is_closed and (i == 0 or i == knots.size - 1)) {
     return Spot.zero()
   }
 
-  (before, here, after) =
-    (knots[(i - 1).floor_mod(knots.size)].spot, knots[i].spot, knots[(i + 1) % knots.size].spot)
-  ((here - before).normalize_or_zero() + (after - here).normalize_or_zero()).normalize_or_zero()
+  (arriving, leaving) = directions_at(knots, i)
+  (arriving + leaving).normalize_or_zero()
+}
+
+fn directions_at(knots: [Knot], i: Int) -> (Spot, Spot) {
+  (before, after) = (knots[(i - 1).floor_mod(knots.size)], knots[(i + 1) % knots.size])
+  (
+    (knots[i].spot - before.spot).normalize_or_zero(),
+    (after.spot - knots[i].spot).normalize_or_zero(),
+  )
 }
 
 fn ramp(positions: [Position], tints: [Tint]) -> Ramp<Colour> {

@@ -1,5 +1,3 @@
-import vectors { vec2 }
-
 fn knot(x: F64, y: F64, rgb: Int) -> Knot { Knot { spot: vec2(x, y), sides: (tint(rgb), tint(0)) } }
 
 test "a curve goes through its knots, with each colour at its knot's distance" {
