@@ -32,13 +32,14 @@ data Mirror {
 
 data Sample {
   out: cli.File?,  // where to write the drawing, in place of standard output
-  seed: Int = 1,   // each number gives a different design
+  style: sample.Style = :flames,
+  seed: Int = 1,  // each number gives a different design
 }
 
 Options is cli.Cli { command as "COMMAND" }
 Render is cli.Cli { out as "-o --out FILE" }
 Mirror is cli.Cli { out as "-o --out FILE" }
-Sample is cli.Cli { out as "-o --out FILE" }
+Sample is cli.Cli { out as "-o --out FILE", style as "--style" }
 
 table Trouble | exit_code: u8 {
   bad_drawing | 1
@@ -64,7 +65,8 @@ fn run(command: Command) {
       drawing = load(source, options.out?.path())
       save(options.out?.path(), printer.text_of(mirror.mirrored(drawing)))
     }
-    :sample(options) => save(options.out?.path(), printer.text_of(sample.invent(options.seed)))
+    :sample(options) =>
+      save(options.out?.path(), printer.text_of(sample.invent(options.style, options.seed)))
   }
 }
 

@@ -83,8 +83,9 @@ test "mirror prints the other flank, or saves it" with scenarios {
 
 test "a sample can be rendered" with scenarios {
   with_tool(() => {
-    expect run_command("sample --seed 7 -o art") == CommandResult {}
-    expect run_command("sample --seed 7").stdout == read_file("art")
+    options = "--style {each("flames", "chrome")} --seed 7"
+    expect run_command("sample {options} -o art") == CommandResult {}
+    expect run_command("sample {options}").stdout == read_file("art")
     expect run_command("render art -o out.png --width 60") == CommandResult {}
     pixels = image_at("out.png").bytes.chunks(4).list()
     expect (pixels[0][3], pixels[15 * 60 + 30][3]) == (0, 255)

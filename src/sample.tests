@@ -2,9 +2,9 @@ import ./parser
 import ./polyline { Frame, Vertex }
 import ./printer
 
-test "a sample can be read back, and differs from the next" (seed: i32) {
-  expect parser.parse(printer.text_of(invent(seed))) == invent(seed)
-  expect invent(Int(seed) + 1) != invent(seed)
+test "a sample can be read back, and differs from the next" (style: Style, seed: i32) {
+  expect parser.parse(printer.text_of(invent(style, seed))) == invent(style, seed)
+  expect invent(style, Int(seed) + 1) != invent(style, seed)
 }
 
 fn is_left_turn(a: Vertex, b: Vertex, c: Vertex) -> Bool {
@@ -27,7 +27,7 @@ fn do_cross(first: [Vertex], second: [Vertex]) -> Bool {
 
 // Where two curves cross, each lets the wrong colour bloom on the other's far side.
 test "no two of a sample's curves cross" {
-  made = invent(each(0..40))
+  made = invent(each(Style.all), each(0..40))
   frame = Frame { canvas: made.canvas, width: 1200, height: 600 }
   lines = made.curves.map(curve => polyline.flatten(curve.shape, frame))
   for i in 0..lines.size {
