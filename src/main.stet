@@ -7,6 +7,7 @@ import ./grid { Side, max_side }
 import ./mirror
 import ./parser
 import ./png
+import ./preview
 import ./printer
 import ./render
 import ./sample
@@ -16,6 +17,8 @@ data Options { command: Command }
 
 type Command =
   | render(drawing: cli.FileOrDash, Render)  // paint a drawing as a PNG
+  // show a drawing in the terminal, or save a thumbnail
+  | preview(drawing: cli.FileOrDash, Preview)
   | mirror(drawing: cli.FileOrDash, Mirror)  // turn a drawing to face the other way
   | sample(Sample)                           // invent a drawing
 
@@ -24,6 +27,11 @@ data Render {
   width: Side?,         // in pixels
   height: Side?,        // in pixels. Give one side to keep the canvas's proportions
   no_blur: Bool,        // leave every edge hard, with no antialiasing
+}
+
+data Preview {
+  out: cli.File?,  // where to write a PNG, in place of showing the picture
+  size: Side?,     // the longer side, in pixels: 80 in a terminal, and 400 in a PNG
 }
 
 data Mirror {
@@ -38,6 +46,7 @@ data Sample {
 
 Options is cli.Cli { command as "COMMAND" }
 Render is cli.Cli { out as "-o --out FILE" }
+Preview is cli.Cli { out as "-o --out FILE" }
 Mirror is cli.Cli { out as "-o --out FILE" }
 Sample is cli.Cli { out as "-o --out FILE", style as "--style" }
 
@@ -51,22 +60,34 @@ type Failure { trouble: Trouble, message: Text }
 
 fn run(command: Command) {
   match command {
-    :render(source, options) => {
-      drawing = load(source, options.out.path())
-      size = render.dimensions(drawing.canvas, options.width, options.height) else fail Failure {
-        trouble: :bad_request,
-        message: "a side would be over {max_side} pixels, so give a smaller --width or --height",
-      }
-
-      image = render.render(drawing, size, if options.no_blur { :unblurred } else { :blurred })
-      save(options.out.path(), png.encode(image))
-    }
+    :render(source, options) => render_file(source, options)
+    :preview(source, options) => preview_file(source, options)
     :mirror(source, options) => {
       drawing = load(source, options.out?.path())
       save(options.out?.path(), printer.text_of(mirror.mirrored(drawing)))
     }
     :sample(options) =>
       save(options.out?.path(), printer.text_of(sample.invent(options.style, options.seed)))
+  }
+}
+
+fn render_file(source: cli.FileOrDash, options: Render) {
+  drawing = load(source, options.out.path())
+  size = render.dimensions(drawing.canvas, options.width, options.height) else fail Failure {
+    trouble: :bad_request,
+    message: "a side would be over {max_side} pixels, so give a smaller --width or --height",
+  }
+
+  image = render.render(drawing, size, if options.no_blur { :unblurred } else { :blurred })
+  save(options.out.path(), png.encode(image))
+}
+
+fn preview_file(source: cli.FileOrDash, options: Preview) {
+  drawing = load(source, options.out?.path())
+  if options.out is some(file) {
+    save(file.path(), png.encode(preview.thumbnail(drawing, options.size else 400)))
+  } else {
+    save(none, preview.for_terminal(preview.thumbnail(drawing, options.size else 80)))
   }
 }
 

@@ -71,6 +71,18 @@ test "a canvas with no curves is grey" with scenarios {
   })
 }
 
+test "preview saves a thumbnail, or shows a smaller one" with scenarios {
+  with_tool(() => {
+    expect run_command("preview fade -o out.png") == CommandResult {}
+    image = image_at("out.png")
+    expect (image.width, image.height, image.pixel(200, 50)[0]) == (400, 100, 35)
+
+    lines = run_command("preview fade").stdout.lines().map(line => line.count("▀"))
+    expect lines == List.filled(10, 80)
+    expect run_command("preview fade --size 1").stdout == "\u{1b}[0;38;2;35;0;0m▀\u{1b}[0m\n"
+  })
+}
+
 test "mirror prints the other flank, or saves it" with scenarios {
   with_tool(() => {
     write_file("near", "canvas 9 9 curve M 1 2 L 3.5 4 left #111 right #222")
@@ -109,7 +121,7 @@ test "each kind of trouble has its message and its exit code, and writes nothing
 
 test "the drawing is never overwritten" with scenarios {
   with_tool(() => {
-    expect run_command("{each("render", "mirror")} fade -o ./fade")
+    expect run_command("{each("render", "preview", "mirror")} fade -o ./fade")
       == refusal(2, "the output would overwrite the drawing")
     expect read_file("fade") == fade
   })

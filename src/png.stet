@@ -9,6 +9,8 @@ pub const bytes_per_pixel = 4
 pub data Image { width: Side, height: Side, bytes: List<u8> }
   where bytes.size == width * height * bytes_per_pixel
 
+pub fn Image.pixel(self, x: Int, y: Int) -> [u8] { @bytes.chunk(y * @width + x, bytes_per_pixel) }
+
 const signature: [u8; 8] = [0x89, 'P', 'N', 'G', '\r', '\n', 0x1a, '\n']
 const paeth_filter = 4
 const max_chunk_size = 1 << 20

@@ -31,6 +31,17 @@ pub fn dimensions(canvas: Canvas, width: Side?, height: Side?) -> Dimensions? {
   }
 }
 
+// The size that keeps the canvas's proportions, and has the given longer side.
+pub fn fitted(canvas: Canvas, longer_side: Side) -> Dimensions {
+  size = if canvas.width >= canvas.height {
+    dimensions(canvas, longer_side, none)
+  } else {
+    dimensions(canvas, none, longer_side)
+  }
+
+  size else panic("the shorter side is no longer than the longer")
+}
+
 // How many pixels `extent` takes, if `length` takes `pixels`. However thin it is, it takes one.
 fn scaled(extent: Extent, pixels: Side, length: Extent) -> Side? {
   Side.of(max((extent * pixels + length / 2) / length, 1))
