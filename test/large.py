@@ -1,0 +1,78 @@
+#!/usr/bin/env python3
+"""Renders hundreds of curves at full size with the built program, $PROGRAM."""
+import os
+import random
+import struct
+import subprocess
+import time
+import zlib
+
+# A large render takes about 2 seconds on four cores. This leaves room for a slow, busy machine.
+MAX_SECONDS = 40
+MAX_BYTES_PER_PIXEL = 80
+SPARE_BYTES = 50 << 20
+
+
+def tangle(count):
+    """Curves that cross each other everywhere, some of them closed and some soft."""
+    rng = random.Random(1)
+    lines = ["canvas 2000 1000", "tank M 0 500 C 0 -300 1500 100 2000 700 C 1500 1100 0 1100 0 500 Z"]
+    for i in range(count):
+        x, y = rng.uniform(0, 2000), rng.uniform(0, 1000)
+        p = [f"{x + rng.uniform(-300, 300):.2f},{y + rng.uniform(-200, 200):.2f}" for _ in range(4)]
+        a, b = (" ".join(f"#{rng.getrandbits(24):06x}" for _ in range(3)) for _ in range(2))
+        sides = f"Z inside {a} outside {b}" if i % 3 == 0 else f"left {a} right {b}"
+        lines.append(f"curve M {p[0]} C {p[1]} {p[2]} {p[3]} {sides} soft {i % 4} {i % 7}")
+    return "\n".join(lines)
+
+
+def render(drawing, width, height, *options, cores=None):
+    """Checks the time, the memory and the PNG's structure. Returns its filtered rows."""
+    with open("drawing", "w") as file:
+        file.write(drawing)
+    size = ["--width", str(width), "--height", str(height)]
+    command = [os.environ["PROGRAM"], "render", "drawing", "-o", "out.png", *size, *options]
+    start = time.monotonic()
+    child = subprocess.Popen(command, env=os.environ | ({"STET_CORES": str(cores)} if cores else {}))
+    _, status, usage = os.wait4(child.pid, 0)
+    seconds, peak = time.monotonic() - start, usage.ru_maxrss * 1024
+    print(f"{width} x {height}, {cores or 'all'} cores: {seconds:.2f} s, {peak >> 20} MB")
+    assert status == 0 and seconds < MAX_SECONDS
+    assert peak < MAX_BYTES_PER_PIXEL * width * height + SPARE_BYTES
+
+    with open("out.png", "rb") as file:
+        png = file.read()
+    assert struct.unpack(">II", png[16:24]) == (width, height)
+    at, stream = 8, b""
+    while at < len(png):
+        end = at + 8 + int.from_bytes(png[at : at + 4], "big")
+        assert zlib.crc32(png[at + 4 : end]) == int.from_bytes(png[end : end + 4], "big")
+        if png[at + 4 : at + 8] == b"IDAT":
+            stream += png[at + 8 : end]
+        at = end + 4
+    rows = zlib.decompress(stream)
+    assert len(rows) == (4 * width + 1) * height
+    return rows
+
+
+def is_all(rows, width, pixel):
+    """Whether every pixel is this one. The filter then leaves only the first."""
+    line = b"\4" + bytes(4 * width)
+    return rows == b"\4" + bytes(pixel) + line[5:] + line * (len(rows) // len(line) - 1)
+
+
+# The longest sides, with colour that has to travel their whole length.
+red_end = "canvas 1 1 curve M 0 {} L {} 0 left #f00 right #f00"
+assert is_all(render(red_end.format(1, 0), 65536, 1), 65536, [255, 0, 0, 255])
+assert is_all(render(red_end.format(0, 1), 3, 65536), 3, [255, 0, 0, 255])
+
+# The same pixels on any number of threads.
+on_one = render(tangle(600), 1501, 777, cores=1)
+for cores in (2, 3, 8):
+    assert render(tangle(600), 1501, 777, cores=cores) == on_one
+
+# One speck colours eight megapixels.
+speck = "canvas 4000 2000 curve M 3584 1536 L 3585 1536 left #f00 right #f00"
+assert is_all(render(speck, 4000, 2000), 4000, [255, 0, 0, 255])
+
+render(tangle(600), 4000, 2000)
