@@ -2,6 +2,7 @@
 //
 // Three box blurs in each direction come close to a Gaussian whose standard deviation is half a
 // box's width. Running sums make a wide box as cheap as a narrow one.
+import arrays
 import ./drawing { Canvas, Extent }
 import ./paint { softness_lane }
 import ./picture { Picture }
@@ -14,10 +15,11 @@ const passes = 3
 const strip_width = 16
 
 // The part of a line that a pixel takes the mean of, in subpixels from the line's start. `scale` is
-// 1 << scale_bits over its length.
-type Window { start: u32, end: u32, scale: Int }
+// 1 over its length.
+type Window { start: u32, end: u32, scale: F64 }
 
-const scale_bits = 38
+// A line is blurred in floating point, which needs no overflow checks and so runs in vectors.
+type Floats = [F64; lanes]
 
 pub fn soften(edit picture: Picture, canvas: Canvas) {
   (width, height) = (picture.width, picture.height)
@@ -44,47 +46,49 @@ fn blur_columns(from: [Cell], edit to: [Cell], height: Int, widest: F64) {
   })
 }
 
-fn blur_line(edit line: [Cell], widest: F64) {
+simd fn blur_line(edit line: [Cell], widest: F64) {
   length = line.size * subpixels
   windows = List.filled_by(line.size, i => {
     // A window is at least its own pixel, and is cut short at the picture's edge.
     reach = (F64(line[i][softness_lane]) * widest / F64(full)).to_int_clamped(subpixels / 2, length)
     centre = i * subpixels + subpixels / 2
     (start, end) = (max(centre - reach, 0), min(centre + reach, length))
-    Window { start: u32(start), end: u32(end), scale: (1 << scale_bits) / (end - start) }
+    Window { start: u32(start), end: u32(end), scale: 1.0 / F64(end - start) }
   })
 
   // A window that ends with the line reads one sum past the total, and gives it no weight.
-  var sums = List.filled(line.size + 2, [0; lanes])
-  for _ in 0..passes { average(edit line, windows, edit sums) }
-}
-
-simd fn average(edit line: [Cell], windows: [Window], edit sums: [[Int; lanes]]) {
-  require windows.size == line.size, sums.size == line.size + 2
-
-  var running = [0; lanes]
-  for i, cell in line {
-    for k in 0..lanes { running[k] += cell[k] }
-    sums[i + 1] = running
-  }
-
-  for i, window in windows {
-    if window.end - window.start == subpixels { continue }
-    (before, after) = (sum_up_to(sums, window.start), sum_up_to(sums, window.end))
+  var sums = List.filled(line.size + 2, [0.0; lanes])
+  var values = line.map(cell => arrays.map(cell, value => F64(value)))
+  for _ in 0..passes { average(edit values, windows, edit sums) }
+  for i, value in values {
     for k in 0..softness_lane {
-      line[i][k] =
-        Value(((after[k] - before[k]) * window.scale + (1 << (scale_bits - 1))) >> scale_bits)
+      line[i][k] = Value(value[k].round_half_even().to_int_clamped())
     }
   }
 }
 
-// The sum over all subpixels before this one.
-inline fn sum_up_to(sums: [[Int; lanes]], subpixel: u32) -> [Int; lanes] {
-  (pixel, part) = (Int(subpixel) / subpixels, Int(subpixel) % subpixels)
-  var sum = [0; lanes]
-  for k in 0..lanes {
-    sum[k] = sums[pixel][k] * (subpixels - part) + sums[pixel + 1][k] * part
+simd fn average(edit line: [Floats], windows: [Window], edit sums: [Floats]) {
+  require windows.size == line.size, sums.size == line.size + 2
+
+  var running = [0.0; lanes]
+  for i, value in line {
+    for k in 0..lanes { running[k] += value[k] }
+    sums[i + 1] = running
   }
 
+  for i, window in windows {
+    (before, after) = (sum_up_to(sums, window.start), sum_up_to(sums, window.end))
+    var mean = [0.0; lanes]
+    for k in 0..lanes { mean[k] = (after[k] - before[k]) * window.scale }
+    line[i] = mean
+  }
+}
+
+// The sum over all subpixels before this one.
+inline fn sum_up_to(sums: [Floats], subpixel: u32) -> Floats {
+  (pixel, part) = (Int(subpixel) / subpixels, F64(Int(subpixel) % subpixels))
+  (low, high) = (sums[pixel], sums[pixel + 1])
+  var sum = [0.0; lanes]
+  for k in 0..lanes { sum[k] = low[k] * (F64(subpixels) - part) + high[k] * part }
   sum
 }
