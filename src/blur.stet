@@ -2,7 +2,6 @@
 //
 // Three box blurs in each direction come close to a Gaussian whose standard deviation is half a
 // box's width. Running sums make a wide box as cheap as a narrow one.
-import arrays
 import ./drawing { Canvas, Extent }
 import ./paint { softness_lane }
 import ./picture { Picture }
@@ -58,7 +57,7 @@ simd fn blur_line(edit line: [Cell], widest: F64) {
 
   // A window that ends with the line reads one sum past the total, and gives it no weight.
   var sums = List.filled(line.size + 2, [0.0; lanes])
-  var values = line.map(cell => arrays.map(cell, value => F64(value)))
+  var values = line.map(cell => [F64(cell[0]), F64(cell[1]), F64(cell[2]), F64(cell[3])])
   for _ in 0..passes { average(edit values, windows, edit sums) }
   for i, value in values {
     for k in 0..softness_lane {

@@ -1,4 +1,3 @@
-import arrays
 import ./plain
 import ./stencil { Cell, Value, blank, full }
 
@@ -9,7 +8,9 @@ type Stroke { x: u8, y: u8, length: Small, is_upright: Bool, level: u8 }
 fn levels_of(level: u8) -> [u8; 4] { [level, 255 - level, level *% 37, level ^ 0x55] }
 
 fn cell_of(level: u8) -> Cell {
-  arrays.map(levels_of(level), each_level => Value(i32(each_level) << 12))
+  var cell = blank
+  for k, in_lane in levels_of(level) { cell[k] = Value(i32(in_lane) << 12) }
+  cell
 }
 
 fn pixels_of(stroke: Stroke, width: Int, height: Int) -> List<(Int, Int)> {

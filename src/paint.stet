@@ -1,7 +1,6 @@
 // What the solver's cells hold: red, green and blue, and then softness.
-import arrays
 import ./drawing { Canvas, Colour, Position, Ramp, path_end }
-import ./stencil { Cell, Value, full }
+import ./stencil { Cell, Value, blank, full }
 
 // One of a channel's 255 levels is 1 << level_bits.
 pub const level_bits = 12
@@ -16,20 +15,16 @@ pub const primer: Cell = [128 << level_bits, 128 << level_bits, 128 << level_bit
 pub fn along_curve(colours: Ramp<Colour>, softness: Ramp<Int>, along: F64, canvas: Canvas) -> Cell {
   position = (along * F64(path_end)).round().to_int() else panic("a distance is a number")
   (colour, soft) = (span(colours, position), span(softness, position))
-  channel = arrays.map([0, 1, 2], k => {
-    Value(
-      mix(
-        Int(colour.from[k]) << level_bits,
-        Int(colour.to[k]) << level_bits,
-        colour.done,
-        colour.length,
-      )
-    )
-  })
+  var cell = blank
+  for k in 0..3 {
+    (from, to) = (Int(colour.from[k]) << level_bits, Int(colour.to[k]) << level_bits)
+    cell[k] = Value(mix(from, to, colour.done, colour.length))
+  }
 
   longer = canvas.longer_side()
-  blur = mix(soft.from * full / longer, soft.to * full / longer, soft.done, soft.length)
-  [channel[0], channel[1], channel[2], Value(blur)]
+  (from, to) = (soft.from * full / longer, soft.to * full / longer)
+  cell[softness_lane] = Value(mix(from, to, soft.done, soft.length))
+  cell
 }
 
 // The stops on either side of a position, and how far it is from the first.

@@ -1,5 +1,4 @@
 // Builds smooth curves through points, for the sample artwork.
-import arrays
 import vectors { Vec2, Vec3, vec2, vec3 }
 import ./drawing { Colour, Curve, Piece, Point, Position, Ramp, Shape, Stop, even_ramp, unit }
 
@@ -107,9 +106,9 @@ fn ramp(positions: [Position], tints: [Tint]) -> Ramp<Colour> {
   List.filled_by(tints.size, i => Stop { position: positions[i], value: colour(tints[i]) })
 }
 
-fn colour(of: Tint) -> Colour {
-  arrays.map([of.x, of.y, of.z], channel => u8(channel.round().to_int_clamped(0, 255)))
-}
+fn colour(of: Tint) -> Colour { [level(of.x), level(of.y), level(of.z)] }
+
+fn level(channel: F64) -> u8 { u8(channel.round().to_int_clamped(0, 255)) }
 
 fn point(spot: Spot) -> Point { Point { x: length(spot.x), y: length(spot.y) } }
 
