@@ -27,7 +27,7 @@ pub fn flatten(shape: Shape, frame: Frame) -> List<Vertex> {
     F64(frame.height * subpixels) / F64(frame.canvas.height),
   )
 
-  points = trace_shape(shape, tolerance / max(scale.x, scale.y))
+  points = trace_shape(shape, scale)
   var distances: List<F64> = [0.0]
   for i in 1..points.size {
     distances.push(distances[i - 1] + (points[i] - points[i - 1]).length())
@@ -45,14 +45,15 @@ fn snapped(from_edge: F64) -> Coordinate {
   Coordinate((from_edge.round().to_int() else panic("a point is near its canvas")) - subpixels / 2)
 }
 
-fn trace_shape(shape: Shape, max_error: F64) -> List<Vec2<F64>> {
+// The points are on the canvas. `scale` has the subpixels in one of its units, each way.
+fn trace_shape(shape: Shape, scale: Vec2<F64>) -> List<Vec2<F64>> {
   var points: List<Vec2<F64>> = [vector(shape.start)]
   for piece in shape.pieces {
     match piece {
       :line(end) => points.push(vector(end))
       :cubic(first, second, end) => {
         controls = [points[points.size - 1], vector(first), vector(second), vector(end)]
-        trace_cubic(controls, max_error, edit points)
+        trace_cubic(controls, scale, edit points)
       }
     }
   }
@@ -61,12 +62,12 @@ fn trace_shape(shape: Shape, max_error: F64) -> List<Vec2<F64>> {
   points
 }
 
-fn trace_cubic(controls: [Vec2<F64>; 4], max_error: F64, edit points: List<Vec2<F64>>) {
+fn trace_cubic(controls: [Vec2<F64>; 4], scale: Vec2<F64>, edit points: List<Vec2<F64>>) {
   [a, b, c, d] = controls
 
   // Wang's formula gives the number of equal steps that's enough.
-  bend = max((a - b.scale(2.0) + c).length(), (b - c.scale(2.0) + d).length())
-  steps = (0.75 * bend / max_error).sqrt().ceil().to_int() else panic("a point is near its canvas")
+  bend = max(((a - b - b + c) * scale).length(), ((b - c - c + d) * scale).length())
+  steps = (0.75 * bend / tolerance).sqrt().ceil().to_int() else panic("a point is near its canvas")
   for step in 1..steps {
     t = F64(step) / F64(steps)
     u = 1.0 - t

@@ -36,3 +36,7 @@ test "the farthest points fit on the largest picture" {
   expect vertices[0].x == -10 * 65536 * 256 - 128
   expect vertices[vertices.size - 1].y == 11 * 65536 * 256 - 128
 }
+
+test "the number of segments goes by the picture, however far the canvas is squashed" {
+  expect flattened("1 1000000", "M 0 0 C 0.5 1e7 0.5 -1e7 1 0", 65536, 1).size < 1000
+}
