@@ -1,5 +1,6 @@
 import ./multigrid
 import ./parser
+import ./plain as relaxation
 import ./stencil { Cell }
 
 fn pinned_of(width: Int, height: Int, curves: Str) -> Pinned {
@@ -110,5 +111,48 @@ test "no colour leaks across a closed curve, however it twists" (
       other_side = if is_in_polygon([start] + rest, x, y) { 1 } else { 0 }
       expect painted.at(x, y)[other_side] == plain.at(x, y)[other_side]
     }
+  }
+}
+
+// The other curves stay on their own side of the box's right edge, but often touch it.
+test "repainting the curves beyond a closed one changes no bit inside it" (
+  edge: Quarter,
+  corners: [(Quarter, Quarter); 3],
+  is_closed: Bool,
+) {
+  box =
+    "curve {path_of((-8, 6), [(edge, 6), (edge, 50), (-8, 50)])} Z inside #123 #abc outside #000"
+  beyond = corners.map(((x, y)) => (Quarter(max(x, edge)), y))
+  sides = if is_closed { "Z inside COLOUR outside COLOUR" } else { "left COLOUR right COLOUR" }
+  other = "curve {path_of(beyond[0], beyond[1..])} {sides}"
+  dark = solved("{box} {other.replace("COLOUR", "#000")}")
+  light = solved("{box} {other.replace("COLOUR", "#fff")}")
+  for y in 1..12 {
+    for x in 0..16 {
+      if 4 * x + 2 < edge { expect dark.at(x, y) == light.at(x, y) }
+    }
+  }
+}
+
+test "drawn curves are filled to within a quarter of a level of plain relaxation" (
+  cubics: [[(Quarter, Quarter); 4]; 2],
+) {
+  curves = cubics
+    .map(controls => {
+      [start, first, second, end] = controls
+      rest = [first, second, end].map(((x, y)) => "{F64(x) / 4.0} {F64(y) / 4.0}").join(" ")
+      "curve M {F64(start.0) / 4.0} {F64(start.1) / 4.0} C {rest} left #f00 #800 right #000 #300"
+    })
+    .join(" ")
+
+  pinned = pinned_of(16, 15, curves)
+  fixed = List.filled_by(16 * 15, at => {
+    pinned.pins.at(at % 16, at / 16)
+      .map(_ => F64(pinned.field.values.at(at % 16, at / 16)[0]) / 4096.0)
+  })
+
+  filled = solved(curves)
+  for at, expected in relaxation.settle(fixed, 16, 128.0) {
+    expect (F64(filled.at(at % 16, at / 16)[0]) / 4096.0).is_near(expected, 0.25)
   }
 }
