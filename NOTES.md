@@ -1,7 +1,10 @@
 # Notes
 
 ## Open questions
-None so far.
+- Does "at whatever size is wanted" allow a limit? Fixed point needs one, so a side is at most 65,536
+  pixels. Nothing limits the area, so a picture that's too large for the machine runs out of memory.
+- Should a size with other proportions than the canvas's stretch the artwork, or add margins? It
+  stretches.
 
 ## Rules that must always hold
 1. **The fill is right.** On a small picture, every channel of every pixel is within a quarter of a
@@ -17,3 +20,26 @@ None so far.
    overwrites its own drawing nor leaves half a file.
 7. **A whole tank takes seconds.** Hundreds of curves at several megapixels render in seconds, in
    memory that's proportional to the number of pixels.
+
+## Other rules
+- Where curves cross or crowd, a pixel takes its colour from the nearest crossing in its row or its
+  column. So a curve that enters a closed one paints inside it, and that isn't a leak.
+- In a tie, a closed curve's inside wins, then a closed curve's outside, then an open curve. Of two
+  insides the one with less area wins, of two outsides the one with more, and of two open curves the
+  later.
+- A closed curve or a tank outline that crosses itself follows the even-odd rule.
+- Curves are followed to a sixteenth of a pixel, so two that are nearer than that may cross.
+- A curve that passes between no two pixel centres isn't drawn, and a stripe that's thinner than a
+  pixel can break up. `preview` avoids most of that, by painting at 800 pixels or more and shrinking.
+- A pixel whose centre is right on a curve counts as being to the right of it, or below a level one.
+  That, and ties between crossings, can make the two flanks differ along an edge.
+- The picture's edge has no colour of its own. A curve on it, or up to half a pixel beyond it, colours
+  the pixels beside it. If no curve is in the picture, it's grey (#808080).
+- The tank outline only trims. It has no colour, and doesn't stop colour from spreading.
+- Softness spreads as colour does, and is 0 on a curve with no `soft`. So a very soft curve can blur a
+  hard one that's within about three times its softness.
+- Colours blend as their sRGB numbers. Before a side's first stop and after its last, the colour
+  stays the same, even on a closed curve.
+- Numbers are rounded to a millionth. A canvas's sides are from 1 to 1,000,000, a point is at most 10
+  canvases outside it, and softness is at most its longer side.
+- `mirror` writes the drawing afresh, without its comments.

@@ -23,7 +23,7 @@ type Command =
   | sample(Sample)                           // invent a drawing
 
 data Render {
-  out: cli.FileOrDash,  // where to write the PNG, or - for standard output
+  out: cli.FileOrDash,  // where to write the PNG
   width: Side?,         // in pixels
   height: Side?,        // in pixels. Give one side to keep the canvas's proportions
   no_blur: Bool,        // leave every edge hard, with no antialiasing
