@@ -1,5 +1,7 @@
 #!/usr/bin/env python3
 """Renders hundreds of curves at full size with the built program, $PROGRAM."""
+import hashlib
+import math
 import os
 import random
 import struct
@@ -23,6 +25,36 @@ def tangle(count):
         a, b = (" ".join(f"#{rng.getrandbits(24):06x}" for _ in range(3)) for _ in range(2))
         sides = f"Z inside {a} outside {b}" if i % 3 == 0 else f"left {a} right {b}"
         lines.append(f"curve M {p[0]} C {p[1]} {p[2]} {p[3]} {sides} soft {i % 4} {i % 7}")
+    return "\n".join(lines)
+
+
+def sample(style):
+    command = [os.environ["PROGRAM"], "sample", "--style", style, "--seed", "2"]
+    return subprocess.run(command, check=True, capture_output=True, text=True).stdout
+
+
+def whole_tank():
+    """A sample's flames, with closed licks and open strokes scattered over them."""
+    rng = random.Random(1)
+    lines = [sample("flames")]
+    for i in range(592):
+        x, y, heading = rng.uniform(60, 1140), rng.uniform(60, 540), rng.uniform(0, math.tau)
+        length, count = 1200 * rng.uniform(1 / 40, 1 / 4), 3 * rng.randint(2, 3)
+        a, b = (
+            " ".join(f"#{rng.getrandbits(24):06x}" for _ in range(rng.randint(2, 5))) for _ in range(2)
+        )
+        if i % 2 == 0:
+            turns = [2 * k / count - 1 for k in range(1, count)]
+            steps = [(1 - abs(t), math.copysign(rng.uniform(0.02, 0.15), t)) for t in turns] + [(0, 0)]
+            sides = f"Z inside {a} outside {b}"
+        else:
+            steps = [(k / count, rng.uniform(-0.15, 0.15)) for k in range(1, count + 1)]
+            sides = f"left {a} right {b}"
+        dx, dy = length * math.cos(heading), length * math.sin(heading)
+        p = [f"{x + on * dx - off * dy:.2f},{y + on * dy + off * dx:.2f}" for on, off in steps]
+        pieces = " ".join(f"C {p[k]} {p[k + 1]} {p[k + 2]}" for k in range(0, count, 3))
+        soft = f"soft {rng.uniform(0, 8):.2f}" if i % 4 < 2 else ""
+        lines.append(f"curve M {x:.2f},{y:.2f} {pieces} {sides} {soft}")
     return "\n".join(lines)
 
 
@@ -61,6 +93,11 @@ def is_all(rows, width, pixel):
     return rows == b"\4" + bytes(pixel) + line[5:] + line * (len(rows) // len(line) - 1)
 
 
+def check_digest(rows, expected):
+    found = hashlib.sha256(rows).hexdigest()[:16]
+    assert found == expected, f"the pixels have changed: {found}"
+
+
 # The longest sides, with colour that has to travel their whole length.
 red_end = "canvas 1 1 curve M 0 {} L {} 0 left #f00 right #f00"
 assert is_all(render(red_end.format(1, 0), 65536, 1), 65536, [255, 0, 0, 255])
@@ -75,4 +112,9 @@ for cores in (2, 3, 8):
 speck = "canvas 4000 2000 curve M 3584 1536 L 3585 1536 left #f00 right #f00"
 assert is_all(render(speck, 4000, 2000), 4000, [255, 0, 0, 255])
 
-render(tangle(600), 4000, 2000)
+# These digests are of what the program painted before it was tuned.
+check_digest(on_one, "c4f7d3649233f14e")
+check_digest(render(tangle(600), 4000, 2000), "07823f6c21c4346e")
+check_digest(render(tangle(40), 333, 4001, "--no-blur"), "64e6030adabe3c24")
+check_digest(render(whole_tank(), 7200, 3600), "6f61e7bc56299927")
+check_digest(render(sample("chrome"), 7200, 3600), "bd30ee12b4bca7b1")
