@@ -1,0 +1,57 @@
+// Sixteen cells of a row, laid out for vector instructions.
+//
+// A sweep relaxes a row's even cells and then its odd ones, so each kind has its own half of the
+// block. In a half, each of a cell's lanes has a run of eight items, one for each cell.
+import ../stencil { Cell, Value, blank, lanes }
+
+pub const half_cells = 8
+pub const block_cells = 2 * half_cells
+pub const half_size = half_cells * lanes
+
+pub type Half = [Value; half_size]
+pub data Halves<T: Plain> { even: T, odd: T }
+pub type Block = Halves<Half>
+
+pub const blank_block: Block = Halves { even: [0; half_size], odd: [0; half_size] }
+
+// The place of a cell in its block.
+pub type Place = Int where 0 <= it < block_cells
+
+pub inline fn cell_at(block: Block, place: Place) -> Cell {
+  var cell = blank
+  for k in 0..lanes {
+    at = k * half_cells + place / 2
+    cell[k] = if place % 2 == 0 { block.even[at] } else { block.odd[at] }
+  }
+
+  cell
+}
+
+pub inline fn set_cell(edit block: Block, place: Place, cell: Cell) {
+  edit half = if place % 2 == 0 { block.even } else { block.odd }
+  for k in 0..lanes { half[k * half_cells + place / 2] = cell[k] }
+}
+
+// Gives each cell the item of the cell before it. The first takes the last of `before`.
+pub inline fn from_left<T: Plain, n>(before: [T; n], items: [T; n]) -> [T; n] {
+  var moved = items
+  for k in 0..n {
+    moved[k] = if k % half_cells == 0 { before[k + half_cells - 1] } else { items[k - 1] }
+  }
+
+  moved
+}
+
+// Gives each cell the item of the cell after it. The last takes the first of `after`.
+pub inline fn from_right<T: Plain, n>(items: [T; n], after: [T; n]) -> [T; n] {
+  var moved = items
+  for k in 0..n {
+    moved[k] = if k % half_cells == half_cells - 1 {
+      after[k - (half_cells - 1)]
+    } else {
+      items[k + 1]
+    }
+  }
+
+  moved
+}

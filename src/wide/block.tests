@@ -1,0 +1,5 @@
+test "each run of eight moves by one cell, and takes its end from the neighbour's" {
+  (own, other) = ([0, 1, 2, 3, 4, 5, 6, 7], [10, 11, 12, 13, 14, 15, 16, 17])
+  expect from_left(other, own) == [17, 0, 1, 2, 3, 4, 5, 6]
+  expect from_right(own, other) == [1, 2, 3, 4, 5, 6, 7, 10]
+}
