@@ -1,0 +1,170 @@
+// Laplace's equation at full size, as in ../field.stet, on blocks of pixels.
+import parallel
+import ../grid { Parity, Side, margin }
+import ../stencil { Cell, Value, lanes, saturated }
+import ./block { Block, Half, Halves, block_cells, from_left, from_right, half_cells, half_size }
+import ./sheet { Sheet }
+import ./wavefront { Stretch }
+
+pub data Field { values: Sheet, laplace: Laplace }
+
+// `free` has an item for each block of the sheet, with a bit set for each pixel that isn't fixed.
+pub type Laplace { width: Side, height: Side, stride: Size, free: List<Halves<u8>> }
+
+// A pixel that's held at a value.
+pub data Fixed { x: Int, value: Cell }
+
+// `fixed_in(y)` lists a row's fixed pixels. The others start at `guess`.
+pub fn Field.new(
+  width: Side,
+  height: Side,
+  guess: Cell,
+  fixed_in: pure fn(Int) -> List<Fixed>,
+) -> Field {
+  var values = Sheet.blank(width, height)
+  stride = values.stride()
+  var free = List.filled(values.blocks.size, Halves { even: u8(0), odd: u8(0) })
+  var open_row = copy values.row(0), open_bits = copy free[..stride]
+  for x in 0..width {
+    sheet.set_in(edit open_row, x, guess)
+    flip(edit open_bits, x)
+  }
+
+  edit all_rows = values.blocks[margin * stride..]
+  edit all_bits = free[margin * stride..]
+  parallel.each_index(height, y => {
+    edit row = all_rows.chunk(y, stride)
+    edit bits = all_bits.chunk(y, stride)
+    row.copy_from(open_row)
+    bits.copy_from(open_bits)
+    for fixed in fixed_in(y) {
+      sheet.set_in(edit row, fixed.x, fixed.value)
+      flip(edit bits, fixed.x)
+    }
+  })
+
+  Field { values, laplace: Laplace { width, height, stride, free } }
+}
+
+fn flip(edit bits: [Halves<u8>], x: Int) {
+  edit both = bits[x / block_cells + 1]
+  bit = u8(1) << (x % block_cells / 2)
+  if x % 2 == 0 { both.even ^= bit } else { both.odd ^= bit }
+}
+
+fn Laplace.free_in(self, y: Int) -> [Halves<u8>] { @free.chunk(y + margin, @stride) }
+
+// Whether every pixel of a block has four neighbours.
+inline fn Laplace.is_inland(self, y: Int, b: Int) -> Bool {
+  0 < y < @height - 1 and b > 1 and b * block_cells < @width
+}
+
+type Degree = i32 where 0 <= it <= 4
+type Imbalance = i32 where -8 * stencil.max_value <= it <= 8 * stencil.max_value
+
+// 32 over each degree.
+const steps: [Step; 8] = [0, 32, 16, 11, 8, 0, 0, 0]
+
+type Step = i32 where 0 <= it <= 32
+
+// How many neighbours each pixel has.
+inline fn Laplace.degrees(self, y: Int, b: Int, parity: Parity) -> [Degree; half_size] {
+  (first, last) = (i32((b - 1) * block_cells + Int(parity)), i32(@width - 1))
+  upright = i32(y > 0) + i32(y < @height - 1)
+  var degrees: [Degree; half_size] = [0; half_size]
+  for k in 0..half_size {
+    x = first + i32(2 * (k % half_cells))
+    degrees[k] = upright + i32(x > 0) + i32(x < last)
+  }
+
+  degrees
+}
+
+type Sum = i32 where -4 * stencil.max_value <= it <= 4 * stencil.max_value
+
+// The sum of each pixel's neighbours. The margins add nothing to it.
+inline fn neighbours(above: Half, left: Half, right: Half, below: Half) -> [Sum; half_size] {
+  var sums: [Sum; half_size] = [0; half_size]
+  for k in 0..half_size { sums[k] = above[k] + below[k] + left[k] + right[k] }
+  sums
+}
+
+inline fn around(
+  above: [Block],
+  row: [Block],
+  below: [Block],
+  b: Int,
+  parity: Parity,
+) -> [Sum; half_size] {
+  match parity {
+    :even =>
+      neighbours(above[b].even, from_left(row[b - 1].odd, row[b].odd), row[b].odd, below[b].even)
+    :odd =>
+      neighbours(above[b].odd, row[b].even, from_right(row[b].even, row[b + 1].even), below[b].odd)
+  }
+}
+
+// Takes the free pixels from `relaxed`, and the others from `held`.
+inline fn where_free(free: u8, relaxed: Half, held: Half) -> Half {
+  mask = u32(free) * 0x0101_0101
+  var merged = held
+  for k in 0..half_size {
+    merged[k] = if mask & (u32(1) << k) != 0 { relaxed[k] } else { held[k] }
+  }
+
+  merged
+}
+
+// With four neighbours, a step of a quarter of the imbalance comes to their mean.
+inline fn means(sums: [Sum; half_size]) -> Half {
+  var out: Half = [0; half_size]
+  for k in 0..half_size { out[k] = (sums[k] + 2) >> 2 }
+  out
+}
+
+inline fn imbalances(
+  sums: [Sum; half_size],
+  degrees: [Degree; half_size],
+  own: Half,
+) -> [Imbalance; half_size] {
+  var out: [Imbalance; half_size] = [0; half_size]
+  for k in 0..half_size { out[k] = sums[k] - degrees[k] * own[k] }
+  out
+}
+
+pub simd fn Laplace.relax(self, part: Stretch, above: [Block], edit row: [Block], below: [Block]) {
+  free = @free_in(part.y)
+  for b in part.start..part.end {
+    if @is_inland(part.y, b) and @is_inland(part.y, b + 1) {
+      even = means(around(above, row, below, b + 1, :even))
+      row[b + 1].even = where_free(free[b + 1].even, even, row[b + 1].even)
+      odd = means(around(above, row, below, b, :odd))
+      row[b].odd = where_free(free[b].odd, odd, row[b].odd)
+    } else {
+      @relax_on_coast(part.y, b + 1, :even, above, edit row, below)
+      @relax_on_coast(part.y, b, :odd, above, edit row, below)
+    }
+  }
+}
+
+simd fn Laplace.relax_on_coast(
+  self,
+  y: Int,
+  b: Int,
+  parity: Parity,
+  above: [Block],
+  edit row: [Block],
+  below: [Block],
+) {
+  degrees = @degrees(y, b, parity)
+  sums = around(above, row, below, b, parity)
+  edit own = if parity is :even { row[b].even } else { row[b].odd }
+  pulls = imbalances(sums, degrees, own)
+  var relaxed = copy own
+  for k in 0..half_size {
+    relaxed[k] = saturated(own[k] + ((pulls[k] * steps[degrees[k]] + 16) >> 5))
+  }
+
+  free = @free_in(y)[b]
+  own = where_free(if parity is :even { free.even } else { free.odd }, relaxed, own)
+}

@@ -1,0 +1,21 @@
+import ./scenes
+
+type Width = Int where 1 <= it <= 70
+type Height = Int where 1 <= it <= 8
+
+test "a sweep gives the plain field's values" (width: Width, height: Height, seed: u8) {
+  scene = scenes.scene(width, height, seed % 5, stencil.max_value, seed)
+  var plain = scene.plain_field(), wide = scene.wide_field()
+  var results = List.filled(height.ceil_div(2) + 2, 0)
+  plain.relax()
+  wavefront.pass(
+    edit wide.values,
+    1,
+    edit results,
+    (_, edit _) => {},
+    (part, above, edit row, below) => wide.laplace.relax(part, above, edit row, below),
+    (_, _, edit _) => {},
+  )
+
+  scenes.expect_same(wide, plain)
+}
