@@ -55,3 +55,15 @@ pub inline fn from_right<T: Plain, n>(items: [T; n], after: [T; n]) -> [T; n] {
 
   moved
 }
+
+// Sorts sixteen cells, of which `first` and `second` each have eight in order, by their parity.
+pub inline fn dealt<T: Plain, n>(first: [T; n], second: [T; n]) -> Halves<[T; n]> {
+  var even = first, odd = second
+  for k in 0..n {
+    at = k - k % half_cells + 2 * (k % 4)
+    even[k] = if k % half_cells < 4 { first[at] } else { second[at] }
+    odd[k] = if k % half_cells < 4 { first[at + 1] } else { second[at + 1] }
+  }
+
+  Halves { even, odd }
+}

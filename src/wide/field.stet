@@ -1,8 +1,10 @@
 // Laplace's equation at full size, as in ../field.stet, on blocks of pixels.
 import parallel
 import ../grid { Parity, Side, margin }
-import ../stencil { Cell, Value, lanes, saturated }
+import ../stencil { Cell, coefficient_bits, saturated }
 import ./block { Block, Half, Halves, block_cells, from_left, from_right, half_cells, half_size }
+import ./coarsening { Coefficients, Stencils, no_stencils }
+import ./level { Finer }
 import ./sheet { Sheet }
 import ./wavefront { Stretch }
 
@@ -167,4 +169,68 @@ simd fn Laplace.relax_on_coast(
 
   free = @free_in(y)[b]
   own = where_free(if parity is :even { free.even } else { free.odd }, relaxed, own)
+}
+
+// Which of a half's pixels are free, and which of their neighbours.
+type Links { own: u8, above: u8, left: u8, right: u8, below: u8 }
+
+inline fn Laplace.links(self, y: Int, b: Int) -> Halves<Links> {
+  at = (y + margin) * @stride + b
+  (own, above, below) = (@free[at], @free[at - @stride], @free[at + @stride])
+  Halves {
+    even: Links {
+      own: own.even,
+      above: above.even,
+      left: ((own.odd & 0x7f) << 1) | (@free[at - 1].odd >> 7),
+      right: own.odd,
+      below: below.even,
+    },
+    odd: Links {
+      own: own.odd,
+      above: above.odd,
+      left: own.even,
+      right: (own.even >> 1) | ((@free[at + 1].even & 1) << 7),
+      below: below.odd,
+    },
+  }
+}
+
+// A fixed neighbour is never corrected, so it's no part of a correction's equation.
+inline fn Links.stencils(self, degrees: [Degree; half_size]) -> Stencils {
+  var stencils = no_stencils
+  stencils[0][1] = linked(@own & @above)
+  stencils[1][0] = linked(@own & @left)
+  stencils[1][2] = linked(@own & @right)
+  stencils[2][1] = linked(@own & @below)
+  for k in 0..half_cells {
+    stencils[1][1][k] = if @own & (u8(1) << k) != 0 { degrees[k] << coefficient_bits } else { 0 }
+  }
+
+  stencils
+}
+
+inline fn linked(bits: u8) -> Coefficients {
+  var links: Coefficients = [0; half_cells]
+  for k in 0..half_cells {
+    links[k] = if bits & (u8(1) << k) != 0 { -(1 << coefficient_bits) } else { 0 }
+  }
+
+  links
+}
+
+inline fn Links.are_all_free(self) -> Bool { @own & @above & @left & @right & @below == 0xff }
+
+pub Laplace is Finer {
+  inline fn stencils(self, y: Int, b: Int) -> Halves<Stencils> {
+    links = @links(y, b)
+    Halves {
+      even: links.even.stencils(@degrees(y, b, :even)),
+      odd: links.odd.stencils(@degrees(y, b, :odd)),
+    }
+  }
+
+  inline fn is_textbook(self, y: Int, b: Int) -> Bool {
+    links = @links(y, b)
+    links.even.are_all_free() & links.odd.are_all_free()
+  }
 }

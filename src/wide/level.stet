@@ -1,0 +1,186 @@
+// A coarse grid, as in ../level.stet, on blocks of cells.
+//
+// Away from the curves, every cell has the same textbook equation. Such blocks are neither derived
+// nor stored, and on the two largest grids they're solved in 32-bit integers.
+import parallel
+import ../grid { Side }
+import ../stencil { Coefficient, coefficient_bits }
+import ./block { Halves, half_cells }
+import ./coarsening { Bases, Patch, Stencils, bilinear, no_bases, no_stencils }
+import ./sheet { Sheet }
+
+// A grid that a Level can be built over. Blocks are numbered as in its sheet, and can be in the
+// margins.
+pub trait Finer {
+  stencils(self, y: Int, b: Int) -> Halves<Stencils>
+
+  // Whether every cell of a block has the textbook equation.
+  is_textbook(self, y: Int, b: Int) -> Bool
+}
+
+// Each list has an item for every row, and one for each margin.
+pub data Level { bases: List<BasisRow>, system: System, corrections: Sheet }
+
+pub data System { depth: Int, rows: List<Row> }
+
+// Has the bases of each block of the finer grid. The first of `distinct` are bilinear.
+pub data BasisRow { which: List<u16>, distinct: List<Bases> }
+
+pub data Row { slots: List<Slot>, equations: List<Halves<Equations>> }
+
+// Where a block's equations are in its Row.
+pub data Slot { is_textbook: Bool, equations: u16 }
+
+// A step is 1 << step_bits over the stencil's middle coefficient, or 0 if there's no equation.
+pub data Equations { stencils: Stencils, steps: [Step; half_cells] }
+
+pub type Step = i32 where 0 <= it <= max_step
+
+pub const step_bits = 30
+const max_step = 1 << 25
+
+// The textbook equation at each depth has `corner` as its corner coefficients, one more at its
+// sides, and a total of 0. Its coefficients are negated, and count in units of 1 << unit_bits.
+pub table Textbook | corner: i32 | unit_bits: Int {
+  first            | 1           | 18
+  second           | 5           | 16
+}
+
+pub fn Textbook.middle(self) -> i32 { 8 * @corner + 4 }
+
+fn Textbook.equations(self) -> Halves<Equations> {
+  [corner, side, middle] = [-@corner, -@corner - 1, @middle()].map(
+    units => [Coefficient(units << @unit_bits); half_cells]
+  ) else panic("there are three")
+  half = Equations([[corner, side, corner], [side, middle, side], [corner, side, corner]])
+  Halves { even: half, odd: half }
+}
+
+simd fn Equations.new(stencils: Stencils) -> Equations {
+  var steps: [Step; half_cells] = [0; half_cells]
+  for k in 0..half_cells {
+    middle = F64(stencils[1][1][k])
+    step = if middle > 0.0 { F64(1 << step_bits) / middle } else { 0.0 }
+    steps[k] = Step(step.to_int_clamped(0, max_step))
+  }
+
+  Equations { stencils, steps }
+}
+
+// `depth` is 0 for the level over the full-size field.
+pub fn Level.over<F: Finer>(finer: F, finer_values: Sheet, depth: Int) -> Level {
+  (width, height) = (finer_values.width.ceil_div(2), finer_values.height.ceil_div(2))
+  bases = parallel.filled_by(height + 2, i => {
+    across = if 0 < i <= height { sheet.blocks_across(finer_values.width) } else { 0 }
+    basis_row(finer, i - 1, across, finer_values.stride())
+  })
+
+  rows = parallel.filled_by(height + 2, i => {
+    if 0 < i <= height {
+      derived_row(finer, i - 1, bases[i - 1..=i + 1], width, Textbook.all.get(depth))
+    } else {
+      empty_row(width)
+    }
+  })
+
+  Level { bases, system: System { depth, rows }, corrections: Sheet.blank(width, height) }
+}
+
+inline fn patch<F: Finer>(finer: F, y: Int, b: Int) -> Patch {
+  [finer.stencils(2 * y - 1, b), finer.stencils(2 * y, b), finer.stencils(2 * y + 1, b)]
+}
+
+fn is_textbook_patch<F: Finer>(finer: F, y: Int, b: Int) -> Bool {
+  finer.is_textbook(2 * y - 1, b)
+    and finer.is_textbook(2 * y, b)
+    and finer.is_textbook(2 * y + 1, b)
+}
+
+simd fn basis_row<F: Finer>(finer: F, y: Int, across: Int, stride: Size) -> BasisRow {
+  var row = BasisRow { which: List.filled(stride, u16(1)), distinct: [bilinear, no_bases] }
+  for b in 1..=across {
+    row.which[b] = 0
+    if is_textbook_patch(finer, y, b) and is_textbook_patch(finer, y, b + 1) { continue }
+    bases = coarsening.bases_of(patch(finer, y, b), patch(finer, y, b + 1))
+    if bases == bilinear { continue }
+    row.which[b] = u16(row.distinct.size)
+    row.distinct.push(bases)
+  }
+
+  row
+}
+
+pub inline fn BasisRow.is_bilinear(self, b: Int) -> Bool { @which[b] == 0 }
+pub inline fn BasisRow.at(self, b: Int) -> read Bases { @distinct[@which[b]] }
+
+fn empty_row(width: Side) -> Row {
+  nothing = Equations(no_stencils)
+  Row {
+    slots: List.filled(sheet.stride_of(width), Slot { is_textbook: false, equations: 0 }),
+    equations: [Halves { even: nothing, odd: nothing }],
+  }
+}
+
+// `bases` has the rows above, on and below this one. Block b lies over finer blocks 2b - 1 and 2b.
+simd fn derived_row<F: Finer>(
+  finer: F,
+  y: Int,
+  bases: [BasisRow],
+  width: Side,
+  textbook: Textbook?,
+) -> Row {
+  var row = empty_row(width)
+  if textbook is some(usual) { row.equations.push(usual.equations()) }
+  for b in 1..=sheet.blocks_across(width) {
+    is_smooth = textbook is not none and [2 * b - 2, 2 * b - 1, 2 * b].all(under => {
+      is_textbook_patch(finer, y, under) and bases[1].is_bilinear(under)
+    })
+
+    if is_smooth and bases.all(near => near.which[2 * b - 2..=2 * b + 1].all(which => which == 0)) {
+      row.slots[b] = Slot { is_textbook: true, equations: 1 }
+      continue
+    }
+
+    equations = paired(derived(finer, y, 2 * b - 1, bases), derived(finer, y, 2 * b, bases))
+    if is_smooth and equations == row.equations[1] {
+      row.slots[b] = Slot { is_textbook: true, equations: 1 }
+      continue
+    }
+
+    // Runs of equal blocks are common along the edges, and on the grids that have no Textbook.
+    if equations != row.equations[row.equations.size - 1] { row.equations.push(equations) }
+    row.slots[b] = Slot { is_textbook: false, equations: u16(row.equations.size - 1) }
+  }
+
+  row
+}
+
+inline fn derived<F: Finer>(finer: F, y: Int, b: Int, bases: [BasisRow]) -> Stencils {
+  coarsening.stencils_of(patch(finer, y, b - 1), patch(finer, y, b), [
+    [bases[0].at(b - 1), bases[0].at(b), bases[0].at(b + 1)],
+    [bases[1].at(b - 1), bases[1].at(b), bases[1].at(b + 1)],
+    [bases[2].at(b - 1), bases[2].at(b), bases[2].at(b + 1)],
+  ])
+}
+
+inline fn paired(first: Stencils, second: Stencils) -> Halves<Equations> {
+  var even = first, odd = second
+  for y in 0..3 {
+    for x in 0..3 {
+      both = block.dealt(first[y][x], second[y][x])
+      (even[y][x], odd[y][x]) = (both.even, both.odd)
+    }
+  }
+
+  Halves { even: Equations(even), odd: Equations(odd) }
+}
+
+pub System is Finer {
+  fn stencils(self, y: Int, b: Int) -> Halves<Stencils> {
+    row = @rows[y + 1]
+    equations = row.equations[row.slots[b].equations]
+    Halves { even: equations.even.stencils, odd: equations.odd.stencils }
+  }
+
+  fn is_textbook(self, y: Int, b: Int) -> Bool { @rows[y + 1].slots[b].is_textbook }
+}

@@ -1,0 +1,40 @@
+import ../level as plain
+import ./scenes
+
+type Width = Int where 1 <= it <= 90
+type Height = Int where 1 <= it <= 24
+
+fn expect_same_equations(found: Level, expected: plain.Level) {
+  for y in 0..expected.height() {
+    for x, stencil in expected.stencils(y)[2..][..expected.width()] {
+      both = found.system.stencils(y, x / 16 + 1)
+      half = if x % 2 == 0 { both.even } else { both.odd }
+      expect (x, y, half.map(row => row.map(cells => cells[x % 16 / 2])))
+        == (x, y, stencil.map(row => row.list()))
+    }
+  }
+}
+
+// Returns how many blocks have the textbook equation, on each grid.
+fn expect_same_grids(scene: scenes.Scene) -> List<Int> {
+  field = scene.wide_field()
+  var found = Level.over(field.laplace, field.values, 0)
+  var expected = plain.Level.over(scene.plain_field()), counts = List<Int>()
+  for depth in 1..6 {
+    expect_same_equations(found, expected)
+    counts.push(found.system.rows.sum(row => row.slots.count(slot => slot.is_textbook)))
+    found = Level.over(found.system, found.corrections, depth)
+    expected = plain.Level.over(expected)
+  }
+
+  counts
+}
+
+test "every coarse grid has the plain one's equations" (width: Width, height: Height, seed: u8) {
+  _ = expect_same_grids(scenes.scene(width, height, seed % 16, 9, seed))
+}
+
+test "so it does where there's room for the textbook equation" {
+  counts = expect_same_grids(scenes.scene(400, 40, 3, 9, each(0..4)))
+  expect counts[0] > 0 and counts[1] > 0
+}
