@@ -16,7 +16,7 @@ const step_bits = 30
 const max_step = 1 << 25
 
 // A residual loses this many bits before it's multiplied by a step, so that the product fits.
-const dropped_bits = 8
+pub const dropped_bits = 8
 const shift = step_bits - dropped_bits
 
 fn Equation.new(stencil: Stencil) -> Equation {

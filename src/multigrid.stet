@@ -6,10 +6,10 @@ import ./level { Finer, Level }
 // The count is fixed on purpose. If the solver stopped once nothing changed, the colours on one
 // side of a closed curve would decide how often the other was relaxed, and so could change its
 // pixels.
-const cycles = 8
+pub const cycles = 8
 
 // How often a grid is relaxed before its correction, and again after.
-const sweeps = 2
+pub const sweeps = 2
 
 // Sets the free pixels to the solution of Laplace's equation.
 pub fn solve(edit field: Field) {

@@ -2,6 +2,7 @@
 //
 // A sweep relaxes a row's even cells and then its odd ones, so each kind has its own half of the
 // block. In a half, each of a cell's lanes has a run of eight items, one for each cell.
+import ../grid { Parity }
 import ../stencil { Cell, Value, blank, lanes }
 
 pub const half_cells = 8
@@ -13,6 +14,10 @@ pub data Halves<T: Plain> { even: T, odd: T }
 pub type Block = Halves<Half>
 
 pub const blank_block: Block = Halves { even: [0; half_size], odd: [0; half_size] }
+
+pub inline fn Halves.half<T: Plain>(self, parity: Parity) -> edit T {
+  if parity is :even { @even } else { @odd }
+}
 
 // The place of a cell in its block.
 pub type Place = Int where 0 <= it < block_cells
@@ -66,4 +71,16 @@ pub inline fn dealt<T: Plain, n>(first: [T; n], second: [T; n]) -> Halves<[T; n]
   }
 
   Halves { even, odd }
+}
+
+// The opposite of `dealt`: the first eight cells of a block in order, and the last eight.
+pub inline fn in_order(block: Block) -> (Half, Half) {
+  var first = block.even, second = block.odd
+  for k in 0..half_size {
+    at = k - k % half_cells + k % half_cells / 2
+    first[k] = if k % 2 == 0 { block.even[at] } else { block.odd[at] }
+    second[k] = if k % 2 == 0 { block.even[at + 4] } else { block.odd[at + 4] }
+  }
+
+  (first, second)
 }

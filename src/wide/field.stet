@@ -4,8 +4,10 @@ import ../grid { Parity, Side, margin }
 import ../stencil { Cell, coefficient_bits, saturated }
 import ./block { Block, Half, Halves, block_cells, from_left, from_right, half_cells, half_size }
 import ./coarsening { Coefficients, Stencils, no_stencils }
-import ./level { Finer }
+import ./level { BasisRow, Finer, Row, Textbook }
+import ./multigrid { Relaxable }
 import ./sheet { Sheet }
+import ./transfer { Pulls, Residuals }
 import ./wavefront { Stretch }
 
 pub data Field { values: Sheet, laplace: Laplace }
@@ -62,7 +64,6 @@ inline fn Laplace.is_inland(self, y: Int, b: Int) -> Bool {
 }
 
 type Degree = i32 where 0 <= it <= 4
-type Imbalance = i32 where -8 * stencil.max_value <= it <= 8 * stencil.max_value
 
 // 32 over each degree.
 const steps: [Step; 8] = [0, 32, 16, 11, 8, 0, 0, 0]
@@ -124,17 +125,19 @@ inline fn means(sums: [Sum; half_size]) -> Half {
   out
 }
 
-inline fn imbalances(
-  sums: [Sum; half_size],
-  degrees: [Degree; half_size],
-  own: Half,
-) -> [Imbalance; half_size] {
-  var out: [Imbalance; half_size] = [0; half_size]
+inline fn imbalances(sums: [Sum; half_size], degrees: [Degree; half_size], own: Half) -> Pulls {
+  var out: Pulls = [0; half_size]
   for k in 0..half_size { out[k] = sums[k] - degrees[k] * own[k] }
   out
 }
 
-pub simd fn Laplace.relax(self, part: Stretch, above: [Block], edit row: [Block], below: [Block]) {
+simd fn Laplace.relax_stretch(
+  self,
+  part: Stretch,
+  above: [Block],
+  edit row: [Block],
+  below: [Block],
+) {
   free = @free_in(part.y)
   for b in part.start..part.end {
     if @is_inland(part.y, b) and @is_inland(part.y, b + 1) {
@@ -161,14 +164,68 @@ simd fn Laplace.relax_on_coast(
   degrees = @degrees(y, b, parity)
   sums = around(above, row, below, b, parity)
   edit own = if parity is :even { row[b].even } else { row[b].odd }
-  pulls = imbalances(sums, degrees, own)
+  unmet = imbalances(sums, degrees, own)
   var relaxed = copy own
   for k in 0..half_size {
-    relaxed[k] = saturated(own[k] + ((pulls[k] * steps[degrees[k]] + 16) >> 5))
+    relaxed[k] = saturated(own[k] + ((unmet[k] * steps[degrees[k]] + 16) >> 5))
   }
 
   free = @free_in(y)[b]
   own = where_free(if parity is :even { free.even } else { free.odd }, relaxed, own)
+}
+
+pub Laplace is Relaxable {
+  fn relax(self, part: Stretch, above: [Block], edit row: [Block], below: [Block]) {
+    @relax_stretch(part, above, edit row, below)
+  }
+
+  fn restrict(self, y: Int, rows: [Block], bases: BasisRow, edit coarse: Row) {
+    @restrict_row(y, rows, bases, edit coarse)
+  }
+}
+
+simd fn Laplace.restrict_row(self, y: Int, rows: [Block], bases: BasisRow, edit coarse: Row) {
+  stride = @stride
+  four: [Degree; half_size] = [4; half_size]
+  transfer.restrict(
+    bases,
+    edit coarse,
+    stencil.max_unmet >> Textbook.first.unit_bits,
+    coefficient_bits,
+    (dy, b) => pulls(rows[dy * stride..], stride, b, four, four),
+    (dy, b) => {
+      near = rows[dy * stride..]
+      both = if @is_inland(y + dy - 1, b) {
+        pulls(near, stride, b, four, four)
+      } else {
+        pulls(near, stride, b, @degrees(y + dy - 1, b, :even), @degrees(y + dy - 1, b, :odd))
+      }
+
+      Halves { even: widened(both.even), odd: widened(both.odd) }
+    },
+  )
+}
+
+// The imbalances of a block of the second of `rows`. What this gives for a fixed pixel is never
+// used, since every basis has a weight of 0 there.
+inline fn pulls(
+  rows: [Block],
+  stride: Size,
+  b: Int,
+  even_degrees: [Degree; half_size],
+  odd_degrees: [Degree; half_size],
+) -> Halves<Pulls> {
+  (above, row, below) = (rows.chunk(0, stride), rows.chunk(1, stride), rows.chunk(2, stride))
+  Halves {
+    even: imbalances(around(above, row, below, b, :even), even_degrees, row[b].even),
+    odd: imbalances(around(above, row, below, b, :odd), odd_degrees, row[b].odd),
+  }
+}
+
+inline fn widened(narrow: Pulls) -> Residuals {
+  var out: Residuals = [0; half_size]
+  for k in 0..half_size { out[k] = Int(narrow[k]) }
+  out
 }
 
 // Which of a half's pixels are free, and which of their neighbours.

@@ -4,10 +4,11 @@
 // nor stored, and on the two largest grids they're solved in 32-bit integers.
 import parallel
 import ../grid { Side }
-import ../stencil { Coefficient, coefficient_bits }
-import ./block { Halves, half_cells }
+import ../stencil { Coefficient }
+import ./block { Halves, half_cells, half_size }
 import ./coarsening { Bases, Patch, Stencils, bilinear, no_bases, no_stencils }
 import ./sheet { Sheet }
+import ./system { System }
 
 // A grid that a Level can be built over. Blocks are numbered as in its sheet, and can be in the
 // margins.
@@ -21,15 +22,28 @@ pub trait Finer {
 // Each list has an item for every row, and one for each margin.
 pub data Level { bases: List<BasisRow>, system: System, corrections: Sheet }
 
-pub data System { depth: Int, rows: List<Row> }
-
 // Has the bases of each block of the finer grid. The first of `distinct` are bilinear.
 pub data BasisRow { which: List<u16>, distinct: List<Bases> }
 
-pub data Row { slots: List<Slot>, equations: List<Halves<Equations>> }
+// Targets are the right sides of the equations. The floats are whole numbers, in the range of
+// Unmet.
+pub data Row {
+  across: Size,
+  slots: List<Slot>,
+  equations: List<Halves<Equations>>,
+  targets: List<Halves<[F64; half_size]>>,
+  textbook_targets: List<Halves<[Units; half_size]>>,
+}
 
-// Where a block's equations are in its Row.
-pub data Slot { is_textbook: Bool, equations: u16 }
+// Where a block's equations and targets are in its Row.
+//
+// A block is only marked as textbook if those that give it its targets are too, and have bilinear
+// bases. Its targets are then whole numbers of its Textbook's units.
+pub data Slot { is_textbook: Bool, equations: u16, targets: u16 }
+
+pub const max_units = 1 << 29
+
+pub type Units = i32 where -max_units <= it <= max_units
 
 // A step is 1 << step_bits over the stencil's middle coefficient, or 0 if there's no equation.
 pub data Equations { stencils: Stencils, steps: [Step; half_cells] }
@@ -41,15 +55,17 @@ const max_step = 1 << 25
 
 // The textbook equation at each depth has `corner` as its corner coefficients, one more at its
 // sides, and a total of 0. Its coefficients are negated, and count in units of 1 << unit_bits.
-pub table Textbook | corner: i32 | unit_bits: Int {
-  first            | 1           | 18
-  second           | 5           | 16
+pub table Textbook | corner: Corner | unit_bits: UnitBits | step: TextbookStep {
+  first            | 1              | 18                  | 341
+  second           | 5              | 16                  | 372
 }
 
-pub fn Textbook.middle(self) -> i32 { 8 * @corner + 4 }
+pub type Corner = i32 where 1 <= it <= 5
+pub type UnitBits = Int where 16 <= it <= 18
+pub type TextbookStep = i32 where 0 <= it < 512
 
 fn Textbook.equations(self) -> Halves<Equations> {
-  [corner, side, middle] = [-@corner, -@corner - 1, @middle()].map(
+  [corner, side, middle] = [-@corner, -@corner - 1, 8 * @corner + 4].map(
     units => [Coefficient(units << @unit_bits); half_cells]
   ) else panic("there are three")
   half = Equations([[corner, side, corner], [side, middle, side], [corner, side, corner]])
@@ -113,11 +129,20 @@ simd fn basis_row<F: Finer>(finer: F, y: Int, across: Int, stride: Size) -> Basi
 pub inline fn BasisRow.is_bilinear(self, b: Int) -> Bool { @which[b] == 0 }
 pub inline fn BasisRow.at(self, b: Int) -> read Bases { @distinct[@which[b]] }
 
+const no_targets = Halves { even: [0.0; half_size], odd: [0.0; half_size] }
+
 fn empty_row(width: Side) -> Row {
   nothing = Equations(no_stencils)
   Row {
-    slots: List.filled(sheet.stride_of(width), Slot { is_textbook: false, equations: 0 }),
+    across: sheet.blocks_across(width),
+    slots: List.filled(sheet.stride_of(width), Slot {
+      is_textbook: false,
+      equations: 0,
+      targets: 0,
+    }),
     equations: [Halves { even: nothing, odd: nothing }],
+    targets: [no_targets],
+    textbook_targets: [],
   }
 }
 
@@ -137,22 +162,35 @@ simd fn derived_row<F: Finer>(
     })
 
     if is_smooth and bases.all(near => near.which[2 * b - 2..=2 * b + 1].all(which => which == 0)) {
-      row.slots[b] = Slot { is_textbook: true, equations: 1 }
+      row.slots[b] = Slot { is_textbook: true, equations: 1, targets: 0 }
       continue
     }
 
     equations = paired(derived(finer, y, 2 * b - 1, bases), derived(finer, y, 2 * b, bases))
     if is_smooth and equations == row.equations[1] {
-      row.slots[b] = Slot { is_textbook: true, equations: 1 }
+      row.slots[b] = Slot { is_textbook: true, equations: 1, targets: 0 }
       continue
     }
 
     // Runs of equal blocks are common along the edges, and on the grids that have no Textbook.
     if equations != row.equations[row.equations.size - 1] { row.equations.push(equations) }
-    row.slots[b] = Slot { is_textbook: false, equations: u16(row.equations.size - 1) }
+    row.slots[b] = Slot { is_textbook: false, equations: u16(row.equations.size - 1), targets: 0 }
   }
 
+  row.make_room_for_targets()
   row
+}
+
+fn Row.make_room_for_targets(edit self) {
+  var count = 1, textbook_count = 0
+  for edit slot in @slots[1..=@across] {
+    slot.targets = u16(if slot.is_textbook { textbook_count } else { count })
+    if slot.is_textbook { textbook_count += 1 } else { count += 1 }
+  }
+
+  @targets = List.filled(count, no_targets)
+  @textbook_targets =
+    List.filled(textbook_count, Halves { even: [0; half_size], odd: [0; half_size] })
 }
 
 inline fn derived<F: Finer>(finer: F, y: Int, b: Int, bases: [BasisRow]) -> Stencils {
@@ -173,14 +211,4 @@ inline fn paired(first: Stencils, second: Stencils) -> Halves<Equations> {
   }
 
   Halves { even: Equations(even), odd: Equations(odd) }
-}
-
-pub System is Finer {
-  fn stencils(self, y: Int, b: Int) -> Halves<Stencils> {
-    row = @rows[y + 1]
-    equations = row.equations[row.slots[b].equations]
-    Halves { even: equations.even.stencils, odd: equations.odd.stencils }
-  }
-
-  fn is_textbook(self, y: Int, b: Int) -> Bool { @rows[y + 1].slots[b].is_textbook }
 }

@@ -1,0 +1,93 @@
+// The schedule of ../multigrid.stet, which this follows to the last bit.
+//
+// All that happens on a grid between two visits to the coarser one is done in one pass: it takes a
+// correction, relaxes, and hands down its residuals.
+import ../multigrid { cycles, sweeps }
+import ./block { Block, blank_block }
+import ./field { Field }
+import ./level { BasisRow, Level, Row }
+import ./sheet { Sheet }
+import ./transfer
+import ./wavefront { Stretch }
+
+// A grid's equations, with their right sides.
+pub trait Relaxable {
+  // As in a wavefront's pass.
+  relax(self, part: Stretch, above: [Block], edit row: [Block], below: [Block])
+
+  // Sets the targets of the coarse row that lies on row y, which is the middle of five `rows`.
+  restrict(self, y: Int, rows: [Block], bases: BasisRow, edit coarse: Row)
+}
+
+// Sets the free pixels to the solution of Laplace's equation.
+pub fn solve(edit field: Field) {
+  var levels: List<Level> = [Level.over(field.laplace, field.values, 0)]
+  for last in 0..(max(field.values.width, field.values.height) - 1).bit_width() - 1 {
+    levels.push(Level.over(levels[last].system, levels[last].corrections, last + 1))
+  }
+
+  improve(field.laplace, edit field.values, :guess, cycles, edit levels, 1)
+}
+
+// What a pass starts from.
+type Start = guess | zero | correction
+
+// Runs cycles on a grid. Each of them runs `coarser_cycles` on the first of `coarser`.
+fn improve<R: Relaxable>(
+  equations: R,
+  edit values: Sheet,
+  start: Start,
+  count: Int,
+  edit coarser: [Level],
+  coarser_cycles: Int,
+) {
+  run_pass(equations, edit values, start, sweeps, edit coarser[0], true)
+  for left in reverse 0..count {
+    find_correction(edit coarser[0], edit coarser[1..], coarser_cycles)
+    has_next = left > 0
+    pass_sweeps = if has_next { 2 * sweeps } else { sweeps }
+    run_pass(equations, edit values, :correction, pass_sweeps, edit coarser[0], has_next)
+  }
+}
+
+fn find_correction(edit level: Level, edit coarser: [Level], count: Int) {
+  if not coarser.is_empty() {
+    improve(level.system, edit level.corrections, :zero, count, edit coarser, 2)
+    return
+  }
+
+  // The last grid is a single cell.
+  margin = [blank_block; 4]
+  edit row = level.corrections.row(0)
+  row.fill(blank_block)
+  for _ in 0..2 * sweeps * count {
+    level.system.relax(Stretch { y: 0, start: 0, end: 1 }, margin, edit row, margin)
+  }
+}
+
+fn run_pass<R: Relaxable>(
+  equations: R,
+  edit values: Sheet,
+  start: Start,
+  count: Int,
+  edit coarse: Level,
+  hands_down: Bool,
+) {
+  (bases, corrections) = (coarse.bases[..], coarse.corrections)
+  wavefront.pass(
+    edit values,
+    count,
+    edit coarse.system.rows,
+    (part, edit row) => match start {
+      :guess => {}
+      :zero => row[part.start..part.end].fill(blank_block)
+      :correction => transfer.correct(bases, corrections, part, edit row)
+    },
+    (part, above, edit row, below) => equations.relax(part, above, edit row, below),
+    (y, rows, edit coarse_row) => {
+      if hands_down {
+        equations.restrict(y, rows, bases[y / 2 + 1], edit coarse_row)
+      }
+    },
+  )
+}
