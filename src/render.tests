@@ -1,4 +1,7 @@
+import random
 import ./parser
+import ./plain/render as plain
+import ./sample
 
 test "a side that isn't given follows the canvas" {
   canvas = Canvas { width: 300 * unit, height: 100 * unit + unit / 2 }
@@ -25,4 +28,43 @@ test "a drawing looks the same at five times the size" {
 
   // Colours are held up to a pixel from their curve, so the smaller picture differs a little there.
   expect differences.sum() <= 2 * differences.size
+}
+
+fn any_path(edit rng: random.Rng) -> Text {
+  points =
+    List.filled_by(5, _ => "{F64(rng.between(-40, 280)) / 4.0} {F64(rng.between(-20, 100)) / 4.0}")
+  "M {points[0]} C {points[1]} {points[2]} {points[3]} L {points[4]}"
+}
+
+// Curves that cross each other and the canvas's edges, with any softness.
+fn any_drawing(seed: Int) -> Drawing {
+  var rng = random.new(seed), text = "canvas 60 20"
+  if seed % 3 > 0 { text.add(" tank {any_path(edit rng)} Z") }
+  for _ in 0..rng.below(7) {
+    colours = List.filled_by(2, _ => "#{rng.below(1 << 24).hex(6)} #{rng.below(1 << 12).hex(3)}")
+    (first, second) = if rng.below(2) == 0 { ("Z inside", "outside") } else { ("left", "right") }
+    text.add(" curve {any_path(edit rng)} {first} {colours[0]} {second} {colours[1]}")
+    if rng.below(2) == 0 { text.add(" soft {rng.below(3)} {rng.below(8).pow(2)}") }
+  }
+
+  parser.parse(text)
+}
+
+type Width = Int where 1 <= it <= 100
+type Height = Int where 1 <= it <= 20
+
+test "a generated drawing has the plain renderer's pixels" (
+  width: Width,
+  height: Height,
+  finish: Finish,
+  seed: u16,
+) {
+  (drawing, size) = (any_drawing(seed), Dimensions { width, height })
+  expect render(drawing, size, finish) == plain.render(drawing, size, finish)
+}
+
+test "so has a sample" {
+  (drawing, size) =
+    (sample.invent(each(sample.Style.all), 3), Dimensions { width: 150, height: 75 })
+  expect render(drawing, size, :blurred) == plain.render(drawing, size, :blurred)
 }

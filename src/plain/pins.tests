@@ -1,0 +1,132 @@
+// The plain way to pin the curves, one at a time on a full-size grid.
+import ../crossings { Axis, Crossing }
+import ../drawing { Canvas, Colour, Curve, Drawing, Position, Ramp, path_end }
+import ../field { Field }
+import ../grid { Grid }
+import ../paint
+import ../polyline { Frame, Vertex, subpixels }
+
+// The side of a curve that faces a pixel. When two are equally near, the earlier case wins, so that
+// a curve which runs along a closed one can't paint through it.
+type Facing = inside | outside | left_or_right
+
+pub table Direction | dx: Int | dy: Int {
+  west              | -1      | 0
+  east              | 1       | 0
+  north             | 0       | -1
+  south             | 0       | 1
+}
+
+// The nearest crossing to a pinned pixel, with its distance in subpixels.
+pub type Pin { pub readonly distance: u8, pub readonly direction: Direction, facing: Facing }
+
+pub data Pinned { field: Field, pins: Grid<Pin?> }
+
+pub fn pin_curves(curves: [Curve], frame: Frame) -> Pinned {
+  var pinned = Pinned {
+    field: Field.new(frame.width, frame.height, paint.primer),
+    pins: Grid<Pin?>.filled(frame.width, frame.height, none),
+  }
+
+  for index in smallest_first(curves, frame) {
+    vertices = polyline.flatten(curves[index].shape, frame)
+    for axis in Axis.all {
+      pinned.pin_along(axis, curves[index], vertices, frame.canvas)
+    }
+  }
+
+  pinned
+}
+
+// Open curves count as having no area, and keep their order.
+fn smallest_first(curves: [Curve], frame: Frame) -> List<Int> {
+  areas = curves.map(curve => {
+    if curve.shape.is_closed {
+      polyline.doubled_area(polyline.flatten(curve.shape, frame))
+    } else {
+      0
+    }
+  })
+
+  List.filled_by(curves.size, index => index).sorted_by(index => areas[index])
+}
+
+// Pins come from smaller closed curves first. Where nested ones touch, a pixel inside both belongs
+// to the smaller, and a pixel outside both to the larger.
+fn Pin.beats(self, earlier: Pin) -> Bool {
+  if @distance != earlier.distance { return @distance < earlier.distance }
+  if @facing != earlier.facing { return Int(@facing) < Int(earlier.facing) }
+  @facing != :inside
+}
+
+fn Pinned.pin_along(edit self, axis: Axis, curve: Curve, vertices: [Vertex], canvas: Canvas) {
+  found = crossings.find(vertices, axis, if axis is :rows { @pins.height } else { @pins.width })
+
+  // A closed curve's inside is found by counting crossings, and not from the way that it runs. That
+  // holds even if it crosses itself, as the tip of a flame can once it's snapped to subpixels.
+  var is_inside = false
+  for gap in found.chunks_by(crossing => (crossing.line, crossing.next_pixel())) {
+    was_inside = is_inside
+    is_inside = was_inside != (gap.size % 2 == 1)
+
+    // A pixel only sees the nearest of the crossings between it and the next.
+    (first, last) = (gap[0], gap[gap.size - 1])
+    is_closed = curve.shape.is_closed
+    @pin_beside(
+      first,
+      axis,
+      false,
+      if is_closed { was_inside } else { first.enters_right },
+      curve,
+      canvas,
+    )
+    @pin_beside(
+      last,
+      axis,
+      true,
+      if is_closed { is_inside } else { not last.enters_right },
+      curve,
+      canvas,
+    )
+  }
+}
+
+// Pins the pixel before a crossing or past it, unless that has a better pin already.
+fn Pinned.pin_beside(
+  edit self,
+  crossing: Crossing,
+  axis: Axis,
+  is_past: Bool,
+  is_first_side: Bool,
+  curve: Curve,
+  canvas: Canvas,
+) {
+  pixel = crossing.next_pixel() - Int(not is_past)
+  (x, y) = if axis is :rows { (pixel, crossing.line) } else { (crossing.line, pixel) }
+  if not (0 <= x < @pins.width and 0 <= y < @pins.height) { return }
+
+  offset = pixel * subpixels - crossing.position
+  pin = Pin {
+    distance: u8(if is_past { offset } else { -1 - offset }),
+    direction: toward_curve(axis, is_past),
+    facing: facing(curve.shape.is_closed, is_first_side),
+  }
+
+  if @pins.at(x, y) is some(earlier) and not pin.beats(earlier) { return }
+  @pins.set(x, y, pin)
+  colours = if is_first_side { curve.sides.0 } else { curve.sides.1 }
+  @field.fix(x, y, paint.along_curve(colours, curve.softness, crossing.along, canvas))
+}
+
+table toward_curve(axis: Axis, is_past: Bool) -> Direction {
+  :rows    | true  => :west
+  :rows    | false => :east
+  :columns | true  => :north
+  :columns | false => :south
+}
+
+table facing(is_closed: Bool, is_first_side: Bool) -> Facing {
+  true  | true  => :inside
+  true  | false => :outside
+  false | _     => :left_or_right
+}
