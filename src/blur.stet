@@ -20,11 +20,22 @@ type Window { start: u32, end: u32, scale: F64 }
 // A line is blurred in floating point, which needs no overflow checks and so runs in vectors.
 type Floats = [F64; lanes]
 
-pub fn soften(edit picture: Picture, canvas: Canvas) {
+// `out` has an equal part for each row, and `write` fills that from the row's blurred cells.
+pub fn soften<T: Plain>(
+  picture: Picture,
+  canvas: Canvas,
+  edit out: [T],
+  write: pure fn([Cell], edit [T]),
+) {
   (width, height) = (picture.width, picture.height)
-  var turned = List.filled(picture.cells.size, blank)
-  blur_columns(picture.cells, edit turned, height, widest_blur(canvas, canvas.height, height))
-  blur_columns(turned, edit picture.cells, width, widest_blur(canvas, canvas.width, width))
+  var cells = List.filled(width * height, blank), turned = List.filled(width * height, blank)
+  cells.parallel_each((at, edit cell) => { cell = picture.at(at % width, at / width) })
+  blur_columns(cells, edit turned, height, widest_blur(canvas, canvas.height, height))
+  blur_columns(turned, edit cells, width, widest_blur(canvas, canvas.width, width))
+  out.parallel_chunks(
+    out.size / height,
+    (start, edit row) => write(cells.chunk(start / row.size, width), edit row),
+  )
 }
 
 // The canvas's longer side, in subpixels of the direction in which `extent` takes `pixels`.

@@ -4,24 +4,24 @@ type SmallSide = Int where 1 <= it <= 40
 
 const square = Canvas { width: 100 * unit, height: 100 * unit }
 
-fn picture_of(width: Int, height: Int, cell_at: fn(Int, Int) -> Cell) -> Picture {
-  Picture {
-    width,
-    height,
-    cells: List.filled_by(width * height, at => cell_at(at % width, at / width)),
-  }
+fn cells_of(picture: Picture) -> List<Cell> {
+  List.filled_by(picture.height, y => picture.row(y)).flatten()
+}
+
+fn softened(picture: Picture) -> List<Cell> {
+  var cells = List.filled(picture.width * picture.height, blank)
+  soften(picture, square, edit cells, (row, edit out) => out.copy_from(row))
+  cells
 }
 
 test "a picture with no softness is left exactly as it was" (width: SmallSide, height: SmallSide) {
-  before = picture_of(width, height, (x, y) => [
+  before = Picture.of(width, height, (x, y) => [
     Value(999 * x),
     Value(777 * y),
     Value(full * ((x + y) % 2)),
     0,
   ])
-  var picture = copy before
-  soften(edit picture, square)
-  expect picture == before
+  expect softened(before) == cells_of(before)
 }
 
 test "a flat colour stays flat, whatever its softness" (
@@ -29,14 +29,13 @@ test "a flat colour stays flat, whatever its softness" (
   height: SmallSide,
   soft: u8,
 ) {
-  var picture = picture_of(width, height, (x, y) => [
+  picture = Picture.of(width, height, (x, y) => [
     0,
     77 << 12,
     255 << 12,
     Value(full * ((x * y + soft) % 9) / 8),
   ])
-  soften(edit picture, square)
-  for cell in picture.cells {
+  for cell in softened(picture) {
     expect (paint.level(cell[0]), paint.level(cell[1]), paint.level(cell[2])) == (0, 77, 255)
   }
 }
@@ -45,7 +44,7 @@ test "a flat colour stays flat, whatever its softness" (
 // Three boxes are up to 2.7 levels from a Gaussian, and a width of only a few pixels adds one more.
 test "a soft edge fades as a Gaussian's does, to within 4 levels" {
   (width, height) = each((100, 300), (171, 60))
-  var picture = picture_of(width, height, (x, y) => {
+  picture = Picture.of(width, height, (x, y) => {
     [
       if x < width / 2 { 0 } else { 255 << 12 },
       if y < height / 2 { 0 } else { 255 << 12 },
@@ -54,8 +53,7 @@ test "a soft edge fades as a Gaussian's does, to within 4 levels" {
     ]
   })
 
-  soften(edit picture, square)
-  for at, cell in picture.cells {
+  for at, cell in softened(picture) {
     for k, (pixel, size) in [(at % width, width), (at / width, height)] {
       deviations = (F64(pixel - size / 2) + 0.5) / (F64(size) / 20.0)
       expect (F64(cell[k]) / 4096.0).is_near(127.5 * (1.0 + (deviations / 2.0.sqrt()).erf()), 4.0)

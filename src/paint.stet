@@ -58,3 +58,14 @@ fn mix(from: Int, to: Int, done: Int, length: Int) -> Int {
 pub inline fn level(value: Value) -> u8 {
   u8(((value + (1 << (level_bits - 1))) >> level_bits).clamp(0, 255))
 }
+
+// Makes an opaque pixel of each cell, with 8 bits for each channel.
+pub simd fn round(cells: [Cell], edit bytes: [u8]) {
+  require bytes.size == 4 * cells.size
+
+  for x, cell in cells {
+    for k in 0..4 {
+      bytes[4 * x + k] = if k == softness_lane { 255 } else { level(cell[k]) }
+    }
+  }
+}

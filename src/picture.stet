@@ -1,50 +1,116 @@
 // The solved picture, at the solver's precision, while it's being finished.
-import ./grid { Grid, Side, margin }
+import parallel
+import ./field { Field }
+import ./grid { Side, margin }
+import ./multigrid
 import ./paint
-import ./pins { Pin }
-import ./png { Image, bytes_per_pixel }
+import ./pins { Direction, Pin }
 import ./polyline { subpixels }
-import ./stencil { Cell, Value, blank }
+import ./stencil { Cell, Value }
+import ./wide/block { Block, blank_block, block_cells }
+import ./wide/field as wide_field { Fixed }
+import ./wide/multigrid as wide_multigrid
+import ./wide/sheet
 
-pub data Picture { width: Side, height: Side, cells: List<Cell> } where cells.size == width * height
+// Row y starts at block `first + y * stride`.
+pub type Picture {
+  pub readonly width: Side,
+  pub readonly height: Side,
+  first: Size,
+  stride: Size,
+  blocks: List<Block>,
+}
 
-pub fn Picture.of(values: Grid<Cell>) -> Picture {
-  width = values.width
-  var cells = List.filled(width * values.height, blank)
-  cells.parallel_chunks(width, (start, edit row) => {
-    row.copy_from(values.row(start / width)[margin..margin + width])
+// In a narrower picture, the wide solver's blocks would be mostly padding. The two solvers give the
+// same values.
+const min_wide = 128
+
+// Solves for the free pixels. `fixed_in(y)` lists the others in a row.
+pub fn Picture.fill(width: Side, height: Side, fixed_in: pure fn(Int) -> List<Fixed>) -> Picture {
+  if width >= min_wide {
+    var field = wide_field.Field.new(width, height, paint.primer, fixed_in)
+    wide_multigrid.solve(edit field)
+    stride = field.values.stride()
+    return Picture {
+      width,
+      height,
+      first: margin * stride + 1,
+      stride,
+      blocks: take field.values.blocks,
+    }
+  }
+
+  var field = Field.new(width, height, paint.primer)
+  for y in 0..height {
+    for fixed in fixed_in(y) { field.fix(fixed.x, y, fixed.value) }
+  }
+
+  multigrid.solve(edit field)
+  Picture.of(width, height, (x, y) => field.values.at(x, y))
+}
+
+pub fn Picture.of(width: Side, height: Side, cell_at: fn(Int, Int) -> Cell) -> Picture {
+  stride = sheet.blocks_across(width)
+  var blocks = List.filled(stride * height, blank_block)
+  for y in 0..height {
+    for x in 0..width {
+      block.set_cell(edit blocks[y * stride + x / block_cells], x % block_cells, cell_at(x, y))
+    }
+  }
+
+  Picture { width, height, first: 0, stride, blocks }
+}
+
+pub inline fn Picture.block(self, b: Int, y: Int) -> read Block {
+  @blocks[@first + y * @stride + b]
+}
+
+pub inline fn Picture.at(self, x: Int, y: Int) -> Cell {
+  require x >= 0
+
+  block.cell_at(@block(x / block_cells, y), x % block_cells)
+}
+
+pub fn Picture.row(self, y: Int) -> List<Cell> { List.filled_by(@width, x => @at(x, y)) }
+
+// A pixel that a curve passes through, with the subpixels of it that lie beyond the curve.
+pub type Edge { x: u16, beyond: u8, direction: Direction }
+
+pub fn edges_of(pins: [Pin]) -> List<Edge> {
+  pins.filter_map(pin => {
+    beyond = subpixels / 2 - 1 - Int(pin.distance)
+    if beyond > 0 {
+      Edge { x: pin.x, beyond: u8(beyond), direction: pin.direction }
+    } else {
+      none
+    }
   })
-
-  Picture { width, height: values.height, cells }
 }
 
 // Antialiases the curves. Where one passes through a pixel, the part that's beyond it takes the
-// colour of the neighbour on that side. `values` are what the picture was made of.
-pub fn Picture.smooth_edges(edit self, values: Grid<Cell>, pins: Grid<Pin?>) {
-  (width, height) = (@width, @height)
-  @cells.parallel_chunks(width, (start, edit row) => {
-    y = start / width
-    for x, nearest in pins.row(y)[margin..margin + width] {
-      pin = nearest else continue
-      beyond = subpixels / 2 - 1 - Int(pin.distance)
-      (next_x, next_y) = (x + pin.direction.dx, y + pin.direction.dy)
-      if beyond <= 0 or not (0 <= next_x < width and 0 <= next_y < height) { continue }
-      across = values.at(next_x, next_y)
-      for k in 0..3 {
-        row[x][k] = Value(row[x][k] + (Int(across[k]) - row[x][k]) * beyond / subpixels)
-      }
+// colour of the neighbour on that side. `edges` has a list for each row.
+pub fn Picture.smooth_edges(edit self, edges: [List<Edge>]) {
+  blends = parallel.filled_by(@height, y => edges[y].map(edge => @blend(edge, y)))
+  stride = @stride
+  @blocks[@first..][..@height * stride].parallel_chunks(stride, (start, edit row) => {
+    for i, edge in edges[start / stride] {
+      block.set_cell(
+        edit row[edge.x / block_cells],
+        edge.x % block_cells,
+        blends[start / stride][i],
+      )
     }
   })
 }
 
-// Rounds to 8 bits for each channel. The image is opaque.
-pub fn Picture.to_image(self) -> Image {
-  var bytes = List.filled(@cells.size * bytes_per_pixel, u8(255))
-  bytes.parallel_chunks(@width * bytes_per_pixel, (start, edit row) => {
-    for x, cell in @cells[start / bytes_per_pixel..][..@width] {
-      for k in 0..3 { row[x * bytes_per_pixel + k] = paint.level(cell[k]) }
-    }
-  })
+fn Picture.blend(self, edge: Edge, y: Int) -> Cell {
+  var cell = @at(edge.x, y)
+  (next_x, next_y) = (Int(edge.x) + edge.direction.dx, y + edge.direction.dy)
+  if not (0 <= next_x < @width and 0 <= next_y < @height) { return cell }
+  across = @at(next_x, next_y)
+  for k in 0..3 {
+    cell[k] = Value(cell[k] + (Int(across[k]) - cell[k]) * edge.beyond / subpixels)
+  }
 
-  Image { width: @width, height: @height, bytes }
+  cell
 }

@@ -1,11 +1,11 @@
 // Rasterises the curves. Wherever one passes between two pixels, both are pinned to the colour of
 // the side that faces them. So no two free pixels are ever neighbours across a curve.
+import parallel
 import ./crossings { Axis, Crossing }
-import ./drawing { Canvas, Colour, Curve, Drawing, Position, Ramp, path_end }
-import ./field { Field }
-import ./grid { Grid }
+import ./drawing { Canvas, Curve }
 import ./paint
 import ./polyline { Frame, Vertex, subpixels }
+import ./stencil { Cell }
 
 // The side of a curve that faces a pixel. When two are equally near, the earlier case wins, so that
 // a curve which runs along a closed one can't paint through it.
@@ -19,37 +19,97 @@ pub table Direction | dx: Int | dy: Int {
 }
 
 // The nearest crossing to a pinned pixel, with its distance in subpixels.
-pub type Pin { pub readonly distance: u8, pub readonly direction: Direction, facing: Facing }
-
-pub data Pinned { field: Field, pins: Grid<Pin?> }
-
-pub fn pin_curves(curves: [Curve], frame: Frame) -> Pinned {
-  var pinned = Pinned {
-    field: Field.new(frame.width, frame.height, paint.primer),
-    pins: Grid<Pin?>.filled(frame.width, frame.height, none),
-  }
-
-  for index in smallest_first(curves, frame) {
-    vertices = polyline.flatten(curves[index].shape, frame)
-    for axis in Axis.all {
-      pinned.pin_along(axis, curves[index], vertices, frame.canvas)
-    }
-  }
-
-  pinned
+pub type Pin {
+  pub readonly x: u16,
+  y: u16,
+  pub readonly distance: u8,
+  pub readonly direction: Direction,
+  facing: Facing,
+  is_first_side: Bool,
+  curve: u32,
+  along: F64,
 }
 
-// Open curves count as having no area, and keep their order.
-fn smallest_first(curves: [Curve], frame: Frame) -> List<Int> {
-  areas = curves.map(curve => {
-    if curve.shape.is_closed {
-      polyline.doubled_area(polyline.flatten(curve.shape, frame))
-    } else {
-      0
-    }
+pub fn Pin.paint(self, curves: [Curve], canvas: Canvas) -> Cell {
+  curve = curves[@curve]
+  colours = if @is_first_side { curve.sides.0 } else { curve.sides.1 }
+  paint.along_curve(colours, curve.softness, @along, canvas)
+}
+
+// A thread settles this many rows at a time.
+const band_rows = 16
+
+// Returns each row's pins, in no particular order.
+pub fn pin_curves(curves: [Curve], frame: Frame) -> List<List<Pin>> {
+  var rows = List.filled(frame.height, List<Pin>())
+  for batch in batches(curves, frame) {
+    offers = parallel.map(batch, index => offers_of(curves[index], u32(index), frame))
+    rows.parallel_chunks(band_rows, (top, edit band) => settle(edit band, top, offers, frame.width))
+  }
+
+  rows
+}
+
+// Puts the curves in order, smallest first. Open ones count as having no area, and keep their
+// order. They're taken a batch at a time, so that however many there are, the pins on offer take
+// memory in proportion to the picture.
+fn batches(curves: [Curve], frame: Frame) -> List<List<Int>> {
+  sizes = parallel.map(curves, curve => {
+    vertices = polyline.flatten(curve.shape, frame)
+    (
+      if curve.shape.is_closed { polyline.doubled_area(vertices) } else { 0 },
+      pixels_along(vertices),
+    )
   })
 
-  List.filled_by(curves.size, index => index).sorted_by(index => areas[index])
+  var all = List<List<Int>>(), room = 0
+  for index in List.filled_by(curves.size, index => index).sorted_by(index => sizes[index].0) {
+    if room <= 0 {
+      all.push([])
+      room = frame.width * frame.height / 8 + 1
+    }
+
+    all[all.size - 1].push(index)
+    room -= sizes[index].1
+  }
+
+  all
+}
+
+// About how many rows and columns a polyline crosses.
+fn pixels_along(vertices: [Vertex]) -> Int {
+  var steps = 0
+  for i in 1..vertices.size {
+    steps += (vertices[i].x - vertices[i - 1].x).abs() + (vertices[i].y - vertices[i - 1].y).abs()
+  }
+
+  steps / subpixels + 1
+}
+
+// The pins that one curve would make, in order, for each band of rows from `first_band` on.
+type Offers { first_band: Int, bands: List<List<Pin>> }
+
+// Gives each pixel of a band the best of its pins so far and those on offer.
+fn settle(edit band: [List<Pin>], top: Int, offers: [Offers], width: Int) {
+  // Where each pixel's pin is in its row, counting from 1.
+  var places = List.filled(band.size * width, u32(0))
+  for y, row in band {
+    for at, pin in row { places[y * width + pin.x] = u32(at + 1) }
+  }
+
+  for from_curve in offers {
+    offered = from_curve.bands.get(top / band_rows - from_curve.first_band) else continue
+    for pin in offered {
+      edit row = band[pin.y - top]
+      edit place = places[(pin.y - top) * width + pin.x]
+      if place == 0 {
+        row.push(pin)
+        place = u32(row.size)
+      } else if pin.beats(row[place - 1]) {
+        row[place - 1] = pin
+      }
+    }
+  }
 }
 
 // Pins come from smaller closed curves first. Where nested ones touch, a pixel inside both belongs
@@ -60,9 +120,38 @@ fn Pin.beats(self, earlier: Pin) -> Bool {
   @facing != :inside
 }
 
-fn Pinned.pin_along(edit self, axis: Axis, curve: Curve, vertices: [Vertex], canvas: Canvas) {
-  found = crossings.find(vertices, axis, if axis is :rows { @pins.height } else { @pins.width })
+fn offers_of(curve: Curve, index: u32, frame: Frame) -> Offers {
+  vertices = polyline.flatten(curve.shape, frame)
+  reached = vertices.map(vertex => (vertex.y / subpixels).clamp(0, frame.height - 1))
+  first_band = max((reached.min() else 0) - 1, 0) / band_rows
+  last_band = ((reached.max() else 0) + 1) / band_rows
+  var offers = Offers { first_band, bands: List.filled(last_band + 1 - first_band, List<Pin>()) }
+  for axis in Axis.all {
+    found = crossings.find(vertices, axis, if axis is :rows { frame.height } else { frame.width })
+    each_side(found, curve.shape.is_closed, (crossing, is_past, is_first_side) => {
+      pixel = crossing.next_pixel() - Int(not is_past)
+      (x, y) = if axis is :rows { (pixel, crossing.line) } else { (crossing.line, pixel) }
+      if not (0 <= x < frame.width and 0 <= y < frame.height) { return }
 
+      offset = pixel * subpixels - crossing.position
+      offers.bands[y / band_rows - first_band].push(Pin {
+        x: u16(x),
+        y: u16(y),
+        distance: u8(if is_past { offset } else { -1 - offset }),
+        direction: toward_curve(axis, is_past),
+        facing: facing(curve.shape.is_closed, is_first_side),
+        is_first_side,
+        curve: index,
+        along: crossing.along,
+      })
+    })
+  }
+
+  offers
+}
+
+// Calls `visit(crossing, is_past, is_first_side)` for the pixels before and past the crossings.
+inline fn each_side(found: [Crossing], is_closed: Bool, visit: fn(Crossing, Bool, Bool)) {
   // A closed curve's inside is found by counting crossings, and not from the way that it runs. That
   // holds even if it crosses itself, as the tip of a flame can once it's snapped to subpixels.
   var is_inside = false
@@ -72,51 +161,9 @@ fn Pinned.pin_along(edit self, axis: Axis, curve: Curve, vertices: [Vertex], can
 
     // A pixel only sees the nearest of the crossings between it and the next.
     (first, last) = (gap[0], gap[gap.size - 1])
-    is_closed = curve.shape.is_closed
-    @pin_beside(
-      first,
-      axis,
-      false,
-      if is_closed { was_inside } else { first.enters_right },
-      curve,
-      canvas,
-    )
-    @pin_beside(
-      last,
-      axis,
-      true,
-      if is_closed { is_inside } else { not last.enters_right },
-      curve,
-      canvas,
-    )
+    visit(first, false, if is_closed { was_inside } else { first.enters_right })
+    visit(last, true, if is_closed { is_inside } else { not last.enters_right })
   }
-}
-
-// Pins the pixel before a crossing or past it, unless that has a better pin already.
-fn Pinned.pin_beside(
-  edit self,
-  crossing: Crossing,
-  axis: Axis,
-  is_past: Bool,
-  is_first_side: Bool,
-  curve: Curve,
-  canvas: Canvas,
-) {
-  pixel = crossing.next_pixel() - Int(not is_past)
-  (x, y) = if axis is :rows { (pixel, crossing.line) } else { (crossing.line, pixel) }
-  if not (0 <= x < @pins.width and 0 <= y < @pins.height) { return }
-
-  offset = pixel * subpixels - crossing.position
-  pin = Pin {
-    distance: u8(if is_past { offset } else { -1 - offset }),
-    direction: toward_curve(axis, is_past),
-    facing: facing(curve.shape.is_closed, is_first_side),
-  }
-
-  if @pins.at(x, y) is some(earlier) and not pin.beats(earlier) { return }
-  @pins.set(x, y, pin)
-  colours = if is_first_side { curve.sides.0 } else { curve.sides.1 }
-  @field.fix(x, y, paint.along_curve(colours, curve.softness, crossing.along, canvas))
 }
 
 table toward_curve(axis: Axis, is_past: Bool) -> Direction {

@@ -1,28 +1,29 @@
-import ./multigrid
 import ./parser
+import ./picture { Picture }
 import ./plain as relaxation
-import ./stencil { Cell }
+import ./render
+import ./stencil { Value }
 
-fn pinned_of(width: Int, height: Int, curves: Str) -> Pinned {
+// The first lane of each pixel, by rows, with none for a free one.
+fn pinned_reds(width: Int, height: Int, curves: Str) -> List<Value?> {
   read = parser.parse("canvas {width} {height} {curves}")
-  pin_curves(read.curves, Frame { canvas: read.canvas, width, height })
+  var reds = List<Value?>.filled(width * height, none)
+  for y, row in pin_curves(read.curves, Frame { canvas: read.canvas, width, height }) {
+    for pin in row {
+      reds[y * width + pin.x] = pin.paint(read.curves, read.canvas)[0]
+    }
+  }
+
+  reds
 }
 
 // Shows the first digit of each pinned pixel's red, and a dot for a free one.
 fn sketch(width: Int, height: Int, curves: Str) -> Text {
-  pinned = pinned_of(width, height, curves)
-  List
-    .filled_by(height, y => {
-      List
-        .filled_by(width, x => {
-          if pinned.pins.at(x, y) is none {
-            "."
-          } else {
-            (paint.level(pinned.field.values.at(x, y)[0]) / 17).hex(1)
-          }
-        })
-        .join("")
-    })
+  pinned_reds(width, height, curves)
+    .chunks(width)
+    .map(
+      row => row.map(red => red.map(value => (paint.level(value) / 17).hex(1)) else ".").join("")
+    )
     .join(" ")
 }
 
@@ -87,10 +88,9 @@ fn is_in_polygon(corners: [(Quarter, Quarter)], pixel_x: Int, pixel_y: Int) -> B
   is_in
 }
 
-fn solved(curves: Str) -> Grid<Cell> {
-  var pinned = pinned_of(16, 15, curves)
-  multigrid.solve(edit pinned.field)
-  pinned.field.values
+fn solved(curves: Str) -> Picture {
+  read = parser.parse("canvas 16 15 {curves}")
+  render.fill(read.curves, Frame { canvas: read.canvas, width: 16, height: 15 }, :unblurred)
 }
 
 test "no colour leaks across a closed curve, however it twists" (
@@ -145,12 +145,7 @@ test "drawn curves are filled to within a quarter of a level of plain relaxation
     })
     .join(" ")
 
-  pinned = pinned_of(16, 15, curves)
-  fixed = List.filled_by(16 * 15, at => {
-    pinned.pins.at(at % 16, at / 16)
-      .map(_ => F64(pinned.field.values.at(at % 16, at / 16)[0]) / 4096.0)
-  })
-
+  fixed = pinned_reds(16, 15, curves).map(red => red.map(value => F64(value) / 4096.0))
   filled = solved(curves)
   for at, expected in relaxation.settle(fixed, 16, 128.0) {
     expect (F64(filled.at(at % 16, at / 16)[0]) / 4096.0).is_near(expected, 0.25)

@@ -1,13 +1,15 @@
 // The steps from a drawing to its pixels.
+import parallel
 import ./blur
 import ./drawing { Canvas, Curve, Drawing, Extent, unit }
 import ./grid { Side }
-import ./multigrid
+import ./paint
 import ./picture { Picture }
 import ./pins
-import ./png { Image }
+import ./png { Image, bytes_per_pixel }
 import ./polyline { Frame }
 import ./trim
+import ./wide/field { Fixed }
 
 pub data Dimensions { width: Side, height: Side }
 
@@ -52,21 +54,34 @@ pub type Finish = blurred | unblurred
 
 pub fn render(drawing: Drawing, size: Dimensions, finish: Finish) -> Image {
   frame = Frame { canvas: drawing.canvas, width: size.width, height: size.height }
-  var picture = fill(drawing.curves, frame, finish)
+  painted = fill(drawing.curves, frame, finish)
+  var bytes = List.filled(size.width * size.height * bytes_per_pixel, u8(0))
   if finish is :blurred and drawing.curves.any(curve => curve.is_soft()) {
-    blur.soften(edit picture, drawing.canvas)
+    blur.soften(
+      painted,
+      drawing.canvas,
+      edit bytes,
+      (cells, edit row) => paint.round(cells, edit row),
+    )
+  } else {
+    bytes.parallel_chunks(size.width * bytes_per_pixel, (start, edit row) => {
+      paint.round(painted.row(start / row.size), edit row)
+    })
   }
 
-  var image = picture.to_image()
+  var image = Image { width: size.width, height: size.height, bytes }
   if drawing.tank is some(outline) { trim.trim(edit image, outline, drawing.canvas) }
   image
 }
 
 // The solver's memory is freed when this returns, before the blur needs its own.
-fn fill(curves: [Curve], frame: Frame, finish: Finish) -> Picture {
-  var pinned = pins.pin_curves(curves, frame)
-  multigrid.solve(edit pinned.field)
-  var picture = Picture.of(pinned.field.values)
-  if finish is :blurred { picture.smooth_edges(pinned.field.values, pinned.pins) }
-  picture
+pub fn fill(curves: [Curve], frame: Frame, finish: Finish) -> Picture {
+  rows = pins.pin_curves(curves, frame)
+  edges = parallel.map(rows, row => picture.edges_of(row))
+  var painted = Picture.fill(frame.width, frame.height, y => {
+    rows[y].map(pin => Fixed { x: pin.x, value: pin.paint(curves, frame.canvas) })
+  })
+
+  if finish is :blurred { painted.smooth_edges(edges) }
+  painted
 }

@@ -50,7 +50,7 @@ fn any_drawing(seed: Int) -> Drawing {
   parser.parse(text)
 }
 
-type Width = Int where 1 <= it <= 100
+type Width = Int where 1 <= it <= 200
 type Height = Int where 1 <= it <= 20
 
 test "a generated drawing has the plain renderer's pixels" (
