@@ -1,41 +1,48 @@
 // Blurs each pixel by its own softness, which has diffused from the curves along with its colour.
 //
 // Three box blurs in each direction come close to a Gaussian whose standard deviation is half a
-// box's width. Running sums make a wide box as cheap as a narrow one.
+// box's width. Running sums make a wide box as cheap as a narrow one. They're floats, so they
+// always start at the start of a line: starting further on would round them differently.
 import ./drawing { Canvas, Extent }
 import ./paint { softness_lane }
 import ./picture { Picture }
 import ./polyline { subpixels }
-import ./stencil { Cell, Value, blank, full, lanes }
+import ./stencil { Cell, Value, blank, full, lanes, max_value }
+import ./trim { Span }
+import ./wide/block { block_cells }
 
-const passes = 3
+// A thread blurs this many rows at a time, so that it reads whole cache lines of each column.
+const band_rows = 16
 
-// This many columns are turned into rows at once, so that whole cache lines are read.
-const strip_width = 16
-
-// The part of a line that a pixel takes the mean of, in subpixels from the line's start. `scale` is
-// 1 over its length.
-type Window { start: u32, end: u32, scale: F64 }
-
-// A line is blurred in floating point, which needs no overflow checks and so runs in vectors.
-type Floats = [F64; lanes]
-
-// `out` has an equal part for each row, and `write` fills that from the row's blurred cells.
+// Only the span that's `shown` of each row is blurred. `out` has an equal part for each row, and
+// `write(x, cells, edit part)` is given the blurred cells from column x on.
 pub fn soften<T: Plain>(
-  picture: Picture,
+  take picture: Picture,
   canvas: Canvas,
+  shown: [Span],
   edit out: [T],
-  write: pure fn([Cell], edit [T]),
+  write: pure fn(Int, [Cell], edit [T]),
 ) {
   (width, height) = (picture.width, picture.height)
-  var cells = List.filled(width * height, blank), turned = List.filled(width * height, blank)
-  cells.parallel_each((at, edit cell) => { cell = picture.at(at % width, at / width) })
-  blur_columns(cells, edit turned, height, widest_blur(canvas, canvas.height, height))
-  blur_columns(turned, edit cells, width, widest_blur(canvas, canvas.width, width))
-  out.parallel_chunks(
-    out.size / height,
-    (start, edit row) => write(cells.chunk(start / row.size, width), edit row),
-  )
+  rows_shown = Span {
+    start: shown.find_where(span => not span.is_empty()) else return,
+    end: (shown.find_last_where(span => not span.is_empty()) else return) + 1,
+  }
+
+  columns = blurred_columns(picture, rows_shown, widest_blur(canvas, canvas.height, height))
+  (widest, part_size) = (widest_blur(canvas, canvas.width, width), out.size / height)
+  edit all_shown = out[rows_shown.start * part_size..rows_shown.end * part_size]
+  all_shown.parallel_chunks(band_rows * part_size, (start, edit band) => {
+    (top, count) = (start / part_size, band.size / part_size)
+    var rows = List.filled(count * width, blank), blurrer = Blurrer.new(width, widest)
+    turn(columns, top, edit rows, width)
+    for y in 0..count {
+      span = shown[rows_shown.start + top + y]
+      edit row = rows.chunk(y, width)
+      blurrer.blur(edit row, span)
+      write(span.start, row[span.start..span.end], edit band.chunk(y, part_size))
+    }
+  })
 }
 
 // The canvas's longer side, in subpixels of the direction in which `extent` takes `pixels`.
@@ -43,62 +50,172 @@ fn widest_blur(canvas: Canvas, extent: Extent, pixels: Int) -> F64 {
   F64(canvas.longer_side()) / F64(extent) * F64(pixels * subpixels)
 }
 
-// Blurs each column of `from`, and makes it a row of `to`.
-fn blur_columns(from: [Cell], edit to: [Cell], height: Int, widest: F64) {
-  width = from.size / height
-  to.parallel_chunks(strip_width * height, (start, edit strip) => {
-    (first, count) = (start / height, strip.size / height)
-    for y in 0..height {
-      for column, cell in from[y * width + first..][..count] { strip[column * height + y] = cell }
+// Returns the cells of the given rows, a column at a time.
+fn blurred_columns(take picture: Picture, rows: Span, widest: F64) -> List<Cell> {
+  (height, kept) = (picture.height, rows.end - rows.start)
+  var columns = List.filled(picture.width * kept, blank)
+  columns.parallel_chunks(block_cells * kept, (start, edit strip) => {
+    var lines = List.filled(block_cells * height, blank), blurrer = Blurrer.new(height, widest)
+    picture.copy_columns(start / kept / block_cells, edit lines)
+    for x in 0..strip.size / kept {
+      edit line = lines.chunk(x, height)
+      blurrer.blur(edit line, rows)
+      strip.chunk(x, kept).copy_from(line[rows.start..rows.end])
     }
-
-    for column in 0..count { blur_line(edit strip.chunk(column, height), widest) }
   })
+
+  columns
 }
 
-simd fn blur_line(edit line: [Cell], widest: F64) {
-  length = line.size * subpixels
-  windows = List.filled_by(line.size, i => {
-    // A window is at least its own pixel, and is cut short at the picture's edge.
-    reach = (F64(line[i][softness_lane]) * widest / F64(full)).to_int_clamped(subpixels / 2, length)
-    centre = i * subpixels + subpixels / 2
-    (start, end) = (max(centre - reach, 0), min(centre + reach, length))
-    Window { start: u32(start), end: u32(end), scale: 1.0 / F64(end - start) }
-  })
-
-  // A window that ends with the line reads one sum past the total, and gives it no weight.
-  var sums = List.filled(line.size + 2, [0.0; lanes])
-  var values = line.map(cell => [F64(cell[0]), F64(cell[1]), F64(cell[2]), F64(cell[3])])
-  for _ in 0..passes { average(edit values, windows, edit sums) }
-  for i, value in values {
-    for k in 0..softness_lane {
-      line[i][k] = Value(value[k].round_half_even().to_int_clamped())
-    }
+// Fills `rows` from `columns`, starting `top` cells down each.
+simd fn turn(columns: [Cell], top: Int, edit rows: [Cell], width: Int) {
+  (height, count) = (columns.size / width, rows.size / width)
+  for x in 0..width {
+    for ahead in 0..band_rows by 4 { columns.prefetch((x + 12) * height + top + ahead) }
+    for y, cell in columns[x * height + top..][..count] { rows[y * width + x] = cell }
   }
 }
 
-simd fn average(edit line: [Floats], windows: [Window], edit sums: [Floats]) {
-  require windows.size == line.size, sums.size == line.size + 2
+// A line is blurred in floating point, which needs no overflow checks and so runs in vectors.
+type Floats = [F64; lanes]
+
+// Room to blur lines of one length.
+//
+// Each pixel takes the mean of a window, from its start to its end in subpixels. Its scale is 1
+// over the window's length. Item i of `sums` is the sum of the first i pixels, and each box blur
+// makes the sums that the next one reads.
+type Blurrer {
+  widest: F64,
+  starts: List<u32>,
+  ends: List<u32>,
+  scales: List<F64>,
+  sums: List<Floats>,
+  next_sums: List<Floats>,
+}
+
+fn Blurrer.new(size: Size, widest: F64) -> Blurrer {
+  // A window that ends with the line reads one sum past the total, and gives it no weight.
+  Blurrer {
+    widest,
+    starts: List.filled(size, u32(0)),
+    ends: List.filled(size, u32(0)),
+    scales: List.filled(size, 0.0),
+    sums: List.filled(size + 2, [0.0; lanes]),
+    next_sums: List.filled(size + 2, [0.0; lanes]),
+  }
+}
+
+// Blurs the cells of a line that are `wanted`, and leaves the others.
+fn Blurrer.blur(edit self, edit line: [Cell], wanted: Span) {
+  if wanted.is_empty() { return }
+  find_windows(line, @widest, edit @starts, edit @ends, edit @scales)
+
+  // Each blur only has to go as far as the next one's windows do.
+  second = pixels_reached(@ends[wanted.start..wanted.end])
+  first = pixels_reached(@ends[..second])
+  add_up(line[..pixels_reached(@ends[..first])], edit @sums)
+  add_up_means(@sums, @starts[..first], @ends, @scales, edit @next_sums)
+  add_up_means(@next_sums, @starts[..second], @ends, @scales, edit @sums)
+  (from, to) = (wanted.start, wanted.end)
+  round_means(@sums, @starts[from..to], @ends[from..], @scales[from..], edit line[from..])
+}
+
+// A window is at least its own pixel, and is cut short at the picture's edge.
+simd fn find_windows(
+  line: [Cell],
+  widest: F64,
+  edit starts: [u32],
+  edit ends: [u32],
+  edit scales: [F64],
+) {
+  require line.size <= 1 << 16,
+    starts.size == line.size,
+    ends.size == line.size,
+    scales.size == line.size
+
+  length = i32(line.size * subpixels)
+  for i in 0..line.size {
+    softness = F64(line[i][softness_lane]) * widest * (1.0 / F64(full))
+    reach = i32(softness.to_int_clamped(subpixels / 2, 1 << 24))
+    centre = i32(i * subpixels + subpixels / 2)
+    (start, end) = (max(centre - reach, 0), min(centre + reach, length))
+    starts[i] = u32(start)
+    ends[i] = u32(end)
+    scales[i] = 1.0 / F64(end - start)
+  }
+}
+
+simd fn pixels_reached(ends: [u32]) -> Int {
+  var furthest: u32 = 0
+  for end in ends { furthest = max(furthest, end) }
+  Int(furthest).ceil_div(subpixels)
+}
+
+simd fn add_up(line: [Cell], edit sums: [Floats]) {
+  require sums.size > line.size
 
   var running = [0.0; lanes]
-  for i, value in line {
-    for k in 0..lanes { running[k] += value[k] }
+  for i, cell in line {
+    for k in 0..lanes { running[k] += F64(cell[k]) }
     sums[i + 1] = running
   }
+}
 
-  for i, window in windows {
-    (before, after) = (sum_up_to(sums, window.start), sum_up_to(sums, window.end))
-    var mean = [0.0; lanes]
-    for k in 0..lanes { mean[k] = (after[k] - before[k]) * window.scale }
-    line[i] = mean
+simd fn add_up_means(
+  sums: [Floats],
+  starts: [u32],
+  ends: [u32],
+  scales: [F64],
+  edit next: [Floats],
+) {
+  require ends.size >= starts.size, scales.size >= starts.size, next.size > starts.size
+
+  var running = [0.0; lanes]
+  for i, start in starts {
+    mean = mean_of(sums, start, ends[i], scales[i])
+    for k in 0..lanes { running[k] += mean[k] }
+    next[i + 1] = running
   }
+}
+
+simd fn round_means(sums: [Floats], starts: [u32], ends: [u32], scales: [F64], edit line: [Cell]) {
+  require ends.size >= starts.size, scales.size >= starts.size, line.size >= starts.size
+
+  for i, start in starts {
+    mean = mean_of(sums, start, ends[i], scales[i])
+    var cell = line[i]
+    for k in 0..lanes {
+      rounded = Value(mean[k].round_half_even().to_int_clamped(-max_value, max_value))
+      cell[k] = if k == softness_lane { cell[k] } else { rounded }
+    }
+
+    line[i] = cell
+  }
+}
+
+inline fn mean_of(sums: [Floats], start: u32, end: u32, scale: F64) -> Floats {
+  (before, after) = (sum_up_to(sums, start), sum_up_to(sums, end))
+  var mean = [0.0; lanes]
+  for k in 0..lanes { mean[k] = (after[k] - before[k]) * scale }
+  mean
+}
+
+// Each number of subpixels as a float, and the rest of the pixel. Reading these is quicker than
+// converting them.
+const parts: [(F64, F64); subpixels] = all_parts()
+
+fn all_parts() -> [(F64, F64); subpixels] {
+  var all = [(0.0, 0.0); subpixels]
+  for part in 0..subpixels { all[part] = (F64(part), F64(subpixels - part)) }
+  all
 }
 
 // The sum over all subpixels before this one.
 inline fn sum_up_to(sums: [Floats], subpixel: u32) -> Floats {
-  (pixel, part) = (Int(subpixel) / subpixels, F64(Int(subpixel) % subpixels))
-  (low, high) = (sums[pixel], sums[pixel + 1])
+  pixel = Int(subpixel) / subpixels
+  (part, rest) = parts[Int(subpixel) % subpixels]
+  (high, low) = (sums[pixel + 1], sums[pixel])
   var sum = [0.0; lanes]
-  for k in 0..lanes { sum[k] = low[k] * (F64(subpixels) - part) + high[k] * part }
+  for k in 0..lanes { sum[k] = low[k] * rest + high[k] * part }
   sum
 }

@@ -1,4 +1,7 @@
+import random
 import ./drawing { unit }
+import ./plain/blur as plain
+import ./plain/picture as plain_picture
 
 type SmallSide = Int where 1 <= it <= 40
 
@@ -10,7 +13,8 @@ fn cells_of(picture: Picture) -> List<Cell> {
 
 fn softened(picture: Picture) -> List<Cell> {
   var cells = List.filled(picture.width * picture.height, blank)
-  soften(picture, square, edit cells, (row, edit out) => out.copy_from(row))
+  shown = List.filled(picture.height, Span { start: 0, end: picture.width })
+  soften(picture, square, shown, edit cells, (_, row, edit out) => out.copy_from(row))
   cells
 }
 
@@ -58,5 +62,40 @@ test "a soft edge fades as a Gaussian's does, to within 4 levels" {
       deviations = (F64(pixel - size / 2) + 0.5) / (F64(size) / 20.0)
       expect (F64(cell[k]) / 4096.0).is_near(127.5 * (1.0 + (deviations / 2.0.sqrt()).erf()), 4.0)
     }
+  }
+}
+
+test "what's shown has the plain blur's values, to the last bit" (
+  width: SmallSide,
+  height: SmallSide,
+  seed: u16,
+) {
+  var rng = random.new(seed)
+  softest = full >> rng.below(8)
+  cells: List<Cell> = List.filled_by(width * height, _ => [
+    Value(rng.between(0, full)),
+    Value(rng.between(-max_value, max_value)),
+    Value(full * rng.below(2)),
+    Value(rng.between(-9, softest)),
+  ])
+  shown = List.filled_by(height, _ => {
+    end = rng.between(0, width)
+    Span { start: rng.between(0, end), end }
+  })
+
+  var expected = plain_picture.Picture { width, height, cells }
+  var found = List.filled(width * height, blank)
+  plain.soften(edit expected, square)
+  picture = Picture.of(width, height, (x, y) => cells[y * width + x])
+  soften(
+    picture,
+    square,
+    shown,
+    edit found,
+    (x, row, edit out) => out[x..][..row.size].copy_from(row),
+  )
+  for y, span in shown {
+    expect found.chunk(y, width)[span.start..span.end]
+      == expected.cells.chunk(y, width)[span.start..span.end]
   }
 }

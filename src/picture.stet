@@ -61,9 +61,7 @@ pub fn Picture.of(width: Side, height: Side, cell_at: fn(Int, Int) -> Cell) -> P
   Picture { width, height, first: 0, stride, blocks }
 }
 
-pub inline fn Picture.block(self, b: Int, y: Int) -> read Block {
-  @blocks[@first + y * @stride + b]
-}
+inline fn Picture.block(self, b: Int, y: Int) -> read Block { @blocks[@first + y * @stride + b] }
 
 pub inline fn Picture.at(self, x: Int, y: Int) -> Cell {
   require x >= 0
@@ -72,6 +70,16 @@ pub inline fn Picture.at(self, x: Int, y: Int) -> Cell {
 }
 
 pub fn Picture.row(self, y: Int) -> List<Cell> { List.filled_by(@width, x => @at(x, y)) }
+
+// Fills `columns` with the cells of the blocks b, one whole column after another.
+pub simd fn Picture.copy_columns(self, b: Int, edit columns: [Cell]) {
+  height = @height
+  for y in 0..height {
+    @blocks.prefetch(@first + (y + 12) * @stride + b)
+    cells = @block(b, y)
+    for x in 0..block_cells { columns[x * height + y] = block.cell_at(cells, x) }
+  }
+}
 
 // A pixel that a curve passes through, with the subpixels of it that lie beyond the curve.
 pub type Edge { x: u16, beyond: u8, direction: Direction }

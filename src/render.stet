@@ -8,7 +8,8 @@ import ./picture { Picture }
 import ./pins
 import ./png { Image, bytes_per_pixel }
 import ./polyline { Frame }
-import ./trim
+import ./stencil { Cell }
+import ./trim { Outline, Span }
 import ./wide/field { Fixed }
 
 pub data Dimensions { width: Side, height: Side }
@@ -54,24 +55,28 @@ pub type Finish = blurred | unblurred
 
 pub fn render(drawing: Drawing, size: Dimensions, finish: Finish) -> Image {
   frame = Frame { canvas: drawing.canvas, width: size.width, height: size.height }
+  outline = drawing.tank.map(shape => Outline.of(shape, frame))
+  shown = outline?.shown() else List.filled(size.height, Span { start: 0, end: size.width })
   painted = fill(drawing.curves, frame, finish)
   var bytes = List.filled(size.width * size.height * bytes_per_pixel, u8(0))
   if finish is :blurred and drawing.curves.any(curve => curve.is_soft()) {
-    blur.soften(
-      painted,
-      drawing.canvas,
-      edit bytes,
-      (cells, edit row) => paint.round(cells, edit row),
-    )
+    blur.soften(painted, drawing.canvas, shown, edit bytes, (x, cells, edit row) => {
+      write_pixels(x, cells, edit row)
+    })
   } else {
     bytes.parallel_chunks(size.width * bytes_per_pixel, (start, edit row) => {
-      paint.round(painted.row(start / row.size), edit row)
+      span = shown[start / row.size]
+      write_pixels(span.start, painted.row(start / row.size)[span.start..span.end], edit row)
     })
   }
 
   var image = Image { width: size.width, height: size.height, bytes }
-  if drawing.tank is some(outline) { trim.trim(edit image, outline, drawing.canvas) }
+  if outline is some(tank) { tank.trim(edit image) }
   image
+}
+
+fn write_pixels(x: Int, cells: [Cell], edit row: [u8]) {
+  paint.round(cells, edit row[x * bytes_per_pixel..][..cells.size * bytes_per_pixel])
 }
 
 // The solver's memory is freed when this returns, before the blur needs its own.

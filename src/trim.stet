@@ -1,6 +1,7 @@
 // Makes an image transparent outside the tank's outline.
+import parallel
 import ./crossings
-import ./drawing { Canvas, Shape }
+import ./drawing { Shape }
 import ./png { Image, bytes_per_pixel }
 import ./polyline { Frame, Vertex, subpixels }
 
@@ -8,38 +9,83 @@ import ./polyline { Frame, Vertex, subpixels }
 const lines_per_row = 8
 const line_spacing = subpixels / lines_per_row
 
-// A pixel's opacity is the share of it that's inside the outline, by the even-odd rule.
-pub fn trim(edit image: Image, outline: Shape, canvas: Canvas) {
-  (width, height) = (image.width, image.height)
-  vertices = polyline.flatten(outline, Frame { canvas, width, height })
-  lines = List.filled_by(lines_per_row, line => {
+// The pixels of a line from `start` up to `end`.
+pub data Span { start: Size, end: Size }
+
+pub fn Span.is_empty(self) -> Bool { @start >= @end }
+
+// For each row, the places where its sample lines go into or out of the outline, in order.
+pub type Outline { rows: List<List<Border>> }
+
+// `position` is in subpixels from the picture's left edge.
+type Border { position: Size, enters: Bool }
+
+// The inside is by the even-odd rule.
+pub fn Outline.of(shape: Shape, frame: Frame) -> Outline {
+  vertices = polyline.flatten(shape, frame)
+  lines = parallel.filled_by(lines_per_row, line => {
     // Moving the outline puts this sample line on the rows' centres.
     shift = subpixels / 2 - line_spacing / 2 - line * line_spacing
-    crossings.find(vertices.map(vertex => Vertex { ..vertex, y: vertex.y + shift }), :rows, height)
+    moved = vertices.map(vertex => Vertex { ..vertex, y: vertex.y + shift })
+    crossings.find(moved, :rows, frame.height)
   })
 
-  image.bytes.parallel_chunks(width * bytes_per_pixel, (start, edit row) => {
-    y = start / row.size
-    var covered = List.filled(width, 0)
-    for found in lines {
-      in_row = found[
-        found.partition_point(crossing => crossing.line < y)..found.partition_point(
-          crossing => crossing.line <= y
-        )
-      ]
-      for pair in in_row.chunks(2) { cover(edit covered, pair[0].position, pair[1].position) }
+  // Every line has an even number of crossings.
+  var rows = List.filled(frame.height, List<Border>())
+  for found in lines {
+    for i, crossing in found {
+      position = (crossing.position + subpixels / 2).clamp(0, frame.width * subpixels)
+      rows[crossing.line].push(Border { position, enters: i % 2 == 0 })
     }
+  }
 
-    for x, area in covered { set_opacity(edit row.chunk(x, bytes_per_pixel), area) }
+  for edit row in rows { row.sort_by(border => border.position) }
+  Outline { rows }
+}
+
+// For each row, a span outside of which every pixel is trimmed away.
+pub fn Outline.shown(self) -> List<Span> {
+  @rows.map(row => Span {
+    start: (row.first()?.position else 0) / subpixels,
+    end: (row.last()?.position else 0).ceil_div(subpixels),
   })
 }
 
-// Adds to each pixel the number of its subpixels that are between two positions.
-fn cover(edit covered: [Int], from: Int, to: Int) {
-  start = max(from + subpixels / 2, 0)
-  end = min(to + subpixels / 2, covered.size * subpixels)
-  for x in start / subpixels..end.ceil_div(subpixels) {
-    covered[x] += min(end, (x + 1) * subpixels) - max(start, x * subpixels)
+// A pixel's opacity is the share of it that's inside the outline. The image has to be opaque where
+// it's shown, and blank elsewhere.
+pub fn Outline.trim(self, edit image: Image) {
+  image.bytes.parallel_chunks(image.width * bytes_per_pixel, (start, edit row) => {
+    trim_row(@rows[start / row.size], edit row)
+  })
+}
+
+fn trim_row(borders: [Border], edit row: [u8]) {
+  // `area` is how much of the pixel at `at` is inside so far, and `depth` how many lines are
+  // inside.
+  var at = borders.first()?.position else return, area = 0, depth = 0
+  for border in borders {
+    (pixel, next_pixel) = (at / subpixels, border.position / subpixels)
+    if next_pixel > pixel {
+      set_opacity(
+        edit row.chunk(pixel, bytes_per_pixel),
+        area + depth * (subpixels - at % subpixels),
+      )
+      if depth < lines_per_row {
+        for x in pixel + 1..next_pixel {
+          set_opacity(edit row.chunk(x, bytes_per_pixel), depth * subpixels)
+        }
+      }
+
+      (at, area) = (next_pixel * subpixels, 0)
+    }
+
+    area += depth * (border.position - at)
+    at = border.position
+    depth += if border.enters { 1 } else { -1 }
+  }
+
+  if at % subpixels > 0 {
+    set_opacity(edit row.chunk(at / subpixels, bytes_per_pixel), area)
   }
 }
 

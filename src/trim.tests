@@ -2,8 +2,16 @@ import ./parser
 
 fn trimmed(width: Int, height: Int, path: Str) -> List<u8> {
   read = parser.parse("canvas {width} {height} tank {path}")
-  var image = Image { width, height, bytes: List.filled(4 * width * height, u8(9)) }
-  trim(edit image, read.tank else panic("there's a tank"), read.canvas)
+  outline =
+    Outline.of(read.tank else panic("there's a tank"), Frame { canvas: read.canvas, width, height })
+  var image = Image { width, height, bytes: List.filled(4 * width * height, u8(0)) }
+  for y, span in outline.shown() {
+    for x in span.start..span.end {
+      image.bytes.chunk(y * width + x, 4).copy_from([9, 9, 9, 255])
+    }
+  }
+
+  outline.trim(edit image)
   image.bytes
 }
 
