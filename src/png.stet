@@ -23,7 +23,12 @@ pub fn encode(image: Image) -> List<u8> {
 
   var out = copy signature[..]
   put_chunk(edit out, "IHDR", header)
-  compressed = zlib.compress(filtered(image))
+  line_size = image.width * bytes_per_pixel + 1
+  compressed = zlib.compress(line_size * image.height, (start, edit block) => {
+    fill_filtered(image, start, edit block)
+  })
+
+  out.reserve(compressed.size + 12 * (compressed.size / max_chunk_size + 2))
   for piece in compressed.chunks(max_chunk_size) { put_chunk(edit out, "IDAT", piece) }
   put_chunk(edit out, "IEND", [])
   out
@@ -36,27 +41,37 @@ fn put_chunk(edit out: List<u8>, kind: Str, contents: [u8]) {
   out.put_be32(crc.crc32(crc.crc32(0, kind), contents))
 }
 
-fn filtered(image: Image) -> List<u8> {
+// Fills `out` with part of the filtered image, in which each row starts with its filter's number.
+fn fill_filtered(image: Image, start: Int, edit out: [u8]) {
   row_size = image.width * bytes_per_pixel
-  above_top = List.filled(row_size, u8(0))
-  var out = List.filled((row_size + 1) * image.height, u8(0))
-  out.parallel_chunks(row_size + 1, (start, edit line) => {
-    y = start / (row_size + 1)
-    above = if y == 0 { above_top[..] } else { image.bytes.chunk(y - 1, row_size) }
-    line[0] = paeth_filter
-    filter_row(above, image.bytes.chunk(y, row_size), edit line[1..])
-  })
+  above_top = List.filled(if start <= row_size { row_size } else { 0 }, u8(0))
+  var done = 0
+  while done < out.size {
+    (y, place) = ((start + done) / (row_size + 1), (start + done) % (row_size + 1))
+    if place == 0 {
+      out[done] = paeth_filter
+      done += 1
+      continue
+    }
 
-  out
+    count = min(row_size + 1 - place, out.size - done)
+    above = if y == 0 { above_top[..] } else { image.bytes.chunk(y - 1, row_size) }
+    filter_row(above, image.bytes.chunk(y, row_size), place - 1, edit out[done..][..count])
+    done += count
+  }
 }
 
-simd fn filter_row(above: [u8], row: [u8], edit out: [u8]) {
-  require above.size == row.size, out.size == row.size, row.size >= bytes_per_pixel
+// Filters a row's bytes from `start` on, until `out` is full.
+simd fn filter_row(above: [u8], row: [u8], start: Size, edit out: [u8]) {
+  leading = (bytes_per_pixel - start).clamp(0, out.size)
+  for i in 0..leading { out[i] = row[start + i] -% above[start + i] }
+  if leading == out.size { return }
 
-  for i in 0..bytes_per_pixel { out[i] = row[i] -% above[i] }
-  for i in bytes_per_pixel..row.size {
-    out[i] = row[i] -% predicted(row[i - bytes_per_pixel], above[i], above[i - bytes_per_pixel])
-  }
+  edit rest = out[leading..]
+  (at, count) = (start + leading, rest.size)
+  (own, left) = (row[at..][..count], row[at - bytes_per_pixel..][..count])
+  (up, corner) = (above[at..][..count], above[at - bytes_per_pixel..][..count])
+  for i in 0..count { rest[i] = own[i] -% predicted(left[i], up[i], corner[i]) }
 }
 
 // Paeth's predictor: whichever of the three is nearest to left + above - corner.
