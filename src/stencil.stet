@@ -21,7 +21,9 @@ pub inline fn saturated(guess: i32) -> Value { guess.clamp(-max_value, max_value
 // A coefficient of 1 is 1 << coefficient_bits.
 pub const coefficient_bits = 20
 
-pub type Coefficient = i32 where -(1 << 28) <= it <= 1 << 28
+pub const max_coefficient = 1 << 28
+
+pub type Coefficient = i32 where -max_coefficient <= it <= max_coefficient
 
 // The left side of one cell's equation: a coefficient for each of the 3 by 3 cells around it, by
 // rows. A cell that isn't an unknown has only zeros, and so does every coefficient that refers to

@@ -3,7 +3,7 @@
 // A sweep relaxes a row's even cells and then its odd ones, so each kind has its own half of the
 // block. In a half, each of a cell's lanes has a run of eight items, one for each cell.
 import ../grid { Parity }
-import ../stencil { Cell, Value, blank, lanes }
+import ../stencil { Cell, Value, blank, lanes, max_unmet }
 
 pub const half_cells = 8
 pub const block_cells = 2 * half_cells
@@ -11,6 +11,7 @@ pub const half_size = half_cells * lanes
 
 pub type Half = [Value; half_size]
 pub data Halves<T: Plain> { even: T, odd: T }
+pub type Floats = [F64; half_size]
 pub type Block = Halves<Half>
 
 pub const blank_block: Block = Halves { even: [0; half_size], odd: [0; half_size] }
@@ -83,4 +84,17 @@ pub inline fn in_order(block: Block) -> (Half, Half) {
   }
 
   (first, second)
+}
+
+// Saturates a residual that's held in a float.
+pub inline fn limited(unmet: F64) -> F64 {
+  unmet.max_ignoring_nan(-F64(max_unmet)).min_ignoring_nan(F64(max_unmet))
+}
+
+// This stores whole vectors, where `fill` would make a call for each block.
+pub simd fn clear(edit blocks: [Block]) {
+  for edit block in blocks {
+    for k in 0..half_size { block.even[k] = 0 }
+    for k in 0..half_size { block.odd[k] = 0 }
+  }
 }

@@ -4,8 +4,9 @@
 // The eight coarse cells lie on the even cells of one block of the finer grid. Some sums are made
 // in floats, but only of whole numbers below 2^53, so nothing is rounded.
 import ../coarsening { Weight, weight_bits }
-import ../stencil { Coefficient }
-import ./block { Halves, from_left, from_right, half_cells }
+import ../stencil { Coefficient, max_coefficient }
+import ./level { BasisRow, Finer }
+import ./block { from_left, from_right, half_cells }
 
 pub const whole = 1 << weight_bits
 
@@ -33,47 +34,46 @@ fn even_weights(on: Weight) -> Weights {
   Weights { on: [on; half_cells], left: [on / 2; half_cells], right: [on / 2; half_cells] }
 }
 
-// A finer block's equations, in the rows above, on and below a row of coarse cells.
-pub type Patch = [Halves<Stencils>; 3]
-
 type Floats = [F64; half_cells]
 
-pub simd fn bases_of(own: Patch, next: Patch) -> Bases {
-  on = on_weights(own)
-  on_next = on_weights(next)
-  var beyond = copy on
-  for y in 0..3 { beyond[y] = from_right(on[y], on_next[y]) }
-  (left, right) = (odd_weights(own, on, 0), odd_weights(own, beyond, 2))
+// The bases of finer block b, for coarse row y.
+pub simd fn bases_of<F: Finer>(finer: F, y: Int, b: Int) -> Bases {
+  on = on_weights(finer, y, b)
+  on_next = on_weights(finer, y, b + 1)
+  beyond = [
+    from_right(on[0], on_next[0]),
+    from_right(on[1], on_next[1]),
+    from_right(on[2], on_next[2]),
+  ]
+  between = transposed(finer.stencils(2 * y, b, :odd))
+  (left, right) = (line_weights(between, 0, on[1]), line_weights(between, 2, beyond[1]))
 
   var bases = no_bases
-  for y in 0..3 {
-    bases[y] = Weights { on: narrowed(on[y]), left: narrowed(left[y]), right: narrowed(right[y]) }
+  bases[1] = Weights { on: narrowed(on[1]), left: narrowed(left), right: narrowed(right) }
+  for side in 0..3 by 2 {
+    corners = finer.stencils(2 * y - 1 + side, b, :odd)
+    bases[side] = Weights {
+      on: narrowed(on[side]),
+      left: narrowed(corner_weights(corners, 2 - side, 0, on[1], on[side], left)),
+      right: narrowed(corner_weights(corners, 2 - side, 2, beyond[1], beyond[side], right)),
+    }
   }
 
   bases
 }
 
-inline fn on_weights(fine: Patch) -> [Floats; 3] {
-  var weights = [[0.0; half_cells]; 3]
+inline fn on_weights<F: Finer>(finer: F, y: Int, b: Int) -> [Floats; 3] {
+  middles = floats(finer.stencils(2 * y, b, :even)[1][1])
+  var centre = [0.0; half_cells]
   for k in 0..half_cells {
-    weights[1][k] = if fine[1].even[1][1][k] > 0 { F64(whole) } else { 0.0 }
+    centre[k] = if middles[k] > 0.0 { F64(whole) } else { 0.0 }
   }
 
-  weights[0] = line_weights(fine[0].even, 2, weights[1])
-  weights[2] = line_weights(fine[2].even, 0, weights[1])
-  weights
-}
-
-// What the odd cells take from the coarse cells in column `near` of their stencils, whose weights
-// in that column are `on`.
-inline fn odd_weights(fine: Patch, on: [Floats; 3], near: Int) -> [Floats; 3] {
-  require near == 0 or near == 2
-
-  var weights = on
-  weights[1] = line_weights(transposed(fine[1].odd), near, on[1])
-  weights[0] = corner_weights(fine[0].odd, 2, near, on[1], on[0], weights[1])
-  weights[2] = corner_weights(fine[2].odd, 0, near, on[1], on[2], weights[1])
-  weights
+  [
+    line_weights(finer.stencils(2 * y - 1, b, :even), 2, centre),
+    centre,
+    line_weights(finer.stencils(2 * y + 1, b, :even), 0, centre),
+  ]
 }
 
 // The coarse cell is at (x, y) in the stencils. `centre` is its own weight, and `in_row` and
@@ -148,61 +148,46 @@ inline fn transposed(stencils: Stencils) -> Stencils {
   turned
 }
 
-// A finer cell is in the stencils of nine that have a weight.
-const max_reach = 9 * whole * (1 << 28)
-
-// The Galerkin product. `bases[y][x]` are those of the coarse row y - 1 and the finer block x - 1,
-// counting from these cells' own.
-pub simd fn stencils_of(before: Patch, own: Patch, bases: [[read Bases; 3]; 3]) -> Stencils {
+// The Galerkin product, for the cells of coarse row y that lie on finer block b. `bases` has the
+// rows above, on and below y.
+pub simd fn stencils_of<F: Finer>(finer: F, y: Int, b: Int, bases: [BasisRow]) -> Stencils {
   var reach = [[[0.0; half_cells]; 5]; 5]
-  for y in 0..3 {
-    weights = bases[1][1][y]
-    var shifted = own[y].odd
-    for dy in 0..3 {
-      for dx in 0..3 {
-        shifted[dy][dx] = from_left(before[y].odd[dy][dx], own[y].odd[dy][dx])
-      }
-    }
-
-    add_reach(edit reach, y, 0, from_left(bases[1][0][y].right, weights.right), shifted)
-    add_reach(edit reach, y, 1, weights.on, own[y].even)
-    add_reach(edit reach, y, 2, weights.left, own[y].odd)
+  for dy in 0..3 {
+    (before, own) = (bases[1].at(b - 1)[dy], bases[1].at(b)[dy])
+    odd = finer.stencils(2 * y - 1 + dy, b, :odd)
+    shifted = from_the_left(finer.stencils(2 * y - 1 + dy, b - 1, :odd), odd)
+    add_reach(edit reach, dy, 0, from_left(before.right, own.right), shifted)
+    add_reach(edit reach, dy, 1, own.on, finer.stencils(2 * y - 1 + dy, b, :even))
+    add_reach(edit reach, dy, 2, own.left, odd)
   }
 
-  var exact = [[[0; half_cells]; 3]; 3]
-  for y in 0..3 {
-    for basis_y in 0..3 {
-      reach_y = 2 * y - 1 + basis_y
-      if not 0 <= reach_y < 5 { continue }
-      (last, this, next) = (bases[y][0][basis_y], bases[y][1][basis_y], bases[y][2][basis_y])
-      row = reach[reach_y]
-      add_overlap(edit exact[y][0], row[0], from_left(last.on, this.on))
-      add_overlap(edit exact[y][0], row[1], from_left(last.left, this.left))
-      add_overlap(edit exact[y][1], row[1], from_left(last.right, this.right))
-      add_overlap(edit exact[y][1], row[2], this.on)
-      add_overlap(edit exact[y][1], row[3], this.left)
-      add_overlap(edit exact[y][2], row[3], this.right)
-      add_overlap(edit exact[y][2], row[4], from_right(this.on, next.on))
+  var exact = [[no_product; 3]; 3]
+  for coarse_y in 0..3 {
+    near = bases[coarse_y]
+    (before, own, after) = (near.at(b - 1), near.at(b), near.at(b + 1))
+    for dy in max(1 - 2 * coarse_y, 0)..min(6 - 2 * coarse_y, 3) {
+      row = reach[2 * coarse_y - 1 + dy]
+      edit sums = exact[coarse_y]
+      sums[0].add(row[0], from_left(before[dy].on, own[dy].on))
+      sums[0].add(row[1], from_left(before[dy].left, own[dy].left))
+      sums[1].add(row[1], from_left(before[dy].right, own[dy].right))
+      sums[1].add(row[2], own[dy].on)
+      sums[1].add(row[3], own[dy].left)
+      sums[2].add(row[3], own[dy].right)
+      sums[2].add(row[4], from_right(own[dy].on, after[dy].on))
     }
   }
 
-  // The middle coefficient absorbs the rounding of the others.
-  var coarse = no_stencils, exact_total = [0; half_cells], rounded_total = [0; half_cells]
+  rounded(exact)
+}
+
+inline fn from_the_left(before: Stencils, own: Stencils) -> Stencils {
+  var moved = own
   for y in 0..3 {
-    for x in 0..3 {
-      for k in 0..half_cells {
-        coarse[y][x][k] = Coefficient(unweighted(exact[y][x][k]))
-        exact_total[k] += exact[y][x][k]
-        rounded_total[k] += coarse[y][x][k]
-      }
-    }
+    for x in 0..3 { moved[y][x] = from_left(before[y][x], own[y][x]) }
   }
 
-  for k in 0..half_cells {
-    coarse[1][1][k] = Coefficient(coarse[1][1][k] + unweighted(exact_total[k]) - rounded_total[k])
-  }
-
-  coarse
+  moved
 }
 
 inline fn add_reach(
@@ -226,12 +211,47 @@ inline fn add_reach(
   }
 }
 
-inline fn add_overlap(edit sums: [Int; half_cells], reach: Floats, weights: [Weight; half_cells]) {
+// A coefficient times two weights has too many bits for a float. So a sum of those is kept as whole
+// coefficients and the fractions that are left.
+type Product { units: Floats, fractions: Floats }
+
+const no_product = Product { units: [0.0; half_cells], fractions: [0.0; half_cells] }
+const per_two_weights = 1.0 / F64(whole * whole)
+
+inline fn Product.add(edit self, reach: Floats, weights: [Weight; half_cells]) {
   for k in 0..half_cells {
-    sums[k] += reach[k].to_int_clamped(-max_reach, max_reach) * Int(weights[k])
+    scaled = reach[k] * per_two_weights
+    units = scaled.floor()
+    @units[k] = units.mul_add(F64(weights[k]), @units[k])
+    @fractions[k] = (scaled - units).mul_add(F64(weights[k]), @fractions[k])
   }
 }
 
-inline fn unweighted(product: Int) -> Int {
-  (product + (1 << (2 * weight_bits - 1))) >> (2 * weight_bits)
+// The middle coefficient absorbs the rounding of all nine.
+inline fn rounded(exact: [[Product; 3]; 3]) -> Stencils {
+  var whole_numbers = [[[0.0; half_cells]; 3]; 3], lost = [0.0; half_cells]
+  for y in 0..3 {
+    for x in 0..3 {
+      for k in 0..half_cells {
+        carried = (exact[y][x].fractions[k] + 0.5).floor()
+        whole_numbers[y][x][k] = exact[y][x].units[k] + carried
+        lost[k] += exact[y][x].fractions[k] - carried
+      }
+    }
+  }
+
+  for k in 0..half_cells { whole_numbers[1][1][k] += (lost[k] + 0.5).floor() }
+  var coarse = no_stencils, largest = [0.0; half_cells]
+  for y in 0..3 {
+    for x in 0..3 {
+      numbers = whole_numbers[y][x]
+      for k in 0..half_cells { largest[k] = largest[k].max_ignoring_nan(numbers[k].abs()) }
+      for k in 0..half_cells {
+        coarse[y][x][k] = i32(numbers[k].to_int_clamped(-max_coefficient, max_coefficient))
+      }
+    }
+  }
+
+  if largest.any(size => size > F64(max_coefficient)) { panic("a coefficient is in range") }
+  coarse
 }

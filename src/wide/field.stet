@@ -2,12 +2,14 @@
 import parallel
 import ../grid { Parity, Side, margin }
 import ../stencil { Cell, coefficient_bits, saturated }
-import ./block { Block, Half, Halves, block_cells, from_left, from_right, half_cells, half_size }
+import ./block {
+  Block, Floats, Half, Halves, block_cells, from_left, from_right, half_cells, half_size,
+}
 import ./coarsening { Coefficients, Stencils, no_stencils }
 import ./level { BasisRow, Finer, Row, Textbook }
 import ./multigrid { Relaxable }
 import ./sheet { Sheet }
-import ./transfer { Pulls, Residuals }
+import ./transfer { Pulls }
 import ./wavefront { Stretch }
 
 pub data Field { values: Sheet, laplace: Laplace }
@@ -109,10 +111,16 @@ inline fn around(
 
 // Takes the free pixels from `relaxed`, and the others from `held`.
 inline fn where_free(free: u8, relaxed: Half, held: Half) -> Half {
-  mask = u32(free) * 0x0101_0101
+  mask = u16(free) * 0x0101
   var merged = held
-  for k in 0..half_size {
-    merged[k] = if mask & (u32(1) << k) != 0 { relaxed[k] } else { held[k] }
+  for start in 0..half_size by 16 {
+    for k in 0..16 {
+      merged[start + k] = if mask & (u16(1) << k) != 0 {
+        relaxed[start + k]
+      } else {
+        held[start + k]
+      }
+    }
   }
 
   merged
@@ -131,28 +139,46 @@ inline fn imbalances(sums: [Sum; half_size], degrees: [Degree; half_size], own: 
   out
 }
 
-simd fn Laplace.relax_stretch(
-  self,
-  part: Stretch,
-  above: [Block],
-  edit row: [Block],
-  below: [Block],
-) {
+fn Laplace.relax_stretch(self, part: Stretch, above: [Block], edit row: [Block], below: [Block]) {
+  // From `start` up to `end`, each block and the next are inland.
+  start = if @is_inland(part.y, 2) { min(max(part.start, 2), part.end) } else { part.end }
+  end = min(part.end, (@width - 1) / block_cells).clamp(start, part.end)
+  for b in part.start..start { @relax_on_coast(part.y, b, above, edit row, below) }
   free = @free_in(part.y)
-  for b in part.start..part.end {
-    if @is_inland(part.y, b) and @is_inland(part.y, b + 1) {
-      even = means(around(above, row, below, b + 1, :even))
-      row[b + 1].even = where_free(free[b + 1].even, even, row[b + 1].even)
-      odd = means(around(above, row, below, b, :odd))
-      row[b].odd = where_free(free[b].odd, odd, row[b].odd)
-    } else {
-      @relax_on_coast(part.y, b + 1, :even, above, edit row, below)
-      @relax_on_coast(part.y, b, :odd, above, edit row, below)
-    }
+  relax_inland(free[start..=end], above[start..=end], edit row[start..=end], below[start..=end])
+  for b in end..part.end { @relax_on_coast(part.y, b, above, edit row, below) }
+}
+
+// Relaxes the even pixels of every block but the first, and the odd pixels of all but the last.
+simd fn relax_inland(free: [Halves<u8>], above: [Block], edit row: [Block], below: [Block]) {
+  require row.size > 0, free.size == row.size, above.size == row.size, below.size == row.size
+
+  var even = row[0].even, odd = row[0].odd
+  for b in 0..row.size - 1 {
+    next_odd = copy row[b + 1].odd
+    sums = neighbours(above[b + 1].even, from_left(odd, next_odd), next_odd, below[b + 1].even)
+    next_even = where_free(free[b + 1].even, means(sums), row[b + 1].even)
+    odd_sums = neighbours(above[b].odd, even, from_right(even, next_even), below[b].odd)
+    row[b + 1].even = next_even
+    row[b].odd = where_free(free[b].odd, means(odd_sums), odd)
+    even = next_even
+    odd = next_odd
   }
 }
 
 simd fn Laplace.relax_on_coast(
+  self,
+  y: Int,
+  b: Int,
+  above: [Block],
+  edit row: [Block],
+  below: [Block],
+) {
+  @relax_half(y, b + 1, :even, above, edit row, below)
+  if b > 0 { @relax_half(y, b, :odd, above, edit row, below) }
+}
+
+inline fn Laplace.relax_half(
   self,
   y: Int,
   b: Int,
@@ -163,15 +189,14 @@ simd fn Laplace.relax_on_coast(
 ) {
   degrees = @degrees(y, b, parity)
   sums = around(above, row, below, b, parity)
-  edit own = if parity is :even { row[b].even } else { row[b].odd }
+  edit own = row[b].half(parity)
   unmet = imbalances(sums, degrees, own)
   var relaxed = copy own
   for k in 0..half_size {
     relaxed[k] = saturated(own[k] + ((unmet[k] * steps[degrees[k]] + 16) >> 5))
   }
 
-  free = @free_in(y)[b]
-  own = where_free(if parity is :even { free.even } else { free.odd }, relaxed, own)
+  own = where_free(@free_in(y)[b].half(parity), relaxed, own)
 }
 
 pub Laplace is Relaxable {
@@ -191,7 +216,7 @@ simd fn Laplace.restrict_row(self, y: Int, rows: [Block], bases: BasisRow, edit 
     bases,
     edit coarse,
     stencil.max_unmet >> Textbook.first.unit_bits,
-    coefficient_bits,
+    :small,
     (dy, b) => pulls(rows[dy * stride..], stride, b, four, four),
     (dy, b) => {
       near = rows[dy * stride..]
@@ -222,9 +247,9 @@ inline fn pulls(
   }
 }
 
-inline fn widened(narrow: Pulls) -> Residuals {
-  var out: Residuals = [0; half_size]
-  for k in 0..half_size { out[k] = Int(narrow[k]) }
+inline fn widened(narrow: Pulls) -> Floats {
+  var out = [0.0; half_size]
+  for k in 0..half_size { out[k] = F64(narrow[k]) }
   out
 }
 
@@ -278,12 +303,8 @@ inline fn linked(bits: u8) -> Coefficients {
 inline fn Links.are_all_free(self) -> Bool { @own & @above & @left & @right & @below == 0xff }
 
 pub Laplace is Finer {
-  inline fn stencils(self, y: Int, b: Int) -> Halves<Stencils> {
-    links = @links(y, b)
-    Halves {
-      even: links.even.stencils(@degrees(y, b, :even)),
-      odd: links.odd.stencils(@degrees(y, b, :odd)),
-    }
+  inline fn stencils(self, y: Int, b: Int, parity: Parity) -> Stencils {
+    @links(y, b).half(parity).stencils(@degrees(y, b, parity))
   }
 
   inline fn is_textbook(self, y: Int, b: Int) -> Bool {

@@ -3,17 +3,17 @@
 // Away from the curves, every cell has the same textbook equation. Such blocks are neither derived
 // nor stored, and on the two largest grids they're solved in 32-bit integers.
 import parallel
-import ../grid { Side }
+import ../grid { Parity, Side }
 import ../stencil { Coefficient }
 import ./block { Halves, half_cells, half_size }
-import ./coarsening { Bases, Patch, Stencils, bilinear, no_bases, no_stencils }
+import ./coarsening { Bases, Stencils, bilinear, no_bases, no_stencils }
 import ./sheet { Sheet }
 import ./system { System }
 
 // A grid that a Level can be built over. Blocks are numbered as in its sheet, and can be in the
 // margins.
 pub trait Finer {
-  stencils(self, y: Int, b: Int) -> Halves<Stencils>
+  stencils(self, y: Int, b: Int, parity: Parity) -> Stencils
 
   // Whether every cell of a block has the textbook equation.
   is_textbook(self, y: Int, b: Int) -> Bool
@@ -72,7 +72,7 @@ fn Textbook.equations(self) -> Halves<Equations> {
   Halves { even: half, odd: half }
 }
 
-simd fn Equations.new(stencils: Stencils) -> Equations {
+inline fn Equations.new(stencils: Stencils) -> Equations {
   var steps: [Step; half_cells] = [0; half_cells]
   for k in 0..half_cells {
     middle = F64(stencils[1][1][k])
@@ -102,10 +102,6 @@ pub fn Level.over<F: Finer>(finer: F, finer_values: Sheet, depth: Int) -> Level 
   Level { bases, system: System { depth, rows }, corrections: Sheet.blank(width, height) }
 }
 
-inline fn patch<F: Finer>(finer: F, y: Int, b: Int) -> Patch {
-  [finer.stencils(2 * y - 1, b), finer.stencils(2 * y, b), finer.stencils(2 * y + 1, b)]
-}
-
 fn is_textbook_patch<F: Finer>(finer: F, y: Int, b: Int) -> Bool {
   finer.is_textbook(2 * y - 1, b)
     and finer.is_textbook(2 * y, b)
@@ -117,7 +113,7 @@ simd fn basis_row<F: Finer>(finer: F, y: Int, across: Int, stride: Size) -> Basi
   for b in 1..=across {
     row.which[b] = 0
     if is_textbook_patch(finer, y, b) and is_textbook_patch(finer, y, b + 1) { continue }
-    bases = coarsening.bases_of(patch(finer, y, b), patch(finer, y, b + 1))
+    bases = coarsening.bases_of(finer, y, b)
     if bases == bilinear { continue }
     row.which[b] = u16(row.distinct.size)
     row.distinct.push(bases)
@@ -166,7 +162,10 @@ simd fn derived_row<F: Finer>(
       continue
     }
 
-    equations = paired(derived(finer, y, 2 * b - 1, bases), derived(finer, y, 2 * b, bases))
+    equations = paired(
+      coarsening.stencils_of(finer, y, 2 * b - 1, bases),
+      coarsening.stencils_of(finer, y, 2 * b, bases),
+    )
     if is_smooth and equations == row.equations[1] {
       row.slots[b] = Slot { is_textbook: true, equations: 1, targets: 0 }
       continue
@@ -193,15 +192,7 @@ fn Row.make_room_for_targets(edit self) {
     List.filled(textbook_count, Halves { even: [0; half_size], odd: [0; half_size] })
 }
 
-inline fn derived<F: Finer>(finer: F, y: Int, b: Int, bases: [BasisRow]) -> Stencils {
-  coarsening.stencils_of(patch(finer, y, b - 1), patch(finer, y, b), [
-    [bases[0].at(b - 1), bases[0].at(b), bases[0].at(b + 1)],
-    [bases[1].at(b - 1), bases[1].at(b), bases[1].at(b + 1)],
-    [bases[2].at(b - 1), bases[2].at(b), bases[2].at(b + 1)],
-  ])
-}
-
-inline fn paired(first: Stencils, second: Stencils) -> Halves<Equations> {
+simd fn paired(first: Stencils, second: Stencils) -> Halves<Equations> {
   var even = first, odd = second
   for y in 0..3 {
     for x in 0..3 {

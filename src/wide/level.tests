@@ -7,8 +7,7 @@ type Height = Int where 1 <= it <= 24
 fn expect_same_equations(found: Level, expected: plain.Level) {
   for y in 0..expected.height() {
     for x, stencil in expected.stencils(y)[2..][..expected.width()] {
-      both = found.system.stencils(y, x / 16 + 1)
-      half = if x % 2 == 0 { both.even } else { both.odd }
+      half = found.system.stencils(y, x / 16 + 1, Parity.all[x % 2])
       expect (x, y, half.map(row => row.map(cells => cells[x % 16 / 2])))
         == (x, y, stencil.map(row => row.list()))
     }

@@ -50,6 +50,8 @@ fn improve<R: Relaxable>(
   }
 }
 
+const margin_row = [blank_block; 4]
+
 fn find_correction(edit level: Level, edit coarser: [Level], count: Int) {
   if not coarser.is_empty() {
     improve(level.system, edit level.corrections, :zero, count, edit coarser, 2)
@@ -57,11 +59,10 @@ fn find_correction(edit level: Level, edit coarser: [Level], count: Int) {
   }
 
   // The last grid is a single cell.
-  margin = [blank_block; 4]
   edit row = level.corrections.row(0)
-  row.fill(blank_block)
+  block.clear(edit row)
   for _ in 0..2 * sweeps * count {
-    level.system.relax(Stretch { y: 0, start: 0, end: 1 }, margin, edit row, margin)
+    level.system.relax(Stretch { y: 0, start: 0, end: 1 }, margin_row, edit row, margin_row)
   }
 }
 
@@ -80,7 +81,7 @@ fn run_pass<R: Relaxable>(
     edit coarse.system.rows,
     (part, edit row) => match start {
       :guess => {}
-      :zero => row[part.start..part.end].fill(blank_block)
+      :zero => block.clear(edit row[part.start..part.end])
       :correction => transfer.correct(bases, corrections, part, edit row)
     },
     (part, above, edit row, below) => equations.relax(part, above, edit row, below),

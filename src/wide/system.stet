@@ -5,21 +5,20 @@
 import ../level as plain { dropped_bits }
 import ../grid { Parity }
 import ../stencil { max_unmet, max_value, saturated }
-import ./block { Block, Half, Halves, from_left, from_right, half_cells, half_size }
+import ./block { Block, Floats, Half, Halves, from_left, from_right, half_cells, half_size }
 import ./coarsening { Coefficients, Stencils }
 import ./level { BasisRow, Equations, Finer, Row, Textbook, Units, max_units, step_bits }
 import ./multigrid { Relaxable }
-import ./transfer { Pulls, Residuals }
+import ./transfer { Pulls }
 import ./wavefront { Stretch }
 
 // A grid's equations. There's a Row for each margin too.
 pub data System { depth: Int, rows: List<Row> }
 
 pub System is Finer {
-  fn stencils(self, y: Int, b: Int) -> Halves<Stencils> {
+  inline fn stencils(self, y: Int, b: Int, parity: Parity) -> Stencils {
     row = @rows[y + 1]
-    equations = row.equations[row.slots[b].equations]
-    Halves { even: equations.even.stencils, odd: equations.odd.stencils }
+    row.equations[row.slots[b].equations].half(parity).stencils
   }
 
   fn is_textbook(self, y: Int, b: Int) -> Bool { @rows[y + 1].slots[b].is_textbook }
@@ -48,12 +47,12 @@ simd fn relax_stretch(
   edit row: [Block],
   below: [Block],
 ) {
-  for b in part.start..part.end {
-    if b < own.across {
-      relax_half(own, textbook, b + 1, :even, above, edit row, below)
-    }
+  for b in part.start + 1..=min(part.end, own.across) {
+    relax_half(own, textbook, b, :even, above, edit row, below)
+  }
 
-    if b > 0 { relax_half(own, textbook, b, :odd, above, edit row, below) }
+  for b in max(part.start, 1)..part.end {
+    relax_half(own, textbook, b, :odd, above, edit row, below)
   }
 }
 
@@ -72,6 +71,13 @@ inline fn relax_half(
     unmet = textbook_unmet(textbook, targets, b, parity, above, row, below)
     add_to(edit row[b].half(parity), textbook_changes(textbook, unmet))
   } else {
+    // These are for the next stretch.
+    if parity is :even {
+      own.equations.prefetch(Int(slot.equations) + 8)
+    } else {
+      own.targets.prefetch(Int(slot.targets) + 16)
+    }
+
     equations = own.equations[slot.equations].half(parity)
     unmet =
       unmet_of(equations, own.targets[slot.targets].half(parity), b, parity, above, row, below)
@@ -82,8 +88,6 @@ inline fn relax_half(
 inline fn add_to(edit values: Half, changes: Half) {
   for k in 0..half_size { values[k] = saturated(values[k] + changes[k]) }
 }
-
-type Floats = [F64; half_size]
 
 // A sum that's large enough to be rounded is far beyond where it saturates.
 inline fn unmet_of(
@@ -157,8 +161,7 @@ inline fn changes(equations: read Equations, unmet: Floats) -> Half {
   }
 
   for k in 0..half_size {
-    limited = unmet[k].max_ignoring_nan(-F64(max_unmet)).min_ignoring_nan(F64(max_unmet))
-    coarse[k] = (limited * (1.0 / F64(1 << dropped_bits))).floor()
+    coarse[k] = (block.limited(unmet[k]) * (1.0 / F64(1 << dropped_bits))).floor()
   }
 
   for k in 0..half_size {
@@ -253,7 +256,7 @@ simd fn restrict_row(
     bases,
     edit coarse,
     max_unmet >> Textbook.second.unit_bits,
-    0,
+    :large,
     (y, b) => {
       both = textbook_residuals(own[y], :first, rows[y * stride..], stride, b)
       Halves { even: pulls(both.even), odd: pulls(both.odd) }
@@ -290,7 +293,7 @@ inline fn residuals(
   rows: [Block],
   stride: Size,
   b: Int,
-) -> Halves<Residuals> {
+) -> Halves<Floats> {
   slot = own.slots[b]
   if slot.is_textbook {
     both = textbook_residuals(own, textbook, rows, stride, b)
@@ -305,18 +308,15 @@ inline fn residuals(
   }
 }
 
-inline fn widened(unmet: Shortfalls, textbook: Textbook) -> Residuals {
-  bits = textbook.unit_bits
-  var out: Residuals = [0; half_size]
-  for k in 0..half_size {
-    out[k] = (Int(unmet[k]) << bits).clamp(-max_unmet, max_unmet)
-  }
-
+inline fn widened(unmet: Shortfalls, textbook: Textbook) -> Floats {
+  unit = F64(1 << textbook.unit_bits)
+  var out = [0.0; half_size]
+  for k in 0..half_size { out[k] = block.limited(F64(unmet[k]) * unit) }
   out
 }
 
-inline fn limited(unmet: Floats) -> Residuals {
-  var out: Residuals = [0; half_size]
-  for k in 0..half_size { out[k] = unmet[k].to_int_clamped(-max_unmet, max_unmet) }
+inline fn limited(unmet: Floats) -> Floats {
+  var out = [0.0; half_size]
+  for k in 0..half_size { out[k] = block.limited(unmet[k]) }
   out
 }

@@ -1,8 +1,8 @@
 // Carries residuals down to a coarser grid, and its corrections back up.
 import ../coarsening as plain { Weight, weight_bits }
-import ../stencil { Unmet, max_unmet, max_value, saturated }
-import ./block { Block, Half, Halves, from_left, from_right, half_cells, half_size }
-import ./coarsening { Weights, whole }
+import ../stencil { coefficient_bits, max_value, saturated }
+import ./block { Block, Floats, Half, Halves, from_left, from_right, half_cells, half_size }
+import ./coarsening { whole }
 import ./level { BasisRow, Row, Units, max_units }
 import ./sheet { Sheet }
 import ./wavefront { Stretch }
@@ -97,20 +97,23 @@ pub const max_pull = 1 << 27
 
 pub type Pulls = [Pull; half_size]
 pub type Pull = i32 where -max_pull <= it <= max_pull
-pub type Residuals = [Unmet; half_size]
+
+// How large a finer grid's residuals can be. Small ones are Pulls, which count whole coefficients.
+// Large ones are whole numbers in the range of Unmet.
+pub type Scale = small | large
 
 // Sets a row's targets from the finer grid's residuals. Each function is given a finer row, as 0, 1
 // or 2, and a block of it. `pulls` is only asked for those under a textbook block, whose targets
-// saturate at `limit`. `residuals` count in units of 1 << `unit_bits`.
+// saturate at `limit`.
 pub inline fn restrict(
   bases: BasisRow,
   edit row: Row,
   limit: Units,
-  unit_bits: Int,
+  scale: Scale,
   pulls: fn(Int, Int) -> Halves<Pulls>,
-  residuals: fn(Int, Int) -> Halves<Residuals>,
+  residuals: fn(Int, Int) -> Halves<Floats>,
 ) {
-  require limit >= 0, 0 <= unit_bits <= 20
+  require limit >= 0
 
   // An odd cell gives to the coarse cell on its right too. So each run of blocks starts with the
   // finer block before it, for its last cell.
@@ -122,26 +125,38 @@ pub inline fn restrict(
     if is_textbook {
       var spilt: Spills = [0; half_size], first: [Units; half_size] = [0; half_size]
       for b in 2 * start - 2..2 * end - 1 {
-        sums = bilinear_sums(pulls(0, b), pulls(1, b), pulls(2, b), edit spilt, limit)
-        if b % 2 == 1 {
-          first = sums
-        } else if b >= 2 * start {
-          row.textbook_targets[row.slots[b / 2].targets] = block.dealt(first, sums)
+        (sums, odd) = bilinear_sums(pulls(0, b), pulls(1, b), pulls(2, b), spilt, limit)
+        if b % 2 == 0 and b >= 2 * start {
+          both = block.dealt(first, sums)
+          edit targets = row.textbook_targets[row.slots[b / 2].targets]
+          targets.even = both.even
+          targets.odd = both.odd
         }
+
+        first = sums
+        spilt = odd
       }
     } else {
-      var spilt: Sums = [0; half_size], first = [0.0; half_size]
+      var spilt = no_sum, first = [0.0; half_size]
       for b in max(2 * start - 2, 1)..2 * end - 1 {
-        weights = bases.at(b)
-        above = shares(residuals(0, b), weights[0])
-        middle = shares(residuals(1, b), weights[1])
-        sums =
-          weighted_sums(above, middle, shares(residuals(2, b), weights[2]), edit spilt, unit_bits)
-        if b % 2 == 1 {
-          first = sums
-        } else if b >= 2 * start {
-          row.targets[row.slots[b / 2].targets] = block.dealt(first, sums)
+        var own = no_sum, right = no_sum
+        for y in 0..3 {
+          (both, weights) = (residuals(y, b), bases.at(b)[y])
+          (even, odd) = (split(both.even, scale), split(both.odd, scale))
+          own = plus(plus(own, even, weights.on, scale), odd, weights.left, scale)
+          right = plus(right, odd, weights.right, scale)
         }
+
+        sums = unweighted(own, spilt, right, scale)
+        if b % 2 == 0 and b >= 2 * start {
+          both = block.dealt(first, sums)
+          edit targets = row.targets[row.slots[b / 2].targets]
+          targets.even = both.even
+          targets.odd = both.odd
+        }
+
+        first = sums
+        spilt = right
       }
     }
 
@@ -152,14 +167,14 @@ pub inline fn restrict(
 type Spills = [Spill; half_size]
 type Spill = i32 where -4 * max_pull <= it <= 4 * max_pull
 
-// `spilt` has what the odd cells of the last block gave to each side, and is given this one's.
+// `spilt` has what the odd cells of the last block gave to each side. This block's is returned too.
 inline fn bilinear_sums(
   above: Halves<Pulls>,
   middle: Halves<Pulls>,
   below: Halves<Pulls>,
-  edit spilt: Spills,
+  spilt: Spills,
   limit: Units,
-) -> [Units; half_size] {
+) -> ([Units; half_size], Spills) {
   require limit >= 0
 
   var odd: Spills = [0; half_size], sums: [Units; half_size] = [0; half_size]
@@ -171,49 +186,54 @@ inline fn bilinear_sums(
     sums[k] = (most + before[k]).clamp(-limit, limit)
   }
 
-  spilt = odd
-  sums
+  (sums, odd)
 }
 
-const max_share = max_unmet * whole
+// A large residual times a weight has too many bits for a float. So it's kept in two parts, of
+// which `high` is a multiple of `whole`. A small one is all in `high`.
+type Sum { high: Floats, low: Floats }
 
-// What one finer row gives to the coarse cells on or left of its cells, and to those on the right.
-type Shares { own: [TwoShares; half_size], right: [Share; half_size] }
-type Share = Int where -max_share <= it <= max_share
-type TwoShares = Int where -2 * max_share <= it <= 2 * max_share
+const no_sum = Sum { high: [0.0; half_size], low: [0.0; half_size] }
 
-type Sums = [Sum; half_size]
-type Sum = Int where -3 * max_share <= it <= 3 * max_share
+// Adding this rounds a residual to a multiple of `whole`.
+const rounder = F64(3 << 51) * F64(whole)
 
-inline fn shares(residuals: Halves<Residuals>, weights: Weights) -> Shares {
-  var out = Shares { own: [0; half_size], right: [0; half_size] }
-  for k in 0..half_size {
-    cell = k % half_cells
-    out.own[k] =
-      residuals.even[k] * Int(weights.on[cell]) + residuals.odd[k] * Int(weights.left[cell])
-    out.right[k] = residuals.odd[k] * Int(weights.right[cell])
-  }
-
-  out
+inline fn split(residuals: Floats, scale: Scale) -> Sum {
+  var high = [0.0; half_size], low = [0.0; half_size]
+  for k in 0..half_size { high[k] = residuals[k] + rounder - rounder }
+  for k in 0..half_size { low[k] = residuals[k] - high[k] }
+  Sum { high: if scale is :large { high } else { residuals }, low }
 }
 
-inline fn weighted_sums(
-  above: Shares,
-  middle: Shares,
-  below: Shares,
-  edit spilt: Sums,
-  unit_bits: Int,
-) -> [F64; half_size] {
-  require 0 <= unit_bits <= 20
-
-  var right: Sums = [0; half_size], sums = [0.0; half_size]
-  for k in 0..half_size { right[k] = above.right[k] + middle.right[k] + below.right[k] }
-  before = from_left(spilt, right)
+inline fn plus(sum: Sum, residuals: Sum, weights: [Weight; half_cells], scale: Scale) -> Sum {
+  var factors = [0.0; half_cells], high = [0.0; half_size], low = [0.0; half_size]
+  for k in 0..half_cells { factors[k] = F64(weights[k]) }
   for k in 0..half_size {
-    sum = (above.own[k] + middle.own[k] + below.own[k] + before[k]) << unit_bits
-    sums[k] = F64(((sum + half_weight) >> weight_bits).clamp(-max_unmet, max_unmet))
+    high[k] = residuals.high[k].mul_add(factors[k % half_cells], sum.high[k])
   }
 
-  spilt = right
+  if scale is :large {
+    for k in 0..half_size {
+      low[k] = residuals.low[k].mul_add(factors[k % half_cells], sum.low[k])
+    }
+  }
+
+  Sum { high, low }
+}
+
+// Adds what each coarse cell is given from its left, and rounds away the weights' fractions.
+inline fn unweighted(own: Sum, spilt: Sum, right: Sum, scale: Scale) -> Floats {
+  (high, low) = (from_left(spilt.high, right.high), from_left(spilt.low, right.low))
+  var sums = [0.0; half_size]
+  for k in 0..half_size {
+    sums[k] = block.limited(match scale {
+      :small => (own.high[k] + high[k]) * F64(1 << (coefficient_bits - weight_bits))
+      :large => {
+        rest = (own.low[k] + low[k]).mul_add(1.0 / F64(whole), 0.5).floor()
+        (own.high[k] + high[k]).mul_add(1.0 / F64(whole), rest)
+      }
+    })
+  }
+
   sums
 }
