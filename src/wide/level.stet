@@ -36,10 +36,16 @@ pub data Row {
 }
 
 // Where a block's equations and targets are in its Row.
-//
-// A block is only marked as textbook if those that give it its targets are too, and have bilinear
-// bases. Its targets are then whole numbers of its Textbook's units.
-pub data Slot { is_textbook: Bool, equations: u16, targets: u16 }
+pub data Slot { kind: Kind, equations: u16, targets: u16 }
+
+pub type Kind =
+  // Every cell has the Textbook's equation. So have those that give it its targets, and their bases
+  // are bilinear. Its targets are then whole numbers of the Textbook's units.
+  | textbook
+  // In each equation the sides are equal, the corners are equal, neither is above 0, and the total
+  // is 0.
+  | balanced
+  | general
 
 pub const max_units = 1 << 29
 
@@ -102,7 +108,7 @@ pub fn Level.over<F: Finer>(finer: F, finer_values: Sheet, depth: Int) -> Level 
   Level { bases, system: System { depth, rows }, corrections: Sheet.blank(width, height) }
 }
 
-fn is_textbook_patch<F: Finer>(finer: F, y: Int, b: Int) -> Bool {
+inline fn is_textbook_patch<F: Finer>(finer: F, y: Int, b: Int) -> Bool {
   finer.is_textbook(2 * y - 1, b)
     and finer.is_textbook(2 * y, b)
     and finer.is_textbook(2 * y + 1, b)
@@ -131,11 +137,7 @@ fn empty_row(width: Side) -> Row {
   nothing = Equations(no_stencils)
   Row {
     across: sheet.blocks_across(width),
-    slots: List.filled(sheet.stride_of(width), Slot {
-      is_textbook: false,
-      equations: 0,
-      targets: 0,
-    }),
+    slots: List.filled(sheet.stride_of(width), Slot { kind: :general, equations: 0, targets: 0 }),
     equations: [Halves { even: nothing, odd: nothing }],
     targets: [no_targets],
     textbook_targets: [],
@@ -150,41 +152,88 @@ simd fn derived_row<F: Finer>(
   width: Side,
   textbook: Textbook?,
 ) -> Row {
-  var row = empty_row(width)
-  if textbook is some(usual) { row.equations.push(usual.equations()) }
-  for b in 1..=sheet.blocks_across(width) {
-    is_smooth = textbook is not none and [2 * b - 2, 2 * b - 1, 2 * b].all(under => {
-      is_textbook_patch(finer, y, under) and bases[1].is_bilinear(under)
-    })
-
-    if is_smooth and bases.all(near => near.which[2 * b - 2..=2 * b + 1].all(which => which == 0)) {
-      row.slots[b] = Slot { is_textbook: true, equations: 1, targets: 0 }
+  var row = empty_row(width), distinct = List<Halves<Equations>>()
+  distinct.reserve(row.across + 2)
+  distinct.extend(row.equations)
+  usual = textbook?.equations()
+  if usual is some(equations) { distinct.push(equations) }
+  for b in 1..=row.across {
+    (first, second) = (2 * b - 1, 2 * b)
+    has_units = usual is not none
+      and is_smooth(finer, y, first - 1, bases[1])
+      and is_smooth(finer, y, first, bases[1])
+      and is_smooth(finer, y, second, bases[1])
+    if has_units and is_bilinear_around(bases, first) and is_bilinear_around(bases, second) {
+      row.slots[b] = Slot { kind: :textbook, equations: 1, targets: 0 }
       continue
     }
 
-    equations = paired(
-      coarsening.stencils_of(finer, y, 2 * b - 1, bases),
-      coarsening.stencils_of(finer, y, 2 * b, bases),
-    )
-    if is_smooth and equations == row.equations[1] {
-      row.slots[b] = Slot { is_textbook: true, equations: 1, targets: 0 }
+    equations =
+      paired(derived(finer, y, first, bases, usual), derived(finer, y, second, bases, usual))
+    if has_units and equations == distinct[1] {
+      row.slots[b] = Slot { kind: :textbook, equations: 1, targets: 0 }
       continue
     }
 
     // Runs of equal blocks are common along the edges, and on the grids that have no Textbook.
-    if equations != row.equations[row.equations.size - 1] { row.equations.push(equations) }
-    row.slots[b] = Slot { is_textbook: false, equations: u16(row.equations.size - 1), targets: 0 }
+    if equations != distinct[distinct.size - 1] { distinct.push(equations) }
+    is_balanced = are_balanced(equations.even.stencils) and are_balanced(equations.odd.stencils)
+    row.slots[b] = Slot {
+      kind: if is_balanced { :balanced } else { :general },
+      equations: u16(distinct.size - 1),
+      targets: 0,
+    }
   }
 
+  // A copy has no room to spare.
+  row.equations = copy distinct[..]
   row.make_room_for_targets()
   row
+}
+
+inline fn is_smooth<F: Finer>(finer: F, y: Int, b: Int, bases: BasisRow) -> Bool {
+  bases.is_bilinear(b) and is_textbook_patch(finer, y, b)
+}
+
+inline fn is_bilinear_around(bases: [BasisRow], b: Int) -> Bool {
+  bases.all(row => row.is_bilinear(b - 1) and row.is_bilinear(b) and row.is_bilinear(b + 1))
+}
+
+// The equations of the eight cells that lie on finer block b.
+inline fn derived<F: Finer>(
+  finer: F,
+  y: Int,
+  b: Int,
+  bases: [BasisRow],
+  textbook: Halves<Equations>?,
+) -> Stencils {
+  if textbook is some(usual)
+      and is_bilinear_around(bases, b)
+      and is_textbook_patch(finer, y, b - 1)
+      and is_textbook_patch(finer, y, b) {
+    return usual.even.stencils
+  }
+
+  coarsening.stencils_of(finer, y, b, bases)
+}
+
+inline fn are_balanced(stencils: Stencils) -> Bool {
+  (corner, side) = (stencils[0][0], stencils[0][1])
+  for k in 0..half_cells {
+    if max(corner[k], side[k]) > 0 or stencils[1][1][k] != -4 * (Int(corner[k]) + side[k]) {
+      return false
+    }
+  }
+
+  [stencils[0][2], stencils[2][0], stencils[2][2]] == [corner; 3]
+    and [stencils[1][0], stencils[1][2], stencils[2][1]] == [side; 3]
 }
 
 fn Row.make_room_for_targets(edit self) {
   var count = 1, textbook_count = 0
   for edit slot in @slots[1..=@across] {
-    slot.targets = u16(if slot.is_textbook { textbook_count } else { count })
-    if slot.is_textbook { textbook_count += 1 } else { count += 1 }
+    slot.targets = u16(if slot.kind is :textbook { textbook_count } else { count })
+    if slot.kind is :textbook { textbook_count += 1 } else { count += 1 }
   }
 
   @targets = List.filled(count, no_targets)

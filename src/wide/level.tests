@@ -21,7 +21,7 @@ fn expect_same_grids(scene: scenes.Scene) -> List<Int> {
   var expected = plain.Level.over(scene.plain_field()), counts = List<Int>()
   for depth in 1..6 {
     expect_same_equations(found, expected)
-    counts.push(found.system.rows.sum(row => row.slots.count(slot => slot.is_textbook)))
+    counts.push(found.system.rows.sum(row => row.slots.count(slot => slot.kind is :textbook)))
     found = Level.over(found.system, found.corrections, depth)
     expected = plain.Level.over(expected)
   }

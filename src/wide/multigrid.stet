@@ -44,6 +44,12 @@ fn improve<R: Relaxable>(
   run_pass(equations, edit values, start, sweeps, edit coarser[0], true)
   for left in reverse 0..count {
     find_correction(edit coarser[0], edit coarser[1..], coarser_cycles)
+
+    // If a whole cycle leaves a grid at zero, so will the next. That ends most visits to the
+    // smallest grids, of which there would be tens of thousands.
+    is_first = start is :zero and left == count - 1
+    if is_first and values.is_blank() and coarser[0].corrections.is_blank() { return }
+
     has_next = left > 0
     pass_sweeps = if has_next { 2 * sweeps } else { sweeps }
     run_pass(equations, edit values, :correction, pass_sweeps, edit coarser[0], has_next)

@@ -21,7 +21,7 @@ pub System is Finer {
     row.equations[row.slots[b].equations].half(parity).stencils
   }
 
-  fn is_textbook(self, y: Int, b: Int) -> Bool { @rows[y + 1].slots[b].is_textbook }
+  fn is_textbook(self, y: Int, b: Int) -> Bool { @rows[y + 1].slots[b].kind is :textbook }
 }
 
 pub System is Relaxable {
@@ -66,9 +66,9 @@ inline fn relax_half(
   below: [Block],
 ) {
   slot = own.slots[b]
-  if slot.is_textbook {
+  if slot.kind is :textbook {
     targets = own.textbook_targets[slot.targets].half(parity)
-    unmet = textbook_unmet(textbook, targets, b, parity, above, row, below)
+    unmet = textbook_unmet(textbook, targets, slopes(b, parity, above, row, below))
     add_to(edit row[b].half(parity), textbook_changes(textbook, unmet))
   } else {
     // These are for the next stretch.
@@ -79,9 +79,14 @@ inline fn relax_half(
     }
 
     equations = own.equations[slot.equations].half(parity)
-    unmet =
-      unmet_of(equations, own.targets[slot.targets].half(parity), b, parity, above, row, below)
-    add_to(edit row[b].half(parity), changes(equations, unmet))
+    targets = own.targets[slot.targets].half(parity)
+    if slot.kind is :balanced {
+      unmet = balanced_unmet(equations, targets, slopes(b, parity, above, row, below))
+      add_to(edit row[b].half(parity), changes(equations, unmet))
+    } else {
+      unmet = unmet_of(equations, targets, b, parity, above, row, below)
+      add_to(edit row[b].half(parity), changes(equations, unmet))
+    }
   }
 }
 
@@ -172,30 +177,22 @@ inline fn changes(equations: read Equations, unmet: Floats) -> Half {
   out
 }
 
-// A residual in its Textbook's units, before it saturates.
-type Shortfalls = [Shortfall; half_size]
-type Shortfall = i32 where -2 * max_units <= it <= 2 * max_units
+// The sums of the differences from each cell to the four at its sides, and the four at its corners.
+type Slopes { sides: [Slope; half_size], corners: [Slope; half_size] }
+type Slope = i32 where -8 * max_value <= it <= 8 * max_value
 
-inline fn textbook_unmet(
-  textbook: Textbook,
-  targets: [Units; half_size],
-  b: Int,
-  parity: Parity,
-  above: [Block],
-  row: [Block],
-  below: [Block],
-) -> Shortfalls {
+inline fn slopes(b: Int, parity: Parity, above: [Block], row: [Block], below: [Block]) -> Slopes {
   (even, odd) = (summed(above[b].even, below[b].even), summed(above[b].odd, below[b].odd))
   match parity {
     :even => {
-      corners = from_left(summed(above[b - 1].odd, below[b - 1].odd), odd)
       beside = summed(from_left(row[b - 1].odd, row[b].odd), row[b].odd)
-      shortfalls(textbook, targets, row[b].even, beside, even, corners, odd)
+      left = from_left(summed(above[b - 1].odd, below[b - 1].odd), odd)
+      Slopes { sides: slope(row[b].even, beside, even), corners: slope(row[b].even, left, odd) }
     }
     :odd => {
-      corners = from_right(even, summed(above[b + 1].even, below[b + 1].even))
       beside = summed(row[b].even, from_right(row[b].even, row[b + 1].even))
-      shortfalls(textbook, targets, row[b].odd, beside, odd, even, corners)
+      right = from_right(even, summed(above[b + 1].even, below[b + 1].even))
+      Slopes { sides: slope(row[b].odd, beside, odd), corners: slope(row[b].odd, even, right) }
     }
   }
 }
@@ -209,21 +206,32 @@ inline fn summed(first: Half, second: Half) -> Pairs {
   sums
 }
 
-inline fn shortfalls(
+inline fn slope(own: Half, first: Pairs, second: Pairs) -> [Slope; half_size] {
+  var out: [Slope; half_size] = [0; half_size]
+  for k in 0..half_size { out[k] = first[k] + second[k] - 4 * own[k] }
+  out
+}
+
+inline fn balanced_unmet(equations: read Equations, targets: Floats, around: Slopes) -> Floats {
+  var sides = [0.0; half_size], corners = [0.0; half_size]
+  for k in 0..half_size { sides[k] = F64(around.sides[k]) }
+  for k in 0..half_size { corners[k] = F64(around.corners[k]) }
+  less(less(targets, equations.stencils[0][1], sides), equations.stencils[0][0], corners)
+}
+
+// A residual in its Textbook's units, before it saturates.
+type Shortfalls = [Shortfall; half_size]
+type Shortfall = i32 where -2 * max_units <= it <= 2 * max_units
+
+inline fn textbook_unmet(
   textbook: Textbook,
   targets: [Units; half_size],
-  own: Half,
-  beside: Pairs,
-  upright: Pairs,
-  left_corners: Pairs,
-  right_corners: Pairs,
+  around: Slopes,
 ) -> Shortfalls {
   corner = textbook.corner
   var out: Shortfalls = [0; half_size]
   for k in 0..half_size {
-    sides = beside[k] + upright[k] - 4 * own[k]
-    corners = left_corners[k] + right_corners[k] - 4 * own[k]
-    out[k] = targets[k] + sides + corner * (sides + corners)
+    out[k] = targets[k] + around.sides[k] + corner * (around.sides[k] + around.corners[k])
   }
 
   out
@@ -275,8 +283,8 @@ inline fn textbook_residuals(
   (above, row, below) = (rows.chunk(0, stride), rows.chunk(1, stride), rows.chunk(2, stride))
   targets = own.textbook_targets[own.slots[b].targets]
   Halves {
-    even: textbook_unmet(textbook, targets.even, b, :even, above, row, below),
-    odd: textbook_unmet(textbook, targets.odd, b, :odd, above, row, below),
+    even: textbook_unmet(textbook, targets.even, slopes(b, :even, above, row, below)),
+    odd: textbook_unmet(textbook, targets.odd, slopes(b, :odd, above, row, below)),
   }
 }
 
@@ -295,13 +303,22 @@ inline fn residuals(
   b: Int,
 ) -> Halves<Floats> {
   slot = own.slots[b]
-  if slot.is_textbook {
+  if slot.kind is :textbook {
     both = textbook_residuals(own, textbook, rows, stride, b)
     return Halves { even: widened(both.even, textbook), odd: widened(both.odd, textbook) }
   }
 
   (above, row, below) = (rows.chunk(0, stride), rows.chunk(1, stride), rows.chunk(2, stride))
   (equations, targets) = (own.equations[slot.equations], own.targets[slot.targets])
+  if slot.kind is :balanced {
+    return Halves {
+      even: limited(
+        balanced_unmet(equations.even, targets.even, slopes(b, :even, above, row, below))
+      ),
+      odd: limited(balanced_unmet(equations.odd, targets.odd, slopes(b, :odd, above, row, below))),
+    }
+  }
+
   Halves {
     even: limited(unmet_of(equations.even, targets.even, b, :even, above, row, below)),
     odd: limited(unmet_of(equations.odd, targets.odd, b, :odd, above, row, below)),

@@ -119,9 +119,9 @@ pub inline fn restrict(
   // finer block before it, for its last cell.
   var start = 1
   while start <= row.across {
-    is_textbook = row.slots[start].is_textbook
+    is_textbook = row.slots[start].kind is :textbook
     var end = start + 1
-    while end <= row.across and row.slots[end].is_textbook == is_textbook { end += 1 }
+    while end <= row.across and (row.slots[end].kind is :textbook) == is_textbook { end += 1 }
     if is_textbook {
       var spilt: Spills = [0; half_size], first: [Units; half_size] = [0; half_size]
       for b in 2 * start - 2..2 * end - 1 {
