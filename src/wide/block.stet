@@ -98,3 +98,8 @@ pub simd fn clear(edit blocks: [Block]) {
     for k in 0..half_size { block.odd[k] = 0 }
   }
 }
+
+// Starts to load one cache line of some blocks, if they have that many.
+pub inline fn fetch_line(blocks: [Block], line: Size) {
+  if line % 4 == 0 { blocks.prefetch(line / 4) }
+}

@@ -9,13 +9,14 @@ import ./coarsening { Coefficients, Stencils, no_stencils }
 import ./level { BasisRow, Finer, Row, Textbook }
 import ./multigrid { Relaxable }
 import ./sheet { Sheet }
-import ./transfer { Pulls }
-import ./wavefront { Stretch }
+import ./transfer { Line, Pulls, Residuals }
+import ./wavefront { Ahead, Stretch }
 
 pub data Field { values: Sheet, laplace: Laplace }
 
 // `free` has an item for each block of the sheet, with a bit set for each pixel that isn't fixed.
-pub type Laplace { width: Side, height: Side, stride: Size, free: List<Halves<u8>> }
+// Each byte is there twice, since a vector holds two lanes of a half.
+pub type Laplace { width: Side, height: Side, stride: Size, free: List<Halves<u16>> }
 
 // A pixel that's held at a value.
 pub data Fixed { x: Int, value: Cell }
@@ -29,7 +30,7 @@ pub fn Field.new(
 ) -> Field {
   var values = Sheet.blank(width, height)
   stride = values.stride()
-  var free = List.filled(values.blocks.size, Halves { even: u8(0), odd: u8(0) })
+  var free = List.filled(values.blocks.size, Halves { even: u16(0), odd: u16(0) })
   var open_row = copy values.row(0), open_bits = copy free[..stride]
   for x in 0..width {
     sheet.set_in(edit open_row, x, guess)
@@ -52,13 +53,13 @@ pub fn Field.new(
   Field { values, laplace: Laplace { width, height, stride, free } }
 }
 
-fn flip(edit bits: [Halves<u8>], x: Int) {
+fn flip(edit bits: [Halves<u16>], x: Int) {
   edit both = bits[x / block_cells + 1]
-  bit = u8(1) << (x % block_cells / 2)
+  bit = u16(0x0101) << (x % block_cells / 2)
   if x % 2 == 0 { both.even ^= bit } else { both.odd ^= bit }
 }
 
-fn Laplace.free_in(self, y: Int) -> [Halves<u8>] { @free.chunk(y + margin, @stride) }
+fn Laplace.free_in(self, y: Int) -> [Halves<u16>] { @free.chunk(y + margin, @stride) }
 
 // Whether every pixel of a block has four neighbours.
 inline fn Laplace.is_inland(self, y: Int, b: Int) -> Bool {
@@ -110,8 +111,7 @@ inline fn around(
 }
 
 // Takes the free pixels from `relaxed`, and the others from `held`.
-inline fn where_free(free: u8, relaxed: Half, held: Half) -> Half {
-  mask = u16(free) * 0x0101
+inline fn where_free(mask: u16, relaxed: Half, held: Half) -> Half {
   var merged = held
   for start in 0..half_size by 16 {
     for k in 0..16 {
@@ -139,30 +139,54 @@ inline fn imbalances(sums: [Sum; half_size], degrees: [Degree; half_size], own: 
   out
 }
 
-fn Laplace.relax_stretch(self, part: Stretch, above: [Block], edit row: [Block], below: [Block]) {
+fn Laplace.relax_stretch(
+  self,
+  part: Stretch,
+  ahead: [Block],
+  above: [Block],
+  edit row: [Block],
+  below: [Block],
+) {
   // From `start` up to `end`, each block and the next are inland.
   start = if @is_inland(part.y, 2) { min(max(part.start, 2), part.end) } else { part.end }
   end = min(part.end, (@width - 1) / block_cells).clamp(start, part.end)
   for b in part.start..start { @relax_on_coast(part.y, b, above, edit row, below) }
   free = @free_in(part.y)
-  relax_inland(free[start..=end], above[start..=end], edit row[start..=end], below[start..=end])
+  relax_inland(
+    free[start..=end],
+    above[start..=end],
+    edit row[start..=end],
+    below[start..=end],
+    ahead,
+  )
   for b in end..part.end { @relax_on_coast(part.y, b, above, edit row, below) }
 }
 
 // Relaxes the even pixels of every block but the first, and the odd pixels of all but the last.
-simd fn relax_inland(free: [Halves<u8>], above: [Block], edit row: [Block], below: [Block]) {
+simd fn relax_inland(
+  free: [Halves<u16>],
+  above: [Block],
+  edit row: [Block],
+  below: [Block],
+  ahead: [Block],
+) {
   require row.size > 0, free.size == row.size, above.size == row.size, below.size == row.size
 
-  var even = row[0].even, odd = row[0].odd
+  var even = row[0].even
   for b in 0..row.size - 1 {
-    next_odd = copy row[b + 1].odd
-    sums = neighbours(above[b + 1].even, from_left(odd, next_odd), next_odd, below[b + 1].even)
+    block.fetch_line(ahead, b)
+    sums = neighbours(
+      above[b + 1].even,
+      from_left(row[b].odd, row[b + 1].odd),
+      row[b + 1].odd,
+      below[b + 1].even,
+    )
     next_even = where_free(free[b + 1].even, means(sums), row[b + 1].even)
     odd_sums = neighbours(above[b].odd, even, from_right(even, next_even), below[b].odd)
+    odd = where_free(free[b].odd, means(odd_sums), row[b].odd)
+    row[b].odd = odd
     row[b + 1].even = next_even
-    row[b].odd = where_free(free[b].odd, means(odd_sums), odd)
     even = next_even
-    odd = next_odd
   }
 }
 
@@ -200,70 +224,79 @@ inline fn Laplace.relax_half(
 }
 
 pub Laplace is Relaxable {
-  fn relax(self, part: Stretch, above: [Block], edit row: [Block], below: [Block]) {
-    @relax_stretch(part, above, edit row, below)
+  fn relax(self, part: Stretch, ahead: Ahead, above: [Block], edit row: [Block], below: [Block]) {
+    @relax_stretch(
+      part,
+      below[min(ahead.first, below.size)..].first_items(ahead.count),
+      above,
+      edit row,
+      below,
+    )
   }
 
-  fn restrict(self, y: Int, rows: [Block], bases: BasisRow, edit coarse: Row) {
-    @restrict_row(y, rows, bases, edit coarse)
+  fn find_residuals(self, part: Stretch, rows: [Block], edit found: Line) {
+    @find_pulls(part, rows, edit found.pulls)
+  }
+
+  fn restrict(self, part: Stretch, found: Residuals, bases: BasisRow, edit coarse: Row) {
+    restrict_stretch(part, found, bases, edit coarse)
   }
 }
 
-simd fn Laplace.restrict_row(self, y: Int, rows: [Block], bases: BasisRow, edit coarse: Row) {
-  stride = @stride
+// What this gives for a fixed pixel is never used, since every basis has a weight of 0 there.
+simd fn Laplace.find_pulls(self, part: Stretch, rows: [Block], edit found: [Halves<Pulls>]) {
+  (above, row, below) = (rows.chunk(0, @stride), rows.chunk(1, @stride), rows.chunk(2, @stride))
   four: [Degree; half_size] = [4; half_size]
-  transfer.restrict(
-    bases,
-    edit coarse,
-    stencil.max_unmet >> Textbook.first.unit_bits,
-    :small,
-    (dy, b) => pulls(rows[dy * stride..], stride, b, four, four),
-    (dy, b) => {
-      near = rows[dy * stride..]
-      both = if @is_inland(y + dy - 1, b) {
-        pulls(near, stride, b, four, four)
-      } else {
-        pulls(near, stride, b, @degrees(y + dy - 1, b, :even), @degrees(y + dy - 1, b, :odd))
-      }
-
-      Halves { even: widened(both.even), odd: widened(both.odd) }
-    },
-  )
-}
-
-// The imbalances of a block of the second of `rows`. What this gives for a fixed pixel is never
-// used, since every basis has a weight of 0 there.
-inline fn pulls(
-  rows: [Block],
-  stride: Size,
-  b: Int,
-  even_degrees: [Degree; half_size],
-  odd_degrees: [Degree; half_size],
-) -> Halves<Pulls> {
-  (above, row, below) = (rows.chunk(0, stride), rows.chunk(1, stride), rows.chunk(2, stride))
-  Halves {
-    even: imbalances(around(above, row, below, b, :even), even_degrees, row[b].even),
-    odd: imbalances(around(above, row, below, b, :odd), odd_degrees, row[b].odd),
+  for b in max(part.start, 1)..part.end {
+    (even, odd) = (around(above, row, below, b, :even), around(above, row, below, b, :odd))
+    edit pulls = found[b - part.start]
+    if @is_inland(part.y, b) {
+      pulls.even = imbalances(even, four, row[b].even)
+      pulls.odd = imbalances(odd, four, row[b].odd)
+    } else {
+      pulls.even = imbalances(even, @degrees(part.y, b, :even), row[b].even)
+      pulls.odd = imbalances(odd, @degrees(part.y, b, :odd), row[b].odd)
+    }
   }
 }
 
-inline fn widened(narrow: Pulls) -> Floats {
+simd fn restrict_stretch(part: Stretch, found: Residuals, bases: BasisRow, edit coarse: Row) {
+  limit = i32(stencil.max_unmet >> Textbook.first.unit_bits)
+  transfer.restrict(part, found, bases, edit coarse, limit, :whole, (y, at) => {
+    pulls = found.lines[y].pulls[..]
+    Halves { even: floats(pulls[at].even), odd: floats(pulls[at].odd) }
+  })
+}
+
+// Taking a slice lets each run of eight be converted straight from memory.
+inline fn floats(values: [transfer.Pull]) -> Floats {
+  require values.size == half_size
+
   var out = [0.0; half_size]
-  for k in 0..half_size { out[k] = F64(narrow[k]) }
+  for lane in 0..stencil.lanes {
+    for k in 0..half_cells {
+      out[lane * half_cells + k] = F64(values[lane * half_cells + k])
+    }
+  }
+
   out
 }
 
 // Which of a half's pixels are free, and which of their neighbours.
 type Links { own: u8, above: u8, left: u8, right: u8, below: u8 }
 
+inline fn Laplace.bits(self, at: Int) -> Halves<u8> {
+  Halves { even: u8(@free[at].even >> 8), odd: u8(@free[at].odd >> 8) }
+}
+
 inline fn Laplace.links(self, y: Int, b: Int) -> Halves<Links> {
   at = (y + margin) * @stride + b
-  (own, above, below) = (@free[at], @free[at - @stride], @free[at + @stride])
+  (own, above, below) = (@bits(at), @bits(at - @stride), @bits(at + @stride))
   Halves {
     even: Links {
       own: own.even,
       above: above.even,
-      left: ((own.odd & 0x7f) << 1) | (@free[at - 1].odd >> 7),
+      left: ((own.odd & 0x7f) << 1) | (@bits(at - 1).odd >> 7),
       right: own.odd,
       below: below.even,
     },
@@ -271,7 +304,7 @@ inline fn Laplace.links(self, y: Int, b: Int) -> Halves<Links> {
       own: own.odd,
       above: above.odd,
       left: own.even,
-      right: (own.even >> 1) | ((@free[at + 1].even & 1) << 7),
+      right: (own.even >> 1) | ((@bits(at + 1).even & 1) << 7),
       below: below.odd,
     },
   }

@@ -12,9 +12,16 @@ test "a sweep gives the plain field's values" (width: Width, height: Height, see
     edit wide.values,
     1,
     edit results,
-    (_, edit _) => {},
-    (part, above, edit row, below) => wide.laplace.relax(part, above, edit row, below),
-    (_, _, edit _) => {},
+    () => 0,
+    (_, edit _, edit _) => {},
+    (part, ahead, above, edit row, below) => wide.laplace.relax(
+      part,
+      ahead,
+      above,
+      edit row,
+      below,
+    ),
+    (_, _, edit _, edit _) => {},
   )
 
   scenes.expect_same(wide, plain)

@@ -131,6 +131,10 @@ simd fn basis_row<F: Finer>(finer: F, y: Int, across: Int, stride: Size) -> Basi
 pub inline fn BasisRow.is_bilinear(self, b: Int) -> Bool { @which[b] == 0 }
 pub inline fn BasisRow.at(self, b: Int) -> read Bases { @distinct[@which[b]] }
 
+pub inline fn BasisRow.fetch(self, b: Int) {
+  if not @is_bilinear(b) { @distinct.prefetch(@which[b]) }
+}
+
 const no_targets = Halves { even: [0.0; half_size], odd: [0.0; half_size] }
 
 fn empty_row(width: Side) -> Row {

@@ -7,16 +7,19 @@ import ./block { Block, blank_block }
 import ./field { Field }
 import ./level { BasisRow, Level, Row }
 import ./sheet { Sheet }
-import ./transfer
-import ./wavefront { Stretch }
+import ./transfer { Residuals }
+import ./wavefront { Ahead, Stretch }
 
 // A grid's equations, with their right sides.
 pub trait Relaxable {
   // As in a wavefront's pass.
-  relax(self, part: Stretch, above: [Block], edit row: [Block], below: [Block])
+  relax(self, part: Stretch, ahead: Ahead, above: [Block], edit row: [Block], below: [Block])
 
-  // Sets the targets of the coarse row that lies on row y, which is the middle of five `rows`.
-  restrict(self, y: Int, rows: [Block], bases: BasisRow, edit coarse: Row)
+  // Finds the residuals of a stretch of the middle one of three `rows`.
+  find_residuals(self, part: Stretch, rows: [Block], edit found: transfer.Line)
+
+  // Sets the targets of the coarse blocks that lie on a stretch.
+  restrict(self, part: Stretch, found: Residuals, bases: BasisRow, edit coarse: Row)
 }
 
 // Sets the free pixels to the solution of Laplace's equation.
@@ -68,7 +71,13 @@ fn find_correction(edit level: Level, edit coarser: [Level], count: Int) {
   edit row = level.corrections.row(0)
   block.clear(edit row)
   for _ in 0..2 * sweeps * count {
-    level.system.relax(Stretch { y: 0, start: 0, end: 1 }, margin_row, edit row, margin_row)
+    level.system.relax(
+      Stretch { y: 0, start: 0, end: 1 },
+      Ahead { sweep: 0, y: 0, first: 0, count: 0 },
+      margin_row,
+      edit row,
+      margin_row,
+    )
   }
 }
 
@@ -81,20 +90,28 @@ fn run_pass<R: Relaxable>(
   hands_down: Bool,
 ) {
   (bases, corrections) = (coarse.bases[..], coarse.corrections)
+  across = if hands_down { sheet.blocks_across(values.width) } else { 0 }
   wavefront.pass(
     edit values,
     count,
     edit coarse.system.rows,
-    (part, edit row) => match start {
+    () => Residuals.new(across),
+    (part, edit even_row, edit odd_row) => match start {
       :guess => {}
-      :zero => block.clear(edit row[part.start..part.end])
-      :correction => transfer.correct(bases, corrections, part, edit row)
-    },
-    (part, above, edit row, below) => equations.relax(part, above, edit row, below),
-    (y, rows, edit coarse_row) => {
-      if hands_down {
-        equations.restrict(y, rows, bases[y / 2 + 1], edit coarse_row)
+      :zero => {
+        block.clear(edit even_row[part.start..part.end])
+        block.clear(edit odd_row[part.start..part.end])
       }
+      :correction => transfer.correct(bases, corrections, part, edit even_row, edit odd_row)
+    },
+    (part, ahead, above, edit row, below) => equations.relax(part, ahead, above, edit row, below),
+    (part, rows, edit found, edit coarse_row) => {
+      if not hands_down { return }
+      found.move_to(part, rows, (line_part, near, edit line) => {
+        equations.find_residuals(line_part, near, edit line)
+      })
+
+      equations.restrict(part, found, bases[part.y / 2 + 1], edit coarse_row)
     },
   )
 }

@@ -13,9 +13,9 @@ import ../grid { margin }
 import ./block { Block }
 import ./sheet { Sheet }
 
-// The stages go along their rows together too, by this many blocks at a time, so that each finds
-// the last one's work in the nearest cache.
-const stretch = 16
+// A band is done in strips of this many blocks, each from top to bottom, so that every stage finds
+// the last one's work in the cache. Each stage's strip is a block further left.
+pub const strip_blocks = 32
 
 // More bands share the work more evenly, but each wedge is read from memory twice.
 const band_count = 24
@@ -26,18 +26,26 @@ type Span { start: Int, end: Int, start_slope: Int, end_slope: Int }
 // Blocks of one row, from `start` up to `end`.
 pub data Stretch { y: Int, start: Int, end: Int }
 
-// - `prepare` is given the blocks of a row's cells, in stretches that start with an odd block.
+// What a stage can fetch into the cache while it works. Memory is slow, so each sweep fetches a
+// share of what the next two rows will need. `y` is one of those, and the share is `count` of its
+// blocks, from `first` on in `below`, which goes on past the end of its row.
+pub data Ahead { sweep: Int, y: Int, first: Int, count: Int }
+
+// - `prepare` is given each even row and the one below, which can be the margin's, in stretches
+//   that start with an odd block.
 // - `relax` is given the rows above and below too. For each block of its stretch, it has to relax
 //   the next block's even cells, and then this one's odd cells. So its stretches start from 0.
-// - `finish` is given each even row with the two rows on each side of it, and its own item of
-//   `results`. Those start with one that's left alone, for the margin.
-pub fn pass<T: Owned>(
+// - `finish` is given each even row with the two rows on each side of it, in stretches that start
+//   with an odd block. It edits its band's scratch space, and its row's item of `results`.
+//   Those start with one that's left alone, for the margin.
+pub fn pass<S: Owned, T: Owned>(
   edit values: Sheet,
   sweeps: Int,
   edit results: [T],
-  prepare: pure fn(Stretch, edit [Block]),
-  relax: pure fn(Stretch, [Block], edit [Block], [Block]),
-  finish: pure fn(Int, [Block], edit T),
+  new_scratch: pure fn() -> S,
+  prepare: pure fn(Stretch, edit [Block], edit [Block]),
+  relax: pure fn(Stretch, Ahead, [Block], edit [Block], [Block]),
+  finish: pure fn(Stretch, [Block], edit S, edit T),
 ) {
   (height, stride, across) = (values.height, values.stride(), sheet.blocks_across(values.width))
   last_stage = 2 * sweeps + 1
@@ -66,41 +74,49 @@ pub fn pass<T: Owned>(
         }
       }
 
-      // The front is the even row that stage 1 is at.
-      for front in max(top, 0)..min(top + band_rows, height) + last_stage by 2 {
-        for start in 1..across + last_stage by stretch {
-          for y in front..front + 2 {
-            if start > across or not span.has(0, y, height) { continue }
-            part = Stretch { y, start, end: min(start + stretch, across + 1) }
-            prepare(part, edit rows.chunk(y - top, stride))
+      var scratch = new_scratch()
+      share = strip_blocks.ceil_div(sweeps)
+      for left in 1..across + last_stage by strip_blocks {
+        // The front is the even row that stage 1 is at.
+        for front in max(top, 0)..min(top + band_rows, height) + last_stage by 2 {
+          if left <= across and span.has(0, front, height) {
+            at = (front - top) * stride
+            prepare(
+              stretch(front, left, 1, across),
+              edit rows[at..at + stride],
+              edit rows[at + stride..at + 2 * stride],
+            )
           }
 
           for stage in 1..last_stage {
-            y = front + 1 - stage
-            part = Stretch {
-              y,
-              start: max(start - stage, 0),
-              end: min(start + stretch - stage, across + 1),
-            }
-
-            if part.start >= part.end or not span.has(stage, y, height) { continue }
-            at = (y - top) * stride
+            part = stretch(front + 1 - stage, left - stage, 0, across)
+            if part.start >= part.end or not span.has(stage, part.y, height) { continue }
+            (sweep, next_y) = ((stage - 1) / 2, front + 2 + (stage - 1) % 2)
+            at = (part.y - top) * stride
+            skip = (next_y - part.y - 2) * stride + left + sweep * share
             relax(
               part,
+              Ahead { sweep, y: next_y, first: skip + stride, count: share },
               rows[at - stride..at],
               edit rows[at..at + stride],
-              rows[at + stride..][..stride],
+              rows[at + stride..],
             )
           }
-        }
 
-        y = front + 1 - last_stage
-        if span.has(last_stage, y, height) {
-          finish(y, rows[(y - 2 - top) * stride..][..5 * stride], edit own_results[(y - top) / 2])
+          part = stretch(front + 1 - last_stage, left + 1 - last_stage, 1, across)
+          if part.start < part.end and span.has(last_stage, part.y, height) {
+            near = rows[(part.y - 2 - top) * stride..][..5 * stride]
+            finish(part, near, edit scratch, edit own_results[(part.y - top) / 2])
+          }
         }
       }
     })
   }
+}
+
+// The part of a strip that's from block `first` to block `last`.
+fn stretch(y: Int, left: Int, first: Int, last: Int) -> Stretch {
+  Stretch { y, start: max(left, first), end: min(left + strip_blocks, last + 1) }
 }
 
 fn Span.has(self, stage: Int, y: Int, height: Int) -> Bool {

@@ -40,8 +40,11 @@ fn relax_odd(b: Int, above: [Block], edit row: [Block], below: [Block]) {
   ])
 }
 
-fn summary(rows: [Block]) -> Value {
-  mixed(rows.map(block => mixed([block.even[0], block.odd[0]])))
+// Mixes all that a block's residuals, and those above and below it, depend on.
+fn summary(rows: [Block], b: Int) -> Value {
+  mixed(rows.chunks(rows.size / 5).map(row => {
+    mixed([row[b - 1].odd[0], row[b].even[0], row[b].odd[0], row[b + 1].even[0]])
+  }))
 }
 
 fn expect_plain_order(across: Int, height: Int, sweeps: Int) {
@@ -58,26 +61,33 @@ fn expect_plain_order(across: Int, height: Int, sweeps: Int) {
     }
   }
 
-  var results = List<Value?>.filled(height.ceil_div(2) + 2, none)
+  var results = List.filled(height.ceil_div(2) + 2, List<Value>())
   pass(
     edit waved,
     sweeps,
     edit results,
-    (part, edit row) => {
-      for b in part.start..part.end { prepare(part.y, b, edit row) }
+    () => 0,
+    (part, edit even_row, edit odd_row) => {
+      for b in part.start..part.end {
+        prepare(part.y, b, edit even_row)
+        if part.y + 1 < height { prepare(part.y + 1, b, edit odd_row) }
+      }
     },
-    (part, above, edit row, below) => {
+    (part, _, above, edit row, below) => {
       for b in part.start..part.end {
         if b < across { relax_even(b + 1, above, edit row, below) }
         if b > 0 { relax_odd(b, above, edit row, below) }
       }
     },
-    (_, rows, edit result) => { result = summary(rows) },
+    (part, rows, edit _, edit result) => {
+      for b in part.start..part.end { result.push(summary(rows, b)) }
+    },
   )
 
   expect waved == plain
   for y in 0..height by 2 {
-    expect results[y / 2 + 1] == summary(plain.blocks[y * plain.stride()..][..5 * plain.stride()])
+    rows = plain.blocks[y * plain.stride()..][..5 * plain.stride()]
+    expect results[y / 2 + 1] == List.filled_by(across, i => summary(rows, i + 1))
   }
 }
 
@@ -85,4 +95,6 @@ test "a pass does just what plain sweeps do, however its bands fall" {
   expect_plain_order(2, each(1..60), each(2, 4))
 }
 
-test "and however its stretches fall" { expect_plain_order(each(1..36), 5, each(1, 2, 4)) }
+test "and however its strips fall" {
+  expect_plain_order(each(1..2 * strip_blocks + 4), 5, each(1, 2, 4))
+}
