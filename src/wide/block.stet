@@ -3,7 +3,7 @@
 // A sweep relaxes a row's even cells and then its odd ones, so each kind has its own half of the
 // block. In a half, each of a cell's lanes has a run of eight items, one for each cell.
 import ../grid { Parity }
-import ../stencil { Cell, Value, blank, lanes, max_unmet }
+import ../stencil { Cell, Value, blank, lanes, max_unmet, max_value }
 
 pub const half_cells = 8
 pub const block_cells = 2 * half_cells
@@ -84,6 +84,15 @@ pub inline fn in_order(block: Block) -> (Half, Half) {
   }
 
   (first, second)
+}
+
+pub type Pairs = [Pair; half_size]
+pub type Pair = i32 where -2 * max_value <= it <= 2 * max_value
+
+pub inline fn summed(first: Half, second: Half) -> Pairs {
+  var sums: Pairs = [0; half_size]
+  for k in 0..half_size { sums[k] = first[k] + second[k] }
+  sums
 }
 
 // Saturates a residual that's held in a float.

@@ -46,6 +46,8 @@ pub type Kind =
   // is 0.
   | balanced
   | general
+  // Some equation has so small a step that a saturated residual gives a change that isn't.
+  | stiff
 
 pub const max_units = 1 << 29
 
@@ -181,12 +183,7 @@ simd fn derived_row<F: Finer>(
 
     // Runs of equal blocks are common along the edges, and on the grids that have no Textbook.
     if equations != distinct[distinct.size - 1] { distinct.push(equations) }
-    is_balanced = are_balanced(equations.even.stencils) and are_balanced(equations.odd.stencils)
-    row.slots[b] = Slot {
-      kind: if is_balanced { :balanced } else { :general },
-      equations: u16(distinct.size - 1),
-      targets: 0,
-    }
+    row.slots[b] = Slot { kind: kind_of(equations), equations: u16(distinct.size - 1), targets: 0 }
   }
 
   // A copy has no room to spare.
@@ -221,16 +218,42 @@ inline fn derived<F: Finer>(
   coarsening.stencils_of(finer, y, b, bases)
 }
 
+inline fn kind_of(equations: Halves<Equations>) -> Kind {
+  if are_stiff(equations.even) or are_stiff(equations.odd) { return :stiff }
+  if are_balanced(equations.even.stencils) and are_balanced(equations.odd.stencils) {
+    :balanced
+  } else {
+    :general
+  }
+}
+
+// With this step, a saturated residual changes a cell by max_value.
+pub const min_supple_step = stencil.max_value / (stencil.max_unmet >> step_bits)
+
+inline fn are_stiff(equations: Equations) -> Bool {
+  var found: u8 = 0
+  for k in 0..half_cells {
+    found |= if (equations.steps[k] > 0) & (equations.steps[k] < min_supple_step) {
+      u8(1) << k
+    } else {
+      0
+    }
+  }
+
+  found != 0
+}
+
 inline fn are_balanced(stencils: Stencils) -> Bool {
   (corner, side) = (stencils[0][0], stencils[0][1])
+  if [stencils[0][2], stencils[2][0], stencils[2][2]] != [corner; 3] { return false }
+  if [stencils[1][0], stencils[1][2], stencils[2][1]] != [side; 3] { return false }
   for k in 0..half_cells {
     if max(corner[k], side[k]) > 0 or stencils[1][1][k] != -4 * (Int(corner[k]) + side[k]) {
       return false
     }
   }
 
-  [stencils[0][2], stencils[2][0], stencils[2][2]] == [corner; 3]
-    and [stencils[1][0], stencils[1][2], stencils[2][1]] == [side; 3]
+  true
 }
 
 fn Row.make_room_for_targets(edit self) {

@@ -37,3 +37,11 @@ test "so it does where there's room for the textbook equation" {
   counts = expect_same_grids(scenes.scene(400, 40, 3, 9, each(0..4)))
   expect counts[0] > 0 and counts[1] > 0
 }
+
+// No generated scene has one, but nothing rules it out.
+test "one large middle coefficient makes a block stiff" {
+  (middle, kind) = each((1 << 23, Kind.general), ((1 << 23) + 1, Kind.stiff))
+  var stencils = no_stencils
+  stencils[1][1][5] = Coefficient(middle)
+  expect kind_of(Halves { even: Equations(no_stencils), odd: Equations(stencils) }) == kind
+}
