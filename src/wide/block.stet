@@ -75,9 +75,9 @@ pub inline fn dealt<T: Plain, n>(first: [T; n], second: [T; n]) -> Halves<[T; n]
 }
 
 // The opposite of `dealt`: the first eight cells of a block in order, and the last eight.
-pub inline fn in_order(block: Block) -> (Half, Half) {
+pub inline fn in_order<T: Plain, n>(block: Halves<[T; n]>) -> ([T; n], [T; n]) {
   var first = block.even, second = block.odd
-  for k in 0..half_size {
+  for k in 0..n {
     at = k - k % half_cells + k % half_cells / 2
     first[k] = if k % 2 == 0 { block.even[at] } else { block.odd[at] }
     second[k] = if k % 2 == 0 { block.even[at + 4] } else { block.odd[at + 4] }

@@ -3,7 +3,8 @@
 // All that happens on a grid between two visits to the coarser one is done in one pass: it takes a
 // correction, relaxes, and hands down its residuals.
 import ../multigrid { cycles, sweeps }
-import ./block { Block, blank_block }
+import ./block { Block }
+import ./deep { Deep }
 import ./field { Field }
 import ./level { BasisRow, Level, Row }
 import ./sheet { Sheet }
@@ -22,20 +23,28 @@ pub trait Relaxable {
   restrict(self, part: Stretch, found: Residuals, bases: BasisRow, edit coarse: Row)
 }
 
+// A grid with no more cells than this is solved a lane at a time.
+const deep_cells = 8192
+
 // Sets the free pixels to the solution of Laplace's equation.
-pub fn solve(edit field: Field) {
+pub fn solve(edit field: Field, max_deep_cells: Int = deep_cells) {
   var levels: List<Level> = [Level.over(field.laplace, field.values, 0)]
-  for last in 0..(max(field.values.width, field.values.height) - 1).bit_width() - 1 {
-    levels.push(Level.over(levels[last].system, levels[last].corrections, last + 1))
+  for finer in 0..(max(field.values.width, field.values.height) - 1).bit_width() - 1 {
+    levels.push(Level.over(levels[finer].system, levels[finer].corrections, finer + 1))
   }
 
-  improve(field.laplace, edit field.values, :guess, cycles, edit levels, 1)
+  last = levels.find_where(
+    level => level.corrections.width * level.corrections.height <= max_deep_cells
+  ) else panic("the last grid is a single cell")
+  var deep = Deep.new(levels[last..])
+  improve(field.laplace, edit field.values, :guess, cycles, edit levels[..=last], 1, edit deep)
 }
 
 // What a pass starts from.
 type Start = guess | zero | correction
 
-// Runs cycles on a grid. Each of them runs `coarser_cycles` on the first of `coarser`.
+// Runs cycles on a grid. Each of them runs `coarser_cycles` on the first of `coarser`, and the last
+// of those is the first that's `deep`.
 fn improve<R: Relaxable>(
   equations: R,
   edit values: Sheet,
@@ -43,41 +52,22 @@ fn improve<R: Relaxable>(
   count: Int,
   edit coarser: [Level],
   coarser_cycles: Int,
+  edit deep: Deep,
 ) {
   run_pass(equations, edit values, start, sweeps, edit coarser[0], true)
   for left in reverse 0..count {
-    find_correction(edit coarser[0], edit coarser[1..], coarser_cycles)
-
-    // If a whole cycle leaves a grid at zero, so will the next. That ends most visits to the
-    // smallest grids, of which there would be tens of thousands.
-    is_first = start is :zero and left == count - 1
-    if is_first and values.is_blank() and coarser[0].corrections.is_blank() { return }
-
+    find_correction(edit coarser[0], edit coarser[1..], coarser_cycles, edit deep)
     has_next = left > 0
     pass_sweeps = if has_next { 2 * sweeps } else { sweeps }
     run_pass(equations, edit values, :correction, pass_sweeps, edit coarser[0], has_next)
   }
 }
 
-const margin_row = [blank_block; 4]
-
-fn find_correction(edit level: Level, edit coarser: [Level], count: Int) {
-  if not coarser.is_empty() {
-    improve(level.system, edit level.corrections, :zero, count, edit coarser, 2)
-    return
-  }
-
-  // The last grid is a single cell.
-  edit row = level.corrections.row(0)
-  block.clear(edit row)
-  for _ in 0..2 * sweeps * count {
-    level.system.relax(
-      Stretch { y: 0, start: 0, end: 1 },
-      Ahead { sweep: 0, y: 0, first: 0, count: 0 },
-      margin_row,
-      edit row,
-      margin_row,
-    )
+fn find_correction(edit level: Level, edit coarser: [Level], count: Int, edit deep: Deep) {
+  if coarser.is_empty() {
+    deep.correct(edit level, count)
+  } else {
+    improve(level.system, edit level.corrections, :zero, count, edit coarser, 2, edit deep)
   }
 }
 

@@ -6,10 +6,13 @@ type Width = Int where 1 <= it <= 70
 type Height = Int where 1 <= it <= 12
 
 fn expect_same_solution(scene: scenes.Scene) {
-  var found = scene.wide_field(), expected = scene.plain_field()
-  solve(edit found)
+  var expected = scene.plain_field()
   plain.solve(edit expected)
-  scenes.expect_same(found, expected)
+  for max_deep_cells in [1, 40, deep_cells] {
+    var found = scene.wide_field()
+    solve(edit found, max_deep_cells)
+    scenes.expect_same(found, expected)
+  }
 }
 
 // Values at the ends of their range make guesses and residuals saturate.

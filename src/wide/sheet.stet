@@ -30,10 +30,6 @@ pub fn Sheet.row(self, y: Int) -> edit [Block] {
   @blocks.chunk(y + margin, @stride())
 }
 
-pub simd fn Sheet.is_blank(self) -> Bool {
-  @blocks[margin * @stride()..].all(each => each == blank_block)
-}
-
 pub fn Sheet.at(self, x: Int, y: Int) -> Cell { cell_in(@row(y), x) }
 
 pub inline fn cell_in(row: [Block], x: Int) -> Cell {

@@ -2,7 +2,7 @@
 import masks
 import ../grid { Parity }
 import ../stencil { max_unmet }
-import ./block { Block, Floats, Halves, half_size }
+import ./block { Block, Floats, Halves, half_cells, half_size }
 import ./coarsening { Stencils }
 import ./general { Column }
 import ./level { BasisRow, Finer, Row, Slot, Textbook }
@@ -71,6 +71,24 @@ pub System is Relaxable {
   fn restrict(self, part: Stretch, found: Residuals, bases: BasisRow, edit coarse: Row) {
     restrict_stretch(@rows[part.y..part.y + 3], @textbook(), part, found, bases, edit coarse)
   }
+}
+
+// One lane of a half's targets.
+pub inline fn System.targets(self, y: Int, b: Int, parity: Parity, lane: Int) -> [F64; half_cells] {
+  require 0 <= lane < stencil.lanes
+
+  row = @rows[y + 1]
+  slot = row.slots[b]
+  var out = [0.0; half_cells]
+  if slot.kind is :textbook {
+    units = row.textbook_targets[slot.targets].half(parity)[lane * half_cells..]
+    for k in 0..half_cells { out[k] = F64(units[k]) * F64(1 << @textbook().unit_bits) }
+  } else {
+    floats = row.targets[slot.targets].half(parity)[lane * half_cells..]
+    for k in 0..half_cells { out[k] = floats[k] }
+  }
+
+  out
 }
 
 // On a deeper grid no block is marked as textbook, so any will do.

@@ -269,7 +269,7 @@ type Sum { high: Floats, low: Floats }
 inline fn Sum.zero() -> Sum { Sum { high: [0.0; half_size], low: [0.0; half_size] } }
 
 // Adding this rounds a residual to a multiple of `whole`.
-const rounder = F64(3 << 51) * F64(whole)
+pub const rounder = F64(3 << 51) * F64(whole)
 
 inline fn split(residuals: Floats, scale: Scale) -> Sum {
   var high = [0.0; half_size], low = [0.0; half_size]
