@@ -3,6 +3,7 @@
 //
 // The eight coarse cells lie on the even cells of one block of the finer grid. Some sums are made
 // in floats, but only of whole numbers below 2^53, so nothing is rounded.
+import masks
 import ../coarsening { Weight, weight_bits }
 import ../stencil { Coefficient, max_coefficient }
 import ./level { BasisRow, Finer }
@@ -151,30 +152,31 @@ inline fn transposed(stencils: Stencils) -> Stencils {
 // The Galerkin product, for the cells of coarse row y that lie on finer block b. `bases` has the
 // rows above, on and below y.
 pub simd fn stencils_of<F: Finer>(finer: F, y: Int, b: Int, bases: [BasisRow]) -> Stencils {
+  is_plain = finer.is_plain()
   var reach = [[[0.0; half_cells]; 5]; 5]
   for dy in 0..3 {
     (before, own) = (bases[1].at(b - 1)[dy], bases[1].at(b)[dy])
     odd = finer.stencils(2 * y - 1 + dy, b, :odd)
     shifted = from_the_left(finer.stencils(2 * y - 1 + dy, b - 1, :odd), odd)
-    add_reach(edit reach, dy, 0, from_left(before.right, own.right), shifted)
-    add_reach(edit reach, dy, 1, own.on, finer.stencils(2 * y - 1 + dy, b, :even))
-    add_reach(edit reach, dy, 2, own.left, odd)
+    add_reach(edit reach, dy, 0, from_left(before.right, own.right), shifted, is_plain)
+    add_reach(edit reach, dy, 1, own.on, finer.stencils(2 * y - 1 + dy, b, :even), is_plain)
+    add_reach(edit reach, dy, 2, own.left, odd, is_plain)
   }
 
-  var exact = [[no_product; 3]; 3]
+  var exact = [[Product { units: [0.0; half_cells], fractions: [0.0; half_cells] }; 3]; 3]
   for coarse_y in 0..3 {
     near = bases[coarse_y]
     (before, own, after) = (near.at(b - 1), near.at(b), near.at(b + 1))
     for dy in max(1 - 2 * coarse_y, 0)..min(6 - 2 * coarse_y, 3) {
       row = reach[2 * coarse_y - 1 + dy]
       edit sums = exact[coarse_y]
-      sums[0].add(row[0], from_left(before[dy].on, own[dy].on))
-      sums[0].add(row[1], from_left(before[dy].left, own[dy].left))
-      sums[1].add(row[1], from_left(before[dy].right, own[dy].right))
-      sums[1].add(row[2], own[dy].on)
-      sums[1].add(row[3], own[dy].left)
-      sums[2].add(row[3], own[dy].right)
-      sums[2].add(row[4], from_right(own[dy].on, after[dy].on))
+      sums[0].add(row[0], from_left(before[dy].on, own[dy].on), is_plain)
+      sums[0].add(row[1], from_left(before[dy].left, own[dy].left), is_plain)
+      sums[1].add(row[1], from_left(before[dy].right, own[dy].right), is_plain)
+      sums[1].add(row[2], own[dy].on, is_plain)
+      sums[1].add(row[3], own[dy].left, is_plain)
+      sums[2].add(row[3], own[dy].right, is_plain)
+      sums[2].add(row[4], from_right(own[dy].on, after[dy].on), is_plain)
     }
   }
 
@@ -196,6 +198,7 @@ inline fn add_reach(
   x: Int,
   weights: [Weight; half_cells],
   stencils: Stencils,
+  is_plain: Bool,
 ) {
   require 0 <= y < 3, 0 <= x < 3
 
@@ -203,6 +206,7 @@ inline fn add_reach(
   for k in 0..half_cells { factors[k] = F64(weights[k]) }
   for dy in 0..3 {
     for dx in 0..3 {
+      if is_plain and dx != 1 and dy != 1 { continue }
       for k in 0..half_cells {
         reach[y + dy][x + dx][k] =
           factors[k].mul_add(F64(stencils[dy][dx][k]), reach[y + dy][x + dx][k])
@@ -212,19 +216,25 @@ inline fn add_reach(
 }
 
 // A coefficient times two weights has too many bits for a float. So a sum of those is kept as whole
-// coefficients and the fractions that are left.
+// coefficients and the fractions that are left. A plain grid's have few enough to stay in one
+// piece.
 type Product { units: Floats, fractions: Floats }
 
-const no_product = Product { units: [0.0; half_cells], fractions: [0.0; half_cells] }
 const per_two_weights = 1.0 / F64(whole * whole)
 
-inline fn Product.add(edit self, reach: Floats, weights: [Weight; half_cells]) {
-  for k in 0..half_cells {
-    scaled = reach[k] * per_two_weights
-    units = scaled.floor()
-    @units[k] = units.mul_add(F64(weights[k]), @units[k])
-    @fractions[k] = (scaled - units).mul_add(F64(weights[k]), @fractions[k])
+inline fn Product.add(edit self, reach: Floats, weights: [Weight; half_cells], is_plain: Bool) {
+  var factors = [0.0; half_cells], scaled = [0.0; half_cells]
+  for k in 0..half_cells { factors[k] = F64(weights[k]) }
+  for k in 0..half_cells { scaled[k] = reach[k] * per_two_weights }
+  if not is_plain {
+    for k in 0..half_cells {
+      units = scaled[k].floor()
+      @units[k] = units.mul_add(factors[k], @units[k])
+      scaled[k] -= units
+    }
   }
+
+  for k in 0..half_cells { @fractions[k] = scaled[k].mul_add(factors[k], @fractions[k]) }
 }
 
 // The middle coefficient absorbs the rounding of all nine.
@@ -252,6 +262,9 @@ inline fn rounded(exact: [[Product; 3]; 3]) -> Stencils {
     }
   }
 
-  if largest.any(size => size > F64(max_coefficient)) { panic("a coefficient is in range") }
+  if masks.bitmask_x16(k => largest[k % half_cells] > F64(max_coefficient)) != 0 {
+    panic("a coefficient is in range")
+  }
+
   coarse
 }

@@ -344,4 +344,6 @@ pub Laplace is Finer {
     links = @links(y, b)
     links.even.are_all_free() & links.odd.are_all_free()
   }
+
+  inline fn is_plain(self) -> Bool { true }
 }

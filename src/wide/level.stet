@@ -17,6 +17,9 @@ pub trait Finer {
 
   // Whether every cell of a block has the textbook equation.
   is_textbook(self, y: Int, b: Int) -> Bool
+
+  // Whether every coefficient is a whole number, and 0 at the corners.
+  is_plain(self) -> Bool
 }
 
 // Each list has an item for every row, and one for each margin.

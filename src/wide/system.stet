@@ -22,6 +22,7 @@ pub System is Finer {
   }
 
   fn is_textbook(self, y: Int, b: Int) -> Bool { @rows[y + 1].slots[b].kind is :textbook }
+  inline fn is_plain(self) -> Bool { false }
 }
 
 pub System is Relaxable {
