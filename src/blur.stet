@@ -12,7 +12,10 @@ import ./trim { Span }
 import ./wide/block { block_cells }
 
 // A thread blurs this many rows at a time, so that it reads whole cache lines of each column.
-const band_rows = 16
+const band_rows = 8
+
+// A task has this many bands, or strips of columns, which share its buffers.
+const batch = 4
 
 // Only the span that's `shown` of each row is blurred. `out` has an equal part for each row, and
 // `write(x, cells, edit part)` is given the blurred cells from column x on.
@@ -32,15 +35,19 @@ pub fn soften<T: Plain>(
   columns = blurred_columns(picture, rows_shown, widest_blur(canvas, canvas.height, height))
   (widest, part_size) = (widest_blur(canvas, canvas.width, width), out.size / height)
   edit all_shown = out[rows_shown.start * part_size..rows_shown.end * part_size]
-  all_shown.parallel_chunks(band_rows * part_size, (start, edit band) => {
-    (top, count) = (start / part_size, band.size / part_size)
-    var rows = List.filled(count * width, blank), blurrer = Blurrer.new(width, widest)
-    turn(columns, top, edit rows, width)
-    for y in 0..count {
-      span = shown[rows_shown.start + top + y]
-      edit row = rows.chunk(y, width)
-      blurrer.blur(edit row, span)
-      write(span.start, row[span.start..span.end], edit band.chunk(y, part_size))
+  all_shown.parallel_chunks(batch * band_rows * part_size, (start, edit bands) => {
+    var rows = List.filled(min(band_rows, bands.size / part_size) * width, blank)
+    var blurred = List.filled(width, blank), blurrer = Blurrer.new(width, widest)
+    for y in 0..bands.size / part_size {
+      (at, in_band) = (start / part_size + y, y % band_rows)
+      if in_band == 0 {
+        turn(columns, at, edit rows[..min(band_rows, bands.size / part_size - y) * width], width)
+      }
+
+      span = shown[rows_shown.start + at]
+      edit cells = blurred[span.start..span.end]
+      blurrer.blur(rows.chunk(in_band, width), span, edit cells)
+      write(span.start, cells, edit bands.chunk(y, part_size))
     }
   })
 }
@@ -54,13 +61,14 @@ fn widest_blur(canvas: Canvas, extent: Extent, pixels: Int) -> F64 {
 fn blurred_columns(take picture: Picture, rows: Span, widest: F64) -> List<Cell> {
   (height, kept) = (picture.height, rows.end - rows.start)
   var columns = List.filled(picture.width * kept, blank)
-  columns.parallel_chunks(block_cells * kept, (start, edit strip) => {
+  columns.parallel_chunks(batch * block_cells * kept, (start, edit strips) => {
     var lines = List.filled(block_cells * height, blank), blurrer = Blurrer.new(height, widest)
-    picture.copy_columns(start / kept / block_cells, edit lines)
-    for x in 0..strip.size / kept {
-      edit line = lines.chunk(x, height)
-      blurrer.blur(edit line, rows)
-      strip.chunk(x, kept).copy_from(line[rows.start..rows.end])
+    for x in 0..strips.size / kept {
+      if x % block_cells == 0 {
+        picture.copy_columns((start / kept + x) / block_cells, edit lines)
+      }
+
+      blurrer.blur(lines.chunk(x % block_cells, height), rows, edit strips.chunk(x, kept))
     }
   })
 
@@ -105,8 +113,8 @@ fn Blurrer.new(size: Size, widest: F64) -> Blurrer {
   }
 }
 
-// Blurs the cells of a line that are `wanted`, and leaves the others.
-fn Blurrer.blur(edit self, edit line: [Cell], wanted: Span) {
+// Blurs the cells of a line that are `wanted`, into `out`.
+fn Blurrer.blur(edit self, line: [Cell], wanted: Span, edit out: [Cell]) {
   if wanted.is_empty() { return }
   find_windows(line, @widest, edit @starts, edit @ends, edit @scales)
 
@@ -117,7 +125,7 @@ fn Blurrer.blur(edit self, edit line: [Cell], wanted: Span) {
   add_up_means(@sums, @starts[..first], @ends, @scales, edit @next_sums)
   add_up_means(@next_sums, @starts[..second], @ends, @scales, edit @sums)
   (from, to) = (wanted.start, wanted.end)
-  round_means(@sums, @starts[from..to], @ends[from..], @scales[from..], edit line[from..])
+  round_means(@sums, @starts[from..to], @ends[from..], @scales[from..], line[from..], edit out)
 }
 
 // A window is at least its own pixel, and is cut short at the picture's edge.
@@ -178,8 +186,16 @@ simd fn add_up_means(
   }
 }
 
-simd fn round_means(sums: [Floats], starts: [u32], ends: [u32], scales: [F64], edit line: [Cell]) {
-  require ends.size >= starts.size, scales.size >= starts.size, line.size >= starts.size
+simd fn round_means(
+  sums: [Floats],
+  starts: [u32],
+  ends: [u32],
+  scales: [F64],
+  line: [Cell],
+  edit out: [Cell],
+) {
+  require ends.size >= starts.size, scales.size >= starts.size
+  require line.size >= starts.size, out.size == starts.size
 
   for i, start in starts {
     mean = mean_of(sums, start, ends[i], scales[i])
@@ -189,7 +205,7 @@ simd fn round_means(sums: [Floats], starts: [u32], ends: [u32], scales: [F64], e
       cell[k] = if k == softness_lane { cell[k] } else { rounded }
     }
 
-    line[i] = cell
+    out[i] = cell
   }
 }
 

@@ -1,5 +1,6 @@
 // The command line, and all that the program reads and writes.
 import cli
+import cores
 import io
 import system
 import ./drawing { Drawing }
@@ -71,6 +72,9 @@ fn run(command: Command) {
   }
 }
 
+// Huge pages spare a large render most of its page faults, but would only cost a small one memory.
+const min_huge_pixels = 4_000_000
+
 fn render_file(source: cli.FileOrDash, options: Render) {
   drawing = load(source, options.out.path())
   size = render.dimensions(drawing.canvas, options.width, options.height) else fail Failure {
@@ -78,6 +82,7 @@ fn render_file(source: cli.FileOrDash, options: Render) {
     message: "a side would be over {max_side} pixels, so give a smaller --width or --height",
   }
 
+  if size.width * size.height >= min_huge_pixels { cores.use_huge_pages() }
   image = render.render(drawing, size, if options.no_blur { :unblurred } else { :blurred })
   save(options.out.path(), png.encode(image))
 }

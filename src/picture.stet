@@ -25,19 +25,13 @@ pub type Picture {
 // same values.
 const min_wide = 128
 
-// Solves for the free pixels. `fixed_in(y)` lists the others in a row.
-pub fn Picture.fill(width: Side, height: Side, fixed_in: pure fn(Int) -> List<Fixed>) -> Picture {
+// A picture whose pinned pixels are set, and whose others are still to be filled.
+pub type Primed = wide(wide_field.Field) | narrow(Field)
+
+// `fixed_in(y)` lists the pinned pixels in a row.
+pub fn Primed.new(width: Side, height: Side, fixed_in: pure fn(Int) -> List<Fixed>) -> Primed {
   if width >= min_wide {
-    var field = wide_field.Field.new(width, height, paint.primer, fixed_in)
-    wide_multigrid.solve(edit field)
-    stride = field.values.stride()
-    return Picture {
-      width,
-      height,
-      first: margin * stride + 1,
-      stride,
-      blocks: take field.values.blocks,
-    }
+    return :wide(wide_field.Field.new(width, height, paint.primer, fixed_in))
   }
 
   var field = Field.new(width, height, paint.primer)
@@ -45,8 +39,29 @@ pub fn Picture.fill(width: Side, height: Side, fixed_in: pure fn(Int) -> List<Fi
     for fixed in fixed_in(y) { field.fix(fixed.x, y, fixed.value) }
   }
 
-  multigrid.solve(edit field)
-  Picture.of(width, height, (x, y) => field.values.at(x, y))
+  :narrow(field)
+}
+
+pub fn Primed.solve(take self) -> Picture {
+  match take self {
+    :wide(primed) => {
+      var field = primed
+      wide_multigrid.solve(edit field)
+      (width, height, stride) = (field.values.width, field.values.height, field.values.stride())
+      Picture {
+        width,
+        height,
+        first: margin * stride + 1,
+        stride,
+        blocks: take field.values.blocks,
+      }
+    }
+    :narrow(primed) => {
+      var field = primed
+      multigrid.solve(edit field)
+      Picture.of(field.values.width, field.values.height, (x, y) => field.values.at(x, y))
+    }
+  }
 }
 
 pub fn Picture.of(width: Side, height: Side, cell_at: fn(Int, Int) -> Cell) -> Picture {

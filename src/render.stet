@@ -4,7 +4,7 @@ import ./blur
 import ./drawing { Canvas, Curve, Drawing, Extent, unit }
 import ./grid { Side }
 import ./paint
-import ./picture { Picture }
+import ./picture { Edge, Picture, Primed }
 import ./pins
 import ./png { Image, bytes_per_pixel }
 import ./polyline { Frame }
@@ -81,12 +81,18 @@ fn write_pixels(x: Int, cells: [Cell], edit row: [u8]) {
 
 // The solver's memory is freed when this returns, before the blur needs its own.
 pub fn fill(curves: [Curve], frame: Frame, finish: Finish) -> Picture {
+  (primed, edges) = prime(curves, frame)
+  var painted = primed.solve()
+  if finish is :blurred { painted.smooth_edges(edges) }
+  painted
+}
+
+// The pins' memory is freed when this returns, before the solver needs its own.
+fn prime(curves: [Curve], frame: Frame) -> (Primed, List<List<Edge>>) {
   rows = pins.pin_curves(curves, frame)
-  edges = parallel.map(rows, row => picture.edges_of(row))
-  var painted = Picture.fill(frame.width, frame.height, y => {
+  primed = Primed.new(frame.width, frame.height, y => {
     rows[y].map(pin => Fixed { x: pin.x, value: pin.paint(curves, frame.canvas) })
   })
 
-  if finish is :blurred { painted.smooth_edges(edges) }
-  painted
+  (primed, parallel.map(rows, row => picture.edges_of(row)))
 }
