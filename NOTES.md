@@ -5,6 +5,10 @@
   pixels. Nothing limits the area, so a picture that's too large for the machine runs out of memory.
 - Should a size with other proportions than the canvas's stretch the artwork, or add margins? It
   stretches.
+- Does "always yields identical pixels" hold from one version to the next? Tuning took it to, so the
+  solver keeps its eight cycles. On a whole tank the last three only move values by about a
+  thousandth of a level. Dropping them would save about a quarter of the time, and change a few pixels
+  by a level.
 
 ## Rules that must always hold
 1. **The fill is right.** On a small picture, every channel of every pixel is within a quarter of a

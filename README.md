@@ -17,8 +17,9 @@ edges, trims the picture to the tank and writes a PNG.
 is one pixel. `--no-blur` shows the fill as the solver left it. The exit code is 1 for a mistake in
 the drawing, 2 for a wrong option or a file that can't be read, and 3 if the output can't be written.
 
-On four cores, 600 curves take 2.6 seconds at 8 megapixels, and a minute at 200. A render needs
-about 58 bytes of memory for each pixel.
+On four cores with AVX-512, a tank of 600 curves at 7200 by 3600 takes about 2.5 seconds and 1.2 GB,
+and a chrome sample 1.6 seconds and 0.8 GB. A render needs about 30 bytes of memory for each pixel,
+and up to about 60 where curves are crowded.
 
 ## Drawings
 
@@ -61,6 +62,9 @@ about 58 bytes of memory for each pixel.
 - **No leaks.** Before blurring, changing the colours on one side of a closed curve changes no bit on
   the other. That's tried on generated curves, including ones that touch or cross themselves.
 - **Pinned colours.** A pixel beside a curve has that side's colour, and the solver never changes it.
+- **The fast renderer.** Its pixels are exactly the plain renderer's, on generated drawings, and its
+  solver's values are the plain solver's to the last bit. Large renders have the digests that they
+  had before the program was tuned.
 - **Threads.** The pixels are the same on 1, 2, 3 and 8.
 - **Mirroring.** A mirrored test design is within 2 levels of the flipped picture.
 - **Files.** A drawing is never overwritten by a command that names it, and an output is whole or
@@ -77,5 +81,19 @@ Indexes and arithmetic that the compiler can't prove safe are checked at run tim
 | Pin both pixels wherever a curve passes between two | polyline, crossings, pins, paint |
 | Solve for colour and softness, with 12 bits below a level, in eight W-cycles | multigrid, field, level, stencil, grid |
 | Derive each coarse grid from the finer one's equations, so that none links two regions | coarsening |
+| Get the same numbers in vectors, for a picture that's 128 pixels wide or more | wide/ |
 | Antialias, blur, trim and save | render, picture, blur, trim, preview, png, zlib |
 | Invent artwork | sample, flames, chrome, tank, sketch |
+
+src/plain/ keeps the plain renderer, for the tests. A change to the solver's numbers has to be made
+both in the plain solver and in wide/.
+
+| Step | In src/wide/ |
+|-|-|
+| Lay out cells in blocks of sixteen | block, sheet |
+| Run the cycles, with several sweeps in each pass over memory | multigrid, wavefront |
+| Relax the full-size grid | field |
+| Derive the coarse grids, and store only the equations that curves disturb | level, coarsening |
+| Relax them, in integers away from the curves and in exact floats near them | system, relaxing, textbook, general |
+| Carry residuals down and corrections up | transfer |
+| Solve the smallest grids, with a thread for each of colour's and softness's lanes | deep |

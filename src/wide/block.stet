@@ -108,7 +108,7 @@ pub simd fn clear(edit blocks: [Block]) {
   }
 }
 
-// Starts to load one cache line of some blocks, if they have that many.
-pub inline fn fetch_line(blocks: [Block], line: Size) {
-  if line % 4 == 0 { blocks.prefetch(line / 4) }
+// Starts to load `blocks` into the cache, by a block at every fourth step of a loop.
+pub inline fn fetch_gradually(blocks: [Block], step: Size) {
+  if step % 4 == 0 { blocks.prefetch(step / 4) }
 }

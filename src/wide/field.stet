@@ -174,7 +174,7 @@ simd fn relax_inland(
 
   var even = row[0].even
   for b in 0..row.size - 1 {
-    block.fetch_line(ahead, b)
+    block.fetch_gradually(ahead, b)
     sums = neighbours(
       above[b + 1].even,
       from_left(row[b].odd, row[b + 1].odd),
