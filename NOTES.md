@@ -7,7 +7,7 @@
   stretches.
 - Does "always yields identical pixels" hold from one version to the next? Tuning took it to, so the
   solver keeps its eight cycles. On a whole tank the last three only move values by about a
-  thousandth of a level. Dropping them would save about a quarter of the time, and change a few pixels
+  thousandth of a level. Dropping them would save about a quarter of the time, and change some pixels
   by a level.
 
 ## Rules that must always hold

@@ -1,5 +1,4 @@
 // Relaxes the even or the odd cells of a stretch of a coarse grid, a run of like blocks at a time.
-import hint
 import ../grid { Parity }
 import ../stencil { saturated }
 import ./block { Block, Half, half_size, summed }
@@ -88,12 +87,10 @@ inline fn balanced_run(near: Around, start: Int, parity: Parity, edit row: [Bloc
 
 // In a function with the integer loops, these wouldn't convert their values straight from memory.
 simd fn general_evens(near: Around, start: Int, edit row: [Block]) -> Int {
-  hint.no_inline()
   general_run(near, start, :even, edit row)
 }
 
 simd fn general_odds(near: Around, start: Int, edit row: [Block]) -> Int {
-  hint.no_inline()
   general_run(near, start, :odd, edit row)
 }
 
@@ -119,7 +116,6 @@ inline fn general_run(near: Around, start: Int, parity: Parity, edit row: [Block
 }
 
 simd fn stiff_block(near: Around, b: Int, parity: Parity, edit row: [Block]) -> Int {
-  hint.no_inline()
   (above, below, slot) = (near.above, near.below, near.slots[b])
   equations = near.own.equations[slot.equations].half(parity)
   unmet = general.unmet(
