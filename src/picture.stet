@@ -20,6 +20,26 @@ pub type Picture {
   stride: Size,
   blocks: List<Block>,
 }
+  // Each row has room for its pixels, and the blocks have room for every row.
+  claim @width <= @stride * block_cells
+  claim @first + @height * @stride <= @blocks.size
+
+spec fn Picture.has(self, x: Int, y: Int) -> Bool { 0 <= x < @width and 0 <= y < @height }
+
+// The block that holds a pixel.
+spec fn Picture.block_of(self, x: Int, y: Int) -> Int { @first + y * @stride + x / block_cells }
+
+// The blocks hold every pixel, each in a place of its own.
+pub proof fn each_pixel_has_its_own_place(picture: Picture, x: Int, y: Int, x2: Int, y2: Int) {
+  require picture.has(x, y), picture.has(x2, y2)
+
+  claim 0 <= picture.block_of(x, y) < picture.blocks.size
+  claim picture.at(x, y) == block.cell_at(picture.blocks[picture.block_of(x, y)], x % block_cells)
+  claim if picture.block_of(x, y) == picture.block_of(x2, y2)
+      and x % block_cells == x2 % block_cells {
+    x == x2 and y == y2
+  }
+}
 
 // In a narrower picture, the wide solver's blocks would be mostly padding. The two solvers give the
 // same values.

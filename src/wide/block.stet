@@ -34,6 +34,12 @@ pub inline fn cell_at(block: Block, place: Place) -> Cell {
 }
 
 pub inline fn set_cell(edit block: Block, place: Place, cell: Cell) {
+  // No two places share any storage.
+  claim cell_at(block, place) == cell
+  claim every other: Place {
+    other == place or cell_at(block, other) == cell_at(old block, other)
+  }
+
   edit half = if place % 2 == 0 { block.even } else { block.odd }
   for k in 0..lanes { half[k * half_cells + place / 2] = cell[k] }
 }

@@ -6,6 +6,7 @@ import ./block { Block, blank_block, block_cells }
 // Blank cells surround the sheet, so that loops need no special case at its edges. Rows run from
 // -margin, and the cells of each start in its block 1.
 pub type Sheet { pub readonly width: Side, pub readonly height: Side, pub blocks: List<Block> }
+  where blocks.size == stride_of(width) * (height + 2 * margin)
 
 // The number of blocks that hold a row's cells.
 pub fn blocks_across(width: Side) -> Size { width.ceil_div(block_cells) }
