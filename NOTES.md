@@ -8,7 +8,8 @@
 - Does "always yields identical pixels" hold from one version to the next? Tuning took it to, so the
   solver keeps its eight cycles. On a whole tank the last three only move values by about a
   thousandth of a level. Dropping them would save about a quarter of the time, and change some pixels
-  by a level.
+  by a level. Making the flanks match did have to change one of each pair. A design that leans left,
+  as the samples do, keeps its pixels, and one that leans right is now exactly its image.
 
 ## Rules that must always hold
 1. **The fill is right.** On a small picture, every channel of every pixel is within a quarter of a
@@ -18,8 +19,8 @@
 3. **My colours stay where I put them.** Before blurring, a pixel beside a curve has that side's
    colour.
 4. **The same drawing at the same size gives the same pixels,** on any number of threads.
-5. **The other flank matches.** A mirrored design is the same artwork facing the other way, and
-   mirroring it again gives back the design.
+5. **The other flank matches.** A mirrored design is the same artwork facing the other way, pixel for
+   pixel, and mirroring it again gives back the design.
 6. **I never lose my work.** A mistake in a drawing is reported with its line, and a run neither
    overwrites its own drawing nor leaves half a file.
 7. **A whole tank takes seconds.** Hundreds of curves at several megapixels render in seconds, in
@@ -36,7 +37,13 @@
 - A curve that passes between no two pixel centres isn't drawn, and a stripe that's thinner than a
   pixel can break up. `preview` avoids most of that, by painting at 800 pixels or more and shrinking.
 - A pixel whose centre is right on a curve counts as being to the right of it, or below a level one.
-  That, and ties between crossings, can make the two flanks differ along an edge.
+  In a design that leans right, it counts as being to the left. A design leans to the side of its
+  first point that's off the canvas's centre line, with the tank's points first. An open curve that
+  lies along that line leans by its colours.
+- A design that `mirror` leaves unchanged, with every point on the centre line, is one picture for
+  both flanks. At an odd width, its curves are painted half a pixel to the left of the centre.
+- The shading around an open curve's end depends on which pixels that end falls between. Moving it by
+  less than a pixel, or changing the size, can shift a wide area by 10 levels or more.
 - The picture's edge has no colour of its own. A curve on it, or up to half a pixel beyond it, colours
   the pixels beside it. If no curve is in the picture, it's grey (#808080).
 - The tank outline only trims. It has no colour, and doesn't stop colour from spreading.

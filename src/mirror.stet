@@ -1,5 +1,5 @@
 // Turns a design to face the other way, for the tank's opposite flank.
-import ./drawing { Canvas, Curve, Drawing, Piece, Point, Shape }
+import ./drawing { Canvas, Colour, Curve, Drawing, Piece, Point, Ramp, Shape, Stop }
 
 pub fn mirrored(drawing: Drawing) -> Drawing {
   canvas = drawing.canvas
@@ -49,4 +49,108 @@ fn mirrored_point(point: Point, canvas: Canvas) -> Point {
   claim canvas.reaches(result) == canvas.reaches(point)
 
   Point { x: canvas.width - point.x, y: point.y }
+}
+
+// Tells a design from its mirror image. It's negative if the first point that's off the centre line
+// is to the left of it, and positive if that's to the right. The tank's points come first.
+pub fn lean(drawing: Drawing) -> Int {
+  canvas = drawing.canvas
+  either(
+    drawing.tank.map(outline => shape_lean(outline, canvas)) else 0,
+    first_lean(drawing.curves.map(curve => curve_lean(curve, canvas))),
+  )
+}
+
+// Of two flanks that differ, just one leans to the right.
+pub proof fn flanks_lean_opposite_ways(drawing: Drawing) {
+  claim lean(mirrored(drawing)) == -lean(drawing)
+  claim if lean(drawing) == 0 { mirrored(drawing) == drawing }
+
+  spec canvas = drawing.canvas
+  if not (mirrored(drawing) returns _) { return }
+  spec other = mirrored(drawing)
+  if drawing.tank is some(outline) { shapes_lean_opposite_ways(outline, canvas) }
+  prove every i, curve in drawing.curves {
+    curve_lean(other.curves[i], canvas) == -curve_lean(curve, canvas)
+  } by {
+    curves_lean_opposite_ways(curve, canvas)
+  }
+
+  first_leans_are_opposite(
+    drawing.curves.map(curve => curve_lean(curve, canvas)),
+    other.curves.map(curve => curve_lean(curve, canvas)),
+  )
+}
+
+// An open curve that lies along the centre line only has its colours to tell it from its image.
+fn curve_lean(curve: Curve, canvas: Canvas) -> Int {
+  either(
+    shape_lean(curve.shape, canvas),
+    if curve.shape.is_closed { 0 } else { colour_lean(curve.sides.0, curve.sides.1) },
+  )
+}
+
+fn colour_lean(left: Ramp<Colour>, right: Ramp<Colour>) -> Int {
+  if left.size != right.size { return left.size - right.size }
+  first_lean(differences(left, right))
+}
+
+fn differences(left: Ramp<Colour>, right: Ramp<Colour>) -> List<Int> {
+  require left.size == right.size
+
+  List.filled_by(left.size, i => rank(left[i]) - rank(right[i]))
+}
+
+// A different number for each stop.
+fn rank(stop: Stop<Colour>) -> Int {
+  ((stop.position * 256 + stop.value[0]) * 256 + stop.value[1]) * 256 + stop.value[2]
+}
+
+fn shape_lean(shape: Shape, canvas: Canvas) -> Int {
+  either(
+    point_lean(shape.start, canvas),
+    first_lean(shape.pieces.map(piece => piece_lean(piece, canvas))),
+  )
+}
+
+fn piece_lean(piece: Piece, canvas: Canvas) -> Int {
+  match piece {
+    :line(end) => point_lean(end, canvas)
+    :cubic(first, second, end) =>
+      either(point_lean(first, canvas), either(point_lean(second, canvas), point_lean(end, canvas)))
+  }
+}
+
+fn point_lean(point: Point, canvas: Canvas) -> Int {
+  Int(point.x > canvas.width / 2) - Int(point.x < canvas.width.ceil_div(2))
+}
+
+fn either(first: Int, second: Int) -> Int {
+  if first != 0 { first } else { second }
+}
+
+fn first_lean(leans: [Int]) -> Int { leans.first_where(each => each != 0) else 0 }
+
+proof fn curves_lean_opposite_ways(curve: Curve, canvas: Canvas) {
+  claim curve_lean(mirrored_curve(curve, canvas), canvas) == -curve_lean(curve, canvas)
+
+  shapes_lean_opposite_ways(curve.shape, canvas)
+  (left, right) = curve.sides
+  if left.size == right.size {
+    first_leans_are_opposite(differences(left, right), differences(right, left))
+  }
+}
+
+proof fn shapes_lean_opposite_ways(shape: Shape, canvas: Canvas) {
+  claim shape_lean(mirrored_shape(shape, canvas), canvas) == -shape_lean(shape, canvas)
+
+  first_leans_are_opposite(
+    shape.pieces.map(piece => piece_lean(piece, canvas)),
+    mirrored_shape(shape, canvas).pieces.map(piece => piece_lean(piece, canvas)),
+  )
+}
+
+proof fn first_leans_are_opposite(leans: [Int], others: [Int]) {
+  require leans.size == others.size, every i in 0..leans.size { others[i] == -leans[i] }
+  claim first_lean(others) == -first_lean(leans)
 }

@@ -1,7 +1,7 @@
 import ./parser
+import ./plain/render as plain
 import ./render { Dimensions }
 
-// No curve here passes right through a pixel's centre, where the side that it's on is a tie.
 const design = """
   canvas 48 30
   tank M 2 15 C 5 1 30 2 46 12 L 44 28 Z
@@ -9,15 +9,51 @@ const design = """
   curve M 10.3 20.1 C 15 12 22 22 38.2 15.4 L 20.2 26.1 Z inside #ff0 #f00 #ff0 outside #003
   """
 
+fn expect_flanks_to_match(text: Str, width: Int, height: Int) {
+  (original, size) = (parser.parse(text), Dimensions { width, height })
+  expect render.render(mirrored(original), size, :blurred)
+    == plain.flipped(render.render(original, size, :blurred))
+}
+
 test "the mirrored design paints the same picture, facing the other way" {
-  original = parser.parse(design)
   (width, height) = each((48, 30), (77, 41))
-  near = render.render(original, Dimensions { width, height }, :blurred).bytes
-  far = render.render(mirrored(original), Dimensions { width, height }, :blurred).bytes
-  for at in 0..width * height {
-    opposite = at - at % width + (width - 1 - at % width)
-    for k in 0..4 {
-      expect (Int(near[4 * at + k]) - far[4 * opposite + k]).abs() <= 2
-    }
-  }
+  expect_flanks_to_match(design, width, height)
+}
+
+test "so it does where a curve passes right through pixel centres" {
+  (width, height) = each((100, 50), (400, 200))
+  expect_flanks_to_match("canvas 100 50 curve M 30,10 L 60,40 left #fff right #000", width, height)
+}
+
+test "and where only one thing tells a design from its image" {
+  rest = each(
+    "left #fff right #000",
+    "left #000001 right #000",
+    "left #fff #000 right #fff",
+    "left #fff@0 #000@90 right #fff@0 #000@10",
+    "L 6.5,6.5 left #fff #000 right #fff #000",
+    "C 4.5,5 1,5 4.5,6 Z inside #fff outside #000",
+    "left #f00 right #f00 curve M 1.5,1.5 L 3.5,3.5 left #fff right #000",
+    "left #fff #000 right #fff #000 tank M 4.5,0 L 9,7 L 0,7 Z",
+  )
+  expect_flanks_to_match("canvas 9 7 curve M 4.5,1.5 L 4.5,4.5 {rest}", 9, 7)
+}
+
+test "whichever way a design leans, its left is painted on the left" {
+  (x, sign) = each((1, -1), (2, 1), (3, 1))
+  edge = parser.parse("canvas 4 1 curve M {x},0 L {x},1 left #f00 right #000")
+  expect lean(edge).sign() == sign
+  expect render.render(edge, Dimensions { width: 4, height: 1 }, :unblurred).bytes
+      .chunks(4)
+      .map(pixel => Int(pixel[0]))
+    == List.filled_by(4, at => if at < x { 0 } else { 255 })
+}
+
+// Both flanks get this one picture, so the proof that they match leaves it out. At an odd width its
+// curve is on a column of centres, and is painted half a pixel to the left.
+test "a design that is its own image is painted symmetrically, at an even width" {
+  own = parser.parse("canvas 9 7 curve M 4.5,1.5 L 4.5,4.5 left #fff #000 right #fff #000")
+  expect mirrored(own) == own
+  image = render.render(own, Dimensions { width: each(18, 130), height: 21 }, :blurred)
+  for at, byte in plain.flipped(image).bytes { expect (Int(byte) - image.bytes[at]).abs() <= 1 }
 }

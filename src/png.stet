@@ -11,6 +11,22 @@ pub data Image { width: Side, height: Side, bytes: List<u8> }
 
 pub fn Image.pixel(self, x: Int, y: Int) -> [u8] { @bytes.chunk(y * @width + x, bytes_per_pixel) }
 
+// The same picture, facing the other way.
+pub fn Image.flipped(take self) -> Image {
+  var image = self
+  width = image.width
+  image.bytes.parallel_chunks(width * bytes_per_pixel, (_, edit row) => {
+    for x in 0..width / 2 {
+      (left, right) = (x * bytes_per_pixel, (width - 1 - x) * bytes_per_pixel)
+      pixel = row.load_le32(left)
+      row.store_le32(left, row.load_le32(right))
+      row.store_le32(right, pixel)
+    }
+  })
+
+  image
+}
+
 const signature: [u8; 8] = [0x89, 'P', 'N', 'G', '\r', '\n', 0x1a, '\n']
 const paeth_filter = 4
 const max_chunk_size = 1 << 20

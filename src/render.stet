@@ -3,6 +3,7 @@ import parallel
 import ./blur
 import ./drawing { Canvas, Curve, Drawing, Extent, unit }
 import ./grid { Side }
+import ./mirror
 import ./paint
 import ./picture { Edge, Picture, Primed }
 import ./pins
@@ -53,7 +54,30 @@ fn scaled(extent: Extent, pixels: Side, length: Extent) -> Side? {
 // `unblurred` leaves every edge as the solver did, with no antialiasing or softness.
 pub type Finish = blurred | unblurred
 
+// A tie, such as a curve right through a pixel's centre, has to go one way or the other, and at a
+// curve's end that shades the whole picture. So both flanks are painted as the one that leans left.
 pub fn render(drawing: Drawing, size: Dimensions, finish: Finish) -> Image {
+  if mirror.lean(drawing) > 0 {
+    render_as_drawn(mirror.mirrored(drawing), size, finish).flipped()
+  } else {
+    render_as_drawn(drawing, size, finish)
+  }
+}
+
+// One flank is exactly the other flipped, unless they're the very same design.
+pub proof fn the_flanks_match(drawing: Drawing, size: Dimensions, finish: Finish) {
+  claim if mirror.mirrored(drawing) returns other
+      and other != drawing
+      and render(drawing, size, finish) returns near
+      and render(other, size, finish) returns far {
+    far == near.flipped() or near == far.flipped()
+  }
+
+  mirror.mirroring_twice_changes_nothing(drawing)
+  mirror.flanks_lean_opposite_ways(drawing)
+}
+
+fn render_as_drawn(drawing: Drawing, size: Dimensions, finish: Finish) -> Image {
   frame = Frame { canvas: drawing.canvas, width: size.width, height: size.height }
   outline = drawing.tank.map(shape => Outline.of(shape, frame))
   shown = outline?.shown() else List.filled(size.height, Span { start: 0, end: size.width })

@@ -68,3 +68,11 @@ test "so has a sample" {
     (sample.invent(each(sample.Style.all), 3), Dimensions { width: 150, height: 75 })
   expect render(drawing, size, :blurred) == plain.render(drawing, size, :blurred)
 }
+
+// At these sizes, corners and sides often land right on pixel centres.
+test "a generated drawing's other flank is its picture, flipped" (finish: Finish, seed: u16) {
+  (drawing, size) =
+    (any_drawing(seed), Dimensions { width: [30, 45, 120, 135][seed % 4], height: 20 })
+  expect render(mirror.mirrored(drawing), size, finish)
+    == plain.flipped(render(drawing, size, finish))
+}

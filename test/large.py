@@ -118,3 +118,8 @@ check_digest(render(tangle(600), 4000, 2000), "07823f6c21c4346e")
 check_digest(render(tangle(40), 333, 4001, "--no-blur"), "64e6030adabe3c24")
 check_digest(render(whole_tank(), 7200, 3600), "6f61e7bc56299927")
 check_digest(render(sample("chrome"), 7200, 3600), "bd30ee12b4bca7b1")
+
+# The other flank, which is flipped on all cores.
+command = [os.environ["PROGRAM"], "mirror", "-"]
+far = subprocess.run(command, input=tangle(600), check=True, capture_output=True, text=True).stdout
+assert render(far, 1501, 777, cores=1) == render(far, 1501, 777, cores=3) != on_one

@@ -1,5 +1,6 @@
-// The renderer as it was before it was tuned. The real one has to give the same pixels.
+// The renderer with no tuning. The real one has to give the same pixels.
 import ../drawing { Drawing }
+import ../mirror
 import ../multigrid
 import ../png { Image }
 import ../polyline { Frame }
@@ -10,6 +11,20 @@ import ./pins
 import ./trim
 
 pub fn render(drawing: Drawing, size: Dimensions, finish: Finish) -> Image {
+  if mirror.lean(drawing) <= 0 { return render_as_drawn(drawing, size, finish) }
+  flipped(render_as_drawn(mirror.mirrored(drawing), size, finish))
+}
+
+pub fn flipped(image: Image) -> Image {
+  var bytes = List<u8>()
+  for y in 0..image.height {
+    for x in reverse 0..image.width { bytes.extend(image.pixel(x, y)) }
+  }
+
+  Image { width: image.width, height: image.height, bytes }
+}
+
+fn render_as_drawn(drawing: Drawing, size: Dimensions, finish: Finish) -> Image {
   frame = Frame { canvas: drawing.canvas, width: size.width, height: size.height }
   var pinned = pins.pin_curves(drawing.curves, frame)
   multigrid.solve(edit pinned.field)
