@@ -23,6 +23,18 @@ pub type Bases = [[Basis; 3]; 3]
 
 // Returns the basis of the coarse cell that lies on the middle one of these fine cells.
 pub fn basis(fine: Stencils) -> Basis {
+  // A cell with no equation, such as a fixed pixel, is given nothing.
+  claim every y in 0..3 {
+    every x in 0..3 {
+      if fine[y][x] == no_equation { result[y][x] == 0 }
+    }
+  }
+
+  // If no fine equation links two regions, no basis reaches from one into another.
+  claim every regions: Regions {
+    if equations_keep_to(regions, fine) { basis_keeps_to(regions, result, 3, 3) }
+  }
+
   var weights = no_basis
   if fine[1][1][1][1] <= 0 { return weights }
   weights[1][1] = whole
@@ -85,18 +97,18 @@ fn share(part: Int, all: Int) -> Weight {
 // Returns the equation of the middle one of these coarse cells. It's the Galerkin product: spread
 // the cells' values by their bases, apply the fine equations, and add those up by the middle basis.
 pub fn equation(fine: Stencils, bases: Bases) -> Stencil {
-  // What the weighted fine equations make of each of the 5 by 5 fine cells that they mention.
-  var reach = [[0; 5]; 5]
-  for y in 0..3 {
-    for x in 0..3 {
-      for dy in 0..3 {
-        for dx in 0..3 {
-          reach[y + dy][x + dx] += Int(bases[1][1][y][x]) * fine[y][x][dy][dx]
+  // If no fine equation or basis links two regions, neither does this.
+  claim every regions: Regions {
+    if equations_keep_to(regions, fine) and bases_keep_to(regions, bases) {
+      every y in 0..3 {
+        every x in 0..3 {
+          result[y][x] == 0 or regions[2 * y + 1][2 * x + 1] == regions[3][3]
         }
       }
     }
   }
 
+  reach = reach_of(fine, bases[1][1])
   var coarse = no_equation, exact_total = 0, rounded_total = 0
   for y in 0..3 {
     for x in 0..3 {
@@ -113,8 +125,39 @@ pub fn equation(fine: Stencils, bases: Bases) -> Stencil {
   coarse
 }
 
+// What the weighted fine equations make of each of the 5 by 5 fine cells that they mention.
+inline fn reach_of(fine: Stencils, weights: Basis) -> [[Int; 5]; 5] {
+  claim every regions: Regions {
+    if equations_keep_to(regions, fine) and basis_keeps_to(regions, weights, 3, 3) {
+      reach_keeps_to(regions, result)
+    }
+  }
+
+  var reach = [[0; 5]; 5]
+  for y in 0..3 {
+    for x in 0..3 {
+      for dy in 0..3 {
+        for dx in 0..3 {
+          reach[y + dy][x + dx] += Int(weights[y][x]) * fine[y][x][dy][dx]
+        }
+      }
+    }
+  }
+
+  reach
+}
+
 // Adds up `reach` by a basis whose corner is at (left, top) in it.
 inline fn overlap(reach: [[Int; 5]; 5], weights: Basis, left: Int, top: Int) -> Int {
+  claim every regions: Regions {
+    if -1 <= left <= 3
+        and -1 <= top <= 3
+        and reach_keeps_to(regions, reach)
+        and basis_keeps_to(regions, weights, left + 2, top + 2) {
+      result == 0 or regions[top + 2][left + 2] == regions[3][3]
+    }
+  }
+
   var sum = 0
   for y in 0..3 {
     for x in 0..3 {
@@ -128,4 +171,44 @@ inline fn overlap(reach: [[Int; 5]; 5], weights: Basis, left: Int, top: Int) -> 
 // Rounds away the fractions of two weights.
 fn unweighted(product: Int) -> Int {
   (product + (1 << (2 * weight_bits - 1))) >> (2 * weight_bits)
+}
+
+// A number for the region of each of the 7 by 7 fine cells around a coarse cell, by rows. A coarse
+// cell is in the region of the fine cell that it lies on.
+type Regions = [[Int; 7]; 7]
+
+// Whether the equation of each of the middle 3 by 3 fine cells mentions only its own region.
+spec fn equations_keep_to(regions: Regions, fine: Stencils) -> Bool {
+  every y in 0..3 {
+    every x in 0..3 {
+      every dy in 0..3 {
+        every dx in 0..3 {
+          fine[y][x][dy][dx] == 0 or regions[y + dy + 1][x + dx + 1] == regions[y + 2][x + 2]
+        }
+      }
+    }
+  }
+}
+
+// Whether the coarse cell that lies at (x, y) gives only to its own region.
+spec fn basis_keeps_to(regions: Regions, weights: Basis, x: Int, y: Int) -> Bool {
+  require 1 <= x <= 5, 1 <= y <= 5
+
+  every dy in 0..3 {
+    every dx in 0..3 {
+      weights[dy][dx] == 0 or regions[y + dy - 1][x + dx - 1] == regions[y][x]
+    }
+  }
+}
+
+spec fn bases_keep_to(regions: Regions, bases: Bases) -> Bool {
+  every y in 0..3 {
+    every x in 0..3 { basis_keeps_to(regions, bases[y][x], 2 * x + 1, 2 * y + 1) }
+  }
+}
+
+spec fn reach_keeps_to(regions: Regions, reach: [[Int; 5]; 5]) -> Bool {
+  every y in 0..5 {
+    every x in 0..5 { reach[y][x] == 0 or regions[y + 1][x + 1] == regions[3][3] }
+  }
 }
