@@ -1,14 +1,11 @@
 // Laplace's equation at full size. Each free pixel should be the mean of the pixels beside it, of
 // which there are fewer at the picture's edge.
 import ./level { Finer }
-import ./grid { Grid, Parity, Side, margin }
+import ./grid { Degree, Grid, Parity, Side, margin }
 import ./stencil {
   Cell, Residual, Stencil, blank, coefficient_bits, lanes, max_value, no_equation, no_residual,
   saturated,
 }
-
-// How many neighbours a free pixel has. It's 0 for a fixed pixel, and in the margins.
-type Degree = u8 where it <= 4
 
 type Imbalance = i32 where -8 * max_value <= it <= 8 * max_value
 type Step = i32 where 0 <= it <= 32
@@ -18,7 +15,7 @@ const step_bits = 5
 const half_step = 1 << (step_bits - 1)
 const steps: [Step; 5] = [0, 32, 16, 11, 8]
 
-pub type Field { pub values: Grid<Cell>, degrees: Grid<Degree> }
+pub type Field { pub values: Grid<Cell>, pub readonly degrees: Grid<Degree> }
 
 // Every pixel is free, and starts at `guess`.
 pub fn Field.new(width: Side, height: Side, guess: Cell) -> Field {
@@ -39,14 +36,23 @@ pub fn Field.new(width: Side, height: Side, guess: Cell) -> Field {
 
 // Holds a pixel at a value from now on.
 pub fn Field.fix(edit self, x: Int, y: Int, value: Cell) {
+  claim @values.cell(x, y) == value and @degrees.cell(x, y) == 0
+
   @values.set(x, y, value)
   @degrees.set(x, y, 0)
 }
 
 // One Gauss-Seidel sweep.
 pub fn Field.relax(edit self) {
+  require @degrees.has_size_of(@values)
+  claim @values.holds(old @values, @degrees)
+
   for parity in Parity.all {
+    invariant @values.holds(old @values, @degrees)
+
     @values.edit_alternate_rows(parity, (y, above, edit row, below) => {
+      invariant @values.holds(old @values, @degrees)
+
       relax_row(@degrees.row(y), above, edit row, below)
     })
   }
@@ -54,6 +60,7 @@ pub fn Field.relax(edit self) {
 
 simd fn relax_row(degrees: [Degree], above: [Cell], edit row: [Cell], below: [Cell]) {
   require degrees.size == row.size, above.size == row.size, below.size == row.size
+  claim every i in 0..row.size { degrees[i] != 0 or row[i] == (old row)[i] }
 
   for first in 0..2 {
     for i in margin + first..row.size - margin by 2 {
@@ -88,8 +95,13 @@ inline fn imbalance(
 pub Field is Finer {
   fn width(self) -> Side { @values.width }
   fn height(self) -> Side { @values.height }
+  spec fn pixel_degrees(self) -> Grid<Degree>? { @degrees }
 
   fn stencils(self, y: Int) -> List<Stencil> {
+    claim every i in 0..result.size {
+      @degrees.cell(i - margin, y) != 0 or result[i] == no_equation
+    }
+
     var out = List.filled(@values.stride(), no_equation)
     if not 0 <= y < @height() { return out }
     (above, row, below) = (@degrees.row(y - 1), @degrees.row(y), @degrees.row(y + 1))

@@ -17,6 +17,9 @@ const rows_per_task = 8
 
 pub type Parity = even | odd
 
+// How many neighbours a free pixel has. It's 0 for a fixed pixel, and in the margins.
+pub type Degree = u8 where it <= 4
+
 pub type Grid<T: Plain> {
   pub readonly width: Side,
   pub readonly height: Side,
@@ -32,6 +35,10 @@ pub fn Grid.filled<T: Plain>(width: Side, height: Side, blank: T) -> Grid<T> {
 // The size of a row, with its margins.
 pub fn Grid.stride<T: Plain>(self) -> Size { @width + 2 * margin }
 
+pub fn Grid.has_size_of<T: Plain, U: Plain>(self, other: Grid<U>) -> Bool {
+  @width == other.width and @height == other.height
+}
+
 pub fn Grid.row<T: Plain>(self, y: Int) -> [T] {
   require -margin <= y < @height + margin
 
@@ -39,7 +46,11 @@ pub fn Grid.row<T: Plain>(self, y: Int) -> [T] {
   if (y & 1) == 0 { @even_rows.chunk(slot, @stride()) } else { @odd_rows.chunk(slot, @stride()) }
 }
 
-pub fn Grid.at<T: Plain>(self, x: Int, y: Int) -> T { @row(y)[x + margin] }
+pub fn Grid.at<T: Plain>(self, x: Int, y: Int) -> T {
+  claim @cell(x, y) is some(cell) and identical(result, cell)
+
+  @row(y)[x + margin]
+}
 
 pub fn Grid.set<T: Plain>(edit self, x: Int, y: Int, cell: T) {
   require 0 <= x < @width, 0 <= y < @height
@@ -94,4 +105,25 @@ fn edit_between<T: Plain>(
       change(first + 2 * k, others.chunk(k, stride), edit row, others.chunk(k + 1, stride))
     }
   })
+}
+
+// The cell that `at` returns, for proofs.
+pub spec fn Grid.cell<T: Plain>(self, x: Int, y: Int) -> T? {
+  if not (-margin <= x < @width + margin and -margin <= y < @height + margin) { return none }
+  index = (y + margin) / 2 * (@width + 2 * margin) + x + margin
+  if y % 2 == 0 { @even_rows.get(index) } else { @odd_rows.get(index) }
+}
+
+// Whether every fixed pixel is as it was `before`. All three grids have the same layout.
+pub spec fn Grid.holds<T: Plain>(self, before: Grid<T>, degrees: Grid<Degree>) -> Bool {
+  @width == before.width
+    and @height == before.height
+    and rows_hold(@even_rows, before.even_rows, degrees.even_rows)
+    and rows_hold(@odd_rows, before.odd_rows, degrees.odd_rows)
+}
+
+spec fn rows_hold<T: Plain>(now: [T], before: [T], degrees: [Degree]) -> Bool {
+  now.size == before.size and every i in 0..min(now.size, degrees.size) {
+    degrees[i] != 0 or identical(now[i], before[i])
+  }
 }

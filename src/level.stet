@@ -1,6 +1,6 @@
 // A coarse grid, which solves for a correction to the next finer one.
 import ./coarsening { Basis, Weight, no_basis, weight_bits }
-import ./grid { Grid, Parity, Side, margin }
+import ./grid { Degree, Grid, Parity, Side, margin }
 import ./stencil {
   Cell, Residual, Stencil, Unmet, Value, blank, lanes, max_unmet, max_value, no_equation,
   no_residual, saturated,
@@ -40,17 +40,20 @@ pub trait Finer {
   height(self) -> Side
   stencils(self, y: Int) -> List<Stencil>
   residuals(self, y: Int) -> List<Residual>
+
+  // Only the full-size grid has fixed pixels.
+  spec pixel_degrees(self) -> Grid<Degree>?
 }
 
 pub fn Level.over<F: Finer>(finer: F) -> Level {
+  claim if finer.pixel_degrees() is some(degrees) { result.spares(degrees) }
+
   (width, height) = (finer.width().ceil_div(2), finer.height().ceil_div(2))
   var bases = Grid.filled(width, height, no_basis)
   bases.edit_rows((y, edit row) => {
-    (above, middle, below) =
-      (finer.stencils(2 * y - 1), finer.stencils(2 * y), finer.stencils(2 * y + 1))
-    for x in 0..width {
-      row[x + margin] = coarsening.basis(around(above, middle, below, 2 * x))
-    }
+    invariant if finer.pixel_degrees() is some(degrees) { bases_spare(bases, degrees) }
+
+    find_bases(finer, y, edit row)
   })
 
   var equations = Grid.filled(width, height, Equation(no_equation))
@@ -74,6 +77,20 @@ pub fn Level.over<F: Finer>(finer: F) -> Level {
   }
 }
 
+fn find_bases<F: Finer>(finer: F, y: Int, edit row: [Basis]) {
+  claim if finer.pixel_degrees() is some(degrees) {
+    every i in 0..row.size {
+      row[i] == (old row)[i] or basis_spares(row[i], i - margin, y, degrees)
+    }
+  }
+
+  (above, middle, below) =
+    (finer.stencils(2 * y - 1), finer.stencils(2 * y), finer.stencils(2 * y + 1))
+  for x in 0..row.size - 2 * margin {
+    row[x + margin] = coarsening.basis(around(above, middle, below, 2 * x))
+  }
+}
+
 inline fn around<T: Plain>(above: [T], middle: [T], below: [T], x: Int) -> [[T; 3]; 3] {
   i = x + margin
   [
@@ -86,6 +103,7 @@ inline fn around<T: Plain>(above: [T], middle: [T], below: [T], x: Int) -> [[T; 
 pub Level is Finer {
   fn width(self) -> Side { @corrections.width }
   fn height(self) -> Side { @corrections.height }
+  spec fn pixel_degrees(self) -> Grid<Degree>? { none }
   fn stencils(self, y: Int) -> List<Stencil> { @equations.row(y).map(equation => equation.stencil) }
 
   fn residuals(self, y: Int) -> List<Residual> {
@@ -220,19 +238,60 @@ simd fn restrict_row(
 
 // Adds the corrections to the finer grid's values.
 pub fn Level.correct(self, edit finer: Grid<Cell>) {
+  claim every degrees: Grid<Degree> {
+    if @spares(degrees) and degrees.has_size_of(finer) { finer.holds(old finer, degrees) }
+  }
+
   finer.edit_rows((y, edit row) => {
+    invariant every degrees: Grid<Degree> {
+      if @spares(degrees) and degrees.has_size_of(finer) { finer.holds(old finer, degrees) }
+    }
+
     if y % 2 == 0 {
-      spread_row(@bases.row(y / 2), @corrections.row(y / 2), 1, edit row)
+      @spread(y / 2, 1, edit row)
     } else {
-      spread_row(@bases.row(y / 2), @corrections.row(y / 2), 2, edit row)
-      spread_row(@bases.row(y / 2 + 1), @corrections.row(y / 2 + 1), 0, edit row)
+      @spread(y / 2, 2, edit row)
+      @spread(y / 2 + 1, 0, edit row)
     }
   })
+}
+
+// Adds coarse row y to the finer row above, on or below it.
+fn Level.spread(self, y: Int, basis_row: Int, edit row: [Cell]) {
+  require 0 <= basis_row < 3
+  claim every degrees: Grid<Degree> {
+    if @spares(degrees) {
+      every i in 0..row.size {
+        degrees.cell(i - margin, 2 * y - 1 + basis_row) != 0 or row[i] == (old row)[i]
+      }
+    }
+  }
+
+  bases = @bases.row(y)
+  prove every i in 0..bases.size { @bases.cell(i - margin, y) == bases[i] }
+  prove every degrees: Grid<Degree> {
+    if @spares(degrees) {
+      every i in 0..bases.size { basis_spares(bases[i], i - margin, y, degrees) }
+    }
+  }
+
+  prove every degrees: Grid<Degree> {
+    if @spares(degrees) {
+      every x in 0..row.size {
+        degrees.cell(x, 2 * y - 1 + basis_row) != 0 or gives_nothing(bases, basis_row, x)
+      }
+    }
+  }
+
+  spread_row(bases, @corrections.row(y), basis_row, edit row)
 }
 
 // Adds a row of corrections to a finer row, by one row of their bases.
 simd fn spread_row(bases: [Basis], corrections: [Cell], basis_row: Int, edit row: [Cell]) {
   require 0 <= basis_row < 3, bases.size == corrections.size
+  claim every at in 0..row.size {
+    if at < margin or gives_nothing(bases, basis_row, at - margin) { row[at] == (old row)[at] }
+  }
 
   for i in margin..corrections.size - margin {
     at = 2 * i - margin
@@ -251,4 +310,32 @@ simd fn spread_row(bases: [Basis], corrections: [Cell], basis_row: Int, edit row
 
 inline fn weighted(value: Value, weight: Weight) -> i32 {
   i32((Int(value) * Int(weight) + half_weight) >> weight_bits)
+}
+
+// Whether no fixed pixel takes any of a correction.
+pub spec fn Level.spares(self, degrees: Grid<Degree>) -> Bool { bases_spare(@bases, degrees) }
+
+spec fn bases_spare(bases: Grid<Basis>, degrees: Grid<Degree>) -> Bool {
+  every y in -margin..bases.height + margin {
+    every x in -margin..bases.width + margin {
+      basis_spares(bases.cell(x, y) else no_basis, x, y, degrees)
+    }
+  }
+}
+
+spec fn basis_spares(basis: Basis, x: Int, y: Int, degrees: Grid<Degree>) -> Bool {
+  every dy in 0..3 {
+    every dx in 0..3 {
+      degrees.cell(2 * x - 1 + dx, 2 * y - 1 + dy) != 0 or basis[dy][dx] == 0
+    }
+  }
+}
+
+// Whether a row of bases gives nothing to column x of the finer grid.
+spec fn gives_nothing(bases: [Basis], basis_row: Int, x: Int) -> Bool {
+  require 0 <= basis_row < 3
+
+  own = (bases.get(x / 2 + margin) else no_basis)[basis_row]
+  next = (bases.get(x / 2 + margin + 1) else no_basis)[basis_row]
+  if x % 2 == 0 { own[1] == 0 } else { own[2] == 0 and next[0] == 0 }
 }

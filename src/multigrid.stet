@@ -13,8 +13,22 @@ pub const sweeps = 2
 
 // Sets the free pixels to the solution of Laplace's equation.
 pub fn solve(edit field: Field) {
+  require field.degrees.has_size_of(field.values)
+
+  // A fixed pixel never changes.
+  claim every y in 0..field.values.height {
+    every x in 0..field.values.width {
+      if (old field.degrees).cell(x, y) == 0 {
+        field.values.cell(x, y) == (old field.values).cell(x, y)
+      }
+    }
+  }
+
   var levels = coarse_levels(field)
   for _ in 0..cycles {
+    invariant field.values.holds(old field.values, field.degrees)
+    invariant levels.size > 0 and levels[0].spares(field.degrees)
+
     for _ in 0..sweeps { field.relax() }
     levels[0].take_residuals(field)
     improve(edit levels[0], edit levels[1..])
@@ -24,6 +38,8 @@ pub fn solve(edit field: Field) {
 }
 
 fn coarse_levels(field: Field) -> List<Level> {
+  claim result.size > 0 and result[0].spares(field.degrees)
+
   var levels: List<Level> = [Level.over(field)]
   for last in 0..(max(field.width(), field.height()) - 1).bit_width() - 1 {
     levels.push(Level.over(levels[last]))
