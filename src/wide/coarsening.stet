@@ -8,6 +8,7 @@ import ../coarsening { Weight, weight_bits }
 import ../stencil { Coefficient, max_coefficient }
 import ./level { BasisRow, Finer }
 import ./block { from_left, from_right, half_cells }
+import ./pinning { Pinned }
 
 pub const whole = 1 << weight_bits
 
@@ -16,6 +17,13 @@ pub type Stencils = [[Coefficients; 3]; 3]
 pub type Coefficients = [Coefficient; half_cells]
 
 pub const no_stencils: Stencils = [[[0; half_cells]; 3]; 3]
+
+// Whether cell k has no equation.
+pub spec fn is_absent(stencils: Stencils, k: Int) -> Bool {
+  0 <= k < half_cells and every y in 0..3 {
+    every x in 0..3 { stencils[y][x][k] == 0 }
+  }
+}
 
 // How much one row of a finer block takes from one row of coarse cells. An even cell takes from the
 // coarse cell in its column, and an odd cell from those on its left and its right.
@@ -38,7 +46,9 @@ fn even_weights(on: Weight) -> Weights {
 type Floats = [F64; half_cells]
 
 // The bases of finer block b, for coarse row y.
-pub simd fn bases_of<F: Finer>(finer: F, y: Int, b: Int) -> Bases {
+pub simd fn bases_of<F: Finer + Pinned>(finer: F, y: Int, b: Int) -> Bases {
+  claim finer.pinning().is_spared_by_block(y, b, result)
+
   on = on_weights(finer, y, b)
   on_next = on_weights(finer, y, b + 1)
   beyond = [
@@ -88,6 +98,9 @@ inline fn corner_weights(
   in_column: Floats,
 ) -> Floats {
   require 0 <= y < 3, 0 <= x < 3
+  claim every k in 0..half_cells {
+    if is_absent(stencils, k) { not result[k] > 0.0 }
+  }
 
   var weights = centre
   for k in 0..half_cells {
@@ -102,6 +115,9 @@ inline fn corner_weights(
 
 inline fn line_weights(stencils: Stencils, near: Int, centre: Floats) -> Floats {
   require near == 0 or near == 2
+  claim every k in 0..half_cells {
+    if is_absent(stencils, k) { result[k] == 0.0 }
+  }
 
   (towards, level, away) = (totals(stencils[near]), totals(stencils[1]), totals(stencils[2 - near]))
   (near_link, far_link) = (floats(stencils[near][1]), floats(stencils[2 - near][1]))
@@ -135,6 +151,8 @@ pub inline fn floats(coefficients: Coefficients) -> Floats {
 }
 
 inline fn narrowed(weights: Floats) -> [Weight; half_cells] {
+  claim every k in 0..half_cells { weights[k] > 0.0 or result[k] == 0 }
+
   var out: [Weight; half_cells] = [0; half_cells]
   for k in 0..half_cells { out[k] = Weight(weights[k].to_int_clamped(0, whole)) }
   out

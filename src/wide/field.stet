@@ -5,9 +5,10 @@ import ../stencil { Cell, coefficient_bits, saturated }
 import ./block {
   Block, Floats, Half, Halves, block_cells, from_left, from_right, half_cells, half_size,
 }
-import ./coarsening { Coefficients, Stencils, no_stencils }
+import ./coarsening { Coefficients, Stencils, is_absent, no_stencils }
 import ./level { BasisRow, Finer, Row, Textbook }
 import ./multigrid { Relaxable }
+import ./pinning { Pinned, Pinning, block_holds, half_holds, is_fixed }
 import ./sheet { Sheet }
 import ./transfer { Line, Pulls, Residuals }
 import ./wavefront { Ahead, Stretch }
@@ -16,7 +17,7 @@ pub data Field { values: Sheet, laplace: Laplace }
 
 // `free` has an item for each block of the sheet, with a bit set for each pixel that isn't fixed.
 // Each byte is there twice, since a vector holds two lanes of a half.
-pub type Laplace { width: Side, height: Side, stride: Size, free: List<Halves<u16>> }
+pub type Laplace { width: Side, height: Side, pub readonly stride: Size, free: List<Halves<u16>> }
 
 // A pixel that's held at a value.
 pub data Fixed { x: Int, value: Cell }
@@ -57,6 +58,10 @@ fn flip(edit bits: [Halves<u16>], x: Int) {
   edit both = bits[x / block_cells + 1]
   bit = u16(0x0101) << (x % block_cells / 2)
   if x % 2 == 0 { both.even ^= bit } else { both.odd ^= bit }
+}
+
+pub Laplace is Pinned {
+  spec fn pinning(self) -> Pinning { Pinning { stride: @stride, free: @free } }
 }
 
 fn Laplace.free_in(self, y: Int) -> [Halves<u16>] { @free.chunk(y + margin, @stride) }
@@ -112,6 +117,8 @@ inline fn around(
 
 // Takes the free pixels from `relaxed`, and the others from `held`.
 inline fn where_free(mask: u16, relaxed: Half, held: Half) -> Half {
+  claim half_holds(result, held, mask)
+
   var merged = held
   for start in 0..half_size by 16 {
     for k in 0..16 {
@@ -147,6 +154,8 @@ fn Laplace.relax_stretch(
   edit row: [Block],
   below: [Block],
 ) {
+  claim @pinning().row_holds(part.y, row, old row)
+
   // From `start` up to `end`, each block and the next are inland.
   start = if @is_inland(part.y, 2) { min(max(part.start, 2), part.end) } else { part.end }
   end = min(part.end, (@width - 1) / block_cells).clamp(start, part.end)
@@ -171,9 +180,12 @@ simd fn relax_inland(
   ahead: [Block],
 ) {
   require row.size > 0, free.size == row.size, above.size == row.size, below.size == row.size
+  claim every i in 0..row.size { block_holds(row[i], (old row)[i], free[i]) }
 
   var even = row[0].even
   for b in 0..row.size - 1 {
+    invariant every i in 0..row.size { block_holds(row[i], (old row)[i], free[i]) }
+
     block.fetch_gradually(ahead, b)
     sums = neighbours(
       above[b + 1].even,
@@ -198,6 +210,8 @@ simd fn Laplace.relax_on_coast(
   edit row: [Block],
   below: [Block],
 ) {
+  claim @pinning().row_holds(y, row, old row)
+
   @relax_half(y, b + 1, :even, above, edit row, below)
   if b > 0 { @relax_half(y, b, :odd, above, edit row, below) }
 }
@@ -211,6 +225,8 @@ inline fn Laplace.relax_half(
   edit row: [Block],
   below: [Block],
 ) {
+  claim @pinning().row_holds(y, row, old row)
+
   degrees = @degrees(y, b, parity)
   sums = around(above, row, below, b, parity)
   edit own = row[b].half(parity)
@@ -225,6 +241,8 @@ inline fn Laplace.relax_half(
 
 pub Laplace is Relaxable {
   fn relax(self, part: Stretch, ahead: Ahead, above: [Block], edit row: [Block], below: [Block]) {
+    claim @pinning().row_holds(part.y, row, old row)
+
     @relax_stretch(
       part,
       below[min(ahead.first, below.size)..].first_items(ahead.count),
@@ -312,6 +330,10 @@ inline fn Laplace.links(self, y: Int, b: Int) -> Halves<Links> {
 
 // A fixed neighbour is never corrected, so it's no part of a correction's equation.
 inline fn Links.stencils(self, degrees: [Degree; half_size]) -> Stencils {
+  claim every k in 0..half_cells {
+    if @own & (u8(1) << k) == 0 { is_absent(result, k) }
+  }
+
   var stencils = no_stencils
   stencils[0][1] = linked(@own & @above)
   stencils[1][0] = linked(@own & @left)
@@ -325,6 +347,10 @@ inline fn Links.stencils(self, degrees: [Degree; half_size]) -> Stencils {
 }
 
 inline fn linked(bits: u8) -> Coefficients {
+  claim every k in 0..half_cells {
+    if bits & (u8(1) << k) == 0 { result[k] == 0 }
+  }
+
   var links: Coefficients = [0; half_cells]
   for k in 0..half_cells {
     links[k] = if bits & (u8(1) << k) != 0 { -(1 << coefficient_bits) } else { 0 }
@@ -337,10 +363,16 @@ inline fn Links.are_all_free(self) -> Bool { @own & @above & @left & @right & @b
 
 pub Laplace is Finer {
   inline fn stencils(self, y: Int, b: Int, parity: Parity) -> Stencils {
+    claim every k in 0..half_cells {
+      if is_fixed(@pinning().of_block(y, b).half(parity), k) { is_absent(result, k) }
+    }
+
     @links(y, b).half(parity).stencils(@degrees(y, b, parity))
   }
 
   inline fn is_textbook(self, y: Int, b: Int) -> Bool {
+    claim if result { pinning.has_none_fixed(@pinning().of_block(y, b)) }
+
     links = @links(y, b)
     links.even.are_all_free() & links.odd.are_all_free()
   }

@@ -12,16 +12,19 @@ test "a sweep gives the plain field's values" (width: Width, height: Height, see
     edit wide.values,
     1,
     edit results,
-    () => 0,
-    (_, edit _, edit _) => {},
-    (part, ahead, above, edit row, below) => wide.laplace.relax(
-      part,
-      ahead,
-      above,
-      edit row,
-      below,
+    (band, edit rows, edit own) => band.run(
+      edit rows,
+      edit own,
+      (_, edit _, edit _) => {},
+      (part, ahead, above, edit row, below) => wide.laplace.relax(
+        part,
+        ahead,
+        above,
+        edit row,
+        below,
+      ),
+      (_, _, edit _) => {},
     ),
-    (_, _, edit _, edit _) => {},
   )
 
   scenes.expect_same(wide, plain)

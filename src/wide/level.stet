@@ -7,6 +7,7 @@ import ../grid { Parity, Side }
 import ../stencil { Coefficient }
 import ./block { Halves, half_cells, half_size }
 import ./coarsening { Bases, Stencils, bilinear, no_bases, no_stencils }
+import ./pinning { Pinned }
 import ./sheet { Sheet }
 import ./system { System }
 
@@ -95,7 +96,9 @@ inline fn Equations.new(stencils: Stencils) -> Equations {
 }
 
 // `depth` is 0 for the level over the full-size field.
-pub fn Level.over<F: Finer>(finer: F, finer_values: Sheet, depth: Int) -> Level {
+pub fn Level.over<F: Finer + Pinned>(finer: F, finer_values: Sheet, depth: Int) -> Level {
+  claim finer.pinning().is_spared(result.bases)
+
   (width, height) = (finer_values.width.ceil_div(2), finer_values.height.ceil_div(2))
   bases = parallel.filled_by(height + 2, i => {
     across = if 0 < i <= height { sheet.blocks_across(finer_values.width) } else { 0 }
@@ -119,9 +122,13 @@ inline fn is_textbook_patch<F: Finer>(finer: F, y: Int, b: Int) -> Bool {
     and finer.is_textbook(2 * y + 1, b)
 }
 
-simd fn basis_row<F: Finer>(finer: F, y: Int, across: Int, stride: Size) -> BasisRow {
+simd fn basis_row<F: Finer + Pinned>(finer: F, y: Int, across: Int, stride: Size) -> BasisRow {
+  claim finer.pinning().is_spared_by_row(y, result)
+
   var row = BasisRow { which: List.filled(stride, u16(1)), distinct: [bilinear, no_bases] }
   for b in 1..=across {
+    invariant finer.pinning().is_spared_by_row(y, row)
+
     row.which[b] = 0
     if is_textbook_patch(finer, y, b) and is_textbook_patch(finer, y, b + 1) { continue }
     bases = coarsening.bases_of(finer, y, b)

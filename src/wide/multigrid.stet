@@ -7,9 +7,10 @@ import ./block { Block }
 import ./deep { Deep }
 import ./field { Field }
 import ./level { BasisRow, Level, Row }
+import ./pinning { Pinned, Pinning }
 import ./sheet { Sheet }
 import ./transfer { Residuals }
-import ./wavefront { Ahead, Stretch }
+import ./wavefront { Ahead, Band, Stretch }
 
 // A grid's equations, with their right sides.
 pub trait Relaxable {
@@ -28,6 +29,11 @@ const deep_cells = 8192
 
 // Sets the free pixels to the solution of Laplace's equation.
 pub fn solve(edit field: Field, max_deep_cells: Int = deep_cells) {
+  require field.laplace.stride == field.values.stride()
+
+  // A fixed pixel never changes.
+  claim (old field.laplace).pinning().holds(field.values, old field.values)
+
   var levels: List<Level> = [Level.over(field.laplace, field.values, 0)]
   for finer in 0..(max(field.values.width, field.values.height) - 1).bit_width() - 1 {
     levels.push(Level.over(levels[finer].system, levels[finer].corrections, finer + 1))
@@ -45,7 +51,7 @@ type Start = guess | zero | correction
 
 // Runs cycles on a grid. Each of them runs `coarser_cycles` on the first of `coarser`, and the last
 // of those is the first that's `deep`.
-fn improve<R: Relaxable>(
+fn improve<R: Relaxable + Pinned>(
   equations: R,
   edit values: Sheet,
   start: Start,
@@ -54,8 +60,15 @@ fn improve<R: Relaxable>(
   coarser_cycles: Int,
   edit deep: Deep,
 ) {
+  require coarser.size > 0
+  spec pins = equations.pinning()
+  proved require pins.fits(values.stride()), is_safe_start(pins, start, coarser[0].bases)
+  claim pins.holds(values, old values)
+
   run_pass(equations, edit values, start, sweeps, edit coarser[0], true)
   for left in reverse 0..count {
+    invariant pins.is_spared(coarser[0].bases) and pins.holds(values, old values)
+
     find_correction(edit coarser[0], edit coarser[1..], coarser_cycles, edit deep)
     has_next = left > 0
     pass_sweeps = if has_next { 2 * sweeps } else { sweeps }
@@ -71,7 +84,7 @@ fn find_correction(edit level: Level, edit coarser: [Level], count: Int, edit de
   }
 }
 
-fn run_pass<R: Relaxable>(
+fn run_pass<R: Relaxable + Pinned>(
   equations: R,
   edit values: Sheet,
   start: Start,
@@ -79,29 +92,86 @@ fn run_pass<R: Relaxable>(
   edit coarse: Level,
   hands_down: Bool,
 ) {
+  spec pins = equations.pinning()
+  proved require pins.fits(values.stride()), is_safe_start(pins, start, coarse.bases)
+  claim pins.holds(values, old values)
+
   (bases, corrections) = (coarse.bases[..], coarse.corrections)
-  across = if hands_down { sheet.blocks_across(values.width) } else { 0 }
   wavefront.pass(
     edit values,
     count,
     edit coarse.system.rows,
-    () => Residuals.new(across),
-    (part, edit even_row, edit odd_row) => match start {
-      :guess => {}
-      :zero => {
-        block.clear(edit even_row[part.start..part.end])
-        block.clear(edit odd_row[part.start..part.end])
-      }
-      :correction => transfer.correct(bases, corrections, part, edit even_row, edit odd_row)
+    (band, edit rows, edit coarse_rows) => {
+      invariant pins.holds(values, old values)
+
+      run_band(equations, band, edit rows, start, bases, corrections, edit coarse_rows, hands_down)
     },
-    (part, ahead, above, edit row, below) => equations.relax(part, ahead, above, edit row, below),
-    (part, rows, edit found, edit coarse_row) => {
+  )
+}
+
+fn run_band<R: Relaxable + Pinned>(
+  equations: R,
+  band: Band,
+  edit rows: [Block],
+  start: Start,
+  bases: [BasisRow],
+  corrections: Sheet,
+  edit coarse_rows: [Row],
+  hands_down: Bool,
+) {
+  spec pins = equations.pinning()
+  spec is_safe = pins.fits(band.stride) and is_safe_start(pins, start, bases)
+  claim if is_safe { pins.row_holds(band.top, rows, old rows) }
+
+  pinned: ProofOnly<Pinning> = proof_only(pins)
+  var found = Residuals.new(if hands_down { band.across } else { 0 })
+  band.run(
+    edit rows,
+    edit coarse_rows,
+    (part, edit even_row, edit odd_row) => {
+      invariant if is_safe { pins.row_holds(band.top, rows, old rows) }
+
+      prepare(start, bases, corrections, part, edit even_row, edit odd_row, pinned)
+    },
+    (part, ahead, above, edit row, below) => {
+      equations.relax(part, ahead, above, edit row, below)
+    },
+    (part, around, edit coarse_row) => {
       if not hands_down { return }
-      found.move_to(part, rows, (line_part, near, edit line) => {
+      found.move_to(part, around, (line_part, near, edit line) => {
         equations.find_residuals(line_part, near, edit line)
       })
 
       equations.restrict(part, found, bases[part.y / 2 + 1], edit coarse_row)
     },
   )
+}
+
+// Whether a pass can start in this way without changing a fixed pixel.
+spec fn is_safe_start(pins: Pinning, start: Start, bases: [BasisRow]) -> Bool {
+  pins.free.size == 0 or (start is not :zero and pins.is_spared(bases))
+}
+
+fn prepare(
+  start: Start,
+  bases: [BasisRow],
+  corrections: Sheet,
+  part: Stretch,
+  edit even_row: [Block],
+  edit odd_row: [Block],
+  pins: ProofOnly<Pinning>,
+) {
+  claim if is_safe_start(pins, start, bases) {
+    pins.row_holds(part.y, even_row, old even_row)
+      and pins.row_holds(part.y + 1, odd_row, old odd_row)
+  }
+
+  match start {
+    :guess => {}
+    :zero => {
+      block.clear(edit even_row[part.start..part.end])
+      block.clear(edit odd_row[part.start..part.end])
+    }
+    :correction => transfer.correct(bases, corrections, part, edit even_row, edit odd_row, pins)
+  }
 }

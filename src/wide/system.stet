@@ -7,6 +7,7 @@ import ./coarsening { Stencils }
 import ./general { Column }
 import ./level { BasisRow, Finer, Row, Slot, Textbook }
 import ./multigrid { Relaxable }
+import ./pinning { Pinned, Pinning }
 import ./relaxing { Around, Later }
 import ./textbook { Shortfalls }
 import ./transfer { Line, Pulls, Residuals, max_small }
@@ -25,8 +26,15 @@ pub System is Finer {
   inline fn is_plain(self) -> Bool { false }
 }
 
+// Only the full-size grid has fixed cells.
+pub System is Pinned {
+  spec fn pinning(self) -> Pinning { pinning.all_free() }
+}
+
 pub System is Relaxable {
   fn relax(self, part: Stretch, ahead: Ahead, above: [Block], edit row: [Block], below: [Block]) {
+    claim @pinning().row_holds(part.y, row, old row)
+
     (own, next) = (@rows[part.y + 1], @rows[min(ahead.y + 1, @rows.size - 1)])
     (start, end) = (part.start, min(part.end, own.across) + 2)
     values = below[min(ahead.first, below.size)..]

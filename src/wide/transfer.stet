@@ -4,6 +4,7 @@ import ../stencil { coefficient_bits, max_value, saturated }
 import ./block { Block, Floats, Half, Halves, from_left, from_right, half_cells, half_size }
 import ./coarsening { Weights, whole }
 import ./level { BasisRow, Row, Units, max_units }
+import ./pinning { Pinning, block_holds, spares }
 import ./sheet { Sheet }
 import ./wavefront { Stretch }
 
@@ -16,7 +17,13 @@ pub simd fn correct(
   part: Stretch,
   edit even_row: [Block],
   edit odd_row: [Block],
+  pins: ProofOnly<Pinning>,
 ) {
+  require part.y % 2 == 0
+  spec is_spared = pins.is_spared(bases)
+  claim if is_spared { pins.row_holds(part.y, even_row, old even_row) }
+  claim if is_spared { pins.row_holds(part.y + 1, odd_row, old odd_row) }
+
   (y, first, count) = (part.y / 2, part.start / 2 + 1, (part.end + 1 - part.start) / 2)
   (upper, lower) =
     (corrections.row(y)[first..][..count + 1], corrections.row(y + 1)[first..][..count + 1])
@@ -27,9 +34,15 @@ pub simd fn correct(
   // These are for the next two rows.
   (later, later_bases) = (corrections.row(y + 2)[first..], bases[min(y + 3, bases.size - 1)])
   for i in 0..count {
+    invariant if is_spared { pins.row_holds(part.y, even_row, old even_row) }
+    invariant if is_spared { pins.row_holds(part.y + 1, odd_row, old odd_row) }
+
     later.prefetch(i)
     (above, below) = (in_pairs(upper[i], upper[i + 1]), in_pairs(lower[i], lower[i + 1]))
     for side in 0..2 {
+      invariant if is_spared { pins.row_holds(part.y, even_row, old even_row) }
+      invariant if is_spared { pins.row_holds(part.y + 1, odd_row, old odd_row) }
+
       (at, b) = (2 * i + side, part.start + 2 * i + side)
       later_bases.fetch(b)
       var on_row = evens[at], between = odds[at]
@@ -47,6 +60,12 @@ pub simd fn correct(
         spread(below[side], lower_bases.at(b)[0], edit between)
       }
 
+      prove if is_spared and pins.free.size > 0 {
+        pins.is_spared_by_row(y, upper_bases) and pins.is_spared_by_row(y + 1, lower_bases)
+      }
+
+      prove if is_spared { block_holds(on_row, evens[at], pins.of_block(part.y, b)) }
+      prove if is_spared { block_holds(between, odds[at], pins.of_block(part.y + 1, b)) }
       evens[at] = on_row
       odds[at] = between
     }
@@ -65,6 +84,10 @@ inline fn in_pairs(own: Block, next: Block) -> [Pair; 2] {
 }
 
 inline fn spread(from: Pair, weights: Weights, edit to: Block) {
+  claim every free: Halves<u16> {
+    if spares(weights, free) { block_holds(to, old to, free) }
+  }
+
   (on, left) = (weighted(from.own, weights.on), weighted(from.own, weights.left))
   add_to(edit to, on, left, weighted(from.next, weights.right))
 }

@@ -31,21 +31,24 @@ pub data Stretch { y: Int, start: Int, end: Int }
 // blocks, from `first` on in `below`, which goes on past the end of its row.
 pub data Ahead { sweep: Int, y: Int, first: Int, count: Int }
 
-// - `prepare` is given each even row and the one below, which can be the margin's, in stretches
-//   that start with an odd block.
-// - `relax` is given the rows above and below too. For each block of its stretch, it has to relax
-//   the next block's even cells, and then this one's odd cells. So its stretches start from 0.
-// - `finish` is given each even row with the two rows on each side of it, in stretches that start
-//   with an odd block. It edits its band's scratch space, and its row's item of `results`.
-//   Those start with one that's left alone, for the margin.
-pub fn pass<S: Owned, T: Owned>(
+// One thread's share of a pass. `top` is the first of the rows that it's given.
+pub type Band {
+  pub readonly top: Int,
+  band_rows: Size,
+  pub readonly stride: Size,
+  pub readonly across: Size,
+  height: Size,
+  sweeps: Int,
+  span: Span,
+}
+
+// Shares out a pass. `work` has to `run` each band on the rows and results that come with it.
+// `results` has an item for each even row, after one that's left alone, for the margin.
+pub fn pass<T: Owned>(
   edit values: Sheet,
   sweeps: Int,
   edit results: [T],
-  new_scratch: pure fn() -> S,
-  prepare: pure fn(Stretch, edit [Block], edit [Block]),
-  relax: pure fn(Stretch, Ahead, [Block], edit [Block], [Block]),
-  finish: pure fn(Stretch, [Block], edit S, edit T),
+  work: pure fn(Band, edit [Block], edit [T]),
 ) {
   (height, stride, across) = (values.height, values.stride(), sheet.blocks_across(values.width))
   last_stage = 2 * sweeps + 1
@@ -74,43 +77,65 @@ pub fn pass<S: Owned, T: Owned>(
         }
       }
 
-      var scratch = new_scratch()
-      share = strip_blocks.ceil_div(sweeps)
-      for left in 1..across + last_stage by strip_blocks {
-        // The front is the even row that stage 1 is at.
-        for front in max(top, 0)..min(top + band_rows, height) + last_stage by 2 {
-          if left <= across and span.has(0, front, height) {
-            at = (front - top) * stride
-            prepare(
-              stretch(front, left, 1, across),
-              edit rows[at..at + stride],
-              edit rows[at + stride..at + 2 * stride],
-            )
-          }
-
-          for stage in 1..last_stage {
-            part = stretch(front + 1 - stage, left - stage, 0, across)
-            if part.start >= part.end or not span.has(stage, part.y, height) { continue }
-            (sweep, next_y) = ((stage - 1) / 2, front + 2 + (stage - 1) % 2)
-            at = (part.y - top) * stride
-            skip = (next_y - part.y - 2) * stride + left + sweep * share
-            relax(
-              part,
-              Ahead { sweep, y: next_y, first: skip + stride, count: share },
-              rows[at - stride..at],
-              edit rows[at..at + stride],
-              rows[at + stride..],
-            )
-          }
-
-          part = stretch(front + 1 - last_stage, left + 1 - last_stage, 1, across)
-          if part.start < part.end and span.has(last_stage, part.y, height) {
-            near = rows[(part.y - 2 - top) * stride..][..5 * stride]
-            finish(part, near, edit scratch, edit own_results[(part.y - top) / 2])
-          }
-        }
-      }
+      work(
+        Band { top, band_rows, stride, across, height, sweeps, span },
+        edit rows,
+        edit own_results,
+      )
     })
+  }
+}
+
+// - `prepare` is given each even row and the one below, which can be the margin's, in stretches
+//   that start with an odd block.
+// - `relax` is given the rows above and below too. For each block of its stretch, it has to relax
+//   the next block's even cells, and then this one's odd cells. So its stretches start from 0.
+// - `finish` is given each even row with the two rows on each side of it, in stretches that start
+//   with an odd block. It edits its row's item of `results`.
+pub fn Band.run<T: Owned>(
+  self,
+  edit rows: [Block],
+  edit results: [T],
+  prepare: fn(Stretch, edit [Block], edit [Block]),
+  relax: fn(Stretch, Ahead, [Block], edit [Block], [Block]),
+  finish: fn(Stretch, [Block], edit T),
+) {
+  Band { top, band_rows, stride, across, height, sweeps, span } = self
+  last_stage = 2 * sweeps + 1
+  share = strip_blocks.ceil_div(sweeps)
+  for left in 1..across + last_stage by strip_blocks {
+    // The front is the even row that stage 1 is at.
+    for front in max(top, 0)..min(top + band_rows, height) + last_stage by 2 {
+      if left <= across and span.has(0, front, height) {
+        at = (front - top) * stride
+        prepare(
+          stretch(front, left, 1, across),
+          edit rows[at..at + stride],
+          edit rows[at + stride..at + 2 * stride],
+        )
+      }
+
+      for stage in 1..last_stage {
+        part = stretch(front + 1 - stage, left - stage, 0, across)
+        if part.start >= part.end or not span.has(stage, part.y, height) { continue }
+        (sweep, next_y) = ((stage - 1) / 2, front + 2 + (stage - 1) % 2)
+        at = (part.y - top) * stride
+        skip = (next_y - part.y - 2) * stride + left + sweep * share
+        relax(
+          part,
+          Ahead { sweep, y: next_y, first: skip + stride, count: share },
+          rows[at - stride..at],
+          edit rows[at..at + stride],
+          rows[at + stride..],
+        )
+      }
+
+      part = stretch(front + 1 - last_stage, left + 1 - last_stage, 1, across)
+      if part.start < part.end and span.has(last_stage, part.y, height) {
+        near = rows[(part.y - 2 - top) * stride..][..5 * stride]
+        finish(part, near, edit results[(part.y - top) / 2])
+      }
+    }
   }
 }
 

@@ -66,22 +66,25 @@ fn expect_plain_order(across: Int, height: Int, sweeps: Int) {
     edit waved,
     sweeps,
     edit results,
-    () => 0,
-    (part, edit even_row, edit odd_row) => {
-      for b in part.start..part.end {
-        prepare(part.y, b, edit even_row)
-        if part.y + 1 < height { prepare(part.y + 1, b, edit odd_row) }
-      }
-    },
-    (part, _, above, edit row, below) => {
-      for b in part.start..part.end {
-        if b < across { relax_even(b + 1, above, edit row, below) }
-        if b > 0 { relax_odd(b, above, edit row, below) }
-      }
-    },
-    (part, rows, edit _, edit result) => {
-      for b in part.start..part.end { result.push(summary(rows, b)) }
-    },
+    (band, edit band_rows, edit own) => band.run(
+      edit band_rows,
+      edit own,
+      (part, edit even_row, edit odd_row) => {
+        for b in part.start..part.end {
+          prepare(part.y, b, edit even_row)
+          if part.y + 1 < height { prepare(part.y + 1, b, edit odd_row) }
+        }
+      },
+      (part, _, above, edit row, below) => {
+        for b in part.start..part.end {
+          if b < across { relax_even(b + 1, above, edit row, below) }
+          if b > 0 { relax_odd(b, above, edit row, below) }
+        }
+      },
+      (part, rows, edit result) => {
+        for b in part.start..part.end { result.push(summary(rows, b)) }
+      },
+    ),
   )
 
   expect waved == plain
