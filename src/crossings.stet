@@ -3,6 +3,7 @@
 // The arithmetic is exact. A centre that's right on a segment is taken to be a hair to the right of
 // where it is, and far less than a hair below. Rows and columns then agree about the side that
 // every centre is on, which is what makes a closed curve watertight.
+import ./grid { max_side }
 import ./polyline { Coordinate, Vertex, subpixels }
 
 pub type Axis = rows | columns
@@ -19,37 +20,94 @@ pub fn Crossing.next_pixel(self) -> Int { @position.ceil_div(subpixels) }
 
 // Returns the crossings of the first `line_count` rows or columns, by line and then by position.
 pub fn find(vertices: [Vertex], axis: Axis, line_count: Int) -> List<Crossing> {
+  // A crossing is listed between two pixels just when the polyline passes between them.
+  claim every line in 0..line_count {
+    every pixel in 0..=max_side {
+      has_crossing(result, line, pixel) == passes_before(vertices, axis, line, pixel)
+    }
+  }
+
+  claim every i in 1..result.size {
+    (result[i - 1].line, result[i - 1].position) <= (result[i].line, result[i].position)
+  }
+
   var found = List<Crossing>()
   for i in 1..vertices.size {
-    (from, to) = (vertices[i - 1], vertices[i])
-    (start, end) = match axis {
-      :rows => (from.y, to.y)
-      :columns => (from.x, to.x)
+    invariant every line in 0..line_count {
+      every pixel in 0..=max_side {
+        has_crossing(found, line, pixel)
+          == any j in 1..i { cuts(vertices[j - 1], vertices[j], axis, line, pixel) }
+      }
     }
 
-    first = max(min(start, end).ceil_div(subpixels), 0)
-    for line in first..min(max(start, end).ceil_div(subpixels), line_count) {
-      level = Coordinate(line * subpixels)
-      along = from.along + (to.along - from.along) * F64(level - start) / F64(end - start)
-      found.push(match axis {
-        :rows => Crossing {
-          line,
-          position: first_past_in_row(from, to, level),
-          along,
-          enters_right: end < start,
-        }
-        :columns => Crossing {
-          line,
-          position: first_past_in_column(from, to, level),
-          along,
-          enters_right: end > start,
-        }
-      })
-    }
+    add_crossings(vertices[i - 1], vertices[i], axis, line_count, edit found)
   }
 
   found.sort_by(crossing => (crossing.line, crossing.position))
   found
+}
+
+fn add_crossings(
+  from: Vertex,
+  to: Vertex,
+  axis: Axis,
+  line_count: Int,
+  edit found: List<Crossing>,
+) {
+  claim every line in 0..line_count {
+    every pixel in 0..=max_side {
+      has_crossing(found, line, pixel)
+        == (has_crossing(old found, line, pixel) or cuts(from, to, axis, line, pixel))
+    }
+  }
+
+  (start, end) = ends(from, to, axis)
+  first = max(min(start, end).ceil_div(subpixels), 0)
+  for next in first..min(max(start, end).ceil_div(subpixels), line_count) {
+    invariant every line in 0..line_count {
+      every pixel in 0..=max_side {
+        has_crossing(found, line, pixel)
+          == (has_crossing(old found, line, pixel)
+            or (line < next and cuts(from, to, axis, line, pixel)))
+      }
+    }
+
+    found.push(crossing_of(from, to, axis, next))
+  }
+}
+
+// Where a segment starts and ends, across the lines.
+inline fn ends(from: Vertex, to: Vertex, axis: Axis) -> (Coordinate, Coordinate) {
+  match axis {
+    :rows => (from.y, to.y)
+    :columns => (from.x, to.x)
+  }
+}
+
+inline fn crossing_of(from: Vertex, to: Vertex, axis: Axis, line: Int) -> Crossing {
+  claim result.line == line
+  claim every pixel in -1..=max_side {
+    (pixel >= result.next_pixel())
+      == (has_on_right(from, to, axis, line, pixel) == result.enters_right)
+  }
+
+  (start, end) = ends(from, to, axis)
+  level = Coordinate(line * subpixels)
+  along = from.along + (to.along - from.along) * F64(level - start) / F64(end - start)
+  match axis {
+    :rows => Crossing {
+      line,
+      position: first_past_in_row(from, to, level),
+      along,
+      enters_right: end < start,
+    }
+    :columns => Crossing {
+      line,
+      position: first_past_in_column(from, to, level),
+      along,
+      enters_right: end > start,
+    }
+  }
 }
 
 fn first_past_in_row(from: Vertex, to: Vertex, y: Coordinate) -> Int {
@@ -87,6 +145,31 @@ spec fn cuts_row(from: Vertex, to: Vertex, y: Int, left: Int, right: Int) -> Boo
 
 spec fn cuts_column(from: Vertex, to: Vertex, x: Int, top: Int, bottom: Int) -> Bool {
   (from.x <= x) != (to.x <= x) and is_on_right(from, to, x, top) != is_on_right(from, to, x, bottom)
+}
+
+spec fn has_on_right(from: Vertex, to: Vertex, axis: Axis, line: Int, pixel: Int) -> Bool {
+  opaque
+
+  match axis {
+    :rows => is_on_right(from, to, pixel * subpixels, line * subpixels)
+    :columns => is_on_right(from, to, line * subpixels, pixel * subpixels)
+  }
+}
+
+// Whether a segment passes between a pixel and the one before it on its line.
+spec fn cuts(from: Vertex, to: Vertex, axis: Axis, line: Int, pixel: Int) -> Bool {
+  match axis {
+    :rows => cuts_row(from, to, line * subpixels, (pixel - 1) * subpixels, pixel * subpixels)
+    :columns => cuts_column(from, to, line * subpixels, (pixel - 1) * subpixels, pixel * subpixels)
+  }
+}
+
+pub spec fn passes_before(vertices: [Vertex], axis: Axis, line: Int, pixel: Int) -> Bool {
+  any i in 1..vertices.size { cuts(vertices[i - 1], vertices[i], axis, line, pixel) }
+}
+
+pub spec fn has_crossing(found: [Crossing], line: Int, pixel: Int) -> Bool {
+  any crossing in found { crossing.line == line and crossing.next_pixel() == pixel }
 }
 
 // A segment can't slip into or out of the square between four centres without cutting a side of it.
