@@ -34,9 +34,14 @@ pub fn Field.new(width: Side, height: Side, guess: Cell) -> Field {
   field
 }
 
+// A pixel's value, if it's fixed.
+pub spec fn Field.pinned(self, x: Int, y: Int) -> Cell? {
+  if @degrees.cell(x, y) == 0 { @values.cell(x, y) } else { none }
+}
+
 // Holds a pixel at a value from now on.
 pub fn Field.fix(edit self, x: Int, y: Int, value: Cell) {
-  claim @values.cell(x, y) == value and @degrees.cell(x, y) == 0
+  claim @pinned(x, y) == value
 
   @values.set(x, y, value)
   @degrees.set(x, y, 0)

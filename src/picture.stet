@@ -29,12 +29,16 @@ spec fn Picture.has(self, x: Int, y: Int) -> Bool { 0 <= x < @width and 0 <= y <
 // The block that holds a pixel.
 spec fn Picture.block_of(self, x: Int, y: Int) -> Int { @first + y * @stride + x / block_cells }
 
+spec fn Picture.cell(self, x: Int, y: Int) -> Cell {
+  block.cell_at(@blocks.get(@block_of(x, y)) else blank_block, x.floor_mod(block_cells))
+}
+
 // The blocks hold every pixel, each in a place of its own.
 pub proof fn each_pixel_has_its_own_place(picture: Picture, x: Int, y: Int, x2: Int, y2: Int) {
   require picture.has(x, y), picture.has(x2, y2)
 
   claim 0 <= picture.block_of(x, y) < picture.blocks.size
-  claim picture.at(x, y) == block.cell_at(picture.blocks[picture.block_of(x, y)], x % block_cells)
+  claim picture.at(x, y) == picture.cell(x, y)
   claim if picture.block_of(x, y) == picture.block_of(x2, y2)
       and x % block_cells == x2 % block_cells {
     x == x2 and y == y2
@@ -62,7 +66,22 @@ pub fn Primed.new(width: Side, height: Side, fixed_in: pure fn(Int) -> List<Fixe
   :narrow(field)
 }
 
+// A pixel's value, if it's pinned.
+spec fn Primed.pinned(self, x: Int, y: Int) -> Cell? {
+  match self {
+    :wide(field) => field.pinned(x, y)
+    :narrow(field) => field.pinned(x, y)
+  }
+}
+
 pub fn Primed.solve(take self) -> Picture {
+  // Whichever solver fills the picture, a pinned pixel is in it as it was set.
+  claim every y in 0..result.height {
+    every x in 0..result.width {
+      if (old self).pinned(x, y) is some(value) { result.at(x, y) == value }
+    }
+  }
+
   match take self {
     :wide(primed) => {
       var field = primed
@@ -85,15 +104,49 @@ pub fn Primed.solve(take self) -> Picture {
 }
 
 pub fn Picture.of(width: Side, height: Side, cell_at: fn(Int, Int) -> Cell) -> Picture {
+  claim result.width == width and result.height == height
+  claim every y in 0..height {
+    every x in 0..width { result.cell(x, y) == cell_at(x, y) }
+  }
+
   stride = sheet.blocks_across(width)
-  var blocks = List.filled(stride * height, blank_block)
-  for y in 0..height {
-    for x in 0..width {
-      block.set_cell(edit blocks[y * stride + x / block_cells], x % block_cells, cell_at(x, y))
+  var picture = Picture {
+    width,
+    height,
+    first: 0,
+    stride,
+    blocks: List.filled(stride * height, blank_block),
+  }
+
+  for row in 0..height {
+    invariant every y in 0..row {
+      every x in 0..width { picture.cell(x, y) == cell_at(x, y) }
+    }
+
+    for column in 0..width {
+      invariant every y in 0..row {
+        every x in 0..width { picture.cell(x, y) == cell_at(x, y) }
+      }
+
+      invariant every x in 0..column { picture.cell(x, row) == cell_at(x, row) }
+
+      picture.set(column, row, cell_at(column, row))
     }
   }
 
-  Picture { width, height, first: 0, stride, blocks }
+  picture
+}
+
+fn Picture.set(edit self, column: Int, row: Int, cell: Cell) {
+  require 0 <= column < @width, 0 <= row < @height
+  claim every y in 0..@height {
+    every x in 0..@width {
+      @cell(x, y) == if x == column and y == row { cell } else { (old self).cell(x, y) }
+    }
+  }
+
+  edit cells = @blocks[@first + row * @stride + column / block_cells]
+  block.set_cell(edit cells, column % block_cells, cell)
 }
 
 inline fn Picture.block(self, b: Int, y: Int) -> read Block { @blocks[@first + y * @stride + b] }

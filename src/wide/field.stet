@@ -19,6 +19,30 @@ pub data Field { values: Sheet, laplace: Laplace }
 // Each byte is there twice, since a vector holds two lanes of a half.
 pub type Laplace { width: Side, height: Side, pub readonly stride: Size, free: List<Halves<u16>> }
 
+// A pixel's value, if it's fixed.
+pub spec fn Field.pinned(self, x: Int, y: Int) -> Cell? {
+  if x < 0 { return none }
+  at = (y + margin) * @values.stride() + x / block_cells + 1
+  pinned_in(try @values.blocks.get(at), @laplace.pinning().at(at), x % block_cells)
+}
+
+spec fn pinned_in(cells: Block, free: Halves<u16>, place: block.Place) -> Cell? {
+  bits = if place % 2 == 0 { free.even } else { free.odd }
+  if is_fixed(bits, place / 2) { block.cell_at(cells, place) } else { none }
+}
+
+proof fn a_block_that_holds_keeps_its_pins(
+  now: Block,
+  before: Block,
+  free: Halves<u16>,
+  place: block.Place,
+) {
+  about block_holds(now, before, free), pinned_in(before, free, place)
+  claim if block_holds(now, before, free) and pinned_in(before, free, place) is some(value) {
+    block.cell_at(now, place) == value
+  }
+}
+
 // A pixel that's held at a value.
 pub data Fixed { x: Int, value: Cell }
 
@@ -35,7 +59,7 @@ pub fn Field.new(
   var open_row = copy values.row(0), open_bits = copy free[..stride]
   for x in 0..width {
     sheet.set_in(edit open_row, x, guess)
-    flip(edit open_bits, x)
+    set_free(edit open_bits, x, true)
   }
 
   edit all_rows = values.blocks[margin * stride..]
@@ -45,19 +69,26 @@ pub fn Field.new(
     edit bits = all_bits.chunk(y, stride)
     row.copy_from(open_row)
     bits.copy_from(open_bits)
-    for fixed in fixed_in(y) {
-      sheet.set_in(edit row, fixed.x, fixed.value)
-      flip(edit bits, fixed.x)
-    }
+    for fixed in fixed_in(y) { fix(edit row, edit bits, fixed) }
   })
 
   Field { values, laplace: Laplace { width, height, stride, free } }
 }
 
-fn flip(edit bits: [Halves<u16>], x: Int) {
+fn fix(edit row: [Block], edit bits: [Halves<u16>], fixed: Fixed) {
+  require fixed.x >= 0
+  spec b = fixed.x / block_cells + 1
+  claim pinned_in(row[b], bits[b], fixed.x % block_cells) == fixed.value
+
+  sheet.set_in(edit row, fixed.x, fixed.value)
+  set_free(edit bits, fixed.x, false)
+}
+
+fn set_free(edit bits: [Halves<u16>], x: Int, is_free: Bool) {
   edit both = bits[x / block_cells + 1]
   bit = u16(0x0101) << (x % block_cells / 2)
-  if x % 2 == 0 { both.even ^= bit } else { both.odd ^= bit }
+  edit half = if x % 2 == 0 { both.even } else { both.odd }
+  half = if is_free { half | bit } else { half & ~bit }
 }
 
 pub Laplace is Pinned {

@@ -29,3 +29,10 @@ test "a sweep gives the plain field's values" (width: Width, height: Height, see
 
   scenes.expect_same(wide, plain)
 }
+
+test "a pixel that's listed twice stays fixed, as it does in the plain field" {
+  var field =
+    Field.new(3, 1, [0; 4], _ => [Fixed { x: 1, value: [5; 4] }, Fixed { x: 1, value: [9000; 4] }])
+  multigrid.solve(edit field)
+  expect field.values.at(1, 0) == [9000; 4]
+}
