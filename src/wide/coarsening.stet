@@ -2,7 +2,7 @@
 // explains the method, and this gives exactly its numbers.
 //
 // The eight coarse cells lie on the even cells of one block of the finer grid. Some sums are made
-// in floats, but only of whole numbers below 2^53, so nothing is rounded.
+// in floats, but only of whole numbers below 2^53, so nothing is rounded (./exactness.stet).
 import masks
 import ../coarsening { Weight, weight_bits }
 import ../stencil { Coefficient, max_coefficient }

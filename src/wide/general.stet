@@ -2,7 +2,7 @@
 //
 // The numbers are the fixed-point ones of ../level.stet. Their products need up to 50 bits, so
 // they're made in floats, which hold them exactly and have a fused multiply-add. A sum that's large
-// enough to be rounded is far beyond where it saturates.
+// enough to be rounded is far beyond where it saturates. ./exactness.stet proves those bounds.
 import ../level as plain { dropped_bits }
 import ../grid { Parity }
 import ../stencil { Value, lanes, max_value }

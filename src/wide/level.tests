@@ -45,3 +45,15 @@ test "one large middle coefficient makes a block stiff" {
   stencils[1][1][5] = Coefficient(middle)
   expect kind_of(Halves { even: Equations(no_stencils), odd: Equations(stencils) }) == kind
 }
+
+test "a step is the quotient that integers give" (middle: Coefficient) {
+  // The second of these has a quotient that's just under a whole number.
+  divisor = each(
+    Int(middle),
+    min((1 << step_bits) / max(Int(middle).abs(), 1) + 1, stencil.max_coefficient),
+  )
+  var stencils = no_stencils
+  stencils[1][1][0] = Coefficient(divisor)
+  expect Equations(stencils).steps[0]
+    == if divisor > 0 { min((1 << step_bits) / divisor, max_step) } else { 0 }
+}

@@ -79,6 +79,11 @@ pub inline fn residuals(
 // The product would need more than 32 bits, so it's made in two pieces. If the residual saturates,
 // so does the change.
 pub inline fn changes(book: Textbook, short: Shortfalls) -> Half {
+  claim every k in 0..half_size {
+    exact = ((Int(short[k]) << book.unit_bits) * book.step + (1 << (step_bits - 1))) >> step_bits
+    result[k] == min(max(exact, -max_value), max_value)
+  }
+
   (shift, step) = (step_bits - book.unit_bits, book.step)
   (low_bits, half) = (i32((1 << shift) - 1), i32(1 << (shift - 1)))
   var out: Half = [0; half_size]

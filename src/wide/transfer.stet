@@ -118,6 +118,10 @@ inline fn add_to(edit to: Block, on: Parts, left: Parts, right: Parts) {
 
 // The product would need more than 32 bits, so each value is multiplied in two pieces.
 inline fn weighted(values: Half, weights: [Weight; half_cells]) -> Parts {
+  claim every k in 0..half_size {
+    result[k] == (Int(values[k]) * weights[k % half_cells] + half_weight) >> weight_bits
+  }
+
   var parts: Parts = [0; half_size]
   for k in 0..half_size {
     (high, low, weight) =
