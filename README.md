@@ -19,7 +19,9 @@ the drawing, 2 for a wrong option or a file that can't be read, and 3 if the out
 
 On four cores with AVX-512, a tank of 600 curves at 7200 by 3600 takes about 2.5 seconds and 1.2 GB,
 and a chrome sample 1.6 seconds and 0.8 GB. A render needs about 30 bytes of memory for each pixel,
-and about 60 where curves are crowded. A very tall, narrow picture can take twice that.
+and about 60 where curves are crowded. A tall, narrow picture can take 80, and 50 MB besides, or up to
+75 MB in all if it's only a few pixels wide. To keep to that, one that's under 384 pixels wide and many
+thousands high goes through the plain solver, which takes up to twice as long.
 
 ## Drawings
 

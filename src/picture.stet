@@ -49,12 +49,20 @@ pub proof fn each_pixel_has_its_own_place(picture: Picture, x: Int, y: Int, x2: 
 // same values.
 const min_wide = 128
 
+// The wide solver has about 7 KB of overhead for each row, which takes a picture that's narrower
+// than this past 80 bytes a pixel. That's only allowed while the excess is under about 30 MB.
+const min_lean = 384
+
+fn suits_wide_solver(width: Side, height: Side) -> Bool {
+  width >= min_wide and (min_lean - width) * height <= 1_500_000
+}
+
 // A picture whose pinned pixels are set, and whose others are still to be filled.
 pub type Primed = wide(wide_field.Field) | narrow(Field)
 
 // `fixed_in(y)` lists the pinned pixels in a row.
 pub fn Primed.new(width: Side, height: Side, fixed_in: pure fn(Int) -> List<Fixed>) -> Primed {
-  if width >= min_wide {
+  if suits_wide_solver(width, height) {
     return :wide(wide_field.Field.new(width, height, paint.primer, fixed_in))
   }
 

@@ -79,9 +79,9 @@ pub proof fn the_flanks_match(drawing: Drawing, size: Dimensions, finish: Finish
 
 fn render_as_drawn(drawing: Drawing, size: Dimensions, finish: Finish) -> Image {
   frame = Frame { canvas: drawing.canvas, width: size.width, height: size.height }
+  painted = fill(drawing.curves, frame, finish)
   outline = drawing.tank.map(shape => Outline.of(shape, frame))
   shown = outline?.shown() else List.filled(size.height, Span { start: 0, end: size.width })
-  painted = fill(drawing.curves, frame, finish)
   var bytes = List.filled(size.width * size.height * bytes_per_pixel, u8(0))
   if finish is :blurred and drawing.curves.any(curve => curve.is_soft()) {
     blur.soften(painted, drawing.canvas, shown, edit bytes, (x, cells, edit row) => {

@@ -103,6 +103,12 @@ red_end = "canvas 1 1 curve M 0 {} L {} 0 left #f00 right #f00"
 assert is_all(render(red_end.format(1, 0), 65536, 1), 65536, [255, 0, 0, 255])
 assert is_all(render(red_end.format(0, 1), 3, 65536), 3, [255, 0, 0, 255])
 
+# Crowded, tall pictures, where each row's overhead counts the most. The first two are the tallest of
+# their widths that the wide solver takes. These come before the large renders, since a child's peak
+# memory starts from this script's.
+for width, height in ((129, 5882), (257, 11811), (40, 30000), (130, 30000), (30000, 130)):
+    render(tangle(600), width, height, cores=4)
+
 # The same pixels on any number of threads.
 on_one = render(tangle(600), 1501, 777, cores=1)
 for cores in (2, 3, 8):
