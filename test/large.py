@@ -10,6 +10,7 @@ import time
 import zlib
 
 # A large render takes about 2 seconds on four cores. This leaves room for a slow, busy machine.
+# It needs the optimized build that `stet test --thorough --scripts` makes.
 MAX_SECONDS = 40
 MAX_BYTES_PER_PIXEL = 80
 SPARE_BYTES = 50 << 20
@@ -114,6 +115,11 @@ on_one = render(tangle(600), 1501, 777, cores=1)
 for cores in (2, 3, 8):
     assert render(tangle(600), 1501, 777, cores=cores) == on_one
 
+# The other flank, which is flipped on all cores.
+command = [os.environ["PROGRAM"], "mirror", "-"]
+far = subprocess.run(command, input=tangle(600), check=True, capture_output=True, text=True).stdout
+assert render(far, 1501, 777, cores=1) == render(far, 1501, 777, cores=3) != on_one
+
 # One speck colours eight megapixels.
 speck = "canvas 4000 2000 curve M 3584 1536 L 3585 1536 left #f00 right #f00"
 assert is_all(render(speck, 4000, 2000), 4000, [255, 0, 0, 255])
@@ -124,8 +130,3 @@ check_digest(render(tangle(600), 4000, 2000), "07823f6c21c4346e")
 check_digest(render(tangle(40), 333, 4001, "--no-blur"), "64e6030adabe3c24")
 check_digest(render(whole_tank(), 7200, 3600), "6f61e7bc56299927")
 check_digest(render(sample("chrome"), 7200, 3600), "bd30ee12b4bca7b1")
-
-# The other flank, which is flipped on all cores.
-command = [os.environ["PROGRAM"], "mirror", "-"]
-far = subprocess.run(command, input=tangle(600), check=True, capture_output=True, text=True).stdout
-assert render(far, 1501, 777, cores=1) == render(far, 1501, 777, cores=3) != on_one
