@@ -63,6 +63,19 @@ test "a generated drawing has the plain renderer's pixels" (
   expect render(drawing, size, finish) == plain.render(drawing, size, finish)
 }
 
+type WideWidth = Int where 128 <= it <= 170
+type TallHeight = Int where 21 <= it <= 90
+
+test "so has one that's wide, and several bands high" (
+  width: WideWidth,
+  height: TallHeight,
+  seed: u16,
+) {
+  set_time_limit(120s)
+  (drawing, size) = (any_drawing(seed), Dimensions { width, height })
+  expect render(drawing, size, :blurred) == plain.render(drawing, size, :blurred)
+}
+
 test "so has a sample" {
   (drawing, size) =
     (sample.invent(each(sample.Style.all), 3), Dimensions { width: 150, height: 75 })
