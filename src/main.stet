@@ -96,21 +96,28 @@ fn preview_file(source: cli.FileOrDash, options: Preview) {
   }
 }
 
-// Refuses a drawing that the output would overwrite.
 fn load(source: cli.FileOrDash, out: Path?) -> Drawing {
-  bytes = {
-    if source.path() is some(from) and out is some(to) and io.is_same_file(from, to) {
-      fail Failure { trouble: :bad_request, message: "the output would overwrite the drawing" }
-    }
-
-    io.reader_or_stdin(source.path()).read_all()
-  } catch io.Error(e) {
+  bytes = read_unless_output(source.path(), out) catch io.Error(e) {
     fail Failure { trouble: :bad_request, message: "{e}" }
   }
 
   parser.parse(bytes) catch e {
     fail Failure { trouble: :bad_drawing, message: "{source.text()}:{e.line}: {e.message}" }
   }
+}
+
+// Refuses a drawing that the output would overwrite, even one that comes by `< FILE`.
+fn read_unless_output(source: Path?, out: Path?) -> List<u8> {
+  overwrite = Failure { trouble: :bad_request, message: "the output would overwrite the drawing" }
+  if out is some(to) {
+    if source is some(from) and io.is_same_file(from, to) { fail overwrite }
+    if source is none and io.open_stdin() is some(file) {
+      if io.stat(to) is some(stat) and stat.is_same_file(file.stat()) { fail overwrite }
+      return file.read_all()
+    }
+  }
+
+  io.reader_or_stdin(source).read_all()
 }
 
 // A file is written whole or not at all. With no path, this writes to standard output.

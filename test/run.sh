@@ -13,4 +13,12 @@ code=0
 test "$code" = 2
 grep -q 'would overwrite the drawing' err
 
+cp drawing kept
+code=0
+"$PROGRAM" render - -o drawing < drawing 2> err || code=$?
+test "$code" = 2
+cmp drawing kept
+"$PROGRAM" render - -o file.png < drawing
+cmp file.png piped.png
+
 "$PROGRAM" --help | grep -q usage
