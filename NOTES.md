@@ -10,6 +10,8 @@
   thousandth of a level. Dropping them would save about a quarter of the time, and change some pixels
   by a level. Making the flanks match did have to change one of each pair. A design that leans left,
   as the samples do, keeps its pixels, and one that leans right is now exactly its image.
+- For a very tall, narrow picture, does memory matter more than time? I took it to. At 130 by 30,000,
+  the plain solver takes 2.1 s and 243 MB, and the wide one would take 1.4 s and 439 MB.
 
 ## Rules that must always hold
 1. **The fill is right.** On a small picture, every channel of every pixel is within a quarter of a
@@ -54,3 +56,4 @@
 - Numbers are rounded to a millionth. A canvas's sides are from 1 to 1,000,000, a point is at most 10
   canvases outside it, and softness is at most its longer side.
 - `mirror` writes the drawing afresh, without its comments.
+- A drawing that comes through a pipe can't be told from the output file, so `-o` can overwrite it.

@@ -49,31 +49,57 @@ thousands high goes through the plain solver, which takes up to twice as long.
 
 ## What's proved
 
-- A segment is found to cross a row or a column exactly where the points on that line change from one
-  side of it to the other. By that same test of sides, no segment can get into or out of the square
-  between four pixel centres without crossing an edge of it. Listing the crossings, and pinning the
-  pixels beside them, are only tested.
-- Mirroring a drawing twice gives back the drawing, and a mirrored point is never out of range.
-  Reading and writing its text are only tested.
+Each proof is about calls that return, so none rules out a panic.
+
+- **A curve is watertight.** Wherever its segments pass between two pixels, a crossing is listed and
+  both pixels get a pin. No crossing is listed between two pixels that no segment separates, and no
+  segment can get into or out of the square between four pixel centres without crossing an edge of it.
+  Turning a curve into segments, choosing a pin's colour, and handing all the pins to the solver are
+  only tested.
+- **A pinned pixel never changes.** Whichever solver fills the picture, each pixel that it was given as
+  pinned comes out exactly as it went in.
+- **A coarse cell links no two regions,** in the plain solver. If the finer grid's equations around it
+  keep to their own regions, so do its weights, and if its neighbours' weights do too, so does its
+  equation. That's proved of one cell. Putting the cells together into grids, and the wide solver's way
+  of deriving them, are only tested, and so is the rule that colour never leaks.
+- **The flanks match.** Of a design and its mirror image, one's picture is exactly the other's, flipped.
+  That leaves out a design that is its own mirror image. The flip itself is only tested.
+- **Mirroring twice** gives back the drawing, and a mirrored point is never out of range. Reading and
+  writing its text are only tested.
+- **A picture holds every pixel,** each in a place of its own.
+- **The wide solver's numbers fit in floats.** Given the ranges of its types, each kind of sum stays
+  within 53 bits, or else saturates anyway (src/wide/exactness.stet). Those proofs are about the bounds
+  alone. That the float code makes just those sums, and rounds its quotients rightly, is only tested.
 
 ## What's tested
 
 - **Accuracy.** On small pictures, the fill is within **a quarter of a level** (of 255) of plain
-  relaxation that's run until it settles. On pictures of up to 8 megapixels, a single speck gives
-  every pixel exactly its colour.
+  relaxation that's run until it settles. Each solver is compared with it directly. On pictures of up to
+  8 megapixels, a single speck gives every pixel exactly its colour.
+- **Eight cycles are enough.** test/cycles.stet tries every set of pins up to 4 by 4, every speck up to 16
+  by 16, and a thousand sparse layouts up to 128 by 128. It allows an eighth of a level, and the worst
+  is off by 0.07. Nothing proves that there's no slower layout.
 - **No leaks.** Before blurring, changing the colours on one side of a closed curve changes no bit on
-  the other. That's tried on generated curves, including ones that touch or cross themselves.
-- **Pinned colours.** A pixel beside a curve has that side's colour, and the solver never changes it.
-- **The fast renderer.** Its pixels are exactly the plain renderer's, on generated drawings, and its
-  solver's values are the plain solver's to the last bit. Large renders have the digests that they
-  had before the program was tuned.
+  the other. That's tried in each solver on generated curves, including ones that touch or cross
+  themselves.
+- **Pinned colours.** A pixel beside a curve has that side's colour.
+- **The fast renderer.** Its pixels are exactly the plain renderer's, on generated drawings up to 90 rows
+  high. Its solver's values are the plain solver's to the last bit, on generated pictures up to 1200 by
+  500, and its float arithmetic matches integers at the ends of their ranges. Large renders have the
+  digests that they had before the program was tuned.
 - **Threads.** The pixels are the same on 1, 2, 3 and 8.
-- **Mirroring.** A mirrored test design is within 2 levels of the flipped picture.
-- **Files.** A drawing is never overwritten by a command that names it, and an output is whole or
-  absent after a crash. Python's zlib reads the PNGs.
-- **Size.** test/large.py checks the time and memory of a full-size render.
+- **Mirroring.** Generated designs, and ones with curves right through pixel centres, give exactly the
+  flipped picture.
+- **Files.** A drawing is never overwritten by a command that names it or reads it by `< FILE`, and an
+  output is whole or absent after a crash. Python's zlib reads the PNGs.
+- **Size.** test/large.py checks the time and memory of full-size renders, and of crowded, tall ones.
 
-Indexes and arithmetic that the compiler can't prove safe are checked at run time.
+## What's checked at run time
+
+Indexes and arithmetic that the compiler can't prove safe panic if they go wrong. So does a coarse
+coefficient that's out of range. The proofs rely on a few such checks too: that a sheet has the right
+number of blocks, that a field's values and pins have the same layout, and that a pin only replaces
+one for the same pixel.
 
 ## How it works
 
@@ -84,7 +110,7 @@ Indexes and arithmetic that the compiler can't prove safe are checked at run tim
 | Solve for colour and softness, with 12 bits below a level, in eight W-cycles | multigrid, field, level, stencil, grid |
 | Derive each coarse grid from the finer one's equations, so that none links two regions | coarsening |
 | Get the same numbers in vectors, for a picture that's 128 pixels wide or more | wide/ |
-| Antialias, blur, trim and save | render, picture, blur, trim, preview, png, zlib |
+| Antialias, blur, trim, flip the far flank and save | render, picture, blur, trim, preview, png, zlib |
 | Invent artwork | sample, flames, chrome, tank, sketch |
 
 src/plain/ keeps the plain renderer, for the tests. A change to the solver's numbers has to be made
@@ -99,3 +125,4 @@ both in the plain solver and in wide/.
 | Relax them, in integers away from the curves and in exact floats near them | system, relaxing, textbook, general |
 | Carry residuals down and corrections up | transfer |
 | Solve the smallest grids, with a thread for each of colour's and softness's lanes | deep |
+| State that pins hold, and bound the floats, for the proofs | pinning, exactness |

@@ -3,6 +3,8 @@ import ./field { Field }
 import ./level { Finer, Level }
 
 // A cycle leaves about a tenth of the error, and 0.4 of it in the worst case that a search found.
+// test/cycles.stet checks that these are enough.
+//
 // The count is fixed on purpose. If the solver stopped once nothing changed, the colours on one
 // side of a closed curve would decide how often the other was relaxed, and so could change its
 // pixels.
