@@ -56,8 +56,6 @@ pub fn Field.relax(edit self) {
     invariant @values.holds(old @values, @degrees)
 
     @values.edit_alternate_rows(parity, (y, above, edit row, below) => {
-      invariant @values.holds(old @values, @degrees)
-
       relax_row(@degrees.row(y), above, edit row, below)
     })
   }

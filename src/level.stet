@@ -269,19 +269,6 @@ fn Level.spread(self, y: Int, basis_row: Int, edit row: [Cell]) {
 
   bases = @bases.row(y)
   prove every i in 0..bases.size { @bases.cell(i - margin, y) == bases[i] }
-  prove every degrees: Grid<Degree> {
-    if @spares(degrees) {
-      every i in 0..bases.size { basis_spares(bases[i], i - margin, y, degrees) }
-    }
-  }
-
-  prove every degrees: Grid<Degree> {
-    if @spares(degrees) {
-      every x in 0..row.size {
-        degrees.cell(x, 2 * y - 1 + basis_row) != 0 or gives_nothing(bases, basis_row, x)
-      }
-    }
-  }
 
   spread_row(bases, @corrections.row(y), basis_row, edit row)
 }

@@ -143,11 +143,6 @@ proof fn curves_lean_opposite_ways(curve: Curve, canvas: Canvas) {
 
 proof fn shapes_lean_opposite_ways(shape: Shape, canvas: Canvas) {
   claim shape_lean(mirrored_shape(shape, canvas), canvas) == -shape_lean(shape, canvas)
-
-  first_leans_are_opposite(
-    shape.pieces.map(piece => piece_lean(piece, canvas)),
-    mirrored_shape(shape, canvas).pieces.map(piece => piece_lean(piece, canvas)),
-  )
 }
 
 proof fn first_leans_are_opposite(leans: [Int], others: [Int]) {

@@ -29,6 +29,8 @@ pub fn solve(edit field: Field) {
   var levels = coarse_levels(field)
   for _ in 0..cycles {
     invariant field.values.holds(old field.values, field.degrees)
+
+    // Relaxing skips the fixed pixels, and a correction gives them no weight.
     invariant levels.size > 0 and levels[0].spares(field.degrees)
 
     for _ in 0..sweeps { field.relax() }

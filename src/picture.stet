@@ -127,19 +127,7 @@ pub fn Picture.of(width: Side, height: Side, cell_at: fn(Int, Int) -> Cell) -> P
   }
 
   for row in 0..height {
-    invariant every y in 0..row {
-      every x in 0..width { picture.cell(x, y) == cell_at(x, y) }
-    }
-
-    for column in 0..width {
-      invariant every y in 0..row {
-        every x in 0..width { picture.cell(x, y) == cell_at(x, y) }
-      }
-
-      invariant every x in 0..column { picture.cell(x, row) == cell_at(x, row) }
-
-      picture.set(column, row, cell_at(column, row))
-    }
+    for column in 0..width { picture.set(column, row, cell_at(column, row)) }
   }
 
   picture

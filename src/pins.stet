@@ -49,7 +49,6 @@ pub fn pin_curves(curves: [Curve], frame: Frame) -> List<List<Pin>> {
   var rows = List.filled(frame.height, List<Pin>())
   all = batches(curves, frame)
   for done, batch in all {
-    invariant rows.size == frame.height
     invariant every index, curve in curves {
       if has_index(all[..done], index) { is_pinned(curve, frame, rows) }
     }
@@ -68,7 +67,6 @@ fn pin_batch(curves: [Curve], batch: [Int], frame: Frame, edit rows: [List<Pin>]
 
   offers = parallel.map(batch, index => offers_of(curves[index], u32(index), frame))
   rows.parallel_chunks(band_rows, (top, edit band) => {
-    invariant keeps_pins(rows, old rows)
     invariant every y in 0..min(top, rows.size) {
       every each in offers { has_taken(rows[y], y, each) }
     }
@@ -161,12 +159,7 @@ fn settle(edit band: [List<Pin>], top: Int, offers: [Offers], width: Int) {
     for at, pin in row { places[y * width + pin.x] = u32(at + 1) }
   }
 
-  for done, from_curve in offers {
-    invariant keeps_pins(band, old band)
-    invariant every y in 0..band.size {
-      every i in 0..done { has_taken(band[y], top + y, offers[i]) }
-    }
-
+  for from_curve in offers {
     offered = from_curve.bands.get(top / band_rows - from_curve.first_band) else continue
     consider_all(offered, top, width, edit band, edit places)
   }
@@ -176,12 +169,7 @@ fn consider_all(offered: [Pin], top: Int, width: Int, edit band: [List<Pin>], ed
   claim keeps_pins(band, old band)
   claim every pin in offered { band.get(pin.y - top) is some(row) and has_pin(row, pin.x) }
 
-  for done, pin in offered {
-    invariant keeps_pins(band, old band)
-    invariant every i in 0..done {
-      band.get(offered[i].y - top) is some(row) and has_pin(row, offered[i].x)
-    }
-
+  for pin in offered {
     consider(pin, edit band[pin.y - top], edit places[(pin.y - top) * width + pin.x])
   }
 }
@@ -258,7 +246,6 @@ fn Offers.add_along(edit self, vertices: [Vertex], scan: Scan) {
   // A closed curve's inside is found by counting crossings, and not from the way that it runs. That
   // holds even if it crosses itself, as the tip of a flame can once it's snapped to subpixels.
   for i, crossing in found {
-    invariant @keeps(old self)
     invariant every j in 0..i { @has_on_line(scan, found[j].line, found[j].next_pixel() - 1) }
     invariant every j in 0..i {
       @has_on_line(scan, found[j].line, found[j].next_pixel())

@@ -215,8 +215,6 @@ simd fn relax_inland(
 
   var even = row[0].even
   for b in 0..row.size - 1 {
-    invariant every i in 0..row.size { block_holds(row[i], (old row)[i], free[i]) }
-
     block.fetch_gradually(ahead, b)
     sums = neighbours(
       above[b + 1].even,

@@ -67,6 +67,7 @@ fn improve<R: Relaxable + Pinned>(
 
   run_pass(equations, edit values, start, sweeps, edit coarser[0], true)
   for left in reverse 0..count {
+    // Relaxing skips the fixed pixels, and a correction gives them no weight.
     invariant pins.is_spared(coarser[0].bases) and pins.holds(values, old values)
 
     find_correction(edit coarser[0], edit coarser[1..], coarser_cycles, edit deep)
@@ -102,8 +103,6 @@ fn run_pass<R: Relaxable + Pinned>(
     count,
     edit coarse.system.rows,
     (band, edit rows, edit coarse_rows) => {
-      invariant pins.holds(values, old values)
-
       run_band(equations, band, edit rows, start, bases, corrections, edit coarse_rows, hands_down)
     },
   )

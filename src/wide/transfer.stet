@@ -40,9 +40,6 @@ pub simd fn correct(
     later.prefetch(i)
     (above, below) = (in_pairs(upper[i], upper[i + 1]), in_pairs(lower[i], lower[i + 1]))
     for side in 0..2 {
-      invariant if is_spared { pins.row_holds(part.y, even_row, old even_row) }
-      invariant if is_spared { pins.row_holds(part.y + 1, odd_row, old odd_row) }
-
       (at, b) = (2 * i + side, part.start + 2 * i + side)
       later_bases.fetch(b)
       var on_row = evens[at], between = odds[at]
