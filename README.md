@@ -57,15 +57,15 @@ Each proof is about calls that return, so none rules out a panic.
   Turning a curve into segments, choosing a pin's colour, and handing all the pins to the solver are
   only tested.
 - **A pinned pixel never changes.** Whichever solver fills the picture, each pixel that it was given as
-  pinned comes out exactly as it went in.
+  pinned comes out exactly as it went in. What it does to the other pixels is only tested.
 - **A coarse cell links no two regions,** in the plain solver. If the finer grid's equations around it
   keep to their own regions, so do its weights, and if its neighbours' weights do too, so does its
   equation. That's proved of one cell. Putting the cells together into grids, and the wide solver's way
   of deriving them, are only tested, and so is the rule that colour never leaks.
 - **The flanks match.** Of a design and its mirror image, one's picture is exactly the other's, flipped.
   That leaves out a design that is its own mirror image. The flip itself is only tested.
-- **Mirroring twice** gives back the drawing, and a mirrored point is never out of range. Reading and
-  writing its text are only tested.
+- **Mirroring twice** gives back the drawing, and a mirrored point is never out of range. That it moves
+  each point to the right place, and reading and writing its text, are only tested.
 - **A picture holds every pixel,** each in a place of its own.
 - **The wide solver's numbers fit in floats.** Given the ranges of its types, each kind of sum stays
   within 53 bits, or else saturates anyway (src/wide/exactness.stet). Those proofs are about the bounds

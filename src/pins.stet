@@ -174,6 +174,7 @@ fn consider_all(offered: [Pin], top: Int, width: Int, edit band: [List<Pin>], ed
   }
 }
 
+// Keeps the better of a pin and any that its pixel has. `place` is as in `settle`.
 inline fn consider(pin: Pin, edit row: List<Pin>, edit place: u32) {
   require place == 0 or (place <= row.size and row[place - 1].x == pin.x)
   claim has_pin(row, pin.x)

@@ -151,6 +151,7 @@ spec fn is_safe_start(pins: Pinning, start: Start, bases: [BasisRow]) -> Bool {
   pins.free.size == 0 or (start is not :zero and pins.is_spared(bases))
 }
 
+// Gives a stretch of two rows the values that a pass starts from.
 fn prepare(
   start: Start,
   bases: [BasisRow],
