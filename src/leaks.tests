@@ -1,4 +1,5 @@
 // No colour leaks between curves that touch, or share an edge, without crossing.
+import random
 import ./parser
 import ./png { Image }
 import ./render { Dimensions }
@@ -21,4 +22,89 @@ test "a box along the edge of a bow tie stays inside it" {
     curve M 4,7 L 10,7 L 10,13 L 4,13 Z inside #00f outside #f00
     """
   expect mixed_pixels(bow_tie, 40, 20) == 0
+}
+
+// The next test draws on a lattice of 4 by 4 tiles, so that curves keep running along each other.
+const tiles = 4
+const tile_side = 10
+
+type Knot = (Int, Int)
+
+const red: [u8; 3] = [255, 0, 0]
+const green: [u8; 3] = [0, 255, 0]
+const blue: [u8; 3] = [0, 0, 255]
+
+fn path_through(knots: [Knot]) -> Text {
+  "M " + knots.map(((u, v)) => "{tile_side * u},{tile_side * v}").join(" L ")
+}
+
+// A closed walk along the lattice, which can cross, retrace and wind around itself.
+fn any_walk(edit rng: random.Rng) -> List<Knot> {
+  turns = List.filled_by(rng.between(2, 6), _ => (rng.between(0, tiles), rng.between(0, tiles)))
+  List
+    .filled_by(turns.size, i => [turns[i], (turns[(i + 1) % turns.size].0, turns[i].1)].list())
+    .flatten()
+}
+
+// The even-odd rule.
+fn encloses(walk: [Knot], tile: Knot) -> Bool {
+  var is_in = false
+  for i, from in walk {
+    to = walk[(i + 1) % walk.size]
+    if from.0 <= tile.0 and (from.1 <= tile.1) != (to.1 <= tile.1) { is_in = not is_in }
+  }
+
+  is_in
+}
+
+// The walk is red inside and green outside. One tile is blue, and another has a stroke from corner
+// to corner. Both have the colour of their own side of the walk around them.
+fn expect_tiles_to_keep_their_colours(edit rng: random.Rng) {
+  walk = any_walk(edit rng)
+  all = List.filled_by(tiles * tiles, at => (at % tiles, at / tiles))
+  var shuffled = copy all
+  rng.shuffle(edit shuffled)
+  (box, struck) = (shuffled[0], shuffled[1])
+
+  // If the walk encloses just the box, neither is inside the other.
+  if all.all(tile => encloses(walk, tile) == (tile == box)) { return }
+  around = [box, struck].map(tile => if encloses(walk, tile) { "#f00" } else { "#0f0" })
+  var ends = corners_of(struck)
+  rng.shuffle(edit ends)
+  var curves = [
+    "curve {path_through(walk)} Z inside #f00 outside #0f0",
+    "curve {path_through(corners_of(box))} Z inside #00f outside {around[0]}",
+    "curve {path_through(ends[..2])} left {around[1]} right {around[1]}",
+  ].list()
+  rng.shuffle(edit curves)
+
+  (width, height) = (rng.between(12, 40), rng.between(12, 40))
+  image = unblurred("canvas 40 40 {curves.join(" ")}", width, height)
+  for y in 0..height {
+    for x in 0..width {
+      (u, v) = (4.0 * (F64(x) + 0.5) / F64(width), 4.0 * (F64(y) + 0.5) / F64(height))
+      expect any tile in tiles_at(u, v) {
+        image.pixel(x, y)[..3]
+          == if tile == box { blue } else if encloses(walk, tile) { red } else { green }
+      }
+    }
+  }
+}
+
+fn corners_of(tile: Knot) -> List<Knot> {
+  (u, v) = tile
+  [(u, v), (u + 1, v), (u + 1, v + 1), (u, v + 1)]
+}
+
+// A pixel whose centre is all but on a border may belong to the tile on either side.
+fn tiles_at(u: F64, v: F64) -> List<Knot> {
+  [(-0.003, -0.003), (-0.003, 0.003), (0.003, -0.003), (0.003, 0.003)].map(
+    ((du, dv)) => ((u + du).floor().to_int_clamped(), (v + dv).floor().to_int_clamped())
+  )
+}
+
+test "each region keeps its own colour, whatever touches its border" (seed: u16) {
+  set_time_limit(120s)
+  var rng = random.new(seed)
+  for _ in 0..20 { expect_tiles_to_keep_their_colours(edit rng) }
 }
