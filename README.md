@@ -85,8 +85,8 @@ Each proof is about calls that return, so none rules out a panic.
 - **Pinned colours.** A pixel beside a curve has that side's colour.
 - **The fast renderer.** Its pixels are exactly the plain renderer's, on generated drawings up to 90 rows
   high. Its solver's values are the plain solver's to the last bit, on generated pictures up to 1200 by
-  500, and its float arithmetic matches integers at the ends of their ranges. Large renders have the
-  digests that they had before the program was tuned.
+  500, and its float arithmetic matches integers at the ends of their ranges. Large renders are
+  checked against recorded digests.
 - **Threads.** The pixels are the same on 1, 2, 3 and 8.
 - **Mirroring.** Generated designs, and ones with curves right through pixel centres, give exactly the
   flipped picture.
@@ -106,7 +106,7 @@ one for the same pixel.
 | Step | In src/ |
 |-|-|
 | Read and write drawings | drawing, parser, printer, mirror |
-| Pin both pixels wherever a curve passes between two | polyline, crossings, pins, paint |
+| Pin both pixels wherever a curve passes between two | polyline, crossings, area, pins, paint |
 | Solve for colour and softness, with 12 bits below a level, in eight W-cycles | multigrid, field, level, stencil, grid |
 | Derive each coarse grid from the finer one's equations, so that none links two regions | coarsening |
 | Get the same numbers in vectors, for a picture that's 128 pixels wide or more | wide/ |

@@ -1,6 +1,7 @@
 // Rasterises the curves. Wherever one passes between two pixels, both are pinned to the colour of
 // the side that faces them. So no two free pixels are ever neighbours across a curve.
 import parallel
+import ./area
 import ./crossings { Axis, Crossing, passes_before }
 import ./drawing { Canvas, Curve }
 import ./grid { max_side }
@@ -109,10 +110,7 @@ fn batches(curves: [Curve], frame: Frame) -> List<List<Int>> {
 
   sizes = parallel.map(curves, curve => {
     vertices = polyline.flatten(curve.shape, frame)
-    (
-      if curve.shape.is_closed { polyline.doubled_area(vertices) } else { 0 },
-      pixels_along(vertices),
-    )
+    (if curve.shape.is_closed { area.doubled(vertices) } else { 0 }, pixels_along(vertices))
   })
 
   var all = List<List<Int>>(), room = 0

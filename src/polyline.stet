@@ -12,7 +12,7 @@ const max_coordinate = 1 << 28
 pub type Coordinate = Int where -max_coordinate <= it <= max_coordinate
 
 // How far a segment may stray from its curve, in subpixels.
-const tolerance = 16.0
+pub const tolerance = 16.0
 
 // A canvas, and the pixels that it's stretched over.
 pub data Frame { canvas: Canvas, width: Side, height: Side }
@@ -80,13 +80,3 @@ fn trace_cubic(controls: [Vec2<F64>; 4], scale: Vec2<F64>, edit points: List<Vec
 }
 
 fn vector(point: Point) -> Vec2<F64> { vec2(F64(point.x), F64(point.y)) }
-
-// Twice the area that a closed polyline winds around, in square subpixels.
-pub fn doubled_area(vertices: [Vertex]) -> i128 {
-  var sum: i128 = 0
-  for i in 1..vertices.size {
-    sum += vertices[i - 1].x * vertices[i].y - vertices[i].x * vertices[i - 1].y
-  }
-
-  max(sum, -sum)
-}

@@ -11,7 +11,6 @@ test "a closed shape is stretched over the pixels, and measured on the canvas" {
   expect vertices.map(vertex => (vertex.x, vertex.y))
     == [(-128, -128), (384, -128), (384, 1408), (-128, -128)]
   expect vertices.map(vertex => vertex.along) == [0.0, 4.0 / 12.0, 7.0 / 12.0, 1.0]
-  expect doubled_area(vertices) == 512 * 1536
 }
 
 test "a shape with no length stays at its start" {

@@ -1,4 +1,5 @@
 // The plain way to pin the curves, one at a time on a full-size grid.
+import ../area
 import ../crossings { Axis, Crossing }
 import ../drawing { Canvas, Colour, Curve, Drawing, Position, Ramp, path_end }
 import ../field { Field }
@@ -41,11 +42,7 @@ pub fn pin_curves(curves: [Curve], frame: Frame) -> Pinned {
 // Open curves count as having no area, and keep their order.
 fn smallest_first(curves: [Curve], frame: Frame) -> List<Int> {
   areas = curves.map(curve => {
-    if curve.shape.is_closed {
-      polyline.doubled_area(polyline.flatten(curve.shape, frame))
-    } else {
-      0
-    }
+    if curve.shape.is_closed { area.doubled(polyline.flatten(curve.shape, frame)) } else { 0 }
   })
 
   List.filled_by(curves.size, index => index).sorted_by(index => areas[index])
