@@ -24,6 +24,15 @@ test "a box along the edge of a bow tie stays inside it" {
   expect mixed_pixels(bow_tie, 40, 20) == 0
 }
 
+test "so does a triangle along a slanted edge" {
+  wedge = """
+    canvas 400 200
+    curve M 20,20 L 380,140 L 20,180 Z inside #f00 outside #0f0
+    curve M 110,50 L 260,100 L 100,120 Z inside #00f outside #f00
+    """
+  expect mixed_pixels(wedge, 107, 54) == 0
+}
+
 // The next test draws on a lattice of 4 by 4 tiles, so that curves keep running along each other.
 const tiles = 4
 const tile_side = 10
