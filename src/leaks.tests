@@ -39,12 +39,26 @@ const tile_side = 10
 
 type Knot = (Int, Int)
 
+// How far each tile is to the right of the one above it, and below the one to its left.
+type Lattice { skew_x: Int, skew_y: Int }
+
 const red: [u8; 3] = [255, 0, 0]
 const green: [u8; 3] = [0, 255, 0]
 const blue: [u8; 3] = [0, 0, 255]
 
-fn path_through(knots: [Knot]) -> Text {
-  "M " + knots.map(((u, v)) => "{tile_side * u},{tile_side * v}").join(" L ")
+fn Lattice.path(self, knots: [Knot]) -> Text {
+  points = knots.map(((u, v)) => "{tile_side * u + @skew_x * v},{tile_side * v + @skew_y * u}")
+  "M {points.join(" L ")}"
+}
+
+// A point that's all but on a border may belong to the tile on either side.
+fn Lattice.tiles_at(self, x: F64, y: F64) -> List<Knot> {
+  (side, skew_x, skew_y) = (F64(tile_side), F64(@skew_x), F64(@skew_y))
+  area = side * side - skew_x * skew_y
+  (u, v) = ((side * x - skew_x * y) / area, (side * y - skew_y * x) / area)
+  [(-0.003, -0.003), (-0.003, 0.003), (0.003, -0.003), (0.003, 0.003)].map(
+    ((du, dv)) => ((u + du).floor().to_int_clamped(), (v + dv).floor().to_int_clamped())
+  )
 }
 
 // A closed walk along the lattice, which can cross, retrace and wind around itself.
@@ -68,7 +82,7 @@ fn encloses(walk: [Knot], tile: Knot) -> Bool {
 
 // The walk is red inside and green outside. One tile is blue, and another has a stroke from corner
 // to corner. Both have the colour of their own side of the walk around them.
-fn expect_tiles_to_keep_their_colours(edit rng: random.Rng) {
+fn expect_tiles_to_keep_their_colours(lattice: Lattice, edit rng: random.Rng) {
   walk = any_walk(edit rng)
   all = List.filled_by(tiles * tiles, at => (at % tiles, at / tiles))
   var shuffled = copy all
@@ -81,18 +95,19 @@ fn expect_tiles_to_keep_their_colours(edit rng: random.Rng) {
   var ends = corners_of(struck)
   rng.shuffle(edit ends)
   var curves = [
-    "curve {path_through(walk)} Z inside #f00 outside #0f0",
-    "curve {path_through(corners_of(box))} Z inside #00f outside {around[0]}",
-    "curve {path_through(ends[..2])} left {around[1]} right {around[1]}",
+    "curve {lattice.path(walk)} Z inside #f00 outside #0f0",
+    "curve {lattice.path(corners_of(box))} Z inside #00f outside {around[0]}",
+    "curve {lattice.path(ends[..2])} left {around[1]} right {around[1]}",
   ].list()
   rng.shuffle(edit curves)
 
   (width, height) = (rng.between(12, 40), rng.between(12, 40))
-  image = unblurred("canvas 40 40 {curves.join(" ")}", width, height)
+  (across, down) = (tiles * (tile_side + lattice.skew_x), tiles * (tile_side + lattice.skew_y))
+  image = unblurred("canvas {across} {down} {curves.join(" ")}", width, height)
   for y in 0..height {
     for x in 0..width {
-      (u, v) = (4.0 * (F64(x) + 0.5) / F64(width), 4.0 * (F64(y) + 0.5) / F64(height))
-      expect any tile in tiles_at(u, v) {
+      centre = (F64(across) * (F64(x) + 0.5) / F64(width), F64(down) * (F64(y) + 0.5) / F64(height))
+      expect any tile in lattice.tiles_at(centre.0, centre.1) {
         image.pixel(x, y)[..3]
           == if tile == box { blue } else if encloses(walk, tile) { red } else { green }
       }
@@ -105,15 +120,12 @@ fn corners_of(tile: Knot) -> List<Knot> {
   [(u, v), (u + 1, v), (u + 1, v + 1), (u, v + 1)]
 }
 
-// A pixel whose centre is all but on a border may belong to the tile on either side.
-fn tiles_at(u: F64, v: F64) -> List<Knot> {
-  [(-0.003, -0.003), (-0.003, 0.003), (0.003, -0.003), (0.003, 0.003)].map(
-    ((du, dv)) => ((u + du).floor().to_int_clamped(), (v + dv).floor().to_int_clamped())
-  )
-}
-
 test "each region keeps its own colour, whatever touches its border" (seed: u16) {
   set_time_limit(120s)
   var rng = random.new(seed)
-  for _ in 0..20 { expect_tiles_to_keep_their_colours(edit rng) }
+  for _ in 0..20 {
+    slanted = Lattice { skew_x: rng.between(0, 5), skew_y: rng.between(0, 5) }
+    expect_tiles_to_keep_their_colours(Lattice { skew_x: 0, skew_y: 0 }, edit rng)
+    expect_tiles_to_keep_their_colours(slanted, edit rng)
+  }
 }
