@@ -106,7 +106,7 @@ one for the same pixel.
 | Step | In src/ |
 |-|-|
 | Read and write drawings | drawing, parser, printer, mirror |
-| Pin both pixels wherever a curve passes between two | polyline, crossings, area, pins, paint |
+| Pin both pixels wherever a curve passes between two | junctions, polyline, crossings, area, pins, paint |
 | Solve for colour and softness, with 12 bits below a level, in eight W-cycles | multigrid, field, level, stencil, grid |
 | Derive each coarse grid from the finer one's equations, so that none links two regions | coarsening |
 | Get the same numbers in vectors, for a picture that's 128 pixels wide or more | wide/ |

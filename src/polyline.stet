@@ -22,23 +22,30 @@ pub data Vertex { x: Coordinate, y: Coordinate, along: F64 }
 
 // A closed shape's last vertex is at exactly the same place as its first.
 pub fn flatten(shape: Shape, frame: Frame) -> List<Vertex> {
-  scale = vec2(
-    F64(frame.width * subpixels) / F64(frame.canvas.width),
-    F64(frame.height * subpixels) / F64(frame.canvas.height),
-  )
-
-  points = trace_shape(shape, scale)
+  points = trace_shape(shape, frame.scale())
   var distances: List<F64> = [0.0]
   for i in 1..points.size {
     distances.push(distances[i - 1] + (points[i] - points[i - 1]).length())
   }
 
   length = distances[points.size - 1]
-  List.filled_by(points.size, i => Vertex {
-    x: snapped(points[i].x * scale.x),
-    y: snapped(points[i].y * scale.y),
-    along: if length > 0.0 { distances[i] / length } else { 0.0 },
+  List.filled_by(points.size, i => {
+    (x, y) = frame.snap(points[i])
+    Vertex { x, y, along: if length > 0.0 { distances[i] / length } else { 0.0 } }
   })
+}
+
+// Where `flatten` puts a point that a shape passes through.
+pub fn Frame.place(self, point: Point) -> (Coordinate, Coordinate) { @snap(vector(point)) }
+
+fn Frame.snap(self, on_canvas: Vec2<F64>) -> (Coordinate, Coordinate) {
+  from_corner = on_canvas * @scale()
+  (snapped(from_corner.x), snapped(from_corner.y))
+}
+
+// The subpixels in a millionth of the canvas's unit, each way.
+fn Frame.scale(self) -> Vec2<F64> {
+  vec2(F64(@width * subpixels) / F64(@canvas.width), F64(@height * subpixels) / F64(@canvas.height))
 }
 
 fn snapped(from_edge: F64) -> Coordinate {

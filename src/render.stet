@@ -3,6 +3,7 @@ import parallel
 import ./blur
 import ./drawing { Canvas, Curve, Drawing, Extent, unit }
 import ./grid { Side }
+import ./junctions
 import ./mirror
 import ./paint
 import ./picture { Edge, Picture, Primed }
@@ -113,7 +114,7 @@ pub fn fill(curves: [Curve], frame: Frame, finish: Finish) -> Picture {
 
 // The pins' memory is freed when this returns, before the solver needs its own.
 fn prime(curves: [Curve], frame: Frame) -> (Primed, List<List<Edge>>) {
-  rows = pins.pin_curves(curves, frame)
+  rows = pins.pin_curves(junctions.joined(curves, frame), frame)
   primed = Primed.new(frame.width, frame.height, y => {
     rows[y].map(pin => Fixed { x: pin.x, value: pin.paint(curves, frame.canvas) })
   })
