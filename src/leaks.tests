@@ -33,6 +33,15 @@ test "so does a triangle along a slanted edge" {
   expect mixed_pixels(wedge, 107, 54) == 0
 }
 
+test "so does a shape that runs back along an arch" {
+  arch = """
+    canvas 400 200
+    curve M 40,180 C 130,30 320,0 360,180 Z inside #f00 outside #0f0
+    curve M 360,180 C 320,0 130,30 40,180 L 200,140 Z inside #00f outside #f00
+    """
+  expect mixed_pixels(arch, 200, 100) == 0
+}
+
 // The next test draws on a lattice of 4 by 4 tiles, so that curves keep running along each other.
 const tiles = 4
 const tile_side = 10
