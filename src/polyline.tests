@@ -1,3 +1,4 @@
+import random
 import ./parser
 
 fn flattened(canvas: Str, path: Str, width: Side, height: Side) -> List<Vertex> {
@@ -38,4 +39,19 @@ test "the farthest points fit on the largest picture" {
 
 test "the number of segments goes by the picture, however far the canvas is squashed" {
   expect flattened("1 1000000", "M 0 0 C 0.5 1e7 0.5 -1e7 1 0", 65536, 1).size < 1000
+}
+
+// Round numbers often put a vertex exactly halfway between two subpixels.
+test "a path has the same segments whichever way it runs" (seed: u16) {
+  var rng = random.new(seed)
+  for _ in 0..100 {
+    points = List.filled_by(4, _ => "{10 * rng.below(40)},{10 * rng.below(20)}")
+    side = 50 * rng.between(1, 20)
+    ways = [points, points.reversed()].map(way => {
+      flattened("400 200", "M {way[0]} C {way[1..].join(" ")}", 2 * side, side)
+        .map(vertex => (vertex.x, vertex.y))
+    })
+
+    expect ways[0] == ways[1].reversed()
+  }
 }
