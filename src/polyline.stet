@@ -75,12 +75,14 @@ fn trace_cubic(controls: [Vec2<F64>; 4], scale: Vec2<F64>, edit points: List<Vec
   // Wang's formula gives the number of equal steps that's enough.
   bend = max(((a - b - b + c) * scale).length(), ((b - c - c + d) * scale).length())
   steps = (0.75 * bend / tolerance).sqrt().ceil().to_int() else panic("a point is near its canvas")
+
+  // Both ends are treated alike, down to the order of the sums. So a curve that runs back along
+  // this one is rounded to the same vertices, and doesn't cross it.
   for step in 1..steps {
-    t = F64(step) / F64(steps)
-    u = 1.0 - t
-    points.push(
-      a.scale(u * u * u) + b.scale(3.0 * u * u * t) + c.scale(3.0 * u * t * t) + d.scale(t * t * t)
-    )
+    (t, u) = (F64(step) / F64(steps), F64(steps - step) / F64(steps))
+    from_ends = a.scale(u * u * u) + d.scale(t * t * t)
+    from_handles = b.scale(3.0 * u * u * t) + c.scale(3.0 * t * t * u)
+    points.push(from_ends + from_handles)
   }
 
   points.push(d)
