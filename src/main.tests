@@ -127,6 +127,14 @@ test "the drawing is never overwritten" with scenarios {
   })
 }
 
+test "nor is one that comes through a pipe" with scenarios {
+  with_tool(() => {
+    expect run_command("render - -o fade", input: fade)
+      == refusal(2, "the output would overwrite a drawing, which may be the one that was piped in")
+    expect read_file("fade") == fade
+  })
+}
+
 test "whatever fails, the output is the old file or the whole new one" with scenarios {
   with_tool(() => {
     write_file("out.png", "an earlier picture")
