@@ -135,6 +135,27 @@ test "nor is one that comes through a pipe" with scenarios {
   })
 }
 
+test "a piped drawing's picture never replaces it, whatever was done to it on the way"
+    with scenarios {
+  with_tool(() => {
+    kept = each("", "// Mine.\n\n", "\u{feff}") + fade + each("", "\nunfinished")
+    write_file("art", kept)
+    piped = each(fade, run_command("mirror fade").stdout)
+    expect run_command("{each("render", "preview")} - -o art", input: piped).exit_code == 2
+    expect read_file("art") == kept
+  })
+}
+
+test "a pipe can still replace an earlier picture, or an earlier flank" with scenarios {
+  with_tool(() => {
+    command = each("render", "preview", "mirror")
+    expect run_command("{command} fade -o expected") == CommandResult {}
+    expect run_command("{command} - -o out", input: "canvas 3 3") == CommandResult {}
+    expect run_command("{command} - -o out", input: fade) == CommandResult {}
+    expect read_file_bytes("out") == read_file_bytes("expected")
+  })
+}
+
 test "whatever fails, the output is the old file or the whole new one" with scenarios {
   with_tool(() => {
     write_file("out.png", "an earlier picture")

@@ -21,4 +21,27 @@ cmp drawing kept
 "$PROGRAM" render - -o file.png < drawing
 cmp file.png piped.png
 
+# No command overwrites its drawing, however that reaches it.
+for command in render preview mirror; do
+  for way in '"$0" $1 drawing -o drawing' \
+    '"$0" $1 - -o drawing < drawing' \
+    '"$0" $1 - -o drawing <> drawing' \
+    '"$0" $1 /dev/stdin -o drawing < drawing' \
+    'cat drawing | "$0" $1 - -o drawing' \
+    'cat drawing | "$0" $1 - -o link' \
+    'cat drawing | "$0" $1 /dev/stdin -o drawing'; do
+    code=0
+    sh -c "$way" "$PROGRAM" $command 2> err || code=$?
+    cmp drawing kept
+    test "$code" = 2
+    grep -q 'would overwrite' err
+  done
+done
+
+# A copy isn't the drawing, and standard output can be named.
+cp drawing copy
+"$PROGRAM" mirror drawing -o copy
+cat drawing | "$PROGRAM" render - -o /dev/stdout > piped.png
+cmp file.png piped.png
+
 "$PROGRAM" --help | grep -q usage
