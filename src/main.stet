@@ -64,7 +64,7 @@ fn run(command: Command) {
     :render(source, options) => render_file(source, options)
     :preview(source, options) => preview_file(source, options)
     :mirror(source, options) => {
-      drawing = load(source, options.out?.path())
+      drawing = load(source, options.out?.path(), :drawing)
       save(options.out?.path(), printer.text_of(mirror.mirrored(drawing)))
     }
     :sample(options) =>
@@ -76,7 +76,7 @@ fn run(command: Command) {
 const min_huge_pixels = 4_000_000
 
 fn render_file(source: cli.FileOrDash, options: Render) {
-  drawing = load(source, options.out.path())
+  drawing = load(source, options.out.path(), :picture)
   size = render.dimensions(drawing.canvas, options.width, options.height) else fail Failure {
     trouble: :bad_request,
     message: "a side would be over {max_side} pixels, so give a smaller --width or --height",
@@ -88,7 +88,7 @@ fn render_file(source: cli.FileOrDash, options: Render) {
 }
 
 fn preview_file(source: cli.FileOrDash, options: Preview) {
-  drawing = load(source, options.out?.path())
+  drawing = load(source, options.out?.path(), :picture)
   if options.out is some(file) {
     save(file.path(), png.encode(preview.thumbnail(drawing, options.size else 400)))
   } else {
@@ -96,8 +96,11 @@ fn preview_file(source: cli.FileOrDash, options: Preview) {
   }
 }
 
-fn load(source: cli.FileOrDash, out: Path?) -> Drawing {
-  bytes = read_unless_output(source.path(), out) catch io.Error(e) {
+// What a command writes.
+type Product = picture | drawing
+
+fn load(source: cli.FileOrDash, out: Path?, product: Product) -> Drawing {
+  bytes = read_unless_output(source.path(), out, product) catch io.Error(e) {
     fail Failure { trouble: :bad_request, message: "{e}" }
   }
 
@@ -106,19 +109,44 @@ fn load(source: cli.FileOrDash, out: Path?) -> Drawing {
   }
 }
 
-// Refuses a drawing that the output would overwrite, even one that comes by `< FILE`.
-fn read_unless_output(source: Path?, out: Path?) -> List<u8> {
+// Refuses a drawing that the output would overwrite, even one that comes by `< FILE` or a pipe.
+fn read_unless_output(source: Path?, out: Path?, product: Product) -> List<u8> {
+  to = out else return io.reader_or_stdin(source).read_all()
   overwrite = Failure { trouble: :bad_request, message: "the output would overwrite the drawing" }
-  if out is some(to) {
-    if source is some(from) and io.is_same_file(from, to) { fail overwrite }
-    if source is none and io.open_stdin() is some(file) {
-      if io.stat(to) is some(stat) and stat.is_same_file(file.stat()) { fail overwrite }
-      return file.read_all()
+  if source is some(from) {
+    if io.is_same_file(from, to) { fail overwrite }
+    if is_file(from) { return io.reader(from).read_all() }
+  } else if io.open_stdin() is some(file) {
+    if io.stat(to) is some(stat) and stat.is_same_file(file.stat()) { fail overwrite }
+    return file.read_all()
+  }
+
+  piped = io.reader_or_stdin(source).read_all()
+  if may_have_supplied(to, piped, product) {
+    fail Failure {
+      trouble: :bad_request,
+      message: "the output would overwrite a drawing, which may be the one that was piped in",
     }
   }
 
-  io.reader_or_stdin(source).read_all()
+  piped
 }
+
+// This is enough of a file to get past a drawing's opening comments.
+const head_bytes = 1 << 16
+
+// A pipe doesn't say where its bytes came from, and they may have been changed on the way. So a
+// picture replaces no drawing at all, and a drawing replaces any but the one that was piped in.
+fn may_have_supplied(path: Path, piped: [u8], product: Product) -> Bool {
+  if not is_file(path) { return false }
+  file = io.open(path) catch io.Error { reason: :denied, .. } { return false }
+  match product {
+    :picture => parser.begins_a_drawing(file.reader(max_bytes: head_bytes).read_all())
+    :drawing => file.size() == piped.size and file.read_all() == piped
+  }
+}
+
+fn is_file(path: Path) -> Bool { io.stat(path) is some(stat) and stat.kind is :file }
 
 // A file is written whole or not at all. With no path, this writes to standard output.
 fn save(out: Path?, bytes: [u8]) {

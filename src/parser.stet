@@ -21,6 +21,12 @@ pub fn parse(bytes: [u8]) -> Drawing {
   parser.drawing()
 }
 
+// Whether a file that starts with these bytes is meant as a drawing, even if it has a mistake.
+pub fn begins_a_drawing(head: [u8]) -> Bool {
+  text = head.utf8_lossy()
+  words_of(text).first()?.text == "canvas"
+}
+
 fn words_of(text: Str) -> List<Word> {
   var words = List<Word>()
   for index, line in text.lines() {
