@@ -110,3 +110,8 @@ test "a damaged drawing is read, or refused with one of its lines" (position: u1
     return
   }
 }
+
+test "a comment ends at a carriage return" {
+  expect parse("canvas 8 2\r// The edge.\rcurve M 4 0 L 4 2 left #f00 right #00f\r").curves.size
+    == 1
+}
