@@ -115,3 +115,11 @@ test "a comment ends at a carriage return" {
   expect parse("canvas 8 2\r// The edge.\rcurve M 4 0 L 4 2 left #f00 right #00f\r").curves.size
     == 1
 }
+
+test "line endings change neither a drawing nor the line of its mistake" (position: u16) {
+  cut_short = every_feature.first_bytes(Int(position) % every_feature.size)
+  for ending in ["\r\n", "\r"] {
+    expect parse(every_feature.replace("\n", ending)) == parse(every_feature)
+    expect complaint(cut_short.replace("\n", ending)) == complaint(cut_short)
+  }
+}
