@@ -11,21 +11,24 @@ type Word { text: Str, line: Int }
 // Line breaks only separate words, so a long path can take several lines.
 type Parser { words: List<Word>, next: Size = 0 }
 
-const separators = ascii_set(" \t\r,")
+const separators = ascii_set(" \t,")
 const number_starts = ascii_set("0123456789+-.")
 
 pub fn parse(bytes: [u8]) -> Drawing {
-  // Comments can be in any encoding, and other stray bytes are reported where they stand.
-  text = bytes.utf8_lossy()
+  text = text_of(bytes)
   var parser = Parser { words: words_of(text) }
   parser.drawing()
 }
 
 // Whether a file that starts with these bytes is meant as a drawing, even if it has a mistake.
 pub fn begins_a_drawing(head: [u8]) -> Bool {
-  text = head.utf8_lossy()
+  text = text_of(head)
   words_of(text).first()?.text == "canvas"
 }
+
+// Comments can be in any encoding, and other stray bytes are reported where they stand. A line can
+// end in LF, CR LF or CR.
+fn text_of(bytes: [u8]) -> Text { bytes.utf8_lossy().replace("\r\n", "\n").replace("\r", "\n") }
 
 fn words_of(text: Str) -> List<Word> {
   var words = List<Word>()

@@ -106,7 +106,8 @@ test "a damaged drawing is read, or refused with one of its lines" (position: u1
   index = Int(position) % bytes.size
   if new_byte is some(byte) { bytes[index] = byte } else { bytes.truncate(index) }
   _ = parse(bytes) catch e {
-    expect 1 <= e.line <= 1 + bytes.count(byte => byte == '\n')
+    breaks = bytes.replace("\r\n", "\n").count(byte => byte is '\n' | '\r')
+    expect 1 <= e.line <= 1 + breaks
     return
   }
 }
