@@ -1,6 +1,23 @@
 # Notes
 
 ## Open questions
+- Must "colour never leaks" hold for a curve that touches a cubic, or comes within a sixteenth of a
+  pixel of it, partway along? Today it can leak there. Take the arch `M 40,180 C 40,-20 360,-20 360,180
+  Z` on a canvas of 400 by 200. A stroke inside it that ends on its top, at 200,30, paints outside it at
+  one width in a hundred. One along its left half, `M 40,180 C 40,80 120,30 200,30`, does at nearly half
+  of all widths. Ending a piece of the arch at 200,30 cures both. The program could bend cubics to fit,
+  as it does lines, but that would change pixels in most drawings whose curves cross.
+- Should a curve beyond the picture's edge colour it? Today it doesn't. So a red background that's drawn
+  well around the canvas gives grey, and one that's a unit outside a canvas of 400 shows at a width of
+  199 but not at 201. The alternative is to hold the picture's edge at such a curve's colour.
+- Is it acceptable that the shading around an open curve's end changes with the size? For a white and
+  black stroke on an empty canvas, a far corner is 100 at one width and 118 at another that's 3 pixels
+  more. Curing it means pinning pixels by how near the curve is, which would change every picture.
+- Should `-o` refuse to replace any other drawing? `sample -o mine.txt` and `render a.txt -o mine.txt`
+  both replace mine.txt without asking, as most commands would.
+- Does "memory proportional to the pixel count" have to hold for one curve with thousands of long
+  pieces? All of a curve's crossings are held at once, so a zigzag of 20,000 strokes across 2 megapixels
+  takes 960 MB, where one of 900 takes 130 MB.
 - Does "at whatever size is wanted" allow a limit? Fixed point needs one, so a side is at most 65,536
   pixels. Nothing limits the area, so a picture that's too large for the machine runs out of memory.
 - Should a size with other proportions than the canvas's stretch the artwork, or add margins? It
@@ -9,7 +26,8 @@
   solver keeps its eight cycles. On a whole tank the last three only move values by about a
   thousandth of a level. Dropping them would save about a quarter of the time, and change some pixels
   by a level. Making the flanks match did have to change one of each pair. A design that leans left,
-  as the samples do, keeps its pixels, and one that leans right is now exactly its image.
+  as the samples do, keeps its pixels, and one that leans right is now exactly its image. Stopping leaks
+  has also changed a few pixels where curves touch, or cross themselves.
 - For a very tall, narrow picture, does memory matter more than time? I took it to. At 130 by 30,000,
   the plain solver takes 2.1 s and 243 MB, and the wide one would take 1.4 s and 439 MB.
 
@@ -17,7 +35,7 @@
 1. **The fill is right.** On a small picture, every channel of every pixel is within a quarter of a
    level (of 255) of what plain relaxation settles to, before it's rounded.
 2. **Colour never leaks.** Before blurring, what's inside a closed curve doesn't depend on any
-   colour outside it, nor the other way round.
+   colour outside it, nor the other way round. The first open question has the one known exception.
 3. **My colours stay where I put them.** Before blurring, a pixel beside a curve has that side's
    colour.
 4. **The same drawing at the same size gives the same pixels,** on any number of threads.
@@ -34,8 +52,10 @@
 - In a tie, a closed curve's inside wins, then a closed curve's outside, then an open curve. Of two
   insides the one with less area wins, of two outsides the one with more, and of two open curves the
   later.
-- A closed curve or a tank outline that crosses itself follows the even-odd rule.
-- Curves are followed to a sixteenth of a pixel, so two that are nearer than that may cross.
+- A closed curve or a tank outline that crosses itself follows the even-odd rule, and so does its area.
+- Curves can touch without crossing at the ends of their pieces, anywhere along straight pieces, and
+  along a whole cubic that they share, in either direction. Otherwise a cubic is followed to a sixteenth
+  of a pixel, so a curve that's nearer to it than that may cross it.
 - A curve that passes between no two pixel centres isn't drawn, and a stripe that's thinner than a
   pixel can break up. `preview` avoids most of that, by painting at 800 pixels or more and shrinking.
 - A pixel whose centre is right on a curve counts as being to the right of it, or below a level one.
@@ -43,7 +63,8 @@
   first point that's off the canvas's centre line, with the tank's points first. An open curve that
   lies along that line leans by its colours.
 - A design that `mirror` leaves unchanged, with every point on the centre line, is one picture for
-  both flanks. At an odd width, its curves are painted half a pixel to the left of the centre.
+  both flanks. At an odd width, its curves are painted half a pixel to the left of the centre, and
+  its halves can differ by 10 levels or more.
 - The shading around an open curve's end depends on which pixels that end falls between. Moving it by
   less than a pixel, or changing the size, can shift a wide area by 10 levels or more.
 - The picture's edge has no colour of its own. A curve on it, or up to half a pixel beyond it, colours
@@ -56,4 +77,7 @@
 - Numbers are rounded to a millionth. A canvas's sides are from 1 to 1,000,000, a point is at most 10
   canvases outside it, and softness is at most its longer side.
 - `mirror` writes the drawing afresh, without its comments.
-- A drawing that comes through a pipe can't be told from the output file, so `-o` can overwrite it.
+- When the drawing comes through a pipe, `render` and `preview` won't replace any file that begins as a
+  drawing. `mirror` won't replace one with just the bytes that were piped, so it can replace a drawing
+  that was changed on its way down the pipe. Nothing checks where the shell's `>` or `>>` leads.
+- A line ends in LF, CR LF or CR.

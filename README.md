@@ -15,7 +15,8 @@ edges, trims the picture to the tank and writes a PNG.
 
 `render` takes `--width`, `--height` or both, each up to 65,536. With neither, a unit of the canvas
 is one pixel. `--no-blur` shows the fill as the solver left it. The exit code is 1 for a mistake in
-the drawing, 2 for a wrong option or a file that can't be read, and 3 if the output can't be written.
+the drawing, 2 for a wrong option, a file that can't be read or an output that would overwrite the
+drawing, and 3 if the output can't be written.
 
 On four cores with AVX-512, a tank of 600 curves at 7200 by 3600 takes about 2.5 seconds and 1.2 GB,
 and a chrome sample 1.6 seconds and 0.8 GB. A render needs about 30 bytes of memory for each pixel,
@@ -46,18 +47,21 @@ thousands high goes through the plain solver, which takes up to twice as long.
 - A side's colours are spread evenly along the curve, unless each has a percentage after an `@`.
 - `soft` is optional, and takes stops in the same way. It's the blur's standard deviation, in units
   of the canvas.
+- To make a curve meet a cubic, end a piece of the cubic there. If it touches one partway along, colour
+  can leak at some sizes. A straight piece can be touched anywhere.
 
 ## What's proved
 
 Each proof is about calls that return, so none rules out a panic.
 
-- **A curve is watertight.** Wherever its segments pass between two pixels, a crossing is listed and
+- **A curve's pins have no gaps.** Wherever its segments pass between two pixels, a crossing is listed and
   both pixels get a pin. No crossing is listed between two pixels that no segment separates, and no
   segment can get into or out of the square between four pixel centres without crossing an edge of it.
-  Turning a curve into segments, choosing a pin's colour, and handing all the pins to the solver are
-  only tested.
+  Turning a curve into segments, pinning no other pixel, choosing which curve and side gives a pin its
+  colour, and handing all the pins to the solver are only tested. So this doesn't rule out a leak.
 - **A pinned pixel never changes.** Whichever solver fills the picture, each pixel that it was given as
-  pinned comes out exactly as it went in. What it does to the other pixels is only tested.
+  pinned comes out exactly as it went in, before antialiasing and blurring. What it does to the other
+  pixels is only tested.
 - **A coarse cell links no two regions,** in the plain solver. If the finer grid's equations around it
   keep to their own regions, so do its weights, and if its neighbours' weights do too, so does its
   equation. That's proved of one cell. Putting the cells together into grids, and the wide solver's way
@@ -81,7 +85,8 @@ Each proof is about calls that return, so none rules out a panic.
   is off by 0.07. Nothing proves that there's no slower layout.
 - **No leaks.** Before blurring, changing the colours on one side of a closed curve changes no bit on
   the other. That's tried in each solver on generated curves, including ones that touch or cross
-  themselves.
+  themselves. Generated straight curves that share edges and corners, at any slant, leave each region
+  its own colour, and a cubic has the same segments whichever way it runs.
 - **Pinned colours.** A pixel beside a curve has that side's colour.
 - **The fast renderer.** Its pixels are exactly the plain renderer's, on generated drawings up to 90 rows
   high. Its solver's values are the plain solver's to the last bit, on generated pictures up to 1200 by
@@ -90,8 +95,8 @@ Each proof is about calls that return, so none rules out a panic.
 - **Threads.** The pixels are the same on 1, 2, 3 and 8.
 - **Mirroring.** Generated designs, and ones with curves right through pixel centres, give exactly the
   flipped picture.
-- **Files.** A drawing is never overwritten by a command that names it or reads it by `< FILE`, and an
-  output is whole or absent after a crash. Python's zlib reads the PNGs.
+- **Files.** `-o` never overwrites the drawing, whether that's named, read by `< FILE` or piped as it is.
+  An output is whole or absent after a crash. Python's zlib reads the PNGs.
 - **Size.** test/large.py checks the time and memory of full-size renders, and of crowded, tall ones.
 
 ## What's checked at run time
