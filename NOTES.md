@@ -10,26 +10,6 @@
 - Should a curve beyond the picture's edge colour it? Today it doesn't. So a red background that's drawn
   well around the canvas gives grey, and one that's a unit outside a canvas of 400 shows at a width of
   199 but not at 201. The alternative is to hold the picture's edge at such a curve's colour.
-- Is it acceptable that the shading around an open curve's end changes with the size? For a white and
-  black stroke on an empty canvas, a far corner is 100 at one width and 118 at another that's 3 pixels
-  more. Curing it means pinning pixels by how near the curve is, which would change every picture.
-- Should `-o` refuse to replace any other drawing? `sample -o mine.txt` and `render a.txt -o mine.txt`
-  both replace mine.txt without asking, as most commands would.
-- Does "memory proportional to the pixel count" have to hold for one curve with thousands of long
-  pieces? All of a curve's crossings are held at once, so a zigzag of 20,000 strokes across 2 megapixels
-  takes 960 MB, where one of 900 takes 130 MB.
-- Does "at whatever size is wanted" allow a limit? Fixed point needs one, so a side is at most 65,536
-  pixels. Nothing limits the area, so a picture that's too large for the machine runs out of memory.
-- Should a size with other proportions than the canvas's stretch the artwork, or add margins? It
-  stretches.
-- Does "always yields identical pixels" hold from one version to the next? Tuning took it to, so the
-  solver keeps its eight cycles. On a whole tank the last three only move values by about a
-  thousandth of a level. Dropping them would save about a quarter of the time, and change some pixels
-  by a level. Making the flanks match did have to change one of each pair. A design that leans left,
-  as the samples do, keeps its pixels, and one that leans right is now exactly its image. Stopping leaks
-  has also changed a few pixels where curves touch, or cross themselves.
-- For a very tall, narrow picture, does memory matter more than time? I took it to. At 130 by 30,000,
-  the plain solver takes 2.1 s and 243 MB, and the wide one would take 1.4 s and 439 MB.
 
 ## Rules that must always hold
 1. **The fill is right.** On a small picture, every channel of every pixel is within a quarter of a
@@ -38,13 +18,15 @@
    colour outside it, nor the other way round. The first open question has the one known exception.
 3. **My colours stay where I put them.** Before blurring, a pixel beside a curve has that side's
    colour.
-4. **The same drawing at the same size gives the same pixels,** on any number of threads.
+4. **The same drawing at the same size gives the same pixels,** on any number of threads, and from
+   one version to the next unless a ticket says otherwise. So the solver keeps its eight cycles.
 5. **The other flank matches.** A mirrored design is the same artwork facing the other way, pixel for
    pixel, and mirroring it again gives back the design.
 6. **I never lose my work.** A mistake in a drawing is reported with its line, and a run neither
    overwrites its own drawing nor leaves half a file.
 7. **A whole tank takes seconds.** Hundreds of curves at several megapixels render in seconds, in
-   memory that's proportional to the number of pixels.
+   memory that's proportional to the number of pixels, and to the crossings of any one curve. For a
+   tall, narrow picture, memory matters more than time.
 
 ## Other rules
 - Where curves cross or crowd, a pixel takes its colour from the nearest crossing in its row or its
@@ -77,6 +59,7 @@
 - Numbers are rounded to a millionth. A canvas's sides are from 1 to 1,000,000, a point is at most 10
   canvases outside it, and softness is at most its longer side.
 - `mirror` writes the drawing afresh, without its comments.
+- `-o` replaces any other file without asking, even another drawing.
 - When the drawing comes through a pipe, `render` and `preview` won't replace any file that begins as a
   drawing. `mirror` won't replace one with just the bytes that were piped, so it can replace a drawing
   that was changed on its way down the pipe. Nothing checks where the shell's `>` or `>>` leads.

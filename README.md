@@ -13,16 +13,18 @@ edges, trims the picture to the tank and writes a PNG.
     ./airbrush render flames.txt -o left.png --width 4000
     ./airbrush mirror flames.txt | ./airbrush render - -o right.png --width 4000
 
-`render` takes `--width`, `--height` or both, each up to 65,536. With neither, a unit of the canvas
-is one pixel. `--no-blur` shows the fill as the solver left it. The exit code is 1 for a mistake in
-the drawing, 2 for a wrong option, a file that can't be read or an output that would overwrite the
-drawing, and 3 if the output can't be written.
+`render` takes `--width`, `--height` or both, each up to 65,536. One keeps the canvas's proportions,
+and both stretch the artwork to fit. With neither, a unit of the canvas is one pixel. `--no-blur` shows
+the fill as the solver left it. The exit code is 1 for a mistake in the drawing, 2 for a wrong option,
+a file that can't be read or an output that would overwrite the drawing, and 3 if the output can't be
+written.
 
 On four cores with AVX-512, a tank of 600 curves at 7200 by 3600 takes about 2.5 seconds and 1.2 GB,
 and a chrome sample 1.6 seconds and 0.8 GB. A render needs about 30 bytes of memory for each pixel,
 and about 60 where curves are crowded. A tall, narrow picture can take 80, and 50 MB besides, or up to
 75 MB in all if it's only a few pixels wide. To keep to that, one that's under 384 pixels wide and many
-thousands high goes through the plain solver, which takes up to twice as long.
+thousands high goes through the plain solver, which takes up to twice as long. Memory also grows with
+the crossings of any one curve: a zigzag of 20,000 strokes across 2 megapixels takes 960 MB.
 
 ## Drawings
 
