@@ -146,6 +146,18 @@ test "a piped drawing's picture never replaces it, whatever was done to it on th
   })
 }
 
+test "nor does it however long the comments that the drawing opens with" with scenarios {
+  with_tool(() => {
+    remark = "Left flank of the red tank, second try. "
+    count = each(1, 2000)
+    kept = each("// {remark.repeat(count)}\n", "// {remark}\r".repeat(count)) + fade
+    write_file("art", kept)
+    expect run_command("render - -o art", input: kept)
+      == refusal(2, "the output would overwrite a drawing, which may be the one that was piped in")
+    expect read_file("art") == kept
+  })
+}
+
 test "a pipe can still replace an earlier picture, or an earlier flank" with scenarios {
   with_tool(() => {
     command = each("render", "preview", "mirror")
