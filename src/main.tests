@@ -1,4 +1,5 @@
 // These tests run the real main on a simulated machine.
+import random
 import server/scenarios {
   CommandResult, check_all_or_nothing, read_file, read_file_bytes, run_command, write_file,
 }
@@ -155,6 +156,21 @@ test "nor does it however long the comments that the drawing opens with" with sc
     expect run_command("render - -o art", input: kept)
       == refusal(2, "the output would overwrite a drawing, which may be the one that was piped in")
     expect read_file("art") == kept
+  })
+}
+
+// The first word starts within a few bytes of a power of two, where a buffer would end.
+test "a pipe replaces a file just when its first word isn't `canvas`, wherever that is" (seed: u16)
+    with scenarios {
+  var rng = random.new(seed)
+  padding = " ".repeat((1 << rng.between(4, 18)) - rng.below(12))
+  opening = ["//{padding}\n", "//{padding}\r", "\n\n{padding}"][rng.below(3)]
+  with_tool(() => {
+    for (rest, is_drawing) in [(fade, true), ("canvases are dear", false), ("", false)] {
+      write_file("art", opening + rest)
+      expect run_command("render - -o art", input: fade).exit_code == if is_drawing { 2 } else { 0 }
+      expect (read_file_bytes("art") == (opening + rest).into_bytes()) == is_drawing
+    }
   })
 }
 
