@@ -132,18 +132,25 @@ fn read_unless_output(source: Path?, out: Path?, product: Product) -> List<u8> {
   piped
 }
 
-// This is enough of a file to get past a drawing's opening comments.
-const head_bytes = 1 << 16
-
 // A pipe doesn't say where its bytes came from, and they may have been changed on the way. So a
 // picture replaces no drawing at all, and a drawing replaces any but the one that was piped in.
 fn may_have_supplied(path: Path, piped: [u8], product: Product) -> Bool {
   if not is_file(path) { return false }
   file = io.open(path) catch io.Error { reason: :denied, .. } { return false }
   match product {
-    :picture => parser.begins_a_drawing(file.reader(max_bytes: head_bytes).read_all())
+    :picture => begins_as_a_drawing(file.reader())
     :drawing => file.size() == piped.size and file.read_all() == piped
   }
+}
+
+// Whether a file is meant as a drawing, even if it has a mistake. Its comments can be of any
+// length.
+fn begins_as_a_drawing(take reader: io.Reader) -> Bool {
+  while reader.read_line() is some(line) {
+    if parser.first_word(line) is some(word) { return word == "canvas" }
+  }
+
+  false
 }
 
 fn is_file(path: Path) -> Bool { io.stat(path) is some(stat) and stat.kind is :file }

@@ -20,10 +20,10 @@ pub fn parse(bytes: [u8]) -> Drawing {
   parser.drawing()
 }
 
-// Whether a file that starts with these bytes is meant as a drawing, even if it has a mistake.
-pub fn begins_a_drawing(head: [u8]) -> Bool {
-  text = text_of(head)
-  words_of(text).first()?.text == "canvas"
+// There's none in text that has only comments and blank lines.
+pub fn first_word(bytes: [u8]) -> Text? {
+  text = text_of(bytes)
+  (try words_of(text).first()).text
 }
 
 // Comments can be in any encoding, and other stray bytes are reported where they stand. A line can
