@@ -1,6 +1,8 @@
 import random
+import vectors { vec2 }
 import ./drawing { unit }
 import ./parser
+import ./polyline { Vertex }
 
 fn joined_lines(lines: [Text], width: Int, height: Int) -> List<List<Node>> {
   curves = lines.map(line => "curve {line} left #000 right #000")
@@ -40,5 +42,44 @@ test "parallel lines never cross, however near they are" (seed: u16) {
   found = joined_lines(lines, rng.between(1, 9), rng.between(1, 9))
   for i, line in found {
     for other in found[..i] { expect not do_cross(line, other) }
+  }
+}
+
+// How far the furthest vertex of one polyline is from the other, in subpixels.
+fn departure(vertices: [Vertex], other: [Vertex]) -> F64 {
+  points = [vertices, other].map(line => line.map(vertex => vec2(F64(vertex.x), F64(vertex.y))))
+  var furthest = 0.0
+  for point in points[0] {
+    var nearest = (point - points[1][0]).length()
+    for i in 1..other.size {
+      (from, step) = (points[1][i - 1], points[1][i] - points[1][i - 1])
+      share = ((point - from).dot(step) / max(step.length_squared(), 1.0)).clamp(0.0, 1.0)
+      nearest = min(nearest, (from + step.scale(share) - point).length())
+    }
+
+    furthest = max(furthest, nearest)
+  }
+
+  furthest
+}
+
+// On so coarse a lattice, ends often lie on other curves' lines, and on their cubics' chords. Its
+// step doesn't divide the canvas, so that they have to be rounded.
+test "no curve is moved by more than rounding would move it" (seed: u16) {
+  var rng = random.new(seed), text = "canvas 400 200"
+  for _ in 0..6 {
+    points = List.filled_by(6, _ => "{90 * rng.below(5)},{45 * rng.below(5)}")
+    text.add(" curve M {points[0]} L {points[1]} C {points[2..5].join(" ")} L {points[5]}")
+    text.add(
+      if rng.below(2) == 0 { " Z inside #000 outside #000" } else { " left #000 right #000" }
+    )
+  }
+
+  read = parser.parse(text)
+  frame = Frame { canvas: read.canvas, width: rng.between(1, 60), height: rng.between(1, 30) }
+  for i, curve in joined(read.curves, frame) {
+    (written, bent) =
+      (polyline.flatten(read.curves[i].shape, frame), polyline.flatten(curve.shape, frame))
+    expect departure(bent, written) < 2.0 and departure(written, bent) < 2.0
   }
 }

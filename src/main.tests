@@ -84,6 +84,28 @@ test "preview saves a thumbnail, or shows a smaller one" with scenarios {
   })
 }
 
+// What `preview` shows of a drawing on a canvas of 400 by 200, with ^ for each escape.
+fn previewed(curves: Str, size: Int) -> Text {
+  write_file("art", "canvas 400 200\n{curves}")
+  shown = run_command("preview art --size {size}")
+  expect (shown.exit_code, shown.stderr) == (0, "")
+  shown.stdout.replace("\u{1b}", "^")
+}
+
+test "a cubic keeps its shape when a stroke ends on its chord" with scenarios {
+  with_tool(() => {
+    curves = """
+      tank M 88.889,40 L 133.333,40 L 133.333,80 L 88.889,80 Z
+      curve M 20,20 C 150,0 350,20 380,140 L 20,180 Z inside #f00 outside #0f0
+      curve M 110,50 L 100,120 left #f00 right #f00
+      """
+    clear = "^[0m "
+    expect previewed(curves, 9)
+      == "{clear.repeat(2)}^[0;38;2;255;0;0m▄{clear.repeat(6)}^[0m\n"
+        + "{clear.repeat(9)}^[0m\n".repeat(2)
+  })
+}
+
 test "mirror prints the other flank, or saves it" with scenarios {
   with_tool(() => {
     write_file("near", "canvas 9 9 curve M 1 2 L 3.5 4 left #111 right #222")
