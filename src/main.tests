@@ -142,6 +142,28 @@ test "each kind of trouble has its message and its exit code, and writes nothing
   })
 }
 
+test "a picture of over 250 million pixels is refused, and nothing is written" with scenarios {
+  with_tool(() => {
+    write_file("square", "canvas 20000 20000")
+    for (command, size) in [
+      ("render fade --width 65536 --height 65536", "65536 by 65536"),
+      ("render fade --width 40000", "40000 by 10000"),
+      ("render square", "20000 by 20000"),
+      ("preview square --size 15812", "15812 by 15812"),
+    ] {
+      refused = run_command("{command} -o out.png")
+      expect (refused.exit_code, refused.stdout) == (2, "")
+      expect refused.stderr.contains(size) and refused.stderr.contains("250 million")
+      expect read_file_bytes("out.png") is none
+    }
+
+    expect run_command("preview square --size 65536") == refusal(
+      2,
+      "65536 by 65536 is 4,294,967,296 pixels, which is over 250 million, so give a smaller --size",
+    )
+  })
+}
+
 test "the drawing is never overwritten" with scenarios {
   with_tool(() => {
     expect run_command("{each("render", "preview", "mirror")} fade -o ./fade")
