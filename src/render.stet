@@ -14,7 +14,9 @@ import ./stencil { Cell }
 import ./trim { Outline, Span }
 import ./wide/field { Fixed }
 
-pub data Dimensions { width: Side, height: Side }
+pub const max_pixels = 250_000_000
+
+pub data Dimensions { width: Side, height: Side } where width * height <= max_pixels
 
 // A side that isn't given keeps the canvas's proportions. If neither is, a unit of the canvas is
 // one pixel. Returns none if a side comes out too long.
