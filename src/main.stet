@@ -77,9 +77,8 @@ const min_huge_pixels = 4_000_000
 
 fn render_file(source: cli.FileOrDash, options: Render) {
   drawing = load(source, options.out.path(), :picture)
-  size = render.dimensions(drawing.canvas, options.width, options.height) else fail Failure {
-    trouble: :bad_request,
-    message: "a side would be over {max_side} pixels, so give a smaller --width or --height",
+  size = render.dimensions(drawing.canvas, options.width, options.height) catch e {
+    fail too_large(e, "--width or --height")
   }
 
   if size.width * size.height >= min_huge_pixels { cores.use_huge_pages() }
@@ -89,10 +88,29 @@ fn render_file(source: cli.FileOrDash, options: Render) {
 
 fn preview_file(source: cli.FileOrDash, options: Preview) {
   drawing = load(source, options.out?.path(), :picture)
+  longer_side = options.size else if options.out is none { 80 } else { 400 }
+  image = preview.thumbnail(drawing, longer_side) catch e { fail too_large(e, "--size") }
   if options.out is some(file) {
-    save(file.path(), png.encode(preview.thumbnail(drawing, options.size else 400)))
+    save(file.path(), png.encode(image))
   } else {
-    save(none, preview.for_terminal(preview.thumbnail(drawing, options.size else 80)))
+    save(none, preview.for_terminal(image))
+  }
+}
+
+fn too_large(size: render.TooLarge, options: Str) -> Failure {
+  var reasons = List<Text>()
+  if max(size.width, size.height) > max_side {
+    reasons.push("a side would be over {max_side} pixels")
+  }
+
+  if size.width * size.height > render.max_pixels {
+    limit = "{render.max_pixels / 1_000_000} million"
+    reasons.push("a picture of {size.width} by {size.height} would be over {limit} pixels")
+  }
+
+  Failure {
+    trouble: :bad_request,
+    message: "{reasons.join(", and ")}, so give a smaller {options}",
   }
 }
 

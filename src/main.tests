@@ -133,7 +133,7 @@ test "each kind of trouble has its message and its exit code, and writes nothing
     expect run_command("render bad -o out.png")
       == refusal(1, "bad:2: expected `curve` or `tank`, but found `blob`")
     expect run_command("render x -o out.png") == refusal(2, `"x": no such file or folder`)
-    expect run_command("render fade -o out.png --height 20000")
+    expect run_command("render - -o out.png", input: "canvas 65537 1")
       == refusal(2, "a side would be over 65536 pixels, so give a smaller --width or --height")
     expect run_command("render fade -o out.png --width 0").exit_code == 2
     expect run_command("render fade -o no/out.png")
@@ -148,6 +148,7 @@ test "a picture of over 250 million pixels is refused, and nothing is written" w
     for (command, size) in [
       ("render fade --width 65536 --height 65536", "65536 by 65536"),
       ("render fade --width 40000", "40000 by 10000"),
+      ("render fade --height 20000", "80000 by 20000"),
       ("render square", "20000 by 20000"),
       ("preview square --size 15812", "15812 by 15812"),
     ] {
@@ -159,7 +160,7 @@ test "a picture of over 250 million pixels is refused, and nothing is written" w
 
     expect run_command("preview square --size 65536") == refusal(
       2,
-      "65536 by 65536 is 4,294,967,296 pixels, which is over 250 million, so give a smaller --size",
+      "a picture of 65536 by 65536 would be over 250 million pixels, so give a smaller --size",
     )
   })
 }

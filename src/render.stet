@@ -2,7 +2,7 @@
 import parallel
 import ./blur
 import ./drawing { Canvas, Curve, Drawing, Extent, unit }
-import ./grid { Side }
+import ./grid { Side, max_side }
 import ./junctions
 import ./mirror
 import ./paint
@@ -18,11 +18,17 @@ pub const max_pixels = 250_000_000
 
 pub data Dimensions { width: Side, height: Side } where width * height <= max_pixels
 
+// A size that has too many pixels, or too long a side.
+pub data TooLarge { width: Int, height: Int }
+
 // A side that isn't given keeps the canvas's proportions. If neither is, a unit of the canvas is
-// one pixel. Returns none if a side comes out too long.
-pub fn dimensions(canvas: Canvas, width: Side?, height: Side?) -> Dimensions? {
-  claim if result is some(size) and width is some(asked) { size.width == asked }
-  claim if result is some(size) and height is some(asked) { size.height == asked }
+// one pixel.
+pub fn dimensions(canvas: Canvas, width: Side?, height: Side?) -> Dimensions {
+  claim if succeeds and width is some(asked) { result.width == asked }
+  claim if succeeds and height is some(asked) { result.height == asked }
+  claim if width is some(across) and height is some(down) {
+    succeeds == (across * down <= 250_000_000)
+  }
 
   (pixels, length) = if width is some(across) {
     (across, canvas.width)
@@ -32,26 +38,27 @@ pub fn dimensions(canvas: Canvas, width: Side?, height: Side?) -> Dimensions? {
     (1, unit)
   }
 
-  Dimensions {
-    width: try (width else scaled(canvas.width, pixels, length)),
-    height: try (height else scaled(canvas.height, pixels, length)),
+  columns: Int = width else scaled(canvas.width, pixels, length)
+  rows: Int = height else scaled(canvas.height, pixels, length)
+  if max(columns, rows) > max_side or columns * rows > max_pixels {
+    fail TooLarge { width: columns, height: rows }
   }
+
+  Dimensions { width: columns, height: rows }
 }
 
 // The size that keeps the canvas's proportions, and has the given longer side.
 pub fn fitted(canvas: Canvas, longer_side: Side) -> Dimensions {
-  size = if canvas.width >= canvas.height {
+  if canvas.width >= canvas.height {
     dimensions(canvas, longer_side, none)
   } else {
     dimensions(canvas, none, longer_side)
   }
-
-  size else panic("the shorter side is no longer than the longer")
 }
 
 // How many pixels `extent` takes, if `length` takes `pixels`. However thin it is, it takes one.
-fn scaled(extent: Extent, pixels: Side, length: Extent) -> Side? {
-  Side.of(max((extent * pixels + length / 2) / length, 1))
+fn scaled(extent: Extent, pixels: Side, length: Extent) -> Int {
+  max((extent * pixels + length / 2) / length, 1)
 }
 
 // `unblurred` leaves every edge as the solver did, with no antialiasing or softness.
