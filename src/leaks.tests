@@ -48,20 +48,26 @@ const tile_side = 10
 
 type Knot = (Int, Int)
 
-// How far each tile is to the right of the one above it, and below the one to its left.
-type Lattice { skew_x: Int, skew_y: Int }
+// How far each tile is to the right of the one above it, and below the one to its left. The canvas
+// leaves out `before` units at the top and the left, and `after` at the bottom and the right.
+type Lattice { skew_x: Int, skew_y: Int, before: Int = 0, after: Int = 0 }
 
 const red: [u8; 3] = [255, 0, 0]
 const green: [u8; 3] = [0, 255, 0]
 const blue: [u8; 3] = [0, 0, 255]
+const grey: [u8; 3] = [128, 128, 128]
 
 fn Lattice.path(self, knots: [Knot]) -> Text {
-  points = knots.map(((u, v)) => "{tile_side * u + @skew_x * v},{tile_side * v + @skew_y * u}")
+  points = knots.map(((u, v)) => {
+    "{tile_side * u + @skew_x * v - @before},{tile_side * v + @skew_y * u - @before}"
+  })
+
   "M {points.join(" L ")}"
 }
 
 // A point that's all but on a border may belong to the tile on either side.
-fn Lattice.tiles_at(self, x: F64, y: F64) -> List<Knot> {
+fn Lattice.tiles_at(self, canvas_x: F64, canvas_y: F64) -> List<Knot> {
+  (x, y) = (canvas_x + F64(@before), canvas_y + F64(@before))
   (side, skew_x, skew_y) = (F64(tile_side), F64(@skew_x), F64(@skew_y))
   area = side * side - skew_x * skew_y
   (u, v) = ((side * x - skew_x * y) / area, (side * y - skew_y * x) / area)
@@ -111,14 +117,23 @@ fn expect_tiles_to_keep_their_colours(lattice: Lattice, edit rng: random.Rng) {
   rng.shuffle(edit curves)
 
   (width, height) = (rng.between(12, 40), rng.between(12, 40))
-  (across, down) = (tiles * (tile_side + lattice.skew_x), tiles * (tile_side + lattice.skew_y))
+  left_out = lattice.before + lattice.after
+  (across, down) = (
+    tiles * (tile_side + lattice.skew_x) - left_out,
+    tiles * (tile_side + lattice.skew_y) - left_out,
+  )
+
   image = unblurred("canvas {across} {down} {curves.join(" ")}", width, height)
+
+  // If the canvas is outside both closed curves, it may be that nothing colours it.
+  is_bare = left_out > 0 and image.bytes.chunks(4).list().all(pixel => pixel[..3] == grey)
+  outside = if is_bare { grey } else { green }
   for y in 0..height {
     for x in 0..width {
       centre = (F64(across) * (F64(x) + 0.5) / F64(width), F64(down) * (F64(y) + 0.5) / F64(height))
       expect any tile in lattice.tiles_at(centre.0, centre.1) {
         image.pixel(x, y)[..3]
-          == if tile == box { blue } else if encloses(walk, tile) { red } else { green }
+          == if tile == box { blue } else if encloses(walk, tile) { red } else { outside }
       }
     }
   }
@@ -136,5 +151,16 @@ test "each region keeps its own colour, whatever touches its border" (seed: u16)
     slanted = Lattice { skew_x: rng.between(0, 5), skew_y: rng.between(0, 5) }
     expect_tiles_to_keep_their_colours(Lattice { skew_x: 0, skew_y: 0 }, edit rng)
     expect_tiles_to_keep_their_colours(slanted, edit rng)
+  }
+}
+
+test "so it does when the canvas shows only a part of the drawing" (seed: u16) {
+  set_time_limit(120s)
+  var rng = random.new(seed)
+  for _ in 0..20 {
+    (skew_x, skew_y) = (rng.between(0, 5), rng.between(0, 5))
+    (side, before) = (rng.between(4, 15), rng.between(0, 25))
+    lattice = Lattice { skew_x, skew_y, before, after: tiles * tile_side - side - before }
+    expect_tiles_to_keep_their_colours(lattice, edit rng)
   }
 }

@@ -36,7 +36,45 @@ pub fn pin_curves(curves: [Curve], frame: Frame) -> Pinned {
     }
   }
 
+  pinned.hold_edges(curves, frame)
   pinned
+}
+
+// A crossing of a closed curve that's straight outward from a pixel inside it.
+type Beyond { curve: Int, direction: Direction, distance: Int, along: F64 }
+
+// Holds each free pixel on the picture's edge at the inside colour of the nearest such crossing.
+fn Pinned.hold_edges(edit self, curves: [Curve], frame: Frame) {
+  var nearest = Map<(Int, Int), Beyond>()
+  for curve in smallest_first(curves, frame).filter(index => curves[index].shape.is_closed) {
+    vertices = polyline.flatten(curves[curve].shape, frame)
+    for direction in Direction.all {
+      (axis, line_count, length) = if direction.dy == 0 {
+        (Axis.rows, frame.height, frame.width)
+      } else {
+        (Axis.columns, frame.width, frame.height)
+      }
+
+      is_back = direction.dx + direction.dy < 0
+      pixel = if is_back { 0 } else { length - 1 }
+      for on_line in crossings.find(vertices, axis, line_count).chunks_by(each => each.line) {
+        passed = on_line.count(crossing => crossing.next_pixel() <= pixel)
+        if passed % 2 == 0 { continue }
+        crossing = on_line[passed - Int(is_back)]
+        offset = pixel * subpixels - crossing.position
+        distance = if is_back { offset } else { -1 - offset }
+        at = if axis is :rows { (pixel, crossing.line) } else { (crossing.line, pixel) }
+        if nearest.get(at) is some(earlier) and earlier.distance <= distance { continue }
+        nearest[at] = Beyond { curve, direction, distance, along: crossing.along }
+      }
+    }
+  }
+
+  for (x, y), beyond in nearest {
+    if @pins.at(x, y) is not none { continue }
+    curve = curves[beyond.curve]
+    @field.fix(x, y, paint.along_curve(curve.sides.0, curve.softness, beyond.along, frame.canvas))
+  }
 }
 
 // Open curves count as having no area, and keep their order.
