@@ -7,9 +7,6 @@
   one width in a hundred. One along its left half, `M 40,180 C 40,80 120,30 200,30`, does at nearly half
   of all widths. Ending a piece of the arch at 200,30 cures both. The program could bend cubics to fit,
   as it does lines, but that would change pixels in most drawings whose curves cross.
-- Should a curve beyond the picture's edge colour it? Today it doesn't. So a red background that's drawn
-  well around the canvas gives grey, and one that's a unit outside a canvas of 400 shows at a width of
-  199 but not at 201. The alternative is to hold the picture's edge at such a curve's colour.
 
 ## Rules that must always hold
 1. **The fill is right.** On a small picture, every channel of every pixel is within a quarter of a
@@ -50,7 +47,11 @@
 - The shading around an open curve's end depends on which pixels that end falls between. Moving it by
   less than a pixel, or changing the size, can shift a wide area by 10 levels or more.
 - The picture's edge has no colour of its own. A curve on it, or up to half a pixel beyond it, colours
-  the pixels beside it. If no curve is in the picture, it's grey (#808080).
+  the pixels beside it. If no curve is in the picture or around it, it's grey (#808080).
+- A pixel on the picture's edge that no curve passes beside looks straight outward, along its row or
+  its column, or both at a corner. It's held at the inside colour and softness of the nearest crossing of
+  a closed curve that it's inside, with the usual ties. If there's none, it's free. Open curves that are
+  further out, and closed ones that the pixel is outside, colour nothing.
 - The tank outline only trims. It has no colour, and doesn't stop colour from spreading.
 - Softness spreads as colour does, and is 0 on a curve with no `soft`. So a very soft curve can blur a
   hard one that's within about three times its softness.

@@ -49,6 +49,8 @@ the crossings of any one curve: a zigzag of 20,000 strokes across 2 megapixels t
 - A side's colours are spread evenly along the curve, unless each has a percentage after an `@`.
 - `soft` is optional, and takes stops in the same way. It's the blur's standard deviation, in units
   of the canvas.
+- A closed curve can overhang the canvas, or go right around it as a background. The picture's edge
+  takes that curve's inside colours from straight outward.
 - To make a curve meet a cubic, end a piece of the cubic there. If it touches one partway along, colour
   can leak at some sizes. A straight piece can be touched anywhere.
 
@@ -114,6 +116,7 @@ one for the same pixel.
 |-|-|
 | Read and write drawings | drawing, parser, printer, mirror |
 | Pin both pixels wherever a curve passes between two | junctions, polyline, crossings, area, pins, paint |
+| Hold the picture's edge where a closed curve goes beyond it | outlines, backdrop |
 | Solve for colour and softness, with 12 bits below a level, in eight W-cycles | multigrid, field, level, stencil, grid |
 | Derive each coarse grid from the finer one's equations, so that none links two regions | coarsening |
 | Get the same numbers in vectors, for a picture that's 128 pixels wide or more | wide/ |

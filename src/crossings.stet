@@ -18,6 +18,19 @@ pub data Crossing {
 // The first pixel along the line that's past the curve. It may be outside the picture.
 pub fn Crossing.next_pixel(self) -> Int { @position.ceil_div(subpixels) }
 
+// How many subpixels lie between a crossing and the centre of a pixel on its line.
+pub fn Crossing.distance_from(self, pixel: Int) -> Int {
+  offset = pixel * subpixels - @position
+  if offset >= 0 { offset } else { -1 - offset }
+}
+
+// Where a segment crosses one row or column, if it does.
+pub fn on_line(from: Vertex, to: Vertex, axis: Axis, line: Int) -> Crossing? {
+  (start, end) = ends(from, to, axis)
+  if (start <= line * subpixels) == (end <= line * subpixels) { return none }
+  crossing_of(from, to, axis, line)
+}
+
 // Returns the crossings of the first `line_count` rows or columns, by line and then by position.
 pub fn find(vertices: [Vertex], axis: Axis, line_count: Int) -> List<Crossing> {
   // A crossing is listed between two pixels just when the polyline passes between them.

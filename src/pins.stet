@@ -32,6 +32,23 @@ pub type Pin {
   along: F64,
 }
 
+// A crossing of a curve, as seen from a pixel. Its distance is in subpixels.
+pub data Sighting { curve: u32, direction: Direction, distance: Int, along: F64 }
+
+// A pin keeps its distance for antialiasing, to which all that are a pixel or more are alike.
+pub fn Pin.of_closed(x: Int, y: Int, sighting: Sighting, is_inside: Bool) -> Pin {
+  Pin {
+    x: u16(x),
+    y: u16(y),
+    distance: u8(min(sighting.distance, subpixels - 1)),
+    direction: sighting.direction,
+    facing: facing(true, is_inside),
+    is_first_side: is_inside,
+    curve: sighting.curve,
+    along: sighting.along,
+  }
+}
+
 pub fn Pin.paint(self, curves: [Curve], canvas: Canvas) -> Cell {
   curve = curves[@curve]
   colours = if @is_first_side { curve.sides.0 } else { curve.sides.1 }
@@ -283,11 +300,10 @@ fn Offers.add_beside(
   (x, y) = if scan.axis is :rows { (pixel, crossing.line) } else { (crossing.line, pixel) }
   if not (0 <= x < scan.frame.width and 0 <= y < scan.frame.height) { return }
 
-  offset = pixel * subpixels - crossing.position
   @bands[y / band_rows - @first_band].push(Pin {
     x: u16(x),
     y: u16(y),
-    distance: u8(if is_past { offset } else { -1 - offset }),
+    distance: u8(crossing.distance_from(pixel)),
     direction: toward_curve(scan.axis, is_past),
     facing: facing(scan.is_closed, is_first_side),
     is_first_side,

@@ -17,6 +17,8 @@ pub const tolerance = 16.0
 // A canvas, and the pixels that it's stretched over.
 pub data Frame { canvas: Canvas, width: Side, height: Side }
 
+pub fn Frame.has(self, x: Int, y: Int) -> Bool { 0 <= x < @width and 0 <= y < @height }
+
 // `along` runs from 0 to 1 with the distance travelled on the canvas.
 pub data Vertex { x: Coordinate, y: Coordinate, along: F64 }
 

@@ -1,13 +1,15 @@
 // The steps from a drawing to its pixels.
 import parallel
+import ./backdrop
 import ./blur
 import ./drawing { Canvas, Curve, Drawing, Extent, unit }
 import ./grid { Side, max_side }
 import ./junctions
 import ./mirror
+import ./outlines { Outlines }
 import ./paint
 import ./picture { Edge, Picture, Primed }
-import ./pins
+import ./pins { Pin }
 import ./png { Image, bytes_per_pixel }
 import ./polyline { Frame }
 import ./stencil { Cell }
@@ -123,10 +125,18 @@ pub fn fill(curves: [Curve], frame: Frame, finish: Finish) -> Picture {
 
 // The pins' memory is freed when this returns, before the solver needs its own.
 fn prime(curves: [Curve], frame: Frame) -> (Primed, List<List<Edge>>) {
-  rows = pins.pin_curves(junctions.joined(curves, frame), frame)
+  rows = pin_rows(junctions.joined(curves, frame), frame)
   primed = Primed.new(frame.width, frame.height, y => {
     rows[y].map(pin => Fixed { x: pin.x, value: pin.paint(curves, frame.canvas) })
   })
 
   (primed, parallel.map(rows, row => picture.edges_of(row)))
+}
+
+// Returns each row's pins.
+fn pin_rows(curves: [Curve], frame: Frame) -> List<List<Pin>> {
+  var rows = pins.pin_curves(curves, frame)
+  outlines = Outlines.of(curves, frame)
+  rows.parallel_each((y, edit row) => row.append(backdrop.pins_for(row, y, outlines, frame)))
+  rows
 }

@@ -1,0 +1,66 @@
+import ./paint
+import ./parser
+import ./pins
+import ./stencil { Cell, full }
+
+// What each pixel is held at, by rows, with none for one that's free or beside a curve.
+fn held(width: Int, height: Int, curves: Str) -> List<Cell?> {
+  read = parser.parse("canvas {width} {height} {curves}")
+  frame = Frame { canvas: read.canvas, width, height }
+  outlines = Outlines.of(read.curves, frame)
+  var cells = List<Cell?>.filled(width * height, none)
+  for y, row in pins.pin_curves(read.curves, frame) {
+    for pin in pins_for(row, y, outlines, frame) {
+      cells[y * width + pin.x] = pin.paint(read.curves, read.canvas)
+    }
+  }
+
+  cells
+}
+
+// Shows the first digit of each held pixel's red, and a dot for any other.
+fn sketch(width: Int, height: Int, curves: Str) -> Text {
+  digits =
+    held(width, height, curves).map(cell => cell.map(lanes => (paint.level(lanes[0]) / 17).hex(1)))
+  digits.chunks(width).map(row => row.map(digit => digit else ".").join("")).join(" ")
+}
+
+fn box(left: Int, top: Int, right: Int, bottom: Int, inside: Str) -> Text {
+  path = "M {left},{top} L {right},{top} L {right},{bottom} L {left},{bottom} Z"
+  "curve {path} inside {inside} outside #f00"
+}
+
+// The box's top is red 1, its right 2, its bottom 3 and its left 4.
+test "a pixel on the edge looks straight outward, and at a corner the nearer way" {
+  sides = "#100@25 #200@25 #200@50 #300@50 #300@75 #400@75"
+  expect sketch(4, 4, box(-2, -3, 8, 7, sides)) == "4111 4..2 4..2 4333"
+  expect sketch(4, 1, box(-2, -6, 8, 4, sides)) == "4333"
+}
+
+test "one that a curve passes beside is left to that curve" {
+  stroke = "curve M 2,0 L 2,1 left #200 right #200"
+  expect sketch(4, 3, "{box(-2, -2, 6, 5, "#100")} {stroke}") == "1..1 1..1 1111"
+  expect sketch(5, 3, box(-2, -2, 3, 5, "#100")) == "11... 1.... 11..."
+}
+
+// As on the canvas, a centre counts as a hair to the right and below, so the bottom left is no tie.
+test "the nearest curve wins, and in a tie the smaller" {
+  (wide, tall) = (box(-9, -2, 9, 3, "#100"), box(-1, -2, 4, 7, "#200"))
+  expect sketch(3, 2, each("{wide} {tall}", "{tall} {wide}")) == "222 112"
+}
+
+test "curves that the pixel isn't inside colour nothing" {
+  others = "{box(-3, -9, -1, 9, "#200")} curve M -9,-1 L 9,-1 left #300 right #300"
+  expect sketch(2, 2, others) == ".. .."
+  expect sketch(2, 2, "{others} {box(-5, -5, 7, 7, "#100")}") == "11 11"
+
+  // By the even-odd rule, what a curve winds around twice is outside it.
+  turn = "L 9,-9 L 9,9 L -9,9 L -9,-9"
+  expect sketch(2, 2, "curve M -9,-9 {turn} {turn} Z inside #100 outside #200") == ".. .."
+}
+
+test "a pixel is held at the curve's softness too" {
+  expect held(4, 1, "{box(-2, -2, 6, 3, "#100")} soft 1")
+      .map(cell => cell.map(lanes => Int(lanes[3])))
+    == List<Int?>.filled(4, full / 4)
+}
