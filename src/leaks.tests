@@ -42,7 +42,17 @@ test "so does a shape that runs back along an arch" {
   expect mixed_pixels(arch, 200, 100) == 0
 }
 
-// The next test draws on a lattice of 4 by 4 tiles, so that curves keep running along each other.
+test "so does a stroke that runs along half of an arch, or ends on its top" {
+  (stroke, width) = each(("M 40,180 C 40,80 120,30 200,30", 1000), ("M 200,120 L 200,30", 299))
+  arch = """
+    canvas 400 200
+    curve M 40,180 C 40,-20 360,-20 360,180 Z inside #f00 outside #00f
+    curve {stroke} left #f00 right #f00
+    """
+  expect mixed_pixels(arch, width, width.ceil_div(2)) == 0
+}
+
+// The next tests draw on a lattice of 4 by 4 tiles, so that curves keep running along each other.
 const tiles = 4
 const tile_side = 10
 

@@ -106,6 +106,29 @@ test "a cubic keeps its shape when a stroke ends on its chord" with scenarios {
   })
 }
 
+test "a stroke along half of an arch paints nothing" with scenarios {
+  with_tool(() => {
+    curves = """
+      curve M 40,180 C 40,-20 360,-20 360,180 Z inside #00f outside #00f
+      curve M 40,180 C 40,80 120,30 200,30 left #f00 right #f00
+      """
+    expect previewed(curves, 3) == "^[38;2;0;0;255;48;2;0;0;255m▀".repeat(3) + "^[0m\n"
+  })
+}
+
+test "a highlight that's fitted inside an arch doesn't paint outside it" with scenarios {
+  with_tool(() => {
+    curves = """
+      tank M 0,0 L 50,0 L 50,50 L 0,50 Z
+      curve M 40,180 C 40,-20 360,-20 360,180 Z inside #000 outside #00f
+      curve M 200,30 C 160,30 120,42.5 90,67.5 L 200,150 Z inside #f00 outside #000
+      """
+    clear = "^[0m "
+    expect previewed(curves, 8)
+      == "^[0;38;2;0;0;255m▀{clear.repeat(7)}^[0m\n{clear.repeat(8)}^[0m\n"
+  })
+}
+
 test "a background that's drawn around the canvas colours it" with scenarios {
   with_tool(() => {
     around = "curve M -20,-20 L 420,-20 L 420,220 L -20,220 Z inside #f00 outside #00f"
