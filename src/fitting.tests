@@ -1,0 +1,145 @@
+// Curves that are fitted against a cubic, on either side, paint nothing beyond it.
+import arrays
+import random { Rng }
+import vectors { Vec2, vec2 }
+import ./parser
+import ./png { Image }
+import ./render { Dimensions }
+
+type Cubic = [Vec2<F64>; 4]
+
+// This is the cubic's point at t if u and v are t too.
+fn blossom(cubic: Cubic, t: F64, u: F64, v: F64) -> Vec2<F64> {
+  [a, b, c, d] = cubic
+  (e, f, g) = (a.mix(b, t), b.mix(c, t), c.mix(d, t))
+  e.mix(f, u).mix(f.mix(g, u), v)
+}
+
+fn stretch_of(cubic: Cubic, from: F64, to: F64) -> Cubic {
+  [
+    blossom(cubic, from, from, from),
+    blossom(cubic, from, from, to),
+    blossom(cubic, from, to, to),
+    blossom(cubic, to, to, to),
+  ]
+}
+
+// Moves each point of a cubic down by depth * (t - at)², so that it only meets the original at
+// `at`.
+fn bowed(cubic: Cubic, at: F64, depth: F64) -> Cubic {
+  (p, q) = (-at, 1.0 - at)
+  drops = [p * p, (p * p + 2.0 * p * q) / 3.0, (q * q + 2.0 * p * q) / 3.0, q * q]
+  arrays.map([0, 1, 2, 3], k => cubic[k] + vec2(0.0, depth * drops[k]))
+}
+
+// A canvas of 400 by 400 has a large closed curve, whose top is `edge`. That runs from left to
+// right, between 20 and 240 down. If `is_turned`, x and y are swapped in the drawing.
+type Scene { edge: Cubic, is_turned: Bool, size: Dimensions }
+
+fn any_scene(edit rng: Rng) -> Scene {
+  xs = [40, rng.between(40, 360), rng.between(40, 360), 360]
+  Scene {
+    edge: arrays.map(xs, x => vec2(F64(x), F64(10 * rng.between(2, 24)))),
+    is_turned: rng.chance(0.5),
+    size: Dimensions { width: rng.between(3, 50), height: rng.between(3, 50) },
+  }
+}
+
+fn Scene.drawn(self, point: Vec2<F64>) -> Vec2<F64> {
+  if @is_turned { vec2(point.y, point.x) } else { point }
+}
+
+// A path along a cubic, and then straight to each of `corners`.
+fn Scene.path(self, cubic: Cubic, corners: [Vec2<F64>]) -> Text {
+  points = (cubic.list() + corners).map(point => @drawn(point))
+  words = points.map(point => "{point.x.to_fixed(6)},{point.y.to_fixed(6)}")
+  "M {words[0]} C {words[1..4].join(" ")} {words[4..].map(word => "L {word}").join(" ")}"
+}
+
+// The closed curve is red inside and green outside. It comes first, or after the other curves.
+fn Scene.painted(self, others: [Text], edit rng: Rng) -> Image {
+  outline = @path(@edge, [vec2(360.0, 900.0), vec2(40.0, 900.0)])
+  var curves = others + ["curve {outline} Z inside #f00 outside #0f0"]
+  rng.shuffle(edit curves)
+  render.render(parser.parse("canvas 400 400 {curves.join(" ")}"), @size, :unblurred)
+}
+
+// A stretch of the edge, in either direction.
+fn Scene.any_stretch(self, edit rng: Rng) -> Cubic {
+  from = rng.below(12)
+  to = (from + rng.between(1, 12)) % 13
+  stretch_of(@edge, F64(from) / 12.0, F64(to) / 12.0)
+}
+
+// A curve that touches the edge from one side, and has that side's colour wherever it should show.
+fn Scene.any_hidden_curve(self, edit rng: Rng) -> Text {
+  (colour, level, depth) = if rng.chance(0.5) { ("#f00", 380.0, 1.0) } else { ("#0f0", 5.0, -1.0) }
+  stretch = @any_stretch(edit rng)
+  tangent = bowed(stretch, rng.float(), depth * 15.0 * rng.float())
+  (end, away) = (stretch[3], vec2(stretch[3].x, level))
+  back = [away, vec2(stretch[0].x, level)]
+  (open, closed) = ("left {colour} right {colour}", "Z inside {colour} outside {colour}")
+  match rng.below(6) {
+    0 => "curve {@path(stretch, [])} left #ff0 right #0ff"
+    1 => "curve {@path(stretch, [away])} {open}"
+    2 => "curve {@path([end; 4], [away])} {open}"
+    3 => "curve {@path(stretch, back)} {closed}"
+    4 => "curve {@path(tangent, [])} {open}"
+    else => "curve {@path(tangent, back)} {closed}"
+  }
+}
+
+test "curves that touch a cubic, at a point or along a stretch, change no pixel beyond it" (
+  seed: u16,
+) {
+  set_time_limit(120s)
+  var rng = random.new(seed)
+  for _ in 0..10 {
+    scene = any_scene(edit rng)
+    others = List.filled_by(rng.between(1, 4), _ => scene.any_hidden_curve(edit rng))
+    expect scene.painted(others, edit rng) == scene.painted([], edit rng)
+  }
+}
+
+const red: [u8; 3] = [255, 0, 0]
+const green: [u8; 3] = [0, 255, 0]
+const blue: [u8; 3] = [0, 0, 255]
+
+// Whether a pixel's centre is in a box that's grown by `spare` of a pixel on each side.
+fn Scene.is_in_box(self, x: Int, y: Int, corners: [Vec2<F64>; 2], spare: F64) -> Bool {
+  pixel = vec2(400.0 / F64(@size.width), 400.0 / F64(@size.height))
+  [a, b] = arrays.map(corners, point => @drawn(point))
+  (low, high) = (a.over(pixel).min(b.over(pixel)), a.over(pixel).max(b.over(pixel)))
+  low.x - spare < F64(x) + 0.5 < high.x + spare and low.y - spare < F64(y) + 0.5 < high.y + spare
+}
+
+test "a closed curve along a stretch of a cubic fills right up to it, and no further" (seed: u16) {
+  set_time_limit(120s)
+  var rng = random.new(seed)
+  for _ in 0..10 {
+    scene = any_scene(edit rng)
+    stretch = scene.any_stretch(edit rng)
+    (name, around, level, past) = if rng.chance(0.5) {
+      ("#f00", red, 380.0, -900.0)
+    } else {
+      ("#0f0", green, 5.0, 900.0)
+    }
+
+    path = scene.path(stretch, [vec2(stretch[3].x, level), vec2(stretch[0].x, level)])
+    alone = scene.painted([], edit rng)
+    both = scene.painted(["curve {path} Z inside #00f outside {name}"], edit rng)
+
+    // The blue curve has all of this box that's on its side of the edge.
+    box = [vec2(stretch[0].x, level), vec2(stretch[3].x, past)]
+    for y in 0..both.height {
+      for x in 0..both.width {
+        (was, now) = (alone.pixel(x, y)[..3], both.pixel(x, y)[..3])
+        expect if now == blue {
+          was == around and scene.is_in_box(x, y, box, 0.25)
+        } else {
+          now == was and not (was == around and scene.is_in_box(x, y, box, -0.25))
+        }
+      }
+    }
+  }
+}
