@@ -1,18 +1,13 @@
 # Notes
 
 ## Open questions
-- Must "colour never leaks" hold for a curve that touches a cubic, or comes within a sixteenth of a
-  pixel of it, partway along? Today it can leak there. Take the arch `M 40,180 C 40,-20 360,-20 360,180
-  Z` on a canvas of 400 by 200. A stroke inside it that ends on its top, at 200,30, paints outside it at
-  one width in a hundred. One along its left half, `M 40,180 C 40,80 120,30 200,30`, does at nearly half
-  of all widths. Ending a piece of the arch at 200,30 cures both. The program could bend cubics to fit,
-  as it does lines, but that would change pixels in most drawings whose curves cross.
+None.
 
 ## Rules that must always hold
 1. **The fill is right.** On a small picture, every channel of every pixel is within a quarter of a
    level (of 255) of what plain relaxation settles to, before it's rounded.
 2. **Colour never leaks.** Before blurring, what's inside a closed curve doesn't depend on any
-   colour outside it, nor the other way round. The first open question has the one known exception.
+   colour outside it, nor the other way round, whatever touches it, on the canvas or beyond it.
 3. **My colours stay where I put them.** Before blurring, a pixel beside a curve has that side's
    colour.
 4. **The same drawing at the same size gives the same pixels,** on any number of threads, and from
@@ -32,9 +27,11 @@
   insides the one with less area wins, of two outsides the one with more, and of two open curves the
   later.
 - A closed curve or a tank outline that crosses itself follows the even-odd rule, and so does its area.
-- Curves can touch without crossing at the ends of their pieces, anywhere along straight pieces, and
-  along a whole cubic that they share, in either direction. Otherwise a cubic is followed to a sixteenth
-  of a pixel, so a curve that's nearer to it than that may cross it.
+- A curve that only touches a closed one paints nothing on its far side. Wherever it's within README's
+  margin of the closed one, the two tie, unless it gets clear on that pixel's side within a pixel and a
+  half. So a stroke that runs that near is hidden, and one that crosses by more paints both sides.
+- Where two closed curves share a stretch of a cubic, the smaller follows the larger's pixels.
+- Two open curves have no margin. Where they share part of a cubic, each colours some of the pixels.
 - A curve that passes between no two pixel centres isn't drawn, and a stripe that's thinner than a
   pixel can break up. `preview` avoids most of that, by painting at 800 pixels or more and shrinking.
 - A pixel whose centre is right on a curve counts as being to the right of it, or below a level one.

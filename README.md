@@ -51,8 +51,11 @@ the crossings of any one curve: a zigzag of 20,000 strokes across 2 megapixels t
   of the canvas.
 - A closed curve can overhang the canvas, or go right around it as a background. The picture's edge
   takes that curve's inside colours from straight outward.
-- To make a curve meet a cubic, end a piece of the cubic there. If it touches one partway along, colour
-  can leak at some sizes. A straight piece can be touched anywhere.
+- A curve can touch a closed one anywhere, at a point or along a stretch, and paints nothing beyond it.
+  Where they run together, the closed one's colours win, and between two closed ones, the smaller's
+  inside and the larger's outside. The margin for a touch is 3/32 of a pixel, between the straight
+  segments that curves are drawn with. Those follow a cubic to 1/16 of a pixel, so a crossing that's a
+  quarter of a pixel deep always counts as one.
 
 ## What's proved
 
@@ -117,6 +120,7 @@ one for the same pixel.
 | Read and write drawings | drawing, parser, printer, mirror |
 | Pin both pixels wherever a curve passes between two | junctions, polyline, crossings, area, pins, paint |
 | Hold the picture's edge where a closed curve goes beyond it | outlines, backdrop |
+| Settle the ties where a curve touches a closed one | outlines, touches |
 | Solve for colour and softness, with 12 bits below a level, in eight W-cycles | multigrid, field, level, stencil, grid |
 | Derive each coarse grid from the finer one's equations, so that none links two regions | coarsening |
 | Get the same numbers in vectors, for a picture that's 128 pixels wide or more | wide/ |

@@ -31,6 +31,11 @@ pub fn on_line(from: Vertex, to: Vertex, axis: Axis, line: Int) -> Crossing? {
   crossing_of(from, to, axis, line)
 }
 
+// Whether a segment passes to the left of a point, which needn't be a pixel's centre.
+pub fn is_left_of(from: Vertex, to: Vertex, x: Int, y: Int) -> Bool {
+  (from.y <= y) != (to.y <= y) and first_past_in_row(from, to, y) <= x
+}
+
 // Returns the crossings of the first `line_count` rows or columns, by line and then by position.
 pub fn find(vertices: [Vertex], axis: Axis, line_count: Int) -> List<Crossing> {
   // A crossing is listed between two pixels just when the polyline passes between them.

@@ -61,7 +61,10 @@ fn Scene.painted(self, others: [Text], edit rng: Rng) -> Image {
   outline = @path(@edge, [vec2(360.0, 900.0), vec2(40.0, 900.0)])
   var curves = others + ["curve {outline} Z inside #f00 outside #0f0"]
   rng.shuffle(edit curves)
-  render.render(parser.parse("canvas 400 400 {curves.join(" ")}"), @size, :unblurred)
+
+  // The tank trims nothing. It fixes the way the design leans, which decides a centre on a curve.
+  tank = "tank M 0,0 L 400,0 L 400,400 L 0,400 Z"
+  render.render(parser.parse("canvas 400 400 {tank} {curves.join(" ")}"), @size, :unblurred)
 }
 
 // A stretch of the edge, in either direction.

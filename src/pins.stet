@@ -24,7 +24,7 @@ pub table Direction | dx: Int | dy: Int {
 pub type Pin {
   pub readonly x: u16,
   y: u16,
-  pub readonly distance: u8,
+  pub readonly distance: u32,
   pub readonly direction: Direction,
   facing: Facing,
   is_first_side: Bool,
@@ -35,12 +35,17 @@ pub type Pin {
 // A crossing of a curve, as seen from a pixel. Its distance is in subpixels.
 pub data Sighting { curve: u32, direction: Direction, distance: Int, along: F64 }
 
-// A pin keeps its distance for antialiasing, to which all that are a pixel or more are alike.
+pub fn Pin.sighting(self) -> Sighting {
+  Sighting { curve: @curve, direction: @direction, distance: @distance, along: @along }
+}
+
 pub fn Pin.of_closed(x: Int, y: Int, sighting: Sighting, is_inside: Bool) -> Pin {
+  claim result.x == x
+
   Pin {
     x: u16(x),
     y: u16(y),
-    distance: u8(min(sighting.distance, subpixels - 1)),
+    distance: u32(sighting.distance),
     direction: sighting.direction,
     facing: facing(true, is_inside),
     is_first_side: is_inside,
@@ -303,7 +308,7 @@ fn Offers.add_beside(
   @bands[y / band_rows - @first_band].push(Pin {
     x: u16(x),
     y: u16(y),
-    distance: u8(crossing.distance_from(pixel)),
+    distance: u32(crossing.distance_from(pixel)),
     direction: toward_curve(scan.axis, is_past),
     facing: facing(scan.is_closed, is_first_side),
     is_first_side,

@@ -13,6 +13,7 @@ import ./pins { Pin }
 import ./png { Image, bytes_per_pixel }
 import ./polyline { Frame }
 import ./stencil { Cell }
+import ./touches
 import ./trim { Outline, Span }
 import ./wide/field { Fixed }
 
@@ -137,6 +138,10 @@ fn prime(curves: [Curve], frame: Frame) -> (Primed, List<List<Edge>>) {
 fn pin_rows(curves: [Curve], frame: Frame) -> List<List<Pin>> {
   var rows = pins.pin_curves(curves, frame)
   outlines = Outlines.of(curves, frame)
-  rows.parallel_each((y, edit row) => row.append(backdrop.pins_for(row, y, outlines, frame)))
+  rows.parallel_each((y, edit row) => {
+    row.append(backdrop.pins_for(row, y, outlines, frame))
+    touches.settle(edit row, y, outlines)
+  })
+
   rows
 }

@@ -125,8 +125,8 @@ speck = "canvas 4000 2000 curve M 3584 1536 L 3585 1536 left #f00 right #f00"
 assert is_all(render(speck, 4000, 2000), 4000, [255, 0, 0, 255])
 
 # A drawing keeps its pixels from one version to the next, unless they were wrong.
-check_digest(on_one, "f9521888b80a3b2f")
-check_digest(render(tangle(600), 4000, 2000), "cf59b5a440573de1")
-check_digest(render(tangle(40), 333, 4001, "--no-blur"), "64e6030adabe3c24")
-check_digest(render(whole_tank(), 7200, 3600), "6f61e7bc56299927")
+check_digest(on_one, "86107f8f0092006c")
+check_digest(render(tangle(600), 4000, 2000), "c7e04ade832941e7")
+check_digest(render(tangle(40), 333, 4001, "--no-blur"), "533e7e62c1a743a3")
+check_digest(render(whole_tank(), 7200, 3600), "35c5072c8c028b0e")
 check_digest(render(sample("chrome"), 7200, 3600), "bd30ee12b4bca7b1")

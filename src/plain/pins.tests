@@ -4,22 +4,24 @@ import ../crossings { Axis, Crossing }
 import ../drawing { Canvas, Colour, Curve, Drawing, Position, Ramp, path_end }
 import ../field { Field }
 import ../grid { Grid }
+import ../outlines { Outlines }
 import ../paint
+import ../pins as tuned { Direction, Sighting }
 import ../polyline { Frame, Vertex, subpixels }
+import ../touches
 
 // The side of a curve that faces a pixel. When two are equally near, the earlier case wins, so that
 // a curve which runs along a closed one can't paint through it.
 type Facing = inside | outside | left_or_right
 
-pub table Direction | dx: Int | dy: Int {
-  west              | -1      | 0
-  east              | 1       | 0
-  north             | 0       | -1
-  south             | 0       | 1
-}
-
 // The nearest crossing to a pinned pixel, with its distance in subpixels.
-pub type Pin { pub readonly distance: u8, pub readonly direction: Direction, facing: Facing }
+pub type Pin {
+  pub readonly distance: Int,
+  pub readonly direction: Direction,
+  facing: Facing,
+  curve: u32,
+  along: F64,
+}
 
 pub data Pinned { field: Field, pins: Grid<Pin?> }
 
@@ -32,20 +34,19 @@ pub fn pin_curves(curves: [Curve], frame: Frame) -> Pinned {
   for index in smallest_first(curves, frame) {
     vertices = polyline.flatten(curves[index].shape, frame)
     for axis in Axis.all {
-      pinned.pin_along(axis, curves[index], vertices, frame.canvas)
+      pinned.pin_along(axis, curves, index, vertices, frame.canvas)
     }
   }
 
   pinned.hold_edges(curves, frame)
+  pinned.settle_touches(curves, frame)
   pinned
 }
 
-// A crossing of a closed curve that's straight outward from a pixel inside it.
-type Beyond { curve: Int, direction: Direction, distance: Int, along: F64 }
-
-// Holds each free pixel on the picture's edge at the inside colour of the nearest such crossing.
+// Holds each free pixel on the picture's edge at the inside colour of the nearest crossing,
+// straight outward, of a closed curve that it's inside.
 fn Pinned.hold_edges(edit self, curves: [Curve], frame: Frame) {
-  var nearest = Map<(Int, Int), Beyond>()
+  var nearest = Map<(Int, Int), Pin>()
   for curve in smallest_first(curves, frame).filter(index => curves[index].shape.is_closed) {
     vertices = polyline.flatten(curves[curve].shape, frame)
     for direction in Direction.all {
@@ -65,16 +66,57 @@ fn Pinned.hold_edges(edit self, curves: [Curve], frame: Frame) {
         distance = if is_back { offset } else { -1 - offset }
         at = if axis is :rows { (pixel, crossing.line) } else { (crossing.line, pixel) }
         if nearest.get(at) is some(earlier) and earlier.distance <= distance { continue }
-        nearest[at] = Beyond { curve, direction, distance, along: crossing.along }
+        nearest[at] = Pin {
+          distance,
+          direction,
+          facing: :inside,
+          curve: u32(curve),
+          along: crossing.along,
+        }
       }
     }
   }
 
-  for (x, y), beyond in nearest {
-    if @pins.at(x, y) is not none { continue }
-    curve = curves[beyond.curve]
-    @field.fix(x, y, paint.along_curve(curve.sides.0, curve.softness, beyond.along, frame.canvas))
+  for (x, y), pin in nearest {
+    if @pins.at(x, y) is none { @set(x, y, pin, true, curves, frame.canvas) }
   }
+}
+
+// This shares the ruling with the real renderer. The tests of touches and fitting judge that.
+fn Pinned.settle_touches(edit self, curves: [Curve], frame: Frame) {
+  outlines = Outlines.of(curves, frame)
+  for y in 0..frame.height {
+    for x in 0..frame.width {
+      Pin { distance, direction, curve, along, .. } = @pins.at(x, y) else continue
+      nearest = Sighting { curve, direction, distance, along }
+      ruling = touches.overrule(x, y, nearest, outlines) else continue
+      won = ruling.sighting
+      pin = Pin {
+        distance: won.distance,
+        direction: won.direction,
+        facing: facing(true, ruling.is_inside),
+        curve: won.curve,
+        along: won.along,
+      }
+
+      @set(x, y, pin, ruling.is_inside, curves, frame.canvas)
+    }
+  }
+}
+
+fn Pinned.set(
+  edit self,
+  x: Int,
+  y: Int,
+  pin: Pin,
+  is_first_side: Bool,
+  curves: [Curve],
+  canvas: Canvas,
+) {
+  curve = curves[pin.curve]
+  colours = if is_first_side { curve.sides.0 } else { curve.sides.1 }
+  @pins.set(x, y, pin)
+  @field.fix(x, y, paint.along_curve(colours, curve.softness, pin.along, canvas))
 }
 
 // Open curves count as having no area, and keep their order.
@@ -94,7 +136,14 @@ fn Pin.beats(self, earlier: Pin) -> Bool {
   @facing != :inside
 }
 
-fn Pinned.pin_along(edit self, axis: Axis, curve: Curve, vertices: [Vertex], canvas: Canvas) {
+fn Pinned.pin_along(
+  edit self,
+  axis: Axis,
+  curves: [Curve],
+  index: Int,
+  vertices: [Vertex],
+  canvas: Canvas,
+) {
   found = crossings.find(vertices, axis, if axis is :rows { @pins.height } else { @pins.width })
 
   // A closed curve's inside is found by counting crossings, and not from the way that it runs. That
@@ -106,13 +155,14 @@ fn Pinned.pin_along(edit self, axis: Axis, curve: Curve, vertices: [Vertex], can
 
     // A pixel only sees the nearest of the crossings between it and the next.
     (first, last) = (gap[0], gap[gap.size - 1])
-    is_closed = curve.shape.is_closed
+    is_closed = curves[index].shape.is_closed
     @pin_beside(
       first,
       axis,
       false,
       if is_closed { was_inside } else { first.enters_right },
-      curve,
+      curves,
+      index,
       canvas,
     )
     @pin_beside(
@@ -120,7 +170,8 @@ fn Pinned.pin_along(edit self, axis: Axis, curve: Curve, vertices: [Vertex], can
       axis,
       true,
       if is_closed { is_inside } else { not last.enters_right },
-      curve,
+      curves,
+      index,
       canvas,
     )
   }
@@ -133,7 +184,8 @@ fn Pinned.pin_beside(
   axis: Axis,
   is_past: Bool,
   is_first_side: Bool,
-  curve: Curve,
+  curves: [Curve],
+  index: Int,
   canvas: Canvas,
 ) {
   pixel = crossing.next_pixel() - Int(not is_past)
@@ -142,15 +194,15 @@ fn Pinned.pin_beside(
 
   offset = pixel * subpixels - crossing.position
   pin = Pin {
-    distance: u8(if is_past { offset } else { -1 - offset }),
+    distance: if is_past { offset } else { -1 - offset },
     direction: toward_curve(axis, is_past),
-    facing: facing(curve.shape.is_closed, is_first_side),
+    facing: facing(curves[index].shape.is_closed, is_first_side),
+    curve: u32(index),
+    along: crossing.along,
   }
 
   if @pins.at(x, y) is some(earlier) and not pin.beats(earlier) { return }
-  @pins.set(x, y, pin)
-  colours = if is_first_side { curve.sides.0 } else { curve.sides.1 }
-  @field.fix(x, y, paint.along_curve(colours, curve.softness, crossing.along, canvas))
+  @set(x, y, pin, is_first_side, curves, canvas)
 }
 
 table toward_curve(axis: Axis, is_past: Bool) -> Direction {

@@ -1,0 +1,37 @@
+import random
+import ./parser
+
+// One closed curve, several tiles across, that goes well beyond the picture.
+fn any_outlines(edit rng: random.Rng) -> Outlines {
+  points = List.filled_by(6, _ => "{rng.between(-80, 160)},{rng.between(-60, 120)}")
+  path = "M {points[0]} L {points[1]} C {points[2..5].join(" ")} L {points[5]} Z"
+  read = parser.parse("canvas 80 60 curve {path} inside #000 outside #000")
+  frame = Frame { canvas: read.canvas, width: rng.between(1, 80), height: rng.between(1, 60) }
+  Outlines.of(read.curves, frame)
+}
+
+test "the tiles hide no segment that's near a place, in the picture or beyond it" (seed: u16) {
+  var rng = random.new(seed)
+  outlines = any_outlines(edit rng)
+  vertices = outlines.lines[0].vertices
+  for end in 1..vertices.size {
+    (from, to) = (vertices[end - 1], vertices[end])
+    for _ in 0..8 {
+      on_it = place_of(vector(from.x, from.y).mix(vector(to.x, to.y), rng.float()))
+      place = Place { x: on_it.x + rng.between(-250, 250), y: on_it.y + rng.between(-250, 250) }
+      expect outlines.tile_at(place).has(Segment { curve: 0, end: u32(end) })
+    }
+  }
+}
+
+test "a curve encloses just the pixels that are past an odd number of its crossings" (seed: u16) {
+  var rng = random.new(seed)
+  outlines = any_outlines(edit rng)
+  x = rng.below(outlines.frame.width)
+  in_column =
+    crossings.find(outlines.lines[0].vertices, :columns, x + 1).filter(each => each.line == x)
+  for y in 0..outlines.frame.height {
+    passed = in_column.count(crossing => crossing.next_pixel() <= y)
+    expect outlines.encloses(0, Place.of_pixel(x, y)) == (passed % 2 == 1)
+  }
+}

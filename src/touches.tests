@@ -1,0 +1,60 @@
+import ./parser
+import ./polyline
+import ./png { Image }
+import ./render { Dimensions, Finish }
+
+expect F64(margin) > polyline.tolerance + 4.0
+expect F64(margin) + 2.0 * (polyline.tolerance + 1.0) < F64(subpixels) / 4.0
+
+fn painted(drawing: Str, width: Int, height: Int, finish: Finish = :unblurred) -> Image {
+  render.render(parser.parse(drawing), Dimensions { width, height }, finish)
+}
+
+// Its top is at 200,30.
+const arch = "canvas 400 200 curve M 40,180 C 40,-20 360,-20 360,180 Z inside #000 outside #00f"
+
+// At this size a pixel is 10 units.
+test "a curve that runs a quarter of a pixel beyond a cubic paints that side" {
+  (y, pixel) = each((27.5, (20, 2)), (32.5, (20, 3)))
+  stroke =
+    "curve M 160,{y + 5.0} C 187,{y - 1.67} 213,{y - 1.67} 240,{y + 5.0} left #f00 right #f00"
+  expect painted("{arch} {stroke}", 40, 20).pixel(pixel.0, pixel.1)[..3] == [255, 0, 0]
+}
+
+// The only row that the stroke crosses up there is a thirtieth of a pixel above the box.
+test "so does one that pokes out that far, but not one that stays within the margin" {
+  box = "canvas 8 8 curve M 1,3.53 L 7,3.53 L 7,7 L 1,7 Z inside #000 outside #00f"
+  for (tip, colour) in [(3.28, [u8(255), 0, 0]), (3.45, [u8(0), 0, 255])] {
+    image = painted("{box} curve M 3.51,6 L 3.51,{tip} left #f00 right #f00", 8, 8)
+    expect image.pixel(3, 3)[..3] == colour and image.pixel(3, 4)[..3] == [255, 0, 0]
+  }
+}
+
+test "a stroke that loses a tie leaves the edge antialiased as it was" {
+  width = each(40, 77, 150)
+  stroke = "curve M 200,30 C 160,30 120,42.5 90,67.5 left #f00 right #0f0"
+  expect painted("{arch} {stroke}", width, 60, :blurred) == painted(arch, width, 60, :blurred)
+}
+
+test "of two backgrounds that share a stretch of a cubic beyond the canvas, the inner one wins" {
+  drawing = """
+    canvas 40 20
+    curve M -140,90 C -140,-110 180,-110 180,90 Z inside #00f outside #000
+    curve M 130,-22.5 C 70,-72.5 -30,-72.5 -90,-22.5 L 20,80 Z inside #f00 outside #00f
+    """
+  width = each(7, 40, 99)
+  expect painted(drawing, width, 20).bytes.chunks(4).all(pixel => pixel == [255, 0, 0, 255])
+}
+
+// The green box pokes into the red one by less than the margin. The stroke is within the margin of
+// the green box, but not of the red one.
+test "a stroke doesn't bring colour in from a curve that touches from beyond" {
+  drawing = """
+    canvas 8 1
+    curve M 4,-1 L 9,-1 L 9,2 L 4,2 Z inside #f00 outside #000
+    curve M 4.05,-1 L -9,-1 L -9,2 L 4.05,2 Z inside #0f0 outside #00f
+    curve M 4.12,-1 L 4.12,2 left #f00 right #f00
+    """
+  expect painted(drawing, 8, 1).bytes.chunks(4).map(pixel => Int(pixel[0]))
+    == [0, 0, 0, 0, 255, 255, 255, 255]
+}
