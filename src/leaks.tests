@@ -52,6 +52,17 @@ test "so does a stroke that runs along half of an arch, or ends on its top" {
   expect mixed_pixels(arch, width, width.ceil_div(2)) == 0
 }
 
+test "so does a shape that's all but the whole arch" {
+  arch = """
+    canvas 400 200
+    curve M 40,180 C 40,-20 360,-20 360,180 Z inside #f00 outside #0f0
+    curve M 40,180 C 40,130 60,92.5 90,67.5 C 180,-7.5 360,30 360,180 L 200,179.8 Z
+      inside #00f outside #f00
+    """
+  width = each(10..40)
+  expect unblurred(arch, width, width / 2).pixel(0, 0)[..3] == green
+}
+
 // The next tests draw on a lattice of 4 by 4 tiles, so that curves keep running along each other.
 const tiles = 4
 const tile_side = 10
