@@ -104,6 +104,22 @@ test "curves that touch a cubic, at a point or along a stretch, change no pixel 
   }
 }
 
+// The inner curve has the same edge in other pieces, and lacks only a small corner.
+test "the inner of two curves doesn't paint outside the outer, however alike they are" (seed: u16) {
+  set_time_limit(120s)
+  var rng = random.new(seed)
+  for _ in 0..10 {
+    scene = any_scene(edit rng)
+    (joint, notch) = (rng.float(), F64(rng.between(3, 12)))
+    corners = [vec2(360.0, 900.0 - notch), vec2(360.0 - notch, 900.0), vec2(40.0, 900.0)]
+    rest = scene.path(stretch_of(scene.edge, joint, 1.0), corners)
+    path = scene.path(stretch_of(scene.edge, 0.0, joint), [])
+      + rest[(rest.find('C') else panic("it has a cubic"))..]
+    inner = "curve {path} Z inside #f00 outside #ff0"
+    expect scene.painted([inner], edit rng) == scene.painted([], edit rng)
+  }
+}
+
 const red: [u8; 3] = [255, 0, 0]
 const green: [u8; 3] = [0, 255, 0]
 const blue: [u8; 3] = [0, 0, 255]
