@@ -71,10 +71,19 @@ pub fn Outlines.of(curves: [Curve], frame: Frame) -> Outlines {
   outlines
 }
 
+// The usual segments cut off enough of a cubic to put a curve after one that's just around it. So
+// areas are measured with finer ones, on a picture that's at least this many pixels each way.
+const measured_side = 256
+const measured_error = 0.25
+
 fn smallest_first(closed: [Int], curves: [Curve], frame: Frame) -> List<Int> {
   if closed.size < 2 { return closed }
+
+  // Whole multiples of the sides keep exact points exact, so that equal areas stay equal.
+  (width, height) = (measured_side.round_up(frame.width), measured_side.round_up(frame.height))
+  enlarged = Frame { ..frame, width, height }
   sized = parallel.map(closed, index => {
-    (area.doubled(polyline.flatten(curves[index].shape, frame)), index)
+    (area.doubled(polyline.flatten_within(curves[index].shape, enlarged, measured_error)), index)
   })
 
   sized.sorted().map(((_, index)) => index)

@@ -24,7 +24,12 @@ pub data Vertex { x: Coordinate, y: Coordinate, along: F64 }
 
 // A closed shape's last vertex is at exactly the same place as its first.
 pub fn flatten(shape: Shape, frame: Frame) -> List<Vertex> {
-  points = trace_shape(shape, frame.scale())
+  flatten_within(shape, frame, tolerance)
+}
+
+// The same, with segments that stray by at most `error` subpixels.
+pub fn flatten_within(shape: Shape, frame: Frame, error: F64) -> List<Vertex> {
+  points = trace_shape(shape, frame.scale(), error)
   var distances: List<F64> = [0.0]
   for i in 1..points.size {
     distances.push(distances[i - 1] + (points[i] - points[i - 1]).length())
@@ -55,14 +60,14 @@ fn snapped(from_edge: F64) -> Coordinate {
 }
 
 // The points are on the canvas. `scale` has the subpixels in one of its units, each way.
-fn trace_shape(shape: Shape, scale: Vec2<F64>) -> List<Vec2<F64>> {
+fn trace_shape(shape: Shape, scale: Vec2<F64>, error: F64) -> List<Vec2<F64>> {
   var points: List<Vec2<F64>> = [vector(shape.start)]
   for piece in shape.pieces {
     match piece {
       :line(end) => points.push(vector(end))
       :cubic(first, second, end) => {
         controls = [points[points.size - 1], vector(first), vector(second), vector(end)]
-        trace_cubic(controls, scale, edit points)
+        trace_cubic(controls, scale, error, edit points)
       }
     }
   }
@@ -71,12 +76,17 @@ fn trace_shape(shape: Shape, scale: Vec2<F64>) -> List<Vec2<F64>> {
   points
 }
 
-fn trace_cubic(controls: [Vec2<F64>; 4], scale: Vec2<F64>, edit points: List<Vec2<F64>>) {
+fn trace_cubic(
+  controls: [Vec2<F64>; 4],
+  scale: Vec2<F64>,
+  error: F64,
+  edit points: List<Vec2<F64>>,
+) {
   [a, b, c, d] = controls
 
   // Wang's formula gives the number of equal steps that's enough.
   bend = max(((a - b - b + c) * scale).length(), ((b - c - c + d) * scale).length())
-  steps = (0.75 * bend / tolerance).sqrt().ceil().to_int() else panic("a point is near its canvas")
+  steps = (0.75 * bend / error).sqrt().ceil().to_int() else panic("a point is near its canvas")
 
   // Both ends are treated alike, down to the order of the sums. So a curve that runs back along
   // this one is rounded to the same vertices, and doesn't cross it.
