@@ -23,7 +23,7 @@ fn nearest_around(x: Int, y: Int, outlines: Outlines, frame: Frame) -> Sighting?
   var around = List<Sighting>()
   for direction in Direction.all {
     if frame.has(x + direction.dx, y + direction.dy) { continue }
-    for of_curve in outlines.seen_from(x, y, direction).chunks_by(sighting => sighting.curve) {
+    for of_curve in outlines.beyond(x, y, direction).chunks_by(sighting => sighting.curve) {
       if of_curve.size % 2 == 1 { around.extend(of_curve) }
     }
   }

@@ -31,9 +31,13 @@ pub fn on_line(from: Vertex, to: Vertex, axis: Axis, line: Int) -> Crossing? {
   crossing_of(from, to, axis, line)
 }
 
-// Whether a segment passes to the left of a point, which needn't be a pixel's centre.
-pub fn is_left_of(from: Vertex, to: Vertex, x: Int, y: Int) -> Bool {
-  (from.y <= y) != (to.y <= y) and first_past_in_row(from, to, y) <= x
+// Whether a segment passes straight to the left of a point, or for columns, straight above it. The
+// point needn't be a pixel's centre.
+pub inline fn is_before(from: Vertex, to: Vertex, axis: Axis, x: Int, y: Int) -> Bool {
+  match axis {
+    :rows => (from.y <= y) != (to.y <= y) and first_past_in_row(from, to, y) <= x
+    :columns => (from.x <= x) != (to.x <= x) and first_past_in_column(from, to, x) <= y
+  }
 }
 
 // Returns the crossings of the first `line_count` rows or columns, by line and then by position.

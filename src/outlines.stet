@@ -4,11 +4,24 @@ import vectors { Vec2, vec2 }
 import ./area
 import ./crossings { Axis }
 import ./drawing { Curve }
+import ./grid { Side }
 import ./pins { Direction, Sighting }
 import ./polyline { Frame, Vertex, subpixels }
 
-const tile_pixels = 8
-const tile_side = tile_pixels * subpixels
+// Tiles grow with a long picture, so that a curve is never listed in very many.
+const min_tile_pixels = 8
+const max_tiles = 512
+
+// A tile's width or height in subpixels, and how many tiles there are that way.
+type Spacing { length: Int, count: Int }
+
+fn Spacing.of(pixels: Side) -> Spacing {
+  in_tile = max(pixels.ceil_div(max_tiles), min_tile_pixels)
+  Spacing { length: in_tile * subpixels, count: pixels.ceil_div(in_tile) }
+}
+
+// The tiles around the picture's edge reach outward without end.
+fn Spacing.tile_at(self, position: Int) -> Int { (position / @length).clamp(0, @count - 1) }
 
 // A tile lists each segment that comes within this many subpixels of it.
 const reach = subpixels
@@ -36,13 +49,15 @@ pub fn Spot.of(sighting: Sighting, seen_from: Place) -> Spot {
 // An open curve has no rank.
 type Line { vertices: List<Vertex>, is_straight: Bool, rank: Int? = none }
 
-// A band lists the segments of a row of tiles. Both kinds of list are in the order of the drawing.
-// The tiles around the picture's edge reach outward without end.
+// A strip is a row of tiles, or a column if those are shorter. Tiles and strips list their segments
+// in the order of the drawing.
 pub type Outlines {
   frame: Frame,
   lines: List<Line>,
-  bands: List<List<Segment>>,
-  tiles: List<List<List<Segment>>>,
+  across: Spacing,
+  down: Spacing,
+  tiles: List<List<Segment>>,
+  strips: List<List<Segment>>,
 }
 
 pub fn Outlines.of(curves: [Curve], frame: Frame) -> Outlines {
@@ -54,12 +69,14 @@ pub fn Outlines.of(curves: [Curve], frame: Frame) -> Outlines {
   })
 
   for rank, index in smallest_first(closed, curves, frame) { lines[index].rank = rank }
-  (across, down) = (frame.width.ceil_div(tile_pixels), frame.height.ceil_div(tile_pixels))
+  (across, down) = (Spacing.of(frame.width), Spacing.of(frame.height))
   var outlines = Outlines {
     frame,
     lines,
-    bands: List.filled(down, List<Segment>()),
-    tiles: List.filled(down, List.filled(across, List<Segment>())),
+    across,
+    down,
+    tiles: List.filled(across.count * down.count, List<Segment>()),
+    strips: List.filled(max(across.count, down.count), List<Segment>()),
   }
 
   for index in closed {
@@ -101,15 +118,18 @@ pub fn Outlines.rank(self, curve: Int) -> Int {
 fn Outlines.add(edit self, segment: Segment) {
   (from, to) = @ends(segment)
   (top, bottom) = if from.y < to.y { (from, to) } else { (to, from) }
-  (first, last) = (@row_at(top.y - reach), @row_at(bottom.y + reach))
+  (first, last) = (@down.tile_at(top.y - reach), @down.tile_at(bottom.y + reach))
   for row in first..=last {
-    @bands[row].push(segment)
-    above = if row == first { top.x } else { x_at(top, bottom, row * tile_side - reach) }
-    below = if row == last { bottom.x } else { x_at(top, bottom, (row + 1) * tile_side + reach) }
-    for column in @column_at(min(above, below) - reach)..=@column_at(max(above, below) + reach) {
-      @tiles[row][column].push(segment)
+    above = if row == first { top.x } else { x_at(top, bottom, row * @down.length - reach) }
+    below = if row == last { bottom.x } else { x_at(top, bottom, (row + 1) * @down.length + reach) }
+    (left, right) = (min(above, below) - reach, max(above, below) + reach)
+    for column in @across.tile_at(left)..=@across.tile_at(right) {
+      @tiles[row * @across.count + column].push(segment)
     }
   }
+
+  (one, other) = (@strip_at(from.x, from.y), @strip_at(to.x, to.y))
+  for strip in min(one, other)..=max(one, other) { @strips[strip].push(segment) }
 }
 
 // Above or below a segment, this is the x of its nearer end.
@@ -119,12 +139,16 @@ fn x_at(top: Vertex, bottom: Vertex, y: Int) -> Int {
   top.x + (bottom.x - top.x) * (y - top.y) / (bottom.y - top.y)
 }
 
-fn Outlines.row_at(self, y: Int) -> Int { (y / tile_side).clamp(0, @tiles.size - 1) }
-
-fn Outlines.column_at(self, x: Int) -> Int { (x / tile_side).clamp(0, @tiles[0].size - 1) }
-
 fn Outlines.tile_at(self, place: Place) -> [Segment] {
-  @tiles[@row_at(place.y)][@column_at(place.x)]
+  @tiles[@down.tile_at(place.y) * @across.count + @across.tile_at(place.x)]
+}
+
+fn Outlines.strip_axis(self) -> Axis {
+  if @across.count <= @down.count { :rows } else { :columns }
+}
+
+fn Outlines.strip_at(self, x: Int, y: Int) -> Int {
+  if @strip_axis() is :rows { @down.tile_at(y) } else { @across.tile_at(x) }
 }
 
 fn segments_of(curve: u32, all: [Segment]) -> [Segment] {
@@ -137,40 +161,55 @@ fn Outlines.ends(self, segment: Segment) -> (Vertex, Vertex) {
   (vertices[segment.end - 1], vertices[segment.end])
 }
 
-// The crossings of closed curves in one direction from a pixel, by curve. It has all of those that
-// are before the next pixel, or beyond the edge that the pixel is on, and may have others.
-pub fn Outlines.seen_from(self, x: Int, y: Int, direction: Direction) -> List<Sighting> {
-  (axis, line, pixel) = if direction.dy == 0 { (Axis.rows, y, x) } else { (Axis.columns, x, y) }
-  is_past = direction.dx + direction.dy < 0
-  var seen = List<Sighting>()
-  for segment in @tile_at(Place.of_pixel(x, y)) {
-    (from, to) = @ends(segment)
-    crossing = crossings.on_line(from, to, axis, line) else continue
-    if (pixel >= crossing.next_pixel()) != is_past { continue }
-    distance = crossing.distance_from(pixel)
-    seen.push(Sighting { curve: segment.curve, direction, distance, along: crossing.along })
-  }
-
-  // Of a curve's crossings at one place, the nearest to a pixel that's past them is the last.
-  if is_past { seen.reverse() }
-  seen
+// The crossings of closed curves straight outward from a pixel on the picture's edge, by curve.
+pub fn Outlines.beyond(self, x: Int, y: Int, outward: Direction) -> List<Sighting> {
+  @seen_from(x, y, outward, @tile_at(Place.of_pixel(x, y)))
 }
 
-// The crossings of closed curves between a pixel and the four next to it.
-pub fn Outlines.beside(self, x: Int, y: Int) -> List<Sighting> {
-  Direction.all.flat_map(way => @seen_from(x, y, way)).filter(seen => seen.distance < subpixels)
+// A closed curve's nearest crossing between a pixel and the four next to it.
+pub fn Outlines.beside(self, curve: u32, x: Int, y: Int) -> Sighting? {
+  segments = segments_of(curve, @tile_at(Place.of_pixel(x, y)))
+  seen = Direction.all.flat_map(way => @seen_from(x, y, way, segments))
+  nearest = try seen.min_by(each => each.distance)
+  if nearest.distance < subpixels { nearest } else { none }
 }
 
 // Whether a pixel is in the picture, and no closed curve passes beside it.
 pub fn Outlines.is_open_ground(self, x: Int, y: Int) -> Bool {
-  @frame.has(x, y) and @beside(x, y).is_empty()
+  @frame.has(x, y) and not @tile_at(Place.of_pixel(x, y)).any(segment => {
+    Direction.all.any(way => @sight(segment, x, y, way) is some(seen) and seen.distance < subpixels)
+  })
+}
+
+fn Outlines.seen_from(self, x: Int, y: Int, way: Direction, segments: [Segment]) -> List<Sighting> {
+  var seen = segments.filter_map(segment => @sight(segment, x, y, way))
+
+  // Of a curve's crossings at one place, the nearest to a pixel that's past them is the last.
+  if way is :west | :north { seen.reverse() }
+  seen
+}
+
+// Where a segment crosses a pixel's row or column, if that's in the given direction from it.
+inline fn Outlines.sight(
+  self,
+  segment: Segment,
+  x: Int,
+  y: Int,
+  direction: Direction,
+) -> Sighting? {
+  (axis, line, pixel) = if direction.dy == 0 { (Axis.rows, y, x) } else { (Axis.columns, x, y) }
+  (from, to) = @ends(segment)
+  crossing = try crossings.on_line(from, to, axis, line)
+  if (pixel >= crossing.next_pixel()) != (direction is :west | :north) { return none }
+  distance = crossing.distance_from(pixel)
+  Sighting { curve: segment.curve, direction, distance, along: crossing.along }
 }
 
 // This goes by the even-odd rule, and agrees with the pins about every pixel's centre.
 pub fn Outlines.encloses(self, curve: u32, place: Place) -> Bool {
-  passed = segments_of(curve, @bands[@row_at(place.y)]).count(segment => {
+  passed = segments_of(curve, @strips[@strip_at(place.x, place.y)]).count(segment => {
     (from, to) = @ends(segment)
-    crossings.is_left_of(from, to, place.x, place.y)
+    crossings.is_before(from, to, @strip_axis(), place.x, place.y)
   })
 
   passed % 2 == 1

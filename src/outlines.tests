@@ -6,7 +6,8 @@ fn any_outlines(edit rng: random.Rng) -> Outlines {
   points = List.filled_by(6, _ => "{rng.between(-80, 160)},{rng.between(-60, 120)}")
   path = "M {points[0]} L {points[1]} C {points[2..5].join(" ")} L {points[5]} Z"
   read = parser.parse("canvas 80 60 curve {path} inside #000 outside #000")
-  frame = Frame { canvas: read.canvas, width: rng.between(1, 80), height: rng.between(1, 60) }
+  sides = List.filled_by(2, _ => rng.between(1, if rng.chance(0.1) { 9000 } else { 80 }))
+  frame = Frame { canvas: read.canvas, width: sides[0], height: sides[1] }
   Outlines.of(read.curves, frame)
 }
 
@@ -27,11 +28,11 @@ test "the tiles hide no segment that's near a place, in the picture or beyond it
 test "a curve encloses just the pixels that are past an odd number of its crossings" (seed: u16) {
   var rng = random.new(seed)
   outlines = any_outlines(edit rng)
-  x = rng.below(outlines.frame.width)
-  in_column =
-    crossings.find(outlines.lines[0].vertices, :columns, x + 1).filter(each => each.line == x)
-  for y in 0..outlines.frame.height {
-    passed = in_column.count(crossing => crossing.next_pixel() <= y)
+  (x, y) = (rng.below(outlines.frame.width), rng.below(outlines.frame.height))
+  for (axis, line, pixel) in [(Axis.rows, y, x), (Axis.columns, x, y)] {
+    passed = crossings.find(outlines.lines[0].vertices, axis, line + 1)
+      .count(crossing => { crossing.line == line and crossing.next_pixel() <= pixel })
+
     expect outlines.encloses(0, Place.of_pixel(x, y)) == (passed % 2 == 1)
   }
 }

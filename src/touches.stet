@@ -40,13 +40,9 @@ pub fn overrule(x: Int, y: Int, nearest: Sighting, outlines: Outlines) -> Ruling
   if won.curve == nearest.curve { return none }
   out_of_reach = Sighting { ..nearest, curve: won.curve, distance: subpixels, along: won.along }
   Ruling {
-    sighting: crossing_beside(x, y, won.curve, outlines) else out_of_reach,
+    sighting: outlines.beside(won.curve, x, y) else out_of_reach,
     is_inside: outlines.encloses(won.curve, centre),
   }
-}
-
-fn crossing_beside(x: Int, y: Int, curve: u32, outlines: Outlines) -> Sighting? {
-  outlines.beside(x, y).filter(each => each.curve == curve).min_by(each => each.distance)
 }
 
 // Of the curves that touch at a spot, the one that wins a tie for a pixel at `viewpoint`.
@@ -61,10 +57,14 @@ fn challenger(spot: Spot, viewpoint: Place, outlines: Outlines) -> Spot? {
   rivals = outlines.near(spot.place, margin, except: spot.curve)
   if rivals.is_empty() { return none }
   to_beat = standing(spot.curve, viewpoint, outlines)
-  rivals.sorted_by(rival => standing(rival.curve, viewpoint, outlines)).first_where(rival => {
-    standing(rival.curve, viewpoint, outlines) < to_beat
-      and not gets_clear(spot, rival.curve, viewpoint, outlines)
-  })
+  var better = rivals.map(rival => (standing(rival.curve, viewpoint, outlines), rival))
+  better.retain(((stands, _)) => stands < to_beat)
+  if better.is_empty() { return none }
+  better.sort_by(((stands, _)) => stands)
+  around = outlines.places_around(spot)
+  (try better.first_where(
+    ((_, rival)) => not gets_clear(around, rival.curve, viewpoint, outlines)
+  )).1
 }
 
 // The least wins a tie: the smallest inside, then the largest outside, then an open curve.
@@ -74,11 +74,11 @@ fn standing(curve: u32, viewpoint: Place, outlines: Outlines) -> (Int, Int) {
   if outlines.encloses(curve, viewpoint) { (0, rank) } else { (1, -rank) }
 }
 
-// Whether a curve leaves a closed one's margin near a spot, on the viewpoint's side. Then it really
-// is on that side, and may paint it.
-fn gets_clear(spot: Spot, closed: u32, viewpoint: Place, outlines: Outlines) -> Bool {
+// Whether any of a curve's places is out of a closed curve's margin, on the viewpoint's side. Then
+// it really is on that side, and may paint it.
+fn gets_clear(places: [Place], closed: u32, viewpoint: Place, outlines: Outlines) -> Bool {
   side = outlines.encloses(closed, viewpoint)
-  outlines.places_around(spot).any(place => {
+  places.any(place => {
     not outlines.is_near(closed, place, margin) and outlines.encloses(closed, place) == side
   })
 }
@@ -94,7 +94,7 @@ fn out_of_sliver(x: Int, y: Int, outlines: Outlines) -> (Sighting, Place)? {
   curves = outlines.near(centre, margin).map(spot => spot.curve)
   if curves.size < 2 or curves.all(curve => outlines.is_straight(curve)) { return none }
   largest = try curves.max_by(curve => outlines.rank(curve))
-  sighting = try crossing_beside(x, y, largest, outlines)
+  sighting = try outlines.beside(largest, x, y)
   viewpoint = centre.moved(sighting.direction, -step_back)
   stepped_over = curves.filter(curve => {
     outlines.encloses(curve, viewpoint) != outlines.encloses(curve, centre)
