@@ -110,7 +110,7 @@ test "the inner of two curves doesn't paint outside the outer, however alike the
   var rng = random.new(seed)
   for _ in 0..10 {
     scene = any_scene(edit rng)
-    (joint, notch) = (rng.float(), F64(rng.between(3, 12)))
+    (joint, notch) = (rng.float(), F64(rng.between(1, 12)) / F64(rng.between(1, 10)))
     corners = [vec2(360.0, 900.0 - notch), vec2(360.0 - notch, 900.0), vec2(40.0, 900.0)]
     rest = scene.path(stretch_of(scene.edge, joint, 1.0), corners)
     path = scene.path(stretch_of(scene.edge, 0.0, joint), [])

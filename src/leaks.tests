@@ -63,6 +63,17 @@ test "so does a shape that's all but the whole arch" {
   expect unblurred(arch, width, width / 2).pixel(0, 0)[..3] == green
 }
 
+test "so does one that's the same as the curve around it, to a thousandth of a pixel" {
+  lenses = """
+    canvas 400 200
+    curve M 349,179 C 348.643806,163.897296 346.709619,150.389648 343.401506,138.410222 Z
+      inside #f00 outside #0f0
+    curve M 348.997697,178.903284 C 348.988922,178.538298 348.979225,178.174244 348.968609,177.811121
+      C 348.541067,163.187502 346.622573,150.074434 343.401506,138.410222 Z inside #00f outside #f00
+    """
+  expect unblurred(lenses, 32, 36).pixel(0, 0)[..3] == green
+}
+
 // The next tests draw on a lattice of 4 by 4 tiles, so that curves keep running along each other.
 const tiles = 4
 const tile_side = 10
