@@ -1,8 +1,68 @@
-// Measures what a closed polyline encloses, by the even-odd rule.
+// Measures what a closed curve encloses, by the even-odd rule.
 //
 // Of two nested curves, the inner one has to come out smaller. The shoelace formula won't do, since
 // it cancels the lobes of a figure of eight, and counts twice what a curve winds around twice.
-import ./polyline { Vertex, tolerance }
+import parallel
+import ./drawing { Curve, Point, Shape }
+import ./polyline { Frame, Vertex, tolerance }
+
+// Each closed curve's place in order of its area as written, smallest first. An open one has none.
+pub fn ranks(curves: [Curve], frame: Frame) -> List<Int?> {
+  var closed = List.filled_by(curves.size, index => index)
+  closed.retain(index => curves[index].shape.is_closed)
+  if closed.size > 1 {
+    areas = parallel.map(curves, curve => {
+      if curve.shape.is_closed { as_written(curve.shape, frame) } else { 0.0 }
+    })
+
+    closed.sort_by(index => areas[index])
+  }
+
+  var found = List<Int?>.filled(curves.size, none)
+  for rank, index in closed { found[index] = rank }
+  found
+}
+
+// Segments that stray by this many subpixels, on a picture that's at least this many pixels each
+// way.
+const fine_error = 0.25
+const fine_side = 256
+
+// Twice the area, in square millionths of a unit. A polyline's own won't do, as it can put a curve
+// after one that's just around it. So this takes the exact shoelace sum, and only measures what
+// that gets wrong, which is nothing unless the shape crosses itself.
+fn as_written(shape: Shape, frame: Frame) -> F64 {
+  fine = Frame { ..frame, width: max(frame.width, fine_side), height: max(frame.height, fine_side) }
+  vertices = polyline.flatten_within(shape, fine, fine_error)
+  var shoelace: i128 = 0
+  for i in 1..vertices.size {
+    shoelace += vertices[i - 1].x * vertices[i].y - vertices[i - 1].y * vertices[i].x
+  }
+
+  scale = fine.scale()
+  F64(swept(shape).abs()) / 10.0 + F64(doubled(vertices) - shoelace.abs()) / (scale.x * scale.y)
+}
+
+// Ten times the shoelace sum of a closed shape, which Green's theorem gives for a cubic.
+fn swept(shape: Shape) -> i128 {
+  var sum: i128 = 0, at = shape.start
+  for piece in shape.pieces + [:line(shape.start)] {
+    (part, end) = match piece {
+      :line(d) => (10 * cross(at, d), d)
+      :cubic(b, c, d) => {
+        inner = cross(at, c) + cross(b, c) + cross(b, d)
+        (6 * (cross(at, b) + cross(c, d)) + 3 * inner + cross(at, d), d)
+      }
+    }
+
+    sum += part
+    at = end
+  }
+
+  sum
+}
+
+fn cross(a: Point, b: Point) -> i128 { i128(a.x) * b.y - i128(a.y) * b.x }
 
 // A segment that isn't level.
 type Slope { top: Vertex, bottom: Vertex }

@@ -1,3 +1,4 @@
+import ./area
 import ./paint
 import ./parser
 import ./pins
@@ -7,7 +8,7 @@ import ./stencil { Cell, full }
 fn held(width: Int, height: Int, curves: Str) -> List<Cell?> {
   read = parser.parse("canvas {width} {height} {curves}")
   frame = Frame { canvas: read.canvas, width, height }
-  outlines = Outlines.of(read.curves, frame)
+  outlines = Outlines.of(read.curves, area.ranks(read.curves, frame), frame)
   var cells = List<Cell?>.filled(width * height, none)
   for y, row in pins.pin_curves(read.curves, frame) {
     for pin in pins_for(row, y, outlines, frame) {

@@ -1,7 +1,6 @@
 // Sorts the closed curves' segments into tiles, to find those near a point quickly.
 import parallel
 import vectors { Vec2, vec2 }
-import ./area
 import ./crossings { Axis }
 import ./drawing { Curve }
 import ./grid { Side }
@@ -47,7 +46,7 @@ pub fn Spot.of(sighting: Sighting, seen_from: Place) -> Spot {
 }
 
 // An open curve has no rank.
-type Line { vertices: List<Vertex>, is_straight: Bool, rank: Int? = none }
+type Line { vertices: List<Vertex>, is_straight: Bool, rank: Int? }
 
 // A strip is a row of tiles, or a column if those are shorter. Tiles and strips list their segments
 // in the order of the drawing.
@@ -60,15 +59,14 @@ pub type Outlines {
   strips: List<List<Segment>>,
 }
 
-pub fn Outlines.of(curves: [Curve], frame: Frame) -> Outlines {
-  closed =
-    List.filled_by(curves.size, index => index).filter(index => curves[index].shape.is_closed)
-  var lines = parallel.map(curves, curve => Line {
-    vertices: polyline.flatten(curve.shape, frame),
-    is_straight: curve.shape.pieces.all(piece => piece is :line(_)),
+// `ranks` are as area.ranks gives them.
+pub fn Outlines.of(curves: [Curve], ranks: [Int?], frame: Frame) -> Outlines {
+  lines = parallel.filled_by(curves.size, index => Line {
+    vertices: polyline.flatten(curves[index].shape, frame),
+    is_straight: curves[index].shape.pieces.all(piece => piece is :line(_)),
+    rank: ranks[index],
   })
 
-  for rank, index in smallest_first(closed, curves, frame) { lines[index].rank = rank }
   (across, down) = (Spacing.of(frame.width), Spacing.of(frame.height))
   var outlines = Outlines {
     frame,
@@ -79,31 +77,14 @@ pub fn Outlines.of(curves: [Curve], frame: Frame) -> Outlines {
     strips: List.filled(max(across.count, down.count), List<Segment>()),
   }
 
-  for index in closed {
+  for index, curve in curves {
+    if not curve.shape.is_closed { continue }
     for end in 1..outlines.lines[index].vertices.size {
       outlines.add(Segment { curve: u32(index), end: u32(end) })
     }
   }
 
   outlines
-}
-
-// The usual segments cut off enough of a cubic to put a curve after one that's just around it. So
-// areas are measured with finer ones, on a picture that's at least this many pixels each way.
-const measured_side = 256
-const measured_error = 0.25
-
-fn smallest_first(closed: [Int], curves: [Curve], frame: Frame) -> List<Int> {
-  if closed.size < 2 { return closed }
-
-  // Whole multiples of the sides keep exact points exact, so that equal areas stay equal.
-  (width, height) = (measured_side.round_up(frame.width), measured_side.round_up(frame.height))
-  enlarged = Frame { ..frame, width, height }
-  sized = parallel.map(closed, index => {
-    (area.doubled(polyline.flatten_within(curves[index].shape, enlarged, measured_error)), index)
-  })
-
-  sized.sorted().map(((_, index)) => index)
 }
 
 pub fn Outlines.is_closed(self, curve: Int) -> Bool { @lines[curve].rank is not none }

@@ -1,4 +1,5 @@
 import random
+import ./area
 import ./parser
 
 // One closed curve, several tiles across, that goes well beyond the picture.
@@ -8,7 +9,7 @@ fn any_outlines(edit rng: random.Rng) -> Outlines {
   read = parser.parse("canvas 80 60 curve {path} inside #000 outside #000")
   sides = List.filled_by(2, _ => rng.between(1, if rng.chance(0.1) { 9000 } else { 80 }))
   frame = Frame { canvas: read.canvas, width: sides[0], height: sides[1] }
-  Outlines.of(read.curves, frame)
+  Outlines.of(read.curves, area.ranks(read.curves, frame), frame)
 }
 
 test "the tiles hide no segment that's near a place, in the picture or beyond it" (seed: u16) {

@@ -51,7 +51,7 @@ fn Frame.snap(self, on_canvas: Vec2<F64>) -> (Coordinate, Coordinate) {
 }
 
 // The subpixels in a millionth of the canvas's unit, each way.
-fn Frame.scale(self) -> Vec2<F64> {
+pub fn Frame.scale(self) -> Vec2<F64> {
   vec2(F64(@width * subpixels) / F64(@canvas.width), F64(@height * subpixels) / F64(@canvas.height))
 }
 

@@ -1,5 +1,6 @@
 // The steps from a drawing to its pixels.
 import parallel
+import ./area
 import ./backdrop
 import ./blur
 import ./drawing { Canvas, Curve, Drawing, Extent, unit }
@@ -126,7 +127,7 @@ pub fn fill(curves: [Curve], frame: Frame, finish: Finish) -> Picture {
 
 // The pins' memory is freed when this returns, before the solver needs its own.
 fn prime(curves: [Curve], frame: Frame) -> (Primed, List<List<Edge>>) {
-  rows = pin_rows(junctions.joined(curves, frame), frame)
+  rows = pin_rows(curves, frame)
   primed = Primed.new(frame.width, frame.height, y => {
     rows[y].map(pin => Fixed { x: pin.x, value: pin.paint(curves, frame.canvas) })
   })
@@ -136,8 +137,9 @@ fn prime(curves: [Curve], frame: Frame) -> (Primed, List<List<Edge>>) {
 
 // Returns each row's pins.
 fn pin_rows(curves: [Curve], frame: Frame) -> List<List<Pin>> {
-  var rows = pins.pin_curves(curves, frame)
-  outlines = Outlines.of(curves, frame)
+  joined = junctions.joined(curves, frame)
+  var rows = pins.pin_curves(joined, frame)
+  outlines = Outlines.of(joined, area.ranks(curves, frame), frame)
   rows.parallel_each((y, edit row) => {
     row.append(backdrop.pins_for(row, y, outlines, frame))
     touches.settle(edit row, y, outlines)

@@ -4,6 +4,7 @@ import ../crossings { Axis, Crossing }
 import ../drawing { Canvas, Colour, Curve, Drawing, Position, Ramp, path_end }
 import ../field { Field }
 import ../grid { Grid }
+import ../junctions
 import ../outlines { Outlines }
 import ../paint
 import ../pins as tuned { Direction, Sighting }
@@ -25,7 +26,8 @@ pub type Pin {
 
 pub data Pinned { field: Field, pins: Grid<Pin?> }
 
-pub fn pin_curves(curves: [Curve], frame: Frame) -> Pinned {
+pub fn pin_curves(written: [Curve], frame: Frame) -> Pinned {
+  (curves, ranks) = (junctions.joined(written, frame), area.ranks(written, frame))
   var pinned = Pinned {
     field: Field.new(frame.width, frame.height, paint.primer),
     pins: Grid<Pin?>.filled(frame.width, frame.height, none),
@@ -38,16 +40,17 @@ pub fn pin_curves(curves: [Curve], frame: Frame) -> Pinned {
     }
   }
 
-  pinned.hold_edges(curves, frame)
-  pinned.settle_touches(curves, frame)
+  pinned.hold_edges(curves, ranks, frame)
+  pinned.settle_touches(curves, ranks, frame)
   pinned
 }
 
 // Holds each free pixel on the picture's edge at the inside colour of the nearest crossing,
 // straight outward, of a closed curve that it's inside.
-fn Pinned.hold_edges(edit self, curves: [Curve], frame: Frame) {
+fn Pinned.hold_edges(edit self, curves: [Curve], ranks: [Int?], frame: Frame) {
   var nearest = Map<(Int, Int), Pin>()
-  for curve in smallest_first(curves, frame).filter(index => curves[index].shape.is_closed) {
+  for rank in 0..curves.size {
+    curve = ranks.find(rank) else break
     vertices = polyline.flatten(curves[curve].shape, frame)
     for direction in Direction.all {
       (axis, line_count, length) = if direction.dy == 0 {
@@ -83,8 +86,8 @@ fn Pinned.hold_edges(edit self, curves: [Curve], frame: Frame) {
 }
 
 // This shares the ruling with the real renderer. The tests of touches and fitting judge that.
-fn Pinned.settle_touches(edit self, curves: [Curve], frame: Frame) {
-  outlines = Outlines.of(curves, frame)
+fn Pinned.settle_touches(edit self, curves: [Curve], ranks: [Int?], frame: Frame) {
+  outlines = Outlines.of(curves, ranks, frame)
   for y in 0..frame.height {
     for x in 0..frame.width {
       Pin { distance, direction, curve, along, .. } = @pins.at(x, y) else continue

@@ -1,6 +1,5 @@
 // The renderer with no tuning. The real one has to give the same pixels.
 import ../drawing { Drawing }
-import ../junctions
 import ../mirror
 import ../multigrid
 import ../png { Image }
@@ -27,7 +26,7 @@ pub fn flipped(image: Image) -> Image {
 
 fn render_as_drawn(drawing: Drawing, size: Dimensions, finish: Finish) -> Image {
   frame = Frame { canvas: drawing.canvas, width: size.width, height: size.height }
-  var pinned = pins.pin_curves(junctions.joined(drawing.curves, frame), frame)
+  var pinned = pins.pin_curves(drawing.curves, frame)
   multigrid.solve(edit pinned.field)
   var painted = Picture.of(pinned.field.values)
   if finish is :blurred {
