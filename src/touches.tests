@@ -58,3 +58,41 @@ test "a stroke doesn't bring colour in from a curve that touches from beyond" {
   expect painted(drawing, 8, 1).bytes.chunks(4).map(pixel => Int(pixel[0]))
     == [0, 0, 0, 0, 255, 255, 255, 255]
 }
+
+test "a highlight along a cubic starts at just the pixel where the larger curve does" {
+  highlight = "curve M 200,30 C 160,30 120,42.5 90,67.5 L 200,150 Z inside #f00 outside #000"
+  width = each(60..70)
+  (alone, both) = (painted(arch, width, 200), painted("{arch} {highlight}", width, 200))
+  for y in 33..66 {
+    starts = [alone, both].map(image => {
+      List.filled_by(width, x => image.pixel(x, y)[2]).find(0) else panic("the row meets the arch")
+    })
+
+    expect starts[1] == starts[0] and both.pixel(starts[0], y)[0] == 255
+  }
+}
+
+// In these, the centre of pixel (3, 3) is within the margin of a curve above it, and of a smaller
+// red one that starts at y = 3.55.
+fn colour_between(above: Str, below: Str) -> List<u8> {
+  curves = "curve {above} Z inside #0f0 outside #00f curve {below} Z inside #f00 outside #00f"
+  copy painted("canvas 7 7 {curves}", 7, 7).pixel(3, 3)[..3]
+}
+
+const wide_red = "M 0,3.55 C 2,3.55 5,3.55 7,3.55 L 7,5 L 0,5"
+
+test "a pixel in a sliver beside a cubic joins the smaller curve, but not if all is straight" {
+  above = "M 0,0 L 7,0 L 7,3.47 L 0,3.47"
+  expect colour_between(above, wide_red) == [255, 0, 0]
+  expect colour_between(above, "M 0,3.55 L 7,3.55 L 7,5 L 0,5") == [0, 0, 255]
+}
+
+test "nor if that would take it out of the larger curve" {
+  thin_edged = "M 0,3.48 L 9,3.48 L 9,-9 L 19,-9 L 19,3.54 L 0,3.54"
+  expect colour_between(thin_edged, wide_red) == [0, 255, 0]
+}
+
+test "nor if it's between two points, where the colour would spread" {
+  point = "M 3.45,3.55 C 3.48,3.55 3.52,3.55 3.55,3.55 L 4,5 L 3,5"
+  expect colour_between("M 3,0 L 4,0 L 3.55,3.47 L 3.45,3.47", point) == [0, 0, 255]
+}

@@ -124,6 +124,14 @@ assert render(far, 1501, 777, cores=1) == render(far, 1501, 777, cores=3) != on_
 speck = "canvas 4000 2000 curve M 3584 1536 L 3585 1536 left #f00 right #f00"
 assert is_all(render(speck, 4000, 2000), 4000, [255, 0, 0, 255])
 
+# Nothing that's fitted against a cubic shows through it, on the canvas or beyond it.
+arch = "curve M 40,180 C 40,-20 360,-20 360,180 Z inside #00f outside #00f"
+half = "curve M 40,180 C 40,80 120,30 200,30 left #f00 right #f00"
+assert is_all(render(f"canvas 400 200 {arch} {half}", 4000, 2000), 4000, [0, 0, 255, 255])
+outer = "curve M -140,90 C -140,-110 180,-110 180,90 Z inside #f00 outside #f00"
+inner = "curve M 130,-22.5 C 70,-72.5 -30,-72.5 -90,-22.5 L 20,80 Z inside #00f outside #f00"
+assert is_all(render(f"canvas 40 20 {outer} {inner}", 4000, 2000), 4000, [0, 0, 255, 255])
+
 # A drawing keeps its pixels from one version to the next, unless they were wrong.
 check_digest(on_one, "86107f8f0092006c")
 check_digest(render(tangle(600), 4000, 2000), "c7e04ade832941e7")
