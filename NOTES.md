@@ -1,7 +1,8 @@
 # Notes
 
 ## Open questions
-None.
+- Should two open curves tie along part of a cubic, as they do along a line? The margin is only for
+  closed curves, so today each of the two colours some of the pixels there, and not just the later one.
 
 ## Rules that must always hold
 1. **The fill is right.** On a small picture, every channel of every pixel is within a quarter of a
@@ -27,11 +28,11 @@ None.
   insides the one with less area wins, of two outsides the one with more, and of two open curves the
   later.
 - A closed curve or a tank outline that crosses itself follows the even-odd rule, and so does its area.
+  That area is measured to about a thousandth of a pixel along the outline. Any other is exact.
 - A curve that only touches a closed one paints nothing on its far side. Wherever it's within README's
   margin of the closed one, the two tie, unless it gets clear on that pixel's side within a pixel and a
   half. So a stroke that runs that near is hidden, and one that crosses by more paints both sides.
 - Where two closed curves share a stretch of a cubic, the smaller follows the larger's pixels.
-- Two open curves have no margin. Where they share part of a cubic, each colours some of the pixels.
 - A curve that passes between no two pixel centres isn't drawn, and a stripe that's thinner than a
   pixel can break up. `preview` avoids most of that, by painting at 800 pixels or more and shrinking.
 - A pixel whose centre is right on a curve counts as being to the right of it, or below a level one.

@@ -24,7 +24,9 @@ and a chrome sample 1.6 seconds and 0.8 GB. A render needs about 30 bytes of mem
 and about 60 where curves are crowded. A tall, narrow picture can take 80, and 50 MB besides, or up to
 75 MB in all if it's only a few pixels wide. To keep to that, one that's under 384 pixels wide and many
 thousands high goes through the plain solver, which takes up to twice as long. Memory also grows with
-the crossings of any one curve: a zigzag of 20,000 strokes across 2 megapixels takes 960 MB.
+the crossings of any one curve: a zigzag of 20,000 strokes across 2 megapixels takes 960 MB. The
+largest picture takes about 25 seconds and 9.5 GB. Where hundreds of closed curves crowd within a pixel
+or two of each other, settling their touches adds a few seconds.
 
 ## Drawings
 
@@ -64,8 +66,11 @@ Each proof is about calls that return, so none rules out a panic.
 - **A curve's pins have no gaps.** Wherever its segments pass between two pixels, a crossing is listed and
   both pixels get a pin. No crossing is listed between two pixels that no segment separates, and no
   segment can get into or out of the square between four pixel centres without crossing an edge of it.
-  Turning a curve into segments, pinning no other pixel, choosing which curve and side gives a pin its
-  colour, and handing all the pins to the solver are only tested. So this doesn't rule out a leak.
+  Settling a row's touches leaves the same pixels pinned. Turning a curve into segments, holding the
+  picture's edge, pinning no other pixel, choosing which curve and side gives a pin its colour, and
+  handing all the pins to the solver are only tested. So this doesn't rule out a leak.
+- **The limit on size.** If both sides are given, a size is refused just when it's over 250 million
+  pixels. Working out a side that isn't given, and the message, are only tested.
 - **A pinned pixel never changes.** Whichever solver fills the picture, each pixel that it was given as
   pinned comes out exactly as it went in, before antialiasing and blurring. What it does to the other
   pixels is only tested.
@@ -93,25 +98,29 @@ Each proof is about calls that return, so none rules out a panic.
 - **No leaks.** Before blurring, changing the colours on one side of a closed curve changes no bit on
   the other. That's tried in each solver on generated curves, including ones that touch or cross
   themselves. Generated straight curves that share edges and corners, at any slant, leave each region
-  its own colour, and a cubic has the same segments whichever way it runs.
+  its own colour, even if the canvas shows only a part of them. Generated curves that end on a cubic,
+  are tangent to it or share a stretch of it change no pixel beyond it.
+- **Shapes.** A cubic has the same segments whichever way it runs, and keeping curves from crossing
+  moves none by a hundredth of a pixel.
 - **Pinned colours.** A pixel beside a curve has that side's colour.
 - **The fast renderer.** Its pixels are exactly the plain renderer's, on generated drawings up to 90 rows
-  high. Its solver's values are the plain solver's to the last bit, on generated pictures up to 1200 by
-  500, and its float arithmetic matches integers at the ends of their ranges. Large renders are
-  checked against recorded digests.
+  high. The two share the code for segments, areas and touches. Its solver's values are the plain
+  solver's to the last bit, on generated pictures up to 1200 by 500, and its float arithmetic matches
+  integers at the ends of their ranges. Large renders are checked against recorded digests.
 - **Threads.** The pixels are the same on 1, 2, 3 and 8.
 - **Mirroring.** Generated designs, and ones with curves right through pixel centres, give exactly the
   flipped picture.
 - **Files.** `-o` never overwrites the drawing, whether that's named, read by `< FILE` or piped as it is.
   An output is whole or absent after a crash. Python's zlib reads the PNGs.
 - **Size.** test/large.py checks the time and memory of full-size renders, and of crowded, tall ones.
+  slow/largest.sh, which is run by hand, paints 250 million pixels.
 
 ## What's checked at run time
 
 Indexes and arithmetic that the compiler can't prove safe panic if they go wrong. So does a coarse
-coefficient that's out of range. The proofs rely on a few such checks too: that a sheet has the right
-number of blocks, that a field's values and pins have the same layout, and that a pin only replaces
-one for the same pixel.
+coefficient that's out of range, or a size of over 250 million pixels that wasn't refused. The proofs
+rely on a few such checks too: that a sheet has the right number of blocks, that a field's values and
+pins have the same layout, and that a pin only replaces one for the same pixel.
 
 ## How it works
 
@@ -120,7 +129,7 @@ one for the same pixel.
 | Read and write drawings | drawing, parser, printer, mirror |
 | Pin both pixels wherever a curve passes between two | junctions, polyline, crossings, area, pins, paint |
 | Hold the picture's edge where a closed curve goes beyond it | outlines, backdrop |
-| Settle the ties where a curve touches a closed one | outlines, touches |
+| Settle the ties where a curve touches a closed one | area, outlines, touches |
 | Solve for colour and softness, with 12 bits below a level, in eight W-cycles | multigrid, field, level, stencil, grid |
 | Derive each coarse grid from the finer one's equations, so that none links two regions | coarsening |
 | Get the same numbers in vectors, for a picture that's 128 pixels wide or more | wide/ |
