@@ -1,5 +1,4 @@
 // Curves that are fitted against a cubic, on either side, paint nothing beyond it.
-import arrays
 import random { Rng }
 import vectors { Vec2, vec2 }
 import ./parser
@@ -29,7 +28,9 @@ fn stretch_of(cubic: Cubic, from: F64, to: F64) -> Cubic {
 fn bowed(cubic: Cubic, at: F64, depth: F64) -> Cubic {
   (p, q) = (-at, 1.0 - at)
   drops = [p * p, (p * p + 2.0 * p * q) / 3.0, (q * q + 2.0 * p * q) / 3.0, q * q]
-  arrays.map([0, 1, 2, 3], k => cubic[k] + vec2(0.0, depth * drops[k]))
+  var moved = cubic
+  for k, drop in drops { moved[k].y += depth * drop }
+  moved
 }
 
 // A canvas of 400 by 400 has a large closed curve, whose top is `edge`. That runs from left to
@@ -37,9 +38,13 @@ fn bowed(cubic: Cubic, at: F64, depth: F64) -> Cubic {
 type Scene { edge: Cubic, is_turned: Bool, size: Dimensions }
 
 fn any_scene(edit rng: Rng) -> Scene {
-  xs = [40, rng.between(40, 360), rng.between(40, 360), 360]
+  var edge = [vec2(0.0, 0.0); 4]
+  for k, x in [40, rng.between(40, 360), rng.between(40, 360), 360] {
+    edge[k] = vec2(F64(x), F64(10 * rng.between(2, 24)))
+  }
+
   Scene {
-    edge: arrays.map(xs, x => vec2(F64(x), F64(10 * rng.between(2, 24)))),
+    edge,
     is_turned: rng.chance(0.5),
     size: Dimensions { width: rng.between(3, 50), height: rng.between(3, 50) },
   }
@@ -127,7 +132,7 @@ const blue: [u8; 3] = [0, 0, 255]
 // Whether a pixel's centre is in a box that's grown by `spare` of a pixel on each side.
 fn Scene.is_in_box(self, x: Int, y: Int, corners: [Vec2<F64>; 2], spare: F64) -> Bool {
   pixel = vec2(400.0 / F64(@size.width), 400.0 / F64(@size.height))
-  [a, b] = arrays.map(corners, point => @drawn(point))
+  (a, b) = (@drawn(corners[0]), @drawn(corners[1]))
   (low, high) = (a.over(pixel).min(b.over(pixel)), a.over(pixel).max(b.over(pixel)))
   low.x - spare < F64(x) + 0.5 < high.x + spare and low.y - spare < F64(y) + 0.5 < high.y + spare
 }
