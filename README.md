@@ -113,7 +113,7 @@ Each proof is about calls that return, so none rules out a panic.
 - **Files.** `-o` never overwrites the drawing, whether that's named, read by `< FILE` or piped as it is.
   An output is whole or absent after a crash. Python's zlib reads the PNGs.
 - **Size.** test/large.py checks the time and memory of full-size renders, and of crowded, tall ones.
-  slow/largest.sh, which is run by hand, paints 250 million pixels.
+  test/largest.sh paints 250 million pixels, and needs 10 GB of memory.
 
 ## What's checked at run time
 

@@ -1,6 +1,6 @@
 #!/bin/sh
 # Paints the largest pictures that are allowed, with the built program, $PROGRAM. That needs 10 GB of
-# memory and about a minute, so the gate doesn't run it.
+# memory, and takes about 35 seconds on four cores.
 set -eu
 folder=$(mktemp -d)
 trap 'rm -r "$folder"' EXIT
