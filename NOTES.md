@@ -1,25 +1,30 @@
 # Notes
 
 ## Open questions
-- Should two open curves tie along part of a cubic, as they do along a line? The margin is only for
-  closed curves, so today each of the two colours some of the pixels there, and not just the later one.
+None.
 
 ## Rules that must always hold
 1. **The fill is right.** On a small picture, every channel of every pixel is within a quarter of a
-   level (of 255) of what plain relaxation settles to, before it's rounded.
+   level (of 255) of what plain relaxation settles to, before it's rounded. In a layer, that holds
+   for opacity, and for colour times opacity.
 2. **Colour never leaks.** Before blurring, what's inside a closed curve doesn't depend on any
-   colour outside it, nor the other way round, whatever touches it, on the canvas or beyond it.
+   colour outside it, nor the other way round, whatever touches it, on the canvas or beyond it. Within
+   each layer, the same goes for opacity.
 3. **My colours stay where I put them.** Before blurring, a pixel beside a curve has that side's
    colour.
 4. **The same drawing at the same size gives the same pixels,** on any number of threads, and from
    one version to the next unless a ticket says otherwise. So the solver keeps its eight cycles.
 5. **The other flank matches.** A mirrored design is the same artwork facing the other way, pixel for
-   pixel, and mirroring it again gives back the design.
+   pixel, and mirroring it again gives back the design. That holds with layers too, except that a
+   base or a layer that is its own mirror image is painted alike on both flanks (see below).
 6. **I never lose my work.** A mistake in a drawing is reported with its line, and a run neither
    overwrites its own drawing nor leaves half a file.
 7. **A whole tank takes seconds.** Hundreds of curves at several megapixels render in seconds, in
    memory that's proportional to the number of pixels, and to the crossings of any one curve. For a
-   tall, narrow picture, memory matters more than time.
+   tall, narrow picture, memory matters more than time. Time may grow in proportion to the number of
+   layers, but memory mustn't.
+8. **A layer never changes what it doesn't cover.** Wherever it's clear, the picture is exactly what
+   it would be without that layer. No curve crosses, touches, blurs or shifts another layer's.
 
 ## Other rules
 - Where curves cross or crowd, a pixel takes its colour from the nearest crossing in its row or its
@@ -32,6 +37,7 @@
 - A curve that only touches a closed one paints nothing on its far side. Wherever it's within README's
   margin of the closed one, the two tie, unless it gets clear on that pixel's side within a pixel and a
   half. So a stroke that runs that near is hidden, and one that crosses by more paints both sides.
+- Two open curves needn't tie along part of a cubic. Each may colour some of the pixels there.
 - Where two closed curves share a stretch of a cubic, the smaller follows the larger's pixels.
 - A curve that passes between no two pixel centres isn't drawn, and a stripe that's thinner than a
   pixel can break up. `preview` avoids most of that, by painting at 800 pixels or more and shrinking.
@@ -42,10 +48,13 @@
 - A design that `mirror` leaves unchanged, with every point on the centre line, is one picture for
   both flanks. At an odd width, its curves are painted half a pixel to the left of the centre, and
   its halves can differ by 10 levels or more.
+- The base and each layer lean on their own, as a drawing with the tank and only their curves would.
+  So one is its own mirror image only if there's no tank off the centre line.
 - The shading around an open curve's end depends on which pixels that end falls between. Moving it by
   less than a pixel, or changing the size, can shift a wide area by 10 levels or more.
 - The picture's edge has no colour of its own. A curve on it, or up to half a pixel beyond it, colours
-  the pixels beside it. If no curve is in the picture or around it, it's grey (#808080).
+  the pixels beside it. If no curve is in the picture or around it, the base is grey (#808080)
+  and a layer is clear.
 - A pixel on the picture's edge that no curve passes beside looks straight outward, along its row or
   its column, or both at a corner. It's held at the inside colour and softness of the nearest crossing of
   a closed curve that it's inside, with the usual ties. If there's none, it's free. Open curves that are
@@ -55,6 +64,10 @@
   hard one that's within about three times its softness.
 - Colours blend as their sRGB numbers. Before a side's first stop and after its last, the colour
   stays the same, even on a closed curve.
+- A layer's own colour and opacity are rounded to levels, as any picture's are, before it goes on. Its
+  `opacity N` and candy's tint aren't rounded. Half a level rounds up.
+- Layers' names are case-sensitive, in a drawing and after `--only`.
+- A thumbnail's pixel that rounds to no opacity is all zeros with `--only`. Without, it can keep a colour.
 - Numbers are rounded to a millionth. A canvas's sides are from 1 to 1,000,000, a point is at most 10
   canvases outside it, and softness is at most its longer side.
 - `mirror` writes the drawing afresh, without its comments.
