@@ -39,7 +39,15 @@ pub type Ramp<T: Plain> = List<Stop<T>> where it.size > 0
 // curve's inside and outside. Softness is a length, which is at most the canvas's longer side.
 pub data Curve { shape: Shape, sides: (Ramp<Colour>, Ramp<Colour>), softness: Ramp<Int> }
 
-pub data Drawing { canvas: Canvas, tank: Shape?, curves: List<Curve> }
+pub const full_opacity = 100 * unit
+
+pub type Opacity = Int where 0 <= it <= full_opacity
+
+// Candy tints what's below it, and other paint hides it.
+pub data Layer { name: Text, opacity: Opacity, is_candy: Bool, curves: List<Curve> }
+
+// `curves` are the base, and the layers go over it in order.
+pub data Drawing { canvas: Canvas, tank: Shape?, curves: List<Curve>, layers: List<Layer> = [] }
 
 pub fn Canvas.longer_side(self) -> Extent { max(@width, @height) }
 

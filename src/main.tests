@@ -175,7 +175,7 @@ test "each kind of trouble has its message and its exit code, and writes nothing
   with_tool(() => {
     write_file("bad", "canvas 1 1\nblob")
     expect run_command("render bad -o out.png")
-      == refusal(1, "bad:2: expected `curve` or `tank`, but found `blob`")
+      == refusal(1, "bad:2: expected `layer`, `curve` or `tank`, but found `blob`")
     expect run_command("render x -o out.png") == refusal(2, `"x": no such file or folder`)
     expect run_command("render - -o out.png", input: "canvas 65537 1")
       == refusal(2, "a side would be over 65536 pixels, so give a smaller --width or --height")

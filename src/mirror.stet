@@ -1,17 +1,25 @@
 // Turns a design to face the other way, for the tank's opposite flank.
-import ./drawing { Canvas, Colour, Curve, Drawing, Piece, Point, Ramp, Shape, Stop }
+import ./drawing { Canvas, Colour, Curve, Drawing, Layer, Piece, Point, Ramp, Shape, Stop }
 
 pub fn mirrored(drawing: Drawing) -> Drawing {
   canvas = drawing.canvas
   Drawing {
     canvas,
     tank: drawing.tank.map(outline => mirrored_shape(outline, canvas)),
-    curves: drawing.curves.map(curve => mirrored_curve(curve, canvas)),
+    curves: mirrored_curves(drawing.curves, canvas),
+    layers: drawing.layers.map(layer => Layer {
+      ..layer,
+      curves: mirrored_curves(layer.curves, canvas),
+    }),
   }
 }
 
 pub proof fn mirroring_twice_changes_nothing(drawing: Drawing) {
   claim mirrored(mirrored(drawing)) == drawing
+}
+
+fn mirrored_curves(curves: [Curve], canvas: Canvas) -> List<Curve> {
+  curves.map(curve => mirrored_curve(curve, canvas))
 }
 
 // A mirror swaps left and right, but not inside and outside.

@@ -57,3 +57,9 @@ test "a design that is its own image is painted symmetrically, at an even width"
   image = render.render(own, Dimensions { width: each(18, 130), height: 21 }, :blurred)
   for at, byte in plain.flipped(image).bytes { expect (Int(byte) - image.bytes[at]).abs() <= 1 }
 }
+
+test "every layer is kept, and its curves are mirrored as the base's are" {
+  near = "canvas 9 9 layer a candy opacity 5 curve M 1 2 L 3 4 left #111 right #222 layer b"
+  far = "canvas 9 9 layer a candy opacity 5 curve M 8 2 L 6 4 left #222 right #111 layer b"
+  expect mirrored(parser.parse(near)) == parser.parse(far)
+}

@@ -1,7 +1,7 @@
 // Reads a drawing's text, which README.md describes.
 import ./drawing {
-  Canvas, Colour, Curve, Drawing, Extent, Piece, Point, Position, Ramp, Shape, Stop, even_ramp,
-  hard_edge, unit,
+  Canvas, Colour, Curve, Drawing, Extent, Layer, Opacity, Piece, Point, Position, Ramp, Shape, Stop,
+  even_ramp, full_opacity, hard_edge, unit,
 }
 
 pub data Mistake { line: Int, message: Text }
@@ -13,6 +13,7 @@ type Parser { words: List<Word>, next: Size = 0 }
 
 const separators = ascii_set(" \t,")
 const number_starts = ascii_set("0123456789+-.")
+const reserved_names: List<Text> = ["base", "candy", "curve", "layer", "opacity", "tank"]
 
 pub fn parse(bytes: [u8]) -> Drawing {
   text = text_of(bytes)
@@ -44,11 +45,18 @@ fn words_of(text: Str) -> List<Word> {
 fn Parser.drawing(edit self) -> Drawing {
   if not @eat("canvas") { fail @expected("`canvas WIDTH HEIGHT` to begin the drawing") }
   canvas = Canvas { width: @extent(), height: @extent() }
-  var drawing = Drawing { canvas, tank: none, curves: [] }
+  var drawing = Drawing { canvas, tank: none, curves: [] }, names = Set<Text>()
   while @next < @words.size {
     line = @line()
     if @eat("curve") {
-      drawing.curves.push(@curve(canvas, line))
+      curve = @curve(canvas, line)
+      if edit drawing.layers.last() is some(layer) {
+        layer.curves.push(curve)
+      } else {
+        drawing.curves.push(curve)
+      }
+    } else if @eat("layer") {
+      drawing.layers.push(@layer(edit names))
     } else if @eat("tank") {
       if drawing.tank is not none {
         fail Mistake { line, message: "there's already a tank outline" }
@@ -61,11 +69,51 @@ fn Parser.drawing(edit self) -> Drawing {
 
       drawing.tank = outline
     } else {
-      fail @expected("`curve` or `tank`")
+      fail @expected("`layer`, `curve` or `tank`")
     }
   }
 
   drawing
+}
+
+// Reads a layer's heading. `names` are those of the layers so far.
+fn Parser.layer(edit self, edit names: Set<Text>) -> Layer {
+  name = @name(edit names)
+  var opacity: Opacity? = none, is_candy = false
+  loop {
+    if opacity is none and @eat("opacity") {
+      opacity = @opacity()
+    } else if not is_candy and @eat("candy") {
+      is_candy = true
+    } else {
+      return Layer { name, opacity: opacity else full_opacity, is_candy, curves: [] }
+    }
+  }
+}
+
+fn Parser.name(edit self, edit names: Set<Text>) -> Text {
+  name: Text = @peek()
+  if not is_name(name) {
+    fail @expected("a name for the layer, of a letter and then any letters, digits and hyphens")
+  }
+
+  if reserved_names.has(name) { fail @expected("a name for the layer that isn't a keyword") }
+  if names.has(name) { fail @expected("a name that no other layer has") }
+  names.add(name)
+  @next += 1
+  name
+}
+
+fn is_name(word: [u8]) -> Bool {
+  word.first() is some(initial)
+    and initial.is_letter()
+    and word.all(byte => byte.is_letter() or byte.is_digit() or byte == '-')
+}
+
+fn Parser.opacity(edit self) -> Opacity {
+  value = opacity(@peek()) else fail @expected("an opacity from 0 to 100")
+  @next += 1
+  value
 }
 
 fn Parser.curve(edit self, canvas: Canvas, line: Int) -> Curve {
@@ -90,7 +138,10 @@ fn Parser.curve(edit self, canvas: Canvas, line: Int) -> Curve {
 
   kind = if shape.is_closed { "a closed" } else { "an open" }
   needs = "`{first_name}` and `{second_name}` colours for {kind} curve"
-  if @peek() is "" | "curve" | "tank" { fail Mistake { line, message: "expected {needs}" } }
+  if @peek() is "" | "curve" | "layer" | "tank" {
+    fail Mistake { line, message: "expected {needs}" }
+  }
+
   fail @expected(needs)
 }
 
@@ -178,6 +229,8 @@ fn number(text: Str) -> Int? { ((try text.to_float()) * F64(unit)).round().to_in
 fn extent(text: Str) -> Extent? { Extent.of(try number(text)) }
 
 fn percentage(text: Str) -> Position? { Position.of(try number(text)) }
+
+fn opacity(text: Str) -> Opacity? { Opacity.of(try number(text)) }
 
 fn colour(text: Str) -> Colour? {
   digits = try text.strip_prefix("#")

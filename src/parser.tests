@@ -7,6 +7,9 @@ const every_feature = """
     right #123456 #fff
     left #f00@10 #00FF00@10 #00f@99.5
   curve M 1 1 L 2 2 L 3 1 Z soft 0 1.5 3 inside #000 outside #fff
+  layer Flame-2 candy opacity 37.50
+  curve M 1 1 L 2 2 left #f80 right #000
+  layer spare
   """
 
 fn point(x: F64, y: F64) -> Point {
@@ -43,6 +46,20 @@ test "every part of the format is read" {
     == [(0, 0), (50_000_000, 1_500_000), (100_000_000, 3_000_000)]
 }
 
+test "a layer has the curves up to the next one, wherever the tank stands" {
+  stroke = "curve M 0 0 L 1 1 left #000 right #000"
+  read = parse("""
+    canvas 9 9 {stroke}
+    layer a-1 opacity 0 candy {stroke} tank M 0 0 L 1 1 Z {stroke}
+    layer A-1
+    layer soft candy
+      opacity 37.5 {stroke}
+    """)
+  expect read.curves.size == 1 and read.tank is not none
+  expect read.layers.map(layer => (layer.name, layer.opacity, layer.is_candy, layer.curves.size))
+    == [("a-1", 0, true, 2), ("A-1", 100_000_000, false, 0), ("soft", 37_500_000, true, 1)]
+}
+
 fn complaint(text: Str) -> Text {
   _ = parse(text) catch e { return "{e.line}: {e.message}" }
   "none"
@@ -64,7 +81,7 @@ test "a mistake in the canvas is reported with its line" {
 
 test "so is one in a path" {
   for (text, message) in [
-    ("blob", "2: expected `curve` or `tank`, but found `blob`"),
+    ("blob", "2: expected `layer`, `curve` or `tank`, but found `blob`"),
     ("curve L 1 1", "2: expected `M X Y` to begin the path, but found `L`"),
     ("curve M 1 1 Z", "2: expected `L` or `C`, but found `Z`"),
     ("curve M 1 1\nC 1 2 3", "3: expected a coordinate, but found the end of the file"),
@@ -84,6 +101,7 @@ test "so is one in a path" {
 test "so is one in a curve's colours or softness" {
   for (text, message) in [
     ("left #000\ncurve", "2: expected `left` and `right` colours for an open curve"),
+    ("left #000\nlayer a", "2: expected `left` and `right` colours for an open curve"),
     (
       "left #000 left #111",
       "3: expected `left` and `right` colours for an open curve, but found `left`",
@@ -99,6 +117,35 @@ test "so is one in a curve's colours or softness" {
   ] {
     expect complaint_after_path(text) == message
   }
+}
+
+test "so is one in a layer's heading" {
+  for (text, message) in [
+    ("layer a\nlayer b\nlayer a", "4: expected a name that no other layer has, but found `a`"),
+    ("layer a\nopacity 100.1", "3: expected an opacity from 0 to 100, but found `100.1`"),
+    ("layer a opacity -1", "2: expected an opacity from 0 to 100, but found `-1`"),
+    ("layer a opacity candy", "2: expected an opacity from 0 to 100, but found `candy`"),
+    ("layer a candy\ncandy", "3: expected `layer`, `curve` or `tank`, but found `candy`"),
+    (
+      "layer a opacity 9 candy opacity 9",
+      "2: expected `layer`, `curve` or `tank`, but found `opacity`",
+    ),
+    ("tank M 0 0 L 1 1 Z\nlayer a\ntank", "4: there's already a tank outline"),
+  ] {
+    expect complaint_after_canvas(text) == message
+  }
+}
+
+test "a layer's name is a letter and then letters, digits and hyphens" {
+  name = each("", "2nd", "-a", "a_b", "a.b", "é", "aé", "#fff")
+  expect complaint_after_canvas("layer {name}")
+    .starts_with("2: expected a name for the layer, of a letter and then")
+}
+
+test "and isn't a keyword" {
+  name = each("base", "candy", "curve", "layer", "opacity", "tank")
+  expect complaint_after_canvas("layer {name}")
+    == "2: expected a name for the layer that isn't a keyword, but found `{name}`"
 }
 
 test "a damaged drawing is read, or refused with one of its lines" (position: u16, new_byte: u8?) {

@@ -1,12 +1,25 @@
 // Writes a drawing as text that the parser reads back exactly.
-import ./drawing { Colour, Drawing, Point, Ramp, Shape, even_ramp, hard_edge }
+import ./drawing { Colour, Curve, Drawing, Point, Ramp, Shape, even_ramp, full_opacity, hard_edge }
 
 type Millionths = Decimal(6)
 
 pub fn text_of(drawing: Drawing) -> Text {
   var out = "canvas {number(drawing.canvas.width)} {number(drawing.canvas.height)}\n"
   if drawing.tank is some(outline) { out.add("\ntank {shape_text(outline)}\n") }
-  for curve in drawing.curves {
+  out.add(curves_text(drawing.curves))
+  for layer in drawing.layers {
+    out.add("\nlayer {layer.name}")
+    if layer.opacity != full_opacity { out.add(" opacity {number(layer.opacity)}") }
+    if layer.is_candy { out.add(" candy") }
+    out.add("\n{curves_text(layer.curves)}")
+  }
+
+  out
+}
+
+fn curves_text(curves: [Curve]) -> Text {
+  var out = ""
+  for curve in curves {
     (first, second) = curve.shape.side_names()
     out.add("\ncurve {shape_text(curve.shape)}\n")
     out.add("  {first} {ramp_text(curve.sides.0, value => colour_text(value))}\n")

@@ -1,4 +1,4 @@
-import ./drawing { Canvas, Curve, Extent, Piece, Position, Stop }
+import ./drawing { Canvas, Curve, Extent, Layer, Piece, Position, Stop }
 import ./parser
 
 test "a drawing is written as a painter would" {
@@ -12,6 +12,14 @@ test "a drawing is written as a painter would" {
       left #ff0000 #00ff00 #0000ff
       right #010203@0.000001
       soft 0@10 2.5@90
+
+    layer Flame-2 opacity 37.5 candy
+
+    curve M 1,2 L 3,4 Z
+      inside #ff8800
+      outside #000000
+
+    layer spare
 
     """
   expect text_of(parser.parse(text)) == text
@@ -37,16 +45,25 @@ fn valid_shape(shape: Shape, canvas: Canvas) -> Shape {
 
 fn in_order<T: Plain>(ramp: Ramp<T>) -> Ramp<T> { ramp.sorted_by(stop => stop.position) }
 
+fn valid_curves(curves: [Curve], canvas: Canvas) -> List<Curve> {
+  curves.map(curve => Curve {
+    shape: valid_shape(curve.shape, canvas),
+    sides: (in_order(curve.sides.0), in_order(curve.sides.1)),
+    softness: in_order(curve.softness)
+      .map(stop => Stop { ..stop, value: stop.value.floor_mod(canvas.longer_side() + 1) }),
+  })
+}
+
 test "any drawing reads back exactly" (wild: Drawing) {
   canvas = wild.canvas
   valid = Drawing {
     canvas,
     tank: wild.tank.map(outline => Shape { ..valid_shape(outline, canvas), is_closed: true }),
-    curves: wild.curves.map(curve => Curve {
-      shape: valid_shape(curve.shape, canvas),
-      sides: (in_order(curve.sides.0), in_order(curve.sides.1)),
-      softness: in_order(curve.softness)
-        .map(stop => Stop { ..stop, value: stop.value.floor_mod(canvas.longer_side() + 1) }),
+    curves: valid_curves(wild.curves, canvas),
+    layers: List.filled_by(wild.layers.size, i => Layer {
+      ..wild.layers[i],
+      name: "coat-{i}",
+      curves: valid_curves(wild.layers[i].curves, canvas),
     }),
   }
 
