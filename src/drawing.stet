@@ -22,8 +22,11 @@ pub type Piece = line(Point) | cubic(Point, Point, Point)
 // A closed shape also has a line from its last point back to its start.
 pub data Shape { start: Point, pieces: List<Piece>, is_closed: Bool }
 
-// Red, green and blue.
-pub type Colour = [u8; 3]
+// Red, green, blue and opacity. The only colour with no opacity is `clear`.
+pub type Colour = [u8; 4]
+
+pub const opaque: u8 = 255
+pub const clear: Colour = [0, 0, 0, 0]
 
 // How far along a curve something is, as a percentage of its length.
 pub const path_end = 100 * unit

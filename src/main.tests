@@ -160,6 +160,69 @@ test "mirror prints the other flank, or saves it" with scenarios {
   })
 }
 
+test "mirror keeps every layer, and writes an opacity only where it's needed" with scenarios {
+  with_tool(() => {
+    write_file(
+      "near",
+      """
+        canvas 400 200
+        curve M 10,0 L 10,200 left #000 right #123f
+        layer Flame-2 candy opacity 37.50
+        curve M 100,50 L 200,50 L 200,150 Z inside #f808@0 clear@40 outside #12345600
+        tank M 0,0 L 300,0 L 300,200 Z
+        layer spare opacity 100
+        layer shine
+        curve M 50,20 L 150,30 left #ffffffc0 clear right #ffffffff soft 2
+        """,
+    )
+    far = """
+      canvas 400 200
+
+      tank M 400,0 L 100,0
+          L 100,200 Z
+
+      curve M 390,0 L 390,200
+        left #112233
+        right #000000
+
+      layer Flame-2 opacity 37.5 candy
+
+      curve M 300,50 L 200,50
+          L 200,150 Z
+        inside #ff880088@0 clear@40
+        outside clear
+
+      layer spare
+
+      layer shine
+
+      curve M 350,20 L 250,30
+        left #ffffff
+        right #ffffffc0 clear
+        soft 2
+
+      """
+    expect run_command("mirror near") == CommandResult { stdout: far }
+  })
+}
+
+test "the base can't be see-through" with scenarios {
+  with_tool(() => {
+    write_file(
+      "art",
+      """
+        canvas 400 200
+        curve M 100,50 L 200,50 L 200,150 L 100,150 Z
+          inside #f00
+          outside clear
+        layer flame
+        """,
+    )
+    expect run_command("preview art")
+      == refusal(1, "art:4: expected an opaque colour in the base, but found `clear`")
+  })
+}
+
 test "a sample can be rendered" with scenarios {
   with_tool(() => {
     options = "--style {each("flames", "chrome")} --seed 7"

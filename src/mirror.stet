@@ -111,7 +111,8 @@ fn differences(left: Ramp<Colour>, right: Ramp<Colour>) -> List<Int> {
 
 // A different number for each stop.
 fn rank(stop: Stop<Colour>) -> Int {
-  ((stop.position * 256 + stop.value[0]) * 256 + stop.value[1]) * 256 + stop.value[2]
+  [red, green, blue, opacity] = stop.value
+  (((stop.position * 256 + red) * 256 + green) * 256 + blue) * 256 + opacity
 }
 
 fn shape_lean(shape: Shape, canvas: Canvas) -> Int {

@@ -1,5 +1,5 @@
-// What the solver's cells hold: red, green and blue, and then softness.
-import ./drawing { Canvas, Colour, Position, Ramp, path_end }
+// What the solver's cells hold: red, green and blue, each times the opacity, and then softness.
+import ./drawing { Canvas, Colour, Position, Ramp, opaque, path_end }
 import ./stencil { Cell, Value, blank, full }
 
 // One of a channel's 255 levels is 1 << level_bits.
@@ -17,7 +17,7 @@ pub fn along_curve(colours: Ramp<Colour>, softness: Ramp<Int>, along: F64, canva
   (colour, soft) = (span(colours, position), span(softness, position))
   var cell = blank
   for k in 0..3 {
-    (from, to) = (Int(colour.from[k]) << level_bits, Int(colour.to[k]) << level_bits)
+    (from, to) = (weighted(colour.from[k], colour.from[3]), weighted(colour.to[k], colour.to[3]))
     cell[k] = Value(mix(from, to, colour.done, colour.length))
   }
 
@@ -26,6 +26,9 @@ pub fn along_curve(colours: Ramp<Colour>, softness: Ramp<Int>, along: F64, canva
   cell[softness_lane] = Value(mix(from, to, soft.done, soft.length))
   cell
 }
+
+// A channel counts by its colour's opacity, so a colour that fades doesn't darken.
+fn weighted(channel: u8, opacity: u8) -> Int { ((Int(channel) * opacity) << level_bits) / opaque }
 
 // The stops on either side of a position, and how far it is from the first.
 type Span<T: Plain> { from: T, to: T, done: Int, length: Int }

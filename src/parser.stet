@@ -1,7 +1,7 @@
 // Reads a drawing's text, which README.md describes.
 import ./drawing {
   Canvas, Colour, Curve, Drawing, Extent, Layer, Opacity, Piece, Point, Position, Ramp, Shape, Stop,
-  even_ramp, full_opacity, hard_edge, unit,
+  clear, even_ramp, full_opacity, hard_edge, opaque, unit,
 }
 
 pub data Mistake { line: Int, message: Text }
@@ -49,7 +49,7 @@ fn Parser.drawing(edit self) -> Drawing {
   while @next < @words.size {
     line = @line()
     if @eat("curve") {
-      curve = @curve(canvas, line)
+      curve = @curve(canvas, line, in_base: drawing.layers.is_empty())
       if edit drawing.layers.last() is some(layer) {
         layer.curves.push(curve)
       } else {
@@ -116,15 +116,15 @@ fn Parser.opacity(edit self) -> Opacity {
   value
 }
 
-fn Parser.curve(edit self, canvas: Canvas, line: Int) -> Curve {
+fn Parser.curve(edit self, canvas: Canvas, line: Int, in_base: Bool) -> Curve {
   shape = @shape(canvas)
   (first_name, second_name) = shape.side_names()
   var first: Ramp<Colour>? = none, second: Ramp<Colour>? = none, softness: Ramp<Int>? = none
   loop {
     if first is none and @eat(first_name) {
-      first = @colours()
+      first = @colours(in_base)
     } else if second is none and @eat(second_name) {
-      second = @colours()
+      second = @colours(in_base)
     } else if softness is none and @eat("soft") {
       softness = @softness(canvas)
     } else {
@@ -187,26 +187,41 @@ fn Parser.extent(edit self) -> Extent {
   value
 }
 
-fn Parser.colours(edit self) -> Ramp<Colour> {
-  @ramp("a colour such as #ff8800", "#", text => colour(text))
+fn Parser.colours(edit self, in_base: Bool) -> Ramp<Colour> {
+  start = @next
+  colours = @ramp(
+    "a colour such as #ff8800",
+    text => text.starts_with("#") or text == "clear",
+    text => colour(text),
+  )
+  if in_base and colours.find_where(stop => stop.value[3] != opaque) is some(index) {
+    @next = start + index
+    fail @expected("an opaque colour in the base")
+  }
+
+  colours
 }
 
 fn Parser.softness(edit self, canvas: Canvas) -> Ramp<Int> {
-  @ramp("a softness from 0 to the canvas's longer side", number_starts, text => {
-    length = try number(text)
-    if 0 <= length <= canvas.longer_side() { length } else { none }
-  })
+  @ramp(
+    "a softness from 0 to the canvas's longer side",
+    text => starts_as_a_number(text),
+    text => {
+      length = try number(text)
+      if 0 <= length <= canvas.longer_side() { length } else { none }
+    },
+  )
 }
 
-// Reads VALUE or VALUE@PERCENT for as long as the words begin with one of `starts`.
+// Reads VALUE or VALUE@PERCENT for as long as the words look like values.
 fn Parser.ramp<T: Plain>(
   edit self,
   wanted: Str,
-  starts: AsciiSet,
+  looks_like_value: fn(Str) -> Bool,
   value_of: fn(Str) -> T?,
 ) -> Ramp<T> {
   var values = List<T>(), positions = List<Position>()
-  while values.is_empty() or (@peek().get(0) is some(initial) and starts.has(initial)) {
+  while values.is_empty() or looks_like_value(@peek().cut('@').0) {
     (text, percent) = @peek().cut('@')
     values.push(value_of(text) else fail @expected(wanted))
     if percent is some(digits) {
@@ -223,6 +238,10 @@ fn Parser.ramp<T: Plain>(
   List.filled_by(values.size, i => Stop { position: positions[i], value: values[i] })
 }
 
+fn starts_as_a_number(text: Str) -> Bool {
+  text.get(0) is some(initial) and number_starts.has(initial)
+}
+
 // Rounds to the nearest millionth.
 fn number(text: Str) -> Int? { ((try text.to_float()) * F64(unit)).round().to_int() }
 
@@ -233,13 +252,24 @@ fn percentage(text: Str) -> Position? { Position.of(try number(text)) }
 fn opacity(text: Str) -> Opacity? { Opacity.of(try number(text)) }
 
 fn colour(text: Str) -> Colour? {
+  if text == "clear" { return clear }
   digits = try text.strip_prefix("#")
   value = try digits.parse_digits(16)
-  match digits.size {
-    3 => [u8(17 * (value >> 8)), u8(17 * ((value >> 4) & 15)), u8(17 * (value & 15))]
-    6 => [u8(value >> 16), u8((value >> 8) & 255), u8(value & 255)]
-    else => none
+  channels: Colour = match digits.size {
+    3 => doubled_digits((value << 4) | 0xf)
+    4 => doubled_digits(value)
+    6 => u32((value << 8) | 0xff).be_bytes()
+    8 => u32(value).be_bytes()
+    else => return none
   }
+
+  if channels[3] == 0 { clear } else { channels }
+}
+
+fn doubled_digits(rgba: Int) -> Colour {
+  var channels = clear
+  for k in 0..4 { channels[k] = u8(17 * ((rgba >> (12 - 4 * k)) & 15)) }
+  channels
 }
 
 // The next word, which is empty at the end of the file.

@@ -8,7 +8,7 @@ const every_feature = """
     left #f00@10 #00FF00@10 #00f@99.5
   curve M 1 1 L 2 2 L 3 1 Z soft 0 1.5 3 inside #000 outside #fff
   layer Flame-2 candy opacity 37.50
-  curve M 1 1 L 2 2 left #f80 right #000
+  curve M 1 1 L 2 2 left #f808@0 clear@40 right #12345678
   layer spare
   """
 
@@ -35,13 +35,15 @@ test "every part of the format is read" {
   }
 
   expect open.sides.0.map(stop => stop.position) == [10_000_000, 10_000_000, 99_500_000]
-  expect open.sides.0.map(stop => stop.value) == [[255, 0, 0], [0, 255, 0], [0, 0, 255]]
+  expect open.sides.0.map(stop => stop.value)
+    == [[255, 0, 0, 255], [0, 255, 0, 255], [0, 0, 255, 255]]
   expect open.sides.1.map(stop => stop.position) == [0, 100_000_000]
-  expect open.sides.1.map(stop => stop.value) == [[0x12, 0x34, 0x56], [255, 255, 255]]
+  expect open.sides.1.map(stop => stop.value) == [[0x12, 0x34, 0x56, 255], [255, 255, 255, 255]]
   expect open.softness.map(stop => stop.value) == [0]
 
   expect closed.shape.is_closed
-  expect closed.sides.0[0].value == [0, 0, 0] and closed.sides.1[0].value == [255, 255, 255]
+  expect closed.sides.0[0].value == [0, 0, 0, 255]
+    and closed.sides.1[0].value == [255, 255, 255, 255]
   expect closed.softness.map(stop => (stop.position, stop.value))
     == [(0, 0), (50_000_000, 1_500_000), (100_000_000, 3_000_000)]
 }
@@ -58,6 +60,14 @@ test "a layer has the curves up to the next one, wherever the tank stands" {
   expect read.curves.size == 1 and read.tank is not none
   expect read.layers.map(layer => (layer.name, layer.opacity, layer.is_candy, layer.curves.size))
     == [("a-1", 0, true, 2), ("A-1", 100_000_000, false, 0), ("soft", 37_500_000, true, 1)]
+}
+
+test "a colour can have an opacity, and one with none is clear" {
+  read = parse(
+    "canvas 9 9 layer a curve M 0 0 L 1 1 left clear #f808 #12345678 #fff0 #12345600 clear right #000"
+  )
+  expect read.layers[0].curves[0].sides.0.map(stop => stop.value)
+    == [clear, [255, 0x88, 0, 0x88], [0x12, 0x34, 0x56, 0x78], clear, clear, clear]
 }
 
 fn complaint(text: Str) -> Text {
@@ -108,6 +118,8 @@ test "so is one in a curve's colours or softness" {
     ),
     ("left red", "3: expected a colour such as #ff8800, but found `red`"),
     ("left #000 #12345", "3: expected a colour such as #ff8800, but found `#12345`"),
+    ("left #1234567", "3: expected a colour such as #ff8800, but found `#1234567`"),
+    ("left #123456789", "3: expected a colour such as #ff8800, but found `#123456789`"),
     ("left #000@101", "3: expected a position from 0 to 100 after the @, but found `#000@101`"),
     ("left #000@9 #111@8", "3: expected positions in rising order, but found `#111@8`"),
     ("left #000@9 #111", "3: expected a position on every stop or on none, but found `#111`"),
@@ -117,6 +129,12 @@ test "so is one in a curve's colours or softness" {
   ] {
     expect complaint_after_path(text) == message
   }
+}
+
+test "so is a colour in the base that isn't opaque" {
+  stop = each("clear", "#fff0", "#000e", "#000000fe")
+  expect complaint_after_path("left #123f #123456ff\n{stop}\n#000 right #000")
+    == "4: expected an opaque colour in the base, but found `{stop}`"
 }
 
 test "so is one in a layer's heading" {

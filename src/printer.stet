@@ -1,5 +1,7 @@
 // Writes a drawing as text that the parser reads back exactly.
-import ./drawing { Colour, Curve, Drawing, Point, Ramp, Shape, even_ramp, full_opacity, hard_edge }
+import ./drawing {
+  Colour, Curve, Drawing, Point, Ramp, Shape, clear, even_ramp, full_opacity, hard_edge, opaque,
+}
 
 type Millionths = Decimal(6)
 
@@ -56,6 +58,10 @@ fn ramp_text<T: Plain + Equal>(ramp: Ramp<T>, value_text: fn(T) -> Text) -> Text
 
 fn point_text(point: Point) -> Text { "{number(point.x)},{number(point.y)}" }
 
-fn colour_text(colour: Colour) -> Text { "#{colour[0].hex(2)}{colour[1].hex(2)}{colour[2].hex(2)}" }
+fn colour_text(colour: Colour) -> Text {
+  if colour == clear { return "clear" }
+  rgb = "#{colour[0].hex(2)}{colour[1].hex(2)}{colour[2].hex(2)}"
+  if colour[3] == opaque { rgb } else { "{rgb}{colour[3].hex(2)}" }
+}
 
 fn number(millionths: Int) -> Text { Millionths.units(millionths).text().without_trailing_zeros() }

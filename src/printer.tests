@@ -16,8 +16,8 @@ test "a drawing is written as a painter would" {
     layer Flame-2 opacity 37.5 candy
 
     curve M 1,2 L 3,4 Z
-      inside #ff8800
-      outside #000000
+      inside #ff880088@0 clear@40
+      outside #000000 #00000001
 
     layer spare
 
@@ -45,10 +45,18 @@ fn valid_shape(shape: Shape, canvas: Canvas) -> Shape {
 
 fn in_order<T: Plain>(ramp: Ramp<T>) -> Ramp<T> { ramp.sorted_by(stop => stop.position) }
 
-fn valid_curves(curves: [Curve], canvas: Canvas) -> List<Curve> {
+fn valid_colours(ramp: Ramp<Colour>, in_base: Bool) -> Ramp<Colour> {
+  in_order(ramp).map(stop => {
+    var value = stop.value
+    if in_base { value[3] = opaque }
+    Stop { ..stop, value: if value[3] == 0 { clear } else { value } }
+  })
+}
+
+fn valid_curves(curves: [Curve], canvas: Canvas, in_base: Bool) -> List<Curve> {
   curves.map(curve => Curve {
     shape: valid_shape(curve.shape, canvas),
-    sides: (in_order(curve.sides.0), in_order(curve.sides.1)),
+    sides: (valid_colours(curve.sides.0, in_base), valid_colours(curve.sides.1, in_base)),
     softness: in_order(curve.softness)
       .map(stop => Stop { ..stop, value: stop.value.floor_mod(canvas.longer_side() + 1) }),
   })
@@ -59,11 +67,11 @@ test "any drawing reads back exactly" (wild: Drawing) {
   valid = Drawing {
     canvas,
     tank: wild.tank.map(outline => Shape { ..valid_shape(outline, canvas), is_closed: true }),
-    curves: valid_curves(wild.curves, canvas),
+    curves: valid_curves(wild.curves, canvas, in_base: true),
     layers: List.filled_by(wild.layers.size, i => Layer {
       ..wild.layers[i],
       name: "coat-{i}",
-      curves: valid_curves(wild.layers[i].curves, canvas),
+      curves: valid_curves(wild.layers[i].curves, canvas, in_base: false),
     }),
   }
 

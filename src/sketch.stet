@@ -1,6 +1,8 @@
 // Builds smooth curves through points, for the sample artwork.
 import vectors { Vec2, Vec3, vec2, vec3 }
-import ./drawing { Colour, Curve, Piece, Point, Position, Ramp, Shape, Stop, even_ramp, unit }
+import ./drawing {
+  Colour, Curve, Piece, Point, Position, Ramp, Shape, Stop, even_ramp, opaque, unit,
+}
 
 pub type Spot = Vec2<F64>
 
@@ -106,7 +108,7 @@ fn ramp(positions: [Position], tints: [Tint]) -> Ramp<Colour> {
   List.filled_by(tints.size, i => Stop { position: positions[i], value: colour(tints[i]) })
 }
 
-fn colour(of: Tint) -> Colour { [level(of.x), level(of.y), level(of.z)] }
+fn colour(of: Tint) -> Colour { [level(of.x), level(of.y), level(of.z), opaque] }
 
 fn level(channel: F64) -> u8 { u8(channel.round().to_int_clamped(0, 255)) }
 

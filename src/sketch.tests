@@ -11,7 +11,8 @@ test "a curve goes through its knots, with each colour at its knot's distance" {
 
   expect ends == [(3, 0), (3, 4), (0, 0)]
   expect made.sides.0.map(stop => stop.position) == [0, 25_000_000, 58_330_000, 100_000_000]
-  expect made.sides.0.map(stop => stop.value) == [[1, 2, 3], [255, 0, 0], [0, 255, 0], [1, 2, 3]]
+  expect made.sides.0.map(stop => stop.value)
+    == [[1, 2, 3, 255], [255, 0, 0, 255], [0, 255, 0, 255], [1, 2, 3, 255]]
   expect made.softness[0].value == 1_500_000
 }
 
