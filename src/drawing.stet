@@ -52,6 +52,13 @@ pub data Layer { name: Text, opacity: Opacity, is_candy: Bool, curves: List<Curv
 // `curves` are the base, and the layers go over it in order.
 pub data Drawing { canvas: Canvas, tank: Shape?, curves: List<Curve>, layers: List<Layer> = [] }
 
+// The base or one layer. Each is painted as if no other were there.
+pub data Coat { canvas: Canvas, tank: Shape?, curves: List<Curve> }
+
+pub fn Drawing.coat(self, take curves: List<Curve>) -> Coat {
+  Coat { canvas: @canvas, tank: @tank, curves }
+}
+
 pub fn Canvas.longer_side(self) -> Extent { max(@width, @height) }
 
 // Whether a point is near enough to the canvas to be part of a drawing.

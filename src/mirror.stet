@@ -1,5 +1,5 @@
 // Turns a design to face the other way, for the tank's opposite flank.
-import ./drawing { Canvas, Colour, Curve, Drawing, Layer, Piece, Point, Ramp, Shape, Stop }
+import ./drawing { Canvas, Coat, Colour, Curve, Drawing, Layer, Piece, Point, Ramp, Shape, Stop }
 
 pub fn mirrored(drawing: Drawing) -> Drawing {
   canvas = drawing.canvas
@@ -16,6 +16,19 @@ pub fn mirrored(drawing: Drawing) -> Drawing {
 
 pub proof fn mirroring_twice_changes_nothing(drawing: Drawing) {
   claim mirrored(mirrored(drawing)) == drawing
+}
+
+pub fn mirrored_coat(coat: Coat) -> Coat {
+  canvas = coat.canvas
+  Coat {
+    canvas,
+    tank: coat.tank.map(outline => mirrored_shape(outline, canvas)),
+    curves: mirrored_curves(coat.curves, canvas),
+  }
+}
+
+pub proof fn mirroring_a_coat_twice_changes_nothing(coat: Coat) {
+  claim mirrored_coat(mirrored_coat(coat)) == coat
 }
 
 fn mirrored_curves(curves: [Curve], canvas: Canvas) -> List<Curve> {
@@ -59,33 +72,33 @@ fn mirrored_point(point: Point, canvas: Canvas) -> Point {
   Point { x: canvas.width - point.x, y: point.y }
 }
 
-// Tells a design from its mirror image. It's negative if the first point that's off the centre line
+// Tells a coat from its mirror image. It's negative if the first point that's off the centre line
 // is to the left of it, and positive if that's to the right. The tank's points come first.
-pub fn lean(drawing: Drawing) -> Int {
-  canvas = drawing.canvas
+pub fn lean(coat: Coat) -> Int {
+  canvas = coat.canvas
   either(
-    drawing.tank.map(outline => shape_lean(outline, canvas)) else 0,
-    first_lean(drawing.curves.map(curve => curve_lean(curve, canvas))),
+    coat.tank.map(outline => shape_lean(outline, canvas)) else 0,
+    first_lean(coat.curves.map(curve => curve_lean(curve, canvas))),
   )
 }
 
 // Of two flanks that differ, just one leans to the right.
-pub proof fn flanks_lean_opposite_ways(drawing: Drawing) {
-  claim lean(mirrored(drawing)) == -lean(drawing)
-  claim if lean(drawing) == 0 { mirrored(drawing) == drawing }
+pub proof fn flanks_lean_opposite_ways(coat: Coat) {
+  claim lean(mirrored_coat(coat)) == -lean(coat)
+  claim if lean(coat) == 0 { mirrored_coat(coat) == coat }
 
-  spec canvas = drawing.canvas
-  if not (mirrored(drawing) returns _) { return }
-  spec other = mirrored(drawing)
-  if drawing.tank is some(outline) { shapes_lean_opposite_ways(outline, canvas) }
-  prove every i, curve in drawing.curves {
+  spec canvas = coat.canvas
+  if not (mirrored_coat(coat) returns _) { return }
+  spec other = mirrored_coat(coat)
+  if coat.tank is some(outline) { shapes_lean_opposite_ways(outline, canvas) }
+  prove every i, curve in coat.curves {
     curve_lean(other.curves[i], canvas) == -curve_lean(curve, canvas)
   } by {
     curves_lean_opposite_ways(curve, canvas)
   }
 
   first_leans_are_opposite(
-    drawing.curves.map(curve => curve_lean(curve, canvas)),
+    coat.curves.map(curve => curve_lean(curve, canvas)),
     other.curves.map(curve => curve_lean(curve, canvas)),
   )
 }

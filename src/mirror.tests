@@ -42,7 +42,7 @@ test "and where only one thing tells a design from its image" {
 test "whichever way a design leans, its left is painted on the left" {
   (x, sign) = each((1, -1), (2, 1), (3, 1))
   edge = parser.parse("canvas 4 1 curve M {x},0 L {x},1 left #f00 right #000")
-  expect lean(edge).sign() == sign
+  expect lean(edge.coat(edge.curves)).sign() == sign
   expect render.render(edge, Dimensions { width: 4, height: 1 }, :unblurred).bytes
       .chunks(4)
       .map(pixel => Int(pixel[0]))

@@ -3,7 +3,7 @@ import parallel
 import ./area
 import ./backdrop
 import ./blur
-import ./drawing { Canvas, Curve, Drawing, Extent, unit }
+import ./drawing { Canvas, Coat, Curve, Drawing, Extent, unit }
 import ./grid { Side, max_side }
 import ./junctions
 import ./mirror
@@ -68,53 +68,76 @@ fn scaled(extent: Extent, pixels: Side, length: Extent) -> Int {
 // `unblurred` leaves every edge as the solver did, with no antialiasing or softness.
 pub type Finish = blurred | unblurred
 
+pub fn render(drawing: Drawing, size: Dimensions, finish: Finish) -> Image {
+  render_coat(drawing.coat(drawing.curves), size, finish)
+}
+
 // A tie, such as a curve right through a pixel's centre, has to go one way or the other, and at a
 // curve's end that shades the whole picture. So both flanks are painted as the one that leans left.
-pub fn render(drawing: Drawing, size: Dimensions, finish: Finish) -> Image {
-  if mirror.lean(drawing) > 0 {
-    render_as_drawn(mirror.mirrored(drawing), size, finish).flipped()
+fn render_coat(coat: Coat, size: Dimensions, finish: Finish) -> Image {
+  if mirror.lean(coat) > 0 {
+    render_as_drawn(mirror.mirrored_coat(coat), size, finish).flipped()
   } else {
-    render_as_drawn(drawing, size, finish)
+    render_as_drawn(coat, size, finish)
   }
 }
 
-// One flank is exactly the other flipped, unless they're the very same design.
+// Without layers, one flank is exactly the other flipped, unless they're the very same design.
 pub proof fn the_flanks_match(drawing: Drawing, size: Dimensions, finish: Finish) {
-  claim if mirror.mirrored(drawing) returns other
+  claim if drawing.layers.is_empty()
+      and mirror.mirrored(drawing) returns other
       and other != drawing
       and render(drawing, size, finish) returns near
       and render(other, size, finish) returns far {
     far == near.flipped() or near == far.flipped()
   }
 
-  mirror.mirroring_twice_changes_nothing(drawing)
-  mirror.flanks_lean_opposite_ways(drawing)
+  mirror.mirroring_a_coat_twice_changes_nothing(drawing.coat(drawing.curves))
+  mirror.flanks_lean_opposite_ways(drawing.coat(drawing.curves))
 }
 
-fn render_as_drawn(drawing: Drawing, size: Dimensions, finish: Finish) -> Image {
-  frame = Frame { canvas: drawing.canvas, width: size.width, height: size.height }
-  painted = fill(drawing.curves, frame, finish)
-  outline = drawing.tank.map(shape => Outline.of(shape, frame))
+fn render_as_drawn(coat: Coat, size: Dimensions, finish: Finish) -> Image {
+  frame = Frame { canvas: coat.canvas, width: size.width, height: size.height }
+  painted = fill(coat.curves, frame, finish)
+  outline = coat.tank.map(shape => Outline.of(shape, frame))
   shown = outline?.shown() else List.filled(size.height, Span { start: 0, end: size.width })
   var bytes = List.filled(size.width * size.height * bytes_per_pixel, u8(0))
-  if finish is :blurred and drawing.curves.any(curve => curve.is_soft()) {
-    blur.soften(painted, drawing.canvas, shown, edit bytes, (x, cells, edit row) => {
-      write_pixels(x, cells, edit row)
-    })
-  } else {
-    bytes.parallel_chunks(size.width * bytes_per_pixel, (start, edit row) => {
-      span = shown[start / row.size]
-      write_pixels(span.start, painted.row(start / row.size)[span.start..span.end], edit row)
-    })
-  }
-
+  write_shown(
+    painted,
+    coat,
+    finish,
+    shown,
+    edit bytes,
+    (cells, edit pixels) => paint.round(cells, edit pixels),
+  )
   var image = Image { width: size.width, height: size.height, bytes }
   if outline is some(tank) { tank.trim(edit image) }
   image
 }
 
-fn write_pixels(x: Int, cells: [Cell], edit row: [u8]) {
-  paint.round(cells, edit row[x * bytes_per_pixel..][..cells.size * bytes_per_pixel])
+// Softens a coat's fill, and calls `write` with the cells that are shown of each row, and their
+// pixels.
+fn write_shown(
+  take painted: Picture,
+  coat: Coat,
+  finish: Finish,
+  shown: [Span],
+  edit bytes: [u8],
+  write: pure fn([Cell], edit [u8]),
+) {
+  if finish is :blurred and coat.curves.any(curve => curve.is_soft()) {
+    blur.soften(painted, coat.canvas, shown, edit bytes, (x, cells, edit row) => {
+      write(cells, edit row[x * bytes_per_pixel..][..cells.size * bytes_per_pixel])
+    })
+  } else {
+    bytes.parallel_chunks(painted.width * bytes_per_pixel, (start, edit row) => {
+      span = shown[start / row.size]
+      write(
+        painted.row(start / row.size)[span.start..span.end],
+        edit row[span.start * bytes_per_pixel..span.end * bytes_per_pixel],
+      )
+    })
+  }
 }
 
 // The solver's memory is freed when this returns, before the blur needs its own.

@@ -11,7 +11,10 @@ import ./pins
 import ./trim
 
 pub fn render(drawing: Drawing, size: Dimensions, finish: Finish) -> Image {
-  if mirror.lean(drawing) <= 0 { return render_as_drawn(drawing, size, finish) }
+  if mirror.lean(drawing.coat(drawing.curves)) <= 0 {
+    return render_as_drawn(drawing, size, finish)
+  }
+
   flipped(render_as_drawn(mirror.mirrored(drawing), size, finish))
 }
 
