@@ -6,7 +6,9 @@ import ./blur
 import ./drawing { Canvas, Coat, Curve, Drawing, Extent, unit }
 import ./grid { Side, max_side }
 import ./junctions
+import ./layers
 import ./mirror
+import ./opacity
 import ./outlines { Outlines }
 import ./paint
 import ./picture { Edge, Picture, Primed }
@@ -68,17 +70,26 @@ fn scaled(extent: Extent, pixels: Side, length: Extent) -> Int {
 // `unblurred` leaves every edge as the solver did, with no antialiasing or softness.
 pub type Finish = blurred | unblurred
 
+// Each layer is dropped once it's on, so memory doesn't grow with their number.
 pub fn render(drawing: Drawing, size: Dimensions, finish: Finish) -> Image {
-  render_coat(drawing.coat(drawing.curves), size, finish)
+  var image = render_coat(drawing.coat(drawing.curves), :base, size, finish)
+  for layer in drawing.layers {
+    layers.lay(edit image, render_coat(drawing.coat(layer.curves), :layer, size, finish), layer)
+  }
+
+  image
 }
+
+// The base is opaque, and trimmed to the tank. A layer has its own opacity, and isn't trimmed.
+type Kind = base | layer
 
 // A tie, such as a curve right through a pixel's centre, has to go one way or the other, and at a
 // curve's end that shades the whole picture. So both flanks are painted as the one that leans left.
-fn render_coat(coat: Coat, size: Dimensions, finish: Finish) -> Image {
+fn render_coat(coat: Coat, kind: Kind, size: Dimensions, finish: Finish) -> Image {
   if mirror.lean(coat) > 0 {
-    render_as_drawn(mirror.mirrored_coat(coat), size, finish).flipped()
+    render_as_drawn(mirror.mirrored_coat(coat), kind, size, finish).flipped()
   } else {
-    render_as_drawn(coat, size, finish)
+    render_as_drawn(coat, kind, size, finish)
   }
 }
 
@@ -96,23 +107,45 @@ pub proof fn the_flanks_match(drawing: Drawing, size: Dimensions, finish: Finish
   mirror.flanks_lean_opposite_ways(drawing.coat(drawing.curves))
 }
 
-fn render_as_drawn(coat: Coat, size: Dimensions, finish: Finish) -> Image {
+fn render_as_drawn(coat: Coat, kind: Kind, size: Dimensions, finish: Finish) -> Image {
   frame = Frame { canvas: coat.canvas, width: size.width, height: size.height }
+  match kind {
+    :base => paint_base(coat, frame, finish)
+    :layer => paint_layer(coat, frame, finish)
+  }
+}
+
+fn paint_base(coat: Coat, frame: Frame, finish: Finish) -> Image {
   painted = fill(coat.curves, frame, finish)
   outline = coat.tank.map(shape => Outline.of(shape, frame))
-  shown = outline?.shown() else List.filled(size.height, Span { start: 0, end: size.width })
-  var bytes = List.filled(size.width * size.height * bytes_per_pixel, u8(0))
-  write_shown(
-    painted,
-    coat,
-    finish,
-    shown,
-    edit bytes,
-    (cells, edit pixels) => paint.round(cells, edit pixels),
-  )
-  var image = Image { width: size.width, height: size.height, bytes }
+  shown = shown_by(outline, frame)
+  var image = blank_image(frame)
+  write_shown(painted, coat, finish, shown, edit image.bytes, paint.round)
   if outline is some(tank) { tank.trim(edit image) }
   image
+}
+
+fn paint_layer(coat: Coat, frame: Frame, finish: Finish) -> Image {
+  rows = pin_rows(coat.curves, frame)
+  if rows.all(row => row.is_empty()) { return blank_image(frame) }
+  greys = fill_from(rows, coat.curves.map(curve => opacity.as_greys(curve)), frame, finish)
+  shown = shown_by(coat.tank.map(shape => Outline.of(shape, frame)), frame)
+  var image = blank_image(frame)
+  write_shown(greys, coat, finish, shown, edit image.bytes, opacity.keep)
+
+  // The pins are found again, since keeping them would take memory from the solver.
+  colours = fill(coat.curves, frame, finish)
+  write_shown(colours, coat, finish, shown, edit image.bytes, opacity.divide_out)
+  image
+}
+
+fn shown_by(outline: Outline?, frame: Frame) -> List<Span> {
+  outline?.shown() else List.filled(frame.height, Span { start: 0, end: frame.width })
+}
+
+fn blank_image(frame: Frame) -> Image {
+  (width, height) = (frame.width, frame.height)
+  Image { width, height, bytes: List.filled(width * height * bytes_per_pixel, u8(0)) }
 }
 
 // Softens a coat's fill, and calls `write` with the cells that are shown of each row, and their
@@ -140,17 +173,20 @@ fn write_shown(
   }
 }
 
-// The solver's memory is freed when this returns, before the blur needs its own.
 pub fn fill(curves: [Curve], frame: Frame, finish: Finish) -> Picture {
-  (primed, edges) = prime(curves, frame)
+  fill_from(pin_rows(curves, frame), curves, frame, finish)
+}
+
+// The solver's memory is freed when this returns, before the blur needs its own.
+fn fill_from(take rows: List<List<Pin>>, curves: [Curve], frame: Frame, finish: Finish) -> Picture {
+  (primed, edges) = prime(rows, curves, frame)
   var painted = primed.solve()
   if finish is :blurred { painted.smooth_edges(edges) }
   painted
 }
 
 // The pins' memory is freed when this returns, before the solver needs its own.
-fn prime(curves: [Curve], frame: Frame) -> (Primed, List<List<Edge>>) {
-  rows = pin_rows(curves, frame)
+fn prime(take rows: List<List<Pin>>, curves: [Curve], frame: Frame) -> (Primed, List<List<Edge>>) {
   primed = Primed.new(frame.width, frame.height, y => {
     rows[y].map(pin => Fixed { x: pin.x, value: pin.paint(curves, frame.canvas) })
   })

@@ -1,0 +1,31 @@
+// Puts a layer's finished pixels on a picture.
+import ./drawing { Layer, Opacity, full_opacity }
+import ./png { Image, bytes_per_pixel }
+
+// A pixel's opacity times its layer's, where both are opaque.
+const solid = 255 * full_opacity
+
+// The picture keeps its own opacity, which is the tank's.
+pub fn lay(edit picture: Image, coat: Image, layer: Layer) {
+  row_size = picture.width * bytes_per_pixel
+  picture.bytes.parallel_chunks(row_size, (start, edit row) => {
+    lay_row(edit row, coat.bytes[start..][..row_size], layer.opacity, layer.is_candy)
+  })
+}
+
+fn lay_row(edit row: [u8], coat: [u8], opacity: Opacity, is_candy: Bool) {
+  for at in 0..row.size by bytes_per_pixel {
+    // What's trimmed away stays blank.
+    if row[at + 3] == 0 { continue }
+    for k in 0..3 {
+      row[at + k] = laid(row[at + k], coat[at + k], coat[at + 3], opacity, is_candy)
+    }
+  }
+}
+
+// One channel of a pixel, after a layer has gone over it.
+fn laid(below: u8, colour: u8, coat_opacity: u8, opacity: Opacity, is_candy: Bool) -> u8 {
+  cover = Int(coat_opacity) * opacity
+  lit = Int(colour) * if is_candy { below } else { 255 }
+  u8((Int(below) * 255 * (solid - cover) + lit * cover + 255 * solid / 2) / (255 * solid))
+}
