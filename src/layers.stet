@@ -29,3 +29,24 @@ fn laid(below: u8, colour: u8, coat_opacity: u8, opacity: Opacity, is_candy: Boo
   lit = Int(colour) * if is_candy { below } else { 255 }
   u8((Int(below) * 255 * (solid - cover) + lit * cover + 255 * solid / 2) / (255 * solid))
 }
+
+// Replaces a picture with one coat, which takes on the picture's opacity as well as its layer's.
+pub fn cut_out(edit picture: Image, coat: Image, opacity: Opacity) {
+  row_size = picture.width * bytes_per_pixel
+  picture.bytes.parallel_chunks(row_size, (start, edit row) => {
+    for at in 0..row_size by bytes_per_pixel {
+      cut_out_pixel(
+        edit row[at..][..bytes_per_pixel],
+        coat.bytes[start + at..][..bytes_per_pixel],
+        opacity,
+      )
+    }
+  })
+}
+
+fn cut_out_pixel(edit pixel: [u8], coat: [u8], opacity: Opacity) {
+  pixel[3] = u8((Int(coat[3]) * opacity * pixel[3] + solid / 2) / solid)
+  for k in 0..3 {
+    pixel[k] = if pixel[3] == 0 { 0 } else { coat[k] }
+  }
+}

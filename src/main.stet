@@ -28,11 +28,13 @@ data Render {
   width: Side?,         // in pixels
   height: Side?,        // in pixels. Give one side to keep the canvas's proportions
   no_blur: Bool,        // leave every edge hard, with no antialiasing
+  only: Text?,          // paint just this layer, or `base`, over nothing
 }
 
 data Preview {
   out: cli.File?,  // where to write a PNG, in place of showing the picture
   size: Side?,     // the longer side, in pixels: 80 in a terminal, and 400 in a PNG
+  only: Text?,     // paint just this layer, or `base`, over nothing
 }
 
 data Mirror {
@@ -46,8 +48,8 @@ data Sample {
 }
 
 Options is cli.Cli { command as "COMMAND" }
-Render is cli.Cli { out as "-o --out FILE" }
-Preview is cli.Cli { out as "-o --out FILE" }
+Render is cli.Cli { out as "-o --out FILE", only as "--only NAME" }
+Preview is cli.Cli { out as "-o --out FILE", only as "--only NAME" }
 Mirror is cli.Cli { out as "-o --out FILE" }
 Sample is cli.Cli { out as "-o --out FILE", style as "--style" }
 
@@ -77,24 +79,41 @@ const min_huge_pixels = 4_000_000
 
 fn render_file(source: cli.FileOrDash, options: Render) {
   drawing = load(source, options.out.path(), :picture)
+  only = chosen(drawing, options.only)
   size = render.dimensions(drawing.canvas, options.width, options.height) catch e {
     fail too_large(e, "--width or --height")
   }
 
   if size.width * size.height >= min_huge_pixels { cores.use_huge_pages() }
-  image = render.render(drawing, size, if options.no_blur { :unblurred } else { :blurred })
+  finish: render.Finish = if options.no_blur { :unblurred } else { :blurred }
+  image = if only is some(coat) {
+    render.render_only(drawing, coat, size, finish)
+  } else {
+    render.render(drawing, size, finish)
+  }
+
   save(options.out.path(), png.encode(image))
 }
 
 fn preview_file(source: cli.FileOrDash, options: Preview) {
   drawing = load(source, options.out?.path(), :picture)
+  only = chosen(drawing, options.only)
   longer_side = options.size else if options.out is none { 80 } else { 400 }
-  image = preview.thumbnail(drawing, longer_side) catch e { fail too_large(e, "--size") }
+  image = preview.thumbnail(drawing, longer_side, only) catch e { fail too_large(e, "--size") }
   if options.out is some(file) {
     save(file.path(), png.encode(image))
   } else {
     save(none, preview.for_terminal(image))
   }
+}
+
+// The coat that `--only` names, if it's given.
+fn chosen(drawing: Drawing, only: Text?) -> render.Only? {
+  name = try only
+  if name == "base" { return :base }
+  layer = drawing.layers.first_where(each => each.name == name)
+    else fail Failure { trouble: :bad_request, message: "the drawing has no layer called `{name}`" }
+  :layer(layer)
 }
 
 fn too_large(size: render.TooLarge, options: Str) -> Failure {

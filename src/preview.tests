@@ -15,6 +15,18 @@ test "the tank's edge fades without darkening" {
   }
 }
 
+test "where a lone coat shrinks to no opacity, it has no colour either" {
+  set_time_limit(120s)
+  speck = parser.parse("""
+    canvas 800 8
+    tank M 0 0 L 1 0 L 1 1 L 0 1 Z
+    layer red curve M 4 0 L 4 8 left #f00 right #f00
+    """)
+  expect thumbnail(speck, 2, :layer(speck.layers[0])).bytes == List.filled(8, u8(0))
+  expect thumbnail(speck, 2, :base).bytes == List.filled(8, u8(0))
+  expect thumbnail(Drawing { ..speck, layers: [] }, 2).bytes == [128, 128, 128, 0, 0, 0, 0, 0]
+}
+
 test "a terminal gets two pixels to a character, and its colours back after each line" {
   (a, b, clear) = ([u8(1), 2, 3, 255], [u8(4), 5, 6, 128], [u8(9), 9, 9, 127])
   image = Image { width: 2, height: 3, bytes: [a, clear, b, b, a, clear].flat_map(pixel => pixel) }

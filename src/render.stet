@@ -3,7 +3,7 @@ import parallel
 import ./area
 import ./backdrop
 import ./blur
-import ./drawing { Canvas, Coat, Curve, Drawing, Extent, unit }
+import ./drawing { Canvas, Coat, Curve, Drawing, Extent, Layer, unit }
 import ./grid { Side, max_side }
 import ./junctions
 import ./layers
@@ -77,6 +77,23 @@ pub fn render(drawing: Drawing, size: Dimensions, finish: Finish) -> Image {
     layers.lay(edit image, render_coat(drawing.coat(layer.curves), :layer, size, finish), layer)
   }
 
+  image
+}
+
+// One coat of a drawing.
+pub type Only = base | layer(Layer)
+
+// Paints one coat over nothing.
+pub fn render_only(drawing: Drawing, only: Only, size: Dimensions, finish: Finish) -> Image {
+  :layer(layer) = only else return render_coat(drawing.coat(drawing.curves), :base, size, finish)
+
+  // A base with no curves gives the tank's opacity.
+  var image = render_coat(drawing.coat([]), :base, size, finish)
+  layers.cut_out(
+    edit image,
+    render_coat(drawing.coat(layer.curves), :layer, size, finish),
+    layer.opacity,
+  )
   image
 }
 
