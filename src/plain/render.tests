@@ -1,7 +1,8 @@
 // The renderer with no tuning. The real one has to give the same pixels.
-import ../drawing { Drawing }
+import ../drawing { Curve, Drawing, Layer, Ramp, Colour, Stop }
 import ../mirror
 import ../multigrid
+import ../paint
 import ../png { Image }
 import ../polyline { Frame }
 import ../render as tuned { Dimensions, Finish }
@@ -11,12 +12,35 @@ import ./pins
 import ./trim
 
 pub fn render(drawing: Drawing, size: Dimensions, finish: Finish) -> Image {
-  if mirror.lean(drawing.coat(drawing.curves)) <= 0 {
-    return render_as_drawn(drawing, size, finish)
+  var image = render_base(Drawing { ..drawing, layers: [] }, size, finish)
+  for layer in drawing.layers {
+    coat = render_layer(Drawing { ..drawing, curves: layer.curves, layers: [] }, size, finish)
+    for at, below in copy image.bytes {
+      opacity_at = at - at % 4 + 3
+      if at == opacity_at or image.bytes[opacity_at] == 0 { continue }
+      a = F64(coat.bytes[opacity_at]) / 255.0 * F64(layer.opacity) / 1e8
+      colour = F64(coat.bytes[at]) * if layer.is_candy { F64(below) / 255.0 } else { 1.0 }
+      image.bytes[at] = nearest(F64(below) * (1.0 - a) + colour * a)
+    }
   }
 
-  flipped(render_as_drawn(mirror.mirrored(drawing), size, finish))
+  image
 }
+
+pub fn render_only(drawing: Drawing, layer: Layer, size: Dimensions, finish: Finish) -> Image {
+  tank = render_base(Drawing { ..drawing, layers: [] }, size, finish)
+  var coat = render_layer(Drawing { ..drawing, curves: layer.curves, layers: [] }, size, finish)
+  for at in 3..coat.bytes.size by 4 {
+    a = F64(coat.bytes[at]) / 255.0 * F64(layer.opacity) / 1e8
+    coat.bytes[at] = nearest(a * F64(tank.bytes[at]))
+    if coat.bytes[at] == 0 { coat.bytes[at - 3..at].fill(0) }
+  }
+
+  coat
+}
+
+// A half rounds up, even if floats leave it a hair short.
+fn nearest(level: F64) -> u8 { u8((level + 1e-10).round().to_int_clamped(0, 255)) }
 
 pub fn flipped(image: Image) -> Image {
   var bytes = List<u8>()
@@ -27,7 +51,57 @@ pub fn flipped(image: Image) -> Image {
   Image { width: image.width, height: image.height, bytes }
 }
 
-fn render_as_drawn(drawing: Drawing, size: Dimensions, finish: Finish) -> Image {
+fn leans_right(drawing: Drawing) -> Bool { mirror.lean(drawing.coat(drawing.curves)) > 0 }
+
+fn render_base(drawing: Drawing, size: Dimensions, finish: Finish) -> Image {
+  if leans_right(drawing) {
+    return flipped(render_base(mirror.mirrored(drawing), size, finish))
+  }
+
+  var image = softened(drawing, size, finish).to_image()
+  if drawing.tank is some(outline) { trim.trim(edit image, outline, drawing.canvas) }
+  image
+}
+
+fn render_layer(drawing: Drawing, size: Dimensions, finish: Finish) -> Image {
+  if leans_right(drawing) {
+    return flipped(render_layer(mirror.mirrored(drawing), size, finish))
+  }
+
+  (width, height) = (size.width, size.height)
+  pinned = pins.pin_curves(drawing.curves, Frame { canvas: drawing.canvas, width, height })
+  is_bare = every y in 0..height { pinned.pins.row(y).all(pin => pin is none) }
+  in_greys = drawing.curves.map(curve => Curve {
+    ..curve,
+    sides: (greys(curve.sides.0), greys(curve.sides.1)),
+  })
+
+  opacities = softened(Drawing { ..drawing, curves: in_greys }, size, finish).cells
+  var bytes = List<u8>()
+  for at, cell in softened(drawing, size, finish).cells {
+    opacity = if is_bare { 0 } else { paint.level(opacities[at][0]) }
+    for value in cell[..3] {
+      bytes.push(match opacity {
+        0 => 0
+        255 => paint.level(value)
+        else => nearest(255.0 * F64(value) / F64(opacities[at][0]))
+      })
+    }
+
+    bytes.push(opacity)
+  }
+
+  Image { width, height, bytes }
+}
+
+fn greys(colours: Ramp<Colour>) -> Ramp<Colour> {
+  colours.map(stop => Stop<Colour> {
+    ..stop,
+    value: [stop.value[3], stop.value[3], stop.value[3], 255],
+  })
+}
+
+fn softened(drawing: Drawing, size: Dimensions, finish: Finish) -> Picture {
   frame = Frame { canvas: drawing.canvas, width: size.width, height: size.height }
   var pinned = pins.pin_curves(drawing.curves, frame)
   multigrid.solve(edit pinned.field)
@@ -37,7 +111,5 @@ fn render_as_drawn(drawing: Drawing, size: Dimensions, finish: Finish) -> Image 
     if drawing.curves.any(curve => curve.is_soft()) { blur.soften(edit painted, drawing.canvas) }
   }
 
-  var image = painted.to_image()
-  if drawing.tank is some(outline) { trim.trim(edit image, outline, drawing.canvas) }
-  image
+  painted
 }
