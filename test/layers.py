@@ -1,0 +1,67 @@
+#!/usr/bin/env python3
+"""Paints layered tanks at full size with the built program, $PROGRAM."""
+import os
+import random
+import subprocess
+import time
+
+PROGRAM = os.environ["PROGRAM"]
+
+# The largest render here takes about 10 seconds on four cores.
+MAX_SECONDS = 60
+
+
+def licks(rng, count):
+    """Soft and hard shapes that fade, and cross each other."""
+    lines = []
+    for i in range(count):
+        x, y = rng.uniform(0, 1200), rng.uniform(0, 600)
+        p = [f"{x + rng.uniform(-150, 150):.2f},{y + rng.uniform(-90, 90):.2f}" for _ in range(4)]
+        inside = f"#{rng.getrandbits(24):06x} #{rng.getrandbits(32):08x} clear"
+        lines.append(f"curve M {p[0]} C {p[1]} {p[2]} {p[3]} Z inside {inside} outside clear soft {i % 3}")
+    return "\n".join(lines)
+
+
+def layered(layers, curves_each):
+    rng = random.Random(1)
+    base = subprocess.run([PROGRAM, "sample"], check=True, capture_output=True, text=True).stdout
+    headings = [f"layer coat-{i} opacity 80 {'candy' if i % 3 == 1 else ''}" for i in range(layers)]
+    return base + "".join(f"\n{heading}\n{licks(rng, curves_each)}" for heading in headings)
+
+
+def render(drawing, width, *options, cores=4):
+    """Returns the PNG and the peak memory."""
+    with open("drawing", "w") as file:
+        file.write(drawing)
+    command = [PROGRAM, "render", "drawing", "-o", "out.png", "--width", str(width), *options]
+    start = time.monotonic()
+    child = subprocess.Popen(command, env=os.environ | {"STET_CORES": str(cores)})
+    _, status, usage = os.wait4(child.pid, 0)
+    seconds, peak = time.monotonic() - start, usage.ru_maxrss * 1024
+    print(f"{drawing.count('layer')} layers, {width} wide, {cores} cores: {seconds:.2f} s, {peak >> 20} MB")
+    assert status == 0 and seconds < MAX_SECONDS
+    with open("out.png", "rb") as file:
+        return file.read(), peak
+
+
+# Memory doesn't grow with the layers. If the 20 extra ones were kept, they'd take 4 bytes a pixel
+# each. This allows them 2, for what the allocator holds on to.
+_, with_few = render(layered(4, 10), 1500)
+_, with_many = render(layered(24, 10), 1500)
+assert with_many - with_few < 20 * 2 * 1500 * 750
+
+# The same pixels on any number of threads, on either flank, and for one coat alone.
+near = layered(2, 50)
+far = subprocess.run([PROGRAM, "mirror", "-"], input=near, check=True, capture_output=True, text=True).stdout
+for drawing, options in ((near, []), (far, []), (near, ["--only", "coat-1"])):
+    pictures = {render(drawing, 701, *options, cores=cores)[0] for cores in (1, 2, 3, 8)}
+    assert len(pictures) == 1
+
+# A whole tank of 600 curves.
+_, peak = render(layered(3, 200), 4000)
+assert peak < 80 * 4000 * 2000
+
+# A layer that's clear, or trimmed away, changes none of eight million pixels.
+speck = "layer speck curve M 1075,461 L 1076,461 left clear right clear"
+corner = "layer corner curve M 0,0 L 9,0 L 0,9 Z inside #fff outside clear soft 1"
+assert render(f"{layered(0, 0)} {speck} {corner}", 4000)[0] == render(layered(0, 0), 4000)[0]
