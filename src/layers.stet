@@ -5,26 +5,93 @@ import ./png { Image, bytes_per_pixel }
 // A pixel's opacity times its layer's, where both are opaque.
 const solid = 255 * full_opacity
 
+// A thread takes this many bytes at a time.
+const task_bytes = 4096 * bytes_per_pixel
+
 // The picture keeps its own opacity, which is the tank's.
 pub fn lay(edit picture: Image, coat: Image, layer: Layer) {
-  row_size = picture.width * bytes_per_pixel
-  picture.bytes.parallel_chunks(row_size, (start, edit row) => {
-    lay_row(edit row, coat.bytes[start..][..row_size], layer.opacity, layer.is_candy)
+  require coat.bytes.size == picture.bytes.size
+
+  // A layer never changes what it doesn't cover, nor the tank's outline.
+  claim picture.bytes.size == (old picture).bytes.size
+  claim every at in 0..picture.bytes.size {
+    if is_spared(at, coat.bytes, layer.opacity) { picture.bytes[at] == (old picture).bytes[at] }
+  }
+
+  // Each channel that the tank shows is laid by the rule.
+  claim every at in 0..picture.bytes.size {
+    picture.bytes[at]
+      == byte_after(at, (old picture).bytes, coat.bytes, layer.opacity, layer.is_candy)
+  }
+
+  spec below = picture.bytes
+  picture.bytes.parallel_chunks(task_bytes, (start, edit part) => {
+    invariant every at in 0..picture.bytes.size {
+      picture.bytes[at]
+        == if at < start {
+          byte_after(at, below, coat.bytes, layer.opacity, layer.is_candy)
+        } else {
+          below[at]
+        }
+    }
+
+    lay_pixels(edit part, coat.bytes[start..][..part.size], layer.opacity, layer.is_candy)
   })
 }
 
-fn lay_row(edit row: [u8], coat: [u8], opacity: Opacity, is_candy: Bool) {
-  for at in 0..row.size by bytes_per_pixel {
+// Where the opacity is of the pixel that has this byte.
+spec fn opacity_at(at: Int) -> Int { at - at % 4 + 3 }
+
+spec fn is_spared(at: Int, coat: [u8], opacity: Opacity) -> Bool {
+  at == opacity_at(at) or opacity == 0 or coat.get(opacity_at(at)) == 0
+}
+
+spec fn byte_after(at: Int, below: [u8], coat: [u8], opacity: Opacity, is_candy: Bool) -> u8 {
+  (before, colour) = (below.get(at) else 0, coat.get(at) else 0)
+  if at == opacity_at(at) or below.get(opacity_at(at)) == 0 { return before }
+  laid(before, colour, coat.get(opacity_at(at)) else 0, opacity, is_candy)
+}
+
+fn lay_pixels(edit bytes: [u8], coat: [u8], opacity: Opacity, is_candy: Bool) {
+  require coat.size == bytes.size, bytes.size % bytes_per_pixel == 0
+  claim every i in 0..bytes.size {
+    bytes[i] == byte_after(i, old bytes, coat, opacity, is_candy)
+  }
+
+  for pixel in 0..bytes.size / bytes_per_pixel {
+    invariant every i in 0..bytes.size {
+      bytes[i]
+        == if i < 4 * pixel {
+          byte_after(i, old bytes, coat, opacity, is_candy)
+        } else {
+          (old bytes)[i]
+        }
+    }
+
     // What's trimmed away stays blank.
-    if row[at + 3] == 0 { continue }
+    at = pixel * bytes_per_pixel
+    if bytes[at + 3] == 0 { continue }
     for k in 0..3 {
-      row[at + k] = laid(row[at + k], coat[at + k], coat[at + 3], opacity, is_candy)
+      bytes[at + k] = laid(bytes[at + k], coat[at + k], coat[at + 3], opacity, is_candy)
     }
   }
 }
 
 // One channel of a pixel, after a layer has gone over it.
 fn laid(below: u8, colour: u8, coat_opacity: u8, opacity: Opacity, is_candy: Bool) -> u8 {
+  // It's within half a level of below + (colour - below) * A, where candy's colour is a tint.
+  spec a = Int(coat_opacity) * opacity
+  spec whole = 255 * 100_000_000
+  spec target_255ths = if is_candy { Int(colour) * below } else { Int(colour) * 255 }
+  claim -255 * whole
+    < 2 * (255 * whole * (Int(result) - below) - (target_255ths - 255 * Int(below)) * a)
+    <= 255 * whole
+
+  // Clear paint changes nothing, solid paint hides what's below it, and candy never lightens it.
+  claim if coat_opacity == 0 or opacity == 0 { result == below }
+  claim if a == whole and not is_candy { result == colour }
+  claim if is_candy { result <= below }
+
   cover = Int(coat_opacity) * opacity
   lit = Int(colour) * if is_candy { below } else { 255 }
   u8((Int(below) * 255 * (solid - cover) + lit * cover + 255 * solid / 2) / (255 * solid))
@@ -32,11 +99,10 @@ fn laid(below: u8, colour: u8, coat_opacity: u8, opacity: Opacity, is_candy: Boo
 
 // Replaces a picture with one coat, which takes on the picture's opacity as well as its layer's.
 pub fn cut_out(edit picture: Image, coat: Image, opacity: Opacity) {
-  row_size = picture.width * bytes_per_pixel
-  picture.bytes.parallel_chunks(row_size, (start, edit row) => {
-    for at in 0..row_size by bytes_per_pixel {
+  picture.bytes.parallel_chunks(task_bytes, (start, edit part) => {
+    for at in 0..part.size by bytes_per_pixel {
       cut_out_pixel(
-        edit row[at..][..bytes_per_pixel],
+        edit part[at..][..bytes_per_pixel],
         coat.bytes[start + at..][..bytes_per_pixel],
         opacity,
       )

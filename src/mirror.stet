@@ -31,6 +31,18 @@ pub proof fn mirroring_a_coat_twice_changes_nothing(coat: Coat) {
   claim mirrored_coat(mirrored_coat(coat)) == coat
 }
 
+// Each coat of the far flank is the mirror image of the near flank's, and goes on in the same way.
+pub proof fn mirroring_keeps_every_coat(drawing: Drawing) {
+  claim mirrored(drawing).coat(mirrored(drawing).curves)
+    == mirrored_coat(drawing.coat(drawing.curves))
+  claim mirrored(drawing).layers.size == drawing.layers.size
+  claim every i, near in drawing.layers {
+    far = mirrored(drawing).layers[i]
+    Layer { ..far, curves: near.curves } == near
+      and mirrored(drawing).coat(far.curves) == mirrored_coat(drawing.coat(near.curves))
+  }
+}
+
 fn mirrored_curves(curves: [Curve], canvas: Canvas) -> List<Curve> {
   curves.map(curve => mirrored_curve(curve, canvas))
 }

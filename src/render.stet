@@ -110,6 +110,18 @@ fn render_coat(coat: Coat, kind: Kind, size: Dimensions, finish: Finish) -> Imag
   }
 }
 
+// A coat on one flank is exactly that on the other flipped, unless it's its own mirror image.
+pub proof fn each_coat_matches(coat: Coat, kind: Kind, size: Dimensions, finish: Finish) {
+  claim if mirror.mirrored_coat(coat) returns other
+      and render_coat(coat, kind, size, finish) returns near
+      and render_coat(other, kind, size, finish) returns far {
+    other == coat or far == near.flipped() or near == far.flipped()
+  }
+
+  mirror.mirroring_a_coat_twice_changes_nothing(coat)
+  mirror.flanks_lean_opposite_ways(coat)
+}
+
 // Without layers, one flank is exactly the other flipped, unless they're the very same design.
 pub proof fn the_flanks_match(drawing: Drawing, size: Dimensions, finish: Finish) {
   claim if drawing.layers.is_empty()
