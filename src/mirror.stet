@@ -106,6 +106,7 @@ pub proof fn flanks_lean_opposite_ways(coat: Coat) {
   prove every i, curve in coat.curves {
     curve_lean(other.curves[i], canvas) == -curve_lean(curve, canvas)
   } by {
+    // Its points change sides, and so do an open curve's colours.
     curves_lean_opposite_ways(curve, canvas)
   }
 
