@@ -12,21 +12,27 @@ edges, trims the picture to the tank and writes a PNG.
     ./airbrush preview chrome.txt -o thumbnail.png      # --size sets the longer side
     ./airbrush render flames.txt -o left.png --width 4000
     ./airbrush mirror flames.txt | ./airbrush render - -o right.png --width 4000
+    ./airbrush render layered.txt -o decal.png --only flame   # one coat, over nothing
 
 `render` takes `--width`, `--height` or both, each up to 65,536. One keeps the canvas's proportions,
 and both stretch the artwork to fit. With neither, a unit of the canvas is one pixel. A picture can have
 up to 250 million pixels. `--no-blur` shows the fill as the solver left it. The exit code is 1 for a
-mistake in the drawing, 2 for a wrong option, too large a picture, a file that can't be read or an
-output that would overwrite the drawing, and 3 if the output can't be written.
+mistake in the drawing, 2 for a wrong option, an unknown layer, too large a picture, a file that can't
+be read or an output that would overwrite the drawing, and 3 if the output can't be written.
 
 On four cores with AVX-512, a tank of 600 curves at 7200 by 3600 takes about 2.5 seconds and 1.2 GB,
 and a chrome sample 1.6 seconds and 0.8 GB. A render needs about 30 bytes of memory for each pixel,
 and about 60 where curves are crowded. A tall, narrow picture can take 80, and 50 MB besides, or up to
 75 MB in all if it's only a few pixels wide. To keep to that, one that's under 384 pixels wide and many
-thousands high goes through the plain solver, which takes up to twice as long. Memory also grows with
+thousands high goes through the plain solver, which takes up to twice as long. Huge overhanging curves
+can take a narrow picture past 75 MB: 600 of them at 2 by 20,000 take 130 MB. Memory also grows with
 the crossings of any one curve: a zigzag of 20,000 strokes across 2 megapixels takes 960 MB. The
 largest picture takes about 25 seconds and 9.5 GB. Where hundreds of closed curves crowd within a pixel
 or two of each other, settling their touches adds a few seconds.
+
+A layer is filled twice, for opacity and for colour, so it takes about twice as long as a drawing of its
+curves would. Layers need 8 more bytes for each pixel, however many there are. Over the first dozen or
+so, the allocator also comes to hold up to about 50 MB more.
 
 ## Drawings
 
@@ -59,6 +65,44 @@ or two of each other, settling their touches adds a few seconds.
   segments that curves are drawn with. Those follow a cubic to 1/16 of a pixel, so a crossing that's a
   quarter of a pixel deep always counts as one.
 
+## Layers
+
+This is a flame with a soft shadow and a fading highlight, over a shaded base.
+
+    canvas 400 200
+    tank M 20,110 C 20,-20 250,20 385,150 C 380,190 20,230 20,110 Z
+
+    // The base is lit from above.
+    curve M 0,20 C 130,10 270,30 400,110 left #79b8ff right #79b8ff
+    curve M 0,190 L 400,190 left #012 right #012
+
+    layer shadow opacity 70
+    curve M 66,128 C 60,70 150,100 230,82 C 205,106 170,108 165,116
+          C 220,112 260,140 336,150 C 220,172 70,176 66,128 Z
+      inside #000  outside clear  soft 4
+
+    layer flame
+    curve M 60,120 C 54,62 144,92 224,74 C 199,98 164,100 159,108
+          C 214,104 254,132 330,142 C 214,164 64,168 60,120 Z
+      inside #ffd@0 #e20@25 #fa0@36 #d10@62 #ffd@100  outside clear
+
+    layer highlight
+    curve M 45,80 C 70,35 160,35 260,85 C 170,52 90,48 45,80 Z
+      inside #fffe clear #fffe  outside clear  soft 1.5
+
+- `layer NAME` has the curves up to the next layer, and those before the first are the base. `opacity N`,
+  from 0 to 100, and `candy` can follow the name. The tank can stand anywhere, and trims everything.
+- A name is an ASCII letter and then any letters, digits and hyphens. It's unique, and isn't `base`,
+  `candy`, `curve`, `layer`, `opacity` or `tank`.
+- In a layer, a colour can be `#rgba`, `#rrggbbaa` or `clear`. The base's colours have to be opaque.
+  Opacity spreads as colour does, and colours count by it, so `#f00 clear` fades without darkening.
+- The base and each layer are painted alone, so one's curves never affect another's. A layer with no
+  curve in the picture or around it is clear.
+- Layers go on in the file's order. With A as a pixel's opacity times its layer's, each channel becomes
+  below × (1 − A) + colour × A. Candy tints what's below it, with colour × below / 255 as its colour.
+- `--only NAME` or `--only base` makes `render` or `preview` paint that coat over nothing, candy or not.
+  Each pixel has its full colour, and its opacity is A times the tank's.
+
 ## What's proved
 
 Each proof is about calls that return, so none rules out a panic.
@@ -78,10 +122,17 @@ Each proof is about calls that return, so none rules out a panic.
   keep to their own regions, so do its weights, and if its neighbours' weights do too, so does its
   equation. That's proved of one cell. Putting the cells together into grids, and the wide solver's way
   of deriving them, are only tested, and so is the rule that colour never leaks.
-- **The flanks match.** Of a design and its mirror image, one's picture is exactly the other's, flipped.
-  That leaves out a design that is its own mirror image. The flip itself is only tested.
-- **Mirroring twice** gives back the drawing, and a mirrored point is never out of range. That it moves
-  each point to the right place, and reading and writing its text, are only tested.
+- **Laying a layer changes only what it covers.** Given its finished pixels, the picture stays as it was
+  wherever they're clear, and the tank's opacity never changes. Each channel that the tank shows becomes
+  the nearest level to the formula above, and candy never lightens one. Working out the layer's pixels,
+  the order of layers and `--only` are only tested.
+- **The flanks match.** Of a design without layers and its mirror image, one's picture is exactly the
+  other's, flipped. So are the base's and each layer's own pixels, in a layered one. That leaves out
+  any that is its own mirror image. The flip itself is only tested, and so is the match once the layers
+  are put together.
+- **Mirroring twice** gives back the drawing, and a mirrored point is never out of range. Mirroring
+  keeps every layer, with its name, opacity and candy. That it moves each point to the right place, and
+  reading and writing its text, are only tested.
 - **A picture holds every pixel,** each in a place of its own.
 - **The wide solver's numbers fit in floats.** Given the ranges of its types, each kind of sum stays
   within 53 bits, or else saturates anyway (src/wide/exactness.stet). Those proofs are about the bounds
@@ -107,13 +158,18 @@ Each proof is about calls that return, so none rules out a panic.
   high. The two share the code for segments, areas and touches. Its solver's values are the plain
   solver's to the last bit, on generated pictures up to 1200 by 500, and its float arithmetic matches
   integers at the ends of their ranges. Large renders are checked against recorded digests.
-- **Threads.** The pixels are the same on 1, 2, 3 and 8.
+- **Layers.** On generated drawings, removing a layer changes no pixel where it's clear, an opaque one is
+  exactly the drawing of its curves, the flanks match, and the whole picture and a lone coat are the plain
+  renderer's. Within a layer, nothing leaks across a closed curve, and opacity and colour times opacity
+  are within a quarter of a level of plain relaxation.
+- **Threads.** The pixels are the same on 1, 2, 3 and 8, with layers or without.
 - **Mirroring.** Generated designs, and ones with curves right through pixel centres, give exactly the
   flipped picture.
 - **Files.** `-o` never overwrites the drawing, whether that's named, read by `< FILE` or piped as it is.
   An output is whole or absent after a crash. Python's zlib reads the PNGs.
 - **Size.** test/large.py checks the time and memory of full-size renders, and of crowded, tall ones.
-  test/largest.sh paints 250 million pixels, and needs 10 GB of memory.
+  test/largest.sh paints 250 million pixels, and needs 10 GB of memory. test/layers.py checks layered
+  tanks, and that memory doesn't grow with their layers. slow/largest-layered.sh is run by hand.
 
 ## What's checked at run time
 
@@ -134,6 +190,7 @@ pins have the same layout, and that a pin only replaces one for the same pixel.
 | Derive each coarse grid from the finer one's equations, so that none links two regions | coarsening |
 | Get the same numbers in vectors, for a picture that's 128 pixels wide or more | wide/ |
 | Antialias, blur, trim, flip the far flank and save | render, picture, blur, trim, preview, png, zlib |
+| Fill a layer's opacity, and lay it over the picture or cut it out alone | opacity, layers |
 | Invent artwork | sample, flames, chrome, tank, sketch |
 
 src/plain/ keeps the plain renderer, for the tests. A change to the solver's numbers has to be made
