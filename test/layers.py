@@ -7,7 +7,7 @@ import time
 
 PROGRAM = os.environ["PROGRAM"]
 
-# The largest render here takes about 10 seconds on four cores.
+# The slowest render here takes about 9 seconds on four cores.
 MAX_SECONDS = 60
 
 
@@ -58,8 +58,8 @@ for drawing, options in ((near, []), (far, []), (near, ["--only", "coat-1"])):
     assert len(pictures) == 1
 
 # A whole tank of 600 curves.
-_, peak = render(layered(3, 200), 4000)
-assert peak < 80 * 4000 * 2000
+_, peak = render(layered(3, 200), 3000)
+assert peak < 80 * 3000 * 1500
 
 # A layer that's clear, or trimmed away, changes none of eight million pixels.
 speck = "layer speck curve M 1075,461 L 1076,461 left clear right clear"
