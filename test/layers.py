@@ -7,8 +7,8 @@ import time
 
 PROGRAM = os.environ["PROGRAM"]
 
-# The slowest render here takes about 9 seconds on four cores.
-MAX_SECONDS = 60
+# No coat here takes over 2 seconds on four cores. This leaves room for a slow, busy machine.
+MAX_SECONDS_PER_COAT = 20
 
 
 def licks(rng, count):
@@ -38,8 +38,9 @@ def render(drawing, width, *options, cores=4):
     child = subprocess.Popen(command, env=os.environ | {"STET_CORES": str(cores)})
     _, status, usage = os.wait4(child.pid, 0)
     seconds, peak = time.monotonic() - start, usage.ru_maxrss * 1024
-    print(f"{drawing.count('layer')} layers, {width} wide, {cores} cores: {seconds:.2f} s, {peak >> 20} MB")
-    assert status == 0 and seconds < MAX_SECONDS
+    layers = drawing.count("layer ")
+    print(f"{layers} layers, {width} wide, {cores} cores: {seconds:.2f} s, {peak >> 20} MB")
+    assert status == 0 and seconds < MAX_SECONDS_PER_COAT * (layers + 1)
     with open("out.png", "rb") as file:
         return file.read(), peak
 
