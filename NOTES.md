@@ -22,9 +22,12 @@ None.
 7. **A whole tank takes seconds.** Hundreds of curves at several megapixels render in seconds, in
    memory that's proportional to the number of pixels, and to the crossings of any one curve. For a
    tall, narrow picture, memory matters more than time. Time may grow in proportion to the number of
-   layers, but memory mustn't.
+   layers, but memory mustn't, however many are within others.
 8. **A layer never changes what it doesn't cover.** Wherever it's clear, the picture is exactly what
-   it would be without that layer. No curve crosses, touches, blurs or shifts another layer's.
+   it would be without that layer and any that are within it. No curve crosses, touches, blurs or
+   shifts another layer's.
+9. **No overspray.** If a layer is within another, then wherever the other's own pixels are clear, the
+   picture is exactly what it would be without the layer that's within it.
 
 ## Other rules
 - Where curves cross or crowd, a pixel takes its colour from the nearest crossing in its row or its
@@ -49,7 +52,9 @@ None.
   both flanks. At an odd width, its curves are painted half a pixel to the left of the centre, and
   its halves can differ by 10 levels or more.
 - The base and each layer lean on their own, as a drawing with the tank and only their curves would.
-  So one is its own mirror image only if there's no tank off the centre line.
+  So one is its own mirror image only if there's no tank off the centre line. A layer that's used as
+  tape leans just as it does when it's painted, even by its colours. If it's its own mirror image, it's
+  the same tape on both flanks.
 - The shading around an open curve's end depends on which pixels that end falls between. Moving it by
   less than a pixel, or changing the size, can shift a wide area by 10 levels or more.
 - The picture's edge has no colour of its own. A curve on it, or up to half a pixel beyond it, colours
@@ -67,6 +72,7 @@ None.
 - A layer's own colour and opacity are rounded to levels, as any picture's are, before it goes on. Its
   `opacity N` and candy's tint aren't rounded. Half a level rounds up.
 - Layers' names are case-sensitive, in a drawing and after `--only`.
+- A mistake after `within` is reported on the line of the word that follows it, as one after `opacity` is.
 - A thumbnail's pixel that rounds to no opacity is all zeros with `--only`. Without, it can keep a colour.
 - Numbers are rounded to a millionth. A canvas's sides are from 1 to 1,000,000, a point is at most 10
   canvases outside it, and softness is at most its longer side.
