@@ -46,8 +46,9 @@ pub const full_opacity = 100 * unit
 
 pub type Opacity = Int where 0 <= it <= full_opacity
 
-// Candy tints what's below it, and other paint hides it.
-pub data Layer { name: Text, opacity: Opacity, is_candy: Bool, curves: List<Curve> }
+// Candy tints what's below it, and other paint hides it. `within` is the index of the layer that's
+// this one's tape, which is an earlier one that has no tape of its own.
+pub data Layer { name: Text, opacity: Opacity, is_candy: Bool, within: Size?, curves: List<Curve> }
 
 // `curves` are the base, and the layers go over it in order.
 pub data Drawing { canvas: Canvas, tank: Shape?, curves: List<Curve>, layers: List<Layer> = [] }

@@ -342,6 +342,55 @@ test "mirror keeps every layer, and writes an opacity only where it's needed" wi
   })
 }
 
+test "mirror writes `within` last on a layer's line" with scenarios {
+  with_tool(() => {
+    write_file(
+      "near",
+      """
+        canvas 100 50
+        layer within
+        curve M 10,10 L 40,10 L 40,30 Z inside #f80 outside clear
+        layer tips within within candy opacity 62.5
+        curve M 30,0 L 20,50 left #80fc right clear
+        layer spare opacity 100 within within
+        """,
+    )
+    far = """
+      canvas 100 50
+
+      layer within
+
+      curve M 90,10 L 60,10
+          L 60,30 Z
+        inside #ff8800
+        outside clear
+
+      layer tips opacity 62.5 candy within within
+
+      curve M 70,0 L 80,50
+        left clear
+        right #8800ffcc
+
+      layer spare within within
+
+      """
+    expect run_command("mirror near") == CommandResult { stdout: far }
+  })
+}
+
+test "a layer can't be within a later one, or one that's within another" with scenarios {
+  with_tool(() => {
+    start = "canvas 400 200\nlayer flame\nlayer tips within flame\n"
+    write_file("art", "{start}layer shade within logo\nlayer logo\n")
+    expect run_command("preview art --size 4")
+      == refusal(1, "art:4: expected the name of an earlier layer after `within`, but found `logo`")
+
+    write_file("art", "{start}\nlayer sparks within tips\n")
+    expect run_command("mirror art")
+      == refusal(1, "art:5: expected a layer that isn't itself within one, but found `tips`")
+  })
+}
+
 test "the base can't be see-through" with scenarios {
   with_tool(() => {
     write_file(

@@ -45,7 +45,7 @@ fn words_of(text: Str) -> List<Word> {
 fn Parser.drawing(edit self) -> Drawing {
   if not @eat("canvas") { fail @expected("`canvas WIDTH HEIGHT` to begin the drawing") }
   canvas = Canvas { width: @extent(), height: @extent() }
-  var drawing = Drawing { canvas, tank: none, curves: [] }, names = Set<Text>()
+  var drawing = Drawing { canvas, tank: none, curves: [] }, indexes = Map<Text, Size>()
   while @next < @words.size {
     line = @line()
     if @eat("curve") {
@@ -56,7 +56,9 @@ fn Parser.drawing(edit self) -> Drawing {
         drawing.curves.push(curve)
       }
     } else if @eat("layer") {
-      drawing.layers.push(@layer(edit names))
+      layer = @layer(drawing.layers, indexes)
+      indexes[layer.name] = drawing.layers.size
+      drawing.layers.push(layer)
     } else if @eat("tank") {
       if drawing.tank is not none {
         fail Mistake { line, message: "there's already a tank outline" }
@@ -76,30 +78,31 @@ fn Parser.drawing(edit self) -> Drawing {
   drawing
 }
 
-// Reads a layer's heading. `names` are those of the layers so far.
-fn Parser.layer(edit self, edit names: Set<Text>) -> Layer {
-  name = @name(edit names)
-  var opacity: Opacity? = none, is_candy = false
+// Reads a layer's heading. `indexes` finds each of the `earlier` layers by its name.
+fn Parser.layer(edit self, earlier: [Layer], indexes: Map<Text, Size>) -> Layer {
+  name = @name(indexes)
+  var opacity: Opacity? = none, is_candy = false, within: Size? = none
   loop {
     if opacity is none and @eat("opacity") {
       opacity = @opacity()
     } else if not is_candy and @eat("candy") {
       is_candy = true
+    } else if within is none and @eat("within") {
+      within = @tape(earlier, indexes)
     } else {
-      return Layer { name, opacity: opacity else full_opacity, is_candy, curves: [] }
+      return Layer { name, opacity: opacity else full_opacity, is_candy, within, curves: [] }
     }
   }
 }
 
-fn Parser.name(edit self, edit names: Set<Text>) -> Text {
+fn Parser.name(edit self, indexes: Map<Text, Size>) -> Text {
   name: Text = @peek()
   if not is_name(name) {
     fail @expected("a name for the layer, of a letter and then any letters, digits and hyphens")
   }
 
   if reserved_names.has(name) { fail @expected("a name for the layer that isn't a keyword") }
-  if names.has(name) { fail @expected("a name that no other layer has") }
-  names.add(name)
+  if indexes.has(name) { fail @expected("a name that no other layer has") }
   @next += 1
   name
 }
@@ -108,6 +111,13 @@ fn is_name(word: [u8]) -> Bool {
   word.first() is some(initial)
     and initial.is_letter()
     and word.all(byte => byte.is_letter() or byte.is_digit() or byte == '-')
+}
+
+fn Parser.tape(edit self, earlier: [Layer], indexes: Map<Text, Size>) -> Size {
+  index = indexes.get(@peek()) else fail @expected("the name of an earlier layer after `within`")
+  if earlier[index].within is not none { fail @expected("a layer that isn't itself within one") }
+  @next += 1
+  index
 }
 
 fn Parser.opacity(edit self) -> Opacity {

@@ -9,7 +9,7 @@ const every_feature = """
   curve M 1 1 L 2 2 L 3 1 Z soft 0 1.5 3 inside #000 outside #fff
   layer Flame-2 candy opacity 37.50
   curve M 1 1 L 2 2 left #f808@0 clear@40 right #12345678
-  layer spare
+  layer spare within Flame-2
   """
 
 fn point(x: F64, y: F64) -> Point {
@@ -60,6 +60,25 @@ test "a layer has the curves up to the next one, wherever the tank stands" {
   expect read.curves.size == 1 and read.tank is not none
   expect read.layers.map(layer => (layer.name, layer.opacity, layer.is_candy, layer.curves.size))
     == [("a-1", 0, true, 2), ("A-1", 100_000_000, false, 0), ("soft", 37_500_000, true, 1)]
+}
+
+test "`within` names any earlier layer, in any order with `opacity` and `candy`" {
+  heading = each(
+    "within b opacity 5 candy",
+    "within b candy opacity 5",
+    "opacity 5 within b candy",
+    "candy within\nb opacity 5",
+    "opacity 5 candy within b",
+    "candy opacity 5 within b",
+  )
+  read = parse("canvas 9 9 layer a layer b layer c within a layer d {heading} layer e within b")
+  expect read.layers.map(layer => layer.within) == [none, none, 0, 1, 1]
+  expect read.layers[3].opacity == 5_000_000 and read.layers[3].is_candy
+}
+
+test "a layer can be called `within`" {
+  expect parse("canvas 9 9 layer a layer within layer b within within").layers[2].within == 1
+  expect parse("canvas 9 9 layer a layer within within a").layers[1].within == 0
 }
 
 test "a colour can have an opacity, and one with none is clear" {
@@ -151,6 +170,29 @@ test "so is one in a layer's heading" {
     ("tank M 0 0 L 1 1 Z\nlayer a\ntank", "4: there's already a tank outline"),
   ] {
     expect complaint_after_canvas(text) == message
+  }
+}
+
+test "`within` takes nothing but the name of an earlier layer" {
+  word = each("base", "tips", "later", "Flame", "flames", "candy", "opacity", "within", "tank", "0")
+  expect complaint_after_canvas("layer flame\nlayer tips within {word}\nlayer later")
+    == "3: expected the name of an earlier layer after `within`, but found `{word}`"
+}
+
+test "it comes once, in a layer's heading, and its layer isn't itself within one" {
+  unnamed = "expected the name of an earlier layer after `within`, but found"
+  stray = "expected `layer`, `curve` or `tank`, but found `within`"
+  for (text, message) in [
+    ("layer b within", "3: {unnamed} the end of the file"),
+    ("layer b within\nlayer c", "4: {unnamed} `layer`"),
+    ("layer b within a candy within a", "3: {stray}"),
+    ("layer b curve M 0 0 L 1 1 left #000 right #000\nwithin a", "4: {stray}"),
+    (
+      "layer b within a\nlayer c within b",
+      "4: expected a layer that isn't itself within one, but found `b`",
+    ),
+  ] {
+    expect complaint_after_canvas("layer a\n{text}") == message
   }
 }
 

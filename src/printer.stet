@@ -13,6 +13,7 @@ pub fn text_of(drawing: Drawing) -> Text {
     out.add("\nlayer {layer.name}")
     if layer.opacity != full_opacity { out.add(" opacity {number(layer.opacity)}") }
     if layer.is_candy { out.add(" candy") }
+    if layer.within is some(tape) { out.add(" within {drawing.layers[tape].name}") }
     out.add("\n{curves_text(layer.curves)}")
   }
 

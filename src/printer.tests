@@ -21,6 +21,8 @@ test "a drawing is written as a painter would" {
 
     layer spare
 
+    layer tips opacity 5 candy within Flame-2
+
     """
   expect text_of(parser.parse(text)) == text
 }
@@ -62,6 +64,13 @@ fn valid_curves(curves: [Curve], canvas: Canvas, in_base: Bool) -> List<Curve> {
   })
 }
 
+// Folds any index into the earlier layers, and keeps it if that one has no tape of its own.
+fn valid_tape(layers: [Layer], index: Int) -> Size? {
+  if index == 0 { return none }
+  tape = (try layers[index].within) % index
+  if valid_tape(layers, tape) is none { tape } else { none }
+}
+
 test "any drawing reads back exactly" (wild: Drawing) {
   canvas = wild.canvas
   valid = Drawing {
@@ -71,6 +80,7 @@ test "any drawing reads back exactly" (wild: Drawing) {
     layers: List.filled_by(wild.layers.size, i => Layer {
       ..wild.layers[i],
       name: "coat-{i}",
+      within: valid_tape(wild.layers, i),
       curves: valid_curves(wild.layers[i].curves, canvas, in_base: false),
     }),
   }
