@@ -97,6 +97,18 @@ fn laid(below: u8, colour: u8, coat_opacity: u8, opacity: Opacity, is_candy: Boo
   u8((Int(below) * 255 * (solid - cover) + lit * cover + 255 * solid / 2) / (255 * solid))
 }
 
+// Multiplies each pixel's opacity by the tape's, which has one byte for each pixel.
+pub fn keep_within(edit coat: Image, tape: [u8]) {
+  require coat.bytes.size == tape.size * bytes_per_pixel
+
+  for pixel, let_through in tape {
+    at = pixel * bytes_per_pixel + 3
+    coat.bytes[at] = kept(coat.bytes[at], let_through)
+  }
+}
+
+fn kept(opacity: u8, tape: u8) -> u8 { u8((Int(opacity) * tape + 127) / 255) }
+
 // Replaces a picture with one coat, which takes on the picture's opacity as well as its layer's.
 pub fn cut_out(edit picture: Image, coat: Image, opacity: Opacity) {
   picture.bytes.parallel_chunks(task_bytes, (start, edit part) => {

@@ -70,11 +70,11 @@ fn scaled(extent: Extent, pixels: Side, length: Extent) -> Int {
 // `unblurred` leaves every edge as the solver did, with no antialiasing or softness.
 pub type Finish = blurred | unblurred
 
-// Each layer is dropped once it's on, so memory doesn't grow with their number.
+// Each layer is dropped once it's on, and so is its tape, so memory doesn't grow with their number.
 pub fn render(drawing: Drawing, size: Dimensions, finish: Finish) -> Image {
   var image = render_coat(drawing.coat(drawing.curves), :base, size, finish)
   for layer in drawing.layers {
-    layers.lay(edit image, render_coat(drawing.coat(layer.curves), :layer, size, finish), layer)
+    layers.lay(edit image, render_layer(drawing, layer, size, finish), layer)
   }
 
   image
@@ -89,16 +89,27 @@ pub fn render_only(drawing: Drawing, only: Only, size: Dimensions, finish: Finis
 
   // A base with no curves gives the tank's opacity.
   var image = render_coat(drawing.coat([]), :base, size, finish)
-  layers.cut_out(
-    edit image,
-    render_coat(drawing.coat(layer.curves), :layer, size, finish),
-    layer.opacity,
-  )
+  layers.cut_out(edit image, render_layer(drawing, layer, size, finish), layer.opacity)
   image
 }
 
-// The base is opaque, and trimmed to the tank. A layer has its own opacity, and isn't trimmed.
-type Kind = base | layer
+// A layer's pixels, as they're kept within its tape if it has one.
+fn render_layer(drawing: Drawing, layer: Layer, size: Dimensions, finish: Finish) -> Image {
+  tape = layer.within.map(at => render_tape(drawing.coat(drawing.layers[at].curves), size, finish))
+  var image = render_coat(drawing.coat(layer.curves), :layer, size, finish)
+  if tape is some(opacities) { layers.keep_within(edit image, opacities) }
+  image
+}
+
+// The opacity of each of a layer's own pixels.
+fn render_tape(coat: Coat, size: Dimensions, finish: Finish) -> List<u8> {
+  greys = render_coat(coat, :tape, size, finish)
+  List.filled_by(size.width * size.height, pixel => greys.bytes[pixel * bytes_per_pixel])
+}
+
+// The base is opaque, and trimmed to the tank. A layer has its own opacity, and isn't trimmed. A
+// tape is a layer's opacities as greys, which spares the fill for its colours.
+type Kind = base | layer | tape
 
 // A tie, such as a curve right through a pixel's centre, has to go one way or the other, and at a
 // curve's end that shades the whole picture. So both flanks are painted as the one that leans left.
@@ -140,7 +151,7 @@ fn render_as_drawn(coat: Coat, kind: Kind, size: Dimensions, finish: Finish) -> 
   frame = Frame { canvas: coat.canvas, width: size.width, height: size.height }
   match kind {
     :base => paint_base(coat, frame, finish)
-    :layer => paint_layer(coat, frame, finish)
+    :layer | :tape => paint_layer(coat, kind, frame, finish)
   }
 }
 
@@ -154,12 +165,17 @@ fn paint_base(coat: Coat, frame: Frame, finish: Finish) -> Image {
   image
 }
 
-fn paint_layer(coat: Coat, frame: Frame, finish: Finish) -> Image {
+fn paint_layer(coat: Coat, kind: Kind, frame: Frame, finish: Finish) -> Image {
   rows = pin_rows(coat.curves, frame)
   if rows.all(row => row.is_empty()) { return blank_image(frame) }
   greys = fill_from(rows, coat.curves.map(curve => opacity.as_greys(curve)), frame, finish)
   shown = shown_by(coat.tank.map(shape => Outline.of(shape, frame)), frame)
   var image = blank_image(frame)
+  if kind is :tape {
+    write_shown(greys, coat, finish, shown, edit image.bytes, paint.round)
+    return image
+  }
+
   write_shown(greys, coat, finish, shown, edit image.bytes, opacity.keep)
 
   // The pins are found again, since keeping them would take memory from the solver.
