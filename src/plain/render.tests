@@ -14,7 +14,7 @@ import ./trim
 pub fn render(drawing: Drawing, size: Dimensions, finish: Finish) -> Image {
   var image = render_base(Drawing { ..drawing, layers: [] }, size, finish)
   for layer in drawing.layers {
-    coat = render_layer(Drawing { ..drawing, curves: layer.curves, layers: [] }, size, finish)
+    coat = kept_pixels(drawing, layer, size, finish)
     for at, below in copy image.bytes {
       opacity_at = at - at % 4 + 3
       if at == opacity_at or image.bytes[opacity_at] == 0 { continue }
@@ -29,11 +29,27 @@ pub fn render(drawing: Drawing, size: Dimensions, finish: Finish) -> Image {
 
 pub fn render_only(drawing: Drawing, layer: Layer, size: Dimensions, finish: Finish) -> Image {
   tank = render_base(Drawing { ..drawing, layers: [] }, size, finish)
-  var coat = render_layer(Drawing { ..drawing, curves: layer.curves, layers: [] }, size, finish)
+  var coat = kept_pixels(drawing, layer, size, finish)
   for at in 3..coat.bytes.size by 4 {
     a = F64(coat.bytes[at]) / 255.0 * F64(layer.opacity) / 1e8
     coat.bytes[at] = nearest(a * F64(tank.bytes[at]))
     if coat.bytes[at] == 0 { coat.bytes[at - 3..at].fill(0) }
+  }
+
+  coat
+}
+
+// A layer's finished pixels, before the tank or any tape has trimmed them.
+pub fn own_pixels(drawing: Drawing, layer: Layer, size: Dimensions, finish: Finish) -> Image {
+  render_layer(Drawing { ..drawing, curves: layer.curves, layers: [] }, size, finish)
+}
+
+fn kept_pixels(drawing: Drawing, layer: Layer, size: Dimensions, finish: Finish) -> Image {
+  var coat = own_pixels(drawing, layer, size, finish)
+  other = layer.within else return coat
+  tape = own_pixels(drawing, drawing.layers[other], size, finish)
+  for at in 3..coat.bytes.size by 4 {
+    coat.bytes[at] = nearest(F64(coat.bytes[at]) * F64(tape.bytes[at]) / 255.0)
   }
 
   coat
