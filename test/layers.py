@@ -51,12 +51,22 @@ _, with_few = render(layered(4, 10), 1500)
 _, with_many = render(layered(24, 10), 1500)
 assert with_many - with_few < 20 * 2 * 1500 * 750
 
+# Nor does it grow with tapes, even if they're all still to be used. They'd take a byte a pixel each,
+# and this allows them a half. Most are empty, which is quick to paint.
+tapes = "".join(f"\nlayer tape-{i}" for i in range(100))
+sprays = "".join(f"\nlayer spray-{i} within tape-{i}" for i in range(100))
+_, with_tapes = render(layered(4, 10) + tapes + sprays, 1500)
+assert with_tapes - with_few < 100 * 1500 * 750 / 2
+
 # The same pixels on any number of threads, on either flank, and for one coat alone.
 near = layered(2, 50)
 far = subprocess.run([PROGRAM, "mirror", "-"], input=near, check=True, capture_output=True, text=True).stdout
 for drawing, options in ((near, []), (far, []), (near, ["--only", "coat-1"])):
     pictures = {render(drawing, 701, *options, cores=cores)[0] for cores in (1, 2, 3, 8)}
     assert len(pictures) == 1
+
+taped = near.replace("layer coat-1", "layer coat-1 within coat-0")
+assert len({render(taped, 701, cores=cores)[0] for cores in (1, 2, 3, 8)}) == 1
 
 # A whole tank of 600 curves.
 _, peak = render(layered(3, 200), 3000)
@@ -66,3 +76,8 @@ assert peak < 80 * 3000 * 1500
 speck = "layer speck curve M 1075,461 L 1076,461 left clear right clear"
 corner = "layer corner curve M 0,0 L 9,0 L 0,9 Z inside #fff outside clear soft 1"
 assert render(f"{layered(0, 0)} {speck} {corner}", 4000)[0] == render(layered(0, 0), 4000)[0]
+
+# Nor does one that's sprayed over a tank, if its tape is off the tank.
+spray = f"layer spray within corner {licks(random.Random(2), 200)}"
+sprayed, peak = render(f"{layered(0, 0)} {corner} {spray}", 2000)
+assert sprayed == render(layered(0, 0), 2000)[0] and peak < 80 * 2000 * 1000 + (50 << 20)
