@@ -101,13 +101,42 @@ fn laid(below: u8, colour: u8, coat_opacity: u8, opacity: Opacity, is_candy: Boo
 pub fn keep_within(edit coat: Image, tape: [u8]) {
   require coat.bytes.size == tape.size * bytes_per_pixel
 
+  // No overspray: wherever the tape is clear, so is the coat, and `lay` spares the picture.
+  claim coat.bytes.size == (old coat).bytes.size
+  claim every pixel in 0..tape.size {
+    if tape[pixel] == 0 { coat.bytes[4 * pixel + 3] == 0 }
+  }
+
+  // Each opacity is kept by the rule, and no colour changes.
+  claim every at in 0..coat.bytes.size { coat.bytes[at] == byte_within(at, (old coat).bytes, tape) }
+
   for pixel, let_through in tape {
+    invariant coat.bytes.size == (old coat).bytes.size
+    invariant every i in 0..coat.bytes.size {
+      coat.bytes[i]
+        == if i < 4 * pixel { byte_within(i, (old coat).bytes, tape) } else { (old coat).bytes[i] }
+    }
+
     at = pixel * bytes_per_pixel + 3
     coat.bytes[at] = kept(coat.bytes[at], let_through)
   }
 }
 
-fn kept(opacity: u8, tape: u8) -> u8 { u8((Int(opacity) * tape + 127) / 255) }
+spec fn byte_within(at: Int, coat: [u8], tape: [u8]) -> u8 {
+  before = coat.get(at) else 0
+  if at == opacity_at(at) { kept(before, tape.get(at / 4) else 0) } else { before }
+}
+
+fn kept(opacity: u8, tape: u8) -> u8 {
+  // It's the nearest level to the product.
+  claim 2 * (255 * Int(result) - Int(opacity) * tape).abs() < 255
+
+  // Tape never adds paint, and solid tape takes none away.
+  claim result <= min(opacity, tape)
+  claim if tape == 255 { result == opacity }
+
+  u8((Int(opacity) * tape + 127) / 255)
+}
 
 // Replaces a picture with one coat, which takes on the picture's opacity as well as its layer's.
 pub fn cut_out(edit picture: Image, coat: Image, opacity: Opacity) {

@@ -95,6 +95,14 @@ pub fn render_only(drawing: Drawing, only: Only, size: Dimensions, finish: Finis
 
 // A layer's pixels, as they're kept within its tape if it has one.
 fn render_layer(drawing: Drawing, layer: Layer, size: Dimensions, finish: Finish) -> Image {
+  // No overspray: wherever its tape is clear, so is the layer.
+  claim if layer.within is some(other)
+      and render_tape(drawing.coat(drawing.layers[other].curves), size, finish) returns own {
+    every pixel in 0..own.size {
+      if own[pixel] == 0 { result.bytes[4 * pixel + 3] == 0 }
+    }
+  }
+
   tape = layer.within.map(at => render_tape(drawing.coat(drawing.layers[at].curves), size, finish))
   var image = render_coat(drawing.coat(layer.curves), :layer, size, finish)
   if tape is some(opacities) { layers.keep_within(edit image, opacities) }
