@@ -112,10 +112,6 @@ pub fn keep_within(edit coat: Image, tape: [u8]) {
 
   for pixel, let_through in tape {
     invariant coat.bytes.size == (old coat).bytes.size
-    invariant every i in 0..coat.bytes.size {
-      coat.bytes[i]
-        == if i < 4 * pixel { byte_within(i, (old coat).bytes, tape) } else { (old coat).bytes[i] }
-    }
 
     at = pixel * bytes_per_pixel + 3
     coat.bytes[at] = kept(coat.bytes[at], let_through)

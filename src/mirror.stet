@@ -170,6 +170,8 @@ proof fn curves_lean_opposite_ways(curve: Curve, canvas: Canvas) {
   claim curve_lean(mirrored_curve(curve, canvas), canvas) == -curve_lean(curve, canvas)
 
   shapes_lean_opposite_ways(curve.shape, canvas)
+
+  // Swapping an open curve's sides negates each difference between their colours.
   (left, right) = curve.sides
   if left.size == right.size {
     first_leans_are_opposite(differences(left, right), differences(right, left))
