@@ -32,7 +32,9 @@ or two of each other, settling their touches adds a few seconds.
 
 A layer is filled twice, for opacity and for colour, so it takes about twice as long as a drawing of its
 curves would. Layers need 8 more bytes for each pixel, however many there are. Over the first dozen or
-so, the allocator also comes to hold up to about 50 MB more.
+so, the allocator also comes to hold up to about 50 MB more. A layer that's within another needs one byte
+more for each pixel, and a third fill, for its tape. That's done afresh for each layer that shares a tape,
+so that memory doesn't grow with the number of tapes.
 
 ## Drawings
 
@@ -67,7 +69,7 @@ so, the allocator also comes to hold up to about 50 MB more.
 
 ## Layers
 
-This is a flame with a soft shadow and a fading highlight, over a shaded base.
+This is a flame with purple candy tips, a soft shadow and a fading highlight, over a shaded base.
 
     canvas 400 200
     tank M 20,110 C 20,-20 250,20 385,150 C 380,190 20,230 20,110 Z
@@ -86,22 +88,35 @@ This is a flame with a soft shadow and a fading highlight, over a shaded base.
           C 214,104 254,132 330,142 C 214,164 64,168 60,120 Z
       inside #ffd@0 #e20@25 #fa0@36 #d10@62 #ffd@100  outside clear
 
+    // The tips are sprayed loosely, with the flame as their tape.
+    layer tips candy within flame
+    curve M 130,0 L 130,200 left clear right clear
+    curve M 225,0 C 215,90 260,110 300,200 left #80f right #80f
+
     layer highlight
     curve M 45,80 C 70,35 160,35 260,85 C 170,52 90,48 45,80 Z
       inside #fffe clear #fffe  outside clear  soft 1.5
 
 - `layer NAME` has the curves up to the next layer, and those before the first are the base. `opacity N`,
-  from 0 to 100, and `candy` can follow the name. The tank can stand anywhere, and trims everything.
+  from 0 to 100, `candy` and `within OTHER` can follow the name, once each and in any order. The tank can
+  stand anywhere, and trims everything.
 - A name is an ASCII letter and then any letters, digits and hyphens. It's unique, and isn't `base`,
   `candy`, `curve`, `layer`, `opacity` or `tank`.
 - In a layer, a colour can be `#rgba`, `#rrggbbaa` or `clear`. The base's colours have to be opaque.
   Opacity spreads as colour does, and colours count by it, so `#f00 clear` fades without darkening.
 - The base and each layer are painted alone, so one's curves never affect another's. A layer with no
   curve in the picture or around it is clear.
+- `within OTHER` uses an earlier layer as tape. That one can't itself be within another, but several can
+  share it. Once a layer is filled and softened, each pixel's opacity is multiplied by OTHER's, both as
+  levels out of 255, and rounded to the nearest level. Its colour stays the same.
+- The tape is the opacity of OTHER's own finished pixels, before the tank trims them. So a soft flame
+  gives a soft edge, and an empty layer lets nothing through. OTHER's colours, `opacity N` and `candy`
+  play no part, so `layer tape opacity 0` is a stencil that isn't seen itself, for ghost flames.
 - Layers go on in the file's order. With A as a pixel's opacity times its layer's, each channel becomes
   below × (1 − A) + colour × A. Candy tints what's below it, with colour × below / 255 as its colour.
 - `--only NAME` or `--only base` makes `render` or `preview` paint that coat over nothing, candy or not.
-  Each pixel has its full colour, and its opacity is A times the tank's.
+  Each pixel has its full colour, and its opacity is A times the tank's. A layer that's within another is
+  kept within it, without the other's paint.
 
 ## What's proved
 
@@ -126,13 +141,16 @@ Each proof is about calls that return, so none rules out a panic.
   wherever they're clear, and the tank's opacity never changes. Each channel that the tank shows becomes
   the nearest level to the formula above, and candy never lightens one. Working out the layer's pixels,
   the order of layers and `--only` are only tested.
+- **No overspray.** Given its tape's opacities, a layer that's within another is clear wherever they are,
+  so laying it changes nothing there. Keeping a layer within them makes each opacity the nearest level to
+  the product, and changes no colour. That those opacities are the named layer's own is only tested.
 - **The flanks match.** Of a design without layers and its mirror image, one's picture is exactly the
   other's, flipped. So are the base's and each layer's own pixels, in a layered one. That leaves out
   any that is its own mirror image. The flip itself is only tested, and so is the match once the layers
-  are put together.
+  are kept within their tapes and put together.
 - **Mirroring twice** gives back the drawing, and a mirrored point is never out of range. Mirroring
-  keeps every layer, with its name, opacity and candy. That it moves each point to the right place, and
-  reading and writing its text, are only tested.
+  keeps every layer, with its name, opacity, candy and tape. That it moves each point to the right place,
+  and reading and writing its text, are only tested.
 - **A picture holds every pixel,** each in a place of its own.
 - **The wide solver's numbers fit in floats.** Given the ranges of its types, each kind of sum stays
   within 53 bits, or else saturates anyway (src/wide/exactness.stet). Those proofs are about the bounds
@@ -162,6 +180,8 @@ Each proof is about calls that return, so none rules out a panic.
   exactly the drawing of its curves, the flanks match, and the whole picture and a lone coat are the plain
   renderer's. Within a layer, nothing leaks across a closed curve, and opacity and colour times opacity
   are within a quarter of a level of plain relaxation.
+- **Tape.** On generated drawings, removing a layer changes no pixel where its tape is clear, the flanks
+  match, and the whole picture and a lone coat are the plain renderer's.
 - **Threads.** The pixels are the same on 1, 2, 3 and 8, with layers or without.
 - **Mirroring.** Generated designs, and ones with curves right through pixel centres, give exactly the
   flipped picture.
@@ -169,7 +189,7 @@ Each proof is about calls that return, so none rules out a panic.
   An output is whole or absent after a crash. Python's zlib reads the PNGs.
 - **Size.** test/large.py checks the time and memory of full-size renders, and of crowded, tall ones.
   test/largest.sh paints 250 million pixels, and needs 10 GB of memory. test/layers.py checks layered
-  tanks, and that memory doesn't grow with their layers. slow/largest-layered.sh is run by hand.
+  tanks, and that memory doesn't grow with their layers or tapes. slow/largest-layered.sh is run by hand.
 
 ## What's checked at run time
 
@@ -190,7 +210,7 @@ pins have the same layout, and that a pin only replaces one for the same pixel.
 | Derive each coarse grid from the finer one's equations, so that none links two regions | coarsening |
 | Get the same numbers in vectors, for a picture that's 128 pixels wide or more | wide/ |
 | Antialias, blur, trim, flip the far flank and save | render, picture, blur, trim, preview, png, zlib |
-| Fill a layer's opacity, and lay it over the picture or cut it out alone | opacity, layers |
+| Fill a layer's opacity, keep it within its tape, and lay it over the picture or cut it out alone | opacity, layers |
 | Invent artwork | sample, flames, chrome, tank, sketch |
 
 src/plain/ keeps the plain renderer, for the tests. A change to the solver's numbers has to be made
