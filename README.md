@@ -141,7 +141,7 @@ Each proof is about calls that return, so none rules out a panic.
   wherever they're clear, and the tank's opacity never changes. Each channel that the tank shows becomes
   the nearest level to the formula above, and candy never lightens one. Working out the layer's pixels,
   the order of layers and `--only` are only tested.
-- **No overspray.** Given its tape's opacities, a layer that's within another is clear wherever they are,
+- **No overspray.** Given its tape's opacities, a layer that's within another is clear wherever they're 0,
   so laying it changes nothing there. Keeping a layer within them makes each opacity the nearest level to
   the product, and changes no colour. That those opacities are the named layer's own is only tested.
 - **The flanks match.** Of a design without layers and its mirror image, one's picture is exactly the
