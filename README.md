@@ -120,41 +120,43 @@ This is a flame with purple candy tips, a soft shadow and a fading highlight, ov
 
 ## What's proved
 
-Each proof is about calls that return, so none rules out a panic.
+The proofs cover single steps of a render. **That colour never leaks, and that the fill is accurate, are
+only tested.** So is how the steps are joined up, and reading and writing files. No proof rules out a panic.
 
-- **A curve's pins have no gaps.** Wherever its segments pass between two pixels, a crossing is listed and
-  both pixels get a pin. No crossing is listed between two pixels that no segment separates, and no
-  segment can get into or out of the square between four pixel centres without crossing an edge of it.
-  Settling a row's touches leaves the same pixels pinned. Turning a curve into segments, holding the
-  picture's edge, pinning no other pixel, choosing which curve and side gives a pin its colour, and
-  handing all the pins to the solver are only tested. So this doesn't rule out a leak.
-- **The limit on size.** If both sides are given, a size is refused just when it's over 250 million
-  pixels. Working out a side that isn't given, and the message, are only tested.
-- **A pinned pixel never changes.** Whichever solver fills the picture, each pixel that it was given as
-  pinned comes out exactly as it went in, before antialiasing and blurring. What it does to the other
-  pixels is only tested.
-- **A coarse cell links no two regions,** in the plain solver. If the finer grid's equations around it
-  keep to their own regions, so do its weights, and if its neighbours' weights do too, so does its
-  equation. That's proved of one cell. Putting the cells together into grids, and the wide solver's way
-  of deriving them, are only tested, and so is the rule that colour never leaks.
-- **Laying a layer changes only what it covers.** Given its finished pixels, the picture stays as it was
-  wherever they're clear, and the tank's opacity never changes. Each channel that the tank shows becomes
-  the nearest level to the formula above, and candy never lightens one. Working out the layer's pixels,
-  the order of layers and `--only` are only tested.
-- **No overspray.** Given its tape's opacities, a layer that's within another is clear wherever they're 0,
-  so laying it changes nothing there. Keeping a layer within them makes each opacity the nearest level to
-  the product, and changes no colour. That those opacities are the named layer's own is only tested.
-- **The flanks match.** Of a design without layers and its mirror image, one's picture is exactly the
-  other's, flipped. So are the base's and each layer's own pixels, in a layered one. That leaves out
-  any that is its own mirror image. The flip itself is only tested, and so is the match once the layers
-  are kept within their tapes and put together.
-- **Mirroring twice** gives back the drawing, and a mirrored point is never out of range. Mirroring
-  keeps every layer, with its name, opacity, candy and tape. That it moves each point to the right place,
-  and reading and writing its text, are only tested.
+A curve is drawn as short straight segments. The pixels on either side are *pinned*: they're held at its
+colours while the solver fills in the rest.
+
+- **A curve has no gaps.** Wherever a segment passes between two pixels, both are pinned, even where curves
+  touch. No segment can slip between pixels unnoticed. That the segments follow the curve, that each pin has
+  the right colour, and which other pixels are pinned are only tested.
+- **A pinned pixel keeps its colour** through the solver. Antialiasing and blurring come later, and can
+  change it.
+- **A layer changes only what it covers.** Given its finished pixels, the picture stays as it was wherever
+  they're clear, and the tank's outline never changes. Inside the tank, each channel becomes the nearest level
+  to the formula under "Layers", and candy never lightens one. Painting the layer's own pixels, the order of
+  layers and `--only` are only tested.
+- **A layer is clear wherever its tape is.** The step that applies the tape gives each opacity the nearest
+  level to the product, and changes no colour. That the tape has the named layer's own opacities, and so
+  that the finished picture has no overspray, is only tested.
+- **The flanks match.** Without layers, a design and its mirror image render as the same picture, flipped.
+  With layers, that's proved of the base and of each layer alone, before any tape. It leaves out a design,
+  base or layer that is its own mirror image. The flip itself, previews and the finished layered picture
+  are only tested.
+- **Mirroring twice gives back the design,** though not the file's comments or layout. Mirroring keeps each
+  layer's name, opacity, candy and tape, and never moves a point out of range. That each point goes to the
+  right place is only tested.
+- **The limit on size.** If both sides are given, a picture is refused just when it's over 250 million
+  pixels. Working out a side that isn't given is only tested.
+
+Three more proofs are about the solvers' insides. Most pictures that are 128 pixels wide or more use the
+wide solver, and the rest use the plain one.
+
+- **One cell of a coarse grid links no two regions,** if the finer grid and the cells around it link none.
+  That's proved of the plain solver alone. Whole grids, and the wide solver's cells, are only tested.
 - **A picture holds every pixel,** each in a place of its own.
-- **The wide solver's numbers fit in floats.** Given the ranges of its types, each kind of sum stays
-  within 53 bits, or else saturates anyway (src/wide/exactness.stet). Those proofs are about the bounds
-  alone. That the float code makes just those sums, and rounds its quotients rightly, is only tested.
+- **The wide solver's sums fit in floats.** With its numbers in their stated ranges, each kind of sum is
+  exact, or so large that it's capped anyway (src/wide/exactness.stet). That the code makes just those sums,
+  and rounds its quotients rightly, is only tested.
 
 ## What's tested
 
