@@ -1,8 +1,9 @@
 // The way that a coat leans decides its ties, and so can shade the whole picture. Only its own
 // curves' points may have a say in that.
+import random { Rng }
 import ./parser
 import ./png { Image }
-import ./render { Dimensions }
+import ./render { Dimensions, Finish }
 
 fn unblurred(curves: Str) -> Image {
   size = Dimensions { width: 400, height: 200 }
@@ -48,4 +49,84 @@ test "a tank that trims nothing changes nothing, wherever it begins" {
   image = unblurred("tank {tank} {stroke}")
   expect image.pixel(20, 10) == [0x3f, 0x3f, 0x3f, 255]
   expect image == unblurred(stroke)
+}
+
+// The rest draw on a canvas of 21 by 16. Their points are on pixel centres, or between them, and
+// half of their curves lie along the centre line.
+fn any_path(edit rng: Rng, top: Int, bottom: Int, is_central: Bool) -> Text {
+  points = List.filled_by(5, _ => {
+    x = if is_central { 10.5 } else { F64(rng.between(4, 38)) / 2.0 }
+    "{x},{F64(rng.between(2 * top, 2 * bottom)) / 2.0}"
+  })
+
+  "M {points[0]} L {points[1]} {if rng.chance(0.5) { "C {points[2..].join(" ")}" } else { "" }}"
+}
+
+// Each ? stands for a colour. The last curve has a point that's off the centre line.
+fn any_curves(edit rng: Rng, top: Int, bottom: Int) -> Text {
+  curves = List.filled_by(rng.between(1, 3), _ => {
+    path = any_path(edit rng, top, bottom, rng.chance(0.5))
+    sides = ["left ? right ?", "left ?8 ? right ? soft 1", "Z inside ? outside ?4"][rng.below(3)]
+    "curve {path} {sides}"
+  })
+
+  "{curves.join(" ")} curve M {rng.between(2, 19)},{top} L 10.5,{bottom} left ? right ?0"
+}
+
+// The digit after a ? is an opacity, which the base goes without.
+fn coloured(curves: Str, is_layer: Bool, edit rng: Rng) -> Text {
+  curves.words()
+    .map(word => {
+      opacity = word.strip_prefix("?") else return "{word}"
+      "#{rng.below(1 << 12).hex(3)}{if is_layer { opacity } else { "" }}"
+    })
+    .join(" ")
+}
+
+fn painted(drawing: Str, finish: Finish) -> Image {
+  size = Dimensions { width: 21, height: 16 }
+  render.render(parser.parse("canvas 21 16 {drawing}"), size, finish)
+}
+
+test "a closed curve's inside never depends on a colour outside it" (is_layer: Bool, seed: u16) {
+  var rng = random.new(seed)
+  above = any_curves(edit rng, 0, 3)
+  box = "curve M 1,5 L 20,5 L 20,16 L 1,16 Z inside #123 outside ?"
+  within = coloured(any_curves(edit rng, 6, 15), is_layer, edit rng)
+  images = List.filled_by(2, _ => {
+    around = coloured("{above} {box}", is_layer, edit rng)
+    painted("{if is_layer { "layer top" } else { "" }} {around} {within}", :unblurred)
+  })
+
+  for y in 5..16 {
+    for x in 1..20 { expect images[0].pixel(x, y) == images[1].pixel(x, y) }
+  }
+}
+
+test "a tape's colours play no part" (finish: Finish, seed: u16) {
+  var rng = random.new(seed)
+  tape = any_curves(edit rng, 0, 16)
+  ghost = "layer ghost within tape curve M -9,-9 L 29,-9 L 29,29 L -9,29 Z inside #f00 outside #f00"
+  images = List.filled_by(2, _ => {
+    painted("layer tape opacity 0 {coloured(tape, true, edit rng)} {ghost}", finish)
+  })
+
+  expect images[0] == images[1]
+}
+
+test "the tank only trims, and its edge is the same whatever is painted" (
+  finish: Finish,
+  seed: u16,
+) {
+  var rng = random.new(seed)
+  coats = ["", "layer tape opacity 50", "layer top within tape"].map(heading => {
+    "{heading} {coloured(any_curves(edit rng, 0, 16), heading != "", edit rng)}"
+  })
+
+  tank = "tank {any_path(edit rng, -8, 8, false)} L {rng.between(-9, 30)},20 Z"
+  (whole, bare) = (painted(coats.join(" "), finish), painted(tank, finish))
+  for at, pixel in painted("{tank} {coats.join(" ")}", finish).bytes.chunks(4).list() {
+    expect pixel[3] == bare.bytes[4 * at + 3]
+    if pixel[3] > 0 { expect pixel[..3] == whole.bytes.chunk(at, 4)[..3] }
+  }
 }

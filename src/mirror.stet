@@ -116,6 +116,15 @@ pub proof fn flanks_lean_opposite_ways(coat: Coat) {
   )
 }
 
+// If any of its curves' points is off the centre line, neither a coat's colours nor the tank have a
+// say in the way that it leans.
+pub proof fn only_its_own_shapes_lean_a_coat(coat: Coat, other: Coat) {
+  require other.canvas == coat.canvas, other.curves.size == coat.curves.size
+  require every i, curve in coat.curves { other.curves[i].shape == curve.shape }
+  require any curve in coat.curves { mirrored_shape(curve.shape, coat.canvas) != curve.shape }
+  claim lean(other) == lean(coat)
+}
+
 // An open curve that lies along the centre line only has its colours to tell it from its image.
 fn curve_lean(curve: Curve, canvas: Canvas) -> Int {
   either(
