@@ -56,7 +56,7 @@ fn mirrored_curve(curve: Curve, canvas: Canvas) -> Curve {
   }
 }
 
-fn mirrored_shape(shape: Shape, canvas: Canvas) -> Shape {
+pub fn mirrored_shape(shape: Shape, canvas: Canvas) -> Shape {
   Shape {
     start: mirrored_point(shape.start, canvas),
     pieces: shape.pieces.map(piece => mirrored_piece(piece, canvas)),
@@ -150,7 +150,7 @@ fn rank(stop: Stop<Colour>) -> Int {
   (((stop.position * 256 + red) * 256 + green) * 256 + blue) * 256 + opacity
 }
 
-fn shape_lean(shape: Shape, canvas: Canvas) -> Int {
+pub fn shape_lean(shape: Shape, canvas: Canvas) -> Int {
   either(
     point_lean(shape.start, canvas),
     first_lean(shape.pieces.map(piece => piece_lean(piece, canvas))),

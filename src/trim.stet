@@ -2,6 +2,7 @@
 import parallel
 import ./crossings
 import ./drawing { Shape }
+import ./mirror
 import ./png { Image, bytes_per_pixel }
 import ./polyline { Frame, Vertex, subpixels }
 
@@ -20,8 +21,25 @@ pub type Outline { rows: List<List<Border>> }
 // `position` is in subpixels from the picture's left edge.
 type Border { position: Size, enters: Bool }
 
-// The inside is by the even-odd rule.
+// The inside is by the even-odd rule. The outline is rounded by the way that it leans itself, so
+// its edge is the same for every coat, whichever flank that's painted as.
 pub fn Outline.of(shape: Shape, frame: Frame) -> Outline {
+  if mirror.shape_lean(shape, frame.canvas) > 0 {
+    as_drawn(mirror.mirrored_shape(shape, frame.canvas), frame).flipped(frame.width)
+  } else {
+    as_drawn(shape, frame)
+  }
+}
+
+fn Outline.flipped(self, width: Int) -> Outline {
+  rows = @rows.map(row => row.reversed().map(border => {
+    Border { position: width * subpixels - border.position, enters: not border.enters }
+  }))
+
+  Outline { rows }
+}
+
+fn as_drawn(shape: Shape, frame: Frame) -> Outline {
   vertices = polyline.flatten(shape, frame)
   lines = parallel.filled_by(lines_per_row, line => {
     // Moving the outline puts this sample line on the rows' centres.

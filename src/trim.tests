@@ -42,3 +42,16 @@ test "a triangle's opacities add up to its area" (corners: [(Eighth, Eighth); 3]
   area = F64(((b.0 - a.0) * (c.1 - a.1) - (c.0 - a.0) * (b.1 - a.1)).abs()) / 128.0
   expect (F64(opacities(12, 12, "M {path} Z").sum()) / 255.0).is_near(area, 0.1)
 }
+
+type Hundredth = Int where -100 <= it <= 600
+
+test "an outline and its mirror image have the same edge, flipped" (
+  corners: [(Hundredth, Hundredth); 4],
+) {
+  flanks = [corners.list(), corners.list().map(((x, y)) => (Hundredth(500 - x), y))].map(points => {
+    path = points.map(((x, y)) => "{F64(x) / 100.0} {F64(y) / 100.0}").join(" L ")
+    Image { width: 5, height: 5, bytes: trimmed(5, 5, "M {path} Z") }
+  })
+
+  expect flanks[1] == flanks[0].flipped()
+}

@@ -70,12 +70,23 @@ pub fn flipped(image: Image) -> Image {
 fn leans_right(drawing: Drawing) -> Bool { mirror.lean(drawing.coat(drawing.curves)) > 0 }
 
 fn render_base(drawing: Drawing, size: Dimensions, finish: Finish) -> Image {
-  if leans_right(drawing) {
-    return flipped(render_base(mirror.mirrored(drawing), size, finish))
+  image = if leans_right(drawing) {
+    flipped(softened(mirror.mirrored(drawing), size, finish).to_image())
+  } else {
+    softened(drawing, size, finish).to_image()
   }
 
-  var image = softened(drawing, size, finish).to_image()
-  if drawing.tank is some(outline) { trim.trim(edit image, outline, drawing.canvas) }
+  trimmed(image, Drawing { ..drawing, curves: [] })
+}
+
+// `bare` has no curves, so it leans by its tank.
+fn trimmed(take whole: Image, bare: Drawing) -> Image {
+  if leans_right(bare) {
+    return flipped(trimmed(flipped(whole), mirror.mirrored(bare)))
+  }
+
+  var image = whole
+  if bare.tank is some(outline) { trim.trim(edit image, outline, bare.canvas) }
   image
 }
 
