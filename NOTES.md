@@ -28,6 +28,8 @@ None.
    shifts another layer's.
 9. **No overspray.** If a layer is within another, then wherever the other's own pixels are clear, the
    picture is exactly what it would be without the layer that's within it.
+10. **The tank outline only trims, and a tape's colours play no part,** apart from README's limit on
+    leaning. The outline has no colour, and doesn't stop colour from spreading.
 
 ## Other rules
 - Where curves cross or crowd, a pixel takes its colour from the nearest crossing in its row or its
@@ -45,16 +47,15 @@ None.
 - A curve that passes between no two pixel centres isn't drawn, and a stripe that's thinner than a
   pixel can break up. `preview` avoids most of that, by painting at 800 pixels or more and shrinking.
 - A pixel whose centre is right on a curve counts as being to the right of it, or below a level one.
-  In a design that leans right, it counts as being to the left. A design leans to the side of its
-  first point that's off the canvas's centre line, with the tank's points first. An open curve that
-  lies along that line leans by its colours.
+  In a base or a layer that leans right, it counts as being to the left. README.md says how they lean,
+  and a cubic's control points count as points. The tank's edge is rounded by the way that the tank's
+  own points lean, whatever is painted on it.
 - A design that `mirror` leaves unchanged, with every point on the centre line, is one picture for
   both flanks. At an odd width, its curves are painted half a pixel to the left of the centre, and
   its halves can differ by 10 levels or more.
-- The base and each layer lean on their own, as a drawing with the tank and only their curves would.
-  So one is its own mirror image only if there's no tank off the centre line. A layer that's used as
-  tape leans just as it does when it's painted, even by its colours. If it's its own mirror image, it's
-  the same tape on both flanks.
+- A base or a layer is its own mirror image only if there's no tank off the centre line. A layer that's
+  used as tape leans just as it does when it's painted. If it's its own mirror image, it's the same tape
+  on both flanks.
 - The shading around an open curve's end depends on which pixels that end falls between. Moving it by
   less than a pixel, or changing the size, can shift a wide area by 10 levels or more.
 - The picture's edge has no colour of its own. A curve on it, or up to half a pixel beyond it, colours
@@ -64,7 +65,6 @@ None.
   its column, or both at a corner. It's held at the inside colour and softness of the nearest crossing of
   a closed curve that it's inside, with the usual ties. If there's none, it's free. Open curves that are
   further out, and closed ones that the pixel is outside, colour nothing.
-- The tank outline only trims. It has no colour, and doesn't stop colour from spreading.
 - Softness spreads as colour does, and is 0 on a curve with no `soft`. So a very soft curve can blur a
   hard one that's within about three times its softness.
 - Colours blend as their sRGB numbers. Before a side's first stop and after its last, the colour

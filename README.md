@@ -66,6 +66,12 @@ so that memory doesn't grow with the number of tapes.
   inside and the larger's outside. The margin for a touch is 3/32 of a pixel, between the straight
   segments that curves are drawn with. Those follow a cubic to 1/16 of a pixel, so a crossing that's a
   quarter of a pixel deep always counts as one.
+- A pixel that's right on a curve has to go one way or the other, and at a curve's end that can shade a
+  wide area. So that the flanks match, the base and each layer *lean* to the side of the first point of
+  their own curves that's off the canvas's centre line, whatever their colours and whatever the tank.
+  **There's one limit.** A base or a layer with every point on that line leans by the tank's points, or
+  failing those by its open curves' colours. Only then can a tank do more than trim, or a tape's colours
+  matter.
 
 ## Layers
 
@@ -142,6 +148,8 @@ colours while the solver fills in the rest.
   With layers, that's proved of the base and of each layer alone, before any tape. It leaves out a design,
   base or layer that is its own mirror image. The flip itself, previews and the finished layered picture
   are only tested.
+- **Colours and the tank don't change the lean** of a base or a layer that has a point off the centre
+  line. That they change nothing else in the picture that they shouldn't is only tested.
 - **Mirroring twice gives back the design,** though not the file's comments or layout. Mirroring keeps each
   layer's name, opacity, candy and tape, and never moves a point out of range. That each point goes to the
   right place is only tested.
@@ -184,6 +192,8 @@ wide solver, and the rest use the plain one.
   are within a quarter of a level of plain relaxation.
 - **Tape.** On generated drawings, removing a layer changes no pixel where its tape is clear, the flanks
   match, and the whole picture and a lone coat are the plain renderer's.
+- **Leaning.** On generated drawings, many of which begin on the centre line, colours outside a box change
+  nothing in it, a tape's colours change nothing, and a tank changes no colour that it shows.
 - **Threads.** The pixels are the same on 1, 2, 3 and 8, with layers or without.
 - **Mirroring.** Generated designs, and ones with curves right through pixel centres, give exactly the
   flipped picture.

@@ -67,9 +67,9 @@ fn Scene.painted(self, others: [Text], edit rng: Rng) -> Image {
   var curves = others + ["curve {outline} Z inside #f00 outside #0f0"]
   rng.shuffle(edit curves)
 
-  // The tank trims nothing. It fixes the way the design leans, which decides a centre on a curve.
-  tank = "tank M 0,0 L 400,0 L 400,400 L 0,400 Z"
-  render.render(parser.parse("canvas 400 400 {tank} {curves.join(" ")}"), @size, :unblurred)
+  // The speck paints nothing. It fixes the way the design leans, which decides a centre on a curve.
+  speck = "curve M -900,-900 L -900,-900 left #000 right #000"
+  render.render(parser.parse("canvas 400 400 {speck} {curves.join(" ")}"), @size, :unblurred)
 }
 
 // A stretch of the edge, in either direction.

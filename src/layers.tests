@@ -32,7 +32,6 @@ fn any_curves(edit rng: random.Rng, is_opaque: Bool) -> Text {
   text
 }
 
-// Half have no tank, so that their coats can lean different ways.
 fn any_base(edit rng: random.Rng) -> Text {
   tank = if rng.below(2) == 0 { "tank {any_path(edit rng)} Z" } else { "" }
   "canvas 60 20 {tank} {any_curves(edit rng, true)}"

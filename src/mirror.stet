@@ -84,14 +84,15 @@ fn mirrored_point(point: Point, canvas: Canvas) -> Point {
   Point { x: canvas.width - point.x, y: point.y }
 }
 
-// Tells a coat from its mirror image. It's negative if the first point that's off the centre line
-// is to the left of it, and positive if that's to the right. The tank's points come first.
+// Tells a coat from its mirror image. It's negative if the first of its curves' points that's off
+// the centre line is to the left of it, and positive if that's to the right. With no such point, it
+// goes by the tank's points, and failing those, by its colours.
 pub fn lean(coat: Coat) -> Int {
   canvas = coat.canvas
-  either(
-    coat.tank.map(outline => shape_lean(outline, canvas)) else 0,
-    first_lean(coat.curves.map(curve => curve_lean(curve, canvas))),
-  )
+  by_shapes = first_lean(coat.curves.map(curve => shape_lean(curve.shape, canvas)))
+  by_tank = coat.tank.map(outline => shape_lean(outline, canvas)) else 0
+  by_colours = first_lean(coat.curves.map(curve => sides_lean(curve)))
+  either(by_shapes, either(by_tank, by_colours))
 }
 
 // Of two flanks that differ, just one leans to the right.
@@ -104,15 +105,21 @@ pub proof fn flanks_lean_opposite_ways(coat: Coat) {
   spec other = mirrored_coat(coat)
   if coat.tank is some(outline) { shapes_lean_opposite_ways(outline, canvas) }
   prove every i, curve in coat.curves {
-    curve_lean(other.curves[i], canvas) == -curve_lean(curve, canvas)
+    shape_lean(other.curves[i].shape, canvas) == -shape_lean(curve.shape, canvas)
+      and sides_lean(other.curves[i]) == -sides_lean(curve)
   } by {
     // Its points change sides, and so do an open curve's colours.
     curves_lean_opposite_ways(curve, canvas)
   }
 
   first_leans_are_opposite(
-    coat.curves.map(curve => curve_lean(curve, canvas)),
-    other.curves.map(curve => curve_lean(curve, canvas)),
+    coat.curves.map(curve => shape_lean(curve.shape, canvas)),
+    other.curves.map(curve => shape_lean(curve.shape, canvas)),
+  )
+
+  first_leans_are_opposite(
+    coat.curves.map(curve => sides_lean(curve)),
+    other.curves.map(curve => sides_lean(curve)),
   )
 }
 
@@ -121,16 +128,24 @@ pub proof fn flanks_lean_opposite_ways(coat: Coat) {
 pub proof fn only_its_own_shapes_lean_a_coat(coat: Coat, other: Coat) {
   require other.canvas == coat.canvas, other.curves.size == coat.curves.size
   require every i, curve in coat.curves { other.curves[i].shape == curve.shape }
-  require any curve in coat.curves { mirrored_shape(curve.shape, coat.canvas) != curve.shape }
+  require any curve in coat.curves { leaves_centre_line(curve.shape, coat.canvas) }
   claim lean(other) == lean(coat)
 }
 
+spec fn leaves_centre_line(shape: Shape, canvas: Canvas) -> Bool {
+  2 * shape.start.x != canvas.width or any piece in shape.pieces {
+    match piece {
+      :line(end) => 2 * end.x != canvas.width
+      :cubic(first, second, end) => any point in [first, second, end] {
+        2 * point.x != canvas.width
+      }
+    }
+  }
+}
+
 // An open curve that lies along the centre line only has its colours to tell it from its image.
-fn curve_lean(curve: Curve, canvas: Canvas) -> Int {
-  either(
-    shape_lean(curve.shape, canvas),
-    if curve.shape.is_closed { 0 } else { colour_lean(curve.sides.0, curve.sides.1) },
-  )
+fn sides_lean(curve: Curve) -> Int {
+  if curve.shape.is_closed { 0 } else { colour_lean(curve.sides.0, curve.sides.1) }
 }
 
 fn colour_lean(left: Ramp<Colour>, right: Ramp<Colour>) -> Int {
@@ -176,7 +191,8 @@ fn either(first: Int, second: Int) -> Int {
 fn first_lean(leans: [Int]) -> Int { leans.first_where(each => each != 0) else 0 }
 
 proof fn curves_lean_opposite_ways(curve: Curve, canvas: Canvas) {
-  claim curve_lean(mirrored_curve(curve, canvas), canvas) == -curve_lean(curve, canvas)
+  claim shape_lean(mirrored_curve(curve, canvas).shape, canvas) == -shape_lean(curve.shape, canvas)
+  claim sides_lean(mirrored_curve(curve, canvas)) == -sides_lean(curve)
 
   shapes_lean_opposite_ways(curve.shape, canvas)
 
