@@ -83,10 +83,7 @@ fn trace_cubic(
   edit points: List<Vec2<F64>>,
 ) {
   [a, b, c, d] = controls
-
-  // Wang's formula gives the number of equal steps that's enough.
-  bend = max(((a - b - b + c) * scale).length(), ((b - c - c + d) * scale).length())
-  steps = (0.75 * bend / error).sqrt().ceil().to_int() else panic("a point is near its canvas")
+  steps = step_count(controls, scale, error)
 
   // Both ends are treated alike, down to the order of the sums. So a curve that runs back along
   // this one is rounded to the same vertices, and doesn't cross it.
@@ -100,4 +97,11 @@ fn trace_cubic(
   points.push(d)
 }
 
-fn vector(point: Point) -> Vec2<F64> { vec2(F64(point.x), F64(point.y)) }
+// Wang's formula gives the number of equal steps that's enough for a cubic.
+pub fn step_count(controls: [Vec2<F64>; 4], scale: Vec2<F64>, error: F64) -> Int {
+  [a, b, c, d] = controls
+  bend = max(((a - b - b + c) * scale).length(), ((b - c - c + d) * scale).length())
+  max((0.75 * bend / error).sqrt().ceil().to_int() else panic("a point is near its canvas"), 1)
+}
+
+pub fn vector(point: Point) -> Vec2<F64> { vec2(F64(point.x), F64(point.y)) }
