@@ -22,7 +22,7 @@ pub fn joined(curves: [Curve], frame: Frame) -> List<Curve> {
   parallel.map(curves, curve => Curve { ..curve, shape: joined_shape(curve.shape, nodes, frame) })
 }
 
-fn ends_of(shape: Shape) -> List<Point> {
+pub fn ends_of(shape: Shape) -> List<Point> {
   [shape.start] + shape.pieces.map(piece => match piece {
     :line(end) | :cubic(_, _, end) => end
   })
