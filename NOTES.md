@@ -11,7 +11,7 @@ None.
    colour outside it, nor the other way round, whatever touches it, on the canvas or beyond it. Within
    each layer, the same goes for opacity.
 3. **My colours stay where I put them.** Before blurring, a pixel beside a curve has that side's
-   colour.
+   colour, even at a tip, within README's limit on tips.
 4. **The same drawing at the same size gives the same pixels,** on any number of threads, and from
    one version to the next unless a ticket says otherwise. So the solver keeps its eight cycles.
 5. **The other flank matches.** A mirrored design is the same artwork facing the other way, pixel for
@@ -36,7 +36,11 @@ None.
   column. So a curve that enters a closed one paints inside it, and that isn't a leak.
 - In a tie, a closed curve's inside wins, then a closed curve's outside, then an open curve. Of two
   insides the one with less area wins, of two outsides the one with more, and of two open curves the
-  later.
+  later. At a tip, the arm that's on the pixel's side as written wins instead.
+- Any corner of an open curve is a tip, however blunt, and so is a tight bend in a cubic, or the place
+  where a curve ends at its own start. Two ends are shared only if they're written at just the same point.
+- A tip's arms count as crossing if they swap sides, as written, by over 1/256 of a pixel each way, before
+  they're a quarter of a pixel apart. If they swap by less, the side that opens wider is the inside.
 - A closed curve or a tank outline that crosses itself follows the even-odd rule, and so does its area.
   That area is measured to about a thousandth of a pixel along the outline. Any other is exact.
 - A curve that only touches a closed one paints nothing on its far side. Wherever it's within README's

@@ -28,7 +28,8 @@ thousands high goes through the plain solver, which takes up to twice as long. H
 can take a narrow picture past 75 MB: 600 of them at 2 by 20,000 take 130 MB. Memory also grows with
 the crossings of any one curve: a zigzag of 20,000 strokes across 2 megapixels takes 960 MB. The
 largest picture takes about 25 seconds and 9.5 GB. Where hundreds of closed curves crowd within a pixel
-or two of each other, settling their touches adds a few seconds.
+or two of each other, settling their touches adds a few seconds. So does sorting out an open curve that
+turns back a thousand times within one pixel, and several thousand such turns can take a minute or more.
 
 A layer is filled twice, for opacity and for colour, so it takes about twice as long as a drawing of its
 curves would. Layers need 8 more bytes for each pixel, however many there are. Over the first dozen or
@@ -66,6 +67,11 @@ so that memory doesn't grow with the number of tapes.
   inside and the larger's outside. The margin for a touch is 3/32 of a pixel, between the straight
   segments that curves are drawn with. Those follow a cubic to 1/16 of a pixel, so a crossing that's a
   quarter of a pixel deep always counts as one.
+- A pixel beside a tip has the colour of the side that it's on, however sharp the tip, whether that's in
+  one open curve or between two that share an end. A tip that's thinner than a pixel may still break up.
+  **There's one limit.** Where open curves cross or run together as written, or more than two ends meet,
+  a pixel can take the colour of either side, and that spreads as a glow. A third curve that ends on a tip
+  counts as such a meeting.
 - A pixel that's right on a curve has to go one way or the other, and at a curve's end that can shade a
   wide area. So that the flanks match, the base and each layer *lean* to the side of the first point of
   their own curves that's off the canvas's centre line, whatever their colours and whatever the tank.
@@ -181,9 +187,10 @@ wide solver, and the rest use the plain one.
   are tangent to it or share a stretch of it change no pixel beyond it.
 - **Shapes.** A cubic has the same segments whichever way it runs, and keeping curves from crossing
   moves none by a hundredth of a pixel.
-- **Pinned colours.** A pixel beside a curve has that side's colour.
+- **Pinned colours.** A pixel beside a curve has that side's colour. On generated spikes, combs, hooks,
+  cusps and hairpins, written as one open curve or several, every pixel has its own side's.
 - **The fast renderer.** Its pixels are exactly the plain renderer's, on generated drawings up to 90 rows
-  high. The two share the code for segments, areas and touches. Its solver's values are the plain
+  high. The two share the code for segments, areas, touches and tips. Its solver's values are the plain
   solver's to the last bit, on generated pictures up to 1200 by 500, and its float arithmetic matches
   integers at the ends of their ranges. Large renders are checked against recorded digests.
 - **Layers.** On generated drawings, removing a layer changes no pixel where it's clear, an opaque one is
@@ -218,6 +225,7 @@ pins have the same layout, and that a pin only replaces one for the same pixel.
 | Pin both pixels wherever a curve passes between two | junctions, polyline, crossings, area, pins, paint |
 | Hold the picture's edge where a closed curve goes beyond it | outlines, backdrop |
 | Settle the ties where a curve touches a closed one | area, outlines, touches |
+| Give a pixel beside an open curve's tip the colour of its own side | arcs, chains, folds, tips |
 | Solve for colour and softness, with 12 bits below a level, in eight W-cycles | multigrid, field, level, stencil, grid |
 | Derive each coarse grid from the finer one's equations, so that none links two regions | coarsening |
 | Get the same numbers in vectors, for a picture that's 128 pixels wide or more | wide/ |

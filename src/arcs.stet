@@ -39,15 +39,16 @@ fn along_line(start: Point, end: Point) -> [Vec2<F64>; 4] {
 
 pub fn Arc.reversed(self) -> Arc { Arc { ..self, from: @to, to: @from } }
 
-// The point on an arc that's abreast of a place, or else its nearer end.
-pub fn Arc.nearest(self, place: Vec2<F64>) -> Vec2<F64> { @at(@foot(place).0).0 }
+pub fn Arc.chord(self) -> Vec2<F64> { @at(@to).0 - @at(@from).0 }
 
-// How far a place is to the right of an arc, unless it's beyond either end.
-pub fn Arc.offset(self, place: Vec2<F64>) -> F64? {
-  (low, high) = @foot(place)
-  if low == @from or high == @to { return none }
-  (point, heading) = @at(low)
-  (try heading.normalize()).cross(place - point)
+// How far an arc's point that's nearest to a place is to the right of another arc. It's none unless
+// they pass each other there, running opposite ways.
+pub fn Arc.gap(self, other: Arc, place: Vec2<F64>) -> F64? {
+  (point, heading) = @at(@foot(place).0)
+  (low, high) = other.foot(point)
+  (abreast, oncoming) = other.at(low)
+  if low == other.from or high == other.to or heading.dot(oncoming) >= 0.0 { return none }
+  (try oncoming.normalize()).cross(point - abreast)
 }
 
 // This many halvings find a place along the longest line to within a subpixel.

@@ -20,20 +20,26 @@ test "each segment has an arc, which passes through its ends before they're roun
     expect found.size == vertices.size - 1
     for k, arc in found {
       for (t, vertex) in [(arc.from, vertices[k]), (arc.to, vertices[k + 1])] {
-        expect min((arc.at(t).0 - vertex).length(), (arc.nearest(vertex) - vertex).length()) < 2.0
+        expect [t, arc.foot(vertex).0].any(each => (arc.at(each).0 - vertex).length() < 2.0)
       }
     }
   }
 }
 
-// This cubic is the parabola y = x * x / 9.
-test "an offset is from the curve itself, and not from its segments" {
-  read = parser.parse("canvas 9 9 curve M 0 0 C 3 0 6 3 9 9 left #000 right #000")
-  shape = read.curves[0].shape
-  found = of(shape, shape, Frame { canvas: read.canvas, width: 9, height: 9 })
-  place = vec2(4.0 * 256.0 - 128.0, 16.0 / 9.0 * 256.0 - 128.0) + vec2(-8.0, 9.0).scale(1e-5)
-  [arc] = found.filter(each => each.offset(place) is not none) else panic("one is abreast of it")
-  distance = vec2(8.0, 9.0).length() * 1e-5
-  expect arc.offset(place) is some(right) and right.is_near(distance, 1e-9)
-  expect arc.reversed().offset(place) is some(left) and left.is_near(-distance, 1e-9)
+// These cubics are the parabola y = x * x / 9, and the same a thousandth lower. Its slope is 8 / 9
+// at x = 4.
+test "a gap is between the curves themselves, and not between their segments" {
+  place = vec2(4.0 * 256.0 - 128.0, 16.0 / 9.0 * 256.0 - 128.0)
+  [upper, lower] = arrays.map(["0 0 C 3 0 6 3 9 9", "0 0.001 C 3 0.001 6 3.001 9 9.001"], path => {
+    read = parser.parse("canvas 9 9 curve M {path} left #000 right #000")
+    shape = read.curves[0].shape
+    of(shape, shape, Frame { canvas: read.canvas, width: 9, height: 9 })
+  })
+
+  at = upper.size * 4 / 9
+  width = 0.256 * 9.0 / vec2(8.0, 9.0).length()
+  expect lower[at].reversed().gap(upper[at], place) is some(right) and right.is_near(width, 1e-4)
+  expect lower[at].gap(upper[at].reversed(), place) is some(left) and left.is_near(-width, 1e-4)
+  expect lower[at].gap(upper[at], place) is none
+  expect lower[at].reversed().gap(upper[at + 2], place) is none
 }

@@ -33,6 +33,47 @@ test "nor does a lick whose cubics meet in a cusp" {
   expect grey_pixels(unblurred("canvas 400 200 {lick}", 1000, 500)) == 0
 }
 
+// The generated test below found each of these.
+test "nor do licks with barbs, sharp bends, or arms that only one column sees cross" {
+  (width, height, path) = each(
+    (
+      23,
+      20,
+      "M 81.23,27.002568 L 21.23,27 L 33.23,26.997432 L 23.23,26.994864 L 25.23,26.992296"
+        + " L 23.48,26.990049 L 23.23,26.989728 L 33.23,26.98716 L 23.23,26.984592 L 81.23,26.982023",
+    ),
+    (
+      19,
+      6,
+      "M -31.596439,-9.713388 L 18.742165,32.971797 L 11.578947,32.14215"
+        + " L 18.702637,32.958574 L -31.60645,-9.701581",
+    ),
+    (
+      11,
+      19,
+      "M 50.668413,56.989073 L 6.26272,13.720905 L 9.090909,13.684211 L 6.266149,13.721999"
+        + " L 50.669537,56.987921",
+    ),
+    (
+      4,
+      18,
+      "M 2.562959,-24.24683 C 9.501032,-22.762269 13.838361,-19.416037 16.420492,-15.028618"
+        + " C 24.166886,-1.866361 16.116505,20.666575 15.099135,30.417095"
+        + " C 14.90535,32.274337 14.966731,33.667818 15.441048,34.444444"
+        + " C 11.646513,28.231433 34.279865,-17.460266 15.822544,-27.916236",
+    ),
+    (
+      21,
+      3,
+      "M 30.238095,80 C 12.238095,51 36.238095,21 35.238095,20"
+        + " C 35.988095,20.75 22.675595,37.8125 23.610384,58.53125"
+        + " C 23.92198,65.4375 25.816609,72.75 30.34278,80",
+    ),
+  )
+  sides = "left #000 right #fff"
+  expect grey_pixels(unblurred("canvas 40 40 curve {path} {sides}", width, height)) == 0
+}
+
 // The next test draws on a canvas of 40 by 40. A path is a list of pieces, each of which has its
 // start, any handles and its end. Each has its tip at 0,0 and its ends at x = `reach`, crosses
 // itself nowhere, and has the lick on its right.
@@ -72,7 +113,17 @@ fn any_comb(edit rng: Rng) -> List<Piece> {
     vec2(F64(if i % 2 == 0 { rng.below(3) } else { rng.between(4, 12) }), -pitch * F64(i))
   })
 
-  lines_through([vec2(reach, pitch)] + teeth + [vec2(reach, -pitch * F64(teeth.size))])
+  tip = teeth.min_by(tooth => tooth.x) else panic("it has teeth")
+  ends = [pitch, -pitch * F64(teeth.size)].map(y => vec2(reach, y - tip.y))
+  lines_through([ends[0]] + teeth.map(tooth => tooth - tip) + [ends[1]])
+}
+
+// A thin spike that bends back on itself, as a hook does.
+fn any_hook(edit rng: Rng) -> List<Piece> {
+  (bend, width) = (vec2(-F64(rng.between(2, 12)), F64(rng.between(1, 4))), any_width(edit rng, 0.3))
+  end = vec2(reach, bend.y)
+  inner = [bend + bend.scale(-width / bend.y), end - vec2(0.0, width)]
+  lines_through([end, bend, vec2(0.0, 0.0), inner[0] + vec2(width, 0.0), inner[1]])
 }
 
 // Two cubics that curl together. They meet in a cusp, at an angle, or at a flat that's barely
@@ -96,10 +147,11 @@ fn any_hairpin(edit rng: Rng) -> List<Piece> {
 
 // A lick that points any way, and whose tip is often on a row or a column of centres.
 fn any_lick(edit rng: Rng, size: Dimensions) -> List<Piece> {
-  var pieces = match rng.below(6) {
+  var pieces = match rng.below(7) {
     0 => any_corner(edit rng)
     1 => any_comb(edit rng)
     2 => any_hairpin(edit rng)
+    3 => any_hook(edit rng)
     else => any_curl(edit rng)
   }
 
@@ -174,7 +226,8 @@ test "every pixel has its own side's colour, however a lick is shaped, placed an
     lick = any_lick(edit rng, size)
     curves = any_writing(lick, edit rng)
     image = unblurred("canvas 40 40 {curves}", size.width, size.height)
-    expect (curves, size, grey_pixels(image)) == (curves, size, 0)
+    Log.line("at {size.width} by {size.height}: {curves}")
+    expect grey_pixels(image) == 0
 
     scale = vec2(F64(size.width), F64(size.height)).scale(1.0 / 40.0)
     corners = lick.flat_map(piece => {

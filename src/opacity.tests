@@ -1,7 +1,6 @@
 // The rules of the fill, within one layer.
 import random
 import ./parser
-import ./pins
 import ./plain as relaxation
 import ./png { Image }
 import ./polyline { Frame }
@@ -68,7 +67,7 @@ test "a flat colour comes out as it was written, however faint" (rgb: [u8; 3], o
 fn settled(path: Str, frame: Frame) -> List<F64> {
   read = parser.parse("canvas {frame.width} {frame.height} curve {path} left #fff right #000")
   var fixed = List<F64?>.filled(frame.width * frame.height, none)
-  for y, row in pins.pin_curves(read.curves, frame) {
+  for y, row in render.pin_rows(read.curves, frame) {
     for pin in row {
       is_left = pin.paint(read.curves, read.canvas)[0] > 0
       fixed[y * frame.width + pin.x] = if is_left { 1.0 } else { 0.0 }

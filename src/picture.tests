@@ -92,7 +92,7 @@ test "each side of a closed curve is filled with its own colour" (
 fn expect_agreement(width: Side, height: Side, curves: Str, lane: Int) {
   read = parser.parse("canvas {width} {height} {curves}")
   var fixed = List<F64?>.filled(width * height, none)
-  for y, row in pins.pin_curves(read.curves, Frame { canvas: read.canvas, width, height }) {
+  for y, row in render.pin_rows(read.curves, Frame { canvas: read.canvas, width, height }) {
     for pin in row {
       fixed[y * width + pin.x] = F64(pin.paint(read.curves, read.canvas)[lane]) / 4096.0
     }

@@ -54,6 +54,17 @@ pub fn Pin.of_closed(x: Int, y: Int, sighting: Sighting, is_inside: Bool) -> Pin
   }
 }
 
+// One side of a curve at one place, which is where a pin gets its colour.
+pub data Face { curve: u32, along: F64, is_first_side: Bool }
+
+pub fn Pin.face(self) -> Face {
+  Face { curve: @curve, along: @along, is_first_side: @is_first_side }
+}
+
+pub fn Pin.with_face(self, face: Face) -> Pin {
+  Pin { ..self, curve: face.curve, along: face.along, is_first_side: face.is_first_side }
+}
+
 pub fn Pin.paint(self, curves: [Curve], canvas: Canvas) -> Cell {
   curve = curves[@curve]
   colours = if @is_first_side { curve.sides.0 } else { curve.sides.1 }

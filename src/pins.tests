@@ -5,10 +5,15 @@ import ./render
 import ./stencil { Value }
 
 // The first lane of each pixel, by rows, with none for a free one.
-fn pinned_reds(width: Int, height: Int, curves: Str) -> List<Value?> {
+fn pinned_reds(
+  width: Int,
+  height: Int,
+  curves: Str,
+  pin_all: fn([Curve], Frame) -> List<List<Pin>>,
+) -> List<Value?> {
   read = parser.parse("canvas {width} {height} {curves}")
   var reds = List<Value?>.filled(width * height, none)
-  for y, row in pin_curves(read.curves, Frame { canvas: read.canvas, width, height }) {
+  for y, row in pin_all(read.curves, Frame { canvas: read.canvas, width, height }) {
     for pin in row {
       reds[y * width + pin.x] = pin.paint(read.curves, read.canvas)[0]
     }
@@ -19,7 +24,7 @@ fn pinned_reds(width: Int, height: Int, curves: Str) -> List<Value?> {
 
 // Shows the first digit of each pinned pixel's red, and a dot for a free one.
 fn sketch(width: Int, height: Int, curves: Str) -> Text {
-  pinned_reds(width, height, curves)
+  pinned_reds(width, height, curves, pin_curves)
     .chunks(width)
     .map(
       row => row.map(red => red.map(value => (paint.level(value) / 17).hex(1)) else ".").join("")
@@ -145,7 +150,8 @@ test "drawn curves are filled to within a quarter of a level of plain relaxation
     })
     .join(" ")
 
-  fixed = pinned_reds(16, 15, curves).map(red => red.map(value => F64(value) / 4096.0))
+  fixed =
+    pinned_reds(16, 15, curves, render.pin_rows).map(red => red.map(value => F64(value) / 4096.0))
   filled = solved(curves)
   for at, expected in relaxation.settle(fixed, 16, 128.0) {
     expect (F64(filled.at(at % 16, at / 16)[0]) / 4096.0).is_near(expected, 0.25)

@@ -22,6 +22,15 @@ pub fn Frame.has(self, x: Int, y: Int) -> Bool { 0 <= x < @width and 0 <= y < @h
 // `along` runs from 0 to 1 with the distance travelled on the canvas.
 pub data Vertex { x: Coordinate, y: Coordinate, along: F64 }
 
+pub fn Vertex.place(self) -> Vec2<F64> { vec2(F64(@x), F64(@y)) }
+
+// The share of the way along a segment that's nearest to a point, and the distance between them.
+pub fn approach(from: Vertex, to: Vertex, point: Vec2<F64>) -> (F64, F64) {
+  (offset, step) = (point - from.place(), to.place() - from.place())
+  share = (offset.dot(step) / max(step.length_squared(), 1.0)).clamp(0.0, 1.0)
+  (share, (offset - step.scale(share)).length())
+}
+
 // A closed shape's last vertex is at exactly the same place as its first.
 pub fn flatten(shape: Shape, frame: Frame) -> List<Vertex> {
   flatten_within(shape, frame, tolerance)

@@ -16,6 +16,7 @@ import ./pins { Pin }
 import ./png { Image, bytes_per_pixel }
 import ./polyline { Frame }
 import ./stencil { Cell }
+import ./tips { Tips }
 import ./touches
 import ./trim { Outline, Span }
 import ./wide/field { Fixed }
@@ -248,13 +249,15 @@ fn prime(take rows: List<List<Pin>>, curves: [Curve], frame: Frame) -> (Primed, 
 }
 
 // Returns each row's pins.
-fn pin_rows(curves: [Curve], frame: Frame) -> List<List<Pin>> {
+pub fn pin_rows(curves: [Curve], frame: Frame) -> List<List<Pin>> {
   joined = junctions.joined(curves, frame)
   var rows = pins.pin_curves(joined, frame)
   outlines = Outlines.of(joined, area.ranks(curves, frame), frame)
+  sharp = Tips.of(curves, joined, frame)
   rows.parallel_each((y, edit row) => {
     row.append(backdrop.pins_for(row, y, outlines, frame))
     touches.settle(edit row, y, outlines)
+    sharp.settle(edit row, y)
   })
 
   rows

@@ -7,8 +7,9 @@ import ../grid { Grid }
 import ../junctions
 import ../outlines { Outlines }
 import ../paint
-import ../pins as tuned { Direction, Sighting }
+import ../pins as tuned { Direction, Face, Sighting }
 import ../polyline { Frame, Vertex, subpixels }
+import ../tips { Tips, View }
 import ../touches
 
 // The side of a curve that faces a pixel. When two are equally near, the earlier case wins, so that
@@ -22,6 +23,7 @@ pub type Pin {
   facing: Facing,
   curve: u32,
   along: F64,
+  is_first_side: Bool = false,
 }
 
 pub data Pinned { field: Field, pins: Grid<Pin?> }
@@ -42,6 +44,7 @@ pub fn pin_curves(written: [Curve], frame: Frame) -> Pinned {
 
   pinned.hold_edges(curves, ranks, frame)
   pinned.settle_touches(curves, ranks, frame)
+  pinned.settle_tips(Tips.of(written, curves, frame), curves, frame)
   pinned
 }
 
@@ -107,6 +110,19 @@ fn Pinned.settle_touches(edit self, curves: [Curve], ranks: [Int?], frame: Frame
   }
 }
 
+// So does this, and the tests of licks judge that.
+fn Pinned.settle_tips(edit self, sharp: Tips, curves: [Curve], frame: Frame) {
+  for y in 0..frame.height {
+    for x in 0..frame.width {
+      pin = @pins.at(x, y) else continue
+      view = View { x, y, direction: pin.direction, distance: pin.distance }
+      seen = Face { curve: pin.curve, along: pin.along, is_first_side: pin.is_first_side }
+      Face { curve, along, is_first_side } = sharp.overrule(view, seen) else continue
+      @set(x, y, Pin { ..pin, curve, along }, is_first_side, curves, frame.canvas)
+    }
+  }
+}
+
 fn Pinned.set(
   edit self,
   x: Int,
@@ -118,7 +134,7 @@ fn Pinned.set(
 ) {
   curve = curves[pin.curve]
   colours = if is_first_side { curve.sides.0 } else { curve.sides.1 }
-  @pins.set(x, y, pin)
+  @pins.set(x, y, Pin { ..pin, is_first_side })
   @field.fix(x, y, paint.along_curve(colours, curve.softness, pin.along, canvas))
 }
 

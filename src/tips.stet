@@ -1,0 +1,157 @@
+// Keeps the inside of an open curve's tip from colouring the pixels outside it.
+//
+// Where a tip's arms tie or are drawn in the wrong order, a pixel outside it can be nearest to the
+// inside of the far arm. That pixel keeps its pin, but takes the near arm's colour.
+import parallel
+import vectors { Vec2, vec2 }
+import ./chains
+import ./crossings { Axis }
+import ./drawing { Curve }
+import ./folds { Fold, Leg }
+import ./outlines { Place }
+import ./pins { Direction, Face, Pin }
+import ./polyline { Frame, Vertex }
+
+// Says that a curve has a tip's inside on one of its sides, between two values of `along`.
+type Mark { from: F64, to: F64, is_first_side: Bool, tip: u32, arm: u8 }
+
+// Each curve has its marks in order. They're for whole segments, so two overlap fully or not at
+// all.
+pub type Tips { all: List<Fold>, marks: List<List<Mark>> }
+
+// `joined` are the curves as junctions.joined gives them.
+pub fn Tips.of(written: [Curve], joined: [Curve], frame: Frame) -> Tips {
+  found = parallel.map(chains.of(written), chain => {
+    folds.find(chain.links(written, joined, frame), chain.is_ring)
+  })
+
+  all = found.flatten()
+  var marks = List.filled(written.size, List<Mark>())
+  for index, tip in all {
+    for arm, legs in tip.arms {
+      for leg in legs {
+        marks[leg.stroke.curve].push(Mark {
+          from: min(leg.from.along, leg.to.along),
+          to: max(leg.from.along, leg.to.along),
+          is_first_side: tip.is_inside_on_right == leg.stroke.is_reversed,
+          tip: u32(index),
+          arm: u8(arm),
+        })
+      }
+    }
+  }
+
+  for edit of_curve in marks { of_curve.sort_by(mark => mark.from) }
+  Tips { all, marks }
+}
+
+pub fn Tips.settle(self, edit row: [Pin], y: Int) {
+  // No pixel gains or loses a pin.
+  claim every i in 0..row.size { row[i].x == (old row)[i].x }
+
+  for edit pin in row {
+    view = View { x: pin.x, y, direction: pin.direction, distance: pin.distance }
+    if @overrule(view, pin.face()) is some(face) { pin = pin.with_face(face) }
+  }
+}
+
+// A pixel, with the way to its nearest crossing and the subpixels between them.
+pub data View { x: Int, y: Int, direction: Direction, distance: Int }
+
+// Returns none if the face that a pixel sees first is the right one.
+pub fn Tips.overrule(self, view: View, nearest: Face) -> Face? {
+  var (face, tip) = try @in_front(view, nearest, Set())
+
+  // In a zigzag, the outside of one tip is the inside of the next.
+  var passed = Set.of([tip])
+  while @in_front(view, face, passed) is some((nearer, next)) {
+    face = nearer
+    passed.add(next)
+  }
+
+  face
+}
+
+// Two ways to work out the same `along` differ by less than this.
+const along_error = 1e-12
+
+// If a face is inside a tip and the pixel isn't, the face that should hide it, and that tip.
+fn Tips.in_front(self, view: View, face: Face, except: Set<u32>) -> (Face, u32)? {
+  marks = @marks[face.curve]
+  for mark in marks[marks.partition_point(each => each.to < face.along - along_error)..] {
+    if mark.from > face.along + along_error { break }
+    if mark.is_first_side != face.is_first_side or except.has(mark.tip) { continue }
+    if outside_for(@all[mark.tip], view, face, mark.arm) is some(outside) {
+      return (outside, mark.tip)
+    }
+  }
+
+  none
+}
+
+// The outside of the other arm, if a pixel that's outside a tip sees `inner`, which is on `arm`.
+fn outside_for(tip: Fold, view: View, inner: Face, arm: Int) -> Face? {
+  (own, other) = (tip.arms[arm], tip.arms[1 - arm])
+  (on_own, on_other) = (view.hits(own), view.hits(other))
+  if not on_own.any(((_, face)) => is_same(face, inner)) { return none }
+  on_joins = [(own, other), (other, own)].filter_map(((one, next)) => {
+    view.hit(one[one.size - 1].to, next[0].from)
+  })
+
+  // From outside, as many of the faces ahead are outer ones as inner ones, in whatever order they
+  // were drawn. If the first outer one is a join, the pixel really is looking in.
+  all = on_joins + (on_own + on_other).map(((hit, _)) => hit)
+  outer = all.filter(hit => hit.is_on_right != tip.is_inside_on_right)
+  if 2 * outer.size != all.size { return none }
+  first = try outer.min_by(hit => hit.distance)
+  if on_joins.has(first) { return none }
+  if on_other.first_where(((hit, _)) => hit == first) is some((_, face)) { return face }
+
+  // The pixel's row or column only clips the far arm, where that bulges through the near one.
+  (leg, along) = nearest_on(other, view.crossing())
+  face_of(leg, along, not tip.is_inside_on_right)
+}
+
+fn face_of(leg: Leg, along: F64, is_right: Bool) -> Face {
+  Face { curve: leg.stroke.curve, along, is_first_side: is_right == leg.stroke.is_reversed }
+}
+
+fn is_same(one: Face, other: Face) -> Bool {
+  (one.curve, one.is_first_side) == (other.curve, other.is_first_side)
+    and (one.along - other.along).abs() <= along_error
+}
+
+// A crossing that's ahead of a pixel, and which side of its segment the pixel is on.
+type Hit { distance: Int, along: F64, is_on_right: Bool }
+
+fn View.hit(self, from: Vertex, to: Vertex) -> Hit? {
+  (axis, line, pixel) = if @direction.dy == 0 {
+    (Axis.rows, @y, @x)
+  } else {
+    (Axis.columns, @x, @y)
+  }
+
+  crossing = try crossings.on_line(from, to, axis, line)
+  (is_past, distance) = (pixel >= crossing.next_pixel(), crossing.distance_from(pixel))
+  if is_past != (@direction is :west | :north) or distance < @distance { return none }
+  Hit { distance, along: crossing.along, is_on_right: is_past == crossing.enters_right }
+}
+
+fn View.hits(self, legs: [Leg]) -> List<(Hit, Face)> {
+  legs.filter_map(
+    leg => @hit(leg.from, leg.to).map(hit => (hit, face_of(leg, hit.along, hit.is_on_right)))
+  )
+}
+
+fn View.crossing(self) -> Vec2<F64> {
+  place = Place.of_pixel(@x, @y).moved(@direction, @distance)
+  vec2(F64(place.x), F64(place.y))
+}
+
+// The leg that's nearest to a point, and how far along its curve that is.
+fn nearest_on(legs: [Leg], point: Vec2<F64>) -> (Leg, F64) {
+  leg = legs.min_by(each => polyline.approach(each.from, each.to, point).1)
+    else panic("an arm has a leg")
+  share = polyline.approach(leg.from, leg.to, point).0
+  (leg, leg.from.along + (leg.to.along - leg.from.along) * share)
+}
