@@ -65,6 +65,16 @@ test "the picture is trimmed to the tank" with scenarios {
   })
 }
 
+test "--no-blur leaves the tank's edge antialiased, and its help says so" with scenarios {
+  with_tool(() => {
+    tank = "canvas 3 1 tank M 0 0 L 1.5 0 L 1.5 1 L 0 1 Z"
+    expect run_command("render - -o out.png --no-blur", input: tank) == CommandResult {}
+    expect image_at("out.png").bytes.chunks(4).map(pixel => Int(pixel[3])) == [255, 128, 0]
+    help = run_command("render --help").stdout
+    expect help.contains("The tank's edge is still antialiased") and not help.contains("every edge")
+  })
+}
+
 test "a canvas with no curves is grey" with scenarios {
   with_tool(() => {
     expect run_command("render - -o out.png", input: "canvas 1 1") == CommandResult {}
