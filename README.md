@@ -16,9 +16,10 @@ edges, trims the picture to the tank and writes a PNG.
 
 `render` takes `--width`, `--height` or both, each up to 65,536. One keeps the canvas's proportions,
 and both stretch the artwork to fit. With neither, a unit of the canvas is one pixel. A picture can have
-up to 250 million pixels. `--no-blur` shows the fill as the solver left it. The exit code is 1 for a
-mistake in the drawing, 2 for a wrong option, an unknown layer, too large a picture, a file that can't
-be read or an output that would overwrite the drawing, and 3 if the output can't be written.
+up to 250 million pixels. `--no-blur` shows the fill as the solver left it, though the tank's edge is
+still antialiased. The exit code is 1 for a mistake in the drawing, 2 for a wrong option, an unknown
+layer, too large a picture, a file that can't be read or an output that would overwrite the drawing, and
+3 if the output can't be written.
 
 On four cores with AVX-512, a tank of 600 curves at 7200 by 3600 takes about 2.5 seconds and 1.2 GB,
 and a chrome sample 1.6 seconds and 0.8 GB. A render needs about 30 bytes of memory for each pixel,

@@ -27,7 +27,7 @@ data Render {
   out: cli.FileOrDash,  // where to write the PNG
   width: Side?,         // in pixels
   height: Side?,        // in pixels. Give one side to keep the canvas's proportions
-  no_blur: Bool,        // leave every edge hard, with no antialiasing
+  no_blur: Bool,        // leave the curves hard. The tank's edge is still antialiased
   only: Text?,          // paint just this layer, or `base`, over nothing
 }
 

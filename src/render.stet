@@ -68,7 +68,7 @@ fn scaled(extent: Extent, pixels: Side, length: Extent) -> Int {
   max((extent * pixels + length / 2) / length, 1)
 }
 
-// `unblurred` leaves every edge as the solver did, with no antialiasing or softness.
+// `unblurred` leaves every curve as the solver did, with no antialiasing or softness.
 pub type Finish = blurred | unblurred
 
 // Each layer is dropped once it's on, and so is its tape, so memory doesn't grow with their number.
