@@ -63,7 +63,7 @@ fn Scene.path(self, cubic: Cubic, corners: [Vec2<F64>]) -> Text {
 
 // The closed curve is red inside and green outside. It comes first, or after the other curves.
 fn Scene.painted(self, others: [Text], edit rng: Rng) -> Image {
-  outline = @path(@edge, [vec2(360.0, 900.0), vec2(40.0, 900.0)])
+  outline = @path(@edge, [vec2(@edge[3].x, 900.0), vec2(@edge[0].x, 900.0)])
   var curves = others + ["curve {outline} Z inside #f00 outside #0f0"]
   rng.shuffle(edit curves)
 
@@ -106,6 +106,32 @@ test "curves that touch a cubic, at a point or along a stretch, change no pixel 
     scene = any_scene(edit rng)
     others = List.filled_by(rng.between(1, 4), _ => scene.any_hidden_curve(edit rng))
     expect scene.painted(others, edit rng) == scene.painted([], edit rng)
+  }
+}
+
+// The scene is moved to put their tip on a pixel's centre, where it ties both ways.
+test "nor do two strokes that make a tip on it, with one on each side" (seed: u16) {
+  set_time_limit(120s)
+  var rng = random.new(seed)
+  for _ in 0..10 {
+    var scene = any_scene(edit rng)
+    at = F64(rng.between(1, 11)) / 12.0
+    pixel = scene.drawn(vec2(400.0 / F64(scene.size.width), 400.0 / F64(scene.size.height)))
+    point = blossom(scene.edge, at, at, at)
+    tip = point.over(pixel).map(each => each.floor() + 0.5) * pixel
+    for edit control in scene.edge { control = control + tip - point }
+    strokes = [("#f00", 1.0), ("#0f0", -1.0)].map(((colour, way)) => {
+      path = if rng.chance(0.3) {
+        scene.path([tip; 4], [tip + vec2(0.0, 100.0 * way)])
+      } else {
+        stretch = stretch_of(scene.edge, at, [0.05, 0.95][rng.below(2)])
+        scene.path(bowed(stretch, 0.0, 300.0 * way * rng.float()), [])
+      }
+
+      "curve {path} left {colour} right {colour}"
+    })
+
+    expect scene.painted(strokes, edit rng) == scene.painted([], edit rng)
   }
 }
 

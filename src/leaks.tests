@@ -196,3 +196,14 @@ test "so it does when the canvas shows only a part of the drawing" (seed: u16) {
     expect_tiles_to_keep_their_colours(lattice, edit rng)
   }
 }
+
+// The tip is on the arch, and on a pixel's centre that's just outside the arch's segments.
+test "two strokes that make a tip on a closed curve each stay on their own side of it" {
+  arch = "canvas 400 200 curve M 40,180 C 40,-20 360,-20 360,180 Z inside #f00 outside #00f"
+  strokes = [
+    "curve M 90,67.5 L 20,110 left #00f right #00f",
+    "curve M 90,67.5 L 90,150 left #f00 right #f00",
+  ]
+  (first, width) = (each(0, 1), each(20, 60, 100))
+  expect mixed_pixels("{arch} {strokes[first]} {strokes[1 - first]}", width, 40) == 0
+}
