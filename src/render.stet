@@ -257,7 +257,7 @@ pub fn pin_rows(curves: [Curve], frame: Frame) -> List<List<Pin>> {
   rows.parallel_each((y, edit row) => {
     row.append(backdrop.pins_for(row, y, outlines, frame))
     touches.settle(edit row, y, outlines)
-    sharp.settle(edit row, y)
+    sharp.settle(edit row, y, outlines)
   })
 
   rows

@@ -8,9 +8,10 @@ import ./chains
 import ./crossings { Axis }
 import ./drawing { Curve }
 import ./folds { Fold, Leg }
-import ./outlines { Place }
+import ./outlines { Outlines, Place }
 import ./pins { Direction, Face, Pin }
 import ./polyline { Frame, Vertex }
+import ./touches
 
 // Says that a curve has a tip's inside on one of its sides, between two values of `along`.
 type Mark { from: F64, to: F64, is_first_side: Bool, tip: u32, arm: u8 }
@@ -45,13 +46,16 @@ pub fn Tips.of(written: [Curve], joined: [Curve], frame: Frame) -> Tips {
   Tips { all, marks }
 }
 
-pub fn Tips.settle(self, edit row: [Pin], y: Int) {
+pub fn Tips.settle(self, edit row: [Pin], y: Int, outlines: Outlines) {
   // No pixel gains or loses a pin.
   claim every i in 0..row.size { row[i].x == (old row)[i].x }
 
   for edit pin in row {
     view = View { x: pin.x, y, direction: pin.direction, distance: pin.distance }
-    if @overrule(view, pin.face()) is some(face) { pin = pin.with_face(face) }
+    face = @overrule(view, pin.face()) else continue
+
+    // The other arm may only touch a closed curve from beyond it.
+    pin = touches.settled(pin.with_face(face), y, outlines)
   }
 }
 

@@ -1,17 +1,15 @@
 import ./junctions
 import ./paint
 import ./parser
+import ./render
 
 // Shows the first digit of each pinned pixel's red, and a dot for a free one. The second sketch is
 // from after the tips are settled.
 fn sketches(width: Int, height: Int, curves: Str) -> List<Text> {
   read = parser.parse("canvas {width} {height} {curves}")
   frame = Frame { canvas: read.canvas, width, height }
-  joined = junctions.joined(read.curves, frame)
-  before = pins.pin_curves(joined, frame)
-  var after = copy before
-  for y, edit row in after { Tips.of(read.curves, joined, frame).settle(edit row, y) }
-  [before, after].map(
+  before = pins.pin_curves(junctions.joined(read.curves, frame), frame)
+  [before, render.pin_rows(read.curves, frame)].map(
     rows => rows
       .map(row => {
         var digits = List<Text>.filled(width, ".")

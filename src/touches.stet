@@ -19,10 +19,14 @@ pub fn settle(edit row: [Pin], y: Int, outlines: Outlines) {
   // No pixel gains or loses a pin.
   claim every i in 0..row.size { row[i].x == (old row)[i].x }
 
-  for edit pin in row {
-    ruling = overrule(pin.x, y, pin.sighting(), outlines) else continue
-    pin = Pin.of_closed(pin.x, y, ruling.sighting, ruling.is_inside)
-  }
+  for edit pin in row { pin = settled(pin, y, outlines) }
+}
+
+pub fn settled(pin: Pin, y: Int, outlines: Outlines) -> Pin {
+  claim result.x == pin.x
+
+  ruling = overrule(pin.x, y, pin.sighting(), outlines) else return pin
+  Pin.of_closed(pin.x, y, ruling.sighting, ruling.is_inside)
 }
 
 // Returns none if a pixel's nearest crossing stands.

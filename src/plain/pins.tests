@@ -43,8 +43,19 @@ pub fn pin_curves(written: [Curve], frame: Frame) -> Pinned {
   }
 
   pinned.hold_edges(curves, ranks, frame)
-  pinned.settle_touches(curves, ranks, frame)
-  pinned.settle_tips(Tips.of(written, curves, frame), curves, frame)
+
+  // This shares the rulings with the real renderer. The tests of touches, fitting and licks judge
+  // them.
+  (outlines, sharp) = (Outlines.of(curves, ranks, frame), Tips.of(written, curves, frame))
+  for y in 0..frame.height {
+    for x in 0..frame.width {
+      pinned.settle_touch(x, y, outlines, curves, frame.canvas)
+      if pinned.settle_tip(x, y, sharp, curves, frame.canvas) {
+        pinned.settle_touch(x, y, outlines, curves, frame.canvas)
+      }
+    }
+  }
+
   pinned
 }
 
@@ -88,39 +99,44 @@ fn Pinned.hold_edges(edit self, curves: [Curve], ranks: [Int?], frame: Frame) {
   }
 }
 
-// This shares the ruling with the real renderer. The tests of touches and fitting judge that.
-fn Pinned.settle_touches(edit self, curves: [Curve], ranks: [Int?], frame: Frame) {
-  outlines = Outlines.of(curves, ranks, frame)
-  for y in 0..frame.height {
-    for x in 0..frame.width {
-      Pin { distance, direction, curve, along, .. } = @pins.at(x, y) else continue
-      nearest = Sighting { curve, direction, distance, along }
-      ruling = touches.overrule(x, y, nearest, outlines) else continue
-      won = ruling.sighting
-      pin = Pin {
-        distance: won.distance,
-        direction: won.direction,
-        facing: facing(true, ruling.is_inside),
-        curve: won.curve,
-        along: won.along,
-      }
-
-      @set(x, y, pin, ruling.is_inside, curves, frame.canvas)
-    }
+fn Pinned.settle_touch(
+  edit self,
+  x: Int,
+  y: Int,
+  outlines: Outlines,
+  curves: [Curve],
+  canvas: Canvas,
+) {
+  Pin { distance, direction, curve, along, .. } = @pins.at(x, y) else return
+  nearest = Sighting { curve, direction, distance, along }
+  ruling = touches.overrule(x, y, nearest, outlines) else return
+  won = ruling.sighting
+  pin = Pin {
+    distance: won.distance,
+    direction: won.direction,
+    facing: facing(true, ruling.is_inside),
+    curve: won.curve,
+    along: won.along,
   }
+
+  @set(x, y, pin, ruling.is_inside, curves, canvas)
 }
 
-// So does this, and the tests of licks judge that.
-fn Pinned.settle_tips(edit self, sharp: Tips, curves: [Curve], frame: Frame) {
-  for y in 0..frame.height {
-    for x in 0..frame.width {
-      pin = @pins.at(x, y) else continue
-      view = View { x, y, direction: pin.direction, distance: pin.distance }
-      seen = Face { curve: pin.curve, along: pin.along, is_first_side: pin.is_first_side }
-      Face { curve, along, is_first_side } = sharp.overrule(view, seen) else continue
-      @set(x, y, Pin { ..pin, curve, along }, is_first_side, curves, frame.canvas)
-    }
-  }
+// Returns whether the pixel's pin changed.
+fn Pinned.settle_tip(
+  edit self,
+  x: Int,
+  y: Int,
+  sharp: Tips,
+  curves: [Curve],
+  canvas: Canvas,
+) -> Bool {
+  pin = @pins.at(x, y) else return false
+  view = View { x, y, direction: pin.direction, distance: pin.distance }
+  seen = Face { curve: pin.curve, along: pin.along, is_first_side: pin.is_first_side }
+  Face { curve, along, is_first_side } = sharp.overrule(view, seen) else return false
+  @set(x, y, Pin { ..pin, curve, along }, is_first_side, curves, canvas)
+  true
 }
 
 fn Pinned.set(
