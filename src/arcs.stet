@@ -1,5 +1,4 @@
 // The stretch of a curve, just as it was written, that each of its segments stands for.
-import arrays
 import vectors { Vec2, vec2 }
 import ./drawing { Point, Shape }
 import ./polyline { Frame, subpixels, tolerance, vector }
@@ -22,7 +21,8 @@ pub fn of(written: Shape, joined: Shape, frame: Frame) -> List<Arc> {
     }
 
     centring = vec2(F64(subpixels / 2), F64(subpixels / 2))
-    controls = arrays.map(points, point => point * frame.scale() - centring)
+    var controls = points
+    for edit point in controls { point = point * frame.scale() - centring }
     for step in 0..steps {
       arcs.push(Arc { controls, from: F64(step) / F64(steps), to: F64(step + 1) / F64(steps) })
     }
@@ -34,7 +34,8 @@ pub fn of(written: Shape, joined: Shape, frame: Frame) -> List<Arc> {
 }
 
 fn along_line(start: Point, end: Point) -> [Vec2<F64>; 4] {
-  arrays.map([0.0, 1.0, 2.0, 3.0], thirds => vector(start).mix(vector(end), thirds / 3.0))
+  (from, to) = (vector(start), vector(end))
+  [from, from.mix(to, 1.0 / 3.0), from.mix(to, 2.0 / 3.0), to]
 }
 
 pub fn Arc.reversed(self) -> Arc { Arc { ..self, from: @to, to: @from } }

@@ -30,12 +30,13 @@ test "each segment has an arc, which passes through its ends before they're roun
 // at x = 4.
 test "a gap is between the curves themselves, and not between their segments" {
   place = vec2(4.0 * 256.0 - 128.0, 16.0 / 9.0 * 256.0 - 128.0)
-  [upper, lower] = arrays.map(["0 0 C 3 0 6 3 9 9", "0 0.001 C 3 0.001 6 3.001 9 9.001"], path => {
+  both = ["0 0 C 3 0 6 3 9 9", "0 0.001 C 3 0.001 6 3.001 9 9.001"].map(path => {
     read = parser.parse("canvas 9 9 curve M {path} left #000 right #000")
     shape = read.curves[0].shape
     of(shape, shape, Frame { canvas: read.canvas, width: 9, height: 9 })
   })
 
+  (upper, lower) = (both[0], both[1])
   at = upper.size * 4 / 9
   width = 0.256 * 9.0 / vec2(8.0, 9.0).length()
   expect lower[at].reversed().gap(upper[at], place) is some(right) and right.is_near(width, 1e-4)

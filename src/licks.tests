@@ -1,6 +1,5 @@
 // A pixel beside a tip has the colour of the side that it's on. In these drawings a white lick runs
 // off a black picture, so no colour can get around it, and only a wrong pin can make a grey.
-import arrays
 import random { Rng }
 import vectors { Vec2, vec2 }
 import ./parser
@@ -162,14 +161,16 @@ fn any_lick(edit rng: Rng, size: Dimensions) -> List<Piece> {
     pieces.insert(at, first)
   }
 
-  [x, y] = arrays.map([size.width, size.height], side => {
+  tip = [size.width, size.height].map(side => {
     (F64(rng.between(1, side - 2)) + if rng.chance(0.6) { 0.5 } else { rng.float() }) * 40.0
       / F64(side)
   })
 
   angle =
     (if rng.chance(0.4) { 90.0 * F64(rng.below(4)) } else { 360.0 * rng.float() }).to_radians()
-  pieces.map(piece => piece.map(point => point.rotate(vec2(angle.cos(), angle.sin())) + vec2(x, y)))
+  pieces.map(
+    piece => piece.map(point => point.rotate(vec2(angle.cos(), angle.sin())) + vec2(tip[0], tip[1]))
+  )
 }
 
 fn words_of(points: [Vec2<F64>]) -> Text {
