@@ -30,7 +30,7 @@ can take a narrow picture past 75 MB: 600 of them at 2 by 20,000 take 130 MB. Me
 the crossings of any one curve: a zigzag of 20,000 strokes across 2 megapixels takes 960 MB. The
 largest picture takes about 25 seconds and 9.5 GB. Where hundreds of closed curves crowd within a pixel
 or two of each other, settling their touches adds a few seconds. So does sorting out an open curve that
-turns back a thousand times within one pixel, and several thousand such turns can take a minute or more.
+turns back a thousand times within one pixel, and a flat spiral of 3,000 such strokes takes 20.
 
 A layer is filled twice, for opacity and for colour, so it takes about twice as long as a drawing of its
 curves would. Layers need 8 more bytes for each pixel, however many there are. Over the first dozen or
