@@ -3,7 +3,8 @@ import random { Rng }
 import vectors { Vec2, vec2 }
 import ./parser
 import ./png { Image }
-import ./render { Dimensions }
+import ./render
+import ./sizing { Dimensions }
 
 type Cubic = [Vec2<F64>; 4]
 

@@ -4,7 +4,8 @@ import ./drawing { Drawing }
 import ./mirror
 import ./parser
 import ./plain/render as plain
-import ./render { Dimensions, Finish }
+import ./render { Finish }
+import ./sizing { Dimensions }
 
 fn any_path(edit rng: random.Rng) -> Text {
   points =

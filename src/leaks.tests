@@ -2,7 +2,8 @@
 import random
 import ./parser
 import ./png { Image }
-import ./render { Dimensions }
+import ./render
+import ./sizing { Dimensions }
 
 fn unblurred(drawing: Str, width: Int, height: Int) -> Image {
   render.render(parser.parse(drawing), Dimensions { width, height }, :unblurred)

@@ -3,7 +3,8 @@
 import random { Rng }
 import ./parser
 import ./png { Image }
-import ./render { Dimensions, Finish }
+import ./render { Finish }
+import ./sizing { Dimensions }
 
 fn unblurred(curves: Str) -> Image {
   size = Dimensions { width: 400, height: 200 }

@@ -12,6 +12,7 @@ import ./preview
 import ./printer
 import ./render
 import ./sample
+import ./sizing
 
 // Paints tank artwork by diffusing colour outward from two-sided curves.
 data Options { command: Command }
@@ -80,7 +81,7 @@ const min_huge_pixels = 4_000_000
 fn render_file(source: cli.FileOrDash, options: Render) {
   drawing = load(source, options.out.path(), :picture)
   only = chosen(drawing, options.only)
-  size = render.dimensions(drawing.canvas, options.width, options.height) catch e {
+  size = sizing.dimensions(drawing.canvas, options.width, options.height) catch e {
     fail too_large(e, "--width or --height")
   }
 
@@ -116,14 +117,14 @@ fn chosen(drawing: Drawing, only: Text?) -> render.Only? {
   :layer(layer)
 }
 
-fn too_large(size: render.TooLarge, options: Str) -> Failure {
+fn too_large(size: sizing.TooLarge, options: Str) -> Failure {
   var reasons = List<Text>()
   if max(size.width, size.height) > max_side {
     reasons.push("a side would be over {max_side} pixels")
   }
 
-  if size.width * size.height > render.max_pixels {
-    limit = "{render.max_pixels / 1_000_000} million"
+  if size.width * size.height > sizing.max_pixels {
+    limit = "{sizing.max_pixels / 1_000_000} million"
     reasons.push("a picture of {size.width} by {size.height} would be over {limit} pixels")
   }
 

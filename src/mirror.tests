@@ -1,6 +1,7 @@
 import ./parser
 import ./plain/render as plain
-import ./render { Dimensions }
+import ./render
+import ./sizing { Dimensions }
 
 const design = """
   canvas 48 30

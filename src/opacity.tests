@@ -4,7 +4,8 @@ import ./parser
 import ./plain as relaxation
 import ./png { Image }
 import ./polyline { Frame }
-import ./render { Dimensions, Finish }
+import ./render { Finish }
+import ./sizing { Dimensions }
 
 fn layer_alone(width: Int, height: Int, curves: Str, finish: Finish) -> Image {
   design = parser.parse("canvas {width} {height} layer top {curves}")

@@ -2,14 +2,15 @@
 import ./drawing { Drawing }
 import ./grid { Side }
 import ./png { Image, bytes_per_pixel }
-import ./render { Dimensions, Only }
+import ./render { Only }
+import ./sizing { Dimensions }
 
 // A preview is painted at about this size and then shrunk, so that pinstripes which are thinner
 // than its pixels fade evenly, and don't break into dashes.
 const painted_side = 800
 
 pub fn thumbnail(drawing: Drawing, longer_side: Side, only: Only? = none) -> Image {
-  size = render.fitted(drawing.canvas, longer_side)
+  size = sizing.fitted(drawing.canvas, longer_side)
   factor = painted_side.ceil_div(longer_side)
   large = Dimensions { width: size.width * factor, height: size.height * factor }
   painted = if only is some(coat) {

@@ -1,7 +1,8 @@
 import ./parser
 import ./polyline
 import ./png { Image }
-import ./render { Dimensions, Finish }
+import ./render { Finish }
+import ./sizing { Dimensions }
 
 expect F64(margin) > polyline.tolerance + 4.0
 expect F64(margin) + 2.0 * (polyline.tolerance + 1.0) < F64(subpixels) / 4.0

@@ -5,7 +5,8 @@ import ../multigrid
 import ../paint
 import ../png { Image }
 import ../polyline { Frame }
-import ../render as tuned { Dimensions, Finish }
+import ../render as tuned { Finish }
+import ../sizing { Dimensions }
 import ./blur
 import ./picture { Picture }
 import ./pins
