@@ -1,10 +1,11 @@
 // The rules for layers, on whole drawings.
 import random
 import ./drawing { Drawing }
+import ./filling { Finish }
 import ./mirror
 import ./parser
 import ./plain/render as plain
-import ./render { Finish }
+import ./render
 import ./sizing { Dimensions }
 
 fn any_path(edit rng: random.Rng) -> Text {

@@ -1,9 +1,10 @@
 // The way that a coat leans decides its ties, and so can shade the whole picture. Only its own
 // curves' points may have a say in that.
 import random { Rng }
+import ./filling { Finish }
 import ./parser
 import ./png { Image }
-import ./render { Finish }
+import ./render
 import ./sizing { Dimensions }
 
 fn unblurred(curves: Str) -> Image {

@@ -4,6 +4,7 @@ import cores
 import io
 import system
 import ./drawing { Drawing }
+import ./filling { Finish }
 import ./grid { Side, max_side }
 import ./mirror
 import ./parser
@@ -86,7 +87,7 @@ fn render_file(source: cli.FileOrDash, options: Render) {
   }
 
   if size.width * size.height >= min_huge_pixels { cores.use_huge_pages() }
-  finish: render.Finish = if options.no_blur { :unblurred } else { :blurred }
+  finish: Finish = if options.no_blur { :unblurred } else { :blurred }
   image = if only is some(coat) {
     render.render_only(drawing, coat, size, finish)
   } else {

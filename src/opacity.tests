@@ -1,10 +1,11 @@
 // The rules of the fill, within one layer.
 import random
+import ./filling { Finish }
 import ./parser
 import ./plain as relaxation
 import ./png { Image }
 import ./polyline { Frame }
-import ./render { Finish }
+import ./render
 import ./sizing { Dimensions }
 
 fn layer_alone(width: Int, height: Int, curves: Str, finish: Finish) -> Image {
@@ -68,7 +69,7 @@ test "a flat colour comes out as it was written, however faint" (rgb: [u8; 3], o
 fn settled(path: Str, frame: Frame) -> List<F64> {
   read = parser.parse("canvas {frame.width} {frame.height} curve {path} left #fff right #000")
   var fixed = List<F64?>.filled(frame.width * frame.height, none)
-  for y, row in render.pin_rows(read.curves, frame) {
+  for y, row in filling.pin_rows(read.curves, frame) {
     for pin in row {
       is_left = pin.paint(read.curves, read.canvas)[0] > 0
       fixed[y * frame.width + pin.x] = if is_left { 1.0 } else { 0.0 }
@@ -91,8 +92,8 @@ test "opacity, and colour times opacity, are within a quarter of a level of plai
     "canvas {width} {height} layer top curve {path} left {text_of(left)} right {text_of(right)}"
   )
   frame = Frame { canvas: read.canvas, width, height }
-  colours = render.fill(read.layers[0].curves, frame, :unblurred)
-  opacities = render.fill(read.layers[0].curves.map(curve => as_greys(curve)), frame, :unblurred)
+  colours = filling.fill(read.layers[0].curves, frame, :unblurred)
+  opacities = filling.fill(read.layers[0].curves.map(curve => as_greys(curve)), frame, :unblurred)
 
   // Laplace's equation is linear, so each side has the same share of every channel.
   for at, share in settled(path, frame) {

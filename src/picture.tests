@@ -1,10 +1,10 @@
 // The rules of the fill, on pictures that go through the wide solver, as real artwork does. None of
 // these tests relies on the plain solver.
 import random
+import ./filling
 import ./parser
 import ./plain as relaxation
 import ./polyline { Frame }
-import ./render
 
 type Width = Int where min_wide <= it <= 200
 type Height = Int where 21 <= it <= 100
@@ -26,7 +26,7 @@ fn path_of(corners: [Corner]) -> Text {
 fn filled(width: Side, height: Side, curves: Str) -> Picture {
   expect suits_wide_solver(width, height)
   read = parser.parse("canvas {width} {height} {curves}")
-  render.fill(read.curves, Frame { canvas: read.canvas, width, height }, :unblurred)
+  filling.fill(read.curves, Frame { canvas: read.canvas, width, height }, :unblurred)
 }
 
 // The even-odd rule, for a point that's a hair to the right of the pixel's centre and just below.
@@ -92,7 +92,7 @@ test "each side of a closed curve is filled with its own colour" (
 fn expect_agreement(width: Side, height: Side, curves: Str, lane: Int) {
   read = parser.parse("canvas {width} {height} {curves}")
   var fixed = List<F64?>.filled(width * height, none)
-  for y, row in render.pin_rows(read.curves, Frame { canvas: read.canvas, width, height }) {
+  for y, row in filling.pin_rows(read.curves, Frame { canvas: read.canvas, width, height }) {
     for pin in row {
       fixed[y * width + pin.x] = F64(pin.paint(read.curves, read.canvas)[lane]) / 4096.0
     }

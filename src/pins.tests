@@ -1,7 +1,7 @@
+import ./filling
 import ./parser
 import ./picture { Picture }
 import ./plain as relaxation
-import ./render
 import ./stencil { Value }
 
 // The first lane of each pixel, by rows, with none for a free one.
@@ -95,7 +95,7 @@ fn is_in_polygon(corners: [(Quarter, Quarter)], pixel_x: Int, pixel_y: Int) -> B
 
 fn solved(curves: Str) -> Picture {
   read = parser.parse("canvas 16 15 {curves}")
-  render.fill(read.curves, Frame { canvas: read.canvas, width: 16, height: 15 }, :unblurred)
+  filling.fill(read.curves, Frame { canvas: read.canvas, width: 16, height: 15 }, :unblurred)
 }
 
 test "no colour leaks across a closed curve, however it twists" (
@@ -151,7 +151,7 @@ test "drawn curves are filled to within a quarter of a level of plain relaxation
     .join(" ")
 
   fixed =
-    pinned_reds(16, 15, curves, render.pin_rows).map(red => red.map(value => F64(value) / 4096.0))
+    pinned_reds(16, 15, curves, filling.pin_rows).map(red => red.map(value => F64(value) / 4096.0))
   filled = solved(curves)
   for at, expected in relaxation.settle(fixed, 16, 128.0) {
     expect (F64(filled.at(at % 16, at / 16)[0]) / 4096.0).is_near(expected, 0.25)

@@ -1,28 +1,17 @@
 // The steps from a drawing to its pixels.
-import parallel
-import ./area
-import ./backdrop
 import ./blur
-import ./drawing { Coat, Curve, Drawing, Layer }
-import ./junctions
+import ./drawing { Coat, Drawing, Layer }
+import ./filling { Finish }
 import ./layers
 import ./mirror
 import ./opacity
-import ./outlines { Outlines }
 import ./paint
-import ./picture { Edge, Picture, Primed }
-import ./pins { Pin }
+import ./picture { Picture }
 import ./png { Image, bytes_per_pixel }
 import ./polyline { Frame }
 import ./sizing { Dimensions }
 import ./stencil { Cell }
-import ./tips { Tips }
-import ./touches
 import ./trim { Outline, Span }
-import ./wide/field { Fixed }
-
-// `unblurred` leaves every curve as the solver did, with no antialiasing or softness.
-pub type Finish = blurred | unblurred
 
 // Each layer is dropped once it's on, and so is its tape, so memory doesn't grow with their number.
 pub fn render(drawing: Drawing, size: Dimensions, finish: Finish) -> Image {
@@ -118,7 +107,7 @@ fn render_as_drawn(coat: Coat, kind: Kind, size: Dimensions, finish: Finish) -> 
 }
 
 fn paint_base(coat: Coat, frame: Frame, finish: Finish) -> Image {
-  painted = fill(coat.curves, frame, finish)
+  painted = filling.fill(coat.curves, frame, finish)
   outline = coat.tank.map(shape => Outline.of(shape, frame))
   shown = shown_by(outline, frame)
   var image = blank_image(frame)
@@ -128,9 +117,9 @@ fn paint_base(coat: Coat, frame: Frame, finish: Finish) -> Image {
 }
 
 fn paint_layer(coat: Coat, kind: Kind, frame: Frame, finish: Finish) -> Image {
-  rows = pin_rows(coat.curves, frame)
+  rows = filling.pin_rows(coat.curves, frame)
   if rows.all(row => row.is_empty()) { return blank_image(frame) }
-  greys = fill_from(rows, coat.curves.map(curve => opacity.as_greys(curve)), frame, finish)
+  greys = filling.fill_from(rows, coat.curves.map(curve => opacity.as_greys(curve)), frame, finish)
   shown = shown_by(coat.tank.map(shape => Outline.of(shape, frame)), frame)
   var image = blank_image(frame)
   if kind is :tape {
@@ -141,7 +130,7 @@ fn paint_layer(coat: Coat, kind: Kind, frame: Frame, finish: Finish) -> Image {
   write_shown(greys, coat, finish, shown, edit image.bytes, opacity.keep)
 
   // The pins are found again, since keeping them would take memory from the solver.
-  colours = fill(coat.curves, frame, finish)
+  colours = filling.fill(coat.curves, frame, finish)
   write_shown(colours, coat, finish, shown, edit image.bytes, opacity.divide_out)
   image
 }
@@ -178,40 +167,4 @@ fn write_shown(
       )
     })
   }
-}
-
-pub fn fill(curves: [Curve], frame: Frame, finish: Finish) -> Picture {
-  fill_from(pin_rows(curves, frame), curves, frame, finish)
-}
-
-// The solver's memory is freed when this returns, before the blur needs its own.
-fn fill_from(take rows: List<List<Pin>>, curves: [Curve], frame: Frame, finish: Finish) -> Picture {
-  (primed, edges) = prime(rows, curves, frame)
-  var painted = primed.solve()
-  if finish is :blurred { painted.smooth_edges(edges) }
-  painted
-}
-
-// The pins' memory is freed when this returns, before the solver needs its own.
-fn prime(take rows: List<List<Pin>>, curves: [Curve], frame: Frame) -> (Primed, List<List<Edge>>) {
-  primed = Primed.new(frame.width, frame.height, y => {
-    rows[y].map(pin => Fixed { x: pin.x, value: pin.paint(curves, frame.canvas) })
-  })
-
-  (primed, parallel.map(rows, row => picture.edges_of(row)))
-}
-
-// Returns each row's pins.
-pub fn pin_rows(curves: [Curve], frame: Frame) -> List<List<Pin>> {
-  joined = junctions.joined(curves, frame)
-  var rows = pins.pin_curves(joined, frame)
-  outlines = Outlines.of(joined, area.ranks(curves, frame), frame)
-  sharp = Tips.of(curves, joined, frame)
-  rows.parallel_each((y, edit row) => {
-    row.append(backdrop.pins_for(row, y, outlines, frame))
-    touches.settle(edit row, y, outlines)
-    sharp.settle(edit row, y, outlines)
-  })
-
-  rows
 }

@@ -1,7 +1,7 @@
+import ./filling
 import ./junctions
 import ./paint
 import ./parser
-import ./render
 
 // Shows the first digit of each pinned pixel's red, and a dot for a free one. The second sketch is
 // from after the tips are settled.
@@ -9,7 +9,7 @@ fn sketches(width: Int, height: Int, curves: Str) -> List<Text> {
   read = parser.parse("canvas {width} {height} {curves}")
   frame = Frame { canvas: read.canvas, width, height }
   before = pins.pin_curves(junctions.joined(read.curves, frame), frame)
-  [before, render.pin_rows(read.curves, frame)].map(
+  [before, filling.pin_rows(read.curves, frame)].map(
     rows => rows
       .map(row => {
         var digits = List<Text>.filled(width, ".")

@@ -1,7 +1,8 @@
+import ./filling { Finish }
 import ./parser
 import ./polyline
 import ./png { Image }
-import ./render { Finish }
+import ./render
 import ./sizing { Dimensions }
 
 expect F64(margin) > polyline.tolerance + 4.0

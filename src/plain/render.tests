@@ -1,11 +1,11 @@
 // The renderer with no tuning. The real one has to give the same pixels.
 import ../drawing { Curve, Drawing, Layer, Ramp, Colour, Stop }
+import ../filling { Finish }
 import ../mirror
 import ../multigrid
 import ../paint
 import ../png { Image }
 import ../polyline { Frame }
-import ../render as tuned { Finish }
 import ../sizing { Dimensions }
 import ./blur
 import ./picture { Picture }
