@@ -40,29 +40,6 @@ test "and where only one thing tells a design from its image" {
   expect_flanks_to_match("canvas 9 7 curve M 4.5,1.5 L 4.5,4.5 {rest}", 9, 7)
 }
 
-test "whichever way a design leans, its left is painted on the left" {
-  (x, sign) = each((1, -1), (2, 1), (3, 1))
-  edge = parser.parse("canvas 4 1 curve M {x},0 L {x},1 left #f00 right #000")
-  expect lean(edge.coat(edge.curves)).sign() == sign
-  expect render.render(edge, Dimensions { width: 4, height: 1 }, :unblurred).bytes
-      .chunks(4)
-      .map(pixel => Int(pixel[0]))
-    == List.filled_by(4, at => if at < x { 0 } else { 255 })
-}
-
-test "a coat leans by its curves' points, or else by the tank's, or else by its colours" {
-  (stroke, tank) = ("curve M 2,0 L 2,1 left #000 right #fff", "tank M 2,0 L 4,0 L 0,1 Z")
-  for (rest, sign) in [
-    ("", -1),
-    (tank, 1),
-    ("{tank} curve M 2,0 C 2,1 1,1 3,1 left #fff right #000", -1),
-    ("curve M 2,0 L 3,1 left #000 right #fff", 1),
-  ] {
-    read = parser.parse("canvas 4 1 {stroke} {rest}")
-    expect lean(read.coat(read.curves)).sign() == sign
-  }
-}
-
 // Both flanks get this one picture, so the proof that they match leaves it out. At an odd width its
 // curve is on a column of centres, and is painted half a pixel to the left.
 test "a design that is its own image is painted symmetrically, at an even width" {

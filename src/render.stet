@@ -3,6 +3,7 @@ import ./blur
 import ./drawing { Coat, Drawing, Layer }
 import ./filling { Finish }
 import ./layers
+import ./leaning
 import ./mirror
 import ./opacity
 import ./paint
@@ -62,10 +63,9 @@ fn render_tape(coat: Coat, size: Dimensions, finish: Finish) -> List<u8> {
 // tape is a layer's opacities as greys, which spares the fill for its colours.
 type Kind = base | layer | tape
 
-// A tie, such as a curve right through a pixel's centre, has to go one way or the other, and at a
-// curve's end that shades the whole picture. So both flanks are painted as the one that leans left.
+// Both flanks are painted as the one that leans left, so that their ties match.
 fn render_coat(coat: Coat, kind: Kind, size: Dimensions, finish: Finish) -> Image {
-  if mirror.lean(coat) > 0 {
+  if leaning.lean(coat) > 0 {
     render_as_drawn(mirror.mirrored_coat(coat), kind, size, finish).flipped()
   } else {
     render_as_drawn(coat, kind, size, finish)
@@ -81,7 +81,7 @@ pub proof fn each_coat_matches(coat: Coat, kind: Kind, size: Dimensions, finish:
   }
 
   mirror.mirroring_a_coat_twice_changes_nothing(coat)
-  mirror.flanks_lean_opposite_ways(coat)
+  leaning.flanks_lean_opposite_ways(coat)
 }
 
 // Without layers, one flank is exactly the other flipped, unless they're the very same design.
@@ -95,7 +95,7 @@ pub proof fn the_flanks_match(drawing: Drawing, size: Dimensions, finish: Finish
   }
 
   mirror.mirroring_a_coat_twice_changes_nothing(drawing.coat(drawing.curves))
-  mirror.flanks_lean_opposite_ways(drawing.coat(drawing.curves))
+  leaning.flanks_lean_opposite_ways(drawing.coat(drawing.curves))
 }
 
 fn render_as_drawn(coat: Coat, kind: Kind, size: Dimensions, finish: Finish) -> Image {

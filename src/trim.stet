@@ -2,6 +2,7 @@
 import parallel
 import ./crossings
 import ./drawing { Shape }
+import ./leaning
 import ./mirror
 import ./png { Image, bytes_per_pixel }
 import ./polyline { Frame, Vertex, subpixels }
@@ -24,7 +25,7 @@ type Border { position: Size, enters: Bool }
 // The inside is by the even-odd rule. The outline is rounded by the way that it leans itself, so
 // its edge is the same for every coat, whichever flank that's painted as.
 pub fn Outline.of(shape: Shape, frame: Frame) -> Outline {
-  if mirror.shape_lean(shape, frame.canvas) > 0 {
+  if leaning.shape_lean(shape, frame.canvas) > 0 {
     as_drawn(mirror.mirrored_shape(shape, frame.canvas), frame).flipped(frame.width)
   } else {
     as_drawn(shape, frame)

@@ -1,6 +1,7 @@
 // The renderer with no tuning. The real one has to give the same pixels.
 import ../drawing { Curve, Drawing, Layer, Ramp, Colour, Stop }
 import ../filling { Finish }
+import ../leaning
 import ../mirror
 import ../multigrid
 import ../paint
@@ -68,7 +69,7 @@ pub fn flipped(image: Image) -> Image {
   Image { width: image.width, height: image.height, bytes }
 }
 
-fn leans_right(drawing: Drawing) -> Bool { mirror.lean(drawing.coat(drawing.curves)) > 0 }
+fn leans_right(drawing: Drawing) -> Bool { leaning.lean(drawing.coat(drawing.curves)) > 0 }
 
 fn render_base(drawing: Drawing, size: Dimensions, finish: Finish) -> Image {
   image = if leans_right(drawing) {
