@@ -56,9 +56,12 @@ pub data Drawing { canvas: Canvas, tank: Shape?, curves: List<Curve>, layers: Li
 // The base or one layer. Each is painted as if no other were there.
 pub data Coat { canvas: Canvas, tank: Shape?, curves: List<Curve> }
 
+// A coat of the given curves, on this drawing's canvas and tank.
 pub fn Drawing.coat(self, take curves: List<Curve>) -> Coat {
   Coat { canvas: @canvas, tank: @tank, curves }
 }
+
+pub fn Drawing.base(self) -> Coat { @coat(@curves) }
 
 pub fn Canvas.longer_side(self) -> Extent { max(@width, @height) }
 

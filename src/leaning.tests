@@ -15,7 +15,7 @@ fn unblurred(curves: Str) -> Image {
 test "whichever way a design leans, its left is painted on the left" {
   (x, sign) = each((1, -1), (2, 1), (3, 1))
   edge = parser.parse("canvas 4 1 curve M {x},0 L {x},1 left #f00 right #000")
-  expect lean(edge.coat(edge.curves)).sign() == sign
+  expect lean(edge.base()).sign() == sign
   expect render.render(edge, Dimensions { width: 4, height: 1 }, :unblurred).bytes
       .chunks(4)
       .map(pixel => Int(pixel[0]))
@@ -31,7 +31,7 @@ test "a coat leans by its curves' points, or else by the tank's, or else by its 
     ("curve M 2,0 L 3,1 left #000 right #fff", 1),
   ] {
     read = parser.parse("canvas 4 1 {stroke} {rest}")
-    expect lean(read.coat(read.curves)).sign() == sign
+    expect lean(read.base()).sign() == sign
   }
 }
 

@@ -1,18 +1,12 @@
+// Turns a design to face the other way, for the tank's opposite flank.
 import ./drawing { Canvas, Coat, Curve, Drawing, Layer, Piece, Point, Shape }
 
-// Turns a design to face the other way, for the tank's opposite flank.
-
 pub fn mirrored(drawing: Drawing) -> Drawing {
-  canvas = drawing.canvas
-  Drawing {
-    canvas,
-    tank: drawing.tank.map(outline => mirrored_shape(outline, canvas)),
-    curves: mirrored_curves(drawing.curves, canvas),
-    layers: drawing.layers.map(layer => Layer {
-      ..layer,
-      curves: mirrored_curves(layer.curves, canvas),
-    }),
-  }
+  Coat { canvas, tank, curves } = mirrored_coat(drawing.base())
+  layers =
+    drawing.layers.map(layer => Layer { ..layer, curves: mirrored_curves(layer.curves, canvas) })
+
+  Drawing { canvas, tank, curves, layers }
 }
 
 pub proof fn mirroring_twice_changes_nothing(drawing: Drawing) {
@@ -34,8 +28,7 @@ pub proof fn mirroring_a_coat_twice_changes_nothing(coat: Coat) {
 
 // Each coat of the far flank is the mirror image of the near flank's, and goes on in the same way.
 pub proof fn mirroring_keeps_every_coat(drawing: Drawing) {
-  claim mirrored(drawing).coat(mirrored(drawing).curves)
-    == mirrored_coat(drawing.coat(drawing.curves))
+  claim mirrored(drawing).base() == mirrored_coat(drawing.base())
   claim mirrored(drawing).layers.size == drawing.layers.size
   claim every i, near in drawing.layers {
     far = mirrored(drawing).layers[i]

@@ -16,7 +16,7 @@ import ./trim { Outline, Span }
 
 // Each layer is dropped once it's on, and so is its tape, so memory doesn't grow with their number.
 pub fn render(drawing: Drawing, size: Dimensions, finish: Finish) -> Image {
-  var image = render_coat(drawing.coat(drawing.curves), :base, size, finish)
+  var image = render_coat(drawing.base(), :base, size, finish)
   for layer in drawing.layers {
     layers.lay(edit image, render_layer(drawing, layer, size, finish), layer)
   }
@@ -29,7 +29,7 @@ pub type Only = base | layer(Layer)
 
 // Paints one coat over nothing.
 pub fn render_only(drawing: Drawing, only: Only, size: Dimensions, finish: Finish) -> Image {
-  :layer(layer) = only else return render_coat(drawing.coat(drawing.curves), :base, size, finish)
+  :layer(layer) = only else return render_coat(drawing.base(), :base, size, finish)
 
   // A base with no curves gives the tank's opacity.
   var image = render_coat(drawing.coat([]), :base, size, finish)
@@ -94,8 +94,8 @@ pub proof fn the_flanks_match(drawing: Drawing, size: Dimensions, finish: Finish
     far == near.flipped() or near == far.flipped()
   }
 
-  mirror.mirroring_a_coat_twice_changes_nothing(drawing.coat(drawing.curves))
-  leaning.flanks_lean_opposite_ways(drawing.coat(drawing.curves))
+  mirror.mirroring_a_coat_twice_changes_nothing(drawing.base())
+  leaning.flanks_lean_opposite_ways(drawing.base())
 }
 
 fn render_as_drawn(coat: Coat, kind: Kind, size: Dimensions, finish: Finish) -> Image {

@@ -69,7 +69,7 @@ pub fn flipped(image: Image) -> Image {
   Image { width: image.width, height: image.height, bytes }
 }
 
-fn leans_right(drawing: Drawing) -> Bool { leaning.lean(drawing.coat(drawing.curves)) > 0 }
+fn leans_right(drawing: Drawing) -> Bool { leaning.lean(drawing.base()) > 0 }
 
 fn render_base(drawing: Drawing, size: Dimensions, finish: Finish) -> Image {
   image = if leans_right(drawing) {
