@@ -82,7 +82,7 @@ test "a layered drawing has the plain renderer's pixels" (finish: Finish, seed: 
 test "so has one of its layers alone" (finish: Finish, seed: u16) {
   set_time_limit(120s)
   (design, size) = (any_drawing(seed), any_size(seed))
-  expect render.render_only(design, :layer(design.layers[0]), size, finish)
+  expect render.render(design, size, finish, :layer(design.layers[0]))
     == plain.render_only(design, design.layers[0], size, finish)
 }
 
@@ -95,10 +95,8 @@ test "wherever a layer is clear, the picture is what it would be without it" (
   var fewer = copy design
   removed = fewer.layers.remove(seed / 5 % design.layers.size)
   (whole, without) = (render.render(design, size, finish), render.render(fewer, size, finish))
-  tank = render.render_only(design, :base, size, finish)
-  for at, pixel in render.render_only(design, :layer(removed), size, finish).bytes
-      .chunks(4)
-      .list() {
+  tank = render.render(design, size, finish, :base)
+  for at, pixel in render.render(design, size, finish, :layer(removed)).bytes.chunks(4).list() {
     // On the tank's rim, paint can be there and yet round to no opacity.
     if pixel[3] == 0 and tank.bytes[4 * at + 3] is 0 | 255 {
       expect whole.bytes.chunk(at, 4) == without.bytes.chunk(at, 4)
@@ -176,7 +174,7 @@ test "so has a layer alone that's within another" (finish: Finish, seed: u16) {
   set_time_limit(120s)
   (design, size) = (any_taped_drawing(seed), any_size(seed))
   last = design.layers[design.layers.size - 1]
-  expect render.render_only(design, :layer(last), size, finish)
+  expect render.render(design, size, finish, :layer(last))
     == plain.render_only(design, last, size, finish)
 }
 
@@ -211,7 +209,7 @@ test "the other flank of a drawing with tape is its picture, flipped" (finish: F
 const flood = "curve M -9 -9 L 29 -9 L 29 9 L -9 9 Z inside #f00 outside #f00"
 
 fn opacities_alone(design: Drawing, layer: Int, size: Dimensions, finish: Finish) -> List<Int> {
-  image = render.render_only(design, :layer(design.layers[layer]), size, finish)
+  image = render.render(design, size, finish, :layer(design.layers[layer]))
   image.bytes.chunks(4).map(pixel => Int(pixel[3]))
 }
 

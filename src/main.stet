@@ -11,7 +11,7 @@ import ./parser
 import ./png
 import ./preview
 import ./printer
-import ./render
+import ./render { Selection }
 import ./sample
 import ./sizing
 
@@ -81,27 +81,21 @@ const min_huge_pixels = 4_000_000
 
 fn render_file(source: cli.FileOrDash, options: Render) {
   drawing = load(source, options.out.path(), :picture)
-  only = chosen(drawing, options.only)
+  selection = selected(drawing, options.only)
   size = sizing.dimensions(drawing.canvas, options.width, options.height) catch e {
     fail too_large(e, "--width or --height")
   }
 
   if size.width * size.height >= min_huge_pixels { cores.use_huge_pages() }
   finish: Finish = if options.no_blur { :unblurred } else { :blurred }
-  image = if only is some(coat) {
-    render.render_only(drawing, coat, size, finish)
-  } else {
-    render.render(drawing, size, finish)
-  }
-
-  save(options.out.path(), png.encode(image))
+  save(options.out.path(), png.encode(render.render(drawing, size, finish, selection)))
 }
 
 fn preview_file(source: cli.FileOrDash, options: Preview) {
   drawing = load(source, options.out?.path(), :picture)
-  only = chosen(drawing, options.only)
+  selection = selected(drawing, options.only)
   longer_side = options.size else if options.out is none { 80 } else { 400 }
-  image = preview.thumbnail(drawing, longer_side, only) catch e { fail too_large(e, "--size") }
+  image = preview.thumbnail(drawing, longer_side, selection) catch e { fail too_large(e, "--size") }
   if options.out is some(file) {
     save(file.path(), png.encode(image))
   } else {
@@ -109,9 +103,9 @@ fn preview_file(source: cli.FileOrDash, options: Preview) {
   }
 }
 
-// The coat that `--only` names, if it's given.
-fn chosen(drawing: Drawing, only: Text?) -> render.Only? {
-  name = try only
+// The coat that `--only` names, or all of them if it isn't given.
+fn selected(drawing: Drawing, only: Text?) -> Selection {
+  name = only else return :all
   if name == "base" { return :base }
   layer = drawing.layers.first_where(each => each.name == name)
     else fail Failure { trouble: :bad_request, message: "the drawing has no layer called `{name}`" }

@@ -10,7 +10,7 @@ import ./sizing { Dimensions }
 
 fn layer_alone(width: Int, height: Int, curves: Str, finish: Finish) -> Image {
   design = parser.parse("canvas {width} {height} layer top {curves}")
-  render.render_only(design, :layer(design.layers[0]), Dimensions { width, height }, finish)
+  render.render(design, Dimensions { width, height }, finish, :layer(design.layers[0]))
 }
 
 // One size for each solver.

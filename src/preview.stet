@@ -2,23 +2,18 @@
 import ./drawing { Drawing }
 import ./grid { Side }
 import ./png { Image, bytes_per_pixel }
-import ./render { Only }
+import ./render { Selection }
 import ./sizing { Dimensions }
 
 // A preview is painted at about this size and then shrunk, so that pinstripes which are thinner
 // than its pixels fade evenly, and don't break into dashes.
 const painted_side = 800
 
-pub fn thumbnail(drawing: Drawing, longer_side: Side, only: Only? = none) -> Image {
+pub fn thumbnail(drawing: Drawing, longer_side: Side, selection: Selection = :all) -> Image {
   size = sizing.fitted(drawing.canvas, longer_side)
   factor = painted_side.ceil_div(longer_side)
   large = Dimensions { width: size.width * factor, height: size.height * factor }
-  painted = if only is some(coat) {
-    render.render_only(drawing, coat, large, :blurred)
-  } else {
-    render.render(drawing, large, :blurred)
-  }
-
+  painted = render.render(drawing, large, :blurred, selection)
   var bytes = List<u8>()
   for y in 0..size.height {
     for x in 0..size.width {
@@ -26,7 +21,9 @@ pub fn thumbnail(drawing: Drawing, longer_side: Side, only: Only? = none) -> Ima
 
       // Only a lone coat's transparent pixels are wiped. A whole picture's stay as they've always
       // been.
-      bytes.extend(if only is not none and pixel[3] == 0 { [0; bytes_per_pixel] } else { pixel })
+      bytes.extend(
+        if selection is not :all and pixel[3] == 0 { [0; bytes_per_pixel] } else { pixel }
+      )
     }
   }
 

@@ -8,9 +8,25 @@ import ./mirror
 import ./png { Image, bytes_per_pixel }
 import ./sizing { Dimensions }
 
+// What a picture shows: all of a drawing's coats, or one of them over nothing.
+pub type Selection = all | base | layer(Layer)
+
+pub fn render(
+  drawing: Drawing,
+  size: Dimensions,
+  finish: Finish,
+  selection: Selection = :all,
+) -> Image {
+  match selection {
+    :all => render_stack(drawing, size, finish)
+    :base => render_base(drawing, size, finish)
+    :layer(layer) => render_cut_out(drawing, layer, size, finish)
+  }
+}
+
 // Each layer is dropped once it's on, and so is its tape, so memory doesn't grow with their number.
-pub fn render(drawing: Drawing, size: Dimensions, finish: Finish) -> Image {
-  var image = coats.painted(drawing.base(), :trimmed, size, finish)
+fn render_stack(drawing: Drawing, size: Dimensions, finish: Finish) -> Image {
+  var image = render_base(drawing, size, finish)
   for layer in drawing.layers {
     layers.lay(edit image, render_layer(drawing, layer, size, finish), layer)
   }
@@ -18,17 +34,15 @@ pub fn render(drawing: Drawing, size: Dimensions, finish: Finish) -> Image {
   image
 }
 
-// One coat of a drawing.
-pub type Only = base | layer(Layer)
-
-// Paints one coat over nothing.
-pub fn render_only(drawing: Drawing, only: Only, size: Dimensions, finish: Finish) -> Image {
-  :layer(layer) = only else return coats.painted(drawing.base(), :trimmed, size, finish)
-
+fn render_cut_out(drawing: Drawing, layer: Layer, size: Dimensions, finish: Finish) -> Image {
   // A base with no curves gives the tank's opacity.
   var image = coats.painted(drawing.coat([]), :trimmed, size, finish)
   layers.cut_out(edit image, render_layer(drawing, layer, size, finish), layer.opacity)
   image
+}
+
+fn render_base(drawing: Drawing, size: Dimensions, finish: Finish) -> Image {
+  coats.painted(drawing.base(), :trimmed, size, finish)
 }
 
 // A layer's pixels, as they're kept within its tape if it has one.
