@@ -1,7 +1,8 @@
 // Lets a closed curve that goes beyond the picture colour what's inside it.
 import ./outlines { Outlines }
-import ./pins { Direction, Pin, Sighting }
+import ./pins { Pin }
 import ./polyline { Frame }
+import ./sightings { Direction, Face, Sighting }
 
 // The pins for those pixels of a row that are on the picture's edge, aren't beside a curve, and are
 // inside a closed one. `row` has the pins of those that are beside a curve.
@@ -11,7 +12,7 @@ pub fn pins_for(row: [Pin], y: Int, outlines: Outlines, frame: Frame) -> List<Pi
   step = if y == 0 or y == frame.height - 1 { 1 } else { max(frame.width - 1, 1) }
   for x in 0..frame.width by step {
     if is_free[x] and nearest_around(x, y, outlines, frame) is some(sighting) {
-      held.push(Pin.of_closed(x, y, sighting, true))
+      held.push(Pin.of(x, y, Face { sighting, is_first_side: true }, is_closed: true))
     }
   }
 

@@ -4,8 +4,8 @@ import vectors { Vec2, vec2 }
 import ./crossings { Axis }
 import ./drawing { Curve }
 import ./grid { Side }
-import ./pins { Direction, Sighting }
 import ./polyline { Frame, Vertex, subpixels }
+import ./sightings { Direction, Sighting }
 
 // Tiles grow with a long picture, so that a curve is never listed in very many.
 const min_tile_pixels = 8
@@ -170,7 +170,6 @@ fn Outlines.seen_from(self, x: Int, y: Int, way: Direction, segments: [Segment])
   seen
 }
 
-// Where a segment crosses a pixel's row or column, if that's in the given direction from it.
 inline fn Outlines.sight(
   self,
   segment: Segment,
@@ -178,12 +177,9 @@ inline fn Outlines.sight(
   y: Int,
   direction: Direction,
 ) -> Sighting? {
-  (axis, line, pixel) = if direction.dy == 0 { (Axis.rows, y, x) } else { (Axis.columns, x, y) }
   (from, to) = @ends(segment)
-  crossing = try crossings.on_line(from, to, axis, line)
-  if (pixel >= crossing.next_pixel()) != (direction is :west | :north) { return none }
-  distance = crossing.distance_from(pixel)
-  Sighting { curve: segment.curve, direction, distance, along: crossing.along }
+  hit = try sightings.hit(from, to, x, y, direction)
+  Sighting { curve: segment.curve, direction, distance: hit.distance, along: hit.along }
 }
 
 // This goes by the even-odd rule, and agrees with the pins about every pixel's centre.

@@ -4,8 +4,9 @@ import ./field { Field }
 import ./grid { Side, margin }
 import ./multigrid
 import ./paint
-import ./pins { Direction, Pin }
+import ./pins { Pin }
 import ./polyline { subpixels }
+import ./sightings { Direction }
 import ./stencil { Cell, Value }
 import ./wide/block { Block, blank_block, block_cells }
 import ./wide/field as wide_field { Fixed }

@@ -7,18 +7,12 @@ import ./drawing { Canvas, Curve }
 import ./grid { max_side }
 import ./paint
 import ./polyline { Frame, Vertex, subpixels }
+import ./sightings { Direction, Face, Sighting }
 import ./stencil { Cell }
 
 // The side of a curve that faces a pixel. When two are equally near, the earlier case wins, so that
 // a curve which runs along a closed one can't paint through it.
 type Facing = inside | outside | left_or_right
-
-pub table Direction | dx: Int | dy: Int {
-  west              | -1      | 0
-  east              | 1       | 0
-  north             | 0       | -1
-  south             | 0       | 1
-}
 
 // The nearest crossing to a pinned pixel, with its distance in subpixels.
 pub type Pin {
@@ -32,37 +26,25 @@ pub type Pin {
   along: F64,
 }
 
-// A crossing of a curve, as seen from a pixel. Its distance is in subpixels.
-pub data Sighting { curve: u32, direction: Direction, distance: Int, along: F64 }
-
-pub fn Pin.sighting(self) -> Sighting {
-  Sighting { curve: @curve, direction: @direction, distance: @distance, along: @along }
+pub fn Pin.face(self) -> Face {
+  sighting = Sighting { curve: @curve, direction: @direction, distance: @distance, along: @along }
+  Face { sighting, is_first_side: @is_first_side }
 }
 
-pub fn Pin.of_closed(x: Int, y: Int, sighting: Sighting, is_inside: Bool) -> Pin {
+pub fn Pin.of(x: Int, y: Int, face: Face, is_closed: Bool) -> Pin {
   claim result.x == x
 
+  Sighting { curve, direction, distance, along } = face.sighting
   Pin {
     x: u16(x),
     y: u16(y),
-    distance: u32(sighting.distance),
-    direction: sighting.direction,
-    facing: facing(true, is_inside),
-    is_first_side: is_inside,
-    curve: sighting.curve,
-    along: sighting.along,
+    distance: u32(distance),
+    direction,
+    facing: facing(is_closed, face.is_first_side),
+    is_first_side: face.is_first_side,
+    curve,
+    along,
   }
-}
-
-// One side of a curve at one place, which is where a pin gets its colour.
-pub data Face { curve: u32, along: F64, is_first_side: Bool }
-
-pub fn Pin.face(self) -> Face {
-  Face { curve: @curve, along: @along, is_first_side: @is_first_side }
-}
-
-pub fn Pin.with_face(self, face: Face) -> Pin {
-  Pin { ..self, curve: face.curve, along: face.along, is_first_side: face.is_first_side }
 }
 
 pub fn Pin.paint(self, curves: [Curve], canvas: Canvas) -> Cell {

@@ -5,12 +5,12 @@
 import parallel
 import vectors { Vec2, vec2 }
 import ./chains
-import ./crossings { Axis }
 import ./drawing { Curve }
 import ./folds { Fold, Leg }
-import ./outlines { Outlines, Place }
-import ./pins { Direction, Face, Pin }
+import ./outlines { Outlines, Place, Spot }
+import ./pins { Pin }
 import ./polyline { Frame, Vertex }
+import ./sightings { Face, Hit, Sighting }
 import ./touches
 
 // Says that a curve has a tip's inside on one of its sides, between two values of `along`.
@@ -51,24 +51,21 @@ pub fn Tips.settle(self, edit row: [Pin], y: Int, outlines: Outlines) {
   claim every i in 0..row.size { row[i].x == (old row)[i].x }
 
   for edit pin in row {
-    view = View { x: pin.x, y, direction: pin.direction, distance: pin.distance }
-    face = @overrule(view, pin.face()) else continue
+    face = @overrule(pin.x, y, pin.face()) else continue
 
     // The other arm may only touch a closed curve from beyond it.
-    pin = touches.settled(pin.with_face(face), y, outlines)
+    pin = touches.settled(Pin.of(pin.x, y, face, is_closed: false), y, outlines)
   }
 }
 
-// A pixel, with the way to its nearest crossing and the subpixels between them.
-pub data View { x: Int, y: Int, direction: Direction, distance: Int }
-
-// Returns none if the face that a pixel sees first is the right one.
-pub fn Tips.overrule(self, view: View, nearest: Face) -> Face? {
-  var (face, tip) = try @in_front(view, nearest, Set())
+// Returns none if the face that a pixel sees first is the right one. Any other is given at the same
+// direction and distance, so that the pixel is antialiased as it would have been.
+pub fn Tips.overrule(self, x: Int, y: Int, nearest: Face) -> Face? {
+  var (face, tip) = try @in_front(x, y, nearest, Set())
 
   // In a zigzag, the outside of one tip is the inside of the next.
   var passed = Set.of([tip])
-  while @in_front(view, face, passed) is some((nearer, next)) {
+  while @in_front(x, y, face, passed) is some((nearer, next)) {
     face = nearer
     passed.add(next)
   }
@@ -80,12 +77,12 @@ pub fn Tips.overrule(self, view: View, nearest: Face) -> Face? {
 const along_error = 1e-12
 
 // If a face is inside a tip and the pixel isn't, the face that should hide it, and that tip.
-fn Tips.in_front(self, view: View, face: Face, except: Set<u32>) -> (Face, u32)? {
-  marks = @marks[face.curve]
-  for mark in marks[marks.partition_point(each => each.to < face.along - along_error)..] {
-    if mark.from > face.along + along_error { break }
+fn Tips.in_front(self, x: Int, y: Int, face: Face, except: Set<u32>) -> (Face, u32)? {
+  (marks, along) = (@marks[face.sighting.curve], face.sighting.along)
+  for mark in marks[marks.partition_point(each => each.to < along - along_error)..] {
+    if mark.from > along + along_error { break }
     if mark.is_first_side != face.is_first_side or except.has(mark.tip) { continue }
-    if outside_for(@all[mark.tip], view, face, mark.arm) is some(outside) {
+    if outside_for(@all[mark.tip], x, y, face, mark.arm) is some(outside) {
       return (outside, mark.tip)
     }
   }
@@ -94,12 +91,12 @@ fn Tips.in_front(self, view: View, face: Face, except: Set<u32>) -> (Face, u32)?
 }
 
 // The outside of the other arm, if a pixel that's outside a tip sees `inner`, which is on `arm`.
-fn outside_for(tip: Fold, view: View, inner: Face, arm: Int) -> Face? {
-  (own, other) = (tip.arms[arm], tip.arms[1 - arm])
-  (on_own, on_other) = (view.hits(own), view.hits(other))
+fn outside_for(tip: Fold, x: Int, y: Int, inner: Face, arm: Int) -> Face? {
+  (own, other, seen) = (tip.arms[arm], tip.arms[1 - arm], inner.sighting)
+  (on_own, on_other) = (hits(own, x, y, seen), hits(other, x, y, seen))
   if not on_own.any(((_, face)) => is_same(face, inner)) { return none }
   on_joins = [(own, other), (other, own)].filter_map(((one, next)) => {
-    view.hit(one[one.size - 1].to, next[0].from)
+    hit_ahead(one[one.size - 1].to, next[0].from, x, y, seen)
   })
 
   // From outside, as many of the faces ahead are outer ones as inner ones, in whatever order they
@@ -112,44 +109,35 @@ fn outside_for(tip: Fold, view: View, inner: Face, arm: Int) -> Face? {
   if on_other.first_where(((hit, _)) => hit == first) is some((_, face)) { return face }
 
   // The pixel's row or column only clips the far arm, where that bulges through the near one.
-  (leg, along) = nearest_on(other, view.crossing())
-  face_of(leg, along, not tip.is_inside_on_right)
+  crossed = Spot.of(seen, Place.of_pixel(x, y)).place
+  (leg, along) = nearest_on(other, vec2(F64(crossed.x), F64(crossed.y)))
+  face_of(leg, along, not tip.is_inside_on_right, seen)
 }
 
-fn face_of(leg: Leg, along: F64, is_right: Bool) -> Face {
-  Face { curve: leg.stroke.curve, along, is_first_side: is_right == leg.stroke.is_reversed }
+// One side of a leg, as if it were at the crossing that's `seen`.
+fn face_of(leg: Leg, along: F64, is_right: Bool, seen: Sighting) -> Face {
+  Face {
+    sighting: Sighting { ..seen, curve: leg.stroke.curve, along },
+    is_first_side: is_right == leg.stroke.is_reversed,
+  }
 }
 
 fn is_same(one: Face, other: Face) -> Bool {
-  (one.curve, one.is_first_side) == (other.curve, other.is_first_side)
-    and (one.along - other.along).abs() <= along_error
+  (one.sighting.curve, one.is_first_side) == (other.sighting.curve, other.is_first_side)
+    and (one.sighting.along - other.sighting.along).abs() <= along_error
 }
 
-// A crossing that's ahead of a pixel, and which side of its segment the pixel is on.
-type Hit { distance: Int, along: F64, is_on_right: Bool }
-
-fn View.hit(self, from: Vertex, to: Vertex) -> Hit? {
-  (axis, line, pixel) = if @direction.dy == 0 {
-    (Axis.rows, @y, @x)
-  } else {
-    (Axis.columns, @x, @y)
-  }
-
-  crossing = try crossings.on_line(from, to, axis, line)
-  (is_past, distance) = (pixel >= crossing.next_pixel(), crossing.distance_from(pixel))
-  if is_past != (@direction is :west | :north) or distance < @distance { return none }
-  Hit { distance, along: crossing.along, is_on_right: is_past == crossing.enters_right }
+// A segment's crossing, if it's the same way from a pixel as the one that's `seen`, and no nearer.
+fn hit_ahead(from: Vertex, to: Vertex, x: Int, y: Int, seen: Sighting) -> Hit? {
+  hit = try sightings.hit(from, to, x, y, seen.direction)
+  if hit.distance < seen.distance { none } else { hit }
 }
 
-fn View.hits(self, legs: [Leg]) -> List<(Hit, Face)> {
-  legs.filter_map(
-    leg => @hit(leg.from, leg.to).map(hit => (hit, face_of(leg, hit.along, hit.is_on_right)))
-  )
-}
-
-fn View.crossing(self) -> Vec2<F64> {
-  place = Place.of_pixel(@x, @y).moved(@direction, @distance)
-  vec2(F64(place.x), F64(place.y))
+fn hits(legs: [Leg], x: Int, y: Int, seen: Sighting) -> List<(Hit, Face)> {
+  legs.filter_map(leg => {
+    hit = try hit_ahead(leg.from, leg.to, x, y, seen)
+    (hit, face_of(leg, hit.along, hit.is_on_right, seen))
+  })
 }
 
 // The leg that's nearest to a point, and how far along its curve that is.

@@ -4,16 +4,14 @@
 // nearest to a pixel on the far side. That pixel keeps its pin, but takes the colour of the curve
 // that would have won an exact tie.
 import ./outlines { Outlines, Place, Spot }
-import ./pins { Direction, Pin, Sighting }
+import ./pins { Pin }
 import ./polyline { subpixels }
+import ./sightings { Direction, Face, Sighting }
 
 // Curves touch where their segments are within this many subpixels. It has to be more than
 // polyline.tolerance and some rounding. With that tolerance added for both curves, it has to be
 // less than a quarter of a pixel.
 const margin = 24
-
-// A side of a closed curve, which gives a pixel its colour in place of the nearest crossing.
-pub data Ruling { sighting: Sighting, is_inside: Bool }
 
 pub fn settle(edit row: [Pin], y: Int, outlines: Outlines) {
   // No pixel gains or loses a pin.
@@ -25,27 +23,28 @@ pub fn settle(edit row: [Pin], y: Int, outlines: Outlines) {
 pub fn settled(pin: Pin, y: Int, outlines: Outlines) -> Pin {
   claim result.x == pin.x
 
-  ruling = overrule(pin.x, y, pin.sighting(), outlines) else return pin
-  Pin.of_closed(pin.x, y, ruling.sighting, ruling.is_inside)
+  face = overrule(pin.x, y, pin.face().sighting, outlines) else return pin
+  Pin.of(pin.x, y, face, is_closed: true)
 }
 
-// Returns none if a pixel's nearest crossing stands.
-pub fn overrule(x: Int, y: Int, nearest: Sighting, outlines: Outlines) -> Ruling? {
+// The face of a closed curve that colours a pixel in place of its nearest crossing, or none if that
+// crossing stands.
+pub fn overrule(x: Int, y: Int, nearest: Sighting, outlines: Outlines) -> Face? {
   centre = Place.of_pixel(x, y)
   if nearest.distance < step_back and out_of_sliver(x, y, outlines) is some((largest, viewpoint)) {
     won = winner(Spot.of(largest, centre), viewpoint, outlines)
-    return Ruling {
+    return Face {
       sighting: Sighting { ..largest, curve: won.curve, along: won.along },
-      is_inside: outlines.encloses(won.curve, viewpoint),
+      is_first_side: outlines.encloses(won.curve, viewpoint),
     }
   }
 
   won = winner(Spot.of(nearest, centre), centre, outlines)
   if won.curve == nearest.curve { return none }
   out_of_reach = Sighting { ..nearest, curve: won.curve, distance: subpixels, along: won.along }
-  Ruling {
+  Face {
     sighting: outlines.beside(won.curve, x, y) else out_of_reach,
-    is_inside: outlines.encloses(won.curve, centre),
+    is_first_side: outlines.encloses(won.curve, centre),
   }
 }
 

@@ -7,9 +7,9 @@ import ../grid { Grid }
 import ../junctions
 import ../outlines { Outlines }
 import ../paint
-import ../pins as tuned { Direction, Face, Sighting }
 import ../polyline { Frame, Vertex, subpixels }
-import ../tips { Tips, View }
+import ../sightings { Direction, Face, Sighting }
+import ../tips { Tips }
 import ../touches
 
 // The side of a curve that faces a pixel. When two are equally near, the earlier case wins, so that
@@ -24,6 +24,10 @@ pub type Pin {
   curve: u32,
   along: F64,
   is_first_side: Bool = false,
+}
+
+fn Pin.sighting(self) -> Sighting {
+  Sighting { curve: @curve, direction: @direction, distance: @distance, along: @along }
 }
 
 pub data Pinned { field: Field, pins: Grid<Pin?> }
@@ -107,19 +111,18 @@ fn Pinned.settle_touch(
   curves: [Curve],
   canvas: Canvas,
 ) {
-  Pin { distance, direction, curve, along, .. } = @pins.at(x, y) else return
-  nearest = Sighting { curve, direction, distance, along }
-  ruling = touches.overrule(x, y, nearest, outlines) else return
+  nearest = @pins.at(x, y) else return
+  ruling = touches.overrule(x, y, nearest.sighting(), outlines) else return
   won = ruling.sighting
   pin = Pin {
     distance: won.distance,
     direction: won.direction,
-    facing: facing(true, ruling.is_inside),
+    facing: facing(true, ruling.is_first_side),
     curve: won.curve,
     along: won.along,
   }
 
-  @set(x, y, pin, ruling.is_inside, curves, canvas)
+  @set(x, y, pin, ruling.is_first_side, curves, canvas)
 }
 
 // Returns whether the pixel's pin changed.
@@ -132,10 +135,16 @@ fn Pinned.settle_tip(
   canvas: Canvas,
 ) -> Bool {
   pin = @pins.at(x, y) else return false
-  view = View { x, y, direction: pin.direction, distance: pin.distance }
-  seen = Face { curve: pin.curve, along: pin.along, is_first_side: pin.is_first_side }
-  Face { curve, along, is_first_side } = sharp.overrule(view, seen) else return false
-  @set(x, y, Pin { ..pin, curve, along }, is_first_side, curves, canvas)
+  seen = Face { sighting: pin.sighting(), is_first_side: pin.is_first_side }
+  Face { sighting, is_first_side } = sharp.overrule(x, y, seen) else return false
+  @set(
+    x,
+    y,
+    Pin { ..pin, curve: sighting.curve, along: sighting.along },
+    is_first_side,
+    curves,
+    canvas,
+  )
   true
 }
 
