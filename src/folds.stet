@@ -210,7 +210,7 @@ fn Track.past_barb(self, pair: Pair, arm: Arm, tip: Pair) -> Pair? {
 }
 
 fn distance(vertex: Vertex, from: Vertex, to: Vertex) -> F64 {
-  polyline.approach(from, to, vertex.place()).1
+  polyline.distance(from, to, vertex.place())
 }
 
 fn step(from: Vertex, to: Vertex) -> Vec2<F64> { to.place() - from.place() }

@@ -33,6 +33,8 @@ pub data Place { x: Int, y: Int }
 
 pub fn Place.of_pixel(x: Int, y: Int) -> Place { Place { x: x * subpixels, y: y * subpixels } }
 
+pub fn Place.vector(self) -> Vec2<F64> { vec2(F64(@x), F64(@y)) }
+
 pub fn Place.moved(self, direction: Direction, distance: Int) -> Place {
   Place { x: @x + direction.dx * distance, y: @y + direction.dy * distance }
 }
@@ -199,7 +201,7 @@ pub fn Outlines.near(self, place: Place, within: Int, except: u32? = none) -> Li
   var found = List<Spot>(), nearest = 0.0
   for segment in @tile_at(place) {
     if segment.curve == except { continue }
-    (spot, distance) = @approach(segment, place, within) else continue
+    (spot, distance) = @spot_near(segment, place, within) else continue
     if found.last()?.curve == segment.curve {
       if distance >= nearest { continue }
       found.truncate(found.size - 1)
@@ -215,11 +217,11 @@ pub fn Outlines.near(self, place: Place, within: Int, except: u32? = none) -> Li
 pub fn Outlines.is_near(self, curve: u32, place: Place, within: Int) -> Bool {
   require within < reach
 
-  segments_of(curve, @tile_at(place)).any(segment => @approach(segment, place, within) is not none)
+  segments_of(curve, @tile_at(place)).any(segment => @spot_near(segment, place, within) is not none)
 }
 
 // A segment's nearest spot to a place, and its distance, unless that's more than `within`.
-inline fn Outlines.approach(self, segment: Segment, place: Place, within: Int) -> (Spot, F64)? {
+inline fn Outlines.spot_near(self, segment: Segment, place: Place, within: Int) -> (Spot, F64)? {
   (from, to) = @ends(segment)
 
   // Most segments are ruled out by their whole line, which is quicker.
@@ -227,12 +229,13 @@ inline fn Outlines.approach(self, segment: Segment, place: Place, within: Int) -
   turn = dx * (place.y - from.y) - dy * (place.x - from.x)
   if turn.abs() > within * (dx.abs() + dy.abs()) { return none }
 
-  (start, step, point) = (vector(from.x, from.y), vector(dx, dy), vector(place.x, place.y))
-  share = ((point - start).dot(step) / max(step.length_squared(), 1.0)).clamp(0.0, 1.0)
-  foot = start + step.scale(share)
-  distance = (foot - point).length()
+  // The distance is measured from the foot, which rounds differently from polyline.distance. That
+  // decides a place that's exactly `within` away, so using the other would change some pixels.
+  share = polyline.nearest_share(from, to, place.vector())
+  foot = from.place() + (to.place() - from.place()).scale(share)
+  distance = (foot - place.vector()).length()
   if distance > F64(within) { return none }
-  along = from.along + (to.along - from.along) * share
+  along = polyline.along_at(from, to, share)
   (Spot { curve: segment.curve, place: place_of(foot), along }, distance)
 }
 
@@ -246,9 +249,9 @@ pub fn Outlines.places_around(self, spot: Spot) -> List<Place> {
   after = vertices.partition_point(vertex => vertex.along <= spot.along)
   var places = List<Place>()
   for (first, way) in [(after, 1), (after - 1, -1)] {
-    var at = vector(spot.place.x, spot.place.y), next = first, travelled = 0.0
+    var at = spot.place.vector(), next = first, travelled = 0.0
     while travelled < lookout and vertices.get(next) is some(vertex) {
-      ahead = vector(vertex.x, vertex.y) - at
+      ahead = vertex.place() - at
       length = ahead.length()
       if length <= stride { next += way }
       at = at + ahead.scale(stride / max(length, stride))
@@ -259,8 +262,6 @@ pub fn Outlines.places_around(self, spot: Spot) -> List<Place> {
 
   places
 }
-
-fn vector(x: Int, y: Int) -> Vec2<F64> { vec2(F64(x), F64(y)) }
 
 fn place_of(point: Vec2<F64>) -> Place { Place { x: whole(point.x), y: whole(point.y) } }
 

@@ -24,11 +24,21 @@ pub data Vertex { x: Coordinate, y: Coordinate, along: F64 }
 
 pub fn Vertex.place(self) -> Vec2<F64> { vec2(F64(@x), F64(@y)) }
 
-// The share of the way along a segment that's nearest to a point, and the distance between them.
-pub fn approach(from: Vertex, to: Vertex, point: Vec2<F64>) -> (F64, F64) {
+// The share of the way along a segment that's nearest to a point.
+pub inline fn nearest_share(from: Vertex, to: Vertex, point: Vec2<F64>) -> F64 {
+  step = to.place() - from.place()
+  ((point - from.place()).dot(step) / max(step.length_squared(), 1.0)).clamp(0.0, 1.0)
+}
+
+// How far a point is from a segment.
+pub fn distance(from: Vertex, to: Vertex, point: Vec2<F64>) -> F64 {
   (offset, step) = (point - from.place(), to.place() - from.place())
-  share = (offset.dot(step) / max(step.length_squared(), 1.0)).clamp(0.0, 1.0)
-  (share, (offset - step.scale(share)).length())
+  (offset - step.scale(nearest_share(from, to, point))).length()
+}
+
+// The `along` that's a share of the way along a segment.
+pub fn along_at(from: Vertex, to: Vertex, share: F64) -> F64 {
+  from.along + (to.along - from.along) * share
 }
 
 // A closed shape's last vertex is at exactly the same place as its first.

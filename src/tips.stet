@@ -3,7 +3,7 @@
 // Where a tip's arms tie or are drawn in the wrong order, a pixel outside it can be nearest to the
 // inside of the far arm. That pixel keeps its pin, but takes the near arm's colour.
 import parallel
-import vectors { Vec2, vec2 }
+import vectors { Vec2 }
 import ./chains
 import ./drawing { Curve }
 import ./folds { Fold, Leg }
@@ -109,8 +109,7 @@ fn outside_for(tip: Fold, x: Int, y: Int, inner: Face, arm: Int) -> Face? {
   if on_other.first_where(((hit, _)) => hit == first) is some((_, face)) { return face }
 
   // The pixel's row or column only clips the far arm, where that bulges through the near one.
-  crossed = Spot.of(seen, Place.of_pixel(x, y)).place
-  (leg, along) = nearest_on(other, vec2(F64(crossed.x), F64(crossed.y)))
+  (leg, along) = nearest_on(other, Spot.of(seen, Place.of_pixel(x, y)).place.vector())
   face_of(leg, along, not tip.is_inside_on_right, seen)
 }
 
@@ -142,8 +141,7 @@ fn hits(legs: [Leg], x: Int, y: Int, seen: Sighting) -> List<(Hit, Face)> {
 
 // The leg that's nearest to a point, and how far along its curve that is.
 fn nearest_on(legs: [Leg], point: Vec2<F64>) -> (Leg, F64) {
-  leg = legs.min_by(each => polyline.approach(each.from, each.to, point).1)
+  leg = legs.min_by(each => polyline.distance(each.from, each.to, point))
     else panic("an arm has a leg")
-  share = polyline.approach(leg.from, leg.to, point).0
-  (leg, leg.from.along + (leg.to.along - leg.from.along) * share)
+  (leg, polyline.along_at(leg.from, leg.to, polyline.nearest_share(leg.from, leg.to, point)))
 }
