@@ -3,29 +3,29 @@ import math { pi, tau }
 import random { Rng }
 import ./drawing { Curve }
 import ./sketch { Knot, Spot, Tint, blend, closed_curve, gradient, tint }
-import ./tank { Coat }
+import ./tank { Shades }
 
 // `fire` runs from the hottest colour to that of the tips.
-type Scheme { coat: Coat, fire: [Int; 5], pinstripe: Int }
+type Scheme { base: Shades, fire: [Int; 5], pinstripe: Int }
 
 const schemes = [
   Scheme {
-    coat: [0x020208, 0x0a1030, 0x16307a, 0x4a7ae0],
+    base: [0x020208, 0x0a1030, 0x16307a, 0x4a7ae0],
     fire: [0xfffbe0, 0xffe030, 0xff9410, 0xf03808, 0xa00818],
     pinstripe: 0x70d8ff,
   },
   Scheme {
-    coat: [0x080002, 0x38020c, 0x900a1c, 0xf04048],
+    base: [0x080002, 0x38020c, 0x900a1c, 0xf04048],
     fire: [0xffffff, 0xfff4a0, 0xffd030, 0xff9818, 0xf86010],
     pinstripe: 0x200004,
   },
   Scheme {
-    coat: [0x020203, 0x0c0c12, 0x24262e, 0x666c7c],
+    base: [0x020203, 0x0c0c12, 0x24262e, 0x666c7c],
     fire: [0xffffff, 0xb0f4ff, 0x30b8ff, 0x2058f0, 0x6018c0],
     pinstripe: 0xf0f4ff,
   },
   Scheme {
-    coat: [0x05010a, 0x1e0838, 0x501888, 0xa858e8],
+    base: [0x05010a, 0x1e0838, 0x501888, 0xa858e8],
     fire: [0xffffe8, 0xf0ff70, 0x90f030, 0x18c060, 0x087868],
     pinstripe: 0xffa020,
   },
@@ -60,11 +60,11 @@ pub fn invent(edit rng: Rng) -> List<Curve> {
     u => (gradient(scheme.fire, 1.1 * u - 0.1), gradient(scheme.fire, 0.06 + u)),
   )
   edging = sketch.widened(body, stripe_width).map(knot => {
-    shadow = tank.shade(scheme.coat, knot.spot).scale(0.7)
+    shadow = tank.shade(scheme.base, knot.spot).scale(0.7)
     Knot { ..knot, sides: (stripe, blend(shadow, tint(scheme.fire[4]), 0.12)) }
   })
 
-  tank.base_coat(scheme.coat)
+  tank.base_coat(scheme.base)
     + [closed_curve(edging, [0.0]), closed_curve(body, [0.0]), closed_curve(core, [2.0])]
 }
 

@@ -1,4 +1,4 @@
-// Puts a layer's finished pixels on a picture.
+// Puts a layer's finished pixels, its overlay, on a picture.
 import ./drawing { Layer, Opacity, full_opacity }
 import ./png { Image, bytes_per_pixel }
 
@@ -9,19 +9,19 @@ const solid = 255 * full_opacity
 const task_bytes = 4096 * bytes_per_pixel
 
 // The picture keeps its own opacity, which is the tank's.
-pub fn lay(edit picture: Image, coat: Image, layer: Layer) {
-  require coat.bytes.size == picture.bytes.size
+pub fn lay(edit picture: Image, overlay: Image, layer: Layer) {
+  require overlay.bytes.size == picture.bytes.size
 
   // A layer never changes what it doesn't cover, nor the tank's outline.
   claim picture.bytes.size == (old picture).bytes.size
   claim every at in 0..picture.bytes.size {
-    if is_spared(at, coat.bytes, layer.opacity) { picture.bytes[at] == (old picture).bytes[at] }
+    if is_spared(at, overlay.bytes, layer.opacity) { picture.bytes[at] == (old picture).bytes[at] }
   }
 
   // Each channel that the tank shows is laid by the rule.
   claim every at in 0..picture.bytes.size {
     picture.bytes[at]
-      == byte_after(at, (old picture).bytes, coat.bytes, layer.opacity, layer.is_candy)
+      == byte_after(at, (old picture).bytes, overlay.bytes, layer.opacity, layer.is_candy)
   }
 
   spec below = picture.bytes
@@ -29,40 +29,40 @@ pub fn lay(edit picture: Image, coat: Image, layer: Layer) {
     invariant every at in 0..picture.bytes.size {
       picture.bytes[at]
         == if at < start {
-          byte_after(at, below, coat.bytes, layer.opacity, layer.is_candy)
+          byte_after(at, below, overlay.bytes, layer.opacity, layer.is_candy)
         } else {
           below[at]
         }
     }
 
-    lay_pixels(edit part, coat.bytes[start..][..part.size], layer.opacity, layer.is_candy)
+    lay_pixels(edit part, overlay.bytes[start..][..part.size], layer.opacity, layer.is_candy)
   })
 }
 
 // Where the opacity is of the pixel that has this byte.
 spec fn opacity_at(at: Int) -> Int { at - at % 4 + 3 }
 
-spec fn is_spared(at: Int, coat: [u8], opacity: Opacity) -> Bool {
-  at == opacity_at(at) or opacity == 0 or coat.get(opacity_at(at)) == 0
+spec fn is_spared(at: Int, overlay: [u8], opacity: Opacity) -> Bool {
+  at == opacity_at(at) or opacity == 0 or overlay.get(opacity_at(at)) == 0
 }
 
-spec fn byte_after(at: Int, below: [u8], coat: [u8], opacity: Opacity, is_candy: Bool) -> u8 {
-  (before, colour) = (below.get(at) else 0, coat.get(at) else 0)
+spec fn byte_after(at: Int, below: [u8], overlay: [u8], opacity: Opacity, is_candy: Bool) -> u8 {
+  (before, colour) = (below.get(at) else 0, overlay.get(at) else 0)
   if at == opacity_at(at) or below.get(opacity_at(at)) == 0 { return before }
-  laid(before, colour, coat.get(opacity_at(at)) else 0, opacity, is_candy)
+  laid(before, colour, overlay.get(opacity_at(at)) else 0, opacity, is_candy)
 }
 
-fn lay_pixels(edit bytes: [u8], coat: [u8], opacity: Opacity, is_candy: Bool) {
-  require coat.size == bytes.size, bytes.size % bytes_per_pixel == 0
+fn lay_pixels(edit bytes: [u8], overlay: [u8], opacity: Opacity, is_candy: Bool) {
+  require overlay.size == bytes.size, bytes.size % bytes_per_pixel == 0
   claim every i in 0..bytes.size {
-    bytes[i] == byte_after(i, old bytes, coat, opacity, is_candy)
+    bytes[i] == byte_after(i, old bytes, overlay, opacity, is_candy)
   }
 
   for pixel in 0..bytes.size / bytes_per_pixel {
     invariant every i in 0..bytes.size {
       bytes[i]
         == if i < 4 * pixel {
-          byte_after(i, old bytes, coat, opacity, is_candy)
+          byte_after(i, old bytes, overlay, opacity, is_candy)
         } else {
           (old bytes)[i]
         }
@@ -72,15 +72,15 @@ fn lay_pixels(edit bytes: [u8], coat: [u8], opacity: Opacity, is_candy: Bool) {
     at = pixel * bytes_per_pixel
     if bytes[at + 3] == 0 { continue }
     for k in 0..3 {
-      bytes[at + k] = laid(bytes[at + k], coat[at + k], coat[at + 3], opacity, is_candy)
+      bytes[at + k] = laid(bytes[at + k], overlay[at + k], overlay[at + 3], opacity, is_candy)
     }
   }
 }
 
 // One channel of a pixel, after a layer has gone over it.
-fn laid(below: u8, colour: u8, coat_opacity: u8, opacity: Opacity, is_candy: Bool) -> u8 {
+fn laid(below: u8, colour: u8, overlay_opacity: u8, opacity: Opacity, is_candy: Bool) -> u8 {
   // It's within half a level of below + (colour - below) * A, where candy's colour is a tint.
-  spec a = Int(coat_opacity) * opacity
+  spec a = Int(overlay_opacity) * opacity
   spec whole = 255 * 100_000_000
   spec target_255ths = if is_candy { Int(colour) * below } else { Int(colour) * 255 }
   claim -255 * whole
@@ -88,38 +88,40 @@ fn laid(below: u8, colour: u8, coat_opacity: u8, opacity: Opacity, is_candy: Boo
     <= 255 * whole
 
   // Clear paint changes nothing, solid paint hides what's below it, and candy never lightens it.
-  claim if coat_opacity == 0 or opacity == 0 { result == below }
+  claim if overlay_opacity == 0 or opacity == 0 { result == below }
   claim if a == whole and not is_candy { result == colour }
   claim if is_candy { result <= below }
 
-  cover = Int(coat_opacity) * opacity
+  cover = Int(overlay_opacity) * opacity
   lit = Int(colour) * if is_candy { below } else { 255 }
   u8((Int(below) * 255 * (solid - cover) + lit * cover + 255 * solid / 2) / (255 * solid))
 }
 
 // Multiplies each pixel's opacity by the tape's, which has one byte for each pixel.
-pub fn keep_within(edit coat: Image, tape: [u8]) {
-  require coat.bytes.size == tape.size * bytes_per_pixel
+pub fn keep_within(edit overlay: Image, tape: [u8]) {
+  require overlay.bytes.size == tape.size * bytes_per_pixel
 
-  // No overspray: wherever the tape is clear, so is the coat, and `lay` spares the picture.
-  claim coat.bytes.size == (old coat).bytes.size
+  // No overspray: wherever the tape is clear, so is the layer, and `lay` spares the picture.
+  claim overlay.bytes.size == (old overlay).bytes.size
   claim every pixel in 0..tape.size {
-    if tape[pixel] == 0 { coat.bytes[4 * pixel + 3] == 0 }
+    if tape[pixel] == 0 { overlay.bytes[4 * pixel + 3] == 0 }
   }
 
   // Each opacity is kept by the rule, and no colour changes.
-  claim every at in 0..coat.bytes.size { coat.bytes[at] == byte_within(at, (old coat).bytes, tape) }
+  claim every at in 0..overlay.bytes.size {
+    overlay.bytes[at] == byte_within(at, (old overlay).bytes, tape)
+  }
 
   for pixel, let_through in tape {
-    invariant coat.bytes.size == (old coat).bytes.size
+    invariant overlay.bytes.size == (old overlay).bytes.size
 
     at = pixel * bytes_per_pixel + 3
-    coat.bytes[at] = kept(coat.bytes[at], let_through)
+    overlay.bytes[at] = kept(overlay.bytes[at], let_through)
   }
 }
 
-spec fn byte_within(at: Int, coat: [u8], tape: [u8]) -> u8 {
-  before = coat.get(at) else 0
+spec fn byte_within(at: Int, overlay: [u8], tape: [u8]) -> u8 {
+  before = overlay.get(at) else 0
   if at == opacity_at(at) { kept(before, tape.get(at / 4) else 0) } else { before }
 }
 
@@ -134,22 +136,23 @@ fn kept(opacity: u8, tape: u8) -> u8 {
   u8((Int(opacity) * tape + 127) / 255)
 }
 
-// Replaces a picture with one coat, which takes on the picture's opacity as well as its layer's.
-pub fn cut_out(edit picture: Image, coat: Image, opacity: Opacity) {
+// Replaces a picture with a layer's pixels, which take on the picture's opacity as well as the
+// layer's.
+pub fn cut_out(edit picture: Image, overlay: Image, opacity: Opacity) {
   picture.bytes.parallel_chunks(task_bytes, (start, edit part) => {
     for at in 0..part.size by bytes_per_pixel {
       cut_out_pixel(
         edit part[at..][..bytes_per_pixel],
-        coat.bytes[start + at..][..bytes_per_pixel],
+        overlay.bytes[start + at..][..bytes_per_pixel],
         opacity,
       )
     }
   })
 }
 
-fn cut_out_pixel(edit pixel: [u8], coat: [u8], opacity: Opacity) {
-  pixel[3] = u8((Int(coat[3]) * opacity * pixel[3] + solid / 2) / solid)
+fn cut_out_pixel(edit pixel: [u8], overlay: [u8], opacity: Opacity) {
+  pixel[3] = u8((Int(overlay[3]) * opacity * pixel[3] + solid / 2) / solid)
   for k in 0..3 {
-    pixel[k] = if pixel[3] == 0 { 0 } else { coat[k] }
+    pixel[k] = if pixel[3] == 0 { 0 } else { overlay[k] }
   }
 }

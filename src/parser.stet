@@ -205,6 +205,8 @@ fn Parser.colours(edit self, in_base: Bool) -> Ramp<Colour> {
     text => colour(text),
   )
   if in_base and colours.find_where(stop => stop.value[3] != opaque) is some(index) {
+    // `expected` quotes the next word and gives its line, so go back to the stop that's at fault.
+    // Each stop is one word.
     @next = start + index
     fail @expected("an opaque colour in the base")
   }

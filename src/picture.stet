@@ -50,12 +50,16 @@ pub proof fn each_pixel_has_its_own_place(picture: Picture, x: Int, y: Int, x2: 
 // same values.
 const min_wide = 128
 
-// The wide solver has about 7 KB of overhead for each row, which takes a picture that's narrower
-// than this past 80 bytes a pixel. That's only allowed while the excess is under about 30 MB.
-const min_lean = 384
+// The wide solver has some overhead for each row. A render may take 80 bytes a pixel and needs 60
+// where curves are crowded, so the rest pays for that in a row of 384 pixels or more. A narrower
+// picture goes over, and may only do so by a little in all.
+const row_overhead_bytes = 7680
+const spare_bytes_per_pixel = 20
+const max_excess_bytes = 30_000_000
 
 fn suits_wide_solver(width: Side, height: Side) -> Bool {
-  width >= min_wide and (min_lean - width) * height <= 1_500_000
+  excess_bytes = (row_overhead_bytes - spare_bytes_per_pixel * width) * height
+  width >= min_wide and excess_bytes <= max_excess_bytes
 }
 
 // A picture whose pinned pixels are set, and whose others are still to be filled.

@@ -45,6 +45,13 @@ fn is_in_polygon(corners: [Corner], pixel_x: Int, pixel_y: Int) -> Bool {
   is_in
 }
 
+test "a picture that's narrow, or fairly narrow and very tall, goes through the plain solver" {
+  expect suits_wide_solver(128, 1) and not suits_wide_solver(127, 1)
+  expect suits_wide_solver(129, 5882) and not suits_wide_solver(129, 5883)
+  expect suits_wide_solver(257, 11811) and not suits_wide_solver(257, 11812)
+  expect suits_wide_solver(384, 65536)
+}
+
 test "no colour leaks across a closed curve in a wide picture" (
   width: Width,
   height: Height,

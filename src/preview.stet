@@ -19,8 +19,8 @@ pub fn thumbnail(drawing: Drawing, longer_side: Side, selection: Selection = :al
     for x in 0..size.width {
       pixel = mean(painted, x * factor, y * factor, factor)
 
-      // Only a lone coat's transparent pixels are wiped. A whole picture's stay as they've always
-      // been.
+      // A lone coat never has colour without opacity. A whole picture can keep the unseen colour of
+      // a sliver of tank, since wiping it would break the rule that a drawing keeps its pixels.
       bytes.extend(
         if selection is not :all and pixel[3] == 0 { [0; bytes_per_pixel] } else { pixel }
       )

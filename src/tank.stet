@@ -23,7 +23,7 @@ const outline = [
 ]
 
 // A paint's shades, from its deepest shadow to its brightest.
-pub type Coat = [Int; 4]
+pub type Shades = [Int; 4]
 
 pub fn drawing_of(take curves: List<Curve>) -> Drawing {
   Drawing { canvas, tank: sketch.shape(rim_knots(0.0, _ => Tint.zero()), true), curves }
@@ -37,9 +37,9 @@ pub fn on_flank(u: F64, v: F64) -> Spot {
   vec2(60.0 + 1085.0 * u, top + (bottom - top) * (v + 1.0) / 2.0)
 }
 
-// The coat's colour at a point, under a light that's above the front of the tank.
-pub fn shade(coat: Coat, spot: Spot) -> Tint {
-  gradient(coat, 0.95 - vec2((spot.x - 400.0) / 1350.0, (spot.y - 150.0) / 520.0).length())
+// A paint's colour at a point, under a light that's above the front of the tank.
+pub fn shade(shades: Shades, spot: Spot) -> Tint {
+  gradient(shades, 0.95 - vec2((spot.x - 400.0) / 1350.0, (spot.y - 150.0) / 520.0).length())
 }
 
 // A curve just outside the outline, which darkens the tank where it turns away.
@@ -76,24 +76,24 @@ pub fn Glint.curve(self, around: fn(Spot) -> Tint) -> Curve {
 }
 
 // The rim, a sheen on the shoulder, a reflected window, and light that bounces up from the road.
-pub fn base_coat(coat: Coat) -> List<Curve> {
+pub fn base_coat(shades: Shades) -> List<Curve> {
   [
-    rim(spot => shade(coat, spot).scale(0.3)),
+    rim(spot => shade(shades, spot).scale(0.3)),
     stroke([0.0], t => {
       spot = on_flank(0.1 + 0.8 * t, -0.88)
-      lit = shade(coat, spot).scale(0.5 + 0.5 * (pi * t).sin())
+      lit = shade(shades, spot).scale(0.5 + 0.5 * (pi * t).sin())
       Knot { spot, sides: (lit, lit) }
     }),
     Glint { from: 0.12, to: 0.5, v: -0.72, girth: 0.13, softness: 1.5 }.curve(
-      spot => shade(coat, spot)
+      spot => shade(shades, spot)
     ),
     Glint { from: 0.54, to: 0.78, v: -0.72, girth: 0.07, softness: 1.5 }.curve(
-      spot => shade(coat, spot)
+      spot => shade(shades, spot)
     ),
     stroke([5.0, 2.0, 5.0], t => {
       spot = on_flank(0.16 + 0.76 * t, 0.88)
-      dark = shade(coat, spot).scale(0.5)
-      Knot { spot, sides: (dark, blend(dark, sketch.tint(coat[3]), 0.55 * (pi * t).sin())) }
+      dark = shade(shades, spot).scale(0.5)
+      Knot { spot, sides: (dark, blend(dark, sketch.tint(shades[3]), 0.55 * (pi * t).sin())) }
     }),
   ]
 }
