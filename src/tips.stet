@@ -4,7 +4,7 @@
 // inside of the far arm. That pixel keeps its pin, but takes the near arm's colour.
 import parallel
 import vectors { Vec2 }
-import ./chains
+import ./chains { Stroke }
 import ./drawing { Curve }
 import ./folds { Fold, Leg }
 import ./outlines { Outlines, Place, Spot }
@@ -94,7 +94,11 @@ fn Tips.in_front(self, x: Int, y: Int, face: Face, except: Set<u32>) -> (Face, u
 fn outside_for(tip: Fold, x: Int, y: Int, inner: Face, arm: Int) -> Face? {
   (own, other, seen) = (tip.arms[arm], tip.arms[1 - arm], inner.sighting)
   (on_own, on_other) = (hits(own, x, y, seen), hits(other, x, y, seen))
-  if not on_own.any(((_, face)) => is_same(face, inner)) { return none }
+  is_on_own = on_own.any(((hit, stroke)) => {
+    is_same(face_of(stroke, hit.along, hit.is_on_right, seen), inner)
+  })
+
+  if not is_on_own { return none }
   on_joins = [(own, other), (other, own)].filter_map(((one, next)) => {
     hit_ahead(one[one.size - 1].to, next[0].from, x, y, seen)
   })
@@ -106,18 +110,20 @@ fn outside_for(tip: Fold, x: Int, y: Int, inner: Face, arm: Int) -> Face? {
   if 2 * outer.size != all.size { return none }
   first = try outer.min_by(hit => hit.distance)
   if on_joins.has(first) { return none }
-  if on_other.first_where(((hit, _)) => hit == first) is some((_, face)) { return face }
+  if on_other.first_where(((hit, _)) => hit == first) is some((_, stroke)) {
+    return face_of(stroke, first.along, first.is_on_right, seen)
+  }
 
   // The pixel's row or column only clips the far arm, where that bulges through the near one.
   (leg, along) = nearest_on(other, Spot.of(seen, Place.of_pixel(x, y)).place.vector())
-  face_of(leg, along, not tip.is_inside_on_right, seen)
+  face_of(leg.stroke, along, not tip.is_inside_on_right, seen)
 }
 
-// One side of a leg, as if it were at the crossing that's `seen`.
-fn face_of(leg: Leg, along: F64, is_right: Bool, seen: Sighting) -> Face {
+// One side of a stroke, as if it were at the crossing that's `seen`.
+fn face_of(stroke: Stroke, along: F64, is_right: Bool, seen: Sighting) -> Face {
   Face {
-    sighting: Sighting { ..seen, curve: leg.stroke.curve, along },
-    is_first_side: is_right == leg.stroke.is_reversed,
+    sighting: Sighting { ..seen, curve: stroke.curve, along },
+    is_first_side: is_right == stroke.is_reversed,
   }
 }
 
@@ -132,11 +138,8 @@ fn hit_ahead(from: Vertex, to: Vertex, x: Int, y: Int, seen: Sighting) -> Hit? {
   if hit.distance < seen.distance { none } else { hit }
 }
 
-fn hits(legs: [Leg], x: Int, y: Int, seen: Sighting) -> List<(Hit, Face)> {
-  legs.filter_map(leg => {
-    hit = try hit_ahead(leg.from, leg.to, x, y, seen)
-    (hit, face_of(leg, hit.along, hit.is_on_right, seen))
-  })
+fn hits(legs: [Leg], x: Int, y: Int, seen: Sighting) -> List<(Hit, Stroke)> {
+  legs.filter_map(leg => hit_ahead(leg.from, leg.to, x, y, seen).map(hit => (hit, leg.stroke)))
 }
 
 // The leg that's nearest to a point, and how far along its curve that is.
