@@ -1,19 +1,12 @@
 // No colour leaks between curves that touch, or share an edge, without crossing.
 import random
-import ./parser
-import ./png { Image }
-import ./render
-import ./sizing { Dimensions }
-
-fn unblurred(drawing: Str, width: Int, height: Int) -> Image {
-  render.render(parser.parse(drawing), Dimensions { width, height }, :unblurred)
-}
+import ./helpers/painting { painted }
 
 // In these drawings each region has one primary colour all around it, so only a leak can mix two.
 fn is_primary(pixel: [u8]) -> Bool { pixel[..3].sorted() == [0, 0, 255] }
 
 fn mixed_pixels(drawing: Str, width: Int, height: Int) -> Int {
-  unblurred(drawing, width, height).bytes.chunks(4).list().count(pixel => not is_primary(pixel))
+  painted(drawing, width, height).bytes.chunks(4).list().count(pixel => not is_primary(pixel))
 }
 
 test "a box along the edge of a bow tie stays inside it" {
@@ -61,7 +54,7 @@ test "so does a shape that's all but the whole arch" {
       inside #00f outside #f00
     """
   width = each(10..40)
-  expect unblurred(arch, width, width / 2).pixel(0, 0)[..3] == green
+  expect painted(arch, width, width / 2).pixel(0, 0)[..3] == green
 }
 
 test "so does one that's the same as the curve around it, to a thousandth of a pixel" {
@@ -72,7 +65,7 @@ test "so does one that's the same as the curve around it, to a thousandth of a p
     curve M 348.997697,178.903284 C 348.988922,178.538298 348.979225,178.174244 348.968609,177.811121
       C 348.541067,163.187502 346.622573,150.074434 343.401506,138.410222 Z inside #00f outside #f00
     """
-  expect unblurred(lenses, 32, 36).pixel(0, 0)[..3] == green
+  expect painted(lenses, 32, 36).pixel(0, 0)[..3] == green
 }
 
 // The next tests draw on a lattice of 4 by 4 tiles, so that curves keep running along each other.
@@ -156,7 +149,7 @@ fn expect_tiles_to_keep_their_colours(lattice: Lattice, edit rng: random.Rng) {
     tiles * (tile_side + lattice.skew_y) - left_out,
   )
 
-  image = unblurred("canvas {across} {down} {curves.join(" ")}", width, height)
+  image = painted("canvas {across} {down} {curves.join(" ")}", width, height)
 
   // If the canvas is outside both closed curves, it may be that nothing colours it.
   is_bare = left_out > 0 and image.bytes.chunks(4).list().all(pixel => pixel[..3] == grey)

@@ -2,23 +2,14 @@
 // curves' points may have a say in that.
 import random { Rng }
 import ./filling { Finish }
+import ./helpers/painting { painted_on }
 import ./parser
-import ./png { Image }
-import ./render
-import ./sizing { Dimensions }
-
-fn unblurred(curves: Str) -> Image {
-  size = Dimensions { width: 400, height: 200 }
-  render.render(parser.parse("canvas 400 200 {curves}"), size, :unblurred)
-}
 
 test "whichever way a design leans, its left is painted on the left" {
   (x, sign) = each((1, -1), (2, 1), (3, 1))
-  edge = parser.parse("canvas 4 1 curve M {x},0 L {x},1 left #f00 right #000")
-  expect lean(edge.base()).sign() == sign
-  expect render.render(edge, Dimensions { width: 4, height: 1 }, :unblurred).bytes
-      .chunks(4)
-      .map(pixel => Int(pixel[0]))
+  edge = "curve M {x},0 L {x},1 left #f00 right #000"
+  expect lean(parser.parse("canvas 4 1 {edge}").base()).sign() == sign
+  expect painted_on(4, 1, edge).bytes.chunks(4).map(pixel => Int(pixel[0]))
     == List.filled_by(4, at => if at < x { 0 } else { 255 })
 }
 
@@ -45,7 +36,7 @@ test "a stroke on the centre line doesn't change what's inside a box below it" {
     curve M 40,50 L 360,50 L 360,190 L 40,190 Z inside #000 outside #888
     curve M 100,80 L 180,160 left #fff right #f00
     """
-  images = centre_strokes.map(stroke => unblurred("{stroke} {box}"))
+  images = centre_strokes.map(stroke => painted_on(400, 200, "{stroke} {box}"))
   var changed = 0
   for y in 50..190 {
     for x in 40..360 {
@@ -63,7 +54,8 @@ test "nor do its colours change what a tape lets through" {
     layer ghost within tape
     curve M -20,-20 L 420,-20 L 420,220 L -20,220 Z inside #f00 outside #f00
     """
-  images = centre_strokes.map(stroke => unblurred("layer tape opacity 0 {stroke} {rest}"))
+  images =
+    centre_strokes.map(stroke => painted_on(400, 200, "layer tape opacity 0 {stroke} {rest}"))
   expect images[0].pixel(179, 160) == images[1].pixel(179, 160)
   expect images[0] == images[1]
 }
@@ -71,9 +63,9 @@ test "nor do its colours change what a tape lets through" {
 test "a tank that trims nothing changes nothing, wherever it begins" {
   stroke = "curve M 120,40 L 240,160 left #fff right #000"
   tank = each("M 400,0 L 400,200 L 0,200 L 0,0 Z", "M 0,0 L 400,0 L 400,200 L 0,200 Z")
-  image = unblurred("tank {tank} {stroke}")
+  image = painted_on(400, 200, "tank {tank} {stroke}")
   expect image.pixel(20, 10) == [0x3f, 0x3f, 0x3f, 255]
-  expect image == unblurred(stroke)
+  expect image == painted_on(400, 200, stroke)
 }
 
 // The rest draw on a canvas of 21 by 16. Their points are on pixel centres, or between them, and
@@ -108,11 +100,6 @@ fn coloured(curves: Str, is_layer: Bool, edit rng: Rng) -> Text {
     .join(" ")
 }
 
-fn painted(drawing: Str, finish: Finish) -> Image {
-  size = Dimensions { width: 21, height: 16 }
-  render.render(parser.parse("canvas 21 16 {drawing}"), size, finish)
-}
-
 test "a closed curve's inside never depends on a colour outside it" (is_layer: Bool, seed: u16) {
   var rng = random.new(seed)
   above = any_curves(edit rng, 0, 3)
@@ -120,7 +107,7 @@ test "a closed curve's inside never depends on a colour outside it" (is_layer: B
   within = coloured(any_curves(edit rng, 6, 15), is_layer, edit rng)
   images = List.filled_by(2, _ => {
     around = coloured("{above} {box}", is_layer, edit rng)
-    painted("{if is_layer { "layer top" } else { "" }} {around} {within}", :unblurred)
+    painted_on(21, 16, "{if is_layer { "layer top" } else { "" }} {around} {within}")
   })
 
   for y in 5..16 {
@@ -133,7 +120,7 @@ test "a tape's colours play no part" (finish: Finish, seed: u16) {
   tape = any_curves(edit rng, 0, 16)
   ghost = "layer ghost within tape curve M -9,-9 L 29,-9 L 29,29 L -9,29 Z inside #f00 outside #f00"
   images = List.filled_by(2, _ => {
-    painted("layer tape opacity 0 {coloured(tape, true, edit rng)} {ghost}", finish)
+    painted_on(21, 16, "layer tape opacity 0 {coloured(tape, true, edit rng)} {ghost}", finish)
   })
 
   expect images[0] == images[1]
@@ -149,8 +136,8 @@ test "the tank only trims, and its edge is the same whatever is painted" (
   })
 
   tank = "tank {any_path(edit rng, -8, 8, false)} L {rng.between(-9, 30)},20 Z"
-  (whole, bare) = (painted(coats.join(" "), finish), painted(tank, finish))
-  for at, pixel in painted("{tank} {coats.join(" ")}", finish).bytes.chunks(4).list() {
+  (whole, bare) = (painted_on(21, 16, coats.join(" "), finish), painted_on(21, 16, tank, finish))
+  for at, pixel in painted_on(21, 16, "{tank} {coats.join(" ")}", finish).bytes.chunks(4).list() {
     expect pixel[3] == bare.bytes[4 * at + 3]
     if pixel[3] > 0 { expect pixel[..3] == whole.bytes.chunk(at, 4)[..3] }
   }

@@ -2,14 +2,9 @@
 // off a black picture, so no colour can get around it, and only a wrong pin can make a grey.
 import random { Rng }
 import vectors { Vec2, vec2 }
-import ./parser
+import ./helpers/painting { painted }
 import ./png { Image }
-import ./render
 import ./sizing { Dimensions }
-
-fn unblurred(drawing: Str, width: Int, height: Int) -> Image {
-  render.render(parser.parse(drawing), Dimensions { width, height }, :unblurred)
-}
 
 fn grey_pixels(image: Image) -> Int {
   image.bytes.chunks(4).list().count(pixel => 0 < pixel[0] < 255)
@@ -21,7 +16,7 @@ test "a spike whose tip is right on a row of centres doesn't glow, as one curve 
     "curve M 160,200 L 100,51 L 40,200 left #fff right #000",
     "curve M 40,200 L 100,51 left #000 right #fff curve M 100,51 L 160,200 left #000 right #fff",
   )
-  image = unblurred("canvas 400 200 {curves}", 1000, 500)
+  image = painted("canvas 400 200 {curves}", 1000, 500)
   expect [image.pixel(249, 127)[0], image.pixel(250, 100)[0], image.pixel(250, 200)[0]]
     == [0, 0, 255]
   expect grey_pixels(image) == 0
@@ -30,7 +25,7 @@ test "a spike whose tip is right on a row of centres doesn't glow, as one curve 
 test "nor does a lick whose cubics meet in a cusp" {
   set_time_limit(120s)
   lick = "curve M 0,140 C 72,141 184,106 253,91 C 184,106 141,35 0,60 left #fff right #000"
-  expect grey_pixels(unblurred("canvas 400 200 {lick}", 1000, 500)) == 0
+  expect grey_pixels(painted("canvas 400 200 {lick}", 1000, 500)) == 0
 }
 
 // The generated test below found each of these.
@@ -71,7 +66,7 @@ test "nor do licks with barbs, sharp bends, or arms that only one column sees cr
     ),
   )
   sides = "left #000 right #fff"
-  expect grey_pixels(unblurred("canvas 40 40 curve {path} {sides}", width, height)) == 0
+  expect grey_pixels(painted("canvas 40 40 curve {path} {sides}", width, height)) == 0
 }
 
 // The next test draws on a canvas of 40 by 40. A path is a list of pieces, each of which has its
@@ -227,7 +222,7 @@ test "every pixel has its own side's colour, however a lick is shaped, placed an
     size = Dimensions { width: rng.between(3, 24), height: rng.between(3, 24) }
     lick = any_lick(edit rng, size)
     curves = any_writing(lick, edit rng)
-    image = unblurred("canvas 40 40 {curves}", size.width, size.height)
+    image = painted("canvas 40 40 {curves}", size.width, size.height)
     Log.line("at {size.width} by {size.height}: {curves}")
     expect grey_pixels(image) == 0
 

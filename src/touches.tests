@@ -1,16 +1,8 @@
-import ./filling { Finish }
-import ./parser
+import ./helpers/painting { painted }
 import ./polyline
-import ./png { Image }
-import ./render
-import ./sizing { Dimensions }
 
 expect F64(margin) > polyline.tolerance + 4.0
 expect F64(margin) + 2.0 * (polyline.tolerance + 1.0) < F64(subpixels) / 4.0
-
-fn painted(drawing: Str, width: Int, height: Int, finish: Finish = :unblurred) -> Image {
-  render.render(parser.parse(drawing), Dimensions { width, height }, finish)
-}
 
 // Its top is at 200,30.
 const arch = "canvas 400 200 curve M 40,180 C 40,-20 360,-20 360,180 Z inside #000 outside #00f"
