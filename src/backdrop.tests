@@ -1,29 +1,19 @@
 import ./area
-import ./paint
-import ./parser
+import ./helpers/framed { Framed }
 import ./pins
-import ./stencil { Cell, full }
+import ./stencil { full }
 
-// What each pixel is held at, by rows, with none for one that's free or beside a curve.
-fn held(width: Int, height: Int, curves: Str) -> List<Cell?> {
-  read = parser.parse("canvas {width} {height} {curves}")
-  frame = Frame { canvas: read.canvas, width, height }
-  outlines = Outlines.of(read.curves, area.ranks(read.curves, frame), frame)
-  var cells = List<Cell?>.filled(width * height, none)
-  for y, row in pins.pin_curves(read.curves, frame) {
-    for pin in pins_for(row, y, outlines, frame) {
-      cells[y * width + pin.x] = pin.paint(read.curves, read.canvas)
-    }
-  }
-
-  cells
+// Each row's pins on the picture's edge, without those of the pixels that are beside a curve.
+fn edge_pins(framed: Framed) -> List<List<Pin>> {
+  (curves, frame) = (framed.curves, framed.frame)
+  outlines = Outlines.of(curves, area.ranks(curves, frame), frame)
+  beside = pins.pin_curves(curves, frame)
+  List.filled_by(beside.size, y => pins_for(beside[y], y, outlines, frame))
 }
 
-// Shows the first digit of each held pixel's red, and a dot for any other.
 fn sketch(width: Int, height: Int, curves: Str) -> Text {
-  digits =
-    held(width, height, curves).map(cell => cell.map(lanes => (paint.level(lanes[0]) / 17).hex(1)))
-  digits.chunks(width).map(row => row.map(digit => digit else ".").join("")).join(" ")
+  framed = Framed(width, height, curves)
+  framed.sketch(edge_pins(framed))
 }
 
 fn box(left: Int, top: Int, right: Int, bottom: Int, inside: Str) -> Text {
@@ -61,7 +51,7 @@ test "curves that the pixel isn't inside colour nothing" {
 }
 
 test "a pixel is held at the curve's softness too" {
-  expect held(4, 1, "{box(-2, -2, 6, 3, "#100")} soft 1")
-      .map(cell => cell.map(lanes => Int(lanes[3])))
+  framed = Framed(4, 1, "{box(-2, -2, 6, 3, "#100")} soft 1")
+  expect framed.held(edge_pins(framed)).map(cell => cell.map(lanes => Int(lanes[3])))
     == List<Int?>.filled(4, full / 4)
 }

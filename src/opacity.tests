@@ -1,6 +1,7 @@
 // The rules of the fill, within one layer.
 import random
 import ./filling { Finish }
+import ./helpers/framed { Framed }
 import ./parser
 import ./plain as relaxation
 import ./png { Image }
@@ -67,15 +68,8 @@ test "a flat colour comes out as it was written, however faint" (rgb: [u8; 3], o
 
 // What plain relaxation makes of a stroke that has 1 on its left, and 0 on its right.
 fn settled(path: Str, frame: Frame) -> List<F64> {
-  read = parser.parse("canvas {frame.width} {frame.height} curve {path} left #fff right #000")
-  var fixed = List<F64?>.filled(frame.width * frame.height, none)
-  for y, row in filling.pin_rows(read.curves, frame) {
-    for pin in row {
-      is_left = pin.paint(read.curves, read.canvas)[0] > 0
-      fixed[y * frame.width + pin.x] = if is_left { 1.0 } else { 0.0 }
-    }
-  }
-
+  levels = Framed(frame.width, frame.height, "curve {path} left #fff right #000").pinned_levels(0)
+  fixed = levels.map(pinned => pinned.map(red => red / 255.0))
   relaxation.settle_sooner(fixed, frame.width, 0.0)
 }
 

@@ -1,48 +1,24 @@
 // The rules of the fill, on pictures that go through the wide solver, as real artwork does. None of
 // these tests relies on the plain solver.
 import random
-import ./filling
-import ./parser
+import ./helpers/framed { Framed }
+import ./helpers/polygons { Corner, is_in_polygon, path_through, point_text }
 import ./plain as relaxation
-import ./polyline { Frame }
 
 type Width = Int where min_wide <= it <= 200
 type Height = Int where 21 <= it <= 100
 type LowHeight = Int where 1 <= it <= 40
 
-// In half pixels, so that corners and sides often land right on pixel centres.
-type Corner = (Int, Int)
+// Corners are in half pixels.
+const halves = 2
 
 fn any_corners(edit rng: random.Rng, count: Int, width: Int, height: Int) -> List<Corner> {
   List.filled_by(count, _ => (rng.between(-9, 2 * width + 9), rng.between(-9, 2 * height + 9)))
 }
 
-fn point_text(corner: Corner) -> Text { "{F64(corner.0) / 2.0},{F64(corner.1) / 2.0}" }
-
-fn path_of(corners: [Corner]) -> Text {
-  "M " + corners.map(corner => point_text(corner)).join(" L ")
-}
-
 fn filled(width: Side, height: Side, curves: Str) -> Picture {
   expect suits_wide_solver(width, height)
-  read = parser.parse("canvas {width} {height} {curves}")
-  filling.fill(read.curves, Frame { canvas: read.canvas, width, height }, :unblurred)
-}
-
-// The even-odd rule, for a point that's a hair to the right of the pixel's centre and just below.
-fn is_in_polygon(corners: [Corner], pixel_x: Int, pixel_y: Int) -> Bool {
-  (x, y) = (2 * pixel_x + 1, 2 * pixel_y + 1)
-  var is_in = false
-  for i, from in corners {
-    to = corners[(i + 1) % corners.size]
-    (top, bottom) = if from.1 < to.1 { (from, to) } else { (to, from) }
-    if top.1 <= y < bottom.1
-        and (bottom.0 - top.0) * (y - top.1) <= (x - top.0) * (bottom.1 - top.1) {
-      is_in = not is_in
-    }
-  }
-
-  is_in
+  Framed(width, height, curves).filled()
 }
 
 test "a picture that's narrow, or fairly narrow and very tall, goes through the plain solver" {
@@ -63,15 +39,15 @@ test "no colour leaks across a closed curve in a wide picture" (
 
   // The strokes have no red or green. So red can only come from the inside, and green from outside.
   strokes = List.filled_by(seed % 3, _ => {
-    "curve {path_of(any_corners(edit rng, 2, width, height))} left #00f right #008"
+    "curve {path_through(any_corners(edit rng, 2, width, height), halves)} left #00f right #008"
   })
 
-  curves = "{strokes.join(" ")} curve {path_of(corners)} Z"
+  curves = "{strokes.join(" ")} curve {path_through(corners, halves)} Z"
   dark = filled(width, height, "{curves} inside #000 outside #000")
   painted = filled(width, height, "{curves} inside #f00 #800 outside #0f0 #080")
   for y in 0..height {
     for x in 0..width {
-      other_side = Int(is_in_polygon(corners, x, y))
+      other_side = Int(is_in_polygon(corners, halves, x, y))
       expect painted.at(x, y)[other_side] == dark.at(x, y)[other_side]
     }
   }
@@ -87,24 +63,18 @@ test "each side of a closed curve is filled with its own colour" (
   // The first corners make sure that the curve passes between some pixels.
   var rng = random.new(seed)
   corners = [(4, 4), (30, 9)].list() + any_corners(edit rng, 1 + seed % 6, width, height)
-  picture = filled(width, height, "curve {path_of(corners)} Z inside #f00 outside #000")
+  picture =
+    filled(width, height, "curve {path_through(corners, halves)} Z inside #f00 outside #000")
   for y in 0..height {
     for x in 0..width {
-      expected = if is_in_polygon(corners, x, y) { 255.0 } else { 0.0 }
+      expected = if is_in_polygon(corners, halves, x, y) { 255.0 } else { 0.0 }
       expect (F64(picture.at(x, y)[0]) / 4096.0).is_near(expected, 0.25)
     }
   }
 }
 
 fn expect_agreement(width: Side, height: Side, curves: Str, lane: Int) {
-  read = parser.parse("canvas {width} {height} {curves}")
-  var fixed = List<F64?>.filled(width * height, none)
-  for y, row in filling.pin_rows(read.curves, Frame { canvas: read.canvas, width, height }) {
-    for pin in row {
-      fixed[y * width + pin.x] = F64(pin.paint(read.curves, read.canvas)[lane]) / 4096.0
-    }
-  }
-
+  fixed = Framed(width, height, curves).pinned_levels(lane)
   picture = filled(width, height, curves)
   for at, expected in relaxation.settle_sooner(fixed, width, F64(paint.primer[lane]) / 4096.0) {
     found = F64(picture.at(at % width, at / width)[lane]) / 4096.0
@@ -120,7 +90,7 @@ test "a wide picture is within a quarter of a level of plain relaxation" (
   set_time_limit(120s)
   var rng = random.new(seed)
   curves = List.filled_by(1 + seed % 3, _ => {
-    points = any_corners(edit rng, 4, width, height).map(corner => point_text(corner))
+    points = any_corners(edit rng, 4, width, height).map(corner => point_text(corner, halves))
     "curve M {points[0]} C {points[1..].join(" ")} left #f0f #8f0 right #0f8 #300 soft 0 {width}"
   })
 

@@ -1,35 +1,11 @@
-import ./filling
-import ./parser
+import ./helpers/framed { Framed }
+import ./helpers/polygons { Corner, is_in_polygon, path_through, point_text }
 import ./picture { Picture }
 import ./plain as relaxation
-import ./stencil { Value }
 
-// The first lane of each pixel, by rows, with none for a free one.
-fn pinned_reds(
-  width: Int,
-  height: Int,
-  curves: Str,
-  pin_all: fn([Curve], Frame) -> List<List<Pin>>,
-) -> List<Value?> {
-  read = parser.parse("canvas {width} {height} {curves}")
-  var reds = List<Value?>.filled(width * height, none)
-  for y, row in pin_all(read.curves, Frame { canvas: read.canvas, width, height }) {
-    for pin in row {
-      reds[y * width + pin.x] = pin.paint(read.curves, read.canvas)[0]
-    }
-  }
-
-  reds
-}
-
-// Shows the first digit of each pinned pixel's red, and a dot for a free one.
 fn sketch(width: Int, height: Int, curves: Str) -> Text {
-  pinned_reds(width, height, curves, pin_curves)
-    .chunks(width)
-    .map(
-      row => row.map(red => red.map(value => (paint.level(value) / 17).hex(1)) else ".").join("")
-    )
-    .join(" ")
+  framed = Framed(width, height, curves)
+  framed.sketch(pin_curves(framed.curves, framed.frame))
 }
 
 test "left and right are those of someone who travels along the curve" {
@@ -73,30 +49,21 @@ test "curves that lie along a closed one don't paint through it" {
   }
 }
 
-// Quarter pixels, so that corners and sides often land right on pixel centres and on each other.
+// Corners are in quarter pixels.
+const quarters = 4
+
 type Quarter = Int where -8 <= it <= 72
 
+fn corners_of(start: (Quarter, Quarter), rest: [(Quarter, Quarter)]) -> List<Corner> {
+  ([start] + rest).map(((x, y)) => (Int(x), Int(y)))
+}
+
+// The path comes back to its start.
 fn path_of(start: (Quarter, Quarter), rest: [(Quarter, Quarter)]) -> Text {
-  "M " + ([start] + rest + [start]).map(((x, y)) => "{F64(x) / 4.0} {F64(y) / 4.0}").join(" L ")
+  path_through(corners_of(start, rest + [start]), quarters)
 }
 
-// The even-odd rule in floating point, for a point that's a little off the pixel's centre.
-fn is_in_polygon(corners: [(Quarter, Quarter)], pixel_x: Int, pixel_y: Int) -> Bool {
-  (x, y) = (F64(4 * pixel_x + 2) + 1e-4, F64(4 * pixel_y + 2) + 1e-8)
-  var is_in = false
-  for i, from in corners {
-    to = corners[(i + 1) % corners.size]
-    (x0, y0, x1, y1) = (F64(from.0), F64(from.1), F64(to.0), F64(to.1))
-    if (y0 < y) != (y1 < y) and x0 + (x1 - x0) * (y - y0) / (y1 - y0) < x { is_in = not is_in }
-  }
-
-  is_in
-}
-
-fn solved(curves: Str) -> Picture {
-  read = parser.parse("canvas 16 15 {curves}")
-  filling.fill(read.curves, Frame { canvas: read.canvas, width: 16, height: 15 }, :unblurred)
-}
+fn solved(curves: Str) -> Picture { Framed(16, 15, curves).filled() }
 
 test "no colour leaks across a closed curve, however it twists" (
   start: (Quarter, Quarter),
@@ -113,7 +80,7 @@ test "no colour leaks across a closed curve, however it twists" (
   painted = solved("{others} {path} inside #f00 #800 outside #0f0 #080")
   for y in 0..15 {
     for x in 0..16 {
-      other_side = if is_in_polygon([start] + rest, x, y) { 1 } else { 0 }
+      other_side = if is_in_polygon(corners_of(start, rest), quarters, x, y) { 1 } else { 0 }
       expect painted.at(x, y)[other_side] == plain.at(x, y)[other_side]
     }
   }
@@ -144,14 +111,12 @@ test "drawn curves are filled to within a quarter of a level of plain relaxation
 ) {
   curves = cubics
     .map(controls => {
-      [start, first, second, end] = controls
-      rest = [first, second, end].map(((x, y)) => "{F64(x) / 4.0} {F64(y) / 4.0}").join(" ")
-      "curve M {F64(start.0) / 4.0} {F64(start.1) / 4.0} C {rest} left #f00 #800 right #000 #300"
+      points = controls.map(((x, y)) => point_text((x, y), quarters))
+      "curve M {points[0]} C {points[1..].join(" ")} left #f00 #800 right #000 #300"
     })
     .join(" ")
 
-  fixed =
-    pinned_reds(16, 15, curves, filling.pin_rows).map(red => red.map(value => F64(value) / 4096.0))
+  fixed = Framed(16, 15, curves).pinned_levels(0)
   filled = solved(curves)
   for at, expected in relaxation.settle(fixed, 16, 128.0) {
     expect (F64(filled.at(at % 16, at / 16)[0]) / 4096.0).is_near(expected, 0.25)

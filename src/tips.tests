@@ -1,26 +1,11 @@
-import ./filling
+import ./helpers/framed { Framed }
 import ./junctions
-import ./paint
-import ./parser
 
-// Shows the first digit of each pinned pixel's red, and a dot for a free one. The second sketch is
-// from after the tips are settled.
+// Sketches the pins before the tips are settled, and after.
 fn sketches(width: Int, height: Int, curves: Str) -> List<Text> {
-  read = parser.parse("canvas {width} {height} {curves}")
-  frame = Frame { canvas: read.canvas, width, height }
-  before = pins.pin_curves(junctions.joined(read.curves, frame), frame)
-  [before, filling.pin_rows(read.curves, frame)].map(
-    rows => rows
-      .map(row => {
-        var digits = List<Text>.filled(width, ".")
-        for pin in row {
-          digits[pin.x] = (paint.level(pin.paint(read.curves, read.canvas)[0]) / 17).hex(1)
-        }
-
-        digits.join("")
-      })
-      .join(" ")
-  )
+  framed = Framed(width, height, curves)
+  before = pins.pin_curves(junctions.joined(framed.curves, framed.frame), framed.frame)
+  [framed.sketch(before), framed.sketch(framed.final_pins())]
 }
 
 test "a pixel beside a tip takes the outside colour of the arm on its own side" {
