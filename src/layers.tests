@@ -2,41 +2,16 @@
 import random
 import ./drawing { Drawing }
 import ./filling { Finish }
+import ./helpers/scribbles { any_curves, any_path }
 import ./mirror
 import ./parser
 import ./plain/render as plain
 import ./render
 import ./sizing { Dimensions }
 
-fn any_path(edit rng: random.Rng) -> Text {
-  points =
-    List.filled_by(5, _ => "{F64(rng.between(-20, 140)) / 2.0} {F64(rng.between(-10, 50)) / 2.0}")
-  "M {points[0]} C {points[1]} {points[2]} {points[3]} L {points[4]}"
-}
-
-fn any_colour(edit rng: random.Rng, is_opaque: Bool) -> Text {
-  opacity = if is_opaque { 255 } else { [0, 0, 255, rng.below(256)][rng.below(4)] }
-  "#{rng.below(1 << 24).hex(6)}{opacity.hex(2)}"
-}
-
-fn any_curves(edit rng: random.Rng, is_opaque: Bool) -> Text {
-  var text = ""
-  for _ in 0..rng.below(4) {
-    sides = List.filled_by(
-      2,
-      _ => List.filled_by(rng.between(1, 2), _ => any_colour(edit rng, is_opaque)).join(" "),
-    )
-    (first, second) = if rng.below(2) == 0 { ("Z inside", "outside") } else { ("left", "right") }
-    text.add(" curve {any_path(edit rng)} {first} {sides[0]} {second} {sides[1]}")
-    if rng.below(3) == 0 { text.add(" soft {rng.below(3)} {rng.below(5)}") }
-  }
-
-  text
-}
-
 fn any_base(edit rng: random.Rng) -> Text {
-  tank = if rng.below(2) == 0 { "tank {any_path(edit rng)} Z" } else { "" }
-  "canvas 60 20 {tank} {any_curves(edit rng, true)}"
+  tank = if rng.below(2) == 0 { "tank {any_path(edit rng, :opaque)} Z" } else { "" }
+  "canvas 60 20 {tank} {any_curves(edit rng, :opaque)}"
 }
 
 fn any_drawing(seed: Int) -> Drawing {
@@ -45,7 +20,7 @@ fn any_drawing(seed: Int) -> Drawing {
   for i in 0..rng.between(1, 3) {
     opacity = [100, 50, rng.below(101)][rng.below(3)]
     text.add(" layer coat-{i} opacity {opacity} {if rng.below(3) == 0 { "candy" } else { "" }}")
-    text.add(any_curves(edit rng, false))
+    text.add(any_curves(edit rng, :see_through))
   }
 
   parser.parse(text)
@@ -114,7 +89,7 @@ test "an opaque layer is exactly the drawing of its own curves, whatever is belo
   var rng = random.new(seed)
   (base, size) = (any_base(edit rng), any_size(seed))
   around = "curve M -99 -99 L 199 -99 L 199 99 L -99 99 Z inside #f80 #08f outside #000"
-  design = parser.parse("{base} layer top {any_curves(edit rng, true)} {around}")
+  design = parser.parse("{base} layer top {any_curves(edit rng, :opaque)} {around}")
   alone = Drawing { ..design, curves: design.layers[0].curves, layers: [] }
   expect render.render(design, size, finish) == render.render(alone, size, finish)
 }

@@ -1,4 +1,5 @@
 import random
+import ./helpers/scribbles { any_curves, any_path }
 import ./parser
 import ./plain/render as plain
 import ./sample
@@ -20,24 +21,10 @@ test "a drawing looks the same at five times the size" {
   expect differences.sum() <= 2 * differences.size
 }
 
-fn any_path(edit rng: random.Rng) -> Text {
-  points =
-    List.filled_by(5, _ => "{F64(rng.between(-40, 280)) / 4.0} {F64(rng.between(-20, 100)) / 4.0}")
-  "M {points[0]} C {points[1]} {points[2]} {points[3]} L {points[4]}"
-}
-
-// Curves that cross each other and the canvas's edges, with any softness.
 fn any_drawing(seed: Int) -> Drawing {
-  var rng = random.new(seed), text = "canvas 60 20"
-  if seed % 3 > 0 { text.add(" tank {any_path(edit rng)} Z") }
-  for _ in 0..rng.below(7) {
-    colours = List.filled_by(2, _ => "#{rng.below(1 << 24).hex(6)} #{rng.below(1 << 12).hex(3)}")
-    (first, second) = if rng.below(2) == 0 { ("Z inside", "outside") } else { ("left", "right") }
-    text.add(" curve {any_path(edit rng)} {first} {colours[0]} {second} {colours[1]}")
-    if rng.below(2) == 0 { text.add(" soft {rng.below(3)} {rng.below(8).pow(2)}") }
-  }
-
-  parser.parse(text)
+  var rng = random.new(seed)
+  tank = if seed % 3 > 0 { "tank {any_path(edit rng, :hazy)} Z" } else { "" }
+  parser.parse("canvas 60 20 {tank} {any_curves(edit rng, :hazy)}")
 }
 
 type Width = Int where 1 <= it <= 200
