@@ -2,12 +2,11 @@
 """Renders hundreds of curves at full size with the built program, $PROGRAM."""
 import hashlib
 import math
-import os
 import random
 import struct
-import subprocess
-import time
 import zlib
+
+from measuring import measured_render, output_of
 
 # A large render takes about 2 seconds on four cores. This leaves room for a slow, busy machine.
 # It needs the optimized build that `stet test --thorough --scripts` makes.
@@ -30,8 +29,7 @@ def tangle(count):
 
 
 def sample(style):
-    command = [os.environ["PROGRAM"], "sample", "--style", style, "--seed", "2"]
-    return subprocess.run(command, check=True, capture_output=True, text=True).stdout
+    return output_of("sample", "--style", style, "--seed", "2")
 
 
 def whole_tank():
@@ -61,20 +59,11 @@ def whole_tank():
 
 def render(drawing, width, height, *options, cores=None):
     """Checks the time, the memory and the PNG's structure. Returns its filtered rows."""
-    with open("drawing", "w") as file:
-        file.write(drawing)
     size = ["--width", str(width), "--height", str(height)]
-    command = [os.environ["PROGRAM"], "render", "drawing", "-o", "out.png", *size, *options]
-    start = time.monotonic()
-    child = subprocess.Popen(command, env=os.environ | ({"STET_CORES": str(cores)} if cores else {}))
-    _, status, usage = os.wait4(child.pid, 0)
-    seconds, peak = time.monotonic() - start, usage.ru_maxrss * 1024
-    print(f"{width} x {height}, {cores or 'all'} cores: {seconds:.2f} s, {peak >> 20} MB")
-    assert status == 0 and seconds < MAX_SECONDS
+    png, seconds, peak = measured_render(f"{width} x {height}", drawing, *size, *options, cores=cores)
+    assert seconds < MAX_SECONDS
     assert peak < MAX_BYTES_PER_PIXEL * width * height + SPARE_BYTES
 
-    with open("out.png", "rb") as file:
-        png = file.read()
     assert struct.unpack(">II", png[16:24]) == (width, height)
     at, stream = 8, b""
     while at < len(png):
@@ -116,8 +105,7 @@ for cores in (2, 3, 8):
     assert render(tangle(600), 1501, 777, cores=cores) == on_one
 
 # The other flank, which is flipped on all cores.
-command = [os.environ["PROGRAM"], "mirror", "-"]
-far = subprocess.run(command, input=tangle(600), check=True, capture_output=True, text=True).stdout
+far = output_of("mirror", "-", piped=tangle(600))
 assert render(far, 1501, 777, cores=1) == render(far, 1501, 777, cores=3) != on_one
 
 # One speck colours eight megapixels.

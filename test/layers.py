@@ -1,11 +1,8 @@
 #!/usr/bin/env python3
 """Paints layered tanks at full size with the built program, $PROGRAM."""
-import os
 import random
-import subprocess
-import time
 
-PROGRAM = os.environ["PROGRAM"]
+from measuring import measured_render, output_of
 
 # No coat here takes over 2 seconds on four cores. This leaves room for a slow, busy machine.
 MAX_SECONDS_PER_COAT = 20
@@ -24,25 +21,18 @@ def licks(rng, count):
 
 def layered(layers, curves_each):
     rng = random.Random(1)
-    base = subprocess.run([PROGRAM, "sample"], check=True, capture_output=True, text=True).stdout
+    base = output_of("sample")
     headings = [f"layer coat-{i} opacity 80 {'candy' if i % 3 == 1 else ''}" for i in range(layers)]
     return base + "".join(f"\n{heading}\n{licks(rng, curves_each)}" for heading in headings)
 
 
 def render(drawing, width, *options, cores=4):
     """Returns the PNG and the peak memory."""
-    with open("drawing", "w") as file:
-        file.write(drawing)
-    command = [PROGRAM, "render", "drawing", "-o", "out.png", "--width", str(width), *options]
-    start = time.monotonic()
-    child = subprocess.Popen(command, env=os.environ | {"STET_CORES": str(cores)})
-    _, status, usage = os.wait4(child.pid, 0)
-    seconds, peak = time.monotonic() - start, usage.ru_maxrss * 1024
     layers = drawing.count("layer ")
-    print(f"{layers} layers, {width} wide, {cores} cores: {seconds:.2f} s, {peak >> 20} MB")
-    assert status == 0 and seconds < MAX_SECONDS_PER_COAT * (layers + 1)
-    with open("out.png", "rb") as file:
-        return file.read(), peak
+    label = f"{layers} layers, {width} wide"
+    png, seconds, peak = measured_render(label, drawing, "--width", str(width), *options, cores=cores)
+    assert seconds < MAX_SECONDS_PER_COAT * (layers + 1)
+    return png, peak
 
 
 # Memory doesn't grow with the layers. If the 20 extra ones were kept, they'd take 4 bytes a pixel
@@ -60,7 +50,7 @@ assert with_tapes - with_few < 100 * 1500 * 750 / 2
 
 # The same pixels on any number of threads, on either flank, and for one coat alone.
 near = layered(2, 50)
-far = subprocess.run([PROGRAM, "mirror", "-"], input=near, check=True, capture_output=True, text=True).stdout
+far = output_of("mirror", "-", piped=near)
 for drawing, options in ((near, []), (far, []), (near, ["--only", "coat-1"])):
     pictures = {render(drawing, 701, *options, cores=cores)[0] for cores in (1, 2, 3, 8)}
     assert len(pictures) == 1
