@@ -2,7 +2,7 @@
 // curves' points may have a say in that.
 import random { Rng }
 import ./filling { Finish }
-import ./helpers/painting { painted_on }
+import ./helpers/painting { all_around, painted_on }
 import ./parser
 
 test "whichever way a design leans, its left is painted on the left" {
@@ -52,7 +52,7 @@ test "nor do its colours change what a tape lets through" {
   rest = """
     curve M 100,80 L 180,160 left #fff right clear
     layer ghost within tape
-    curve M -20,-20 L 420,-20 L 420,220 L -20,220 Z inside #f00 outside #f00
+    curve {all_around} inside #f00 outside #f00
     """
   images =
     centre_strokes.map(stroke => painted_on(400, 200, "layer tape opacity 0 {stroke} {rest}"))

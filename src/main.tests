@@ -2,6 +2,7 @@
 // run it in the same way, for the safety of files and for what each kind of drawing looks like.
 import server/scenarios { CommandResult, read_file, read_file_bytes, run_command, write_file }
 import ./decoding
+import ./helpers/previews { previewed, shown_as }
 import ./png { Image }
 
 // A fade from black at the left edge to a red of 70 at the right.
@@ -15,7 +16,7 @@ pub fn with_tool(scene: fn()) {
   scenarios.run(main, autostart: false, files: [("fade", fade)], scene)
 }
 
-fn image_at(path: Str) -> Image {
+pub fn image_at(path: Str) -> Image {
   decoding.read_png(read_file_bytes(path) else panic("no image"))
 }
 
@@ -89,301 +90,6 @@ test "preview saves a thumbnail, or shows a smaller one" with scenarios {
     lines = run_command("preview fade").stdout.lines().map(line => line.count("▀"))
     expect lines == List.filled(10, 80)
     expect run_command("preview fade --size 1").stdout == "\u{1b}[0;38;2;35;0;0m▀\u{1b}[0m\n"
-  })
-}
-
-// What `preview` shows of a drawing on a canvas of 400 by 200, with ^ for each escape.
-fn previewed(curves: Str, size: Int, options: Str = "") -> Text {
-  write_file("art", "canvas 400 200\n{curves}")
-  shown = run_command("preview art --size {size} {options}")
-  expect (shown.exit_code, shown.stderr) == (0, "")
-  shown.stdout.replace("\u{1b}", "^")
-}
-
-test "a cubic keeps its shape when a stroke ends on its chord" with scenarios {
-  with_tool(() => {
-    curves = """
-      tank M 88.889,40 L 133.333,40 L 133.333,80 L 88.889,80 Z
-      curve M 20,20 C 150,0 350,20 380,140 L 20,180 Z inside #f00 outside #0f0
-      curve M 110,50 L 100,120 left #f00 right #f00
-      """
-    clear = "^[0m "
-    expect previewed(curves, 9)
-      == "{clear.repeat(2)}^[0;38;2;255;0;0m▄{clear.repeat(6)}^[0m\n"
-        + "{clear.repeat(9)}^[0m\n".repeat(2)
-  })
-}
-
-test "a stroke along half of an arch paints nothing" with scenarios {
-  with_tool(() => {
-    curves = """
-      curve M 40,180 C 40,-20 360,-20 360,180 Z inside #00f outside #00f
-      curve M 40,180 C 40,80 120,30 200,30 left #f00 right #f00
-      """
-    expect previewed(curves, 3) == "^[38;2;0;0;255;48;2;0;0;255m▀".repeat(3) + "^[0m\n"
-  })
-}
-
-test "a highlight that's fitted inside an arch doesn't paint outside it" with scenarios {
-  with_tool(() => {
-    curves = """
-      tank M 0,0 L 50,0 L 50,50 L 0,50 Z
-      curve M 40,180 C 40,-20 360,-20 360,180 Z inside #000 outside #00f
-      curve M 200,30 C 160,30 120,42.5 90,67.5 L 200,150 Z inside #f00 outside #000
-      """
-    clear = "^[0m "
-    expect previewed(curves, 8)
-      == "^[0;38;2;0;0;255m▀{clear.repeat(7)}^[0m\n{clear.repeat(8)}^[0m\n"
-  })
-}
-
-test "a background that's drawn around the canvas colours it" with scenarios {
-  with_tool(() => {
-    around = "curve M -20,-20 L 420,-20 L 420,220 L -20,220 Z inside #f00 outside #00f"
-    expect previewed(around, 2) == "^[0;38;2;255;0;0m▀".repeat(2) + "^[0m\n"
-  })
-}
-
-test "only the nearest closed curve around it does, with its colours straight outward"
-    with scenarios {
-  with_tool(() => {
-    curves = """
-      curve M -300,-300 L 700,-300 L 700,500 L -300,500 Z inside #00f outside #000
-      curve M -100,-100 L 500,-100 L 500,300 L -100,300 Z
-        inside #fff@0 #f00@4 #f00@96 #fff@100 outside #00f
-      curve M -60,50 L -20,50 L -20,150 L -60,150 Z inside #0f0 outside #0f0
-      curve M 100,-30 L 300,-30 left #ff0 right #ff0
-      """
-    expect previewed(curves, 4) == "^[38;2;255;0;0;48;2;255;0;0m▀".repeat(4) + "^[0m\n"
-  })
-}
-
-// A line of a preview, from each character's upper and lower colours.
-fn shown_as(pairs: [(Str, Str)]) -> Text {
-  pairs.map(((upper, lower)) => "^[38;2;{upper};48;2;{lower}m▀").join("") + "^[0m\n"
-}
-
-fn shown_as_stripes(colours: [Str]) -> Text { shown_as(colours.map(colour => (colour, colour))) }
-
-test "a badge leaves the shading around it alone" with scenarios {
-  set_time_limit(120s)
-  with_tool(() => {
-    curves = """
-      curve M 0,0 L 0,200 left #000 right #000
-      curve M 400,0 L 400,200 left #f0f0f0 right #f0f0f0
-      layer badge
-      curve M 100,100 L 200,100 L 200,220 L 100,220 Z inside #f80 outside clear
-      layer spare
-      """
-    expect previewed(curves, 4) == shown_as([
-      ("30;30;30", "30;30;30"),
-      ("90;90;90", "255;136;0"),
-      ("150;150;150", "150;150;150"),
-      ("210;210;210", "210;210;210"),
-    ])
-  })
-}
-
-test "see-through layers go on in order" with scenarios {
-  set_time_limit(120s)
-  with_tool(() => {
-    curves = """
-      curve M -20,-20 L 420,-20 L 420,220 L -20,220 Z inside #00f outside #00f
-      layer ghost opacity 60
-      curve M 100,-20 L 300,-20 L 300,220 L 100,220 Z inside #f00 outside clear
-      layer mist
-      curve M 200,-20 L 420,-20 L 420,220 L 200,220 Z inside #0f03 outside #fff0
-      """
-    expect previewed(curves, 4)
-      == shown_as_stripes(["0;0;255", "153;0;102", "122;51;82", "0;51;204"])
-  })
-}
-
-test "candy tints what's below it" with scenarios {
-  set_time_limit(120s)
-  with_tool(() => {
-    curves = """
-      curve M 200,-20 L 200,220 left #646464 right #c8c8c8
-      layer apple candy
-      curve M 100,-20 L 420,-20 L 420,100 L 100,100 Z inside #ff3300 outside clear
-      curve M 100,100 L 420,100 L 420,220 L 100,220 Z inside #ff330099 outside clear
-      """
-    expect previewed(curves, 4) == shown_as([
-      ("200;200;200", "200;200;200"),
-      ("200;40;0", "200;104;80"),
-      ("100;20;0", "100;52;40"),
-      ("100;20;0", "100;52;40"),
-    ])
-  })
-}
-
-test "a colour fades without darkening" with scenarios {
-  set_time_limit(120s)
-  with_tool(() => {
-    curves = """
-      curve M -20,-20 L 420,-20 L 420,220 L -20,220 Z inside #fff0f0 outside #fff0f0
-      layer fade
-      curve M 0,0 L 0,200 left #f00 right #f00
-      curve M 400,0 L 400,200 left #0000ff00 right #0000ff00
-      """
-    expect previewed(curves, 4)
-      == shown_as_stripes(["255;30;30", "255;90;90", "255;150;150", "255;210;210"])
-  })
-}
-
-test "--only shows one coat over nothing, candy or not" with scenarios {
-  set_time_limit(120s)
-  with_tool(() => {
-    curves = """
-      curve M -20,-20 L 420,-20 L 420,220 L -20,220 Z inside #00f outside #00f
-      layer flame candy opacity 60
-      curve M 100,-20 L 420,-20 L 420,220 L 100,220 Z inside #f80 outside clear
-      layer top
-      curve M -20,-20 L 420,-20 L 420,220 L -20,220 Z inside #0f0 outside #0f0
-      tank M 0,0 L 400,0 L 400,100 L 300,100 L 300,200 L 0,200 Z
-      """
-    expect previewed(curves, 4, "--only flame")
-      == "^[0m " + "^[38;2;255;136;0;48;2;255;136;0m▀".repeat(2) + "^[0;38;2;255;136;0m▀^[0m\n"
-  })
-}
-
-test "a lone coat has its full colour, and its opacity times its layer's and the tank's"
-    with scenarios {
-  with_tool(() => {
-    write_file(
-      "art",
-      """
-        canvas 4 1
-        tank M 0,0 L 2.5,0 L 2.5,1 L 0,1 Z
-        curve M 0,0 L 0,1 left #123 right #123
-        layer tint opacity 30 candy
-        curve M 1,-1 L 1,2 left #ff8800cc right clear
-        layer unseen opacity 0.1
-        curve M 1,-1 L 1,2 left #fff right #fff
-        layer spare
-        """,
-    )
-    nothing = List.filled(16, 0)
-    for (name, pixels) in [
-      ("base", [17, 34, 51, 255, 17, 34, 51, 255, 17, 34, 51, 128, 0, 0, 0, 0].list()),
-      ("tint", [0, 0, 0, 0, 255, 136, 0, 61, 255, 136, 0, 31, 0, 0, 0, 0].list()),
-      ("unseen", nothing),
-      ("spare", nothing),
-    ] {
-      expect run_command("render art -o out.png --only {name}") == CommandResult {}
-      expect image_at("out.png").bytes.map(byte => Int(byte)) == pixels
-    }
-  })
-}
-
-test "--only refuses a name that no layer has, and writes nothing" with scenarios {
-  with_tool(() => {
-    write_file(
-      "art",
-      """
-        canvas 400 200
-        layer flame
-        curve M 100,50 L 200,50 L 200,150 L 100,150 Z inside #f00 outside clear
-        """,
-    )
-    command = each("render art -o coat.png", "preview art -o coat.png", "preview art")
-    name = each("flames", "Flame")
-    expect run_command("{command} --only {name}")
-      == refusal(2, "the drawing has no layer called `{name}`")
-    expect read_file_bytes("coat.png") is none
-  })
-}
-
-test "tips stay within their flame" with scenarios {
-  set_time_limit(120s)
-  with_tool(() => {
-    curves = """
-      curve M -20,-20 L 420,-20 L 420,220 L -20,220 Z inside #204060 outside #204060
-      layer flame
-      curve M 100,-20 L 300,-20 L 300,100 L 100,100 Z inside #f80 outside clear
-      layer tips within flame
-      curve M 200,-20 L 420,-20 L 420,220 L 200,220 Z inside #f00 outside clear
-      """
-    blue = "32;64;96"
-    expect previewed(curves, 4)
-      == shown_as([(blue, blue), ("255;136;0", blue), ("255;0;0", blue), (blue, blue)])
-  })
-}
-
-test "a tape needn't be seen, and what's within it goes on in its own place" with scenarios {
-  set_time_limit(120s)
-  with_tool(() => {
-    curves = """
-      curve M -20,-20 L 420,-20 L 420,220 L -20,220 Z inside #c8c8c8 outside #c8c8c8
-      layer tape opacity 0 candy
-      curve M 100,-20 L 200,-20 L 200,220 L 100,220 Z inside #0f0 outside clear
-      curve M 200,-20 L 300,-20 L 300,220 L 200,220 Z inside #00000099 outside clear
-      layer stripe
-      curve M -20,100 L 420,100 L 420,220 L -20,220 Z inside #00f outside clear
-      layer ghost within tape opacity 50
-      curve M -20,-20 L 420,-20 L 420,220 L -20,220 Z inside #ff0000cc outside clear
-      """
-    expect previewed(curves, 4) == shown_as([
-      ("200;200;200", "0;0;255"),
-      ("222;120;120", "102;0;153"),
-      ("213;152;152", "61;0;194"),
-      ("200;200;200", "0;0;255"),
-    ])
-  })
-}
-
-test "several layers can share a tape" with scenarios {
-  set_time_limit(120s)
-  with_tool(() => {
-    curves = """
-      curve M -20,-20 L 420,-20 L 420,220 L -20,220 Z inside #dcdcdc outside #dcdcdc
-      layer tape opacity 0
-      curve M 100,-20 L 420,-20 L 420,220 L 100,220 Z inside #00000099 outside clear
-      layer apple candy within tape
-      curve M -20,-20 L 420,-20 L 420,100 L -20,100 Z inside #ff0000cc outside clear
-      layer lime within tape
-      curve M 300,-20 L 420,-20 L 420,220 L 300,220 Z inside #0f0 outside clear
-      """
-    expect previewed(curves, 4) == shown_as([
-      ("220;220;220", "220;220;220"),
-      ("220;115;115", "220;220;220"),
-      ("220;115;115", "220;220;220"),
-      ("88;199;46", "88;241;88"),
-    ])
-  })
-}
-
-test "an empty tape lets nothing through" with scenarios {
-  set_time_limit(120s)
-  with_tool(() => {
-    curves = """
-      curve M -20,-20 L 420,-20 L 420,220 L -20,220 Z inside #204060 outside #204060
-      layer tape
-      layer flood within tape
-      curve M -20,-20 L 420,-20 L 420,220 L -20,220 Z inside #fff outside clear
-      layer badge
-      curve M 300,100 L 420,100 L 420,220 L 300,220 Z inside #f80 outside clear
-      """
-    blue = "32;64;96"
-    expect previewed(curves, 4)
-      == shown_as([(blue, blue), (blue, blue), (blue, blue), (blue, "255;136;0")])
-  })
-}
-
-test "--only shows a coat as it's kept within its tape, without the tape's paint" with scenarios {
-  set_time_limit(120s)
-  with_tool(() => {
-    curves = """
-      curve M -20,-20 L 420,-20 L 420,220 L -20,220 Z inside #00f outside #00f
-      layer flame opacity 10
-      curve M 100,-20 L 420,-20 L 420,100 L 100,100 Z inside #f80 outside clear
-      curve M 100,100 L 200,100 L 200,220 L 100,220 Z inside #f806 outside clear
-      curve M 200,100 L 420,100 L 420,220 L 200,220 Z inside #f809 outside clear
-      layer tips within flame candy
-      curve M -20,-20 L 300,-20 L 300,220 L -20,220 Z inside #80f outside clear
-      """
-    expect previewed(curves, 4, "--only tips")
-      == "^[0m ^[0;38;2;136;0;255m▀^[38;2;136;0;255;48;2;136;0;255m▀^[0m ^[0m\n"
   })
 }
 
