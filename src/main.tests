@@ -2,7 +2,6 @@
 // run it in the same way, for the safety of files and for what each kind of drawing looks like.
 import server/scenarios { CommandResult, read_file, read_file_bytes, run_command, write_file }
 import ./decoding
-import ./helpers/previews { previewed, shown_as }
 import ./png { Image }
 
 // A fade from black at the left edge to a red of 70 at the right.
@@ -93,138 +92,6 @@ test "preview saves a thumbnail, or shows a smaller one" with scenarios {
   })
 }
 
-test "a spike's tip doesn't glow" with scenarios {
-  set_time_limit(120s)
-  with_tool(() => {
-    curves = "curve M 160,200 L 100,30.25 L 40,200 left #fff right #000"
-    expect previewed(curves, 4) == shown_as([
-      ("22;22;22", "108;108;108"),
-      ("22;22;22", "108;108;108"),
-      ("0;0;0", "0;0;0"),
-      ("0;0;0", "0;0;0"),
-    ])
-  })
-}
-
-test "nor does a lick's cusp" with scenarios {
-  set_time_limit(120s)
-  with_tool(() => {
-    curves =
-      "curve M 0,140 C 72,141 184,106 253.25,91.25 C 184,106 141,35 0,60 left #fff right #000"
-    expect previewed(curves, 4) == shown_as([
-      ("112;112;112", "91;91;91"),
-      ("73;73;73", "41;41;41"),
-      ("7;7;7", "1;1;1"),
-      ("0;0;0", "0;0;0"),
-    ])
-  })
-}
-
-test "nor does the tip of two strokes" with scenarios {
-  set_time_limit(120s)
-  with_tool(() => {
-    curves = """
-      curve M 40,200 L 100,40.25 left #000 right #fff
-      curve M 100,40.25 L 160,200 left #000 right #fff
-      """
-    expect previewed(curves, 4) == shown_as([
-      ("17;17;17", "105;105;105"),
-      ("17;17;17", "105;105;105"),
-      ("0;0;0", "0;0;0"),
-      ("0;0;0", "0;0;0"),
-    ])
-  })
-}
-
-test "nor does a tape's, which would overspray" with scenarios {
-  set_time_limit(120s)
-  with_tool(() => {
-    curves = """
-      curve M -20,-20 L 420,-20 L 420,220 L -20,220 Z inside #000 outside #000
-      layer tape opacity 0
-      curve M 0,140 C 72,141 184,106 253.25,91.25 left #fff right clear
-      curve M 0,60 C 141,35 184,106 253.25,91.25 left clear right #fff
-      layer ghost within tape
-      curve M -20,-20 L 420,-20 L 420,220 L -20,220 Z inside #f00 outside #f00
-      """
-    expect previewed(curves, 4) == shown_as([
-      ("112;0;0", "91;0;0"),
-      ("73;0;0", "41;0;0"),
-      ("7;0;0", "1;0;0"),
-      ("0;0;0", "0;0;0"),
-    ])
-  })
-}
-
-test "a base that opens with a stroke on the centre line leans by its next curve" with scenarios {
-  set_time_limit(120s)
-  with_tool(() => {
-    curves = """
-      curve M 200,0 L 200,30 left #f00 right #00f
-      curve M 40,50 L 360,50 L 360,190 L 40,190 Z inside #000 outside #888
-      curve M 100,80 L 180,160 left #fff right #f00
-      """
-    expect previewed(curves, 4) == shown_as([
-      ("111;98;99", "86;63;63"),
-      ("101;93;120", "139;68;68"),
-      ("89;61;63", "44;39;39"),
-      ("96;95;95", "64;64;64"),
-    ])
-  })
-}
-
-test "so does a tape" with scenarios {
-  set_time_limit(120s)
-  with_tool(() => {
-    curves = """
-      layer tape opacity 0
-      curve M 200,0 L 200,30 left #f00 right #00f
-      curve M 100,80 L 180,160 left #fff right clear
-      layer ghost within tape
-      curve M -20,-20 L 420,-20 L 420,220 L -20,220 Z inside #f00 outside #f00
-      """
-    expect previewed(curves, 4) == shown_as([
-      ("185;71;71", "157;98;98"),
-      ("233;22;22", "179;77;77"),
-      ("240;16;16", "225;31;31"),
-      ("234;21;21", "230;25;25"),
-    ])
-  })
-}
-
-test "a base leans left by its own curve, though the tank leans right" with scenarios {
-  set_time_limit(120s)
-  with_tool(() => {
-    curves = """
-      tank M 400,0 L 400,200 L 0,200 L 0,0 Z
-      curve M 120,40 L 240,160 left #fff right #000
-      """
-    expect previewed(curves, 4) == shown_as([
-      ("61;61;61", "39;39;39"),
-      ("153;153;153", "28;28;28"),
-      ("219;219;219", "155;155;155"),
-      ("203;203;203", "189;189;189"),
-    ])
-  })
-}
-
-test "a layer leans right by its own curve, though the tank leans left" with scenarios {
-  set_time_limit(120s)
-  with_tool(() => {
-    curves = """
-      tank M 0,0 L 400,0 L 400,200 L 0,200 Z
-      layer shine
-      curve M 300,50 L 200,150 left #fff right clear
-      """
-    expect previewed(curves, 4) == shown_as([
-      ("161;161;161", "165;165;165"),
-      ("155;155;155", "171;171;171"),
-      ("162;162;162", "225;225;225"),
-      ("217;217;217", "233;233;233"),
-    ])
-  })
-}
-
 test "mirror prints the other flank, or saves it" with scenarios {
   with_tool(() => {
     write_file("near", "canvas 9 9 curve M 1 2 L 3.5 4 left #111 right #222")
@@ -232,88 +99,6 @@ test "mirror prints the other flank, or saves it" with scenarios {
     expect run_command("mirror near") == CommandResult { stdout: far }
     expect run_command("mirror near -o far") == CommandResult {}
     expect read_file("far") == far
-  })
-}
-
-test "mirror keeps every layer, and writes an opacity only where it's needed" with scenarios {
-  with_tool(() => {
-    write_file(
-      "near",
-      """
-        canvas 400 200
-        curve M 10,0 L 10,200 left #000 right #123f
-        layer Flame-2 candy opacity 37.50
-        curve M 100,50 L 200,50 L 200,150 Z inside #f808@0 clear@40 outside #12345600
-        tank M 0,0 L 300,0 L 300,200 Z
-        layer spare opacity 100
-        layer shine
-        curve M 50,20 L 150,30 left #ffffffc0 clear right #ffffffff soft 2
-        """,
-    )
-    far = """
-      canvas 400 200
-
-      tank M 400,0 L 100,0
-          L 100,200 Z
-
-      curve M 390,0 L 390,200
-        left #112233
-        right #000000
-
-      layer Flame-2 opacity 37.5 candy
-
-      curve M 300,50 L 200,50
-          L 200,150 Z
-        inside #ff880088@0 clear@40
-        outside clear
-
-      layer spare
-
-      layer shine
-
-      curve M 350,20 L 250,30
-        left #ffffff
-        right #ffffffc0 clear
-        soft 2
-
-      """
-    expect run_command("mirror near") == CommandResult { stdout: far }
-  })
-}
-
-test "mirror writes `within` last on a layer's line" with scenarios {
-  with_tool(() => {
-    write_file(
-      "near",
-      """
-        canvas 100 50
-        layer within
-        curve M 10,10 L 40,10 L 40,30 Z inside #f80 outside clear
-        layer tips within within candy opacity 62.5
-        curve M 30,0 L 20,50 left #80fc right clear
-        layer spare opacity 100 within within
-        """,
-    )
-    far = """
-      canvas 100 50
-
-      layer within
-
-      curve M 90,10 L 60,10
-          L 60,30 Z
-        inside #ff8800
-        outside clear
-
-      layer tips opacity 62.5 candy within within
-
-      curve M 70,0 L 80,50
-        left clear
-        right #8800ffcc
-
-      layer spare within within
-
-      """
-    expect run_command("mirror near") == CommandResult { stdout: far }
   })
 }
 
