@@ -28,19 +28,19 @@ test "a pixel on the edge looks straight outward, and at a corner the nearer way
   expect sketch(4, 1, box(-2, -6, 8, 4, sides)) == "4333"
 }
 
-test "one that a curve passes beside is left to that curve" {
+test "a pixel on the edge that a curve passes beside is left to that curve" {
   stroke = "curve M 2,0 L 2,1 left #200 right #200"
   expect sketch(4, 3, "{box(-2, -2, 6, 5, "#100")} {stroke}") == "1..1 1..1 1111"
   expect sketch(5, 3, box(-2, -2, 3, 5, "#100")) == "11... 1.... 11..."
 }
 
 // As on the canvas, a centre counts as a hair to the right and below, so the bottom left is no tie.
-test "the nearest curve wins, and in a tie the smaller" {
+test "the nearest curve beyond the edge wins a pixel, and in a tie the smaller" {
   (wide, tall) = (box(-9, -2, 9, 3, "#100"), box(-1, -2, 4, 7, "#200"))
   expect sketch(3, 2, each("{wide} {tall}", "{tall} {wide}")) == "222 112"
 }
 
-test "curves that the pixel isn't inside colour nothing" {
+test "curves beyond the edge colour no pixel that isn't inside them" {
   others = "{box(-3, -9, -1, 9, "#200")} curve M -9,-1 L 9,-1 left #300 right #300"
   expect sketch(2, 2, others) == ".. .."
   expect sketch(2, 2, "{others} {box(-5, -5, 7, 7, "#100")}") == "11 11"
@@ -50,7 +50,7 @@ test "curves that the pixel isn't inside colour nothing" {
   expect sketch(2, 2, "curve M -9,-9 {turn} {turn} Z inside #100 outside #200") == ".. .."
 }
 
-test "a pixel is held at the curve's softness too" {
+test "a pixel on the edge is held at the softness of the curve around it" {
   framed = Framed(4, 1, "{box(-2, -2, 6, 3, "#100")} soft 1")
   expect framed.held(edge_pins(framed)).map(cell => cell.map(lanes => Int(lanes[3])))
     == List<Int?>.filled(4, full / 4)

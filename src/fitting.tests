@@ -111,7 +111,7 @@ test "curves that touch a cubic, at a point or along a stretch, change no pixel 
 }
 
 // The scene is moved to put their tip on a pixel's centre, where it ties both ways.
-test "nor do two strokes that make a tip on it, with one on each side" (seed: u16) {
+test "two strokes that make a tip on a cubic, with one on each side, change no pixel" (seed: u16) {
   set_time_limit(120s)
   var rng = random.new(seed)
   for _ in 0..10 {

@@ -54,7 +54,7 @@ test "a layered drawing has the plain renderer's pixels" (finish: Finish, seed: 
   expect render.render(design, size, finish) == plain.render(design, size, finish)
 }
 
-test "so has one of its layers alone" (finish: Finish, seed: u16) {
+test "a layer alone has the plain renderer's pixels" (finish: Finish, seed: u16) {
   set_time_limit(120s)
   (design, size) = (any_drawing(seed), any_size(seed))
   expect render.render(design, size, finish, :layer(design.layers[0]))
@@ -112,7 +112,7 @@ test "a layered drawing's other flank is its picture, flipped" (finish: Finish, 
     == plain.flipped(render.render(design, size, finish))
 }
 
-test "so it is where only an opacity tells a layer from its image, or only the tank does" {
+test "the flanks match where only an opacity, or only the tank, tells a layer from its image" {
   rest = each("#fff8 #000", "#fff #000 tank M 0,0 L 9,1 L 9,7 L 0,7 Z")
   design =
     parser.parse("canvas 9 7 layer top curve M 4.5,1.5 L 4.5,4.5 left #fff #000 right {rest}")
@@ -145,7 +145,10 @@ test "a drawing with tape has the plain renderer's pixels" (finish: Finish, seed
   expect render.render(design, size, finish) == plain.render(design, size, finish)
 }
 
-test "so has a layer alone that's within another" (finish: Finish, seed: u16) {
+test "a layer that's within another has the plain renderer's pixels when it's alone" (
+  finish: Finish,
+  seed: u16,
+) {
   set_time_limit(120s)
   (design, size) = (any_taped_drawing(seed), any_size(seed))
   last = design.layers[design.layers.size - 1]

@@ -18,7 +18,7 @@ test "a box along the edge of a bow tie stays inside it" {
   expect mixed_pixels(bow_tie, 40, 20) == 0
 }
 
-test "so does a triangle along a slanted edge" {
+test "a triangle along a wedge's slanted edge stays inside it" {
   wedge = """
     canvas 400 200
     curve M 20,20 L 380,140 L 20,180 Z inside #f00 outside #0f0
@@ -27,7 +27,7 @@ test "so does a triangle along a slanted edge" {
   expect mixed_pixels(wedge, 107, 54) == 0
 }
 
-test "so does a shape that runs back along an arch" {
+test "a shape that runs back along an arch stays inside it" {
   arch = """
     canvas 400 200
     curve M 40,180 C 130,30 320,0 360,180 Z inside #f00 outside #0f0
@@ -36,7 +36,7 @@ test "so does a shape that runs back along an arch" {
   expect mixed_pixels(arch, 200, 100) == 0
 }
 
-test "so does a stroke that runs along half of an arch, or ends on its top" {
+test "a stroke that runs along half of an arch, or ends on its top, stays inside it" {
   (stroke, width) = each(("M 40,180 C 40,80 120,30 200,30", 1000), ("M 200,120 L 200,30", 299))
   arch = """
     canvas 400 200
@@ -46,7 +46,7 @@ test "so does a stroke that runs along half of an arch, or ends on its top" {
   expect mixed_pixels(arch, width, width.ceil_div(2)) == 0
 }
 
-test "so does a shape that's all but the whole arch" {
+test "a shape that's all but the whole of an arch stays inside it" {
   arch = """
     canvas 400 200
     curve M 40,180 C 40,-20 360,-20 360,180 Z inside #f00 outside #0f0
@@ -57,7 +57,7 @@ test "so does a shape that's all but the whole arch" {
   expect painted(arch, width, width / 2).pixel(0, 0)[..3] == green
 }
 
-test "so does one that's the same as the curve around it, to a thousandth of a pixel" {
+test "a shape that's within a thousandth of a pixel of the curve around it stays inside it" {
   lenses = """
     canvas 400 200
     curve M 349,179 C 348.643806,163.897296 346.709619,150.389648 343.401506,138.410222 Z
@@ -180,7 +180,7 @@ test "each region keeps its own colour, whatever touches its border" (seed: u16)
   }
 }
 
-test "so it does when the canvas shows only a part of the drawing" (seed: u16) {
+test "each region keeps its own colour when the canvas shows only a part of it" (seed: u16) {
   set_time_limit(120s)
   var rng = random.new(seed)
   for _ in 0..20 {

@@ -47,7 +47,7 @@ test "a stroke on the centre line doesn't change what's inside a box below it" {
   expect changed == 0
 }
 
-test "nor do its colours change what a tape lets through" {
+test "the colours of a stroke on the centre line don't change what its tape lets through" {
   set_time_limit(120s)
   rest = """
     curve M 100,80 L 180,160 left #fff right clear

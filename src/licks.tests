@@ -22,14 +22,14 @@ test "a spike whose tip is right on a row of centres doesn't glow, as one curve 
   expect grey_pixels(image) == 0
 }
 
-test "nor does a lick whose cubics meet in a cusp" {
+test "a lick whose cubics meet in a cusp doesn't glow" {
   set_time_limit(120s)
   lick = "curve M 0,140 C 72,141 184,106 253,91 C 184,106 141,35 0,60 left #fff right #000"
   expect grey_pixels(painted("canvas 400 200 {lick}", 1000, 500)) == 0
 }
 
 // The generated test below found each of these.
-test "nor do licks with barbs, sharp bends, or arms that only one column sees cross" {
+test "licks with barbs, sharp bends, or arms that only one column sees cross don't glow" {
   (width, height, path) = each(
     (
       23,

@@ -21,12 +21,12 @@ test "the mirrored design paints the same picture, facing the other way" {
   expect_flanks_to_match(design, width, height)
 }
 
-test "so it does where a curve passes right through pixel centres" {
+test "the flanks match where a curve passes right through pixel centres" {
   (width, height) = each((100, 50), (400, 200))
   expect_flanks_to_match("canvas 100 50 curve M 30,10 L 60,40 left #fff right #000", width, height)
 }
 
-test "and where only one thing tells a design from its image" {
+test "the flanks match where only one thing tells a design from its image" {
   rest = each(
     "left #fff right #000",
     "left #000001 right #000",

@@ -51,7 +51,7 @@ test "the solver is within a quarter of a level of plain relaxation" (
   expect_agreement(width, height, strokes)
 }
 
-test "it agrees too where colour has far to go, on sides around a power of two" {
+test "the solver agrees with relaxation where colour has far to go, on sides near a power of two" {
   (width, height) = each((31, 17), (32, 16), (33, 15), (1, 65), (64, 2))
   expect_agreement(width, height, [
     Stroke { x: 0, y: 0, length: 1, is_upright: false, level: 255 },

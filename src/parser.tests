@@ -108,7 +108,7 @@ test "a mistake in the canvas is reported with its line" {
     == "2: expected a size from 1 to 1000000, but found `{size}`"
 }
 
-test "so is one in a path" {
+test "a mistake in a path is reported with its line" {
   for (text, message) in [
     ("blob", "2: expected `layer`, `curve` or `tank`, but found `blob`"),
     ("curve L 1 1", "2: expected `M X Y` to begin the path, but found `L`"),
@@ -127,7 +127,7 @@ test "so is one in a path" {
   }
 }
 
-test "so is one in a curve's colours or softness" {
+test "a mistake in a curve's colours or softness is reported with its line" {
   for (text, message) in [
     ("left #000\ncurve", "2: expected `left` and `right` colours for an open curve"),
     ("left #000\nlayer a", "2: expected `left` and `right` colours for an open curve"),
@@ -150,13 +150,13 @@ test "so is one in a curve's colours or softness" {
   }
 }
 
-test "so is a colour in the base that isn't opaque" {
+test "a colour in the base that isn't opaque is reported with its line" {
   stop = each("clear", "#fff0", "#000e", "#000000fe")
   expect complaint_after_path("left #123f #123456ff\n{stop}\n#000 right #000")
     == "4: expected an opaque colour in the base, but found `{stop}`"
 }
 
-test "so is one in a layer's heading" {
+test "a mistake in a layer's heading is reported with its line" {
   for (text, message) in [
     ("layer a\nlayer b\nlayer a", "4: expected a name that no other layer has, but found `a`"),
     ("layer a\nopacity 100.1", "3: expected an opacity from 0 to 100, but found `100.1`"),
@@ -179,7 +179,7 @@ test "`within` takes nothing but the name of an earlier layer" {
     == "3: expected the name of an earlier layer after `within`, but found `{word}`"
 }
 
-test "it comes once, in a layer's heading, and its layer isn't itself within one" {
+test "`within` comes once, in a layer's heading, and names no layer that's itself within one" {
   unnamed = "expected the name of an earlier layer after `within`, but found"
   stray = "expected `layer`, `curve` or `tank`, but found `within`"
   for (text, message) in [
@@ -202,7 +202,7 @@ test "a layer's name is a letter and then letters, digits and hyphens" {
     .starts_with("2: expected a name for the layer, of a letter and then")
 }
 
-test "and isn't a keyword" {
+test "a layer's name can't be a keyword" {
   name = each("base", "candy", "curve", "layer", "opacity", "tank")
   expect complaint_after_canvas("layer {name}")
     == "2: expected a name for the layer that isn't a keyword, but found `{name}`"

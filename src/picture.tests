@@ -97,7 +97,7 @@ test "a wide picture is within a quarter of a level of plain relaxation" (
   expect_agreement(width, height, curves.join(" "), seed % 4)
 }
 
-test "so is one with room for the textbook equations and several bands" {
+test "a picture with textbook equations and several bands agrees with plain relaxation" {
   set_time_limit(120s)
   expect_agreement(300, 70, "curve M 20,9 C 60,0 10,50 70,40 left #fff #888 right #000", 0)
 }

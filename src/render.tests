@@ -43,7 +43,7 @@ test "a generated drawing has the plain renderer's pixels" (
 type WideWidth = Int where 128 <= it <= 170
 type TallHeight = Int where 21 <= it <= 90
 
-test "so has one that's wide, and several bands high" (
+test "a wide drawing that's several bands high has the plain renderer's pixels" (
   width: WideWidth,
   height: TallHeight,
   seed: u16,
@@ -53,7 +53,7 @@ test "so has one that's wide, and several bands high" (
   expect render(drawing, size, :blurred) == plain.render(drawing, size, :blurred)
 }
 
-test "so has a sample" {
+test "a sample has the plain renderer's pixels" {
   (drawing, size) =
     (sample.invent(each(sample.Style.all), 3), Dimensions { width: 150, height: 75 })
   expect render(drawing, size, :blurred) == plain.render(drawing, size, :blurred)

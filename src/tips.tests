@@ -14,12 +14,12 @@ test "a pixel beside a tip takes the outside colour of the arm on its own side" 
   expect sketches(4, 1, "{arms[1]} {arms[0]}") == [".12.", ".13."]
 }
 
-test "a blunt corner that's right on a row of centres is a tip too" {
+test "a blunt corner that's right on a row of centres is a tip" {
   expect sketches(4, 2, "curve M 9,1 L 2,0.5 L 1.9,9 left #100 right #200")
     == [".122 .211", ".222 .211"]
 }
 
-test "so is the place where a curve ends at its own start" {
+test "the place where a curve ends at its own start is a tip" {
   expect sketches(4, 1, "curve M 2,0.5 C 5,9 -1,9 2,0.5 left #100 right #200") == [".22.", ".11."]
 }
 

@@ -16,7 +16,7 @@ test "a curve that runs a quarter of a pixel beyond a cubic paints that side" {
 }
 
 // The only row that the stroke crosses up there is a thirtieth of a pixel above the box.
-test "so does one that pokes out that far, but not one that stays within the margin" {
+test "a stroke paints beyond a box if it pokes out a quarter of a pixel, but not within the margin" {
   box = "canvas 8 8 curve M 1,3.53 L 7,3.53 L 7,7 L 1,7 Z inside #000 outside #00f"
   for (tip, colour) in [(3.28, [u8(255), 0, 0]), (3.45, [u8(0), 0, 255])] {
     image = painted("{box} curve M 3.51,6 L 3.51,{tip} left #f00 right #f00", 8, 8)
@@ -81,12 +81,12 @@ test "a pixel in a sliver beside a cubic joins the smaller curve, but not if all
   expect colour_between(above, "M 0,3.55 L 7,3.55 L 7,5 L 0,5") == [0, 0, 255]
 }
 
-test "nor if that would take it out of the larger curve" {
+test "a pixel in a sliver doesn't join the smaller curve if that would take it out of the larger" {
   thin_edged = "M 0,3.48 L 9,3.48 L 9,-9 L 19,-9 L 19,3.54 L 0,3.54"
   expect colour_between(thin_edged, wide_red) == [0, 255, 0]
 }
 
-test "nor if it's between two points, where the colour would spread" {
+test "a pixel between two points doesn't join the smaller curve, since its colour would spread" {
   point = "M 3.45,3.55 C 3.48,3.55 3.52,3.55 3.55,3.55 L 4,5 L 3,5"
   expect colour_between("M 3,0 L 4,0 L 3.55,3.47 L 3.45,3.47", point) == [0, 0, 255]
 }

@@ -40,7 +40,7 @@ test "runs of any length come back as they were" (runs: List<(u8, u8, Bool)>) {
   expect decoding.inflate(compressed(bytes)) == bytes
 }
 
-test "so does input that takes several blocks" {
+test "input that takes several blocks comes back as it was" {
   bytes = List.filled_by(2 * block_size + 1, i => u8.wrap(i / 1000))
   expect decoding.inflate(compressed(bytes)) == bytes
   expect compressed(bytes).size < bytes.size / 50

@@ -11,7 +11,7 @@ test "a background that's drawn around the canvas colours it" with scenarios {
   })
 }
 
-test "only the nearest closed curve around it does, with its colours straight outward"
+test "only the nearest closed curve around the canvas colours it, from straight outward"
     with scenarios {
   with_tool(() => {
     curves = """

@@ -21,7 +21,7 @@ test "a base that opens with a stroke on the centre line leans by its next curve
   })
 }
 
-test "so does a tape" with scenarios {
+test "a tape that opens with a stroke on the centre line leans by its next curve" with scenarios {
   set_time_limit(120s)
   with_tool(() => {
     curves = """

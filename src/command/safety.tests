@@ -13,7 +13,7 @@ test "the drawing is never overwritten" with scenarios {
   })
 }
 
-test "nor is one that comes through a pipe" with scenarios {
+test "a drawing that comes through a pipe is never overwritten" with scenarios {
   with_tool(() => {
     expect run_command("render - -o fade", input: fade)
       == refusal(2, "the output would overwrite a drawing, which may be the one that was piped in")
@@ -32,7 +32,8 @@ test "a piped drawing's picture never replaces it, whatever was done to it on th
   })
 }
 
-test "nor does it however long the comments that the drawing opens with" with scenarios {
+test "a piped drawing's picture never replaces it, however long its opening comments"
+    with scenarios {
   with_tool(() => {
     remark = "Left flank of the red tank, second try. "
     count = each(1, 2000)

@@ -17,7 +17,7 @@ test "a spike's tip doesn't glow" with scenarios {
   })
 }
 
-test "nor does a lick's cusp" with scenarios {
+test "a lick's cusp doesn't glow" with scenarios {
   set_time_limit(120s)
   with_tool(() => {
     curves =
@@ -31,7 +31,7 @@ test "nor does a lick's cusp" with scenarios {
   })
 }
 
-test "nor does the tip of two strokes" with scenarios {
+test "the tip of two strokes doesn't glow" with scenarios {
   set_time_limit(120s)
   with_tool(() => {
     curves = """
@@ -47,7 +47,7 @@ test "nor does the tip of two strokes" with scenarios {
   })
 }
 
-test "nor does a tape's, which would overspray" with scenarios {
+test "a tape's tip lets no overspray through" with scenarios {
   set_time_limit(120s)
   with_tool(() => {
     curves = """

@@ -40,7 +40,7 @@ test "relaxing is exact, up to the largest coefficients and values" (seed: u16) 
   }
 }
 
-test "so is weighting the largest residuals" (seed: u16) {
+test "weighting the largest residuals is exact" (seed: u16) {
   var rng = random.new(seed), sum = Sum.zero()
   residuals = extremes.nine_within(edit rng, max_unmet)
   weights = extremes.nine_within(edit rng, whole).map(weight => weight.abs())
@@ -54,7 +54,7 @@ test "so is weighting the largest residuals" (seed: u16) {
     == exact
 }
 
-test "and weighting a correction" (value: Value, weight: Weight) {
+test "weighting a correction is exact" (value: Value, weight: Weight) {
   expect weighted(F64(value), F64(weight) / F64(whole))
     == F64(extremes.weighted_sum([value], [weight]))
 }

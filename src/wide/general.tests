@@ -43,7 +43,7 @@ fn row_of(ends: Int, middle: Int) -> [Block; 3] {
   [block.Halves { even: [Value(middle); half_size], odd: [Value(ends); half_size] }; 3]
 }
 
-test "so is a balanced residual, where huge pulls from the sides and the corners cancel" (
+test "a balanced residual is exact, where huge pulls from the sides and the corners cancel" (
   seed: u16,
 ) {
   var rng = random.new(seed)

@@ -33,7 +33,7 @@ test "every coarse grid has the plain one's equations" (width: Width, height: He
   _ = expect_same_grids(scenes.scene(width, height, seed % 16, 9, seed))
 }
 
-test "so it does where there's room for the textbook equation" {
+test "a coarse grid has the plain one's equations where there's room for the textbook one" {
   counts = expect_same_grids(scenes.scene(400, 40, 3, 9, each(0..4)))
   expect counts[0] > 0 and counts[1] > 0
 }

@@ -27,7 +27,7 @@ test "the solution is the plain solver's, to the last bit" (
   )
 }
 
-test "so it is with textbook blocks, and several bands or strips" {
+test "the solution is the plain solver's with textbook blocks, and several bands or strips" {
   set_time_limit(120s)
   (width, height) = each((330, 36), (128, 70), (1100, 9))
   expect_same_solution(scenes.scene(width, height, each(1, 5), each(full, max_value), width))

@@ -98,6 +98,6 @@ test "a pass does just what plain sweeps do, however its bands fall" {
   expect_plain_order(2, each(1..60), each(2, 4))
 }
 
-test "and however its strips fall" {
+test "a pass does just what plain sweeps do, however its strips fall" {
   expect_plain_order(each(1..2 * strip_blocks + 4), 5, each(1, 2, 4))
 }
