@@ -92,6 +92,18 @@ test "preview saves a thumbnail, or shows a smaller one" with scenarios {
   })
 }
 
+test "a tall preview has its size as its height, and shows where the tank isn't" with scenarios {
+  with_tool(() => {
+    tank = "tank M 0,0 L 200,0 L 200,400 L 100,400 L 100,100 L 300,100 L 300,500 L 0,500 Z"
+    grey = "128;128;128"
+    (both, upper, lower) = ("^[38;2;{grey};48;2;{grey}m▀", "^[0;38;2;{grey}m▀", "^[0;38;2;{grey}m▄")
+    shown = run_command("preview - --size 5", input: "canvas 300 500 {tank}")
+    expect (shown.exit_code, shown.stderr) == (0, "")
+    expect shown.stdout.replace("\u{1b}", "^")
+      == "{both}{upper}{lower}^[0m\n{both}^[0m {both}^[0m\n{upper.repeat(3)}^[0m\n"
+  })
+}
+
 test "mirror prints the other flank, or saves it" with scenarios {
   with_tool(() => {
     write_file("near", "canvas 9 9 curve M 1 2 L 3.5 4 left #111 right #222")
@@ -150,6 +162,8 @@ test "each kind of trouble has its message and its exit code, and writes nothing
       == refusal(1, "bad:2: expected `layer`, `curve` or `tank`, but found `blob`")
     expect run_command("render x -o out.png") == refusal(2, `"x": no such file or folder`)
     expect run_command("render - -o out.png", input: "canvas 65537 1")
+      == refusal(2, "a side would be over 65536 pixels, so give a smaller --width or --height")
+    expect run_command("render - -o out.png --width 700", input: "canvas 1 100")
       == refusal(2, "a side would be over 65536 pixels, so give a smaller --width or --height")
     expect run_command("render fade -o out.png --width 0").exit_code == 2
     expect run_command("render fade -o no/out.png")

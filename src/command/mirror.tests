@@ -1,4 +1,4 @@
-// How `mirror` writes a drawing's layers.
+// How `mirror` writes a drawing.
 import server/scenarios { CommandResult, run_command, write_file }
 import ../main { with_tool }
 
@@ -81,5 +81,23 @@ test "mirror writes `within` last on a layer's line" with scenarios {
 
       """
     expect run_command("mirror near") == CommandResult { stdout: far }
+  })
+}
+
+test "mirror drops comments, rounds numbers and writes stops in its own way" with scenarios {
+  with_tool(() => {
+    near = "// Left flank.\rcanvas 100 50\r\n"
+      + "curve M -10.0000004,5 C 20,0 30.1234567,40 120,45 // the sweep\r"
+      + "  soft 2@10 0@90  right #ABC@0 #000@50 #fff@100  left #f80@25\n"
+    far = """
+      canvas 100 50
+
+      curve M 110,5 C 80,0 69.876543,40 -20,45
+        left #aabbcc #000000 #ffffff
+        right #ff8800@25
+        soft 2@10 0@90
+
+      """
+    expect run_command("mirror -", input: near) == CommandResult { stdout: far }
   })
 }

@@ -83,3 +83,17 @@ test "--only shows a coat as it's kept within its tape, without the tape's paint
       == "^[0m ^[0;38;2;136;0;255m▀^[38;2;136;0;255;48;2;136;0;255m▀^[0m ^[0m\n"
   })
 }
+
+test "--only base shows the base inside the tank, without the layer over it" with scenarios {
+  with_tool(() => {
+    curves = """
+      tank M 100,0 L 400,0 L 400,100 L 300,100 L 300,200 L 100,200 Z
+      curve M 200,-20 L 200,220 left #f80 right #204060
+      layer top
+      curve {all_around} inside #0f0 outside clear
+      """
+    expect previewed(curves, 4, "--only base")
+      == "^[0m ^[38;2;32;64;96;48;2;32;64;96m▀^[38;2;255;136;0;48;2;255;136;0m▀"
+        + "^[0;38;2;255;136;0m▀^[0m\n"
+  })
+}

@@ -1,7 +1,7 @@
 // What `preview` shows of a layer that's within another.
 import server/scenarios
 import ../helpers/painting { all_around }
-import ../helpers/previews { previewed, shown_as }
+import ../helpers/previews { previewed, shown_as, shown_as_stripes }
 import ../main { with_tool }
 
 test "tips stay within their flame" with scenarios {
@@ -77,5 +77,19 @@ test "an empty tape lets nothing through" with scenarios {
     blue = "32;64;96"
     expect previewed(curves, 4)
       == shown_as([(blue, blue), (blue, blue), (blue, blue), (blue, "255;136;0")])
+  })
+}
+
+test "a soft tape gives what's within it a soft edge" with scenarios {
+  set_time_limit(120s)
+  with_tool(() => {
+    curves = """
+      curve {all_around} inside #000 outside #000
+      layer tape opacity 0
+      curve M 200,-20 L 200,220 left #fff right clear soft 20
+      layer ghost within tape
+      curve {all_around} inside #f00 outside clear
+      """
+    expect previewed(curves, 4) == shown_as_stripes(["0;0;0", "21;0;0", "234;0;0", "255;0;0"])
   })
 }

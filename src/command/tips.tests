@@ -66,3 +66,20 @@ test "a tape's tip lets no overspray through" with scenarios {
     ])
   })
 }
+
+test "the corners of a ring of three strokes don't glow, whichever way each runs" with scenarios {
+  set_time_limit(120s)
+  with_tool(() => {
+    curves = """
+      curve M 20,170 L 140,40.25 left #000 right #fff
+      curve M 380.25,130.25 L 140,40.25 left #fff right #000
+      curve M 380.25,130.25 L 20,170 left #000 right #fff
+      """
+    expect previewed(curves, 4) == shown_as([
+      ("3;3;3", "76;76;76"),
+      ("113;113;113", "142;142;142"),
+      ("47;47;47", "114;114;114"),
+      ("0;0;0", "40;40;40"),
+    ])
+  })
+}

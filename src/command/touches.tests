@@ -1,6 +1,6 @@
 // What `preview` shows where a curve touches a closed one.
 import server/scenarios
-import ../helpers/previews { previewed }
+import ../helpers/previews { previewed, shown_as_stripes }
 import ../main { with_tool }
 
 test "a cubic keeps its shape when a stroke ends on its chord" with scenarios {
@@ -37,5 +37,16 @@ test "a highlight that's fitted inside an arch doesn't paint outside it" with sc
     clear = "^[0m "
     expect previewed(curves, 8)
       == "^[0;38;2;0;0;255m▀{clear.repeat(7)}^[0m\n{clear.repeat(8)}^[0m\n"
+  })
+}
+
+test "a tip that lies on a closed curve carries no colour across it" with scenarios {
+  with_tool(() => {
+    curves = """
+      curve M -20,-20 L 200.25,-20 L 200.25,220 L -20,220 Z inside #f00 outside #0f0
+      curve M 150,190 L 200.25,50.25 left #f00 right #f00
+      curve M 200.25,50.25 L 250,190 left #0f0 right #0f0
+      """
+    expect previewed(curves, 4) == shown_as_stripes(["255;0;0", "255;0;0", "1;254;0", "0;255;0"])
   })
 }
