@@ -1,42 +1,55 @@
 # Brushless Airbrush Studio
 
-Paints motorcycle tank artwork at any size. You describe curves, with colours along each side, and
-the command fills in everything between them by solving Laplace's equation. It then blurs the soft
-edges, trims the picture to the tank and writes a PNG.
+This command paints artwork for motorcycle tanks, at any size. You describe curves in a text file, with
+colours along each side, and it fills in everything between them by solving Laplace's equation. It then
+blurs the soft edges, trims the picture to the tank and writes a PNG.
 
-    stet build -o tmp/airbrush && cd tmp
+Some steps of a render are proved, and the rest are only tested. "What's proved" and "What's tested",
+below, say which.
 
-    ./airbrush sample --seed 2 -o flames.txt            # invent a design
-    ./airbrush sample --style chrome -o chrome.txt
-    ./airbrush preview flames.txt                       # show it in a 24-bit colour terminal
-    ./airbrush preview chrome.txt -o thumbnail.png      # --size sets the longer side
-    ./airbrush render flames.txt -o left.png --width 4000
-    ./airbrush mirror flames.txt | ./airbrush render - -o right.png --width 4000
-    ./airbrush render layered.txt -o decal.png --only flame   # one coat, over nothing
+## Painting a tank
 
-`render` takes `--width`, `--height` or both, each up to 65,536. One keeps the canvas's proportions,
-and both stretch the artwork to fit. With neither, a unit of the canvas is one pixel. A picture can have
-up to 250 million pixels. `--no-blur` shows the fill as the solver left it, though the tank's edge is
-still antialiased. The exit code is 1 for a mistake in the drawing, 2 for a wrong option, an unknown
-layer, too large a picture, a file that can't be read or an output that would overwrite the drawing, and
-3 if the output can't be written.
+Run this from the top of the project. It builds the command, writes a drawing of a flame, and paints
+that for both flanks of the tank, as tmp/left.png and tmp/right.png.
 
-On four cores with AVX-512, a tank of 600 curves at 7200 by 3600 takes about 2.5 seconds and 1.2 GB,
-and a chrome sample 1.6 seconds and 0.8 GB. A render needs about 30 bytes of memory for each pixel,
-and about 60 where curves are crowded. A tall, narrow picture can take 80, and 50 MB besides, or up to
-75 MB in all if it's only a few pixels wide. To keep to that, one that's under 384 pixels wide and many
-thousands high goes through the plain solver, which takes up to twice as long. Huge overhanging curves
-can take a narrow picture past 75 MB: 600 of them at 2 by 20,000 take 130 MB. Memory also grows with
-the crossings of any one curve: a zigzag of 20,000 strokes across 2 megapixels takes 960 MB. The
-largest picture takes about 25 seconds and 9.5 GB. Where hundreds of closed curves crowd within a pixel
-or two of each other, settling their touches adds a few seconds. So does sorting out an open curve that
-turns back a thousand times within one pixel, and a flat spiral of 3,000 such strokes takes 20.
+```sh
+stet build -o tmp/airbrush && cd tmp
 
-A layer is filled twice, for opacity and for colour, so it takes about twice as long as a drawing of its
-curves would. Layers need 8 more bytes for each pixel, however many there are. Over the first dozen or
-so, the allocator also comes to hold up to about 50 MB more. A layer that's within another needs one byte
-more for each pixel, and a third fill, for its tape. That's done afresh for each layer that shares a tape,
-so that memory doesn't grow with the number of tapes.
+cat > flame.txt <<'END'
+canvas 400 200
+tank M 20,110 C 20,-20 250,20 385,150 C 380,190 20,230 20,110 Z
+
+curve M 0,20 C 130,10 270,30 400,110 left #79b8ff right #79b8ff
+curve M 0,190 L 400,190 left #012 right #012
+
+layer flame
+curve M 60,120 C 54,62 144,92 224,74 C 199,98 164,100 159,108
+      C 214,104 254,132 330,142 C 214,164 64,168 60,120 Z
+  inside #ffd #e20 #fa0 #d10 #ffd  outside clear
+END
+
+./airbrush render flame.txt -o left.png --width 4000
+./airbrush mirror flame.txt | ./airbrush render - -o right.png --width 4000
+```
+
+From the same folder, you can also preview a drawing, paint one coat of it, or have one invented.
+
+```sh
+./airbrush preview flame.txt                            # show it in a 24-bit colour terminal
+./airbrush preview flame.txt -o thumbnail.png           # --size sets the longer side
+./airbrush render flame.txt -o decal.png --only flame   # paint one coat, over nothing
+./airbrush sample --seed 2 -o flames.txt                # invent a design
+./airbrush sample --style chrome -o chrome.txt
+```
+
+`render` takes `--width`, `--height` or both. One keeps the canvas's proportions, and both stretch the
+artwork to fit. With neither, a unit of the canvas is one pixel. `--no-blur` shows the fill as the solver
+left it, though the tank's edge is still antialiased. `mirror` writes the drawing afresh, without its
+comments.
+
+The exit code is 1 for a mistake in the drawing, and 3 if the output can't be written. It's 2 for a wrong
+option, an unknown layer, too large a picture, a file that can't be read or an output that would overwrite
+the drawing.
 
 ## Drawings
 
@@ -65,24 +78,14 @@ so that memory doesn't grow with the number of tapes.
   takes that curve's inside colours from straight outward.
 - A curve can touch a closed one anywhere, at a point or along a stretch, and paints nothing beyond it.
   Where they run together, the closed one's colours win, and between two closed ones, the smaller's
-  inside and the larger's outside. The margin for a touch is 3/32 of a pixel, between the straight
-  segments that curves are drawn with. Those follow a cubic to 1/16 of a pixel, so a crossing that's a
-  quarter of a pixel deep always counts as one.
+  inside and the larger's outside.
 - A pixel beside a tip has the colour of the side that it's on, however sharp the tip, whether that's in
-  one open curve or between two that share an end. A tip that's thinner than a pixel may still break up.
-  **There's one limit.** Where open curves cross or run together as written, or more than two ends meet,
-  a pixel can take the colour of either side, and that spreads as a glow. A third curve that ends on a tip
-  counts as such a meeting.
-- A pixel that's right on a curve has to go one way or the other, and at a curve's end that can shade a
-  wide area. So that the flanks match, the base and each layer *lean* to the side of the first point of
-  their own curves that's off the canvas's centre line, whatever their colours and whatever the tank.
-  **There's one limit.** A base or a layer with every point on that line leans by the tank's points, or
-  failing those by its open curves' colours. Only then can a tank do more than trim, or a tape's colours
-  matter.
+  one open curve or between two that share an end. "Limits" has the exceptions.
 
 ## Layers
 
-This is a flame with purple candy tips, a soft shadow and a fading highlight, over a shaded base.
+Curves can be grouped in layers, which are painted over the base. This is a flame with dark red tips, a
+soft shadow and a fading highlight, over a shaded base.
 
     canvas 400 200
     tank M 20,110 C 20,-20 250,20 385,150 C 380,190 20,230 20,110 Z
@@ -101,7 +104,8 @@ This is a flame with purple candy tips, a soft shadow and a fading highlight, ov
           C 214,104 254,132 330,142 C 214,164 64,168 60,120 Z
       inside #ffd@0 #e20@25 #fa0@36 #d10@62 #ffd@100  outside clear
 
-    // The tips are sprayed loosely, with the flame as their tape.
+    // The tips are sprayed loosely, with the flame as their tape. Candy only tints, so this
+    // purple turns the flame's red and orange to dark red.
     layer tips candy within flame
     curve M 130,0 L 130,200 left clear right clear
     curve M 225,0 C 215,90 260,110 300,200 left #80f right #80f
@@ -130,6 +134,49 @@ This is a flame with purple candy tips, a soft shadow and a fading highlight, ov
 - `--only NAME` or `--only base` makes `render` or `preview` paint that coat over nothing, candy or not.
   Each pixel has its full colour, and its opacity is A times the tank's. A layer that's within another is
   kept within it, without the other's paint.
+
+## Limits
+
+**Size.** A picture's sides can each be up to 65,536 pixels, and it can have up to 250 million pixels.
+
+**Time.** These figures are for four cores with AVX-512.
+- A tank of 600 curves at 7200 by 3600 takes about 2.5 seconds, and a chrome sample 1.6. The largest
+  picture takes about 25.
+- A layer is filled twice, for opacity and for colour, so it takes about twice as long as a drawing of its
+  curves would. One that's within another needs a third fill, for its tape. That's done afresh for each
+  layer that shares a tape, so that memory doesn't grow with the number of tapes.
+- A picture that's under 384 pixels wide and many thousands high goes through the plain solver, to save
+  memory. That takes up to twice as long.
+- Where hundreds of closed curves crowd within a pixel or two of each other, settling their touches adds a
+  few seconds.
+- An open curve that turns back a thousand times within one pixel adds a few seconds too, and a flat spiral
+  of 3,000 such strokes takes 20.
+- A closed curve that crosses itself very often is slow. At 4000 wide, a rosette of 2,401 canvas-wide cubics
+  takes from about 19 to 45 seconds, depending on its shape. As an open curve it takes 1 or 2.
+
+**Memory.** A render needs about 30 bytes for each pixel, and about 60 where curves are crowded.
+- At 7200 by 3600, the tank of 600 curves takes 1.2 GB, and the chrome sample 0.8 GB. The largest picture
+  takes 9.5 GB.
+- A tall, narrow picture can take 80 bytes a pixel, and 50 MB besides, or up to 75 MB in all if it's only a
+  few pixels wide. Huge overhanging curves can take it past that: 600 of them at 2 by 20,000 take 130 MB.
+- Memory also grows with the crossings of any one curve. A zigzag of 20,000 strokes across 2 megapixels
+  takes 960 MB.
+- Layers need 8 more bytes for each pixel, however many there are, and one more if any is within another.
+  Over the first dozen or so, the allocator also comes to hold up to about 50 MB more.
+
+**Touches.** The margin for a touch is 3/32 of a pixel, between the straight segments that curves are drawn
+with. Those follow a cubic to 1/16 of a pixel, so a crossing that's a quarter of a pixel deep always counts
+as one.
+
+**Tips.** A tip that's thinner than a pixel may break up. Where open curves cross or run together as written,
+or more than two ends meet, a pixel can take the colour of either side, and that spreads as a glow. A third
+curve that ends on a tip counts as such a meeting.
+
+**Leaning.** A pixel that's right on a curve has to go one way or the other, and at a curve's end that can
+shade a wide area. So that the flanks match, the base and each layer *lean* to the side of the first point of
+their own curves that's off the canvas's centre line, whatever their colours and whatever the tank. A base or
+a layer with every point on that line leans by the tank's points, or failing those by its open curves'
+colours. Only then can a tank do more than trim, or a tape's colours matter.
 
 ## What's proved
 
@@ -191,7 +238,7 @@ wide solver, and the rest use the plain one.
 - **Pinned colours.** A pixel beside a curve has that side's colour. On generated spikes, combs, hooks,
   cusps and hairpins, written as one open curve or several, every pixel has its own side's.
 - **The fast renderer.** Its pixels are exactly the plain renderer's, on generated drawings up to 90 rows
-  high. The two share the code for segments, areas, touches and tips. Its solver's values are the plain
+  high. The two share the code for segments, areas, touches, tips and leaning. Its solver's values are the plain
   solver's to the last bit, on generated pictures up to 1200 by 500, and its float arithmetic matches
   integers at the ends of their ranges. Large renders are checked against recorded digests.
 - **Layers.** On generated drawings, removing a layer changes no pixel where it's clear, an opaque one is
@@ -223,16 +270,23 @@ pins have the same layout, and that a pin only replaces one for the same pixel.
 | Step | In src/ |
 |-|-|
 | Read and write drawings | drawing, parser, printer, mirror |
-| Pin both pixels wherever a curve passes between two | junctions, polyline, crossings, area, pins, paint |
+| Work out the picture's size | sizing |
+| Stack the coats, or choose one | render |
+| Paint one coat, as the flank that leans left | coats, leaning |
+| Gather a coat's pins by the next four steps, and fill between them | filling |
+| Pin both pixels wherever a curve passes between two | junctions, polyline, crossings, sightings, area, pins, paint |
 | Hold the picture's edge where a closed curve goes beyond it | outlines, backdrop |
 | Settle the ties where a curve touches a closed one | area, outlines, touches |
 | Give a pixel beside an open curve's tip the colour of its own side | arcs, chains, folds, tips |
 | Solve for colour and softness, with 12 bits below a level, in eight W-cycles | multigrid, field, level, stencil, grid |
 | Derive each coarse grid from the finer one's equations, so that none links two regions | coarsening |
 | Get the same numbers in vectors, for a picture that's 128 pixels wide or more | wide/ |
-| Antialias, blur, trim, flip the far flank and save | render, picture, blur, trim, preview, png, zlib |
+| Antialias, blur, trim and save | picture, blur, trim, preview, png, zlib |
 | Fill a layer's opacity, keep it within its tape, and lay it over the picture or cut it out alone | opacity, layers |
 | Invent artwork | sample, flames, chrome, tank, sketch |
+
+src/main.tests tries the command line, and src/command/ runs it on each kind of drawing, and checks that
+files are safe. src/helpers/ has what the tests share, and test/measuring.py what the scripts do.
 
 src/plain/ keeps the plain renderer, for the tests. A change to the solver's numbers has to be made
 both in the plain solver and in wide/.
